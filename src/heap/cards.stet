@@ -1,0 +1,52 @@
+// The card table. The heap is divided into cards of a few words each, and a card is marked while it
+// may hold a pointer from an old object to a young one.
+//
+// Marked cards are also kept in a queue, so that a minor collection doesn't have to search a table
+// that grows with the world.
+import ./value { Address }
+
+pub const card_size = 32
+
+pub type Cards { marks: List<Bool>, pub readonly queue: List<Size> }
+  // A minor collection is told of every marked card.
+  claim every card, is_marked in @marks {
+    if is_marked { @queue.has(card) }
+  }
+
+// Returns a table for a heap of this many words, with no card marked.
+pub fn Cards.new(words: Size) -> Cards {
+  Cards { marks: List.filled(words.ceil_div(card_size), false), queue: [] }
+}
+
+pub fn Cards.is_marked(self, address: Address) -> Bool { @marks.get(address / card_size) == true }
+
+// Marks the card that the address is on.
+pub fn Cards.mark(edit self, address: Address) {
+  claim @is_marked(address)
+  claim every other: Address {
+    if (old self).is_marked(other) { @is_marked(other) }
+  }
+
+  card = address / card_size
+  if @marks[card] { return }
+  @marks[card] = true
+  @queue.push(card)
+}
+
+// Clears every mark, and returns the numbers of the cards that had one.
+pub fn Cards.take_marked(edit self) -> List<Size> {
+  claim every address: Address {
+    if (old self).is_marked(address) { result.has(address / card_size) }
+  }
+
+  for card in @queue { @marks[card] = false }
+  @queue.take()
+}
+
+test "a card is queued once, however many of its words change" {
+  var cards = Cards.new(100)
+  for address in [99, 31, 0, 96] { cards.mark(address) }
+  expect cards.is_marked(5) and not cards.is_marked(32)
+  expect cards.take_marked() == [3, 0]
+  expect not cards.is_marked(5) and cards.take_marked().is_empty()
+}

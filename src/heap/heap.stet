@@ -1,0 +1,106 @@
+// A generational heap. All of it is one list of words, laid out like this:
+//
+//     | nursery | survivor space | survivor space | old generation ...
+//     0                                           old_start
+//
+// So an object is young exactly when its address is below `old_start`.
+import ./cards { Cards, card_size }
+import ./header { FieldCount, Header, Kind }
+import ./value { Address, Value, nothing }
+
+pub type SpaceSize = Int where 1 <= it <= 1 << 40
+
+// Sizes are in words.
+pub data Settings {
+  nursery_size: SpaceSize = 1 << 16,
+  old_size: SpaceSize = 1 << 20,  // The old generation starts at this size, and grows as it must.
+}
+
+// A range of addresses that's filled from its start. `top` is the first free one.
+data Space { start: Address, top: Address, end: Address }
+
+fn Space.empty(start: Address, size: Size) -> Space {
+  Space { start, top: start, end: start + size }
+}
+
+fn Space.has_room(self, size: Size) -> Bool { @top + size <= @end }
+
+fn Space.take_words(edit self, size: Size) -> Address {
+  address = @top
+  @top += size
+  address
+}
+
+pub type Heap {
+  // The values that the heap's user is holding. Any allocation may move any object, and only
+  // pointers that are here or in other objects are updated.
+  pub roots: List<Value>,
+  settings: Settings,
+  words: List<Value>,
+  cards: Cards,
+  nursery: Space,
+  old_space: Space,
+}
+
+pub fn Heap.new(settings: Settings) -> Heap {
+  survivor_size = settings.nursery_size / 2
+
+  // No card has both young and old words.
+  old_start = (settings.nursery_size + 2 * survivor_size).round_up(card_size)
+  word_count = old_start + settings.old_size
+  Heap {
+    roots: [],
+    settings,
+    words: List.filled(word_count, nothing),
+    cards: Cards.new(word_count),
+    nursery: Space.empty(0, settings.nursery_size),
+    old_space: Space.empty(old_start, settings.old_size),
+  }
+}
+
+// Returns a new object whose fields all hold `nothing`.
+pub fn Heap.allocate(edit self, kind: Kind, field_count: FieldCount) -> Value {
+  header = Header { kind, field_count }
+  address = @make_room(header.size())
+  @words[address] = header.encode()
+  @words[address + 1..address + header.size()].fill(nothing)
+  Value.of_address(address)
+}
+
+// An object that would take over half of the nursery starts in the old generation. It would never
+// fit in a survivor space, so it could only be copied there anyway.
+fn Heap.make_room(edit self, size: Size) -> Address {
+  edit space = if size > @nursery.end / 2 { @old_space } else { @nursery }
+  if not space.has_room(size) { panic("there's no collector yet") }
+  space.take_words(size)
+}
+
+fn address_of(object: Value) -> Address { object.address() else panic("only objects have fields") }
+
+fn Heap.header_at(self, address: Address) -> Header {
+  Header.decode(@words[address]) else panic("a pointer leads to a header")
+}
+
+// Returns none for a number or a constant.
+pub fn Heap.kind(self, value: Value) -> Kind? { @header_at(try value.address()).kind }
+
+pub fn Heap.fields(self, object: Value) -> [Value] {
+  address = address_of(object)
+  @words[address + 1..address + @header_at(address).size()]
+}
+
+pub fn Heap.get(self, object: Value, index: Int) -> Value { @fields(object)[index] }
+
+pub fn Heap.set(edit self, object: Value, index: Int, value: Value) {
+  address = address_of(object)
+  if not 0 <= index < @header_at(address).field_count { panic("the object has no such field") }
+  @store(address + 1 + index, value)
+}
+
+// The write barrier. Every pointer that's written to an old object goes through here.
+fn Heap.store(edit self, address: Address, value: Value) {
+  @words[address] = value
+  if address >= @old_space.start and @is_young(value) { @cards.mark(address) }
+}
+
+fn Heap.is_young(self, value: Value) -> Bool { value.points_below(@old_space.start) }
