@@ -4,8 +4,10 @@
 //     0                                           old_start
 //
 // So an object is young exactly when its address is below `old_start`.
+part minor
+
 import ./cards { Cards, card_size }
-import ./header { FieldCount, Header, Kind }
+import ./header { Age, FieldCount, Header, Kind }
 import ./value { Address, Value, nothing }
 
 pub type SpaceSize = Int where 1 <= it <= 1 << 40
@@ -39,7 +41,10 @@ pub type Heap {
   words: List<Value>,
   cards: Cards,
   nursery: Space,
+  survivors: Space,
+  spare: Space,  // This is empty between collections. A minor one swaps it with `survivors`.
   old_space: Space,
+  promotion_age: Age,
 }
 
 pub fn Heap.new(settings: Settings) -> Heap {
@@ -54,7 +59,10 @@ pub fn Heap.new(settings: Settings) -> Heap {
     words: List.filled(word_count, nothing),
     cards: Cards.new(word_count),
     nursery: Space.empty(0, settings.nursery_size),
+    survivors: Space.empty(settings.nursery_size, survivor_size),
+    spare: Space.empty(settings.nursery_size + survivor_size, survivor_size),
     old_space: Space.empty(old_start, settings.old_size),
+    promotion_age: 3,
   }
 }
 
@@ -70,9 +78,13 @@ pub fn Heap.allocate(edit self, kind: Kind, field_count: FieldCount) -> Value {
 // An object that would take over half of the nursery starts in the old generation. It would never
 // fit in a survivor space, so it could only be copied there anyway.
 fn Heap.make_room(edit self, size: Size) -> Address {
-  edit space = if size > @nursery.end / 2 { @old_space } else { @nursery }
-  if not space.has_room(size) { panic("there's no collector yet") }
-  space.take_words(size)
+  if size > @nursery.end / 2 {
+    if not @old_space.has_room(size) { panic("there's no major collector yet") }
+    return @old_space.take_words(size)
+  }
+
+  if not @nursery.has_room(size) { @collect_minor() }
+  @nursery.take_words(size)
 }
 
 fn address_of(object: Value) -> Address { object.address() else panic("only objects have fields") }

@@ -1,3 +1,5 @@
+import random
+
 fn small_heap() -> Heap { Heap.new(Settings { nursery_size: 64, old_size: 256 }) }
 
 test "a new object is young and empty, and keeps what's stored in it" {
@@ -23,4 +25,173 @@ test "the barrier marks a card only for a pointer from old to young" {
 
   heap.set(large, 70, young)
   expect heap.cards.queue == [(address_of(large) + 71) / card_size]
+}
+
+test "an object is promoted at the promotion age, and garbage isn't copied" {
+  var heap = small_heap()
+  _ = heap.allocate(:slots, 9)
+  heap.roots.push(heap.allocate(:slots, 1))
+  for _ in 1..heap.promotion_age {
+    heap.collect_minor()
+    expect heap.is_young(heap.roots[0]) and heap.survivors.top == heap.survivors.start + 2
+  }
+
+  heap.collect_minor()
+  expect not heap.is_young(heap.roots[0])
+}
+
+test "a card keeps a young object alive, and stays marked until that is promoted" {
+  var heap = small_heap()
+  large = heap.allocate(:slots, 100)
+  heap.roots.push(large)
+  young = heap.allocate(:text, 1)
+  heap.set(young, 0, Value.of_number(42))
+  heap.set(large, 99, young)
+  for _ in 0..heap.promotion_age {
+    expect heap.cards.queue.size == 1
+    heap.collect_minor()
+    expect heap.fields(heap.get(large, 99)) == [Value.of_number(42)]
+  }
+
+  expect heap.cards.queue.is_empty()
+}
+
+// The plain version of the heap: objects are numbered, and are never moved or freed.
+type PlainValue = empty | number(Int) | object(Int)
+data PlainObject { kind: Kind, fields: List<PlainValue> }
+data PlainHeap { roots: List<PlainValue>, objects: List<PlainObject> }
+
+const root_count = 4
+
+type Root = Int where 0 <= it < root_count
+
+// The larger sizes don't fit in the nurseries that the tests use.
+type Width = Int where 0 <= it <= 40
+
+type Step =
+  | allocate(Root, Kind, Width)
+  | link(from: Root, field: u8, to: Root)
+  | write_number(Root, field: u8, i16)
+  | follow(from: Root, field: u8, into: Root)
+  | forget(Root)
+  | collect_minor
+
+// Takes each step in both heaps.
+data Pair { real: Heap, plain: PlainHeap }
+
+fn Pair.new(settings: Settings) -> Pair {
+  var real = Heap.new(settings)
+  real.roots.grow_by(root_count, nothing)
+  Pair { real, plain: PlainHeap { roots: List.filled(root_count, PlainValue.empty), objects: [] } }
+}
+
+// Returns the object that the root holds and one of its fields, if it has any.
+fn PlainHeap.pick_field(self, root: Root, choice: u8) -> (Int, Int)? {
+  :object(id) = @roots[root] else return none
+  count = @objects[id].fields.size
+  if count == 0 { none } else { (id, Int(choice) % count) }
+}
+
+fn Pair.take_step(edit self, step: Step) {
+  match step {
+    :allocate(root, kind, width) => {
+      object = @real.allocate(kind, width)
+      @real.roots[root] = object
+      @plain.roots[root] = :object(@plain.objects.size)
+      @plain.objects.push(PlainObject { kind, fields: List.filled(width, PlainValue.empty) })
+    }
+    :link(from, choice, to) => if @plain.pick_field(from, choice) is some((id, field)) {
+      @real.set(@real.roots[from], field, @real.roots[to])
+      @plain.objects[id].fields[field] = @plain.roots[to]
+    }
+    :write_number(root, choice, number) => if @plain.pick_field(root, choice) is some((id, field)) {
+      @real.set(@real.roots[root], field, Value.of_number(number))
+      @plain.objects[id].fields[field] = :number(number)
+    }
+    :follow(from, choice, into) => if @plain.pick_field(from, choice) is some((id, field)) {
+      @real.roots[into] = @real.get(@real.roots[from], field)
+      @plain.roots[into] = @plain.objects[id].fields[field]
+    }
+    :forget(root) => {
+      @real.roots[root] = nothing
+      @plain.roots[root] = :empty
+    }
+    :collect_minor => @real.collect_minor()
+  }
+}
+
+// Whether the same objects can be reached in both, with the same contents and the same sharing.
+fn Pair.agrees(self) -> Bool {
+  var pending = List.filled_by(root_count, root => (@real.roots[root], @plain.roots[root]))
+  var addresses = Map<Int, Address>(), seen = Set<Address>()
+  while pending.pop() is some((real, plain)) {
+    match plain {
+      :empty => if real != nothing { return false }
+      :number(number) => if real.number() != number { return false }
+      :object(id) => {
+        address = real.address() else return false
+        if addresses.get(id) is some(known) {
+          if known != address { return false }
+          continue
+        }
+
+        object = @plain.objects[id]
+        if seen.has(address) or @real.kind(real) != object.kind { return false }
+        if @real.fields(real).size != object.fields.size { return false }
+        addresses[id] = address
+        seen.add(address)
+        for index, field in object.fields { pending.push((@real.get(real, index), field)) }
+      }
+    }
+  }
+
+  true
+}
+
+fn Heap.has_unmarked_pointer(self) -> Bool {
+  for address in @old_space.start..@old_space.top {
+    target = @words[address].address() else continue
+    if target < @old_space.start and not @cards.queue.has(address / card_size) { return true }
+  }
+
+  false
+}
+
+fn expect_agreement(settings: Settings, steps: [Step]) {
+  var pair = Pair.new(settings)
+  for step in steps {
+    pair.take_step(step)
+    expect pair.agrees()
+    expect not pair.real.has_unmarked_pointer()
+  }
+}
+
+type NurserySize = Int where 1 <= it <= 64
+
+test "the heap agrees with one that never collects" (nursery_size: NurserySize, steps: List<Step>) {
+  expect_agreement(Settings { nursery_size, old_size: 1 << 14 }, steps)
+}
+
+// Generated lists are short. These runs are long, and link more than they drop, so that a graph
+// builds up across both generations.
+fn busy_steps(seed: u32) -> List<Step> {
+  var rng = random.new(seed)
+  List.filled_by(600, _ => {
+    (a, b, field) = (rng.below(root_count), rng.below(root_count), u8(rng.below(256)))
+    match rng.below(40) {
+      0..=9 => Step.allocate(a, Kind.all[rng.below(4)], rng.below(5))
+      10 => :allocate(a, :slots, rng.below(41))
+      11..=27 => :link(a, field, b)
+      28..=29 => :write_number(a, field, i16(field))
+      30..=38 => :follow(a, field, b)
+      else => :collect_minor
+    }
+  })
+}
+
+test "the heap agrees with one that never collects, over long runs" (
+  nursery_size: NurserySize,
+  seed: u32,
+) {
+  expect_agreement(Settings { nursery_size, old_size: 1 << 14 }, busy_steps(seed))
 }

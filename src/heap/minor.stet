@@ -1,0 +1,62 @@
+// The minor collector. It copies the young objects that can be reached from the roots and the
+// marked cards, breadth first (Cheney's algorithm), and never looks at the rest.
+part of heap
+
+fn Heap.collect_minor(edit self) {
+  first_promoted = @old_space.top
+  for index in 0..@roots.size { @roots[index] = @forward(@roots[index]) }
+  @scan_cards(first_promoted)
+  @scan_copies(first_promoted)
+
+  @nursery.top = @nursery.start
+  swap(edit @survivors, edit @spare)
+  @spare.top = @spare.start
+}
+
+// Words from `end` on are left to `scan_copies`, since forwarding a word twice would copy a copy.
+fn Heap.scan_cards(edit self, end: Address) {
+  for card in @cards.take_marked() {
+    start = card * card_size
+    for address in start..min(start + card_size, end) { @scan_word(address) }
+  }
+}
+
+// Scans the objects that have been copied, and so copies more, until there are none left to scan.
+fn Heap.scan_copies(edit self, first_promoted: Address) {
+  var next_young = @spare.start, next_old = first_promoted
+  loop {
+    if next_young < @spare.top {
+      @scan_word(next_young)
+      next_young += 1
+    } else if next_old < @old_space.top {
+      @scan_word(next_old)
+      next_old += 1
+    } else {
+      return
+    }
+  }
+}
+
+// This goes through the write barrier, which marks the card again if the target is still young.
+inline fn Heap.scan_word(edit self, address: Address) {
+  value = @words[address]
+  if @is_young(value) { @store(address, @forward(value)) }
+}
+
+// Returns what the value becomes in this collection. A young object is copied the first time that
+// it's met, and its old header is replaced by a pointer to the copy.
+fn Heap.forward(edit self, value: Value) -> Value {
+  if not @is_young(value) { return value }
+  from = address_of(value)
+  if @words[from].address() is not none { return @words[from] }
+
+  header = @header_at(from)
+  age = header.age + 1
+  size = header.size()
+  stays_young = age < @promotion_age and @spare.has_room(size)
+  to = if stays_young { @spare.take_words(size) } else { @old_space.take_words(size) }
+  @words[to] = Header { ..header, age }.encode()
+  for offset in 1..size { @words[to + offset] = @words[from + offset] }
+  @words[from] = Value.of_address(to)
+  Value.of_address(to)
+}
