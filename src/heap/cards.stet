@@ -18,6 +18,9 @@ pub fn Cards.new(words: Size) -> Cards {
   Cards { marks: List.filled(words.ceil_div(card_size), false), queue: [] }
 }
 
+// Makes the table large enough for a heap of this many words.
+pub fn Cards.cover(edit self, words: Size) { @marks.grow_to(words.ceil_div(card_size), false) }
+
 pub fn Cards.is_marked(self, address: Address) -> Bool { @marks.get(address / card_size) == true }
 
 // Marks the card that the address is on.

@@ -4,10 +4,11 @@
 //     0                                           old_start
 //
 // So an object is young exactly when its address is below `old_start`.
-part minor
+part minor, major
 
 import ./cards { Cards, card_size }
 import ./header { Age, FieldCount, Header, Kind }
+import ./live_words { LiveWords, Ranks }
 import ./value { Address, Value, nothing }
 
 pub type SpaceSize = Int where 1 <= it <= 1 << 40
@@ -24,6 +25,8 @@ data Space { start: Address, top: Address, end: Address }
 fn Space.empty(start: Address, size: Size) -> Space {
   Space { start, top: start, end: start + size }
 }
+
+fn Space.used(self) -> Size { @top - @start }
 
 fn Space.has_room(self, size: Size) -> Bool { @top + size <= @end }
 
@@ -47,12 +50,16 @@ pub type Heap {
   promotion_age: Age,
 }
 
+// A minor collection can't stop halfway, so there's room past the end of the old generation for
+// everything that's young.
+fn promotion_reserve(settings: Settings) -> Size { 2 * settings.nursery_size }
+
 pub fn Heap.new(settings: Settings) -> Heap {
   survivor_size = settings.nursery_size / 2
 
   // No card has both young and old words.
   old_start = (settings.nursery_size + 2 * survivor_size).round_up(card_size)
-  word_count = old_start + settings.old_size
+  word_count = old_start + settings.old_size + promotion_reserve(settings)
   Heap {
     roots: [],
     settings,
@@ -79,12 +86,18 @@ pub fn Heap.allocate(edit self, kind: Kind, field_count: FieldCount) -> Value {
 // fit in a survivor space, so it could only be copied there anyway.
 fn Heap.make_room(edit self, size: Size) -> Address {
   if size > @nursery.end / 2 {
-    if not @old_space.has_room(size) { panic("there's no major collector yet") }
+    if not @old_space.has_room(size) { @collect_major(size) }
     return @old_space.take_words(size)
   }
 
-  if not @nursery.has_room(size) { @collect_minor() }
+  if not @nursery.has_room(size) { @collect() }
   @nursery.take_words(size)
+}
+
+// Empties the nursery, and collects the old generation too if that has filled it.
+fn Heap.collect(edit self) {
+  @collect_minor()
+  if @old_space.top > @old_space.end { @collect_major(0) }
 }
 
 fn address_of(object: Value) -> Address { object.address() else panic("only objects have fields") }

@@ -56,6 +56,54 @@ test "a card keeps a young object alive, and stays marked until that is promoted
   expect heap.cards.queue.is_empty()
 }
 
+test "a major collection drops dead cycles, and moves cards along with their objects" {
+  var heap = small_heap()
+  dead = heap.allocate(:slots, 99)
+  heap.set(dead, 0, dead)
+  heap.roots.push(heap.allocate(:slots, 49))
+  young = heap.allocate(:slots, 1)
+  heap.set(young, 0, heap.roots[0])
+  heap.set(heap.roots[0], 0, young)
+
+  heap.collect_major(0)
+  expect heap.old_space.used() == 50 and address_of(heap.roots[0]) == heap.old_space.start
+  expect heap.cards.queue == [heap.old_space.start / card_size]
+  expect heap.get(heap.get(heap.roots[0], 0), 0) == heap.roots[0]
+}
+
+test "the old generation grows with what's alive, and shrinks when that's dropped" {
+  var heap = small_heap()
+  empty_size = heap.words.size
+  heap.roots.push(nothing)
+  for _ in 0..20_000 {
+    link = heap.allocate(:slots, 1)
+    heap.set(link, 0, heap.roots[0])
+    heap.roots[0] = link
+  }
+
+  var length = 0
+  while heap.roots[0] != nothing {
+    heap.roots[0] = heap.get(heap.roots[0], 0)
+    length += 1
+  }
+
+  expect length == 20_000
+  heap.collect_major(0)
+  expect heap.old_space.used() == 0 and heap.words.size == empty_size
+}
+
+test "a steady turnover of promoted objects needs no more memory" {
+  var heap = small_heap()
+  empty_size = heap.words.size
+  heap.roots.grow_by(40, nothing)
+  for turn in 0..20_000 {
+    object = heap.allocate(:slots, 2)
+    heap.roots[turn % 40] = object
+  }
+
+  expect heap.words.size == empty_size
+}
+
 // The plain version of the heap: objects are numbered, and are never moved or freed.
 type PlainValue = empty | number(Int) | object(Int)
 data PlainObject { kind: Kind, fields: List<PlainValue> }
@@ -75,6 +123,7 @@ type Step =
   | follow(from: Root, field: u8, into: Root)
   | forget(Root)
   | collect_minor
+  | collect_major
 
 // Takes each step in both heaps.
 data Pair { real: Heap, plain: PlainHeap }
@@ -116,7 +165,8 @@ fn Pair.take_step(edit self, step: Step) {
       @real.roots[root] = nothing
       @plain.roots[root] = :empty
     }
-    :collect_minor => @real.collect_minor()
+    :collect_minor => @real.collect()
+    :collect_major => @real.collect_major(0)
   }
 }
 
@@ -166,10 +216,14 @@ fn expect_agreement(settings: Settings, steps: [Step]) {
   }
 }
 
-type NurserySize = Int where 1 <= it <= 64
+type SmallSize = Int where 1 <= it <= 64
 
-test "the heap agrees with one that never collects" (nursery_size: NurserySize, steps: List<Step>) {
-  expect_agreement(Settings { nursery_size, old_size: 1 << 14 }, steps)
+test "the heap agrees with one that never collects" (
+  nursery_size: SmallSize,
+  old_size: SmallSize,
+  steps: List<Step>,
+) {
+  expect_agreement(Settings { nursery_size, old_size }, steps)
 }
 
 // Generated lists are short. These runs are long, and link more than they drop, so that a graph
@@ -183,15 +237,17 @@ fn busy_steps(seed: u32) -> List<Step> {
       10 => :allocate(a, :slots, rng.below(41))
       11..=27 => :link(a, field, b)
       28..=29 => :write_number(a, field, i16(field))
-      30..=38 => :follow(a, field, b)
+      30..=37 => :follow(a, field, b)
+      38 => :collect_major
       else => :collect_minor
     }
   })
 }
 
 test "the heap agrees with one that never collects, over long runs" (
-  nursery_size: NurserySize,
+  nursery_size: SmallSize,
+  old_size: SmallSize,
   seed: u32,
 ) {
-  expect_agreement(Settings { nursery_size, old_size: 1 << 14 }, busy_steps(seed))
+  expect_agreement(Settings { nursery_size, old_size }, busy_steps(seed))
 }

@@ -1,0 +1,56 @@
+// The major collector. It marks what can be reached in both generations, and slides the live old
+// objects together. Young objects stay where they are.
+part of heap
+
+// Leaves room in the old generation for at least `needed` more words.
+fn Heap.collect_major(edit self, needed: Size) {
+  live = @mark()
+  @compact(live)
+  @resize_old_space(needed)
+}
+
+fn Heap.mark(self) -> LiveWords {
+  var live = LiveWords.new(@old_space.top), pending = copy @roots
+  while pending.pop() is some(value) {
+    address = value.address() else continue
+    if live.has(address) { continue }
+    size = @header_at(address).size()
+    live.add(address, size)
+    for field in @words[address + 1..address + size] {
+      if field.address() is not none { pending.push(field) }
+    }
+  }
+
+  live
+}
+
+// Moves the live old words down, and updates every live pointer to them. The cards are marked
+// afresh, by the write barrier, as each word lands.
+fn Heap.compact(edit self, live: LiveWords) {
+  ranks = Ranks.new(live)
+  old_start = @old_space.start
+  for edit root in @roots { root = relocate(root, ranks, old_start) }
+
+  _ = @cards.take_marked()
+  @old_space.top = old_start
+  live.each(from => {
+    value = relocate(@words[from], ranks, old_start)
+    @store(if from < old_start { from } else { @old_space.take_words(1) }, value)
+  })
+}
+
+inline fn relocate(value: Value, ranks: Ranks, old_start: Address) -> Value {
+  address = value.address() else return value
+  if address < old_start { return value }
+  Value.of_address(old_start + ranks.live_below(address) - ranks.live_below(old_start))
+}
+
+// Leaves as much free as is in use, so that the time spent marking is in proportion to what's
+// promoted. The list of words only changes size here, and never in a minor pause.
+fn Heap.resize_old_space(edit self, needed: Size) {
+  @old_space.end = @old_space.start + max(@settings.old_size, 2 * @old_space.used() + needed)
+  word_count = @old_space.end + promotion_reserve(@settings)
+  @words.truncate(word_count)
+  @words.grow_to(word_count, nothing)
+  @cards.cover(word_count)
+}
