@@ -7,8 +7,9 @@
 part minor, major
 
 import ./cards { Cards, card_size }
-import ./header { Age, FieldCount, Header, Kind }
+import ./header { FieldCount, Header, Kind, max_age }
 import ./live_words { LiveWords, Ranks }
+import ./tenuring { PromotionAge, Survivors, next_promotion_age }
 import ./value { Address, Value, nothing }
 
 pub type SpaceSize = Int where 1 <= it <= 1 << 40
@@ -47,7 +48,8 @@ pub type Heap {
   survivors: Space,
   spare: Space,  // This is empty between collections. A minor one swaps it with `survivors`.
   old_space: Space,
-  promotion_age: Age,
+  promotion_age: PromotionAge,
+  survived: Survivors,  // in the latest minor collection
 }
 
 // A minor collection can't stop halfway, so there's room past the end of the old generation for
@@ -69,7 +71,8 @@ pub fn Heap.new(settings: Settings) -> Heap {
     survivors: Space.empty(settings.nursery_size, survivor_size),
     spare: Space.empty(settings.nursery_size + survivor_size, survivor_size),
     old_space: Space.empty(old_start, settings.old_size),
-    promotion_age: 3,
+    promotion_age: max_age,
+    survived: [0; max_age],
   }
 }
 

@@ -56,6 +56,15 @@ test "a card keeps a young object alive, and stays marked until that is promoted
   expect heap.cards.queue.is_empty()
 }
 
+test "the promotion age falls while much survives, and rises again when little does" {
+  var heap = Heap.new(Settings { nursery_size: 64 })
+  for _ in 0..200 { heap.roots.push(heap.allocate(:slots, 1)) }
+  expect heap.promotion_age == 1 and heap.survivors.used() == 0
+
+  for _ in 0..200 { _ = heap.allocate(:slots, 1) }
+  expect heap.promotion_age == max_age
+}
+
 test "a major collection drops dead cycles, and moves cards along with their objects" {
   var heap = small_heap()
   dead = heap.allocate(:slots, 99)

@@ -4,6 +4,7 @@ part of heap
 
 fn Heap.collect_minor(edit self) {
   first_promoted = @old_space.top
+  @survived.fill(0)
   for index in 0..@roots.size { @roots[index] = @forward(@roots[index]) }
   @scan_cards(first_promoted)
   @scan_copies(first_promoted)
@@ -11,6 +12,9 @@ fn Heap.collect_minor(edit self) {
   @nursery.top = @nursery.start
   swap(edit @survivors, edit @spare)
   @spare.top = @spare.start
+
+  // Half of the space is left for the next collection's new survivors.
+  @promotion_age = next_promotion_age(@survived, (@spare.end - @spare.start) / 2)
 }
 
 // Words from `end` on are left to `scan_copies`, since forwarding a word twice would copy a copy.
@@ -53,6 +57,7 @@ fn Heap.forward(edit self, value: Value) -> Value {
   header = @header_at(from)
   age = header.age + 1
   size = header.size()
+  @survived[header.age] += size
   stays_young = age < @promotion_age and @spare.has_room(size)
   to = if stays_young { @spare.take_words(size) } else { @old_space.take_words(size) }
   @words[to] = Header { ..header, age }.encode()
