@@ -4,7 +4,7 @@
 //     0                                           old_start
 //
 // So an object is young exactly when its address is below `old_start`.
-part minor, major
+part minor, major, audit
 
 import ./cards { Cards, card_size }
 import ./header { FieldCount, Header, Kind, max_age }
@@ -13,11 +13,15 @@ import ./tenuring { PromotionAge, Survivors, next_promotion_age }
 import ./value { Address, Value, nothing }
 
 pub type SpaceSize = Int where 1 <= it <= 1 << 40
+pub type Interval = Int where it >= 1
 
 // Sizes are in words.
 pub data Settings {
   nursery_size: SpaceSize = 1 << 16,
   old_size: SpaceSize = 1 << 20,  // The old generation starts at this size, and grows as it must.
+  minor_every: Interval? = none,  // Forces a collection after this many allocations.
+  major_every: Interval? = none,
+  is_checked: Bool = false,  // Checks the heap around every collection.
 }
 
 // A range of addresses that's filled from its start. `top` is the first free one.
@@ -48,6 +52,7 @@ pub type Heap {
   survivors: Space,
   spare: Space,  // This is empty between collections. A minor one swaps it with `survivors`.
   old_space: Space,
+  allocations: Int = 0,
   promotion_age: PromotionAge,
   survived: Survivors,  // in the latest minor collection
 }
@@ -78,6 +83,10 @@ pub fn Heap.new(settings: Settings) -> Heap {
 
 // Returns a new object whose fields all hold `nothing`.
 pub fn Heap.allocate(edit self, kind: Kind, field_count: FieldCount) -> Value {
+  @allocations += 1
+  if @is_due(@settings.minor_every) { @collect() }
+  if @is_due(@settings.major_every) { @run_major(0) }
+
   header = Header { kind, field_count }
   address = @make_room(header.size())
   @words[address] = header.encode()
@@ -85,11 +94,15 @@ pub fn Heap.allocate(edit self, kind: Kind, field_count: FieldCount) -> Value {
   Value.of_address(address)
 }
 
+fn Heap.is_due(self, interval: Interval?) -> Bool {
+  interval is some(count) and @allocations % count == 0
+}
+
 // An object that would take over half of the nursery starts in the old generation. It would never
 // fit in a survivor space, so it could only be copied there anyway.
 fn Heap.make_room(edit self, size: Size) -> Address {
   if size > @nursery.end / 2 {
-    if not @old_space.has_room(size) { @collect_major(size) }
+    if not @old_space.has_room(size) { @run_major(size) }
     return @old_space.take_words(size)
   }
 
@@ -99,9 +112,11 @@ fn Heap.make_room(edit self, size: Size) -> Address {
 
 // Empties the nursery, and collects the old generation too if that has filled it.
 fn Heap.collect(edit self) {
-  @collect_minor()
-  if @old_space.top > @old_space.end { @collect_major(0) }
+  @audited((edit heap) => heap.collect_minor())
+  if @old_space.top > @old_space.end { @run_major(0) }
 }
+
+fn Heap.run_major(edit self, needed: Size) { @audited((edit heap) => heap.collect_major(needed)) }
 
 fn address_of(object: Value) -> Address { object.address() else panic("only objects have fields") }
 

@@ -113,6 +113,26 @@ test "a steady turnover of promoted objects needs no more memory" {
   expect heap.words.size == empty_size
 }
 
+test "the checks notice a missing mark, a changed field and lost sharing" {
+  var heap = small_heap()
+  large = heap.allocate(:slots, 40)
+  (first, second) = (heap.allocate(:text, 1), heap.allocate(:text, 1))
+  heap.roots = [large, first]
+  heap.set(large, 0, first)
+  original = heap.portrait()
+  expect heap.cards_cover_young_pointers()
+
+  heap.set(large, 0, second)
+  expect heap.portrait() != original
+  heap.set(large, 0, first)
+  expect heap.portrait() == original
+  heap.set(first, 0, Value.of_number(0))
+  expect heap.portrait() != original
+
+  _ = heap.cards.take_marked()
+  expect not heap.cards_cover_young_pointers()
+}
+
 // The plain version of the heap: objects are numbered, and are never moved or freed.
 type PlainValue = empty | number(Int) | object(Int)
 data PlainObject { kind: Kind, fields: List<PlainValue> }
@@ -175,7 +195,7 @@ fn Pair.take_step(edit self, step: Step) {
       @plain.roots[root] = :empty
     }
     :collect_minor => @real.collect()
-    :collect_major => @real.collect_major(0)
+    :collect_major => @real.run_major(0)
   }
 }
 
@@ -259,4 +279,15 @@ test "the heap agrees with one that never collects, over long runs" (
   seed: u32,
 ) {
   expect_agreement(Settings { nursery_size, old_size }, busy_steps(seed))
+}
+
+type ShortInterval = Int where 1 <= it <= 9
+
+test "forced and checked collections change nothing either" (
+  minor_every: ShortInterval?,
+  major_every: ShortInterval?,
+  seed: u32,
+) {
+  settings = Settings { nursery_size: 32, old_size: 32, minor_every, major_every, is_checked: true }
+  expect_agreement(settings, busy_steps(seed))
 }

@@ -1,0 +1,49 @@
+// Checks that a collection kept the heap's rules, for `Settings.is_checked`. Each check walks the
+// whole heap, and none shares code with the collectors' tracing.
+part of heap
+
+// Runs a collection between two checks, if those were asked for.
+fn Heap.audited(edit self, collect: fn(edit Heap)) {
+  if not @settings.is_checked { return collect(edit self) }
+  if not @cards_cover_young_pointers() { panic("the write barrier missed a pointer") }
+  before = @portrait()
+  collect(edit self)
+
+  // A pointer that was kept outside the roots now finds no header, and panics.
+  @words[@nursery.top..@nursery.end].fill(nothing)
+  @words[@spare.top..@spare.end].fill(nothing)
+  if @portrait() != before { panic("a collection changed what can be reached") }
+  if not @cards_cover_young_pointers() { panic("a collection left a card unmarked") }
+}
+
+fn Heap.cards_cover_young_pointers(self) -> Bool {
+  for address in @old_space.start..@old_space.top {
+    if @is_young(@words[address]) and not @cards.is_marked(address) { return false }
+  }
+
+  true
+}
+
+// Lists the roots and then all that they reach, leaving out addresses and ages. A pointer is
+// replaced by the order in which its object was first met, so two heaps have the same portrait
+// exactly when a story couldn't tell them apart.
+fn Heap.portrait(self) -> List<Value> {
+  var portrait = copy @roots, next = 0, met = 0
+  var order = List.filled(@old_space.top, 0)  // This is 0 until the object at an address is met.
+  while next < portrait.size {
+    if portrait[next].address() is some(address) {
+      if order[address] == 0 {
+        met += 1
+        order[address] = met
+        portrait.push(Header { ..@header_at(address), age: 0 }.encode())
+        portrait.extend(@fields(portrait[next]))
+      }
+
+      portrait[next] = Value.of_address(order[address])
+    }
+
+    next += 1
+  }
+
+  portrait
+}
