@@ -9,6 +9,7 @@ part minor, major, audit
 import ./cards { Cards, card_size }
 import ./header { FieldCount, Header, Kind, max_age }
 import ./live_words { LiveWords, Ranks }
+import ./stats { Stats }
 import ./tenuring { PromotionAge, Survivors, next_promotion_age }
 import ./value { Address, Value, nothing }
 
@@ -52,9 +53,9 @@ pub type Heap {
   survivors: Space,
   spare: Space,  // This is empty between collections. A minor one swaps it with `survivors`.
   old_space: Space,
-  allocations: Int = 0,
   promotion_age: PromotionAge,
   survived: Survivors,  // in the latest minor collection
+  pub readonly stats: Stats,
 }
 
 // A minor collection can't stop halfway, so there's room past the end of the old generation for
@@ -78,16 +79,18 @@ pub fn Heap.new(settings: Settings) -> Heap {
     old_space: Space.empty(old_start, settings.old_size),
     promotion_age: max_age,
     survived: [0; max_age],
+    stats: Stats { largest_heap: word_count },
   }
 }
 
 // Returns a new object whose fields all hold `nothing`.
 pub fn Heap.allocate(edit self, kind: Kind, field_count: FieldCount) -> Value {
-  @allocations += 1
+  @stats.objects += 1
   if @is_due(@settings.minor_every) { @collect() }
   if @is_due(@settings.major_every) { @run_major(0) }
 
   header = Header { kind, field_count }
+  @stats.allocated += header.size()
   address = @make_room(header.size())
   @words[address] = header.encode()
   @words[address + 1..address + header.size()].fill(nothing)
@@ -95,7 +98,7 @@ pub fn Heap.allocate(edit self, kind: Kind, field_count: FieldCount) -> Value {
 }
 
 fn Heap.is_due(self, interval: Interval?) -> Bool {
-  interval is some(count) and @allocations % count == 0
+  interval is some(count) and @stats.objects % count == 0
 }
 
 // An object that would take over half of the nursery starts in the old generation. It would never

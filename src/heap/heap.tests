@@ -113,6 +113,25 @@ test "a steady turnover of promoted objects needs no more memory" {
   expect heap.words.size == empty_size
 }
 
+test "a minor collection does the same work in a small world and a large one" {
+  var heap = Heap.new(Settings { nursery_size: 64 })
+  world = heap.allocate(:slots, each(100, 100_000))
+  heap.roots.push(world)
+  for index in 0..heap.fields(world).size {
+    room = heap.allocate(:slots, 1)
+    heap.set(heap.roots[0], index, room)
+  }
+
+  for _ in 0..max_age { heap.collect() }
+  before = heap.stats
+  note = heap.allocate(:slots, 2)
+  heap.set(heap.get(heap.roots[0], 50), 0, note)
+  heap.collect()
+  expect heap.stats.cards_scanned == before.cards_scanned + 1
+  expect heap.stats.copied == before.copied + 3 and heap.stats.promoted == before.promoted
+  expect heap.stats.minor.count() == before.minor.count() + 1
+}
+
 test "the checks notice a missing mark, a changed field and lost sharing" {
   var heap = small_heap()
   large = heap.allocate(:slots, 40)

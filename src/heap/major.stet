@@ -4,9 +4,12 @@ part of heap
 
 // Leaves room in the old generation for at least `needed` more words.
 fn Heap.collect_major(edit self, needed: Size) {
+  started = Clock.monotonic()
   live = @mark()
   @compact(live)
   @resize_old_space(needed)
+  @stats.largest_heap = max(@stats.largest_heap, @words.size)
+  @stats.major.add(Clock.monotonic() - started)
 }
 
 fn Heap.mark(self) -> LiveWords {

@@ -3,6 +3,10 @@
 part of heap
 
 fn Heap.collect_minor(edit self) {
+  started = Clock.monotonic()
+  @stats.cards_scanned += @cards.queue.size
+  @stats.ages_used[@promotion_age - 1] += 1
+
   first_promoted = @old_space.top
   @survived.fill(0)
   for index in 0..@roots.size { @roots[index] = @forward(@roots[index]) }
@@ -15,6 +19,10 @@ fn Heap.collect_minor(edit self) {
 
   // Half of the space is left for the next collection's new survivors.
   @promotion_age = next_promotion_age(@survived, (@spare.end - @spare.start) / 2)
+
+  @stats.copied += @survived.sum()
+  @stats.promoted += @old_space.top - first_promoted
+  @stats.minor.add(Clock.monotonic() - started)
 }
 
 // Words from `end` on are left to `scan_copies`, since forwarding a word twice would copy a copy.
