@@ -83,6 +83,13 @@ pub fn Heap.new(settings: Settings) -> Heap {
   }
 }
 
+// The roots are used as a stack.
+pub fn Heap.push(edit self, value: Value) { @roots.push(value) }
+
+pub fn Heap.pop(edit self) -> ignorable Value { @roots.pop() else panic("each pop has its push") }
+
+pub fn Heap.top(self) -> Value { @roots[@roots.size - 1] }
+
 // Returns a new object whose fields all hold `nothing`.
 pub fn Heap.allocate(edit self, kind: Kind, field_count: FieldCount) -> Value {
   @stats.objects += 1

@@ -42,6 +42,9 @@ pub fn Value.of_address(address: Address) -> Value {
 
 pub fn Value.number(self) -> Number? { Number.of(@word) }
 
+// For a field in which the runtime itself keeps a number.
+pub fn Value.known_number(self) -> Number { Number(@word) }
+
 pub fn Value.truth(self) -> Bool? {
   if self == yes { true } else if self == no { false } else { none }
 }
