@@ -1,0 +1,92 @@
+part of compiler
+
+// How tightly an operator binds, from the loosest.
+type Level = either | both | negation | comparison | sum | product | sign
+
+table level_of(operator: Operator) -> Level {
+  :add or :subtract                  => :sum
+  :multiply or :divide or :remainder => :product
+  :equal or :not_equal or :less or :at_most or :greater or :at_least => :comparison
+}
+
+// Compiles an expression, and stops at an operator that doesn't bind more tightly than `above`.
+fn Compiler.expression(edit self, above: Level? = none) {
+  max_depth 200
+
+  if @input.eat("not") {
+    @expression(:negation)
+    @emit(:invert)
+  } else if @input.eat("-") {
+    @emit(:push(Value.of_number(0)))
+    @expression(:sign)
+    @emit(:apply(:subtract))
+  } else {
+    @primary()
+  }
+
+  loop {
+    if binds(:either, above) and @input.eat_on_line("or") {
+      jump = @emit(:or_jump(0))
+      @expression(:either)
+      @land(jump)
+    } else if binds(:both, above) and @input.eat_on_line("and") {
+      jump = @emit(:and_jump(0))
+      @expression(:both)
+      @land(jump)
+    } else {
+      operator = @eat_operator(above) else return
+      @expression(level_of(operator))
+      @emit(:apply(operator))
+    }
+  }
+}
+
+fn binds(level: Level, above: Level?) -> Bool {
+  outer = above else return true
+  Int(level) > Int(outer)
+}
+
+fn Compiler.eat_operator(edit self, above: Level?) -> Operator? {
+  for operator in Operator.all {
+    if binds(level_of(operator), above) and @input.eat_on_line(operator.symbol) { return operator }
+  }
+
+  none
+}
+
+fn Compiler.primary(edit self) {
+  if @input.eat_kind(:number) is some(digits) {
+    number = parse_number(digits) else fail @input.mistake("a number has at most 18 digits")
+    @emit(:push(Value.of_number(number)))
+  } else if @input.eat_kind(:text) is some(text) {
+    @text_from(text)
+  } else if @input.eat("true") {
+    @emit(:push(Value.of_truth(true)))
+  } else if @input.eat("false") {
+    @emit(:push(Value.of_truth(false)))
+  } else if @input.eat("nothing") {
+    @emit(:push(nothing))
+  } else if @input.eat("(") {
+    @expression()
+    @input.skip(")")
+  } else {
+    fail @input.expected("a value")
+  }
+}
+
+fn parse_number(digits: Str) -> Number? { Number.of(try digits.to_int()) }
+
+// Compiles a text whose first piece has been read.
+fn Compiler.text_from(edit self, first_piece: Str) {
+  @emit(:push_text(@story.intern(first_piece)))
+  var count = 1
+  while @input.eat_kind(:hole_start) is not none {
+    @expression()
+    if @input.eat_kind(:hole_end) is none { fail @input.expected("`}`") }
+    piece = @input.eat_kind(:text) else panic("the lexer puts a text after each hole")
+    @emit(:push_text(@story.intern(piece)))
+    count += 2
+  }
+
+  if count > 1 { @emit(:join(count)) }
+}

@@ -1,0 +1,49 @@
+// A compiled story: code for a stack machine, and the tables that go with it.
+import /src/heap/value { Value }
+
+// A position in a story's code.
+pub type Place = Size
+
+// A position in a story's table of texts.
+pub type TextId = Size
+
+pub table Operator | symbol: Str {
+  add              | "+"
+  subtract         | "-"
+  multiply         | "*"
+  divide           | "/"
+  remainder        | "%"
+  equal            | "=="
+  not_equal        | "!="
+  less             | "<"
+  at_most          | "<="
+  greater          | ">"
+  at_least         | ">="
+}
+
+// An instruction takes its operands from the top of the stack, and leaves its result there.
+pub type Op =
+  | push(Value)  // never a pointer
+  | push_text(TextId)
+  | apply(Operator)
+  | invert
+  | join(Size)  // shows this many values as one text
+  | say
+  | and_jump(Place)  // jumps if the top value doesn't hold, and otherwise drops it
+  | or_jump(Place)   // jumps if the top value holds, and otherwise drops it
+  | leave            // returns the top value
+
+pub data Story {
+  code: List<Op> = [],
+  lines: List<Int> = [],  // the line of the source that each instruction came from
+  texts: List<Text> = [],
+  text_ids: Map<Text, TextId> = Map(),
+  on_start: Place? = none,
+}
+
+pub fn Story.intern(edit self, text: Str) -> TextId {
+  if @text_ids.get(text) is some(id) { return id }
+  @text_ids[text] = @texts.size
+  @texts.push(text)
+  @texts.size - 1
+}

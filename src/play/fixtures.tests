@@ -1,0 +1,35 @@
+import /src/heap/heap { Settings }
+import /src/language/compiler { compile }
+import ./machine { Machine }
+
+// No test's story fills this nursery, so it shows what a story does with no collector at all.
+pub const never_collecting = Settings { nursery_size: 1 << 17, old_size: 1 }
+
+const busy_settings: List<Settings> = [
+  Settings { nursery_size: 16, old_size: 16, minor_every: 1, major_every: 1, is_checked: true },
+  Settings { nursery_size: 64, old_size: 64, is_checked: true },
+]
+
+// Returns what the story prints, followed by its mistake if it has one.
+pub fn play_with(settings: Settings, source: Str) -> Text {
+  story = compile(source) catch e { return "line {e.line}: {e.message}" }
+  var machine = Machine.new(story, settings)
+  if machine.story.on_start is some(entry) {
+    _ = machine.run(entry) catch e {
+      return "{machine.output.utf8_lossy()}line {e.line}: {e.message}"
+    }
+  }
+
+  machine.output.utf8_lossy().trim_suffix("\n")
+}
+
+// Every test of the language also tests that collections don't change what's printed.
+pub fn play(source: Str) -> Text {
+  printed = play_with(never_collecting, source)
+  for settings in busy_settings { expect play_with(settings, source) == printed }
+  printed
+}
+
+pub fn run(statements: Str) -> Text { play("on start \{ {statements} }") }
+
+pub fn evaluate(expression: Str) -> Text { run("say {expression}") }

@@ -1,0 +1,64 @@
+// What a story's operators do, and how its values are shown.
+import /src/heap/heap { Heap }
+import /src/heap/value { Number, Value }
+import /src/language/story { Operator }
+import /src/objects/texts
+
+// A story asked for something that can't be done. The machine adds the line.
+pub data Fault { message: Text }
+
+pub fn fault(take message: Text) -> Fault { Fault { message } }
+
+// Names the sort of a value, for a message.
+pub fn sort_of(heap: Heap, value: Value) -> Text {
+  if heap.kind(value) is some(kind) { return "a {kind.name}" }
+  if value.number() is not none { return "a number" }
+  if value.truth() is some(truth) { "{truth}" } else { "nothing" }
+}
+
+pub fn show(heap: Heap, value: Value, edit out: List<u8>) {
+  if value.number() is some(number) {
+    out.extend_number(number, 10)
+  } else if heap.kind(value) == :text {
+    texts.add_bytes(heap, value, edit out)
+  } else {
+    out.extend(sort_of(heap, value))
+  }
+}
+
+pub inline fn apply(edit heap: Heap, operator: Operator, a: Value, b: Value) -> Value {
+  if a.number() is some(x) and b.number() is some(y) { return calculate(operator, x, y) }
+  apply_to_others(edit heap, operator, a, b)
+}
+
+inline fn calculate(operator: Operator, a: Number, b: Number) -> Value {
+  match operator {
+    :add => checked(a + b)
+    :subtract => checked(a - b)
+    :multiply => checked(a.checked_mul(b))
+    :divide | :remainder if b == 0 => fail fault("a number can't be divided by 0")
+    :divide => checked(a.floor_div(b))
+    :remainder => checked(a.floor_mod(b))
+    :equal => Value.of_truth(a == b)
+    :not_equal => Value.of_truth(a != b)
+    :less => Value.of_truth(a < b)
+    :at_most => Value.of_truth(a <= b)
+    :greater => Value.of_truth(a > b)
+    :at_least => Value.of_truth(a >= b)
+  }
+}
+
+inline fn checked(answer: Int?) -> Value {
+  if answer is some(exact) and Number.of(exact) is some(number) { return Value.of_number(number) }
+  fail fault("the answer has more than 18 digits")
+}
+
+fn apply_to_others(edit heap: Heap, operator: Operator, a: Value, b: Value) -> Value {
+  match (operator, heap.kind(a), heap.kind(b)) {
+    (:equal, _, _) => Value.of_truth(texts.are_equal(heap, a, b))
+    (:not_equal, _, _) => Value.of_truth(not texts.are_equal(heap, a, b))
+    (:add, some(:text), some(:text)) =>
+      texts.create(edit heap, texts.read(heap, a) + texts.read(heap, b))
+    else => fail fault("`{operator.symbol}` can't take {sort_of(heap, a)} and {sort_of(heap, b)}")
+  }
+}
