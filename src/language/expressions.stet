@@ -69,8 +69,18 @@ fn Compiler.primary(edit self) {
   } else if @input.eat("(") {
     @expression()
     @input.skip(")")
+  } else if @input.sees_name() {
+    @variable(@input.name())
   } else {
     fail @input.expected("a value")
+  }
+}
+
+fn Compiler.variable(edit self, name: Str) {
+  if @locals.find(name) is some(slot) {
+    @emit(:local(slot))
+  } else {
+    @emit(:global(@globals.mention(name, @input.line())))
   }
 }
 

@@ -1,6 +1,11 @@
 // The compiler's place in the tokens.
 import ./lexer { Mistake, Token, TokenKind, tokenize }
 
+const keywords = Set.of(
+  "and break continue else false fn for if in not nothing on or pass quit return say to true var while".words()
+    .map(word => Text(word))
+)
+
 pub type Reader { tokens: List<Token>, at: Size }
 
 pub fn Reader.new(source: Str) -> Reader { Reader { tokens: tokenize(source), at: 0 } }
@@ -28,6 +33,14 @@ pub fn Reader.eat_kind(edit self, kind: TokenKind) -> Text? {
   require kind != :end
 
   if @peek().kind != kind { return none }
+  @at += 1
+  @tokens[@at - 1].text
+}
+
+pub fn Reader.sees_name(self) -> Bool { @peek().kind == :word and not keywords.has(@peek().text) }
+
+pub fn Reader.name(edit self) -> Text {
+  if not @sees_name() { fail @expected("a name") }
   @at += 1
   @tokens[@at - 1].text
 }

@@ -1,12 +1,136 @@
 part of compiler
 
+// A loop that's being compiled.
+data Loop {
+  again: Place,             // where `continue` goes
+  local_count: Size,        // the locals that outlast each pass
+  exits: List<Place> = [],  // the jumps that have to land after it
+}
+
 fn Compiler.block(edit self) {
+  max_depth 200
+
+  outer_count = @locals.size
   @input.skip("\{")
   while not @input.eat("}") { @statement() }
+  @end_scope(outer_count)
+}
+
+// A local variable lives on the stack, from its `var` to the end of its block.
+fn Compiler.add_local(edit self, name: Str) {
+  if @locals.has(name) { fail @input.mistake("`{name}` is declared twice") }
+  @locals.push(name)
+}
+
+fn Compiler.drop_locals_above(edit self, count: Size) {
+  if @locals.size > count { @emit(:drop(@locals.size - count)) }
+}
+
+fn Compiler.end_scope(edit self, outer_count: Size) {
+  @drop_locals_above(outer_count)
+  @locals.truncate(outer_count)
 }
 
 fn Compiler.statement(edit self) {
-  if not @input.eat("say") { fail @input.expected("a statement") }
+  if @input.eat("say") {
+    @expression()
+    @emit(:say)
+  } else if @input.eat("var") {
+    name = @input.name()
+    @input.skip("=")
+    @expression()
+    @add_local(name)
+  } else if @input.eat("if") {
+    @if_statement()
+  } else if @input.eat("while") {
+    again = @here()
+    @expression()
+    @loop_body(again, @emit(:jump_unless(0)), @locals.size)
+  } else if @input.eat("for") {
+    @for_statement()
+  } else if @input.eat("break") {
+    @leave_pass()
+    jump = @emit(:jump(0))
+    @loops[@loops.size - 1].exits.push(jump)
+  } else if @input.eat("continue") {
+    @leave_pass()
+    @emit(:jump(@loops[@loops.size - 1].again))
+  } else if @input.sees_name() {
+    @assignment()
+  } else {
+    fail @input.expected("a statement")
+  }
+}
+
+fn Compiler.if_statement(edit self) {
+  var exits = List<Place>()
+  loop {
+    @expression()
+    skip = @emit(:jump_unless(0))
+    @block()
+    has_else = @input.eat("else")
+    if has_else { exits.push(@emit(:jump(0))) }
+    @land(skip)
+    if not has_else { break }
+    if not @input.eat("if") {
+      @block()
+      break
+    }
+  }
+
+  for exit in exits { @land(exit) }
+}
+
+// The loop keeps its progress in two locals that have no names.
+fn Compiler.for_statement(edit self) {
+  outer_count = @locals.size
+  name = @input.name()
+  @input.skip("in")
   @expression()
-  @emit(:say)
+  @input.skip("to")
+  @expression()
+  step = @emit(:next_number(0))
+  @locals.grow_by(2, "")
+  @add_local(name)
+  @loop_body(step, step, outer_count + 2)
+  @end_scope(outer_count)
+}
+
+fn Compiler.loop_body(edit self, again: Place, exit: Place, local_count: Size) {
+  @loops.push(Loop { again, local_count, exits: [exit] })
+  @block()
+  @end_scope(local_count)
+  @emit(:jump(again))
+  for jump in @loops.remove(@loops.size - 1).exits { @land(jump) }
+}
+
+fn Compiler.leave_pass(edit self) {
+  count = @loops.last()?.local_count else fail @input.mistake("this isn't inside a loop")
+  @drop_locals_above(count)
+}
+
+// The target is compiled as a value, and then its last instruction is turned from a read to a
+// write.
+fn Compiler.assignment(edit self) {
+  @primary()
+  fetch = @take_back()
+  store: Op = match fetch {
+    :local(slot) => :set_local(slot)
+    :global(number) => :set_global(number)
+    else => panic("a name compiles to a read")
+  }
+
+  operator = @eat_assignment()
+  if operator is not none { @emit(fetch) }
+  @expression()
+  if operator is some(change) { @emit(:apply(change)) }
+  @emit(store)
+}
+
+// Returns the operator of a `+=` or a `-=`, or none for a plain `=`.
+fn Compiler.eat_assignment(edit self) -> Operator? {
+  if @input.eat("+=") { return :add }
+  if @input.eat("-=") { return :subtract }
+  @input.skip("=")
+  none
 }

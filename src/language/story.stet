@@ -25,19 +25,29 @@ pub table Operator | symbol: Str {
 pub type Op =
   | push(Value)  // never a pointer
   | push_text(TextId)
+  | drop(Size)
+  | local(Size)
+  | set_local(Size)
+  | global(Size)
+  | set_global(Size)
   | apply(Operator)
   | invert
   | join(Size)  // shows this many values as one text
   | say
-  | and_jump(Place)  // jumps if the top value doesn't hold, and otherwise drops it
-  | or_jump(Place)   // jumps if the top value holds, and otherwise drops it
-  | leave            // returns the top value
+  | jump(Place)
+  | jump_unless(Place)
+  | and_jump(Place)     // jumps if the top value doesn't hold, and otherwise drops it
+  | or_jump(Place)      // jumps if the top value holds, and otherwise drops it
+  | next_number(Place)  // pushes a loop's next number, or jumps if there are no more
+  | leave               // returns the top value
 
 pub data Story {
   code: List<Op> = [],
   lines: List<Int> = [],  // the line of the source that each instruction came from
   texts: List<Text> = [],
   text_ids: Map<Text, TextId> = Map(),
+  global_count: Size = 0,
+  setup: List<Place> = [],  // the code that gives each global its first value, in order
   on_start: Place? = none,
 }
 

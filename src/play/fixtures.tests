@@ -14,10 +14,8 @@ const busy_settings: List<Settings> = [
 pub fn play_with(settings: Settings, source: Str) -> Text {
   story = compile(source) catch e { return "line {e.line}: {e.message}" }
   var machine = Machine.new(story, settings)
-  if machine.story.on_start is some(entry) {
-    _ = machine.run(entry) catch e {
-      return "{machine.output.utf8_lossy()}line {e.line}: {e.message}"
-    }
+  machine.start() catch e {
+    return "{machine.output.utf8_lossy()}line {e.line}: {e.message}"
   }
 
   machine.output.utf8_lossy().trim_suffix("\n")

@@ -5,11 +5,12 @@ import /src/heap/value { Value }
 import /src/language/lexer { Mistake }
 import /src/language/story { Place, Story, TextId }
 import /src/objects/texts
-import ./operators { show }
+import ./operators { need_number, show }
 
-// The story's texts are in one object at the bottom of the stack, and aren't roots of their own. So
-// a minor collection doesn't visit them, however many there are.
+// The story's texts and globals are in two objects at the bottom of the stack, and aren't roots of
+// their own. So a minor collection only visits those that have changed, however many there are.
 const texts_root = 0
+const globals_root = 1
 
 pub type Machine {
   pub readonly story: Story,
@@ -21,6 +22,7 @@ pub type Machine {
 pub fn Machine.new(take story: Story, settings: Settings) -> Machine {
   var heap = Heap.new(settings)
   heap.push(heap.allocate(:slots, story.texts.size))
+  heap.push(heap.allocate(:slots, story.global_count))
   for id, text in story.texts {
     value = texts.create(edit heap, text)
     heap.set(heap.roots[texts_root], id, value)
@@ -31,9 +33,16 @@ pub fn Machine.new(take story: Story, settings: Settings) -> Machine {
 
 pub fn Machine.text(self, id: TextId) -> Value { @heap.get(@heap.roots[texts_root], id) }
 
+// Gives the globals their first values, and runs `on start`.
+pub fn Machine.start(edit self) {
+  for entry in copy @story.setup { _ = @run(entry) }
+  if @story.on_start is some(entry) { _ = @run(entry) }
+}
+
 // Runs the code at `entry` until it returns.
 pub fn Machine.run(edit self, entry: Place) -> Value {
   var next = entry
+  base = @heap.roots.size
   {
     loop {
       op = @story.code[next]
@@ -41,6 +50,17 @@ pub fn Machine.run(edit self, entry: Place) -> Value {
       match op {
         :push(value) => @heap.push(value)
         :push_text(id) => @heap.push(@text(id))
+        :drop(count) => @drop(count)
+        :local(slot) => @heap.push(@heap.roots[base + slot])
+        :set_local(slot) => {
+          value = @heap.pop()
+          @heap.roots[base + slot] = value
+        }
+        :global(number) => @heap.push(@heap.get(@heap.roots[globals_root], number))
+        :set_global(number) => {
+          value = @heap.pop()
+          @heap.set(@heap.roots[globals_root], number, value)
+        }
         :apply(operator) => {
           right = @heap.pop()
           left = @heap.pop()
@@ -58,8 +78,11 @@ pub fn Machine.run(edit self, entry: Place) -> Value {
           show(@heap, said, edit @output)
           @output.push('\n')
         }
+        :jump(to) => next = to
+        :jump_unless(to) => if not @heap.pop().holds() { next = to }
         :and_jump(to) => if @heap.top().holds() { @heap.pop() } else { next = to }
         :or_jump(to) => if @heap.top().holds() { next = to } else { @heap.pop() }
+        :next_number(exit) => if not @push_next_number() { next = exit }
         :leave => return @heap.pop()
       }
     }
@@ -69,3 +92,20 @@ pub fn Machine.run(edit self, entry: Place) -> Value {
 }
 
 fn Machine.drop(edit self, count: Size) { @heap.roots.truncate(@heap.roots.size - count) }
+
+// The stack ends with the loop's next number and its last. After the last they're replaced by an
+// empty range, since there may be no larger number.
+fn Machine.push_next_number(edit self) -> Bool {
+  at = @heap.roots.size - 2
+  number = need_number(@heap, @heap.roots[at], "`for`")
+  last = need_number(@heap, @heap.roots[at + 1], "`for`")
+  if number > last { return false }
+  if number == last {
+    (@heap.roots[at], @heap.roots[at + 1]) = (Value.of_number(1), Value.of_number(0))
+  } else {
+    @heap.roots[at] = Value.of_number(number + 1)
+  }
+
+  @heap.push(Value.of_number(number))
+  true
+}

@@ -16,6 +16,11 @@ pub fn sort_of(heap: Heap, value: Value) -> Text {
   if value.truth() is some(truth) { "{truth}" } else { "nothing" }
 }
 
+// `user` says what needs the number, as in "`for`".
+pub fn need_number(heap: Heap, value: Value, user: Str) -> Number {
+  value.number() else fail fault("{user} needs a number, but got {sort_of(heap, value)}")
+}
+
 pub fn show(heap: Heap, value: Value, edit out: List<u8>) {
   if value.number() is some(number) {
     out.extend_number(number, 10)

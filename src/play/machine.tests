@@ -1,0 +1,37 @@
+import ./fixtures { play, run }
+
+test run {
+  `var a = "x" if a { var b = a + "y" a += b } var c = 1 c -= 3 say "{a} {c}"` => "xxy -2"
+  `for n in 1 to 3 { if n == 1 { say "a" } else if n == 2 { say "b" } else { say "c" } }` => "a\nb\nc"
+  `for n in 2 to 1 { say n } say 0`        => "0"
+  `for n in 999999999999999999 to 999999999999999999 { say n }` => "999999999999999999"
+  `var n = 0 while n < 2 { n += 1 say n }` => "1\n2"
+  `if true { var a = 1 } say a`            => "line 1: there's no variable called `a`"
+  "var a = 1 var a = 2"                    => "line 1: `a` is declared twice"
+  "var if = 1"                             => "line 1: expected a name, but found `if`"
+  "break"                                  => "line 1: this isn't inside a loop"
+  `for n in nothing to 2 {}`               => "line 1: `for` needs a number, but got nothing"
+}
+
+test "break and continue leave the innermost loop's locals behind" {
+  expect run(`
+    var kept = "k"
+    for a in 1 to 3 {
+      var name = "a{a}"
+      if a == 2 { continue }
+      while true { var inner = name + "!" say inner break }
+      if a == 3 { var extra = 0 break }
+    }
+    var after = "z"
+    say kept + after
+    `)
+    == "a1!\na3!\nkz"
+}
+
+test "globals are set in order, and can be named before they're declared" {
+  expect play(`on start { b += "!" say "{a} {b}" } var a = b var b = "b{1}"`) == "nothing b1!"
+  expect play("var a = 1\nvar a = 2") == "line 2: `a` is declared twice"
+  expect play(`on start {} on start {}`) == "line 1: there's already an `on start`"
+}
+
+expect run("if true \{ ".repeat(1000)) == "line 1: this is nested too deeply"
