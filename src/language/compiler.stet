@@ -2,14 +2,23 @@
 part expressions, statements
 
 import /src/heap/value { Number, Value, nothing }
+import ./lexer { Mistake }
 import ./names { Names }
 import ./reader { Reader }
 import ./story { Op, Operator, Place, Story }
+
+data Function { entry: Place, parameter_count: Size }
+
+// A call is checked at the end, since its function may be declared further on.
+data Call { name: Text, line: Int, argument_count: Size }
 
 type Compiler {
   input: Reader,
   story: Story = Story {},
   globals: Names = Names.new(),
+  function_names: Names = Names.new(),
+  functions: Map<Text, Function> = Map(),
+  calls: List<Call> = [],
   locals: List<Text> = [],  // in the order that they're on the stack
   loops: List<Loop> = [],
 }
@@ -24,16 +33,31 @@ pub fn compile(source: Str) -> Story {
 
   compiler.globals.check_all_declared("variable")
   compiler.story.global_count = compiler.globals.count()
+  compiler.link_functions()
   take compiler.story
+}
+
+fn Compiler.link_functions(edit self) {
+  @function_names.check_all_declared("function")
+  for call in @calls { call.check_count(@functions[call.name].parameter_count) }
+  @story.functions = @function_names.in_order().map(name => @functions[name].entry)
+}
+
+fn Call.check_count(self, wanted: Size) {
+  if @argument_count == wanted { return }
+  message = "`{@name}` takes {wanted.with_noun("value", "values")}, but got {@argument_count}"
+  fail Mistake { line: @line, message }
 }
 
 fn Compiler.declaration(edit self) {
   if @input.eat("var") {
     @global_variable()
+  } else if @input.eat("fn") {
+    @function()
   } else if @input.eat("on") {
     @handler()
   } else {
-    fail @input.expected("`var` or `on`")
+    fail @input.expected("`var`, `fn` or `on`")
   }
 }
 
@@ -46,17 +70,39 @@ fn Compiler.global_variable(edit self) {
   @return_nothing()
 }
 
+fn Compiler.function(edit self) {
+  name = @input.name()
+  _ = @function_names.declare(name, @input.line())
+  @input.skip("(")
+  parameter_count = @separated(")", (edit compiler) => compiler.add_local(compiler.input.name()))
+  @functions[name] = Function { entry: @body(), parameter_count }
+}
+
+// Compiles items with commas between them, up to the closing symbol, and returns how many there
+// were.
+fn Compiler.separated<E>(edit self, closer: Str, item: fn(edit Compiler) fails E) -> Size {
+  var count = 0
+  while not @input.eat(closer) {
+    item(edit self)
+    count += 1
+    if not @input.eat(",") and not @input.sees(closer) { fail @input.expected("`,` or `{closer}`") }
+  }
+
+  count
+}
+
 fn Compiler.handler(edit self) {
   @input.skip("start")
   if @story.on_start is not none { fail @input.mistake("there's already an `on start`") }
   @story.on_start = @body()
 }
 
-// Compiles a block that can be called, and returns its place.
+// Compiles a block that can be called, and returns its place. Its parameters are the locals so far.
 fn Compiler.body(edit self) -> Place {
   entry = @here()
   @block()
   @return_nothing()
+  @locals.clear()
   entry
 }
 

@@ -70,10 +70,18 @@ fn Compiler.primary(edit self) {
     @expression()
     @input.skip(")")
   } else if @input.sees_name() {
-    @variable(@input.name())
+    name = @input.name()
+    if @input.eat_on_line("(") { @call(name) } else { @variable(name) }
   } else {
     fail @input.expected("a value")
   }
+}
+
+fn Compiler.call(edit self, name: Str) {
+  line = @input.line()
+  argument_count = @separated(")", (edit compiler) => compiler.expression())
+  @calls.push(Call { name, line, argument_count })
+  @emit(:call(@function_names.mention(name, line), argument_count))
 }
 
 fn Compiler.variable(edit self, name: Str) {

@@ -10,6 +10,8 @@ pub fn Names.new() -> Names { Names {} }
 
 pub fn Names.count(self) -> Size { @entries.size }
 
+pub fn Names.in_order(self) -> List<Text> { @entries.keys() }
+
 pub fn Names.mention(edit self, name: Str, line: Int) -> Size {
   number = @entries.size
   @entries.get_or_insert(name, Entry { number, first_line: line }).number

@@ -55,8 +55,12 @@ fn Compiler.statement(edit self) {
   } else if @input.eat("continue") {
     @leave_pass()
     @emit(:jump(@loops[@loops.size - 1].again))
+  } else if @input.eat("return") {
+    if @input.peek().starts_line or @input.sees("}") { return @return_nothing() }
+    @expression()
+    @emit(:leave)
   } else if @input.sees_name() {
-    @assignment()
+    @call_or_assignment()
   } else {
     fail @input.expected("a statement")
   }
@@ -111,13 +115,18 @@ fn Compiler.leave_pass(edit self) {
 
 // The target is compiled as a value, and then its last instruction is turned from a read to a
 // write.
-fn Compiler.assignment(edit self) {
+fn Compiler.call_or_assignment(edit self) {
   @primary()
   fetch = @take_back()
   store: Op = match fetch {
     :local(slot) => :set_local(slot)
     :global(number) => :set_global(number)
-    else => panic("a name compiles to a read")
+    :call(_, _) => {
+      @emit(fetch)
+      @emit(:drop(1))
+      return
+    }
+    else => panic("what starts with a name ends with a read or a call")
   }
 
   operator = @eat_assignment()

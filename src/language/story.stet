@@ -39,13 +39,15 @@ pub type Op =
   | and_jump(Place)     // jumps if the top value doesn't hold, and otherwise drops it
   | or_jump(Place)      // jumps if the top value holds, and otherwise drops it
   | next_number(Place)  // pushes a loop's next number, or jumps if there are no more
-  | leave               // returns the top value
+  | call(function: Size, argument_count: Size)
+  | leave  // returns the top value
 
 pub data Story {
   code: List<Op> = [],
   lines: List<Int> = [],  // the line of the source that each instruction came from
   texts: List<Text> = [],
   text_ids: Map<Text, TextId> = Map(),
+  functions: List<Place> = [],
   global_count: Size = 0,
   setup: List<Place> = [],  // the code that gives each global its first value, in order
   on_start: Place? = none,

@@ -5,17 +5,24 @@ import /src/heap/value { Value }
 import /src/language/lexer { Mistake }
 import /src/language/story { Place, Story, TextId }
 import /src/objects/texts
-import ./operators { need_number, show }
+import ./operators { fault, need_number, show }
 
 // The story's texts and globals are in two objects at the bottom of the stack, and aren't roots of
 // their own. So a minor collection only visits those that have changed, however many there are.
 const texts_root = 0
 const globals_root = 1
 
+// Beyond this, a story is taken to be recursing forever.
+const max_call_depth = 100_000
+
+// What to go back to when a call returns.
+data Caller { next: Place, base: Size }
+
 pub type Machine {
   pub readonly story: Story,
   pub heap: Heap,
   pub output: List<u8>,  // what the story has said, as UTF-8
+  callers: List<Caller>,
   scratch: List<u8>,
 }
 
@@ -28,7 +35,7 @@ pub fn Machine.new(take story: Story, settings: Settings) -> Machine {
     heap.set(heap.roots[texts_root], id, value)
   }
 
-  Machine { story, heap, output: [], scratch: [] }
+  Machine { story, heap, output: [], callers: [], scratch: [] }
 }
 
 pub fn Machine.text(self, id: TextId) -> Value { @heap.get(@heap.roots[texts_root], id) }
@@ -42,7 +49,7 @@ pub fn Machine.start(edit self) {
 // Runs the code at `entry` until it returns.
 pub fn Machine.run(edit self, entry: Place) -> Value {
   var next = entry
-  base = @heap.roots.size
+  var base = @heap.roots.size  // where the running call's locals start
   {
     loop {
       op = @story.code[next]
@@ -83,11 +90,23 @@ pub fn Machine.run(edit self, entry: Place) -> Value {
         :and_jump(to) => if @heap.top().holds() { @heap.pop() } else { next = to }
         :or_jump(to) => if @heap.top().holds() { next = to } else { @heap.pop() }
         :next_number(exit) => if not @push_next_number() { next = exit }
-        :leave => return @heap.pop()
+        :call(function, argument_count) => {
+          if @callers.size == max_call_depth { fail fault("calls are nested too deeply") }
+          @callers.push(Caller { next, base })
+          next = @story.functions[function]
+          base = @heap.roots.size - argument_count
+        }
+        :leave => {
+          answer = @heap.pop()
+          @heap.roots.truncate(base)
+          caller = @callers.pop() else return answer
+          (next, base) = (caller.next, caller.base)
+          @heap.push(answer)
+        }
       }
     }
-  } catch fault {
-    fail Mistake { line: @story.lines[next - 1], message: fault.message }
+  } catch e {
+    fail Mistake { line: @story.lines[next - 1], message: e.message }
   }
 }
 

@@ -35,3 +35,15 @@ test "globals are set in order, and can be named before they're declared" {
 }
 
 expect run("if true \{ ".repeat(1000)) == "line 1: this is nested too deeply"
+
+test play {
+  `on start { say twice("a") } fn twice(text,) { return text + text }` => "aa"
+  `fn f(n) { if n < 2 { return n } return f(n - 1) + f(n - 2) } on start { say f(10) }` => "55"
+  `fn f(a, b) { for n in a to b { return n } } on start { f(1, 2) say "{f(3, 4)} {f(1, 0)}" }` => "3 nothing"
+  "fn f() \{ return\nsay 1 } on start \{ say f() }" => "nothing"
+  `on start { f() }`                                => "line 1: there's no function called `f`"
+  `on start { f() } fn f(a) {}`                     => "line 1: `f` takes 1 value, but got 0"
+  `fn f(a b) {}`                                    => "line 1: expected `,` or `)`, but found `b`"
+  `fn f(a) {} fn g() { say a }`                     => "line 1: there's no variable called `a`"
+  `fn f() { f() } on start { f() }`                 => "line 1: calls are nested too deeply"
+}
