@@ -5,7 +5,7 @@ import /src/heap/value { Number, Value, nothing }
 import ./lexer { Mistake }
 import ./names { Names }
 import ./reader { Reader }
-import ./story { Op, Operator, Place, Story }
+import ./story { Op, Operator, Place, Story, TextId }
 
 data Function { entry: Place, parameter_count: Size }
 
@@ -14,7 +14,7 @@ data Call { name: Text, line: Int, argument_count: Size }
 
 type Compiler {
   input: Reader,
-  story: Story = Story {},
+  story: Story = Story.new(),
   globals: Names = Names.new(),
   function_names: Names = Names.new(),
   functions: Map<Text, Function> = Map(),
@@ -52,12 +52,14 @@ fn Call.check_count(self, wanted: Size) {
 fn Compiler.declaration(edit self) {
   if @input.eat("var") {
     @global_variable()
+  } else if @input.eat("thing") {
+    @global_thing()
   } else if @input.eat("fn") {
     @function()
   } else if @input.eat("on") {
     @handler()
   } else {
-    fail @input.expected("`var`, `fn` or `on`")
+    fail @input.expected("`var`, `thing`, `fn` or `on`")
   }
 }
 
@@ -68,6 +70,17 @@ fn Compiler.global_variable(edit self) {
   @expression()
   @emit(:set_global(number))
   @return_nothing()
+}
+
+// The thing exists before any setup runs, so that things can name each other in any order.
+fn Compiler.global_thing(edit self) {
+  number = @globals.declare(@input.name(), @input.line())
+  @story.things.push(number)
+  @story.setup.push(@here())
+  @emit(:global(number))
+  @input.skip("\{")
+  _ = @fields()
+  @emit(:leave)
 }
 
 fn Compiler.function(edit self) {
@@ -131,6 +144,7 @@ fn Compiler.land(edit self, jump: Place) {
     :jump(_) => :jump(@here())
     :jump_unless(_) => :jump_unless(@here())
     :next_number(_) => :next_number(@here())
+    :next_item(_) => :next_item(@here())
     :and_jump(_) => :and_jump(@here())
     :or_jump(_) => :or_jump(@here())
     else => panic("only a jump can land")

@@ -21,7 +21,7 @@ fn Compiler.expression(edit self, above: Level? = none) {
     @expression(:sign)
     @emit(:apply(:subtract))
   } else {
-    @primary()
+    @operand()
   }
 
   loop {
@@ -54,6 +54,45 @@ fn Compiler.eat_operator(edit self, above: Level?) -> Operator? {
   none
 }
 
+// Compiles a value, and the fields and items that are taken from it.
+fn Compiler.operand(edit self) {
+  @primary()
+  loop {
+    if @input.eat_on_line(".") {
+      @emit(:field(@field_name()))
+    } else if @input.eat_on_line("[") {
+      @expression()
+      @input.skip("]")
+      @emit(:indexed)
+    } else {
+      return
+    }
+  }
+}
+
+// A keyword can name a field, as in `door.to`.
+fn Compiler.field_name(edit self) -> TextId {
+  name = @input.eat_kind(:word) else fail @input.expected("a field's name")
+  @story.intern(name)
+}
+
+// Compiles fields up to the closing brace, and returns how many there were.
+fn Compiler.fields(edit self) -> Size {
+  @separated("}", (edit compiler) => {
+    name = compiler.field_name()
+    compiler.input.skip(":")
+    compiler.expression()
+    compiler.emit(:add_field(name))
+  })
+}
+
+fn Compiler.items(edit self) -> Size {
+  @separated("]", (edit compiler) => {
+    compiler.expression()
+    compiler.emit(:add_item)
+  })
+}
+
 fn Compiler.primary(edit self) {
   if @input.eat_kind(:number) is some(digits) {
     number = parse_number(digits) else fail @input.mistake("a number has at most 18 digits")
@@ -69,6 +108,14 @@ fn Compiler.primary(edit self) {
   } else if @input.eat("(") {
     @expression()
     @input.skip(")")
+  } else if @input.eat("[") {
+    create = @emit(:new_list(0))
+    count = @items()
+    @story.code[create] = :new_list(count)
+  } else if @input.eat("\{") {
+    create = @emit(:new_thing(0))
+    count = @fields()
+    @story.code[create] = :new_thing(count)
   } else if @input.sees_name() {
     name = @input.name()
     if @input.eat_on_line("(") { @call(name) } else { @variable(name) }

@@ -91,9 +91,9 @@ fn Compiler.for_statement(edit self) {
   name = @input.name()
   @input.skip("in")
   @expression()
-  @input.skip("to")
-  @expression()
-  step = @emit(:next_number(0))
+  is_counting = @input.eat("to")
+  if is_counting { @expression() } else { @emit(:push(Value.of_number(0))) }
+  step = @emit(if is_counting { :next_number(0) } else { :next_item(0) })
   @locals.grow_by(2, "")
   @add_local(name)
   @loop_body(step, step, outer_count + 2)
@@ -116,11 +116,15 @@ fn Compiler.leave_pass(edit self) {
 // The target is compiled as a value, and then its last instruction is turned from a read to a
 // write.
 fn Compiler.call_or_assignment(edit self) {
-  @primary()
+  @operand()
   fetch = @take_back()
-  store: Op = match fetch {
-    :local(slot) => :set_local(slot)
-    :global(number) => :set_global(number)
+
+  // `kept` counts the values that say where to write, which a `+=` needs twice.
+  (store, kept) = match fetch {
+    :local(slot) => (Op.set_local(slot), 0)
+    :global(number) => (Op.set_global(number), 0)
+    :field(name) => (Op.set_field(name), 1)
+    :indexed => (Op.set_indexed, 2)
     :call(_, _) => {
       @emit(fetch)
       @emit(:drop(1))
@@ -130,7 +134,11 @@ fn Compiler.call_or_assignment(edit self) {
   }
 
   operator = @eat_assignment()
-  if operator is not none { @emit(fetch) }
+  if operator is not none {
+    if kept > 0 { @emit(:duplicate(kept)) }
+    @emit(fetch)
+  }
+
   @expression()
   if operator is some(change) { @emit(:apply(change)) }
   @emit(store)

@@ -7,6 +7,9 @@ pub type Place = Size
 // A position in a story's table of texts.
 pub type TextId = Size
 
+// The field by which a thing is shown. Every story has this text.
+pub const name_field: TextId = 0
+
 pub table Operator | symbol: Str {
   add              | "+"
   subtract         | "-"
@@ -26,10 +29,19 @@ pub type Op =
   | push(Value)  // never a pointer
   | push_text(TextId)
   | drop(Size)
+  | duplicate(Size)  // pushes this many values again
   | local(Size)
   | set_local(Size)
   | global(Size)
   | set_global(Size)
+  | new_list(capacity: Size)
+  | add_item  // appends the top value to the list below it, which stays
+  | new_thing(capacity: Size)
+  | add_field(TextId)  // sets a field of the thing below the top value, which stays
+  | field(TextId)
+  | set_field(TextId)
+  | indexed
+  | set_indexed
   | apply(Operator)
   | invert
   | join(Size)  // shows this many values as one text
@@ -39,6 +51,7 @@ pub type Op =
   | and_jump(Place)     // jumps if the top value doesn't hold, and otherwise drops it
   | or_jump(Place)      // jumps if the top value holds, and otherwise drops it
   | next_number(Place)  // pushes a loop's next number, or jumps if there are no more
+  | next_item(Place)
   | call(function: Size, argument_count: Size)
   | leave  // returns the top value
 
@@ -49,8 +62,15 @@ pub data Story {
   text_ids: Map<Text, TextId> = Map(),
   functions: List<Place> = [],
   global_count: Size = 0,
+  things: List<Size> = [],  // the globals that hold an empty thing before the setup runs
   setup: List<Place> = [],  // the code that gives each global its first value, in order
   on_start: Place? = none,
+}
+
+pub fn Story.new() -> Story {
+  var story = Story {}
+  _ = story.intern("name")
+  story
 }
 
 pub fn Story.intern(edit self, text: Str) -> TextId {

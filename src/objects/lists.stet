@@ -47,6 +47,21 @@ pub fn append(edit heap: Heap, list: Value, item: Value) {
   heap.set(moved, count_field, Value.of_number(count + 1))
 }
 
+// Returns a new list with the items of both.
+pub fn concatenate(edit heap: Heap, first: Value, second: Value) -> Value {
+  heap.push(second)
+  heap.push(first)
+  both = create(edit heap, items(heap, first).size + items(heap, second).size)
+
+  // There's room for every item, so nothing moves from here on.
+  for _ in 0..2 {
+    source = heap.pop()
+    for index in 0..items(heap, source).size { append(edit heap, both, items(heap, source)[index]) }
+  }
+
+  both
+}
+
 // Removes one item and closes the gap. This never allocates.
 pub fn remove_at(edit heap: Heap, list: Value, index: Int) {
   last = items(heap, list).size - 1

@@ -1,11 +1,15 @@
 // Runs a story's code. The machine's stack is the heap's list of roots, so whatever the story is
 // working on survives a collection.
+part access
+
 import /src/heap/heap { Heap, Settings }
 import /src/heap/value { Value }
 import /src/language/lexer { Mistake }
 import /src/language/story { Place, Story, TextId }
+import /src/objects/lists
 import /src/objects/texts
-import ./operators { fault, need_number, show }
+import /src/objects/things
+import ./operators { fault, need, need_number, show, sort_of }
 
 // The story's texts and globals are in two objects at the bottom of the stack, and aren't roots of
 // their own. So a minor collection only visits those that have changed, however many there are.
@@ -35,6 +39,11 @@ pub fn Machine.new(take story: Story, settings: Settings) -> Machine {
     heap.set(heap.roots[texts_root], id, value)
   }
 
+  for number in story.things {
+    thing = things.create(edit heap, 0)
+    heap.set(heap.roots[globals_root], number, thing)
+  }
+
   Machine { story, heap, output: [], callers: [], scratch: [] }
 }
 
@@ -58,6 +67,7 @@ pub fn Machine.run(edit self, entry: Place) -> Value {
         :push(value) => @heap.push(value)
         :push_text(id) => @heap.push(@text(id))
         :drop(count) => @drop(count)
+        :duplicate(count) => for _ in 0..count { @heap.push(@heap.roots[@heap.roots.size - count]) }
         :local(slot) => @heap.push(@heap.roots[base + slot])
         :set_local(slot) => {
           value = @heap.pop()
@@ -67,6 +77,32 @@ pub fn Machine.run(edit self, entry: Place) -> Value {
         :set_global(number) => {
           value = @heap.pop()
           @heap.set(@heap.roots[globals_root], number, value)
+        }
+        :new_list(capacity) => @heap.push(lists.create(edit @heap, capacity))
+        :add_item => {
+          item = @heap.pop()
+          lists.append(edit @heap, @heap.top(), item)
+        }
+        :new_thing(capacity) => @heap.push(things.create(edit @heap, capacity))
+        :add_field(name) => {
+          value = @heap.pop()
+          things.set(edit @heap, @need_thing(@heap.top(), name), Value.of_number(name), value)
+        }
+        :field(name) => {
+          thing = @heap.pop()
+          @heap.push(things.get(@heap, @need_thing(thing, name), Value.of_number(name)))
+        }
+        :set_field(name) => {
+          (value, thing) = (@heap.pop(), @heap.pop())
+          things.set(edit @heap, @need_thing(thing, name), Value.of_number(name), value)
+        }
+        :indexed => {
+          (position, owner) = (@heap.pop(), @heap.pop())
+          @heap.push(@get_indexed(owner, position))
+        }
+        :set_indexed => {
+          (value, position, owner) = (@heap.pop(), @heap.pop(), @heap.pop())
+          @set_indexed(owner, position, value)
         }
         :apply(operator) => {
           right = @heap.pop()
@@ -90,6 +126,7 @@ pub fn Machine.run(edit self, entry: Place) -> Value {
         :and_jump(to) => if @heap.top().holds() { @heap.pop() } else { next = to }
         :or_jump(to) => if @heap.top().holds() { next = to } else { @heap.pop() }
         :next_number(exit) => if not @push_next_number() { next = exit }
+        :next_item(exit) => if not @push_next_item() { next = exit }
         :call(function, argument_count) => {
           if @callers.size == max_call_depth { fail fault("calls are nested too deeply") }
           @callers.push(Caller { next, base })

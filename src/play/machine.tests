@@ -47,3 +47,32 @@ test play {
   `fn f(a) {} fn g() { say a }`                     => "line 1: there's no variable called `a`"
   `fn f() { f() } on start { f() }`                 => "line 1: calls are nested too deeply"
 }
+
+test "lists" {
+  expect run(`var a = [1, "b{2}", [], {}] a[1] += 4 a[3] = a say a + [a[3][2]]`)
+    == "[5, b2, a list, a thing, b2]"
+  expect run(`for item in ["a", "b"] + ["c"] { if item != "b" { say item } }`) == "a\nc"
+  expect run(`var a = [] say "{a == a} {a == []}"`) == "true false"
+  expect run("say [1][0]") == "line 1: there's no item 0 in a list of 1"
+  expect run("var a = [1] a[2] = 1") == "line 1: there's no item 2 in a list of 1"
+  expect run("say 1[1]") == "line 1: `[]` needs a list or a thing, but got a number"
+  expect run(`for a in "b" {}`) == "line 1: `for` needs a list, but got a text"
+}
+
+test "things" {
+  expect run(`var a = { name: "box", n: 1, n: 2 } a.n += 1 a.to = a say "{a.to} {a.n} {a.lid}"`)
+    == "box 3 nothing"
+  expect run(`var a = {} a["d" + "oor"] = 1 a["k{1}"] = 2 a["k{1}"] += a.door say a["k" + "1"]`)
+    == "3"
+  expect run("say nothing.door") == "line 1: `.door` needs a thing, but got nothing"
+  expect run(`say {}[1]`) == "line 1: a thing's `[]` needs a text, but got a number"
+}
+
+test "declared things can name each other in any order" {
+  expect play(`
+    thing hall { name: "Hall", down: cellar }
+    thing cellar { name: "Cellar", up: hall }
+    on start { say [hall.down, hall.down.up] }
+    `)
+    == "[Cellar, Hall]"
+}

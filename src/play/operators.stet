@@ -1,8 +1,11 @@
 // What a story's operators do, and how its values are shown.
+import /src/heap/header { Kind }
 import /src/heap/heap { Heap }
 import /src/heap/value { Number, Value }
-import /src/language/story { Operator }
+import /src/language/story { Operator, name_field }
+import /src/objects/lists
 import /src/objects/texts
+import /src/objects/things
 
 // A story asked for something that can't be done. The machine adds the line.
 pub data Fault { message: Text }
@@ -21,11 +24,33 @@ pub fn need_number(heap: Heap, value: Value, user: Str) -> Number {
   value.number() else fail fault("{user} needs a number, but got {sort_of(heap, value)}")
 }
 
+pub fn need(heap: Heap, value: Value, kind: Kind, user: Str) {
+  if heap.kind(value) != kind {
+    fail fault("{user} needs a {kind.name}, but got {sort_of(heap, value)}")
+  }
+}
+
 pub fn show(heap: Heap, value: Value, edit out: List<u8>) {
-  if value.number() is some(number) {
-    out.extend_number(number, 10)
-  } else if heap.kind(value) == :text {
-    texts.add_bytes(heap, value, edit out)
+  if heap.kind(value) != :list { return show_item(heap, value, edit out) }
+  out.push('[')
+  show_items(heap, value, ", ", edit out)
+  out.push(']')
+}
+
+pub fn show_items(heap: Heap, list: Value, separator: Str, edit out: List<u8>) {
+  for index, item in lists.items(heap, list) {
+    if index > 0 { out.extend(separator) }
+    show_item(heap, item, edit out)
+  }
+}
+
+// This doesn't look inside a list, which may hold itself.
+fn show_item(heap: Heap, value: Value, edit out: List<u8>) {
+  if value.number() is some(number) { return out.extend_number(number, 10) }
+  is_thing = heap.kind(value) == :thing
+  text = if is_thing { things.get(heap, value, Value.of_number(name_field)) } else { value }
+  if heap.kind(text) == :text {
+    texts.add_bytes(heap, text, edit out)
   } else {
     out.extend(sort_of(heap, value))
   }
@@ -64,6 +89,7 @@ fn apply_to_others(edit heap: Heap, operator: Operator, a: Value, b: Value) -> V
     (:not_equal, _, _) => Value.of_truth(not texts.are_equal(heap, a, b))
     (:add, some(:text), some(:text)) =>
       texts.create(edit heap, texts.read(heap, a) + texts.read(heap, b))
+    (:add, some(:list), some(:list)) => lists.concatenate(edit heap, a, b)
     else => fail fault("`{operator.symbol}` can't take {sort_of(heap, a)} and {sort_of(heap, b)}")
   }
 }

@@ -1,0 +1,51 @@
+// Reading and writing the items of lists and the fields of things.
+part of machine
+
+fn Machine.need_thing(self, value: Value, name: TextId) -> Value {
+  if @heap.kind(value) == :thing { return value }
+  fail fault("`.{@story.texts[name]}` needs a thing, but got {sort_of(@heap, value)}")
+}
+
+// `thing["door"]` and `thing.door` are the same field, so a text that the source has is always
+// turned into its number.
+fn Machine.key_for(self, name: Value) -> Value {
+  need(@heap, name, :text, "a thing's `[]`")
+  if @story.text_ids.get(texts.read(@heap, name)) is some(id) { Value.of_number(id) } else { name }
+}
+
+// A story counts items from 1.
+fn Machine.index_in(self, list: Value, position: Value) -> Size {
+  if @heap.kind(list) != :list {
+    fail fault("`[]` needs a list or a thing, but got {sort_of(@heap, list)}")
+  }
+
+  number = need_number(@heap, position, "a list's `[]`")
+  count = lists.items(@heap, list).size
+  if not 1 <= number <= count { fail fault("there's no item {number} in a list of {count}") }
+  number - 1
+}
+
+fn Machine.get_indexed(self, owner: Value, position: Value) -> Value {
+  if @heap.kind(owner) == :thing { return things.get(@heap, owner, @key_for(position)) }
+  index = @index_in(owner, position)
+  lists.items(@heap, owner)[index]
+}
+
+fn Machine.set_indexed(edit self, owner: Value, position: Value, value: Value) {
+  if @heap.kind(owner) == :thing {
+    things.set(edit @heap, owner, @key_for(position), value)
+  } else {
+    lists.set(edit @heap, owner, @index_in(owner, position), value)
+  }
+}
+
+// The stack ends with the loop's list, and the number of items that have been visited.
+fn Machine.push_next_item(edit self) -> Bool {
+  at = @heap.roots.size - 2
+  need(@heap, @heap.roots[at], :list, "`for`")
+  index = @heap.roots[at + 1].known_number()
+  item = lists.items(@heap, @heap.roots[at]).get(index) else return false
+  @heap.roots[at + 1] = Value.of_number(index + 1)
+  @heap.push(item)
+  true
+}
