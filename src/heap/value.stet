@@ -8,6 +8,8 @@ pub const max_number = 999_999_999_999_999_999
 
 pub type Number = Int where -max_number <= it <= max_number
 
+pub fn parse_number(text: Str) -> Number? { Number.of(try text.to_int()) }
+
 // The position of a word in the heap.
 pub type Address = Size
 

@@ -1,11 +1,11 @@
 // Compiles a story in one pass. This file has the declarations at its top level.
 part expressions, statements
 
-import /src/heap/value { Number, Value, nothing }
+import /src/heap/value { Value, nothing, parse_number }
 import ./lexer { Mistake }
 import ./names { Names }
 import ./reader { Reader }
-import ./story { Op, Operator, Place, Story, TextId }
+import ./story { Builtin, Op, Operator, Place, Story, TextId }
 
 data Function { entry: Place, parameter_count: Size }
 
@@ -85,6 +85,7 @@ fn Compiler.global_thing(edit self) {
 
 fn Compiler.function(edit self) {
   name = @input.name()
+  if Builtin.from_name(name) is not none { fail @input.mistake("`{name}` is a built-in function") }
   _ = @function_names.declare(name, @input.line())
   @input.skip("(")
   parameter_count = @separated(")", (edit compiler) => compiler.add_local(compiler.input.name()))

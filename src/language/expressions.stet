@@ -127,8 +127,14 @@ fn Compiler.primary(edit self) {
 fn Compiler.call(edit self, name: Str) {
   line = @input.line()
   argument_count = @separated(")", (edit compiler) => compiler.expression())
-  @calls.push(Call { name, line, argument_count })
-  @emit(:call(@function_names.mention(name, line), argument_count))
+  call = Call { name, line, argument_count }
+  if Builtin.from_name(name) is some(builtin) {
+    call.check_count(builtin.parameter_count)
+    @emit(:call_builtin(builtin))
+  } else {
+    @calls.push(call)
+    @emit(:call(@function_names.mention(name, line), argument_count))
+  }
 }
 
 fn Compiler.variable(edit self, name: Str) {
@@ -138,8 +144,6 @@ fn Compiler.variable(edit self, name: Str) {
     @emit(:global(@globals.mention(name, @input.line())))
   }
 }
-
-fn parse_number(digits: Str) -> Number? { Number.of(try digits.to_int()) }
 
 // Compiles a text whose first piece has been read.
 fn Compiler.text_from(edit self, first_piece: Str) {

@@ -125,7 +125,7 @@ fn Compiler.call_or_assignment(edit self) {
     :global(number) => (Op.set_global(number), 0)
     :field(name) => (Op.set_field(name), 1)
     :indexed => (Op.set_indexed, 2)
-    :call(_, _) => {
+    :call(_, _) | :call_builtin(_) => {
       @emit(fetch)
       @emit(:drop(1))
       return

@@ -1,4 +1,5 @@
 // A compiled story: code for a stack machine, and the tables that go with it.
+import /src/heap/header { Kind }
 import /src/heap/value { Value }
 
 // A position in a story's code.
@@ -22,6 +23,21 @@ pub table Operator | symbol: Str {
   at_most          | "<="
   greater          | ">"
   at_least         | ">="
+}
+
+// `first` is the kind that the first argument has to be, if only one will do.
+pub table Builtin | label: Str  | parameter_count: Size | first: Kind? {
+  size            | "`size`"    | 1                     | none
+  has             | "`has`"     | 2                     | :list
+  push            | "`push`"    | 2                     | :list
+  pop             | "`pop`"     | 1                     | :list
+  remove          | "`remove`"  | 2                     | :list
+  fields          | "`fields`"  | 1                     | :thing
+  split           | "`split`"   | 1                     | :text
+  join            | "`join`"    | 2                     | :list
+  capital         | "`capital`" | 1                     | :text
+  number          | "`number`"  | 1                     | :text
+  random          | "`random`"  | 1                     | none
 }
 
 // An instruction takes its operands from the top of the stack, and leaves its result there.
@@ -53,6 +69,7 @@ pub type Op =
   | next_number(Place)  // pushes a loop's next number, or jumps if there are no more
   | next_item(Place)
   | call(function: Size, argument_count: Size)
+  | call_builtin(Builtin)
   | leave  // returns the top value
 
 pub data Story {

@@ -6,6 +6,7 @@
 import /src/heap/header { FieldCount, Kind }
 import /src/heap/heap { Heap }
 import /src/heap/value { Value, nothing }
+import ./texts
 
 const count_field = 0
 const slots_field = 1
@@ -17,6 +18,16 @@ pub fn create(edit heap: Heap, capacity: FieldCount, kind: Kind = :list) -> Valu
   heap.set(list, count_field, Value.of_number(0))
   heap.set(list, slots_field, heap.pop())
   list
+}
+
+pub fn of_texts(edit heap: Heap, contents: [Str]) -> Value {
+  heap.push(create(edit heap, contents.size))
+  for content in contents {
+    text = texts.create(edit heap, content)
+    append(edit heap, heap.top(), text)
+  }
+
+  heap.pop()
 }
 
 pub fn items(heap: Heap, list: Value) -> [Value] {

@@ -1,5 +1,4 @@
 import ./fixtures { restless_heap }
-import ./texts
 
 type Step = append(u8) | replace(at: u8, u8) | remove(at: u8)
 

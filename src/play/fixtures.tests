@@ -13,7 +13,7 @@ const busy_settings: List<Settings> = [
 // Returns what the story prints, followed by its mistake if it has one.
 pub fn play_with(settings: Settings, source: Str) -> Text {
   story = compile(source) catch e { return "line {e.line}: {e.message}" }
-  var machine = Machine.new(story, settings)
+  var machine = Machine.new(story, settings, seed: 1)
   machine.start() catch e {
     return "{machine.output.utf8_lossy()}line {e.line}: {e.message}"
   }

@@ -1,15 +1,17 @@
 // Runs a story's code. The machine's stack is the heap's list of roots, so whatever the story is
 // working on survives a collection.
-part access
+part access, builtins
 
+import random
+import unicode
 import /src/heap/heap { Heap, Settings }
-import /src/heap/value { Value }
+import /src/heap/value { Value, nothing, parse_number }
 import /src/language/lexer { Mistake }
-import /src/language/story { Place, Story, TextId }
+import /src/language/story { Builtin, Place, Story, TextId }
 import /src/objects/lists
 import /src/objects/texts
 import /src/objects/things
-import ./operators { fault, need, need_number, show, sort_of }
+import ./operators { fault, need, need_number, show, show_items, sort_of }
 
 // The story's texts and globals are in two objects at the bottom of the stack, and aren't roots of
 // their own. So a minor collection only visits those that have changed, however many there are.
@@ -26,11 +28,12 @@ pub type Machine {
   pub readonly story: Story,
   pub heap: Heap,
   pub output: List<u8>,  // what the story has said, as UTF-8
+  dice: random.Rng,
   callers: List<Caller>,
   scratch: List<u8>,
 }
 
-pub fn Machine.new(take story: Story, settings: Settings) -> Machine {
+pub fn Machine.new(take story: Story, settings: Settings, seed: Int) -> Machine {
   var heap = Heap.new(settings)
   heap.push(heap.allocate(:slots, story.texts.size))
   heap.push(heap.allocate(:slots, story.global_count))
@@ -44,7 +47,7 @@ pub fn Machine.new(take story: Story, settings: Settings) -> Machine {
     heap.set(heap.roots[globals_root], number, thing)
   }
 
-  Machine { story, heap, output: [], callers: [], scratch: [] }
+  Machine { story, heap, output: [], dice: random.new(seed), callers: [], scratch: [] }
 }
 
 pub fn Machine.text(self, id: TextId) -> Value { @heap.get(@heap.roots[texts_root], id) }
@@ -133,6 +136,7 @@ pub fn Machine.run(edit self, entry: Place) -> Value {
           next = @story.functions[function]
           base = @heap.roots.size - argument_count
         }
+        :call_builtin(builtin) => @call_builtin(builtin)
         :leave => {
           answer = @heap.pop()
           @heap.roots.truncate(base)

@@ -1,0 +1,86 @@
+// The functions that every story has.
+part of machine
+
+// The arguments stay on the stack until the answer is ready.
+fn Machine.call_builtin(edit self, builtin: Builtin) {
+  first = @heap.roots[@heap.roots.size - builtin.parameter_count]
+  last = @heap.top()
+  if builtin.first is some(kind) { need(@heap, first, kind, builtin.label) }
+  answer = match builtin {
+    :size => Value.of_number(@size_of(first))
+    :has => Value.of_truth(@find_item(first, last) is not none)
+    :push => {
+      lists.append(edit @heap, first, last)
+      nothing
+    }
+    :pop => @pop_item(first)
+    :remove => {
+      found = @find_item(first, last)
+      if found is some(index) { lists.remove_at(edit @heap, first, index) }
+      Value.of_truth(found is not none)
+    }
+    :fields => @field_names(first)
+    :split => {
+      text = texts.read(@heap, first)
+      lists.of_texts(edit @heap, text.words().list())
+    }
+    :join => {
+      need(@heap, last, :text, builtin.label)
+      @scratch.clear()
+      show_items(@heap, first, texts.read(@heap, last), edit @scratch)
+      texts.create(edit @heap, @scratch)
+    }
+    :capital => texts.create(edit @heap, capitalized(texts.read(@heap, first)))
+    :number => parse_number(texts.read(@heap, first)).map(n => Value.of_number(n)) else nothing
+    :random => {
+      sides = need_number(@heap, first, builtin.label)
+      if sides < 1 {
+        fail fault("`random` needs a number above 0, but got {sides}")
+      }
+
+      Value.of_number(1 + @dice.below(sides))
+    }
+  }
+
+  @drop(builtin.parameter_count)
+  @heap.push(answer)
+}
+
+fn Machine.size_of(self, value: Value) -> Size {
+  match @heap.kind(value) {
+    some(:list) => lists.items(@heap, value).size
+    some(:thing) => things.field_count(@heap, value)
+    some(:text) => texts.read(@heap, value).char_count()
+    else => fail fault("`size` needs a list, a thing or a text, but got {sort_of(@heap, value)}")
+  }
+}
+
+fn Machine.find_item(self, list: Value, wanted: Value) -> Int? {
+  lists.items(@heap, list).find_where(item => texts.are_equal(@heap, item, wanted))
+}
+
+fn Machine.pop_item(edit self, list: Value) -> Value {
+  item = lists.items(@heap, list).last() else return nothing
+  lists.remove_at(edit @heap, list, lists.items(@heap, list).size - 1)
+  item
+}
+
+fn Machine.field_names(edit self, thing: Value) -> Value {
+  count = things.field_count(@heap, thing)
+  @heap.push(thing)
+  names = lists.create(edit @heap, count)
+  moved = @heap.pop()
+
+  // There's room for every name, so nothing moves from here on.
+  for index in 0..count {
+    key = things.key_at(@heap, moved, index)
+    lists.append(edit @heap, names, if key.number() is some(id) { @text(id) } else { key })
+  }
+
+  names
+}
+
+fn capitalized(text: Str) -> Text {
+  (first, size) = text.bytes.decode_char(0) else return ""
+  "{unicode.title_char(first)}{text[size..]}"
+}
