@@ -1,11 +1,12 @@
 // Compiles a story in one pass. This file has the declarations at its top level.
-part expressions, statements
+part expressions, handlers, statements
 
 import /src/heap/value { Value, nothing, parse_number }
 import ./lexer { Mistake }
 import ./names { Names }
+import ./patterns
 import ./reader { Reader }
-import ./story { Builtin, Op, Operator, Place, Story, TextId }
+import ./story { Builtin, Element, Hook, Op, Operator, Place, Rule, Story, TextId }
 
 data Function { entry: Place, parameter_count: Size }
 
@@ -21,6 +22,7 @@ type Compiler {
   calls: List<Call> = [],
   locals: List<Text> = [],  // in the order that they're on the stack
   loops: List<Loop> = [],
+  can_pass: Bool = false,
 }
 
 pub fn compile(source: Str) -> Story {
@@ -103,12 +105,6 @@ fn Compiler.separated<E>(edit self, closer: Str, item: fn(edit Compiler) fails E
   }
 
   count
-}
-
-fn Compiler.handler(edit self) {
-  @input.skip("start")
-  if @story.on_start is not none { fail @input.mistake("there's already an `on start`") }
-  @story.on_start = @body()
 }
 
 // Compiles a block that can be called, and returns its place. Its parameters are the locals so far.

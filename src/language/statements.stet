@@ -59,6 +59,11 @@ fn Compiler.statement(edit self) {
     if @input.peek().starts_line or @input.sees("}") { return @return_nothing() }
     @expression()
     @emit(:leave)
+  } else if @input.eat("pass") {
+    if not @can_pass { fail @input.mistake("only a command's handler can `pass`") }
+    @emit(:pass)
+  } else if @input.eat("quit") {
+    @emit(:quit)
   } else if @input.sees_name() {
     @call_or_assignment()
   } else {

@@ -8,8 +8,10 @@ pub type Place = Size
 // A position in a story's table of texts.
 pub type TextId = Size
 
-// The field by which a thing is shown. Every story has this text.
+// Every story has these texts. A thing is shown by its `name`, and a player can call it by the
+// words there or in its `words`.
 pub const name_field: TextId = 0
+pub const words_field: TextId = 1
 
 pub table Operator | symbol: Str {
   add              | "+"
@@ -71,6 +73,15 @@ pub type Op =
   | call(function: Size, argument_count: Size)
   | call_builtin(Builtin)
   | leave  // returns the top value
+  | pass   // leaves a command's handler, so that the next parse is tried
+  | quit
+
+pub type Hook = start | turn | reach
+
+// A part of a pattern. A slot is the number of one of its handler's parameters.
+pub type Element = word(choices: List<TextId>) | thing(slot: Size) | text(slot: Size)
+
+pub data Rule { elements: List<Element>, slot_count: Size, entry: Place }
 
 pub data Story {
   code: List<Op> = [],
@@ -79,14 +90,15 @@ pub data Story {
   text_ids: Map<Text, TextId> = Map(),
   functions: List<Place> = [],
   global_count: Size = 0,
-  things: List<Size> = [],  // the globals that hold an empty thing before the setup runs
-  setup: List<Place> = [],  // the code that gives each global its first value, in order
-  on_start: Place? = none,
+  things: List<Size> = [],         // the globals that hold an empty thing before the setup runs
+  setup: List<Place> = [],         // the code that gives each global its first value, in order
+  hooks: [Place?; 3] = [none; 3],  // one for each Hook
+  rules: List<Rule> = [],
 }
 
 pub fn Story.new() -> Story {
   var story = Story {}
-  _ = story.intern("name")
+  for field in ["name", "words"] { _ = story.intern(field) }
   story
 }
 

@@ -1,6 +1,7 @@
 import /src/heap/heap { Settings }
 import /src/language/compiler { compile }
-import ./machine { Machine }
+import /src/language/lexer { Mistake }
+import ./machine { Machine, Quit }
 
 // No test's story fills this nursery, so it shows what a story does with no collector at all.
 pub const never_collecting = Settings { nursery_size: 1 << 17, old_size: 1 }
@@ -14,7 +15,7 @@ const busy_settings: List<Settings> = [
 pub fn play_with(settings: Settings, source: Str) -> Text {
   story = compile(source) catch e { return "line {e.line}: {e.message}" }
   var machine = Machine.new(story, settings, seed: 1)
-  machine.start() catch e {
+  (machine.start() catch Quit(_) {}) catch Mistake(e) {
     return "{machine.output.utf8_lossy()}line {e.line}: {e.message}"
   }
 

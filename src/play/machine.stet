@@ -7,11 +7,11 @@ import unicode
 import /src/heap/heap { Heap, Settings }
 import /src/heap/value { Value, nothing, parse_number }
 import /src/language/lexer { Mistake }
-import /src/language/story { Builtin, Place, Story, TextId }
+import /src/language/story { Builtin, Hook, Place, Story, TextId }
 import /src/objects/lists
 import /src/objects/texts
 import /src/objects/things
-import ./operators { fault, need, need_number, show, show_items, sort_of }
+import ./operators { Fault, fault, need, need_number, show, show_items, sort_of }
 
 // The story's texts and globals are in two objects at the bottom of the stack, and aren't roots of
 // their own. So a minor collection only visits those that have changed, however many there are.
@@ -20,6 +20,9 @@ const globals_root = 1
 
 // Beyond this, a story is taken to be recursing forever.
 const max_call_depth = 100_000
+
+// The story has ended the game.
+pub data Quit {}
 
 // What to go back to when a call returns.
 data Caller { next: Place, base: Size }
@@ -55,13 +58,16 @@ pub fn Machine.text(self, id: TextId) -> Value { @heap.get(@heap.roots[texts_roo
 // Gives the globals their first values, and runs `on start`.
 pub fn Machine.start(edit self) {
   for entry in copy @story.setup { _ = @run(entry) }
-  if @story.on_start is some(entry) { _ = @run(entry) }
+  _ = @run_hook(:start)
 }
 
-// Runs the code at `entry` until it returns.
-pub fn Machine.run(edit self, entry: Place) -> Value {
+// Returns none if the story has no such hook.
+pub fn Machine.run_hook(edit self, hook: Hook) -> Value? { @run(try @story.hooks[Int(hook)]) }
+
+// Runs the code at `entry`, whose arguments are on top of the stack. Returns none if it passes.
+pub fn Machine.run(edit self, entry: Place, argument_count: Size = 0) -> Value? {
   var next = entry
-  var base = @heap.roots.size  // where the running call's locals start
+  var base = @heap.roots.size - argument_count  // where the running call's locals start
   {
     loop {
       op = @story.code[next]
@@ -130,11 +136,11 @@ pub fn Machine.run(edit self, entry: Place) -> Value {
         :or_jump(to) => if @heap.top().holds() { next = to } else { @heap.pop() }
         :next_number(exit) => if not @push_next_number() { next = exit }
         :next_item(exit) => if not @push_next_item() { next = exit }
-        :call(function, argument_count) => {
+        :call(function, count) => {
           if @callers.size == max_call_depth { fail fault("calls are nested too deeply") }
           @callers.push(Caller { next, base })
           next = @story.functions[function]
-          base = @heap.roots.size - argument_count
+          base = @heap.roots.size - count
         }
         :call_builtin(builtin) => @call_builtin(builtin)
         :leave => {
@@ -144,9 +150,14 @@ pub fn Machine.run(edit self, entry: Place) -> Value {
           (next, base) = (caller.next, caller.base)
           @heap.push(answer)
         }
+        :pass => {
+          @heap.roots.truncate(base)
+          return none
+        }
+        :quit => fail Quit {}
       }
     }
-  } catch e {
+  } catch Fault(e) {
     fail Mistake { line: @story.lines[next - 1], message: e.message }
   }
 }

@@ -105,3 +105,16 @@ test "a die shows each of its sides, and no others" {
   expect run(`var seen = [0, 0, 0] for n in 1 to 50 { seen[random(3)] = 1 } say seen`)
     == "[1, 1, 1]"
 }
+
+test "quit stops the story at once" {
+  expect play(`fn end() { say 1 quit } on start { end() say 2 }`) == "1"
+}
+
+test "mistakes in handlers" {
+  expect play(`on finish {}`)
+    == "line 1: expected `start`, `turn`, `reach` or a pattern, but found `finish`"
+  expect play(`on "" {}`) == "line 1: a pattern needs at least one word"
+  expect play(`on "a <b>", "c <d>" {}`) == "line 1: a handler's patterns all need the same slots"
+  expect play(`on "<a> [a]" {}`) == "line 1: `a` is declared twice"
+  expect play(`on "a" { pass } on turn { pass }`) == "line 1: only a command's handler can `pass`"
+}
