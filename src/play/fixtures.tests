@@ -1,6 +1,7 @@
 import /src/heap/heap { Settings }
 import /src/language/compiler { compile }
 import /src/language/lexer { Mistake }
+import ./commands { take_turn }
 import ./machine { Machine, Quit }
 
 // No test's story fills this nursery, so it shows what a story does with no collector at all.
@@ -11,21 +12,27 @@ const busy_settings: List<Settings> = [
   Settings { nursery_size: 64, old_size: 64, is_checked: true },
 ]
 
-// Returns what the story prints, followed by its mistake if it has one.
-pub fn play_with(settings: Settings, source: Str) -> Text {
-  story = compile(source) catch e { return "line {e.line}: {e.message}" }
+// Returns what the story prints, with a line for each mistake. Each line of `commands` is a turn.
+pub fn play_with(settings: Settings, source: Str, commands: Str) -> Text {
+  story = compile(source) catch e { return describe(e) }
   var machine = Machine.new(story, settings, seed: 1)
-  (machine.start() catch Quit(_) {}) catch Mistake(e) {
-    return "{machine.output.utf8_lossy()}line {e.line}: {e.message}"
-  }
+  {
+    machine.start() catch Mistake(e) { machine.output.extend("{describe(e)}\n") }
+    for command in commands.lines() {
+      take_turn(edit machine, command) catch Mistake(e) { machine.output.extend("{describe(e)}\n") }
+    }
+  } catch Quit(_) {}
 
+  if settings == never_collecting { expect machine.heap.stats.minor.count() == 0 }
   machine.output.utf8_lossy().trim_suffix("\n")
 }
 
+fn describe(mistake: Mistake) -> Text { "line {mistake.line}: {mistake.message}" }
+
 // Every test of the language also tests that collections don't change what's printed.
-pub fn play(source: Str) -> Text {
-  printed = play_with(never_collecting, source)
-  for settings in busy_settings { expect play_with(settings, source) == printed }
+pub fn play(source: Str, commands: Str = "") -> Text {
+  printed = play_with(never_collecting, source, commands)
+  for settings in busy_settings { expect play_with(settings, source, commands) == printed }
   printed
 }
 

@@ -64,6 +64,27 @@ pub fn Machine.start(edit self) {
 // Returns none if the story has no such hook.
 pub fn Machine.run_hook(edit self, hook: Hook) -> Value? { @run(try @story.hooks[Int(hook)]) }
 
+// Returns a list that the story can't change while its items are being tried.
+pub fn Machine.things_in_reach(edit self) -> Value {
+  entry = @story.hooks[Int(Hook.reach)] else return lists.create(edit @heap, 0)
+  reach = @run(entry) else panic("a hook can't pass")
+  if @heap.kind(reach) != :list
+      or lists.items(@heap, reach).any(item => @heap.kind(item) != :thing) {
+    fail Mistake { line: @story.lines[entry], message: "`on reach` has to return a list of things" }
+  }
+
+  @heap.push(reach)
+  empty = lists.create(edit @heap, 0)
+  moved = @heap.pop()
+  lists.concatenate(edit @heap, moved, empty)
+}
+
+// Forgets the calls that a mistake cut short.
+pub fn Machine.unwind(edit self) {
+  @heap.roots.truncate(globals_root + 1)
+  @callers.clear()
+}
+
 // Runs the code at `entry`, whose arguments are on top of the stack. Returns none if it passes.
 pub fn Machine.run(edit self, entry: Place, argument_count: Size = 0) -> Value? {
   var next = entry

@@ -1,0 +1,110 @@
+import ./fixtures { never_collecting, play, play_with }
+
+const pantry = `
+  thing tin { name: "Red Tin", words: "box" }
+  thing jar { name: "red jar" }
+  thing moon { name: "moon" }
+  var turns = 0
+  on reach { return [tin, jar] }
+  on turn { turns += 1 }
+  on "take|get <it>", "pick <it> up" { if it.held { pass } it.held = true say "Took {it}." }
+  on "take [what]" { say "No {what}." }
+  on "put <it> in <box>", "fill <box> with <it>" { say "{it} -> {box}" }
+  on "turns" { say turns }
+  on "oops" { say "before" say fails(1) }
+  on "quit" { quit }
+  fn fails(n) { return n.name }
+  `
+
+fn in_pantry(commands: Str) -> Text { play(pantry, commands) }
+
+test in_pantry {
+  "GET the red box!"                                    => "Took Red Tin."
+  "pick jar up"                                         => "Took red jar."
+  "take red\ntake red\ntake red"                        => "Took Red Tin.\nTook red jar.\nNo red."
+  "take the moon\ntake the\ntake jar jar\ntake tin jar" => "No the moon.\nNo the.\nNo jar jar.\nNo tin jar."
+  "put tin in a jar\nfill tin with jar"                 => "Red Tin -> red jar\nred jar -> Red Tin"
+  "take\n\n?\nget jar\nturns"                           => "I don't understand that.\nTook red jar.\n1"
+  "oops\nget jar"                                       => "before\nline 13: `.name` needs a thing, but got a number\nTook red jar."
+  "quit\nturns"                                         => ""
+}
+
+test "what's within reach" {
+  expect play(`on "x <it>" {}`, "x y") == "I don't understand that."
+  expect play("on reach \{ return {each("1", "[1]")} } on \"<it>\" \{}", "x")
+    == "line 1: `on reach` has to return a list of things"
+
+  // A handler that empties the list doesn't disturb the parses that are left.
+  expect play(
+    `var all = [{ name: "a x" }, { name: "b x" }] on reach { return all } on "<it>" { pop(all) say it pass }`,
+    "x",
+  ) == "a x\nb x\nI don't understand that."
+}
+
+test "a long command isn't split every which way" {
+  expect play_with(never_collecting, `on "[a] [b] [c] [d] end" {}`, "word ".repeat(3000))
+    == "I don't understand that."
+}
+
+table Word | text: Str {
+  red      | "red"
+  tin      | "tin"
+  jar      | "jar"
+  the      | "the"
+}
+
+type Piece = word(Word) | thing | text
+type Pattern = List<Piece> where 1 <= it.size <= 4
+type Command = List<Word> where 1 <= it.size <= 6
+
+// Lists every parse the slow way, each as what its slots stand for.
+fn plain_parses(pattern: [Piece], words: [Word]) -> List<Text> {
+  [piece, ..] = pattern else return if words.is_empty() { [""] } else { [] }
+  var parses = List<Text>()
+  for count in 1..=words.size {
+    for meaning in plain_meanings(piece, words[..count]) {
+      for rest in plain_parses(pattern[1..], words[count..]) { parses.push(meaning + rest) }
+    }
+  }
+
+  parses
+}
+
+fn plain_meanings(piece: Piece, phrase: [Word]) -> List<Text> {
+  match piece {
+    :word(word) => if phrase == [word] { [""] } else { [] }
+    :text => ["({phrase.map(word => word.text).join(" ")})"]
+    :thing => {
+      named = phrase.strip_prefix([Word.the]) else phrase
+      [Word.tin, :jar]
+        .filter(
+          noun => named == [noun]
+            or named == [:red]
+            or named == [:red, noun]
+            or named == [noun, :red]
+        )
+        .map(noun => "(red {noun.text})")
+    }
+  }
+}
+
+test "a handler that always passes sees every parse, in order" (
+  pattern: Pattern,
+  command: Command,
+) {
+  var parts = List<Text>(), shown = ""
+  for index, piece in pattern {
+    parts.push(match piece {
+      :word(word) => word.text
+      :thing => "<s{index}>"
+      :text => "[s{index}]"
+    })
+
+    if piece is not :word(_) { shown.add("(\{s{index}})") }
+  }
+
+  source = `on reach { return [{ name: "red tin" }, { name: "red jar" }] }`
+    + " on \"{parts.join(" ")}\" \{ say \"{shown}\" pass }"
+  expected = plain_parses(pattern, command) + ["I don't understand that."]
+  expect play(source, command.map(word => word.text).join(" ")) == expected.join("\n")
+}
