@@ -108,3 +108,12 @@ test "a handler that always passes sees every parse, in order" (
   expected = plain_parses(pattern, command) + ["I don't understand that."]
   expect play(source, command.map(word => word.text).join(" ")) == expected.join("\n")
 }
+
+const lighthouse: [u8] = embed "../../stories/lighthouse.tale"
+const walkthrough: [u8] = embed "../../stories/lighthouse.txt"
+
+test "the lighthouse can be won, and lost" {
+  story = lighthouse.utf8_lossy()
+  expect play(story, walkthrough.utf8_lossy()).ends_with("with 21 minutes to spare.\n\nTHE END")
+  expect play(story, "i\n".repeat(41)).ends_with("letters wash up on the beach.\n\nTHE END")
+}

@@ -1,0 +1,30 @@
+#!/bin/sh
+# Plays 100,000 turns in a generated world of 300,000 things, under several collection schedules.
+set -eu
+
+stories=$(dirname "$0")/../stories
+sh "$stories/wander.sh" 100000 > moves
+
+play() {
+  "$PROGRAM" "$stories/warren.tale" moves --stats "$@" 2> stats
+}
+
+started=$(date +%s)
+play > expected
+seconds=$(($(date +%s) - started))
+cat stats
+[ "$(grep -c '^> ' expected)" = 100000 ]
+
+# These bounds leave room for a slow, busy machine: the usual figures are 2 s and 400 us.
+median=$(sed -n 's/,//g; s/.*median \([0-9]*\) us.*/\1/p' stats | head -n 1)
+[ "$seconds" -le 30 ] || { echo "it took $seconds s"; exit 1; }
+[ "$median" -le 5000 ] || { echo "the median minor pause was $median us"; exit 1; }
+
+# This nursery holds all that the game ever allocates.
+play --nursery 262144 | cmp - expected
+grep -q '^minor collections  0$' stats
+grep -q '^major collections  0$' stats
+
+play --nursery 1 --old 1 | cmp - expected
+play --minor-every 3 --major-every 400000 | cmp - expected
+play --nursery 16384 --check | cmp - expected
