@@ -45,7 +45,7 @@ fn Space.take_words(edit self, size: Size) -> Address {
 pub type Heap {
   // The values that the heap's user is holding. Any allocation may move any object, and only
   // pointers that are here or in other objects are updated.
-  pub roots: List<Value>,
+  pub readonly roots: List<Value>,
   settings: Settings,
   words: List<Value>,
   cards: Cards,
@@ -89,6 +89,11 @@ pub fn Heap.push(edit self, value: Value) { @roots.push(value) }
 pub fn Heap.pop(edit self) -> ignorable Value { @roots.pop() else panic("each pop has its push") }
 
 pub fn Heap.top(self) -> Value { @roots[@roots.size - 1] }
+
+pub fn Heap.set_root(edit self, index: Int, value: Value) { @roots[index] = value }
+
+// Drops all but the first `count` roots.
+pub fn Heap.keep_roots(edit self, count: Size) { @roots.truncate(count) }
 
 // Returns a new object whose fields all hold `nothing`.
 pub fn Heap.allocate(edit self, kind: Kind, field_count: FieldCount) -> Value {

@@ -45,7 +45,7 @@ fn Machine.push_next_item(edit self) -> Bool {
   need(@heap, @heap.roots[at], :list, "`for`")
   index = @heap.roots[at + 1].known_number()
   item = lists.items(@heap, @heap.roots[at]).get(index) else return false
-  @heap.roots[at + 1] = Value.of_number(index + 1)
+  @heap.set_root(at + 1, Value.of_number(index + 1))
   @heap.push(item)
   true
 }

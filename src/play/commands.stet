@@ -54,14 +54,14 @@ fn obey(edit machine: Machine, words: [Text]) -> Bool {
   }
 
   machine.heap.push(lists.of_texts(edit machine.heap, words.map(word => word[..])))
-  machine.heap.roots.grow_by(2, nothing)
+  for _ in 1..Kept.all.size { machine.heap.push(nothing) }
   var is_handled = false
   for rule in 0..machine.story.rules.size {
     is_handled = parser.try_rule(edit machine, rule) == :handled
     if is_handled { break }
   }
 
-  machine.heap.roots.truncate(parser.base)
+  machine.heap.keep_roots(parser.base)
   is_handled
 }
 
@@ -163,10 +163,10 @@ fn Parser.can_name(self, machine: Machine, index: Size, first: Size, last: Size)
 // Asks the story what's within reach, and lists the words for each thing.
 fn Parser.look_around(self, edit machine: Machine) {
   reach = machine.things_in_reach()
-  machine.heap.roots[@base + Int(Kept.reach)] = reach
+  machine.heap.set_root(@base + Int(Kept.reach), reach)
   count = lists.items(machine.heap, reach).size
   vocabularies = lists.create(edit machine.heap, count)
-  machine.heap.roots[@base + Int(Kept.vocabularies)] = vocabularies
+  machine.heap.set_root(@base + Int(Kept.vocabularies), vocabularies)
   for index in 0..count {
     thing = lists.items(machine.heap, @kept(machine, :reach))[index]
     var words = List<Text>()

@@ -81,7 +81,7 @@ pub fn Machine.things_in_reach(edit self) -> Value {
 
 // Forgets the calls that a mistake cut short.
 pub fn Machine.unwind(edit self) {
-  @heap.roots.truncate(globals_root + 1)
+  @heap.keep_roots(globals_root + 1)
   @callers.clear()
 }
 
@@ -101,7 +101,7 @@ pub fn Machine.run(edit self, entry: Place, argument_count: Size = 0) -> Value? 
         :local(slot) => @heap.push(@heap.roots[base + slot])
         :set_local(slot) => {
           value = @heap.pop()
-          @heap.roots[base + slot] = value
+          @heap.set_root(base + slot, value)
         }
         :global(number) => @heap.push(@heap.get(@heap.roots[globals_root], number))
         :set_global(number) => {
@@ -166,13 +166,13 @@ pub fn Machine.run(edit self, entry: Place, argument_count: Size = 0) -> Value? 
         :call_builtin(builtin) => @call_builtin(builtin)
         :leave => {
           answer = @heap.pop()
-          @heap.roots.truncate(base)
+          @heap.keep_roots(base)
           caller = @callers.pop() else return answer
           (next, base) = (caller.next, caller.base)
           @heap.push(answer)
         }
         :pass => {
-          @heap.roots.truncate(base)
+          @heap.keep_roots(base)
           return none
         }
         :quit => fail Quit {}
@@ -183,7 +183,7 @@ pub fn Machine.run(edit self, entry: Place, argument_count: Size = 0) -> Value? 
   }
 }
 
-fn Machine.drop(edit self, count: Size) { @heap.roots.truncate(@heap.roots.size - count) }
+fn Machine.drop(edit self, count: Size) { @heap.keep_roots(@heap.roots.size - count) }
 
 // The stack ends with the loop's next number and its last. After the last they're replaced by an
 // empty range, since there may be no larger number.
@@ -193,9 +193,10 @@ fn Machine.push_next_number(edit self) -> Bool {
   last = need_number(@heap, @heap.roots[at + 1], "`for`")
   if number > last { return false }
   if number == last {
-    (@heap.roots[at], @heap.roots[at + 1]) = (Value.of_number(1), Value.of_number(0))
+    @heap.set_root(at, Value.of_number(1))
+    @heap.set_root(at + 1, Value.of_number(0))
   } else {
-    @heap.roots[at] = Value.of_number(number + 1)
+    @heap.set_root(at, Value.of_number(number + 1))
   }
 
   @heap.push(Value.of_number(number))
