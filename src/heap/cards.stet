@@ -19,7 +19,11 @@ pub fn Cards.new(words: Size) -> Cards {
 }
 
 // Makes the table large enough for a heap of this many words.
-pub fn Cards.cover(edit self, words: Size) { @marks.grow_to(words.ceil_div(card_size), false) }
+pub fn Cards.cover(edit self, words: Size) {
+  claim every address: Address { @is_marked(address) == (old self).is_marked(address) }
+
+  @marks.grow_to(words.ceil_div(card_size), false)
+}
 
 pub fn Cards.is_marked(self, address: Address) -> Bool { @marks.get(address / card_size) == true }
 

@@ -57,12 +57,18 @@ pub type Heap {
   survived: Survivors,  // in the latest minor collection
   pub readonly stats: Stats,
 }
+  // A new heap is sound, and nothing that its user does can spoil that.
+  claim every pub method {
+    if (old self).is_sound() { @is_sound() }
+  }
 
 // A minor collection can't stop halfway, so there's room past the end of the old generation for
 // everything that's young.
 fn promotion_reserve(settings: Settings) -> Size { 2 * settings.nursery_size }
 
 pub fn Heap.new(settings: Settings) -> Heap {
+  claim result.is_sound()
+
   survivor_size = settings.nursery_size / 2
 
   // No card has both young and old words.
@@ -116,6 +122,16 @@ fn Heap.is_due(self, interval: Interval?) -> Bool {
 // An object that would take over half of the nursery starts in the old generation. It would never
 // fit in a survivor space, so it could only be copied there anyway.
 fn Heap.make_room(edit self, size: Size) -> Address {
+  // Only the new words, which hold leftovers until the caller fills them, may be unsound.
+  claim if (old self).is_sound() {
+    @is_laid_out()
+      and if result + size <= @old_space.start {
+        @is_covered_below(@old_space.top)
+      } else {
+        @is_covered_below(result) and result + size == @old_space.top
+      }
+  }
+
   if size > @nursery.end / 2 {
     if not @old_space.has_room(size) { @run_major(size) }
     return @old_space.take_words(size)
@@ -127,11 +143,19 @@ fn Heap.make_room(edit self, size: Size) -> Address {
 
 // Empties the nursery, and collects the old generation too if that has filled it.
 fn Heap.collect(edit self) {
+  claim if (old self).is_sound() {
+    @is_sound() and @nursery.top == 0 and @nursery.end == old @nursery.end
+  }
+
   @audited((edit heap) => heap.collect_minor())
   if @old_space.top > @old_space.end { @run_major(0) }
 }
 
-fn Heap.run_major(edit self, needed: Size) { @audited((edit heap) => heap.collect_major(needed)) }
+fn Heap.run_major(edit self, needed: Size) {
+  claim if (old self).is_sound() { @is_sound() and @nursery == old @nursery }
+
+  @audited((edit heap) => heap.collect_major(needed))
+}
 
 fn address_of(object: Value) -> Address { object.address() else panic("only objects have fields") }
 
@@ -162,3 +186,31 @@ fn Heap.store(edit self, address: Address, value: Value) {
 }
 
 fn Heap.is_young(self, value: Value) -> Bool { value.points_below(@old_space.start) }
+
+// The claims in this module are written in these terms, which are never compiled.
+
+// Every pointer from an old object to a young one lies on a marked card.
+pub spec fn Heap.is_sound(self) -> Bool { @is_laid_out() and @is_covered_below(@old_space.top) }
+
+spec fn Heap.is_laid_out(self) -> Bool {
+  @nursery.end <= @old_space.start
+    and @survivors.end <= @old_space.start
+    and @spare.end <= @old_space.start
+    and @old_space.start <= @old_space.top
+    and @nursery.start == 0
+}
+
+// If the word here points to a young object, its card is marked.
+spec fn Heap.is_covered(self, address: Address) -> Bool {
+  if @words.get(address) is some(word)
+      and word.address() is some(target)
+      and target < @old_space.start {
+    @cards.is_marked(address)
+  } else {
+    true
+  }
+}
+
+spec fn Heap.is_covered_below(self, end: Address) -> Bool {
+  every address in @old_space.start..end { @is_covered(address) }
+}

@@ -4,6 +4,8 @@ part of heap
 
 // Leaves room in the old generation for at least `needed` more words.
 fn Heap.collect_major(edit self, needed: Size) {
+  claim if (old self).is_laid_out() { @is_sound() and @nursery == old @nursery }
+
   started = Clock.monotonic()
   live = @mark()
   @compact(live)
@@ -30,6 +32,8 @@ fn Heap.mark(self) -> LiveWords {
 // Moves the live old words down, and updates every live pointer to them. The cards are marked
 // afresh, by the write barrier, as each word lands.
 fn Heap.compact(edit self, live: LiveWords) {
+  claim if (old self).is_laid_out() { @is_sound() and @nursery == old @nursery }
+
   ranks = Ranks.new(live)
   old_start = @old_space.start
   for edit root in @roots { root = relocate(root, ranks, old_start) }
@@ -37,6 +41,10 @@ fn Heap.compact(edit self, live: LiveWords) {
   _ = @cards.take_marked()
   @old_space.top = old_start
   live.each(from => {
+    invariant @old_space.start == old_start
+      and @old_space.top >= old_start
+      and @is_covered_below(@old_space.top)
+
     value = relocate(@words[from], ranks, old_start)
     @store(if from < old_start { from } else { @old_space.take_words(1) }, value)
   })
