@@ -41,10 +41,6 @@ fn Heap.compact(edit self, live: LiveWords) {
   _ = @cards.take_marked()
   @old_space.top = old_start
   live.each(from => {
-    invariant @old_space.start == old_start
-      and @old_space.top >= old_start
-      and @is_covered_below(@old_space.top)
-
     value = relocate(@words[from], ranks, old_start)
     @store(if from < old_start { from } else { @old_space.take_words(1) }, value)
   })

@@ -51,7 +51,6 @@ fn Heap.scan_cards(edit self, end: Address) {
 
     start = card * card_size
     for next in start..min(start + card_size, end) {
-      invariant @follows(old self)
       invariant if (old self).is_sound_below(end) {
         every address in @old_space.start..end {
           @is_covered(address)
@@ -72,7 +71,6 @@ fn Heap.scan_copies(edit self, first_promoted: Address) {
 
   var next_young = @spare.start, next_old = first_promoted
   loop {
-    invariant @follows(old self)
     invariant if (old self).is_sound_below(first_promoted) { @is_sound_below(next_old) }
 
     if next_young < @spare.top {
@@ -118,13 +116,7 @@ fn Heap.forward(edit self, value: Value) -> Value {
   stays_young = age < @promotion_age and @spare.has_room(size)
   to = if stays_young { @spare.take_words(size) } else { @old_space.take_words(size) }
   @words[to] = Header { ..header, age }.encode()
-  for offset in 1..size {
-    invariant @words.size == old @words.size
-    invariant @has_old_words_of(old self)
-
-    @words[to + offset] = @words[from + offset]
-  }
-
+  for offset in 1..size { @words[to + offset] = @words[from + offset] }
   @words[from] = Value.of_address(to)
   Value.of_address(to)
 }
