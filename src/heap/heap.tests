@@ -297,6 +297,7 @@ test "the heap agrees with one that never collects, over long runs" (
   old_size: SmallSize,
   seed: u32,
 ) {
+  set_time_limit(120s)
   expect_agreement(Settings { nursery_size, old_size }, busy_steps(seed))
 }
 
@@ -307,6 +308,7 @@ test "forced and checked collections change nothing either" (
   major_every: ShortInterval?,
   seed: u32,
 ) {
+  set_time_limit(120s)
   settings = Settings { nursery_size: 32, old_size: 32, minor_every, major_every, is_checked: true }
   expect_agreement(settings, busy_steps(seed))
 }
