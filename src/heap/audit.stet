@@ -7,11 +7,14 @@ fn Heap.audited(edit self, collect: fn(edit Heap)) {
   if not @settings.is_checked { return collect(edit self) }
   if not @cards_cover_young_pointers() { panic("the write barrier missed a pointer") }
   before = @portrait()
+  earlier_top = @old_space.top
   collect(edit self)
 
-  // A pointer that was kept outside the roots now finds no header, and panics.
+  // What has been freed is wiped, so that a pointer kept outside the roots is likely to panic.
   @words[@nursery.top..@nursery.end].fill(nothing)
   @words[@spare.top..@spare.end].fill(nothing)
+  freed_end = min(earlier_top, @words.size)  // The heap may have shrunk.
+  if @old_space.top < freed_end { @words[@old_space.top..freed_end].fill(nothing) }
   if @portrait() != before { panic("a collection changed what can be reached") }
   if not @cards_cover_young_pointers() { panic("a collection left a card unmarked") }
 }

@@ -4,7 +4,7 @@ import /src/heap/heap { Heap, Settings }
 // So a Value that's held across an allocation without being a root is found at once.
 pub fn restless_heap() -> Heap {
   Heap.new(Settings {
-    nursery_size: 32,
+    nursery_size: 256,
     old_size: 32,
     minor_every: 1,
     major_every: 1,

@@ -7,8 +7,13 @@ import ./machine { Machine, Quit }
 // No test's story fills this nursery, so it shows what a story does with no collector at all.
 pub const never_collecting = Settings { nursery_size: 1 << 17, old_size: 1 }
 
+// In the first, objects are soon old. In the second they stay young, and move at every allocation.
+// Two such moves can bring an object back to where it was, which the third avoids. The last only
+// collects when it's full.
 const busy_settings: List<Settings> = [
   Settings { nursery_size: 16, old_size: 16, minor_every: 1, major_every: 1, is_checked: true },
+  Settings { nursery_size: 1024, old_size: 64, minor_every: 1, is_checked: true },
+  Settings { nursery_size: 1024, old_size: 64, minor_every: 2, is_checked: true },
   Settings { nursery_size: 64, old_size: 64, is_checked: true },
 ]
 
