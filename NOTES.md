@@ -1,7 +1,10 @@
 # Notes
 
 ## Open questions
-None so far.
+- SPEC.md says that new objects start in a nursery. One that's over half of the nursery's size
+  starts in the old generation, since it might not fit, and could never stay young. Is that all right?
+- SPEC.md says that the barrier marks cards "when old objects change". It marks one only when the
+  change stores a young pointer, which is all that rule 2 needs.
 
 ## Rules that must always hold
 1. Nothing that the story can still reach is ever lost or altered by a collection.
@@ -10,3 +13,14 @@ None so far.
 4. What the story can't reach is given back, so a long game in a steady world doesn't keep growing.
 5. A minor pause depends on what's young and what has changed, and not on the size of the world.
 6. A mistake in a story, or anything that a player types, gets a message and never a crash.
+
+## Other rules
+- LANGUAGE.md has the rules of the language and the command parser.
+- Nothing limits a story's time or memory. One that loops forever has to be interrupted, and one
+  that keeps more than the machine has ends with exit code 102.
+- What a story says is printed when its turn ends.
+- Commands that don't come from a terminal are echoed after `> `.
+- A line with no words isn't a turn. Bytes in a command that aren't UTF-8 become U+FFFD.
+- The game ends quietly when the commands run out.
+- Memory that a collection frees is reused by the story, but isn't returned to the system.
+- The pauses in the report leave out the time that `--check` takes.

@@ -1,0 +1,95 @@
+# The Tale language
+
+    thing shed { name: "shed", things: [rake] }   # This is a comment.
+    thing rake { name: "old rake", words: "tool" }
+    var carried = []
+
+    on start { say "You're in a {shed}. Here: {join(shed.things, ", ")}." }
+    on reach { return shed.things + carried }
+
+    on "take|get <it>", "pick <it> up" {
+      if not remove(shed.things, it) { pass }
+      push(carried, it)
+      say "You take the {it}."
+    }
+
+    on "take|get [what]" { say "There's no {what} to take." }
+
+stories/lighthouse.tale is a whole game.
+
+## Declarations
+A story is a list of these. A name can be used above its declaration.
+
+| Declaration | Meaning |
+|-|-|
+| `var name = value` | A global. Globals and things get their values from the top down, and a global is `nothing` until then |
+| `thing name { field: value, … }` | A global that holds a thing. It exists from the outset, so things can name each other |
+| `fn name(a, b) { … }` | A function. Without a `return`, it gives `nothing` |
+| `on start { … }` | Runs once, before the first command |
+| `on "pattern", … { … }` | Handles a command |
+| `on reach { … }` | Returns the list of things that the player can name. It runs at most once for a command, when a `<slot>` first needs it |
+| `on turn { … }` | Runs after each command that a handler took |
+
+## Commands
+A command is put in lower case and split into words, at spaces and at `. , ; : ! ? "`. A pattern has
+up to 100 parts, and has to fit all of the words.
+
+| Part | Fits |
+|-|-|
+| `take`, `take\|get` | That word, or one of those |
+| `<it>` | A thing within reach: an optional `the`, `a` or `an`, and then any of the words in the thing's `name` or `words`, each at most once |
+| `[what]` | One word or more, which the handler gets as a text |
+
+Patterns are tried from the top down. If one fits in several ways, shorter slots come first, and
+then things in the order of `on reach`. A handler that says `pass` discards that parse, and the next
+is tried, though what the handler has done so far stays done. If none is left, the player is told
+"I don't understand that." To say something else, end the story with `on "[anything]"`.
+
+## Values
+- **Numbers** are whole, and have up to 18 digits.
+- **`true`, `false` and `nothing`.** As a condition, everything holds but `false` and `nothing`.
+- **Texts,** such as `"You have {score} points"`, show any value between braces. The escapes are
+  `\n`, `\"`, `\\` and `\{`. A text can run over several lines, whose indentation is dropped.
+- **Lists,** such as `[1, "two"]`. The first item is `list[1]`.
+- **Things,** such as `{ name: "lamp", is_lit: false }`. A field is `thing.name` or `thing["name"]`.
+  A missing field is `nothing`, and setting one to `nothing` removes it. A thing is shown by its
+  `name`. Fields are searched in order, so keep thousands of values in a list and not in one thing.
+
+Lists and things are shared and not copied, and each is equal only to itself.
+
+From the loosest, the operators are `or`; `and`; `not`; `==` `!=` `<` `<=` `>` `>=`; `+` `-`; and
+`*` `/` `%`. `or` and `and` give whichever value decided them. `/` rounds down. `+` also joins two
+texts, or two lists. To continue an expression on the next line, end this one with the operator.
+
+## Statements
+    say value                     prints a line
+    var name = value              a local, until the end of its block
+    target = value                also += and -=, on a variable, a field or an item
+    name(a, b)                    a call
+    if c { … } else if d { … } else { … }
+    while c { … }                 with break and continue, as in both kinds of for
+    for n in 1 to 10 { … }        includes both ends
+    for item in list { … }        goes by position, so it sees changes to the list
+    return value                  or just return
+    pass                          only in a command's handler
+    quit                          ends the game at once
+
+## Built-in functions
+| Call | Gives |
+|-|-|
+| `size(x)` | The number of a list's items, a thing's fields or a text's characters |
+| `has(list, item)` | Whether the list has the item |
+| `push(list, item)` | `nothing`. It adds the item at the end |
+| `pop(list)` | The last item, which it removes, or `nothing` |
+| `remove(list, item)` | Whether there was such an item. It removes the first |
+| `fields(thing)` | The names of its fields, in the order that they were added |
+| `split(text)` | The list of what's between its spaces |
+| `join(list, separator)` | The items, shown as one text |
+| `capital(text)` | The text, with a capital first letter |
+| `number(text)` | The number that it spells, or `nothing` |
+| `random(n)` | A number from 1 to n |
+
+## Mistakes
+A mistake is reported with its line, on standard error. One that's found while a story is loaded or
+started stops it. One in a turn, such as a division by 0, only ends that turn. Blocks and expressions
+can each nest 200 deep, and calls 100,000 deep.
