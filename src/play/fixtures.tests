@@ -3,6 +3,7 @@ import /src/language/compiler { compile }
 import /src/language/lexer { Mistake }
 import ./commands { take_turn }
 import ./machine { Machine, Quit }
+import ./plain { describe, play_plainly }
 
 // No test's story fills this nursery, so it shows what a story does with no collector at all.
 pub const never_collecting = Settings { nursery_size: 1 << 17, old_size: 1 }
@@ -32,11 +33,11 @@ pub fn play_with(settings: Settings, source: Str, commands: Str) -> Text {
   machine.output.utf8_lossy().trim_suffix("\n")
 }
 
-fn describe(mistake: Mistake) -> Text { "line {mistake.line}: {mistake.message}" }
-
-// Every test of the language also tests that collections don't change what's printed.
+// Every test of the language also tests that collections don't change what's printed, and that the
+// plain version prints the same.
 pub fn play(source: Str, commands: Str = "") -> Text {
   printed = play_with(never_collecting, source, commands)
+  expect printed == play_plainly(source, commands)
   for settings in busy_settings { expect play_with(settings, source, commands) == printed }
   printed
 }
