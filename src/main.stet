@@ -58,7 +58,7 @@ fn report_mistake(story: cli.File, mistake: Mistake) -> u8 {
 }
 
 fn print_output(edit machine: Machine) {
-  Stdout.write(machine.output)
+  Stdout.write(machine.output.bytes())
   machine.output.clear()
 }
 

@@ -38,11 +38,11 @@ fn Heap.portrait(self) -> List<Value> {
       if order[address] == 0 {
         met += 1
         order[address] = met
-        portrait.push(Header { ..@header_at(address), age: 0 }.encode())
+        portrait.push(@header_at(address).with_age(0).word())
         portrait.extend(@fields(portrait[next]))
       }
 
-      portrait[next] = Value.of_address(order[address])
+      portrait[next] = portrait[next].moved_to(order[address])
     }
 
     next += 1

@@ -1,40 +1,66 @@
-// An object is a header word followed by its fields. The header is stored as a number, and every
+// An object is a header word followed by its fields. No header looks like a pointer, and every
 // field is a Value, so any word of the heap says by itself whether it's a pointer. That lets the
-// collectors scan a card or a run of objects without knowing where an object starts.
+// collectors scan a card without knowing where an object starts.
 import ./value { Value }
-
-// What an object is used for. The collectors treat all kinds alike.
-pub type Kind = text | list | thing | slots
 
 pub const max_age = 15
 
 // The number of minor collections that an object has survived while young.
 pub type Age = Int where 0 <= it <= max_age
 
-// This is as many fields as the header has room to count.
-pub type FieldCount = Int where 0 <= it < 1 << 48
+// This is as far as the header has room to count, which for a text is 8 TiB.
+pub type Length = Int where 0 <= it < 1 << 43
 
-pub data Header { kind: Kind, field_count: FieldCount, age: Age = 0 }
+// From the lowest bit, a header has:
+// - The number of fields, as 7 bits and then 6 that say how far to shift them. So a large object
+//   may have a few more than it asked for.
+// - The age, in 4 bits.
+// - From bit 20, the length. That's for the object's user, and the collectors only keep it.
+pub type Header { bits: u64 }
 
-pub fn Header.encode(self) -> Value {
-  claim result.address() is none
-  claim Header.decode(result) == self
+const age_shift = 13
+const length_shift = 20
 
-  Value.of_number(@field_count * 64 + @age * 4 + Int(@kind))
+pub inline fn Header.new(field_count: Length, length: Length) -> Header {
+  tested claim result.length() == length and result.age() == 0
+  tested claim field_count <= result.field_count() <= field_count + field_count / 32
+  tested claim result.word().address() is none
+
+  code = if field_count < 128 { u64(field_count) } else { rounded_code(field_count) }
+  Header { bits: code | (u64(length) << length_shift) }
 }
 
-// Returns none if the word can't be a header.
-pub inline fn Header.decode(word: Value) -> Header? {
-  bits = try word.number()
-  if not 0 <= bits < 1 << 54 { return none }
-  Header { kind: Kind.all[bits % 4], field_count: bits / 64, age: bits / 4 % 16 }
+fn rounded_code(field_count: Length) -> u64 {
+  require field_count >= 128
+
+  shift = u64(field_count).bit_width() - 6
+  u64(((field_count - 1) >> shift) + 1 + shift * 128)
 }
+
+pub fn Header.of_word(word: Value) -> Header { Header { bits: word.bits() } }
+
+pub fn Header.word(self) -> Value { Value.of_bits(@bits) }
+
+pub fn Header.field_count(self) -> Size { Size((@bits & 127) << Int((@bits >> 7) & 63)) }
 
 // The number of words that the object takes, with its header.
-pub fn Header.size(self) -> Size { @field_count + 1 }
+pub fn Header.size(self) -> Size { @field_count() + 1 }
 
-test "a header reads back as it was written" (header: Header) {
-  expect Header.decode(header.encode()) == header
+pub fn Header.age(self) -> Age { Int((@bits >> age_shift) & max_age) }
+
+pub fn Header.length(self) -> Size { Int(@bits >> length_shift) }
+
+pub fn Header.with_age(self, age: Age) -> Header {
+  Header { bits: (@bits & ~(u64(max_age) << age_shift)) | (u64(age) << age_shift) }
 }
 
-expect Header.decode(Value.of_address(3)) is none
+pub fn Header.with_length(self, length: Length) -> Header {
+  Header { bits: (@bits & ((1 << length_shift) - 1)) | (u64(length) << length_shift) }
+}
+
+test "a header reads back as it was written" (field_count: Length, length: Length, age: Age) {
+  first = Header.new(field_count, 1)
+  header = Header.of_word(first.with_age(age).with_length(length).word())
+  expect (header.size(), header.length(), header.age()) == (first.size(), length, age)
+  expect header.field_count() >= field_count and header.word().address() is none
+}

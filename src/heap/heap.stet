@@ -7,11 +7,11 @@
 part minor, major, audit
 
 import ./cards { Cards, card_size }
-import ./header { FieldCount, Header, Kind, max_age }
+import ./header { Header, Length, max_age }
 import ./live_words { LiveWords, Ranks }
 import ./stats { Stats }
 import ./tenuring { PromotionAge, Survivors, next_promotion_age }
-import ./value { Address, Value, nothing }
+import ./value { Address, Kind, Value, nothing }
 
 pub type SpaceSize = Int where 1 <= it <= 1 << 40
 pub type Interval = Int where it >= 1
@@ -47,7 +47,7 @@ pub type Heap {
   // pointers that are here or in other objects are updated.
   pub readonly roots: List<Value>,
   settings: Settings,
-  words: List<Value>,
+  pub readonly words: List<Value>,
   cards: Cards,
   nursery: Space,
   survivors: Space,
@@ -63,8 +63,8 @@ pub type Heap {
   }
 
 // A minor collection can't stop halfway, so there's room past the end of the old generation for
-// everything that's young.
-fn promotion_reserve(settings: Settings) -> Size { 2 * settings.nursery_size }
+// everything that's young. A card more lets a few words be read past the end of any object.
+fn promotion_reserve(settings: Settings) -> Size { 2 * settings.nursery_size + card_size }
 
 pub fn Heap.new(settings: Settings) -> Heap {
   claim result.is_sound()
@@ -102,17 +102,17 @@ pub fn Heap.set_root(edit self, index: Int, value: Value) { @roots[index] = valu
 pub fn Heap.keep_roots(edit self, count: Size) { @roots.truncate(count) }
 
 // Returns a new object whose fields all hold `nothing`.
-pub fn Heap.allocate(edit self, kind: Kind, field_count: FieldCount) -> Value {
+pub fn Heap.allocate(edit self, kind: Kind, field_count: Length, length: Length = 0) -> Value {
   @stats.objects += 1
   if @is_due(@settings.minor_every) { @collect() }
   if @is_due(@settings.major_every) { @run_major(0) }
 
-  header = Header { kind, field_count }
+  header = Header.new(field_count, length)
   @stats.allocated += header.size()
   address = @make_room(header.size())
-  @words[address] = header.encode()
+  @words[address] = header.word()
   @words[address + 1..address + header.size()].fill(nothing)
-  Value.of_address(address)
+  Value.of_object(address, kind)
 }
 
 fn Heap.is_due(self, interval: Interval?) -> Bool {
@@ -157,14 +157,16 @@ fn Heap.run_major(edit self, needed: Size) {
   @audited((edit heap) => heap.collect_major(needed))
 }
 
-fn address_of(object: Value) -> Address { object.address() else panic("only objects have fields") }
-
-fn Heap.header_at(self, address: Address) -> Header {
-  Header.decode(@words[address]) else panic("a pointer leads to a header")
+pub fn address_of(object: Value) -> Address {
+  object.address() else panic("only objects have fields")
 }
 
-// Returns none for a number or a constant.
-pub fn Heap.kind(self, value: Value) -> Kind? { @header_at(try value.address()).kind }
+// Returns the object's address, if the value is an object of this kind.
+pub inline fn Heap.find(self, value: Value, kind: Kind) -> Size? {
+  value.address_below(@words.size, kind)
+}
+
+pub inline fn Heap.header_at(self, address: Size) -> Header { Header.of_word(@words[address]) }
 
 pub fn Heap.fields(self, object: Value) -> [Value] {
   address = address_of(object)
@@ -175,12 +177,12 @@ pub fn Heap.get(self, object: Value, index: Int) -> Value { @fields(object)[inde
 
 pub fn Heap.set(edit self, object: Value, index: Int, value: Value) {
   address = address_of(object)
-  if not 0 <= index < @header_at(address).field_count { panic("the object has no such field") }
+  if not 0 <= index < @header_at(address).field_count() { panic("the object has no such field") }
   @store(address + 1 + index, value)
 }
 
 // The write barrier. Every pointer that's written to an old object goes through here.
-fn Heap.store(edit self, address: Address, value: Value) {
+pub inline fn Heap.store(edit self, address: Size, value: Value) {
   @words[address] = value
   if address >= @old_space.start and @is_young(value) { @cards.mark(address) }
 }

@@ -5,11 +5,11 @@ fn small_heap() -> Heap { Heap.new(Settings { nursery_size: 64, old_size: 256 })
 test "a new object is young and empty, and keeps what's stored in it" {
   var heap = small_heap()
   object = heap.allocate(:list, 2)
-  expect heap.is_young(object) and heap.kind(object) == :list
+  expect heap.is_young(object) and object.kind() == :list
   expect heap.fields(object) == [nothing, nothing]
   heap.set(object, 1, Value.of_number(7))
   expect heap.fields(object) == [nothing, Value.of_number(7)]
-  expect heap.kind(heap.get(object, 1)) is none
+  expect heap.get(object, 1).kind() is none
 }
 
 test "the barrier marks a card only for a pointer from old to young" {
@@ -234,7 +234,7 @@ fn Pair.agrees(self) -> Bool {
         }
 
         object = @plain.objects[id]
-        if seen.has(address) or @real.kind(real) != object.kind { return false }
+        if seen.has(address) or real.kind() != object.kind { return false }
         if @real.fields(real).size != object.fields.size { return false }
         addresses[id] = address
         seen.add(address)

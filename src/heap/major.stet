@@ -49,7 +49,7 @@ fn Heap.compact(edit self, live: LiveWords) {
 inline fn relocate(value: Value, ranks: Ranks, old_start: Address) -> Value {
   address = value.address() else return value
   if address < old_start { return value }
-  Value.of_address(old_start + ranks.live_below(address) - ranks.live_below(old_start))
+  value.moved_to(old_start + ranks.live_below(address) - ranks.live_below(old_start))
 }
 
 // Leaves as much free as is in use, so that the time spent marking is in proportion to what's

@@ -110,15 +110,15 @@ fn Heap.forward(edit self, value: Value) -> Value {
   if @words[from].address() is not none { return @words[from] }
 
   header = @header_at(from)
-  age = header.age + 1
+  age = header.age() + 1
   size = header.size()
-  @survived[header.age] += size
+  @survived[header.age()] += size
   stays_young = age < @promotion_age and @spare.has_room(size)
   to = if stays_young { @spare.take_words(size) } else { @old_space.take_words(size) }
-  @words[to] = Header { ..header, age }.encode()
+  @words[to] = header.with_age(age).word()
   for offset in 1..size { @words[to + offset] = @words[from + offset] }
-  @words[from] = Value.of_address(to)
-  Value.of_address(to)
+  @words[from] = value.moved_to(to)
+  value.moved_to(to)
 }
 
 // While objects are being copied, no space changes its bounds, and the old generation only grows.

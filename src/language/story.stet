@@ -1,6 +1,5 @@
 // A compiled story: code for a stack machine, and the tables that go with it.
-import /src/heap/header { Kind }
-import /src/heap/value { Value }
+import /src/heap/value { Kind, Value }
 
 // A position in a story's code.
 pub type Place = Size

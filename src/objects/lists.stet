@@ -3,16 +3,16 @@
 //
 // A function here that takes `edit heap` may allocate. It keeps its own arguments safe, but any
 // other Value that its caller needs afterward has to be in the roots.
-import /src/heap/header { FieldCount, Kind }
+import /src/heap/header { Length }
 import /src/heap/heap { Heap }
-import /src/heap/value { Value, nothing }
+import /src/heap/value { Kind, Value, nothing }
 import ./texts
 
 const count_field = 0
 const slots_field = 1
 
 // A thing is stored like a list, under a kind of its own.
-pub fn create(edit heap: Heap, capacity: FieldCount, kind: Kind = :list) -> Value {
+pub fn create(edit heap: Heap, capacity: Length, kind: Kind = :list) -> Value {
   heap.push(heap.allocate(:slots, capacity))
   list = heap.allocate(kind, 2)
   heap.set(list, count_field, Value.of_number(0))

@@ -1,41 +1,58 @@
-// Texts in the heap. The first field is the length in bytes, and each of the others is a number
-// that holds seven bytes, so that no text can look like a pointer. A text never changes.
-import /src/heap/heap { Heap }
+// Texts in the heap. The header's length counts bytes, and each field holds eight of them, with
+// zeros after the last. A text never changes.
+import /src/heap/heap { Heap, address_of }
 import /src/heap/value { Value }
+import ./buffer { Buffer, slack }
 
-const chunk_size = 7
+fn chunk_count(length: Size) -> Size { (length + 7) / 8 }
 
-// The bytes have to be UTF-8.
-pub fn create(edit heap: Heap, bytes: [u8]) -> Value {
-  chunk_count = bytes.size.ceil_div(chunk_size)
-  text = heap.allocate(:text, 1 + chunk_count)
-  heap.set(text, 0, Value.of_number(bytes.size))
-  for index in 0..chunk_count {
-    chunk = bytes[index * chunk_size..].first_items(chunk_size)
-    heap.set(text, 1 + index, Value.of_number(Int(chunk.load_le64_padded())))
+// The bytes have to be UTF-8, or they might be taken for a pointer.
+pub fn of_buffer(edit heap: Heap, buffer: Buffer) -> Value {
+  count = chunk_count(buffer.size)
+  text = heap.allocate(:text, count, buffer.size)
+  start = address_of(text) + 1
+  for index in 0..count {
+    heap.store(start + index, Value.of_bits(buffer.word_at(index * 8)))
   }
 
   text
 }
 
-pub fn add_bytes(heap: Heap, text: Value, edit out: List<u8>) {
-  fields = heap.fields(text)
-  end = out.size + fields[0].known_number()
-  for chunk in fields[1..] {
-    out.put_le64(u64(chunk.known_number()))
-    out.pop()
-  }
+pub fn create(edit heap: Heap, content: Str) -> Value {
+  var buffer = Buffer.new()
+  buffer.add(content)
+  of_buffer(edit heap, buffer)
+}
 
-  out.truncate(end)
+// Adds the text that's at this address. Most texts are copied by the first, fixed loop, and what
+// that reads beyond their ends lands in the buffer's slack.
+pub inline fn add_to(heap: Heap, address: Size, edit out: Buffer) {
+  length = heap.header_at(address).length()
+  out.add_with(length, (edit room) => {
+    first = heap.words[address + 1..address + 1 + slack / 8]
+    for index in 0..slack / 8 { room.store_le64(index * 8, first[index].bits()) }
+    for index in slack / 8..chunk_count(length) {
+      room.store_le64(index * 8, heap.words[address + 1 + index].bits())
+    }
+  })
 }
 
 pub fn read(heap: Heap, text: Value) -> Text {
-  var bytes = List<u8>()
-  add_bytes(heap, text, edit bytes)
-  bytes.into_text() else panic("texts are made from UTF-8")
+  var buffer = Buffer.new()
+  add_to(heap, address_of(text), edit buffer)
+  buffer.bytes().utf8() else panic("texts are made from UTF-8")
 }
 
 // Texts are equal if they have the same bytes. A list or a thing is equal only to itself.
-pub fn are_equal(heap: Heap, a: Value, b: Value) -> Bool {
-  a == b or (heap.kind(a) == :text and heap.kind(b) == :text and heap.fields(a) == heap.fields(b))
+pub inline fn are_equal(heap: Heap, a: Value, b: Value) -> Bool {
+  if a == b { return true }
+  first = heap.find(a, :text) else return false
+  second = heap.find(b, :text) else return false
+  length = heap.header_at(first).length()
+  if length != heap.header_at(second).length() { return false }
+  for index in 1..chunk_count(length) + 1 {
+    if heap.words[first + index] != heap.words[second + index] { return false }
+  }
+
+  true
 }

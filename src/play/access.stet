@@ -2,37 +2,37 @@
 part of machine
 
 fn Machine.need_thing(self, value: Value, name: TextId) -> Value {
-  if @heap.kind(value) == :thing { return value }
-  fail fault("`.{@story.texts[name]}` needs a thing, but got {sort_of(@heap, value)}")
+  if value.kind() == :thing { return value }
+  fail fault("`.{@story.texts[name]}` needs a thing, but got {sort_of(value)}")
 }
 
 // `thing["door"]` and `thing.door` are the same field, so a text that the source has is always
 // turned into its number.
 fn Machine.key_for(self, name: Value) -> Value {
-  need(@heap, name, :text, "a thing's `[]`")
+  need(name, :text, "a thing's `[]`")
   if @story.text_ids.get(texts.read(@heap, name)) is some(id) { Value.of_number(id) } else { name }
 }
 
 // A story counts items from 1.
 fn Machine.index_in(self, list: Value, position: Value) -> Size {
-  if @heap.kind(list) != :list {
-    fail fault("`[]` needs a list or a thing, but got {sort_of(@heap, list)}")
+  if list.kind() != :list {
+    fail fault("`[]` needs a list or a thing, but got {sort_of(list)}")
   }
 
-  number = need_number(@heap, position, "a list's `[]`")
+  number = need_number(position, "a list's `[]`")
   count = lists.items(@heap, list).size
   if not 1 <= number <= count { fail fault("there's no item {number} in a list of {count}") }
   number - 1
 }
 
 fn Machine.get_indexed(self, owner: Value, position: Value) -> Value {
-  if @heap.kind(owner) == :thing { return things.get(@heap, owner, @key_for(position)) }
+  if owner.kind() == :thing { return things.get(@heap, owner, @key_for(position)) }
   index = @index_in(owner, position)
   lists.items(@heap, owner)[index]
 }
 
 fn Machine.set_indexed(edit self, owner: Value, position: Value, value: Value) {
-  if @heap.kind(owner) == :thing {
+  if owner.kind() == :thing {
     things.set(edit @heap, owner, @key_for(position), value)
   } else {
     lists.set(edit @heap, owner, @index_in(owner, position), value)
@@ -42,7 +42,7 @@ fn Machine.set_indexed(edit self, owner: Value, position: Value, value: Value) {
 // The stack ends with the loop's list, and the number of items that have been visited.
 fn Machine.push_next_item(edit self) -> Bool {
   at = @heap.roots.size - 2
-  need(@heap, @heap.roots[at], :list, "`for`")
+  need(@heap.roots[at], :list, "`for`")
   index = @heap.roots[at + 1].known_number()
   item = lists.items(@heap, @heap.roots[at]).get(index) else return false
   @heap.set_root(at + 1, Value.of_number(index + 1))

@@ -5,7 +5,7 @@ part of machine
 fn Machine.call_builtin(edit self, builtin: Builtin) {
   first = @heap.roots[@heap.roots.size - builtin.parameter_count]
   last = @heap.top()
-  if builtin.first is some(kind) { need(@heap, first, kind, builtin.label) }
+  if builtin.first is some(kind) { need(first, kind, builtin.label) }
   answer = match builtin {
     :size => Value.of_number(@size_of(first))
     :has => Value.of_truth(@find_item(first, last) is not none)
@@ -25,15 +25,15 @@ fn Machine.call_builtin(edit self, builtin: Builtin) {
       lists.of_texts(edit @heap, text.words().list())
     }
     :join => {
-      need(@heap, last, :text, builtin.label)
+      need(last, :text, builtin.label)
       @scratch.clear()
       show_items(@heap, first, texts.read(@heap, last), edit @scratch)
-      texts.create(edit @heap, @scratch)
+      texts.of_buffer(edit @heap, @scratch)
     }
     :capital => texts.create(edit @heap, capitalized(texts.read(@heap, first)))
     :number => parse_number(texts.read(@heap, first)).map(n => Value.of_number(n)) else nothing
     :random => {
-      sides = need_number(@heap, first, builtin.label)
+      sides = need_number(first, builtin.label)
       if sides < 1 {
         fail fault("`random` needs a number above 0, but got {sides}")
       }
@@ -47,11 +47,11 @@ fn Machine.call_builtin(edit self, builtin: Builtin) {
 }
 
 fn Machine.size_of(self, value: Value) -> Size {
-  match @heap.kind(value) {
+  match value.kind() {
     some(:list) => lists.items(@heap, value).size
     some(:thing) => things.field_count(@heap, value)
     some(:text) => texts.read(@heap, value).char_count()
-    else => fail fault("`size` needs a list, a thing or a text, but got {sort_of(@heap, value)}")
+    else => fail fault("`size` needs a list, a thing or a text, but got {sort_of(value)}")
   }
 }
 

@@ -41,7 +41,7 @@ pub fn take_turn(edit machine: Machine, command: Str) {
   if obey(edit machine, words) {
     _ = machine.run_hook(:turn)
   } else {
-    machine.output.extend("I don't understand that.\n")
+    machine.output.add("I don't understand that.\n")
   }
 }
 
@@ -172,9 +172,7 @@ fn Parser.look_around(self, edit machine: Machine) {
     var words = List<Text>()
     for field in [name_field, words_field] {
       value = things.get(machine.heap, thing, Value.of_number(field))
-      if machine.heap.kind(value) == :text {
-        words.append(words_of(texts.read(machine.heap, value)))
-      }
+      if value.kind() == :text { words.append(words_of(texts.read(machine.heap, value))) }
     }
 
     vocabulary = lists.of_texts(edit machine.heap, words.map(word => word[..]))

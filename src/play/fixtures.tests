@@ -23,14 +23,14 @@ pub fn play_with(settings: Settings, source: Str, commands: Str) -> Text {
   story = compile(source) catch e { return describe(e) }
   var machine = Machine.new(story, settings, seed: 1)
   {
-    machine.start() catch Mistake(e) { machine.output.extend("{describe(e)}\n") }
+    machine.start() catch Mistake(e) { machine.output.add("{describe(e)}\n") }
     for command in commands.lines() {
-      take_turn(edit machine, command) catch Mistake(e) { machine.output.extend("{describe(e)}\n") }
+      take_turn(edit machine, command) catch Mistake(e) { machine.output.add("{describe(e)}\n") }
     }
   } catch Quit(_) {}
 
   if settings == never_collecting { expect machine.heap.stats.minor.count() == 0 }
-  machine.output.utf8_lossy().trim_suffix("\n")
+  machine.output.bytes().utf8_lossy().trim_suffix("\n")
 }
 
 // Every test of the language also tests that collections don't change what's printed, and that the

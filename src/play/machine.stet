@@ -8,6 +8,7 @@ import /src/heap/heap { Heap, Settings }
 import /src/heap/value { Value, nothing, parse_number }
 import /src/language/lexer { Mistake }
 import /src/language/story { Builtin, Hook, Place, Story, TextId }
+import /src/objects/buffer { Buffer }
 import /src/objects/lists
 import /src/objects/texts
 import /src/objects/things
@@ -30,10 +31,10 @@ data Caller { next: Place, base: Size }
 pub type Machine {
   pub readonly story: Story,
   pub heap: Heap,
-  pub output: List<u8>,  // what the story has said, as UTF-8
+  pub output: Buffer,  // what the story has said, as UTF-8
   dice: random.Rng,
   callers: List<Caller>,
-  scratch: List<u8>,
+  scratch: Buffer,
 }
 
 pub fn Machine.new(take story: Story, settings: Settings, seed: Int) -> Machine {
@@ -50,7 +51,14 @@ pub fn Machine.new(take story: Story, settings: Settings, seed: Int) -> Machine 
     heap.set(heap.roots[globals_root], number, thing)
   }
 
-  Machine { story, heap, output: [], dice: random.new(seed), callers: [], scratch: [] }
+  Machine {
+    story,
+    heap,
+    output: Buffer.new(),
+    dice: random.new(seed),
+    callers: [],
+    scratch: Buffer.new(),
+  }
 }
 
 pub fn Machine.text(self, id: TextId) -> Value { @heap.get(@heap.roots[texts_root], id) }
@@ -68,8 +76,7 @@ pub fn Machine.run_hook(edit self, hook: Hook) -> Value? { @run(try @story.hooks
 pub fn Machine.things_in_reach(edit self) -> Value {
   entry = @story.hooks[Int(Hook.reach)] else return lists.create(edit @heap, 0)
   reach = @run(entry) else panic("a hook can't pass")
-  if @heap.kind(reach) != :list
-      or lists.items(@heap, reach).any(item => @heap.kind(item) != :thing) {
+  if reach.kind() != :list or lists.items(@heap, reach).any(item => item.kind() != :thing) {
     fail Mistake { line: @story.lines[entry], message: "`on reach` has to return a list of things" }
   }
 
@@ -144,12 +151,12 @@ pub fn Machine.run(edit self, entry: Place, argument_count: Size = 0) -> Value? 
           @scratch.clear()
           for value in @heap.roots.last_items(count) { show(@heap, value, edit @scratch) }
           @drop(count)
-          @heap.push(texts.create(edit @heap, @scratch))
+          @heap.push(texts.of_buffer(edit @heap, @scratch))
         }
         :say => {
           said = @heap.pop()
           show(@heap, said, edit @output)
-          @output.push('\n')
+          @output.add_byte('\n')
         }
         :jump(to) => next = to
         :jump_unless(to) => if not @heap.pop().holds() { next = to }
@@ -189,8 +196,8 @@ fn Machine.drop(edit self, count: Size) { @heap.keep_roots(@heap.roots.size - co
 // empty range, since there may be no larger number.
 fn Machine.push_next_number(edit self) -> Bool {
   at = @heap.roots.size - 2
-  number = need_number(@heap, @heap.roots[at], "`for`")
-  last = need_number(@heap, @heap.roots[at + 1], "`for`")
+  number = need_number(@heap.roots[at], "`for`")
+  last = need_number(@heap.roots[at + 1], "`for`")
   if number > last { return false }
   if number == last {
     @heap.set_root(at, Value.of_number(1))

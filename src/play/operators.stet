@@ -1,8 +1,8 @@
 // What a story's operators do, and how its values are shown.
-import /src/heap/header { Kind }
 import /src/heap/heap { Heap }
-import /src/heap/value { Number, Value }
+import /src/heap/value { Kind, Number, Value }
 import /src/language/story { Operator, name_field }
+import /src/objects/buffer { Buffer }
 import /src/objects/lists
 import /src/objects/texts
 import /src/objects/things
@@ -13,46 +13,46 @@ pub data Fault { message: Text }
 pub fn fault(take message: Text) -> Fault { Fault { message } }
 
 // Names the sort of a value, for a message.
-pub fn sort_of(heap: Heap, value: Value) -> Text {
-  if heap.kind(value) is some(kind) { return "a {kind.name}" }
+pub fn sort_of(value: Value) -> Text {
+  if value.kind() is some(kind) { return "a {kind.name}" }
   if value.number() is not none { return "a number" }
   if value.truth() is some(truth) { "{truth}" } else { "nothing" }
 }
 
 // `user` says what needs the number, as in "`for`".
-pub fn need_number(heap: Heap, value: Value, user: Str) -> Number {
-  value.number() else fail fault("{user} needs a number, but got {sort_of(heap, value)}")
+pub fn need_number(value: Value, user: Str) -> Number {
+  value.number() else fail fault("{user} needs a number, but got {sort_of(value)}")
 }
 
-pub fn need(heap: Heap, value: Value, kind: Kind, user: Str) {
-  if heap.kind(value) != kind {
-    fail fault("{user} needs a {kind.name}, but got {sort_of(heap, value)}")
+pub fn need(value: Value, kind: Kind, user: Str) {
+  if value.kind() != kind {
+    fail fault("{user} needs a {kind.name}, but got {sort_of(value)}")
   }
 }
 
-pub fn show(heap: Heap, value: Value, edit out: List<u8>) {
-  if heap.kind(value) != :list { return show_item(heap, value, edit out) }
-  out.push('[')
+pub fn show(heap: Heap, value: Value, edit out: Buffer) {
+  if value.kind() != :list { return show_item(heap, value, edit out) }
+  out.add_byte('[')
   show_items(heap, value, ", ", edit out)
-  out.push(']')
+  out.add_byte(']')
 }
 
-pub fn show_items(heap: Heap, list: Value, separator: Str, edit out: List<u8>) {
+pub fn show_items(heap: Heap, list: Value, separator: Str, edit out: Buffer) {
   for index, item in lists.items(heap, list) {
-    if index > 0 { out.extend(separator) }
+    if index > 0 { out.add(separator) }
     show_item(heap, item, edit out)
   }
 }
 
 // This doesn't look inside a list, which may hold itself.
-fn show_item(heap: Heap, value: Value, edit out: List<u8>) {
-  if value.number() is some(number) { return out.extend_number(number, 10) }
-  is_thing = heap.kind(value) == :thing
+fn show_item(heap: Heap, value: Value, edit out: Buffer) {
+  if value.number() is some(number) { return out.add_number(number) }
+  is_thing = value.kind() == :thing
   text = if is_thing { things.get(heap, value, Value.of_number(name_field)) } else { value }
-  if heap.kind(text) == :text {
-    texts.add_bytes(heap, text, edit out)
+  if heap.find(text, :text) is some(address) {
+    texts.add_to(heap, address, edit out)
   } else {
-    out.extend(sort_of(heap, value))
+    out.add(sort_of(value))
   }
 }
 
@@ -84,12 +84,12 @@ inline fn checked(answer: Int?) -> Value {
 }
 
 fn apply_to_others(edit heap: Heap, operator: Operator, a: Value, b: Value) -> Value {
-  match (operator, heap.kind(a), heap.kind(b)) {
+  match (operator, a.kind(), b.kind()) {
     (:equal, _, _) => Value.of_truth(texts.are_equal(heap, a, b))
     (:not_equal, _, _) => Value.of_truth(not texts.are_equal(heap, a, b))
     (:add, some(:text), some(:text)) =>
       texts.create(edit heap, texts.read(heap, a) + texts.read(heap, b))
     (:add, some(:list), some(:list)) => lists.concatenate(edit heap, a, b)
-    else => fail fault("`{operator.symbol}` can't take {sort_of(heap, a)} and {sort_of(heap, b)}")
+    else => fail fault("`{operator.symbol}` can't take {sort_of(a)} and {sort_of(b)}")
   }
 }

@@ -1,0 +1,80 @@
+// Bytes that are being put together, to be printed or made into a text. There's always room past
+// the end, so a short text can be added as a few whole words, with no loop over its bytes.
+
+import hint
+
+// The number of bytes that may be written beyond those that were asked for.
+pub const slack = 32
+
+pub type Buffer { room: List<u8> = List.filled(256, 0), pub readonly size: Size = 0 }
+
+pub fn Buffer.new() -> Buffer { Buffer {} }
+
+pub fn Buffer.bytes(self) -> [u8] { @room[..@size] }
+
+pub fn Buffer.clear(edit self) { @size = 0 }
+
+// Adds `count` bytes, which `write` has to fill in. It's given those and the slack.
+pub inline fn Buffer.add_with(edit self, count: Size, write: fn(edit [u8])) {
+  start = @size
+  end = start + count + slack
+  if end > @room.size { @grow(end) }
+  @size = start + count
+  write(edit @room[start..end])
+}
+
+fn Buffer.grow(edit self, size: Size) {
+  hint.no_inline()
+  @room.grow_to(size + size / 4, 0)
+}
+
+pub inline fn Buffer.add(edit self, bytes: [u8]) {
+  @add_with(bytes.size, (edit room) => room[..bytes.size].copy_from(bytes))
+}
+
+pub inline fn Buffer.add_byte(edit self, byte: u8) {
+  @add_with(1, (edit room) => { room[0] = byte })
+}
+
+pub fn Buffer.add_number(edit self, number: Int) {
+  if not 0 <= number < 100_000_000 { return @add("{number}") }
+
+  // The number is halved three times, until each byte of a word has one digit.
+  fours = u64(number / 10_000) | (u64(number % 10_000) << 32)
+  hundreds = ((fours * 10_486) >> 20) & 0x7F_0000_007F
+  pairs = hundreds | ((fours - hundreds * 100) << 16)
+  tens = ((pairs * 103) >> 10) & 0x000F_000F_000F_000F
+  digits = tens | ((pairs - tens * 10) << 8)
+  zeros = (digits | (1 << 56)).trailing_zeros() / 8
+  text = (digits | 0x3030_3030_3030_3030) >> (zeros * 8)
+  @add_with(8 - zeros, (edit room) => room.store_le64(0, text))
+}
+
+// Returns the eight bytes from `start` on as a word, with zeros for any that are past the end.
+pub inline fn Buffer.word_at(self, start: Size) -> u64 {
+  count = min(@size - start, 8)
+  @room.load_le64(start) & (u64.max_value() >> (64 - count * 8))
+}
+
+test "numbers are written as usual" (number: Int, digits: u8) {
+  var buffer = Buffer.new()
+  power = 10.pow(Int(digits) % 10)
+  for each in [number, number % power, power - 1, power] { buffer.add_number(each) }
+  expect buffer.bytes() == "{number}{number % power}{power - 1}{power}".bytes
+}
+
+test "every group of four digits is written as usual" {
+  for group in 0..10_000 {
+    var buffer = Buffer.new()
+    buffer.add_number(group * 10_001)
+    expect buffer.bytes() == "{group * 10_001}".bytes
+  }
+}
+
+test "a buffer grows, and its last word has nothing that was cleared" {
+  var buffer = Buffer.new()
+  buffer.add("x".repeat(1000))
+  buffer.clear()
+  buffer.add("12345678ab")
+  expect buffer.word_at(8) == 0x6261 and buffer.word_at(0) == 0x3837_3635_3433_3231
+}
