@@ -27,14 +27,15 @@ fn Heap.cards_cover_young_pointers(self) -> Bool {
   true
 }
 
-// Lists the roots and then all that they reach, leaving out addresses and ages. A pointer is
-// replaced by the order in which its object was first met, so two heaps have the same portrait
+// Lists the roots and then all that they reach, leaving out addresses, ages and stubs. A pointer
+// is replaced by the order in which its object was first met, so two heaps have the same portrait
 // exactly when a story couldn't tell them apart.
 fn Heap.portrait(self) -> List<Value> {
   var portrait = copy @roots, next = 0, met = 0
   var order = List.filled(@old_space.top, 0)  // This is 0 until the object at an address is met.
   while next < portrait.size {
-    if portrait[next].address() is some(address) {
+    if portrait[next].address() is not none {
+      address = @body_of(portrait[next])
       if order[address] == 0 {
         met += 1
         order[address] = met

@@ -15,14 +15,17 @@ pub type Length = Int where 0 <= it < 1 << 43
 // - The number of fields, as 7 bits and then 6 that say how far to shift them. So a large object
 //   may have a few more than it asked for.
 // - The age, in 4 bits.
+// - Whether the object is a stub. That's one which has outgrown its fields, and whose first now
+//   points to its body, a larger object of the same kind. A stub's length is 0.
 // - From bit 20, the length. That's for the object's user, and the collectors only keep it.
 pub type Header { bits: u64 }
 
 const age_shift = 13
+const stub_bit = 1 << 17
 const length_shift = 20
 
 pub inline fn Header.new(field_count: Length, length: Length) -> Header {
-  tested claim result.length() == length and result.age() == 0
+  tested claim result.length() == length and result.age() == 0 and not result.is_stub()
   tested claim field_count <= result.field_count() <= field_count + field_count / 32
   tested claim result.word().address() is none
 
@@ -49,6 +52,10 @@ pub fn Header.size(self) -> Size { @field_count() + 1 }
 pub fn Header.age(self) -> Age { Int((@bits >> age_shift) & max_age) }
 
 pub fn Header.length(self) -> Size { Int(@bits >> length_shift) }
+
+pub fn Header.is_stub(self) -> Bool { (@bits & stub_bit) != 0 }
+
+pub fn Header.as_stub(self) -> Header { Header { bits: @with_length(0).bits | stub_bit } }
 
 pub fn Header.with_age(self, age: Age) -> Header {
   Header { bits: (@bits & ~(u64(max_age) << age_shift)) | (u64(age) << age_shift) }

@@ -168,17 +168,51 @@ pub inline fn Heap.find(self, value: Value, kind: Kind) -> Size? {
 
 pub inline fn Heap.header_at(self, address: Size) -> Header { Header.of_word(@words[address]) }
 
+// Returns the address of the object's fields: its own, or if it's a stub, its body's.
+pub inline fn Heap.body_at(self, address: Size) -> Size {
+  if @header_at(address).is_stub() { address_of(@words[address + 1]) } else { address }
+}
+
+pub inline fn Heap.body_of(self, object: Value) -> Size { @body_at(address_of(object)) }
+
 pub fn Heap.fields(self, object: Value) -> [Value] {
-  address = address_of(object)
+  address = @body_of(object)
   @words[address + 1..address + @header_at(address).size()]
 }
 
 pub fn Heap.get(self, object: Value, index: Int) -> Value { @fields(object)[index] }
 
 pub fn Heap.set(edit self, object: Value, index: Int, value: Value) {
-  address = address_of(object)
+  address = @body_of(object)
   if not 0 <= index < @header_at(address).field_count() { panic("the object has no such field") }
   @store(address + 1 + index, value)
+}
+
+pub inline fn Heap.set_length(edit self, address: Size, length: Length) {
+  @words[address] = @header_at(address).with_length(length).word()
+}
+
+// Gives an object more fields, and returns the address of its new body. The object stays behind as
+// a stub until it's next collected, when every pointer to it is replaced by one to the body. No
+// other pointer leads to a stub's body, so equal objects always have equal pointers.
+pub fn Heap.enlarge(edit self, object: Value, field_count: Length) -> Size {
+  require 1 <= @fields(object).size <= field_count
+
+  @push(object)
+  body = @allocate(object.kind() else panic("only objects have fields"), field_count)
+  (stub, to) = (address_of(@pop()), address_of(body))
+  from = @body_at(stub)
+  @set_length(to, @header_at(from).length())
+  @copy_words(from + 1, to + 1, @header_at(from).field_count())
+  @words[stub] = @header_at(stub).as_stub().word()
+  @store(stub + 1, body)
+  to
+}
+
+// The two ranges may overlap only if the words are moving down.
+pub inline fn Heap.copy_words(edit self, from: Size, to: Size, count: Size) {
+  if to + count <= @old_space.start { return @words.copy_items(from, to, count) }
+  for offset in 0..count { @store(to + offset, @words[from + offset]) }
 }
 
 // The write barrier. Every pointer that's written to an old object goes through here.

@@ -80,6 +80,20 @@ test "a major collection drops dead cycles, and moves cards along with their obj
   expect heap.get(heap.get(heap.roots[0], 0), 0) == heap.roots[0]
 }
 
+test "a collection replaces a stub by its body, in either generation" {
+  var heap = small_heap()
+  size = each(1, 40)
+  heap.roots.push(heap.allocate(:list, size, length: 1))
+  heap.set(heap.roots[0], 0, heap.roots[0])
+  body = heap.enlarge(heap.roots[0], size + 1)
+  expect heap.body_of(heap.roots[0]) == body and address_of(heap.roots[0]) != body
+
+  if size == 1 { heap.collect_minor() } else { heap.collect_major(0) }
+  header = heap.header_at(address_of(heap.roots[0]))
+  expect not header.is_stub() and header.length() == 1 and header.field_count() == size + 1
+  expect heap.get(heap.roots[0], 0) == heap.roots[0]
+}
+
 test "the old generation grows with what's alive, and shrinks when that's dropped" {
   var heap = small_heap()
   empty_size = heap.words.size
@@ -169,6 +183,7 @@ type Step =
   | link(from: Root, field: u8, to: Root)
   | write_number(Root, field: u8, i16)
   | follow(from: Root, field: u8, into: Root)
+  | enlarge(Root, Width)
   | forget(Root)
   | collect_minor
   | collect_major
@@ -208,6 +223,11 @@ fn Pair.take_step(edit self, step: Step) {
     :follow(from, choice, into) => if @plain.pick_field(from, choice) is some((id, field)) {
       @real.roots[into] = @real.get(@real.roots[from], field)
       @plain.roots[into] = @plain.objects[id].fields[field]
+    }
+    :enlarge(root, width) => if @plain.pick_field(root, 0) is some((id, _)) {
+      count = max(width, @plain.objects[id].fields.size)
+      _ = @real.enlarge(@real.roots[root], count)
+      @plain.objects[id].fields.grow_to(count, :empty)
     }
     :forget(root) => {
       @real.roots[root] = nothing
@@ -280,13 +300,14 @@ fn busy_steps(seed: u32) -> List<Step> {
   var rng = random.new(seed)
   List.filled_by(600, _ => {
     (a, b, field) = (rng.below(root_count), rng.below(root_count), u8(rng.below(256)))
-    match rng.below(40) {
+    match rng.below(43) {
       0..=9 => Step.allocate(a, Kind.all[rng.below(4)], rng.below(5))
       10 => :allocate(a, :slots, rng.below(41))
       11..=27 => :link(a, field, b)
       28..=29 => :write_number(a, field, i16(field))
       30..=37 => :follow(a, field, b)
-      38 => :collect_major
+      38..=40 => :enlarge(a, rng.below(8) * rng.below(6))
+      41 => :collect_major
       else => :collect_minor
     }
   })

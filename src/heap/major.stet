@@ -14,19 +14,31 @@ fn Heap.collect_major(edit self, needed: Size) {
   @stats.major.add(Clock.monotonic() - started)
 }
 
-fn Heap.mark(self) -> LiveWords {
-  var live = LiveWords.new(@old_space.top), pending = copy @roots
+// No stub is marked, since each pointer to one is replaced as it's met.
+fn Heap.mark(edit self) -> LiveWords {
+  var live = LiveWords.new(@old_space.top), pending = List<Value>()
+  for index in 0..@roots.size {
+    @roots[index] = @without_stub(@roots[index])
+    pending.push(@roots[index])
+  }
+
   while pending.pop() is some(value) {
     address = value.address() else continue
     if live.has(address) { continue }
     size = @header_at(address).size()
     live.add(address, size)
-    for field in @words[address + 1..address + size] {
-      if field.address() is not none { pending.push(field) }
+    for field in address + 1..address + size {
+      @words[field] = @without_stub(@words[field])
+      if @words[field].address() is not none { pending.push(@words[field]) }
     }
   }
 
   live
+}
+
+inline fn Heap.without_stub(self, value: Value) -> Value {
+  address = value.address() else return value
+  if @header_at(address).is_stub() { @words[address + 1] } else { value }
 }
 
 // Moves the live old words down, and updates every live pointer to them. The cards are marked

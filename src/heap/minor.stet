@@ -110,6 +110,12 @@ fn Heap.forward(edit self, value: Value) -> Value {
   if @words[from].address() is not none { return @words[from] }
 
   header = @header_at(from)
+  if header.is_stub() {
+    body = @forward(@words[from + 1])
+    @words[from] = body
+    return body
+  }
+
   age = header.age() + 1
   size = header.size()
   @survived[header.age()] += size

@@ -1,23 +1,16 @@
-// Lists in the heap. A list is a small object with a count and a pointer to its slots, which are
-// replaced by larger ones as it grows.
+// Lists in the heap. A list's items are its first fields, and the header's length counts them.
 //
 // A function here that takes `edit heap` may allocate. It keeps its own arguments safe, but any
 // other Value that its caller needs afterward has to be in the roots.
 import /src/heap/header { Length }
-import /src/heap/heap { Heap }
+import /src/heap/heap { Heap, address_of }
 import /src/heap/value { Kind, Value, nothing }
 import ./texts
 
-const count_field = 0
-const slots_field = 1
-
-// A thing is stored like a list, under a kind of its own.
+// A thing is stored like a list, under a kind of its own. There's always a field, so that the list
+// can become a stub.
 pub fn create(edit heap: Heap, capacity: Length, kind: Kind = :list) -> Value {
-  heap.push(heap.allocate(:slots, capacity))
-  list = heap.allocate(kind, 2)
-  heap.set(list, count_field, Value.of_number(0))
-  heap.set(list, slots_field, heap.pop())
-  list
+  heap.allocate(kind, max(capacity, 1))
 }
 
 pub fn of_texts(edit heap: Heap, contents: [Str]) -> Value {
@@ -30,56 +23,58 @@ pub fn of_texts(edit heap: Heap, contents: [Str]) -> Value {
   heap.pop()
 }
 
-pub fn items(heap: Heap, list: Value) -> [Value] {
-  fields = heap.fields(list)
-  heap.fields(fields[slots_field])[..fields[count_field].known_number()]
+// Returns the items of the list that's at this address, which isn't a stub.
+pub inline fn items_at(heap: Heap, body: Size) -> [Value] {
+  heap.words[body + 1..body + 1 + heap.header_at(body).length()]
 }
 
+pub inline fn items(heap: Heap, list: Value) -> [Value] { items_at(heap, heap.body_of(list)) }
+
 pub fn set(edit heap: Heap, list: Value, index: Int, item: Value) {
-  heap.set(heap.get(list, slots_field), index, item)
+  require 0 <= index < items(heap, list).size
+
+  heap.store(heap.body_of(list) + 1 + index, item)
+}
+
+// Returns false, and does nothing, if the list is full.
+pub inline fn append_at(edit heap: Heap, body: Size, item: Value) -> Bool {
+  header = heap.header_at(body)
+  count = header.length()
+  if count >= header.field_count() { return false }
+  heap.set_length(body, count + 1)
+  heap.store(body + 1 + count, item)
+  true
 }
 
 pub fn append(edit heap: Heap, list: Value, item: Value) {
-  count = heap.get(list, count_field).known_number()
-  if count < heap.fields(heap.get(list, slots_field)).size {
-    set(edit heap, list, count, item)
-    heap.set(list, count_field, Value.of_number(count + 1))
-    return
-  }
-
-  heap.push(list)
+  if append_at(edit heap, heap.body_of(list), item) { return }
+  count = items(heap, list).size
   heap.push(item)
-  slots = heap.allocate(:slots, max(4, 2 * count))
-  heap.set(slots, count, heap.pop())
-  moved = heap.pop()
-  old_slots = heap.get(moved, slots_field)
-  for index in 0..count { heap.set(slots, index, heap.get(old_slots, index)) }
-  heap.set(moved, slots_field, slots)
-  heap.set(moved, count_field, Value.of_number(count + 1))
+  body = heap.enlarge(list, max(4, 2 * count))
+  heap.set_length(body, count + 1)
+  heap.store(body + 1 + count, heap.pop())
 }
 
 // Returns a new list with the items of both.
 pub fn concatenate(edit heap: Heap, first: Value, second: Value) -> Value {
+  (first_count, second_count) = (items(heap, first).size, items(heap, second).size)
   heap.push(second)
   heap.push(first)
-  both = create(edit heap, items(heap, first).size + items(heap, second).size)
-
-  // There's room for every item, so nothing moves from here on.
-  for _ in 0..2 {
-    source = heap.pop()
-    for index in 0..items(heap, source).size { append(edit heap, both, items(heap, source)[index]) }
-  }
-
+  both = create(edit heap, first_count + second_count)
+  body = address_of(both)
+  heap.set_length(body, first_count + second_count)
+  heap.copy_words(heap.body_of(heap.pop()) + 1, body + 1, first_count)
+  heap.copy_words(heap.body_of(heap.pop()) + 1, body + 1 + first_count, second_count)
   both
 }
 
 // Removes one item and closes the gap. This never allocates.
 pub fn remove_at(edit heap: Heap, list: Value, index: Int) {
-  last = items(heap, list).size - 1
-  slots = heap.get(list, slots_field)
-  for at in index..last { heap.set(slots, at, heap.get(slots, at + 1)) }
+  body = heap.body_of(list)
+  last = heap.header_at(body).length() - 1
+  heap.copy_words(body + 2 + index, body + 1 + index, last - index)
 
-  // A slot that's no longer in use mustn't keep its item alive.
-  heap.set(slots, last, nothing)
-  heap.set(list, count_field, Value.of_number(last))
+  // A field that's no longer in use mustn't keep its item alive.
+  heap.store(body + 1 + last, nothing)
+  heap.set_length(body, last)
 }

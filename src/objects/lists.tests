@@ -32,5 +32,5 @@ test "a removed item is no longer held" {
   heap.push(create(edit heap, 1))
   append(edit heap, heap.top(), heap.top())
   remove_at(edit heap, heap.top(), 0)
-  expect heap.fields(heap.get(heap.top(), slots_field)) == [nothing]
+  expect heap.fields(heap.top()) == [nothing]
 }
