@@ -215,6 +215,14 @@ pub inline fn Heap.copy_words(edit self, from: Size, to: Size, count: Size) {
   for offset in 0..count { @store(to + offset, @words[from + offset]) }
 }
 
+// Removes the word at `gap`, by moving down those up to `last`.
+pub fn Heap.close_gap(edit self, gap: Size, last: Size) {
+  @copy_words(gap + 1, gap, last - gap)
+
+  // A field that's no longer in use mustn't keep its object alive.
+  @store(last, nothing)
+}
+
 // The write barrier. Every pointer that's written to an old object goes through here.
 pub inline fn Heap.store(edit self, address: Size, value: Value) {
   @words[address] = value

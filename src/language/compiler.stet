@@ -2,11 +2,12 @@
 part expressions, handlers, statements
 
 import /src/heap/value { Value, nothing, parse_number }
+import /src/objects/shapes { Field }
 import ./lexer { Mistake }
 import ./names { Names }
 import ./patterns
 import ./reader { Reader }
-import ./story { Builtin, Element, Hook, Op, Operator, Place, Rule, Story, TextId }
+import ./story { Builtin, DeclaredThing, Element, Hook, Op, Operator, Place, Rule, Story }
 
 data Function { entry: Place, parameter_count: Size }
 
@@ -77,11 +78,11 @@ fn Compiler.global_variable(edit self) {
 // The thing exists before any setup runs, so that things can name each other in any order.
 fn Compiler.global_thing(edit self) {
   number = @globals.declare(@input.name(), @input.line())
-  @story.things.push(number)
   @story.setup.push(@here())
   @emit(:global(number))
   @input.skip("\{")
-  _ = @fields()
+  field_count = @fields()
+  @story.things.push(DeclaredThing { global: number, field_count })
   @emit(:leave)
 }
 

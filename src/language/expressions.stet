@@ -71,9 +71,9 @@ fn Compiler.operand(edit self) {
 }
 
 // A keyword can name a field, as in `door.to`.
-fn Compiler.field_name(edit self) -> TextId {
+fn Compiler.field_name(edit self) -> Field {
   name = @input.eat_kind(:word) else fail @input.expected("a field's name")
-  @story.intern(name)
+  @story.field_named(name)
 }
 
 // Compiles fields up to the closing brace, and returns how many there were.

@@ -1,5 +1,6 @@
 // A compiled story: code for a stack machine, and the tables that go with it.
 import /src/heap/value { Kind, Value }
+import /src/objects/shapes { Field }
 
 // A position in a story's code.
 pub type Place = Size
@@ -7,10 +8,10 @@ pub type Place = Size
 // A position in a story's table of texts.
 pub type TextId = Size
 
-// Every story has these texts. A thing is shown by its `name`, and a player can call it by the
+// Every story has these fields. A thing is shown by its `name`, and a player can call it by the
 // words there or in its `words`.
-pub const name_field: TextId = 0
-pub const words_field: TextId = 1
+pub const name_field: Field = 0
+pub const words_field: Field = 1
 
 pub table Operator | symbol: Str {
   add              | "+"
@@ -54,9 +55,9 @@ pub type Op =
   | new_list(capacity: Size)
   | add_item  // appends the top value to the list below it, which stays
   | new_thing(capacity: Size)
-  | add_field(TextId)  // sets a field of the thing below the top value, which stays
-  | field(TextId)
-  | set_field(TextId)
+  | add_field(Field)  // sets a field of the thing below the top value, which stays
+  | field(Field)
+  | set_field(Field)
   | indexed
   | set_indexed
   | apply(Operator)
@@ -82,14 +83,19 @@ pub type Element = word(choices: List<TextId>) | thing(slot: Size) | text(slot: 
 
 pub data Rule { elements: List<Element>, slot_count: Size, entry: Place }
 
+// A global that holds an empty thing before the setup runs.
+pub data DeclaredThing { global: Size, field_count: Size }
+
 pub data Story {
   code: List<Op> = [],
   lines: List<Int> = [],  // the line of the source that each instruction came from
   texts: List<Text> = [],
   text_ids: Map<Text, TextId> = Map(),
+  field_names: List<TextId> = [],
+  fields: Map<Text, Field> = Map(),
   functions: List<Place> = [],
   global_count: Size = 0,
-  things: List<Size> = [],         // the globals that hold an empty thing before the setup runs
+  things: List<DeclaredThing> = [],
   setup: List<Place> = [],         // the code that gives each global its first value, in order
   hooks: [Place?; 3] = [none; 3],  // one for each Hook
   rules: List<Rule> = [],
@@ -97,7 +103,7 @@ pub data Story {
 
 pub fn Story.new() -> Story {
   var story = Story {}
-  for field in ["name", "words"] { _ = story.intern(field) }
+  for field in ["name", "words"] { _ = story.field_named(field) }
   story
 }
 
@@ -106,4 +112,11 @@ pub fn Story.intern(edit self, text: Str) -> TextId {
   @text_ids[text] = @texts.size
   @texts.push(text)
   @texts.size - 1
+}
+
+pub fn Story.field_named(edit self, name: Str) -> Field {
+  if @fields.get(name) is some(field) { return field }
+  @fields[name] = @field_names.size
+  @field_names.push(@intern(name))
+  @field_names.size - 1
 }

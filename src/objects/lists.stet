@@ -4,14 +4,11 @@
 // other Value that its caller needs afterward has to be in the roots.
 import /src/heap/header { Length }
 import /src/heap/heap { Heap, address_of }
-import /src/heap/value { Kind, Value, nothing }
+import /src/heap/value { Value }
 import ./texts
 
-// A thing is stored like a list, under a kind of its own. There's always a field, so that the list
-// can become a stub.
-pub fn create(edit heap: Heap, capacity: Length, kind: Kind = :list) -> Value {
-  heap.allocate(kind, max(capacity, 1))
-}
+// There's always a field, so that the list can become a stub.
+pub fn create(edit heap: Heap, capacity: Length) -> Value { heap.allocate(:list, max(capacity, 1)) }
 
 pub fn of_texts(edit heap: Heap, contents: [Str]) -> Value {
   heap.push(create(edit heap, contents.size))
@@ -72,9 +69,6 @@ pub fn concatenate(edit heap: Heap, first: Value, second: Value) -> Value {
 pub fn remove_at(edit heap: Heap, list: Value, index: Int) {
   body = heap.body_of(list)
   last = heap.header_at(body).length() - 1
-  heap.copy_words(body + 2 + index, body + 1 + index, last - index)
-
-  // A field that's no longer in use mustn't keep its item alive.
-  heap.store(body + 1 + last, nothing)
+  heap.close_gap(body + 1 + index, body + 1 + last)
   heap.set_length(body, last)
 }

@@ -1,3 +1,4 @@
+import /src/heap/value { nothing }
 import ./fixtures { restless_heap }
 
 type Step = append(u8) | replace(at: u8, u8) | remove(at: u8)

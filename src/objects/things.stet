@@ -1,47 +1,146 @@
-// Things in the heap. A thing is stored like a list in which keys and values alternate, in the
-// order that its fields were added.
+// Things in the heap. The header's length is the thing's shape, and its fields hold the values.
 //
-// A key is a number, for a name that the story's source has, or else a text.
+// A key is a number, for a field that the story's source names, or else a text. A thing that gets
+// such a text, or a shape that there's no room for, goes shapeless. Its first field is then a list
+// in which keys and values alternate, in the order that they were added.
+import /src/heap/header { Length }
 import /src/heap/heap { Heap }
 import /src/heap/value { Value, nothing }
 import ./lists
+import ./shapes { Field, Shapes, absent, shapeless, unknown }
 import ./texts
 
-pub fn create(edit heap: Heap, capacity: Size) -> Value {
-  lists.create(edit heap, 2 * capacity, :thing)
+// There's always a field, so that the thing can become a stub.
+pub fn create(edit heap: Heap, shapes: Shapes, capacity: Length) -> Value {
+  heap.allocate(:thing, max(capacity, 1), shapes.empty())
 }
 
+// Reads a field of the thing that's at this address. Returns none if the thing is shapeless.
+pub inline fn get_at(heap: Heap, shapes: Shapes, address: Size, field: Field) -> Value? {
+  var body = address, offset = shapes.offset(heap.header_at(address).length(), field)
+  if offset == unknown {
+    body = heap.body_at(address)
+    offset = shapes.offset(heap.header_at(body).length(), field)
+    if offset == unknown { return none }
+  }
+
+  word = heap.words[body + offset]
+  if offset == absent { nothing } else { word }
+}
+
+// Handles the changes that leave a thing's shape as it is, and returns false for the rest.
+pub inline fn set_at(
+  edit heap: Heap,
+  shapes: Shapes,
+  address: Size,
+  field: Field,
+  value: Value,
+) -> Bool {
+  body = heap.body_at(address)
+  offset = shapes.offset(heap.header_at(body).length(), field)
+  if offset == absent { return value == nothing }
+  if offset == unknown or value == nothing { return false }
+  heap.store(body + offset, value)
+  true
+}
+
+fn shape_of(heap: Heap, thing: Value) -> Size { heap.header_at(heap.body_of(thing)).length() }
+
+fn pairs_of(heap: Heap, thing: Value) -> [Value] { lists.items(heap, heap.get(thing, 0)) }
+
 fn find(heap: Heap, pairs: [Value], key: Value) -> Int? {
-  is_text = key.address() is not none
   for at in 0..pairs.size by 2 {
-    if pairs[at] == key or (is_text and texts.are_equal(heap, pairs[at], key)) { return at }
+    if texts.are_equal(heap, key, pairs[at]) { return at }
   }
 
   none
 }
 
 // A field that the thing doesn't have is `nothing`.
-pub fn get(heap: Heap, thing: Value, key: Value) -> Value {
-  pairs = lists.items(heap, thing)
-  if find(heap, pairs, key) is some(at) { pairs[at + 1] } else { nothing }
+pub fn get(heap: Heap, shapes: Shapes, thing: Value, key: Value) -> Value {
+  if shape_of(heap, thing) == shapeless {
+    pairs = pairs_of(heap, thing)
+    return if find(heap, pairs, key) is some(at) { pairs[at + 1] } else { nothing }
+  }
+
+  field = key.number() else return nothing
+  get_at(heap, shapes, heap.body_of(thing), field) else panic("the thing has a shape")
 }
 
 // Setting a field to `nothing` removes it. Like `lists.append`, this may allocate.
-pub fn set(edit heap: Heap, thing: Value, key: Value, value: Value) {
-  if find(heap, lists.items(heap, thing), key) is some(at) {
-    if value != nothing { return lists.set(edit heap, thing, at + 1, value) }
-    lists.remove_at(edit heap, thing, at + 1)
-    lists.remove_at(edit heap, thing, at)
+pub fn set(edit heap: Heap, edit shapes: Shapes, thing: Value, key: Value, value: Value) {
+  body = heap.body_of(thing)
+  shape = heap.header_at(body).length()
+  if shape == shapeless { return set_pair(edit heap, heap.get(thing, 0), key, value) }
+  if key.number() is some(field) {
+    if set_at(edit heap, shapes, body, field, value) { return }
+    if shapes.toggle(shape, field) is some(other) {
+      count = shapes.fields_of(shape).size
+      heap.set_length(body, other)
+      if value == nothing {
+        return heap.close_gap(body + shapes.offset(shape, field), body + count)
+      }
+
+      return add_value(edit heap, thing, count, value)
+    }
+  } else if value == nothing {
+    return
+  }
+
+  heap.push(value)
+  heap.push(key)
+  pairs = drop_shape(edit heap, shapes.fields_of(shape), thing)
+  (moved_key, moved_value) = (heap.pop(), heap.pop())
+  set_pair(edit heap, pairs, moved_key, moved_value)
+}
+
+fn add_value(edit heap: Heap, thing: Value, count: Size, value: Value) {
+  body = heap.body_of(thing)
+  if count < heap.header_at(body).field_count() { return heap.store(body + 1 + count, value) }
+  heap.push(value)
+  larger = heap.enlarge(thing, count + 4)
+  heap.store(larger + 1 + count, heap.pop())
+}
+
+// Moves the thing's fields to a list of pairs, and returns that.
+fn drop_shape(edit heap: Heap, fields: [Field], thing: Value) -> Value {
+  heap.push(thing)
+  pairs = lists.create(edit heap, 2 * fields.size + 2)
+  moved = heap.pop()
+
+  // There's room for every pair, so nothing moves from here on.
+  for index, field in fields {
+    lists.append(edit heap, pairs, Value.of_number(field))
+    lists.append(edit heap, pairs, heap.get(moved, index))
+    heap.set(moved, index, nothing)
+  }
+
+  heap.set(moved, 0, pairs)
+  heap.set_length(heap.body_of(moved), shapeless)
+  pairs
+}
+
+fn set_pair(edit heap: Heap, pairs: Value, key: Value, value: Value) {
+  if find(heap, lists.items(heap, pairs), key) is some(at) {
+    if value != nothing { return lists.set(edit heap, pairs, at + 1, value) }
+    lists.remove_at(edit heap, pairs, at + 1)
+    lists.remove_at(edit heap, pairs, at)
   } else if value != nothing {
-    heap.push(thing)
+    heap.push(pairs)
     heap.push(value)
-    lists.append(edit heap, thing, key)
-    moved_value = heap.pop()
-    moved_thing = heap.pop()
-    lists.append(edit heap, moved_thing, moved_value)
+    lists.append(edit heap, pairs, key)
+    (moved_value, moved_pairs) = (heap.pop(), heap.pop())
+    lists.append(edit heap, moved_pairs, moved_value)
   }
 }
 
-pub fn field_count(heap: Heap, thing: Value) -> Size { lists.items(heap, thing).size / 2 }
+pub fn field_count(heap: Heap, shapes: Shapes, thing: Value) -> Size {
+  shape = shape_of(heap, thing)
+  if shape == shapeless { pairs_of(heap, thing).size / 2 } else { shapes.fields_of(shape).size }
+}
 
-pub fn key_at(heap: Heap, thing: Value, index: Int) -> Value { lists.items(heap, thing)[2 * index] }
+pub fn key_at(heap: Heap, shapes: Shapes, thing: Value, index: Int) -> Value {
+  shape = shape_of(heap, thing)
+  if shape == shapeless { return pairs_of(heap, thing)[2 * index] }
+  Value.of_number(shapes.fields_of(shape)[index])
+}

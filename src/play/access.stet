@@ -1,16 +1,16 @@
 // Reading and writing the items of lists and the fields of things.
 part of machine
 
-fn Machine.need_thing(self, value: Value, name: TextId) -> Value {
+fn Machine.need_thing(self, value: Value, name: Field) -> Value {
   if value.kind() == :thing { return value }
-  fail fault("`.{@story.texts[name]}` needs a thing, but got {sort_of(value)}")
+  fail fault("`.{@story.texts[@story.field_names[name]]}` needs a thing, but got {sort_of(value)}")
 }
 
-// `thing["door"]` and `thing.door` are the same field, so a text that the source has is always
-// turned into its number.
+// `thing["door"]` and `thing.door` are the same field, so a text that names one of the source's
+// fields is always turned into its number.
 fn Machine.key_for(self, name: Value) -> Value {
   need(name, :text, "a thing's `[]`")
-  if @story.text_ids.get(texts.read(@heap, name)) is some(id) { Value.of_number(id) } else { name }
+  if @story.fields.get(texts.read(@heap, name)) is some(id) { Value.of_number(id) } else { name }
 }
 
 // A story counts items from 1.
@@ -26,14 +26,14 @@ fn Machine.index_in(self, list: Value, position: Value) -> Size {
 }
 
 fn Machine.get_indexed(self, owner: Value, position: Value) -> Value {
-  if owner.kind() == :thing { return things.get(@heap, owner, @key_for(position)) }
+  if owner.kind() == :thing { return things.get(@heap, @shapes, owner, @key_for(position)) }
   index = @index_in(owner, position)
   lists.items(@heap, owner)[index]
 }
 
 fn Machine.set_indexed(edit self, owner: Value, position: Value, value: Value) {
   if owner.kind() == :thing {
-    things.set(edit @heap, owner, @key_for(position), value)
+    things.set(edit @heap, edit @shapes, owner, @key_for(position), value)
   } else {
     lists.set(edit @heap, owner, @index_in(owner, position), value)
   }

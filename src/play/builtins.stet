@@ -27,7 +27,7 @@ fn Machine.call_builtin(edit self, builtin: Builtin) {
     :join => {
       need(last, :text, builtin.label)
       @scratch.clear()
-      show_items(@heap, first, texts.read(@heap, last), edit @scratch)
+      show_items(@heap, @shapes, first, texts.read(@heap, last), edit @scratch)
       texts.of_buffer(edit @heap, @scratch)
     }
     :capital => texts.create(edit @heap, capitalized(texts.read(@heap, first)))
@@ -49,7 +49,7 @@ fn Machine.call_builtin(edit self, builtin: Builtin) {
 fn Machine.size_of(self, value: Value) -> Size {
   match value.kind() {
     some(:list) => lists.items(@heap, value).size
-    some(:thing) => things.field_count(@heap, value)
+    some(:thing) => things.field_count(@heap, @shapes, value)
     some(:text) => texts.read(@heap, value).char_count()
     else => fail fault("`size` needs a list, a thing or a text, but got {sort_of(value)}")
   }
@@ -66,15 +66,19 @@ fn Machine.pop_item(edit self, list: Value) -> Value {
 }
 
 fn Machine.field_names(edit self, thing: Value) -> Value {
-  count = things.field_count(@heap, thing)
+  count = things.field_count(@heap, @shapes, thing)
   @heap.push(thing)
   names = lists.create(edit @heap, count)
   moved = @heap.pop()
 
   // There's room for every name, so nothing moves from here on.
   for index in 0..count {
-    key = things.key_at(@heap, moved, index)
-    lists.append(edit @heap, names, if key.number() is some(id) { @text(id) } else { key })
+    key = things.key_at(@heap, @shapes, moved, index)
+    lists.append(
+      edit @heap,
+      names,
+      if key.number() is some(id) { @text(@story.field_names[id]) } else { key },
+    )
   }
 
   names

@@ -171,7 +171,7 @@ fn Parser.look_around(self, edit machine: Machine) {
     thing = lists.items(machine.heap, @kept(machine, :reach))[index]
     var words = List<Text>()
     for field in [name_field, words_field] {
-      value = things.get(machine.heap, thing, Value.of_number(field))
+      value = things.get(machine.heap, machine.shapes, thing, Value.of_number(field))
       if value.kind() == :text { words.append(words_of(texts.read(machine.heap, value))) }
     }
 

@@ -10,6 +10,7 @@ import /src/language/lexer { Mistake }
 import /src/language/story { Builtin, Hook, Place, Story, TextId }
 import /src/objects/buffer { Buffer }
 import /src/objects/lists
+import /src/objects/shapes { Field, Shapes }
 import /src/objects/texts
 import /src/objects/things
 import ./operators { Fault, fault, need, need_number, show, show_items, sort_of }
@@ -31,6 +32,7 @@ data Caller { next: Place, base: Size }
 pub type Machine {
   pub readonly story: Story,
   pub heap: Heap,
+  pub readonly shapes: Shapes,
   pub output: Buffer,  // what the story has said, as UTF-8
   dice: random.Rng,
   callers: List<Caller>,
@@ -46,14 +48,16 @@ pub fn Machine.new(take story: Story, settings: Settings, seed: Int) -> Machine 
     heap.set(heap.roots[texts_root], id, value)
   }
 
-  for number in story.things {
-    thing = things.create(edit heap, 0)
-    heap.set(heap.roots[globals_root], number, thing)
+  shapes = Shapes.new(story.field_names.size)
+  for declared in story.things {
+    thing = things.create(edit heap, shapes, declared.field_count)
+    heap.set(heap.roots[globals_root], declared.global, thing)
   }
 
   Machine {
     story,
     heap,
+    shapes,
     output: Buffer.new(),
     dice: random.new(seed),
     callers: [],
@@ -120,18 +124,30 @@ pub fn Machine.run(edit self, entry: Place, argument_count: Size = 0) -> Value? 
           item = @heap.pop()
           lists.append(edit @heap, @heap.top(), item)
         }
-        :new_thing(capacity) => @heap.push(things.create(edit @heap, capacity))
+        :new_thing(capacity) => @heap.push(things.create(edit @heap, @shapes, capacity))
         :add_field(name) => {
           value = @heap.pop()
-          things.set(edit @heap, @need_thing(@heap.top(), name), Value.of_number(name), value)
+          things.set(
+            edit @heap,
+            edit @shapes,
+            @need_thing(@heap.top(), name),
+            Value.of_number(name),
+            value,
+          )
         }
         :field(name) => {
           thing = @heap.pop()
-          @heap.push(things.get(@heap, @need_thing(thing, name), Value.of_number(name)))
+          @heap.push(things.get(@heap, @shapes, @need_thing(thing, name), Value.of_number(name)))
         }
         :set_field(name) => {
           (value, thing) = (@heap.pop(), @heap.pop())
-          things.set(edit @heap, @need_thing(thing, name), Value.of_number(name), value)
+          things.set(
+            edit @heap,
+            edit @shapes,
+            @need_thing(thing, name),
+            Value.of_number(name),
+            value,
+          )
         }
         :indexed => {
           (position, owner) = (@heap.pop(), @heap.pop())
@@ -149,13 +165,13 @@ pub fn Machine.run(edit self, entry: Place, argument_count: Size = 0) -> Value? 
         :invert => @heap.push(Value.of_truth(not @heap.pop().holds()))
         :join(count) => {
           @scratch.clear()
-          for value in @heap.roots.last_items(count) { show(@heap, value, edit @scratch) }
+          for value in @heap.roots.last_items(count) { show(@heap, @shapes, value, edit @scratch) }
           @drop(count)
           @heap.push(texts.of_buffer(edit @heap, @scratch))
         }
         :say => {
           said = @heap.pop()
-          show(@heap, said, edit @output)
+          show(@heap, @shapes, said, edit @output)
           @output.add_byte('\n')
         }
         :jump(to) => next = to

@@ -4,6 +4,7 @@ import /src/heap/value { Kind, Number, Value }
 import /src/language/story { Operator, name_field }
 import /src/objects/buffer { Buffer }
 import /src/objects/lists
+import /src/objects/shapes { Shapes }
 import /src/objects/texts
 import /src/objects/things
 
@@ -30,25 +31,25 @@ pub fn need(value: Value, kind: Kind, user: Str) {
   }
 }
 
-pub fn show(heap: Heap, value: Value, edit out: Buffer) {
-  if value.kind() != :list { return show_item(heap, value, edit out) }
+pub fn show(heap: Heap, shapes: Shapes, value: Value, edit out: Buffer) {
+  if value.kind() != :list { return show_item(heap, shapes, value, edit out) }
   out.add_byte('[')
-  show_items(heap, value, ", ", edit out)
+  show_items(heap, shapes, value, ", ", edit out)
   out.add_byte(']')
 }
 
-pub fn show_items(heap: Heap, list: Value, separator: Str, edit out: Buffer) {
+pub fn show_items(heap: Heap, shapes: Shapes, list: Value, separator: Str, edit out: Buffer) {
   for index, item in lists.items(heap, list) {
     if index > 0 { out.add(separator) }
-    show_item(heap, item, edit out)
+    show_item(heap, shapes, item, edit out)
   }
 }
 
 // This doesn't look inside a list, which may hold itself.
-fn show_item(heap: Heap, value: Value, edit out: Buffer) {
+fn show_item(heap: Heap, shapes: Shapes, value: Value, edit out: Buffer) {
   if value.number() is some(number) { return out.add_number(number) }
   is_thing = value.kind() == :thing
-  text = if is_thing { things.get(heap, value, Value.of_number(name_field)) } else { value }
+  text = if is_thing { things.get(heap, shapes, value, Value.of_number(name_field)) } else { value }
   if heap.find(text, :text) is some(address) {
     texts.add_to(heap, address, edit out)
   } else {

@@ -29,7 +29,7 @@ pub fn play_plainly(source: Str, commands: Str) -> Text {
   story = compile(source) catch e { return describe(e) }
   globals = List.filled(story.global_count, Item.nothing)
   var plain = Plain { story, dice: random.new(1), globals }
-  for number in story.things { plain.globals[number] = plain.new_thing() }
+  for thing in story.things { plain.globals[thing.global] = plain.new_thing() }
   {
     plain.start() catch Mistake(e) { plain.output.add("{describe(e)}\n") }
     for command in commands.lines() {
@@ -116,6 +116,8 @@ fn Plain.look_around(edit self) -> List<(Item, List<Text>)> {
 
 fn Plain.pop(edit self) -> ignorable Item { @stack.pop() else panic("the stack is empty") }
 
+fn Plain.field_name(self, field: Size) -> Text { @story.texts[@story.field_names[field]] }
+
 fn Plain.top(self) -> Item { @stack[@stack.size - 1] }
 
 fn Plain.run(edit self, entry: Place, arguments: [Item]) -> Item? {
@@ -146,12 +148,12 @@ fn Plain.run(edit self, entry: Place, arguments: [Item]) -> Item? {
         :new_thing(_) => @stack.push(@new_thing())
         :add_field(name) | :set_field(name) => {
           (value, owner) = (@pop(), @pop())
-          @set_field(need_thing(owner, "`.{@story.texts[name]}`"), @story.texts[name], value)
+          @set_field(need_thing(owner, "`.{@field_name(name)}`"), @field_name(name), value)
           if op is :add_field(_) { @stack.push(owner) }
         }
         :field(name) => {
-          thing = need_thing(@pop(), "`.{@story.texts[name]}`")
-          @stack.push(@things[thing].get(@story.texts[name]) else :nothing)
+          thing = need_thing(@pop(), "`.{@field_name(name)}`")
+          @stack.push(@things[thing].get(@field_name(name)) else :nothing)
         }
         :indexed => {
           (position, owner) = (@pop(), @pop())
