@@ -20,18 +20,22 @@ fn Heap.audited(edit self, collect: fn(edit Heap)) {
 }
 
 fn Heap.cards_cover_young_pointers(self) -> Bool {
-  for address in @old_space.start..@old_space.top {
-    if @is_young(@words[address]) and not @cards.is_marked(address) { return false }
+  for (start, end) in [(@statics.start, @statics.end), (@old_space.start, @old_space.top)] {
+    for address in start..end {
+      if @is_young(@words[address]) and not @cards.is_marked(address) { return false }
+    }
   }
 
   true
 }
 
-// Lists the roots and then all that they reach, leaving out addresses, ages and stubs. A pointer
-// is replaced by the order in which its object was first met, so two heaps have the same portrait
-// exactly when a story couldn't tell them apart.
+// Lists the roots, the cells and all that they reach, leaving out addresses, ages and stubs. A
+// pointer is replaced by the order in which its object was first met, so two heaps have the same
+// portrait exactly when a story couldn't tell them apart.
 fn Heap.portrait(self) -> List<Value> {
   var portrait = copy @roots, next = 0, met = 0
+  portrait.extend(@words[..@live_registers])
+  portrait.extend(@words[@statics.start..@statics.end])
   var order = List.filled(@old_space.top, 0)  // This is 0 until the object at an address is met.
   while next < portrait.size {
     if portrait[next].address() is not none {

@@ -1,9 +1,13 @@
 // A generational heap. All of it is one list of words, laid out like this:
 //
-//     | nursery | survivor space | survivor space | old generation ...
-//     0                                           old_start
+//     | registers | statics | nursery | survivor space | survivor space | old generation ...
+//     0                                                                 old_start
 //
 // So an object is young exactly when its address is below `old_start`.
+//
+// The registers and the statics are cells, which hold values and never move. Every collection
+// visits the registers. The statics are under the write barrier, so a minor collection only visits
+// those that have changed, however many there are.
 part minor, major, audit
 
 import ./cards { Cards, card_size }
@@ -25,6 +29,11 @@ pub data Settings {
   is_checked: Bool = false,  // Checks the heap around every collection.
 }
 
+pub data Cells { register_count: Size = 0, static_count: Size = 0 }
+
+// The address of the first static. No card has both registers and statics.
+pub fn first_static(register_count: Size) -> Size { register_count.round_up(card_size) }
+
 // A range of addresses that's filled from its start. `top` is the first free one.
 data Space { start: Address, top: Address, end: Address }
 
@@ -44,8 +53,10 @@ fn Space.take_words(edit self, size: Size) -> Address {
 
 pub type Heap {
   // The values that the heap's user is holding. Any allocation may move any object, and only
-  // pointers that are here or in other objects are updated.
+  // pointers that are here, in cells or in other objects are updated.
   pub readonly roots: List<Value>,
+  live_registers: Size,  // A collection clears the rest.
+  statics: Space,
   settings: Settings,
   pub readonly words: List<Value>,
   cards: Cards,
@@ -66,27 +77,51 @@ pub type Heap {
 // everything that's young. A card more lets a few words be read past the end of any object.
 fn promotion_reserve(settings: Settings) -> Size { 2 * settings.nursery_size + card_size }
 
-pub fn Heap.new(settings: Settings) -> Heap {
+pub fn Heap.new(settings: Settings, cells: Cells = Cells {}) -> Heap {
   claim result.is_sound()
 
   survivor_size = settings.nursery_size / 2
 
-  // No card has both young and old words.
-  old_start = (settings.nursery_size + 2 * survivor_size).round_up(card_size)
+  // No card has both young words and others.
+  statics = Space.empty(first_static(cells.register_count), cells.static_count.round_up(card_size))
+  nursery = Space.empty(statics.end, settings.nursery_size)
+  old_start = (nursery.end + 2 * survivor_size).round_up(card_size)
   word_count = old_start + settings.old_size + promotion_reserve(settings)
+
+  // Zeros take no memory until they're used.
+  var words = List.filled(word_count, Value.of_number(0))
+  words[..statics.end].fill(nothing)
   Heap {
     roots: [],
+    live_registers: 0,
+    statics,
     settings,
-    words: List.filled(word_count, nothing),
+    words,
     cards: Cards.new(word_count),
-    nursery: Space.empty(0, settings.nursery_size),
-    survivors: Space.empty(settings.nursery_size, survivor_size),
-    spare: Space.empty(settings.nursery_size + survivor_size, survivor_size),
+    nursery,
+    survivors: Space.empty(nursery.end, survivor_size),
+    spare: Space.empty(nursery.end + survivor_size, survivor_size),
     old_space: Space.empty(old_start, settings.old_size),
     promotion_age: max_age,
     survived: [0; max_age],
     stats: Stats { largest_heap: word_count },
   }
+}
+
+pub inline fn Heap.set_register(edit self, register: Size, value: Value) {
+  require register < @statics.start
+
+  @words[register] = value
+}
+
+// Says how many registers the next collection has to keep.
+pub inline fn Heap.use_registers(edit self, count: Size) { @live_registers = count }
+
+// Replaces each value that's in a root or a register.
+inline fn Heap.update_roots(edit self, update: fn(edit Heap, Value) -> Value) {
+  @words[@live_registers..@statics.start].fill(nothing)
+  for register in 0..@live_registers { @words[register] = update(edit self, @words[register]) }
+  for index in 0..@roots.size { @roots[index] = update(edit self, @roots[index]) }
 }
 
 // The roots are used as a stack.
@@ -132,7 +167,7 @@ fn Heap.make_room(edit self, size: Size) -> Address {
       }
   }
 
-  if size > @nursery.end / 2 {
+  if size > @settings.nursery_size / 2 {
     if not @old_space.has_room(size) { @run_major(size) }
     return @old_space.take_words(size)
   }
@@ -144,7 +179,7 @@ fn Heap.make_room(edit self, size: Size) -> Address {
 // Empties the nursery, and collects the old generation too if that has filled it.
 fn Heap.collect(edit self) {
   claim if (old self).is_sound() {
-    @is_sound() and @nursery.top == 0 and @nursery.end == old @nursery.end
+    @is_sound() and @nursery.top == @nursery.start and @nursery.end == old @nursery.end
   }
 
   @audited((edit heap) => heap.collect_minor())
@@ -211,7 +246,10 @@ pub fn Heap.enlarge(edit self, object: Value, field_count: Length) -> Size {
 
 // The two ranges may overlap only if the words are moving down.
 pub inline fn Heap.copy_words(edit self, from: Size, to: Size, count: Size) {
-  if to + count <= @old_space.start { return @words.copy_items(from, to, count) }
+  if @statics.end <= to and to + count <= @old_space.start {
+    return @words.copy_items(from, to, count)
+  }
+
   for offset in 0..count { @store(to + offset, @words[from + offset]) }
 }
 
@@ -223,10 +261,14 @@ pub fn Heap.close_gap(edit self, gap: Size, last: Size) {
   @store(last, nothing)
 }
 
-// The write barrier. Every pointer that's written to an old object goes through here.
+// The write barrier. Every pointer that's written to an old object or a static goes through here.
 pub inline fn Heap.store(edit self, address: Size, value: Value) {
   @words[address] = value
-  if address >= @old_space.start and @is_young(value) { @cards.mark(address) }
+  if @is_young(value) and @is_on_card(address) { @cards.mark(address) }
+}
+
+fn Heap.is_on_card(self, address: Size) -> Bool {
+  address >= @old_space.start or address < @statics.end
 }
 
 fn Heap.is_young(self, value: Value) -> Bool { value.points_below(@old_space.start) }
@@ -241,7 +283,7 @@ spec fn Heap.is_laid_out(self) -> Bool {
     and @survivors.end <= @old_space.start
     and @spare.end <= @old_space.start
     and @old_space.start <= @old_space.top
-    and @nursery.start == 0
+    and @statics.end <= @nursery.start
 }
 
 // If the word here points to a young object, its card is marked.

@@ -80,6 +80,26 @@ test "a major collection drops dead cycles, and moves cards along with their obj
   expect heap.get(heap.get(heap.roots[0], 0), 0) == heap.roots[0]
 }
 
+test "cells keep their objects, but a register only while it's in use" {
+  var heap = Heap.new(Settings { nursery_size: 64 }, Cells { register_count: 2, static_count: 999 })
+  cells = [0, 1, first_static(2) + 998]
+  for cell in cells {
+    object = heap.allocate(:slots, 1)
+    heap.set(object, 0, Value.of_number(cell))
+    if cell < 2 { heap.set_register(cell, object) } else { heap.store(cell, object) }
+  }
+
+  heap.use_registers(1)
+  expect heap.cards.queue.size == 1
+  for _ in 0..each(1, max_age) { heap.collect_minor() }
+  heap.collect_major(0)
+  heap.collect_minor()
+  expect heap.words[1] == nothing
+  for cell in [0, cells[2]] {
+    expect heap.fields(heap.words[cell]) == [Value.of_number(cell)]
+  }
+}
+
 test "a collection replaces a stub by its body, in either generation" {
   var heap = small_heap()
   size = each(1, 40)

@@ -17,9 +17,13 @@ fn Heap.collect_major(edit self, needed: Size) {
 // No stub is marked, since each pointer to one is replaced as it's met.
 fn Heap.mark(edit self) -> LiveWords {
   var live = LiveWords.new(@old_space.top), pending = List<Value>()
-  for index in 0..@roots.size {
-    @roots[index] = @without_stub(@roots[index])
-    pending.push(@roots[index])
+  @update_roots((edit heap, value) => heap.without_stub(value))
+  pending.extend(@roots)
+  pending.extend(@words[..@live_registers])
+  live.add(0, @statics.end)
+  for cell in @statics.start..@statics.end {
+    @words[cell] = @without_stub(@words[cell])
+    pending.push(@words[cell])
   }
 
   while pending.pop() is some(value) {
@@ -54,6 +58,7 @@ fn Heap.compact(edit self, live: LiveWords) {
   @old_space.top = old_start
   live.each(from => {
     value = relocate(@words[from], ranks, old_start)
+    if from < @statics.start { return @set_register(from, value) }
     @store(if from < old_start { from } else { @old_space.take_words(1) }, value)
   })
 }

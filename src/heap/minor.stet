@@ -4,7 +4,7 @@ part of heap
 
 fn Heap.collect_minor(edit self) {
   claim if (old self).is_sound() {
-    @is_sound() and @nursery.top == 0 and @nursery.end == old @nursery.end
+    @is_sound() and @nursery.top == @nursery.start and @nursery.end == old @nursery.end
   }
 
   started = Clock.monotonic()
@@ -13,13 +13,7 @@ fn Heap.collect_minor(edit self) {
 
   first_promoted = @old_space.top
   @survived.fill(0)
-  for index in 0..@roots.size {
-    invariant @follows(old self)
-    invariant if (old self).is_sound() { @is_covered_below(first_promoted) }
-
-    @roots[index] = @forward(@roots[index])
-  }
-
+  @update_roots((edit heap, value) => heap.forward(value))
   @scan_cards(first_promoted)
   @scan_copies(first_promoted)
 
