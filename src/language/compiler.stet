@@ -7,7 +7,7 @@ import ./lexer { Mistake }
 import ./names { Names }
 import ./patterns
 import ./reader { Reader }
-import ./story { Builtin, DeclaredThing, Element, Hook, Op, Operator, Place, Rule, Story }
+import ./story { Builtin, DeclaredThing, Element, Hook, Op, Operator, Place, Routine, Rule, Story }
 
 data Function { entry: Place, parameter_count: Size }
 
@@ -69,21 +69,23 @@ fn Compiler.declaration(edit self) {
 fn Compiler.global_variable(edit self) {
   number = @globals.declare(@input.name(), @input.line())
   @input.skip("=")
-  @story.setup.push(@here())
+  entry = @here()
   @expression()
   @emit(:set_global(number))
   @return_nothing()
+  @story.setup.push(@end_routine(entry))
 }
 
 // The thing exists before any setup runs, so that things can name each other in any order.
 fn Compiler.global_thing(edit self) {
   number = @globals.declare(@input.name(), @input.line())
-  @story.setup.push(@here())
+  entry = @here()
   @emit(:global(number))
   @input.skip("\{")
   field_count = @fields()
   @story.things.push(DeclaredThing { global: number, field_count })
   @emit(:leave)
+  @story.setup.push(@end_routine(entry))
 }
 
 fn Compiler.function(edit self) {
@@ -113,6 +115,11 @@ fn Compiler.body(edit self) -> Place {
   entry = @here()
   @block()
   @return_nothing()
+  @end_routine(entry)
+}
+
+fn Compiler.end_routine(edit self, entry: Place) -> Place {
+  @story.routines[entry] = Routine { end: @here(), parameter_count: @locals.size }
   @locals.clear()
   entry
 }

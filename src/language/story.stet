@@ -1,4 +1,5 @@
-// A compiled story: code for a stack machine, and the tables that go with it.
+// A compiled story: code for a stack machine, and the tables that go with it. lowering.stet turns
+// that code into what is really run.
 import /src/heap/value { Kind, Value }
 import /src/objects/shapes { Field }
 
@@ -76,6 +77,22 @@ pub type Op =
   | pass   // leaves a command's handler, so that the next parse is tried
   | quit
 
+// Returns where the op may jump to.
+pub fn Op.target(self) -> Place? {
+  match self {
+    :jump(to)
+      | :jump_unless(to)
+      | :and_jump(to)
+      | :or_jump(to)
+      | :next_number(to)
+      | :next_item(to) => to
+    else => none
+  }
+}
+
+// A function, a handler, a hook, or the code that gives a global its first value.
+pub data Routine { end: Place, parameter_count: Size }
+
 pub type Hook = start | turn | reach
 
 // A part of a pattern. A slot is the number of one of its handler's parameters.
@@ -88,7 +105,8 @@ pub data DeclaredThing { global: Size, field_count: Size }
 
 pub data Story {
   code: List<Op> = [],
-  lines: List<Int> = [],  // the line of the source that each instruction came from
+  lines: List<Int> = [],                  // the line of the source that each instruction came from
+  routines: Map<Place, Routine> = Map(),  // by where each starts
   texts: List<Text> = [],
   text_ids: Map<Text, TextId> = Map(),
   field_names: List<TextId> = [],

@@ -6,6 +6,14 @@ fn Machine.need_thing(self, value: Value, name: Field) -> Value {
   fail fault("`.{@story.texts[@story.field_names[name]]}` needs a thing, but got {sort_of(value)}")
 }
 
+fn Machine.get_field(self, thing: Value, field: Field) -> Value {
+  things.get(@heap, @shapes, @need_thing(thing, field), Value.of_number(field))
+}
+
+fn Machine.set_field(edit self, thing: Value, field: Field, value: Value) {
+  things.set(edit @heap, edit @shapes, @need_thing(thing, field), Value.of_number(field), value)
+}
+
 // `thing["door"]` and `thing.door` are the same field, so a text that names one of the source's
 // fields is always turned into its number.
 fn Machine.key_for(self, name: Value) -> Value {
@@ -37,15 +45,4 @@ fn Machine.set_indexed(edit self, owner: Value, position: Value, value: Value) {
   } else {
     lists.set(edit @heap, owner, @index_in(owner, position), value)
   }
-}
-
-// The stack ends with the loop's list, and the number of items that have been visited.
-fn Machine.push_next_item(edit self) -> Bool {
-  at = @heap.roots.size - 2
-  need(@heap.roots[at], :list, "`for`")
-  index = @heap.roots[at + 1].known_number()
-  item = lists.items(@heap, @heap.roots[at]).get(index) else return false
-  @heap.set_root(at + 1, Value.of_number(index + 1))
-  @heap.push(item)
-  true
 }

@@ -1,12 +1,10 @@
 // The functions that every story has.
 part of machine
 
-// The arguments stay on the stack until the answer is ready.
-fn Machine.call_builtin(edit self, builtin: Builtin) {
-  first = @heap.roots[@heap.roots.size - builtin.parameter_count]
-  last = @heap.top()
+// `last` is ignored by a function that has one parameter.
+fn Machine.call_builtin(edit self, builtin: Builtin, first: Value, last: Value) -> Value {
   if builtin.first is some(kind) { need(first, kind, builtin.label) }
-  answer = match builtin {
+  match builtin {
     :size => Value.of_number(@size_of(first))
     :has => Value.of_truth(@find_item(first, last) is not none)
     :push => {
@@ -41,9 +39,6 @@ fn Machine.call_builtin(edit self, builtin: Builtin) {
       Value.of_number(1 + @dice.below(sides))
     }
   }
-
-  @drop(builtin.parameter_count)
-  @heap.push(answer)
 }
 
 fn Machine.size_of(self, value: Value) -> Size {

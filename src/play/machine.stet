@@ -1,5 +1,4 @@
-// Runs a story's code. The machine's stack is the heap's list of roots, so whatever the story is
-// working on survives a collection.
+// Runs a story's program. quick.stet does most of the work, and this does whatever that stops at.
 part access, builtins
 
 import random
@@ -7,18 +6,16 @@ import unicode
 import /src/heap/heap { Heap, Settings }
 import /src/heap/value { Value, nothing, parse_number }
 import /src/language/lexer { Mistake }
-import /src/language/story { Builtin, Hook, Place, Story, TextId }
+import /src/language/lowering { lower }
+import /src/language/program { Cell, Instruction, Program, Step }
+import /src/language/story { Builtin, Hook, Operator, Place, Story, TextId }
 import /src/objects/buffer { Buffer }
 import /src/objects/lists
 import /src/objects/shapes { Field, Shapes }
 import /src/objects/texts
 import /src/objects/things
 import ./operators { Fault, fault, need, need_number, show, show_items, sort_of }
-
-// The story's texts and globals are in two objects at the bottom of the stack, and aren't roots of
-// their own. So a minor collection only visits those that have changed, however many there are.
-const texts_root = 0
-const globals_root = 1
+import ./quick { run_quickly }
 
 // Beyond this, a story is taken to be recursing forever.
 const max_call_depth = 100_000
@@ -27,10 +24,11 @@ const max_call_depth = 100_000
 pub data Quit {}
 
 // What to go back to when a call returns.
-data Caller { next: Place, base: Size }
+data Caller { next: Size, saved_registers: Size }
 
 pub type Machine {
   pub readonly story: Story,
+  program: Program,
   pub heap: Heap,
   pub readonly shapes: Shapes,
   pub output: Buffer,  // what the story has said, as UTF-8
@@ -40,22 +38,23 @@ pub type Machine {
 }
 
 pub fn Machine.new(take story: Story, settings: Settings, seed: Int) -> Machine {
-  var heap = Heap.new(settings)
-  heap.push(heap.allocate(:slots, story.texts.size))
-  heap.push(heap.allocate(:slots, story.global_count))
+  program = lower(story)
+  var heap = Heap.new(settings, program.cells())
+  for index, value in program.constants { heap.store(program.constant_cell(index), value) }
   for id, text in story.texts {
     value = texts.create(edit heap, text)
-    heap.set(heap.roots[texts_root], id, value)
+    heap.store(program.text_cell(id), value)
   }
 
   shapes = Shapes.new(story.field_names.size)
   for declared in story.things {
     thing = things.create(edit heap, shapes, declared.field_count)
-    heap.set(heap.roots[globals_root], declared.global, thing)
+    heap.store(program.global_cell(declared.global), thing)
   }
 
   Machine {
     story,
+    program,
     heap,
     shapes,
     output: Buffer.new(),
@@ -65,7 +64,9 @@ pub fn Machine.new(take story: Story, settings: Settings, seed: Int) -> Machine 
   }
 }
 
-pub fn Machine.text(self, id: TextId) -> Value { @heap.get(@heap.roots[texts_root], id) }
+pub fn Machine.text(self, id: TextId) -> Value { @cell(@program.text_cell(id)) }
+
+fn Machine.cell(self, cell: Size) -> Value { @heap.words[cell] }
 
 // Gives the globals their first values, and runs `on start`.
 pub fn Machine.start(edit self) {
@@ -92,136 +93,103 @@ pub fn Machine.things_in_reach(edit self) -> Value {
 
 // Forgets the calls that a mistake cut short.
 pub fn Machine.unwind(edit self) {
-  @heap.keep_roots(globals_root + 1)
+  @heap.keep_roots(0)
+  @heap.use_registers(0)
   @callers.clear()
 }
 
-// Runs the code at `entry`, whose arguments are on top of the stack. Returns none if it passes.
+// Runs the routine at `entry`, whose arguments are on top of the roots. Returns none if it passes.
 pub fn Machine.run(edit self, entry: Place, argument_count: Size = 0) -> Value? {
-  var next = entry
-  var base = @heap.roots.size - argument_count  // where the running call's locals start
-  {
-    loop {
-      op = @story.code[next]
-      next += 1
-      match op {
-        :push(value) => @heap.push(value)
-        :push_text(id) => @heap.push(@text(id))
-        :drop(count) => @drop(count)
-        :duplicate(count) => for _ in 0..count { @heap.push(@heap.roots[@heap.roots.size - count]) }
-        :local(slot) => @heap.push(@heap.roots[base + slot])
-        :set_local(slot) => {
-          value = @heap.pop()
-          @heap.set_root(base + slot, value)
+  @restore_registers(argument_count)
+  var next = Int(@program.entries[entry])
+  loop {
+    at = run_quickly(@program.code, next, edit @heap, @shapes, edit @dice)
+    next = at + 1
+    match @program.code[at] {
+      :call(to, function, count) => {
+        if @callers.size == max_call_depth { fail @mistake(at, "calls are nested too deeply") }
+        @callers.push(Caller { next, saved_registers: to })
+        for register in 0..to { @heap.push(@cell(register)) }
+        for index in 0..count { @heap.set_register(index, @cell(to + index)) }
+        next = @program.functions[function]
+      }
+      :leave(cell) => {
+        answer = @cell(cell)
+        caller = @callers.pop() else {
+          @heap.use_registers(0)
+          return answer
         }
-        :global(number) => @heap.push(@heap.get(@heap.roots[globals_root], number))
-        :set_global(number) => {
-          value = @heap.pop()
-          @heap.set(@heap.roots[globals_root], number, value)
-        }
-        :new_list(capacity) => @heap.push(lists.create(edit @heap, capacity))
-        :add_item => {
-          item = @heap.pop()
-          lists.append(edit @heap, @heap.top(), item)
-        }
-        :new_thing(capacity) => @heap.push(things.create(edit @heap, @shapes, capacity))
-        :add_field(name) => {
-          value = @heap.pop()
-          things.set(
-            edit @heap,
-            edit @shapes,
-            @need_thing(@heap.top(), name),
-            Value.of_number(name),
-            value,
-          )
-        }
-        :field(name) => {
-          thing = @heap.pop()
-          @heap.push(things.get(@heap, @shapes, @need_thing(thing, name), Value.of_number(name)))
-        }
-        :set_field(name) => {
-          (value, thing) = (@heap.pop(), @heap.pop())
-          things.set(
-            edit @heap,
-            edit @shapes,
-            @need_thing(thing, name),
-            Value.of_number(name),
-            value,
-          )
-        }
-        :indexed => {
-          (position, owner) = (@heap.pop(), @heap.pop())
-          @heap.push(@get_indexed(owner, position))
-        }
-        :set_indexed => {
-          (value, position, owner) = (@heap.pop(), @heap.pop(), @heap.pop())
-          @set_indexed(owner, position, value)
-        }
-        :apply(operator) => {
-          right = @heap.pop()
-          left = @heap.pop()
-          @heap.push(operators.apply(edit @heap, operator, left, right))
-        }
-        :invert => @heap.push(Value.of_truth(not @heap.pop().holds()))
-        :join(count) => {
-          @scratch.clear()
-          for value in @heap.roots.last_items(count) { show(@heap, @shapes, value, edit @scratch) }
-          @drop(count)
-          @heap.push(texts.of_buffer(edit @heap, @scratch))
-        }
-        :say => {
-          said = @heap.pop()
-          show(@heap, @shapes, said, edit @output)
-          @output.add_byte('\n')
-        }
-        :jump(to) => next = to
-        :jump_unless(to) => if not @heap.pop().holds() { next = to }
-        :and_jump(to) => if @heap.top().holds() { @heap.pop() } else { next = to }
-        :or_jump(to) => if @heap.top().holds() { next = to } else { @heap.pop() }
-        :next_number(exit) => if not @push_next_number() { next = exit }
-        :next_item(exit) => if not @push_next_item() { next = exit }
-        :call(function, count) => {
-          if @callers.size == max_call_depth { fail fault("calls are nested too deeply") }
-          @callers.push(Caller { next, base })
-          next = @story.functions[function]
-          base = @heap.roots.size - count
-        }
-        :call_builtin(builtin) => @call_builtin(builtin)
-        :leave => {
-          answer = @heap.pop()
-          @heap.keep_roots(base)
-          caller = @callers.pop() else return answer
-          (next, base) = (caller.next, caller.base)
-          @heap.push(answer)
-        }
-        :pass => {
-          @heap.keep_roots(base)
-          return none
-        }
-        :quit => fail Quit {}
+
+        @restore_registers(caller.saved_registers)
+        @heap.set_register(caller.saved_registers, answer)
+        next = caller.next
+      }
+      :pass => {
+        @heap.use_registers(0)
+        return none
+      }
+      :quit => fail Quit {}
+      else => {
+        @heap.use_registers(@program.contexts[at].live_registers)
+        @perform(@program.code[at]) catch e { fail @mistake(at, e.message) }
       }
     }
-  } catch Fault(e) {
-    fail Mistake { line: @story.lines[next - 1], message: e.message }
   }
 }
 
-fn Machine.drop(edit self, count: Size) { @heap.keep_roots(@heap.roots.size - count) }
+fn Machine.mistake(self, at: Size, message: Str) -> Mistake {
+  Mistake { line: @program.contexts[at].line, message }
+}
 
-// The stack ends with the loop's next number and its last. After the last they're replaced by an
-// empty range, since there may be no larger number.
-fn Machine.push_next_number(edit self) -> Bool {
-  at = @heap.roots.size - 2
-  number = need_number(@heap.roots[at], "`for`")
-  last = need_number(@heap.roots[at + 1], "`for`")
-  if number > last { return false }
-  if number == last {
-    @heap.set_root(at, Value.of_number(1))
-    @heap.set_root(at + 1, Value.of_number(0))
-  } else {
-    @heap.set_root(at, Value.of_number(number + 1))
+inline fn Machine.restore_registers(edit self, count: Size) {
+  for register in reverse 0..count { @heap.set_register(register, @heap.pop()) }
+}
+
+// Does any case of an instruction that doesn't jump, and reports what's wrong with one that does.
+inline fn Machine.perform(edit self, instruction: Instruction) {
+  match instruction {
+    :add(to, left, right) => @apply(to, :add, left, right)
+    :subtract(to, left, right) => @apply(to, :subtract, left, right)
+    :multiply(to, left, right) => @apply(to, :multiply, left, right)
+    :apply(to, left, right, operator) => @apply(to, operator, left, right)
+    :field(to, thing, field) => @give(to, @get_field(@cell(thing), field))
+    :set_field(thing, field, value) => @set_field(@cell(thing), field, @cell(value))
+    :item(to, owner, position) => @give(to, @get_indexed(@cell(owner), @cell(position)))
+    :set_item(owner, position, value) => @set_indexed(@cell(owner), @cell(position), @cell(value))
+    :new_list(to, capacity) => @give(to, lists.create(edit @heap, capacity))
+    :new_thing(to, capacity) => @give(to, things.create(edit @heap, @shapes, capacity))
+    :size(to, cell) => @give(to, @call_builtin(:size, @cell(cell), nothing))
+    :random(to, sides) => @give(to, @call_builtin(:random, @cell(sides), nothing))
+    :push(list, item) => _ = @call_builtin(:push, @cell(list), @cell(item))
+    :builtin(to, first, last, builtin) =>
+      @give(to, @call_builtin(builtin, @cell(first), @cell(last)))
+    :join(to, first, count) => {
+      @scratch.clear()
+      for cell in @program.operands[first..first + count] {
+        show(@heap, @shapes, @cell(cell), edit @scratch)
+      }
+
+      @give(to, texts.of_buffer(edit @heap, @scratch))
+    }
+    :say(first, count) => {
+      for cell in @program.operands[first..first + count] {
+        show(@heap, @shapes, @cell(cell), edit @output)
+      }
+
+      @output.add_byte('\n')
+    }
+    :next_number(progress, _) => for cell in progress..progress + 2 {
+      _ = need_number(@cell(cell), "`for`")
+    }
+    :next_item(progress, _) => need(@cell(progress), :list, "`for`")
+    else => panic("the inner loop or `run` does every case of the others")
   }
+}
 
-  @heap.push(Value.of_number(number))
-  true
+inline fn Machine.give(edit self, register: Cell, value: Value) {
+  @heap.set_register(register, value)
+}
+
+fn Machine.apply(edit self, to: Cell, operator: Operator, left: Cell, right: Cell) {
+  @give(to, operators.apply(edit @heap, operator, @cell(left), @cell(right)))
 }

@@ -57,17 +57,21 @@ fn show_item(heap: Heap, shapes: Shapes, value: Value, edit out: Buffer) {
   }
 }
 
-pub inline fn apply(edit heap: Heap, operator: Operator, a: Value, b: Value) -> Value {
-  if a.number() is some(x) and b.number() is some(y) { return calculate(operator, x, y) }
-  apply_to_others(edit heap, operator, a, b)
+pub fn apply(edit heap: Heap, operator: Operator, a: Value, b: Value) -> Value {
+  (some(x), some(y)) =
+    (a.number(), b.number()) else return apply_to_others(edit heap, operator, a, b)
+  calculate(operator, x, y) else fail fault(
+    if y == 0 { "a number can't be divided by 0" } else { "the answer has more than 18 digits" }
+  )
 }
 
-inline fn calculate(operator: Operator, a: Number, b: Number) -> Value {
+// Returns none for a division by 0, or an answer that's too large.
+pub inline fn calculate(operator: Operator, a: Number, b: Number) -> Value? {
   match operator {
     :add => checked(a + b)
     :subtract => checked(a - b)
-    :multiply => checked(a.checked_mul(b))
-    :divide | :remainder if b == 0 => fail fault("a number can't be divided by 0")
+    :multiply => checked(try a.checked_mul(b))
+    :divide | :remainder if b == 0 => none
     :divide => checked(a.floor_div(b))
     :remainder => checked(a.floor_mod(b))
     :equal => Value.of_truth(a == b)
@@ -79,10 +83,7 @@ inline fn calculate(operator: Operator, a: Number, b: Number) -> Value {
   }
 }
 
-inline fn checked(answer: Int?) -> Value {
-  if answer is some(exact) and Number.of(exact) is some(number) { return Value.of_number(number) }
-  fail fault("the answer has more than 18 digits")
-}
+inline fn checked(answer: Int) -> Value? { Value.of_number(try Number.of(answer)) }
 
 fn apply_to_others(edit heap: Heap, operator: Operator, a: Value, b: Value) -> Value {
   match (operator, a.kind(), b.kind()) {

@@ -1,0 +1,77 @@
+// A story's code as the machine runs it. Registers, globals, texts and constants are all cells at
+// the bottom of the heap, so an instruction can name any of them as an operand.
+//
+// Every routine uses the same registers, from 0 up. A call saves the caller's on the heap's roots.
+import /src/heap/heap { Cells, first_static }
+import /src/heap/value { Value }
+import ./story { Builtin, Operator, Place, TextId }
+
+// The address of a cell. A result always goes to a register.
+pub type Cell = u32
+
+// A position in a program's code.
+pub type Step = u32
+
+// `first` is a position in `Program.operands`, where the instruction's `count` operands are.
+pub type Instruction =
+  | move(to: Cell, from: Cell)
+  | set_global(to: Cell, from: Cell)
+  | add(to: Cell, left: Cell, right: Cell)
+  | subtract(to: Cell, left: Cell, right: Cell)
+  | multiply(to: Cell, left: Cell, right: Cell)
+  | apply(to: Cell, left: Cell, right: Cell, Operator)
+  | invert(to: Cell, from: Cell)
+  | field(to: Cell, thing: Cell, field: u32)
+  | set_field(thing: Cell, field: u32, value: Cell)
+  | item(to: Cell, owner: Cell, position: Cell)
+  | set_item(owner: Cell, position: Cell, value: Cell)
+  | new_list(to: Cell, capacity: u32)
+  | new_thing(to: Cell, capacity: u32)
+  | size(to: Cell, of: Cell)
+  | random(to: Cell, sides: Cell)
+  | push(list: Cell, item: Cell)
+  | builtin(to: Cell, first: Cell, last: Cell, Builtin)
+  | join(to: Cell, first: u32, count: u32)
+  | say(first: u32, count: u32)
+  | jump(Step)
+  | jump_if(Cell, Step)
+  | jump_unless(Cell, Step)
+  // A loop has three registers: two for its progress, and then its variable. These jump to its
+  // body, unless it has finished.
+  | next_number(progress: Cell, body: Step)
+  | next_item(progress: Cell, body: Step)
+  // The arguments are in the registers from `to` on.
+  | call(to: Cell, function: u32, argument_count: u32)
+  | leave(Cell)
+  | pass
+  | quit
+
+// What's only needed when an instruction fails or allocates.
+pub data Context { line: Int, live_registers: Size }
+
+pub data Program {
+  code: List<Instruction> = [],
+  contexts: List<Context> = [],  // one for each instruction
+  operands: List<Cell> = [],
+  entries: Map<Place, Step> = Map(),  // where each of the story's routines starts
+  functions: List<Step> = [],
+  register_count: Size,
+  global_count: Size,
+  text_count: Size,
+  constants: List<Value> = [],
+}
+
+pub fn Program.global_cell(self, number: Size) -> Cell {
+  u32(first_static(@register_count) + number)
+}
+
+pub fn Program.text_cell(self, id: TextId) -> Cell { @global_cell(@global_count + id) }
+
+pub fn Program.constant_cell(self, index: Size) -> Cell { @text_cell(@text_count + index) }
+
+pub fn Program.cells(self) -> Cells {
+  Cells {
+    register_count: @register_count,
+    static_count: @global_count + @text_count + @constants.size,
+  }
+}

@@ -1,0 +1,132 @@
+// The machine's inner loop. It does the usual case of the simple instructions, and calls almost
+// nothing, so that its own state can stay in the processor's registers. It stops at the first
+// instruction that needs more, before that has had any effect.
+import random
+import /src/heap/heap { Heap }
+import /src/heap/value { Number, Value }
+import /src/language/program { Instruction }
+import /src/objects/lists
+import /src/objects/shapes { Shapes }
+import /src/objects/things
+import ./operators
+
+// Returns the step that it stopped at.
+pub fn run_quickly(
+  code: [Instruction],
+  start: Size,
+  edit heap: Heap,
+  shapes: Shapes,
+  edit dice: random.Rng,
+) -> Size {
+  var next = start
+  loop {
+    at = next
+    next += 1
+    match code[at] {
+      :move(to, from) => heap.set_register(to, heap.words[from])
+      :set_global(to, from) => heap.store(to, heap.words[from])
+      :add(to, left, right) => {
+        (a, b) = numbers(heap, left, right) else return at
+        heap.set_register(to, Value.of_number(Number.of(a + b) else return at))
+      }
+      :subtract(to, left, right) => {
+        (a, b) = numbers(heap, left, right) else return at
+        heap.set_register(to, Value.of_number(Number.of(a - b) else return at))
+      }
+      :multiply(to, left, right) => {
+        (a, b) = numbers(heap, left, right) else return at
+        heap.set_register(to, operators.calculate(:multiply, a, b) else return at)
+      }
+      :apply(to, left, right, operator) => {
+        (a, b) = numbers(heap, left, right) else return at
+        heap.set_register(to, operators.calculate(operator, a, b) else return at)
+      }
+      :invert(to, from) => heap.set_register(to, Value.of_truth(not heap.words[from].holds()))
+      :field(to, thing, field) => {
+        address = heap.find(heap.words[thing], :thing) else return at
+        heap.set_register(to, things.get_at(heap, shapes, address, field) else return at)
+      }
+      :set_field(thing, field, value) => {
+        address = heap.find(heap.words[thing], :thing) else return at
+        if not things.set_at(edit heap, shapes, address, field, heap.words[value]) { return at }
+      }
+      :item(to, owner, position) => {
+        address = item_address(heap, owner, position) else return at
+        heap.set_register(to, heap.words[address])
+      }
+      :set_item(owner, position, value) => {
+        address = item_address(heap, owner, position) else return at
+        heap.store(address, heap.words[value])
+      }
+      :size(to, list) => {
+        body = list_body(heap, list) else return at
+        heap.set_register(to, Value.of_number(heap.header_at(body).length()))
+      }
+      :random(to, sides) => {
+        count = heap.words[sides].number() else return at
+        if count < 1 { return at }
+        heap.set_register(to, Value.of_number(1 + dice.below(count)))
+      }
+      :push(list, item) => {
+        body = list_body(heap, list) else return at
+        if not lists.append_at(edit heap, body, heap.words[item]) { return at }
+      }
+      :jump(step) => next = step
+      :jump_if(cell, step) => if heap.words[cell].holds() { next = step }
+      :jump_unless(cell, step) => if not heap.words[cell].holds() { next = step }
+
+      // The loop's progress is its next number and its last. After the last they're replaced by an
+      // empty range, since there may be no larger number.
+      :next_number(progress, body) => {
+        register = Int(progress)
+        (number, last) = numbers(heap, register, register + 1) else return at
+        if number <= last {
+          heap.set_register(register + 2, Value.of_number(number))
+          if number < last {
+            heap.set_register(register, Value.of_number(number + 1))
+          } else {
+            heap.set_register(register, Value.of_number(1))
+            heap.set_register(register + 1, Value.of_number(0))
+          }
+
+          next = body
+        }
+      }
+
+      // The loop's progress is its list, and the number of items that have been visited.
+      :next_item(progress, body) => {
+        register = Int(progress)
+        list = list_body(heap, register) else return at
+        visited = heap.words[register + 1].known_number()
+        if visited < heap.header_at(list).length() {
+          heap.set_register(register + 2, heap.words[list + 1 + visited])
+          heap.set_register(register + 1, Value.of_number(visited + 1))
+          next = body
+        }
+      }
+      :new_list(_, _)
+        | :new_thing(_, _)
+        | :builtin(_, _, _, _)
+        | :join(_, _, _)
+        | :say(_, _)
+        | :call(_, _, _)
+        | :leave(_)
+        | :pass
+        | :quit => return at
+    }
+  }
+}
+
+inline fn numbers(heap: Heap, left: Size, right: Size) -> (Number, Number)? {
+  (try heap.words[left].number(), try heap.words[right].number())
+}
+
+inline fn list_body(heap: Heap, cell: Size) -> Size? {
+  heap.body_at(try heap.find(heap.words[cell], :list))
+}
+
+inline fn item_address(heap: Heap, list: Size, position: Size) -> Size? {
+  body = try list_body(heap, list)
+  number = try heap.words[position].number()
+  if 1 <= number <= heap.header_at(body).length() { body + number } else { none }
+}
