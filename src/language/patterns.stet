@@ -4,7 +4,7 @@ import unicode
 // The command parser recurses once for each part.
 const max_parts = 100
 
-const separators = ascii_set(" \t\r\n.,;:!?\"")
+pub const separators = ascii_set(" \t\r\n.,;:!?\"")
 
 // Commands, patterns and the names of things are all split this way, so that they can be compared.
 pub fn words_of(text: Str) -> List<Text> {

@@ -50,9 +50,11 @@ pub fn Buffer.add_number(edit self, number: Int) {
   @add_with(8 - zeros, (edit room) => room.store_le64(0, text))
 }
 
-// Returns the eight bytes from `start` on as a word, with zeros for any that are past the end.
-pub inline fn Buffer.word_at(self, start: Size) -> u64 {
-  count = min(@size - start, 8)
+// Returns the eight bytes from `start` on as a word, with zeros for any from `end` on.
+pub inline fn Buffer.word_at(self, start: Size, end: Size) -> u64 {
+  require start < end
+
+  count = min(end - start, 8)
   @room.load_le64(start) & (u64.max_value() >> (64 - count * 8))
 }
 
@@ -76,5 +78,5 @@ test "a buffer grows, and its last word has nothing that was cleared" {
   buffer.add("x".repeat(1000))
   buffer.clear()
   buffer.add("12345678ab")
-  expect buffer.word_at(8) == 0x6261 and buffer.word_at(0) == 0x3837_3635_3433_3231
+  expect buffer.word_at(8, 10) == 0x6261 and buffer.word_at(0, 10) == 0x3837_3635_3433_3231
 }

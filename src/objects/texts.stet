@@ -12,7 +12,7 @@ pub fn of_buffer(edit heap: Heap, buffer: Buffer) -> Value {
   text = heap.allocate(:text, count, buffer.size)
   start = address_of(text) + 1
   for index in 0..count {
-    heap.store(start + index, Value.of_bits(buffer.word_at(index * 8)))
+    heap.store(start + index, Value.of_bits(buffer.word_at(index * 8, buffer.size)))
   }
 
   text
