@@ -10,7 +10,7 @@ import ./heap/heap { Interval, Settings }
 import ./heap/stats { words_per_kibibyte }
 import ./language/compiler { compile }
 import ./language/lexer { Mistake }
-import ./play/commands { take_turn }
+import ./play/commands { Parser }
 import ./play/machine { Machine, Quit }
 
 type Kibibytes = Int where 1 <= it <= 1 << 20
@@ -66,7 +66,7 @@ fn print_output(edit machine: Machine) {
 // may have hours invested. Returns the exit code.
 fn play(edit machine: Machine, edit input: io.Reader, options: Options) -> u8 {
   is_typed = options.transcript is none and Terminal.is_terminal(:input)
-  var exit_code: u8 = 0
+  var parser = Parser.new(machine), exit_code: u8 = 0
   {
     machine.start() catch Mistake(mistake) {
       print_output(edit machine)
@@ -76,7 +76,7 @@ fn play(edit machine: Machine, edit input: io.Reader, options: Options) -> u8 {
     loop {
       print_output(edit machine)
       command = next_command(edit input, is_typed) else break
-      take_turn(edit machine, command) catch Mistake(mistake) {
+      parser.take_turn(edit machine, command) catch Mistake(mistake) {
         print_output(edit machine)
         exit_code = report_mistake(options.story, mistake)
       }

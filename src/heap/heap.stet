@@ -127,11 +127,13 @@ inline fn Heap.update_roots(edit self, update: fn(edit Heap, Value) -> Value) {
 // The roots are used as a stack.
 pub fn Heap.push(edit self, value: Value) { @roots.push(value) }
 
+pub fn Heap.push_words(edit self, start: Size, count: Size) {
+  @roots.extend(@words[start..start + count])
+}
+
 pub fn Heap.pop(edit self) -> ignorable Value { @roots.pop() else panic("each pop has its push") }
 
 pub fn Heap.top(self) -> Value { @roots[@roots.size - 1] }
-
-pub fn Heap.set_root(edit self, index: Int, value: Value) { @roots[index] = value }
 
 // Drops all but the first `count` roots.
 pub fn Heap.keep_roots(edit self, count: Size) { @roots.truncate(count) }

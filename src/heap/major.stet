@@ -10,6 +10,7 @@ fn Heap.collect_major(edit self, needed: Size) {
   live = @mark()
   @compact(live)
   @resize_old_space(needed)
+  @stats.collections += 1
   @stats.largest_heap = max(@stats.largest_heap, @words.size)
   @stats.major.add(Clock.monotonic() - started)
 }

@@ -32,6 +32,7 @@ fn Pauses.summary(self) -> Text {
 pub data Stats {
   minor: Pauses = Pauses {},
   major: Pauses = Pauses {},
+  collections: Int = 0,  // of both kinds
   objects: Int = 0,
   allocated: Int = 0,
   copied: Int = 0,  // by minor collections, whether promoted or not

@@ -56,6 +56,10 @@ fn lower_with(story: Story, register_count: Size) -> (Program, Size) {
   }
 
   lowering.program.functions = story.functions.map(entry => lowering.program.entries[entry])
+  for index, hook in story.hooks {
+    lowering.program.hooks[index] = hook.map(entry => lowering.program.entries[entry])
+  }
+
   (take lowering.program, lowering.registers_needed)
 }
 

@@ -2,7 +2,7 @@
 import unicode
 
 // The command parser recurses once for each part.
-const max_parts = 100
+pub const max_parts = 100
 
 pub const separators = ascii_set(" \t\r\n.,;:!?\"")
 

@@ -55,6 +55,7 @@ pub data Program {
   operands: List<Cell> = [],
   entries: Map<Place, Step> = Map(),  // where each of the story's routines starts
   functions: List<Step> = [],
+  hooks: [Step?; 3] = [none; 3],  // one for each Hook
   register_count: Size,
   global_count: Size,
   text_count: Size,

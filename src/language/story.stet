@@ -14,6 +14,8 @@ pub type TextId = Size
 pub const name_field: Field = 0
 pub const words_field: Field = 1
 
+pub fn is_naming(field: Field) -> Bool { field <= words_field }
+
 pub table Operator | symbol: Str {
   add              | "+"
   subtract         | "-"

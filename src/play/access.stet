@@ -11,7 +11,12 @@ fn Machine.get_field(self, thing: Value, field: Field) -> Value {
 }
 
 fn Machine.set_field(edit self, thing: Value, field: Field, value: Value) {
-  things.set(edit @heap, edit @shapes, @need_thing(thing, field), Value.of_number(field), value)
+  @set_key(@need_thing(thing, field), Value.of_number(field), value)
+}
+
+fn Machine.set_key(edit self, thing: Value, key: Value, value: Value) {
+  if key.number() is some(field) and is_naming(field) { @renamings += 1 }
+  things.set(edit @heap, edit @shapes, thing, key, value)
 }
 
 // `thing["door"]` and `thing.door` are the same field, so a text that names one of the source's
@@ -41,7 +46,7 @@ fn Machine.get_indexed(self, owner: Value, position: Value) -> Value {
 
 fn Machine.set_indexed(edit self, owner: Value, position: Value, value: Value) {
   if owner.kind() == :thing {
-    things.set(edit @heap, edit @shapes, owner, @key_for(position), value)
+    @set_key(owner, @key_for(position), value)
   } else {
     lists.set(edit @heap, owner, @index_in(owner, position), value)
   }

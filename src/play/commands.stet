@@ -1,44 +1,56 @@
-// The command parser. It tries the story's rules in order, and each way that a rule's pattern fits
-// the command, until a handler takes one without passing.
-import /src/heap/value { Value, nothing }
-import /src/language/patterns { words_of }
-import /src/language/story { name_field, words_field }
-import /src/objects/lists
-import /src/objects/texts
-import /src/objects/things
+// The command parser. It tries the story's patterns in order, and each way that one fits the
+// command, until a handler takes one without passing.
+import /src/language/lexer { Mistake }
+import /src/language/patterns { max_parts }
+import /src/language/program { Step }
+import /src/language/story { Hook }
+import /src/objects/buffer { Buffer }
+import ./grammar { Grammar, any_command, bit_of }
 import ./machine { Machine }
-
-const articles: List<Text> = ["the", "a", "an"]
+import ./reach { Reach, usual_memory }
+import ./words { Words }
 
 // What a slot stands for in one parse. These are positions, since Values move.
-type Binding = unbound | thing(index: Size) | words(start: Size, end: Size)
+type Binding = thing(index: Size) | words(start: Size, end: Size)
 
 type Outcome = no_parse | passed | handled
 
-// The parser's working values are in the heap like any others, and die with the turn. They're on
-// the stack from `base` on, in this order.
-type Kept =
-  | words         // the command's words
-  | reach         // a copy of what `on reach` returned, or `nothing` until it's needed
-  | vocabularies  // for each of those things, the words that can name it
-
-type Parser {
-  base: Size,
-  word_count: Size,
-  is_article: List<Bool>,
-  bindings: List<Binding> = [],
+// Its lists are kept from one command to the next, and only their contents change.
+pub type Parser {
+  grammar: Grammar,
+  reach: Reach,
+  collections: Int = 0,  // the heap's count when the latest turn began
+  words: Words = Words.new(),
+  numbers: List<u32> = [],   // for each word, its number in the grammar
+  has_looked: Bool = false,  // whether `on reach` has run for this command
+  links: List<Size> = [],    // for each word, once it has, the word's first link
+  cursors: List<Size> = [],  // for each word, how far its links have been followed
+  bindings: List<Binding> = List.filled(max_parts, Binding.thing(0)),
+  phrase: Buffer = Buffer.new(),
 
   // If a text slot has no parse from one word on, it has none from a later one. This is the
-  // earliest such word for each element, and saves a long command from being split every which way.
-  hopeless_from: List<Size> = [],
+  // earliest such word for each slot, and saves a long command from being split every which way.
+  hopeless_from: List<Int> = List.filled(max_parts, 0),
+  tried_texts: Size = max_parts,  // Only this many of those may be out of date.
+}
+
+pub fn Parser.new(machine: Machine, name_memory: Size = usual_memory) -> Parser {
+  Parser { grammar: Grammar.new(machine.story, machine.program), reach: Reach.new(name_memory) }
 }
 
 // A line with no words isn't a turn. After a mistake, the next turn can still be taken.
-pub fn take_turn(edit machine: Machine, command: Str) {
-  words = words_of(command)
-  if words.is_empty() { return }
-  machine.unwind()
-  if obey(edit machine, words) {
+pub fn Parser.take_turn(edit self, edit machine: Machine, command: [u8]) {
+  @words.split(command)
+  if @words.all.is_empty() { return }
+
+  // Things that were once within reach mustn't be kept alive for that alone.
+  if @collections != machine.heap.stats.collections {
+    @collections = machine.heap.stats.collections
+    @reach.clear()
+  }
+
+  machine.unwind(@reach.count)
+  if @obey(edit machine) {
     _ = machine.run_hook(:turn)
   } else {
     machine.output.add("I don't understand that.\n")
@@ -46,99 +58,108 @@ pub fn take_turn(edit machine: Machine, command: Str) {
 }
 
 // Returns whether a handler took the command.
-fn obey(edit machine: Machine, words: [Text]) -> Bool {
-  var parser = Parser {
-    base: machine.heap.roots.size,
-    word_count: words.size,
-    is_article: words.map(word => articles.has(word)),
+fn Parser.obey(edit self, edit machine: Machine) -> Bool {
+  var bits = any_command
+  @has_looked = false
+  @numbers.clear()
+  for word in @words.all {
+    number = @grammar.lexicon.find(@words, word)
+    @numbers.push(number)
+    if number != 0 { bits |= bit_of(number) }
   }
 
-  machine.heap.push(lists.of_texts(edit machine.heap, words.map(word => word[..])))
-  for _ in 1..Kept.all.size { machine.heap.push(nothing) }
-  var is_handled = false
-  for rule in 0..machine.story.rules.size {
-    is_handled = parser.try_rule(edit machine, rule) == :handled
-    if is_handled { break }
-  }
+  // The two lists of patterns are merged, back into the story's order.
+  var next_listed = 0, next_open = 0
+  loop {
+    listed = @grammar.by_first_word[@numbers[0]]
+    is_listed = next_listed < listed.size
+      and (next_open == @grammar.open.size
+        or listed[next_listed].start < @grammar.open[next_open].start)
+    if not is_listed and next_open == @grammar.open.size { return false }
+    pattern = if is_listed { listed[next_listed] } else { @grammar.open[next_open] }
+    if is_listed { next_listed += 1 } else { next_open += 1 }
 
-  machine.heap.keep_roots(parser.base)
-  is_handled
-}
-
-fn Parser.kept(self, machine: Machine, which: Kept) -> Value {
-  machine.heap.roots[@base + Int(which)]
-}
-
-fn Parser.word(self, machine: Machine, at: Size) -> Value {
-  lists.items(machine.heap, @kept(machine, :words))[at]
-}
-
-fn Parser.try_rule(edit self, edit machine: Machine, rule: Size) -> Outcome {
-  @bindings.clear()
-  @bindings.grow_by(machine.story.rules[rule].slot_count, :unbound)
-  @hopeless_from.clear()
-  @hopeless_from.grow_by(machine.story.rules[rule].elements.size, @word_count)
-  @fit(edit machine, rule, 0, 0)
-}
-
-// Fits the pattern from `element` on to the words from `start` on.
-fn Parser.fit(edit self, edit machine: Machine, rule: Size, element: Size, start: Size) -> Outcome {
-  elements = machine.story.rules[rule].elements
-  if element == elements.size and start == @word_count { return @run_handler(edit machine, rule) }
-  if element == elements.size or start == @word_count { return :no_parse }
-  match elements[element] {
-    :word(choices) => {
-      typed = @word(machine, start)
-      is_match = choices.any(id => texts.are_equal(machine.heap, machine.text(id), typed))
-      if is_match { @fit(edit machine, rule, element + 1, start + 1) } else { :no_parse }
+    // One that can't fit still has to be tried if it could be the first to run `on reach`.
+    if (pattern.needed & bits) == 0 and (@has_looked or not pattern.has_thing) { continue }
+    @hopeless_from[..@tried_texts].fill(Int.max_value())
+    @tried_texts = 0
+    if @fit(edit machine, pattern.start + Int(is_listed), Int(is_listed)) == :handled {
+      return true
     }
-    :text(slot) => @fit_text(edit machine, rule, element, start, slot)
-    :thing(slot) => @fit_thing(edit machine, rule, element, start, slot)
   }
+}
+
+// Returns false if it's plain that the parts from this one on don't fit the words from `start` on.
+inline fn Parser.can_begin(self, part: Size, start: Size) -> Bool {
+  match @grammar.parts[part] {
+    :handler(_, _) => start == @numbers.size
+    :word(first, end) => @numbers.get(start) is some(word)
+      and @grammar.choices[first..end].any(choice => choice == word)
+    :thing(_) | :text(_) => start < @numbers.size
+  }
+}
+
+// Fits the parts from this one on to the words from `start` on.
+fn Parser.fit(edit self, edit machine: Machine, part: Size, start: Size) -> Outcome {
+  for offset in 0..=max_parts {
+    if not @can_begin(part + offset, start + offset) { break }
+    match @grammar.parts[part + offset] {
+      :word(_, _) => {}
+      :text(slot) => return @fit_text(edit machine, part + offset, start + offset, slot)
+      :thing(slot) => return @fit_thing(edit machine, part + offset, start + offset, slot)
+      :handler(entry, slot_count) => return @run_handler(edit machine, entry, slot_count)
+    }
+  }
+
+  :no_parse
 }
 
 // Tries the shortest text first.
-fn Parser.fit_text(
+inline fn Parser.fit_text(
   edit self,
   edit machine: Machine,
-  rule: Size,
-  element: Size,
+  part: Size,
   start: Size,
   slot: Size,
 ) -> Outcome {
-  if start >= @hopeless_from[element] { return :no_parse }
+  if start >= @hopeless_from[slot] { return :no_parse }
   var outcome = Outcome.no_parse
-  for end in start + 1..=@word_count {
+  for end in start + 1..@numbers.size + 1 {
+    if not @can_begin(part + 1, end) { continue }
     @bindings[slot] = :words(start, end)
-    rest = @fit(edit machine, rule, element + 1, end)
+    rest = @fit(edit machine, part + 1, end)
     if rest == :handled { return rest }
     if rest == :passed { outcome = rest }
   }
 
-  if outcome == :no_parse { @hopeless_from[element] = start }
+  if outcome == :no_parse {
+    @hopeless_from[slot] = start
+    @tried_texts = max(@tried_texts, slot + 1)
+  }
+
   outcome
 }
 
 // Tries the shortest phrase first, and for each phrase the things in the order of `on reach`.
-fn Parser.fit_thing(
+inline fn Parser.fit_thing(
   edit self,
   edit machine: Machine,
-  rule: Size,
-  element: Size,
+  part: Size,
   start: Size,
   slot: Size,
 ) -> Outcome {
-  if @kept(machine, :reach) == nothing { @look_around(edit machine) }
-  first = if @is_article[start] { start + 1 } else { start }
+  if not @has_looked { @look_around(edit machine) }
+  first = start + Int(@is_article(start))
   var outcome = Outcome.no_parse
-  var candidates =
-    List.filled_by(lists.items(machine.heap, @kept(machine, :reach)).size, index => index)
-  for last in first..@word_count {
-    candidates.retain(index => @can_name(machine, index, first, last))
-    if candidates.is_empty() { break }
-    for index in candidates {
+  for last in first..min(@numbers.size, first + @reach.longest_name) {
+    // No word may come twice.
+    link = @links[last]
+    if link == 0 or @links[first..last].any(earlier => earlier == link) { break }
+    if not @can_begin(part + 1, last + 1) { continue }
+    for at in first..last + 1 { @cursors[at] = @links[at] }
+    while @next_named(first, last) is some(index) {
       @bindings[slot] = :thing(index)
-      match @fit(edit machine, rule, element + 1, last + 1) {
+      match @fit(edit machine, part + 1, last + 1) {
         :handled => return :handled
         :passed => outcome = :passed
         :no_parse => break  // The rest wouldn't fit after another thing either.
@@ -149,52 +170,67 @@ fn Parser.fit_thing(
   outcome
 }
 
-// Whether a phrase that names the thing still does with its `last` word added. No word may come
-// twice, so a phrase is never longer than the thing's vocabulary.
-fn Parser.can_name(self, machine: Machine, index: Size, first: Size, last: Size) -> Bool {
-  heap = machine.heap
-  typed = @word(machine, last)
-  vocabulary = lists.items(heap, @kept(machine, :vocabularies))[index]
-  earlier = lists.items(heap, @kept(machine, :words))[first..last]
-  lists.items(heap, vocabulary).any(word => texts.are_equal(heap, word, typed))
-    and not earlier.any(word => texts.are_equal(heap, word, typed))
+inline fn Parser.is_article(self, at: Size) -> Bool {
+  word = @words.all[at]
+  word.is_spelled("the") | word.is_spelled("a") | word.is_spelled("an")
 }
 
-// Asks the story what's within reach, and lists the words for each thing.
-fn Parser.look_around(self, edit machine: Machine) {
-  reach = machine.things_in_reach()
-  machine.heap.set_root(@base + Int(Kept.reach), reach)
-  count = lists.items(machine.heap, reach).size
-  vocabularies = lists.create(edit machine.heap, count)
-  machine.heap.set_root(@base + Int(Kept.vocabularies), vocabularies)
-  for index in 0..count {
-    thing = lists.items(machine.heap, @kept(machine, :reach))[index]
-    var words = List<Text>()
-    for field in [name_field, words_field] {
-      value = things.get(machine.heap, machine.shapes, thing, Value.of_number(field))
-      if value.kind() == :text { words.append(words_of(texts.read(machine.heap, value))) }
+// Returns the next thing that has all of these words, and moves their cursors on.
+inline fn Parser.next_named(edit self, first: Size, last: Size) -> Size? {
+  while @cursors[last] != 0 {
+    link = @reach.links[@cursors[last]]
+    @cursors[last] = link.next
+    var has_all = true
+    for at in first..last {
+      cursor = @reach.skip_to(@cursors[at], link.thing)
+      if cursor == 0 { return none }
+      @cursors[at] = cursor
+      has_all = has_all & (@reach.links[cursor].thing == link.thing)
     }
 
-    vocabulary = lists.of_texts(edit machine.heap, words.map(word => word[..]))
-    lists.append(edit machine.heap, @kept(machine, :vocabularies), vocabulary)
+    if has_all { return link.thing }
   }
+
+  none
 }
 
-fn Parser.run_handler(self, edit machine: Machine, rule: Size) -> Outcome {
-  for binding in @bindings {
+// Asks the story what's within reach.
+fn Parser.look_around(edit self, edit machine: Machine) {
+  if machine.run_hook(:reach) is some(list) {
+    is_valid = list.kind() == :list
+      and @reach.update(edit machine.heap, machine.shapes, list, machine.renamings)
+    if not is_valid {
+      entry = machine.story.hooks[Int(Hook.reach)] else panic("the hook has run")
+      fail Mistake {
+        line: machine.story.lines[entry],
+        message: "`on reach` has to return a list of things",
+      }
+    }
+  }
+
+  @has_looked = true
+  @links.clear()
+  for word in @words.all { @links.push(@reach.first_link(@words, word)) }
+  @cursors.grow_to(@links.size, 0)
+}
+
+fn Parser.run_handler(edit self, edit machine: Machine, entry: Step, slot_count: Size) -> Outcome {
+  for binding in @bindings[..slot_count] {
     argument = match binding {
-      :unbound => panic("a pattern has each of its handler's slots")
-      :thing(index) => lists.items(machine.heap, @kept(machine, :reach))[index]
+      :thing(index) => machine.heap.roots[index]
       :words(start, end) => {
-        words = lists.items(machine.heap, @kept(machine, :words))[start..end]
-        phrase = words.map(word => texts.read(machine.heap, word)).join(" ")
-        texts.create(edit machine.heap, phrase)
+        @phrase.clear()
+        for index, word in @words.all[start..end] {
+          if index > 0 { @phrase.add_byte(' ') }
+          @words.add_to(word, edit @phrase)
+        }
+
+        machine.text_of(@phrase)
       }
     }
 
     machine.heap.push(argument)
   }
 
-  answer = machine.run(machine.story.rules[rule].entry, @bindings.size)
-  if answer is none { :passed } else { :handled }
+  if machine.run(entry, slot_count) is none { :passed } else { :handled }
 }

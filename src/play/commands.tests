@@ -41,6 +41,24 @@ test "what's within reach" {
   ) == "a x\nb x\nI don't understand that."
 }
 
+test "a thing answers to its new name from the next command on" {
+  story = `
+    thing it { name: "frog" }
+    var all = [it]
+    on reach { return all }
+    on "kiss <x>" { x.name = "prince" say "kissed" pass }
+    on "curse <x>" { x["wo" + "rds"] = "toad toad" say "cursed" }
+    on "kiss|see <x>" { say x }
+    `
+  expect play(story, "kiss frog\nsee frog\ncurse prince\nsee toad prince\nsee toad toad")
+    == "kissed\nprince\nI don't understand that.\ncursed\nprince\nI don't understand that."
+}
+
+test "`on reach` runs once a slot needs it, even in a pattern that can't fit" {
+  story = `on reach { say "reach" return [] } on "put|put <a> in <b>" {} on "[all]" { say all }`
+  expect play(story, "put\nput x\nget x") == "put\nreach\nput x\nget x"
+}
+
 test "a long command isn't split every which way" {
   expect play_with(never_collecting, `on "[a] [b] [c] [d] end" {}`, "word ".repeat(3000))
     == "I don't understand that."

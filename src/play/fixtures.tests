@@ -1,7 +1,7 @@
 import /src/heap/heap { Settings }
 import /src/language/compiler { compile }
 import /src/language/lexer { Mistake }
-import ./commands { take_turn }
+import ./commands { Parser }
 import ./machine { Machine, Quit }
 import ./plain { describe, play_plainly }
 
@@ -22,10 +22,21 @@ const busy_settings: List<Settings> = [
 pub fn play_with(settings: Settings, source: Str, commands: Str) -> Text {
   story = compile(source) catch e { return describe(e) }
   var machine = Machine.new(story, settings, seed: 1)
+
+  // Where collections are rare, the parser keeps its index for longest. Elsewhere it forgets names
+  // often.
+  var parser = if settings == never_collecting {
+    Parser.new(machine)
+  } else {
+    Parser.new(machine, name_memory: 9)
+  }
+
   {
     machine.start() catch Mistake(e) { machine.output.add("{describe(e)}\n") }
     for command in commands.lines() {
-      take_turn(edit machine, command) catch Mistake(e) { machine.output.add("{describe(e)}\n") }
+      parser.take_turn(edit machine, command) catch Mistake(e) {
+        machine.output.add("{describe(e)}\n")
+      }
     }
   } catch Quit(_) {}
 

@@ -8,7 +8,7 @@ import /src/heap/value { Value, nothing, parse_number }
 import /src/language/lexer { Mistake }
 import /src/language/lowering { lower }
 import /src/language/program { Cell, Instruction, Program, Step }
-import /src/language/story { Builtin, Hook, Operator, Place, Story, TextId }
+import /src/language/story { Builtin, Hook, Operator, Story, TextId, is_naming }
 import /src/objects/buffer { Buffer }
 import /src/objects/lists
 import /src/objects/shapes { Field, Shapes }
@@ -28,10 +28,11 @@ data Caller { next: Size, saved_registers: Size }
 
 pub type Machine {
   pub readonly story: Story,
-  program: Program,
+  pub readonly program: Program,
   pub heap: Heap,
   pub readonly shapes: Shapes,
-  pub output: Buffer,  // what the story has said, as UTF-8
+  pub output: Buffer,           // what the story has said, as UTF-8
+  pub readonly renamings: Int,  // how often a thing's `name` or `words` has been set
   dice: random.Rng,
   callers: List<Caller>,
   scratch: Buffer,
@@ -58,50 +59,39 @@ pub fn Machine.new(take story: Story, settings: Settings, seed: Int) -> Machine 
     heap,
     shapes,
     output: Buffer.new(),
+    renamings: 0,
     dice: random.new(seed),
     callers: [],
     scratch: Buffer.new(),
   }
 }
 
-pub fn Machine.text(self, id: TextId) -> Value { @cell(@program.text_cell(id)) }
+fn Machine.text(self, id: TextId) -> Value { @cell(@program.text_cell(id)) }
+
+pub fn Machine.text_of(edit self, bytes: Buffer) -> Value { texts.of_buffer(edit @heap, bytes) }
 
 fn Machine.cell(self, cell: Size) -> Value { @heap.words[cell] }
 
 // Gives the globals their first values, and runs `on start`.
 pub fn Machine.start(edit self) {
-  for entry in copy @story.setup { _ = @run(entry) }
+  for entry in copy @story.setup { _ = @run(@program.entries[entry]) }
   _ = @run_hook(:start)
 }
 
 // Returns none if the story has no such hook.
-pub fn Machine.run_hook(edit self, hook: Hook) -> Value? { @run(try @story.hooks[Int(hook)]) }
+pub fn Machine.run_hook(edit self, hook: Hook) -> Value? { @run(try @program.hooks[Int(hook)]) }
 
-// Returns a list that the story can't change while its items are being tried.
-pub fn Machine.things_in_reach(edit self) -> Value {
-  entry = @story.hooks[Int(Hook.reach)] else return lists.create(edit @heap, 0)
-  reach = @run(entry) else panic("a hook can't pass")
-  if reach.kind() != :list or lists.items(@heap, reach).any(item => item.kind() != :thing) {
-    fail Mistake { line: @story.lines[entry], message: "`on reach` has to return a list of things" }
-  }
-
-  @heap.push(reach)
-  empty = lists.create(edit @heap, 0)
-  moved = @heap.pop()
-  lists.concatenate(edit @heap, moved, empty)
-}
-
-// Forgets the calls that a mistake cut short.
-pub fn Machine.unwind(edit self) {
-  @heap.keep_roots(0)
+// Forgets the calls that a mistake cut short, and all but the first few roots.
+pub fn Machine.unwind(edit self, root_count: Size) {
+  @heap.keep_roots(root_count)
   @heap.use_registers(0)
   @callers.clear()
 }
 
 // Runs the routine at `entry`, whose arguments are on top of the roots. Returns none if it passes.
-pub fn Machine.run(edit self, entry: Place, argument_count: Size = 0) -> Value? {
+pub fn Machine.run(edit self, entry: Step, argument_count: Size = 0) -> Value? {
   @restore_registers(argument_count)
-  var next = Int(@program.entries[entry])
+  var next = Int(entry)
   loop {
     at = run_quickly(@program.code, next, edit @heap, @shapes, edit @dice)
     next = at + 1

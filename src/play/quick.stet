@@ -5,6 +5,7 @@ import random
 import /src/heap/heap { Heap }
 import /src/heap/value { Number, Value }
 import /src/language/program { Instruction }
+import /src/language/story { is_naming }
 import /src/objects/lists
 import /src/objects/shapes { Shapes }
 import /src/objects/things
@@ -47,6 +48,7 @@ pub fn run_quickly(
         heap.set_register(to, things.get_at(heap, shapes, address, field) else return at)
       }
       :set_field(thing, field, value) => {
+        if is_naming(field) { return at }
         address = heap.find(heap.words[thing], :thing) else return at
         if not things.set_at(edit heap, shapes, address, field, heap.words[value]) { return at }
       }

@@ -8,6 +8,12 @@ import /src/objects/buffer { Buffer }
 // `head` is the first eight bytes, which for most words is all of them.
 pub data Word { start: Size, size: Size, head: u64, hash: u64 }
 
+pub inline fn Word.is_spelled(self, letters: [u8]) -> Bool {
+  require letters.size <= 8
+
+  (@size == letters.size) & (@head == letters.load_le64_padded())
+}
+
 pub type Words {
   letters: Buffer = Buffer.new(),  // the text, in lower case
   edges: List<Size> = [],          // where words start and end
@@ -66,6 +72,11 @@ fn mix(bits: u64) -> u64 {
 
 pub fn Words.spelling(self, word: Word) -> [u8] {
   @letters.bytes()[word.start..word.start + word.size]
+}
+
+pub inline fn Words.add_to(self, word: Word, edit out: Buffer) {
+  if word.size > 8 { return out.add(@spelling(word)) }
+  out.add_with(word.size, (edit room) => room.store_le64(0, word.head))
 }
 
 // Gives each word that's added the next number from 1. So 0 stands for any other word.

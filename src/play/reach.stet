@@ -1,0 +1,121 @@
+// An index of the things within reach, by the words that can name them.
+//
+// Two caches make it cheap. A text is only split into words once, since its memo then says where
+// their numbers are. And the index is kept for as long as `on reach` gives the same things, with
+// the same names.
+import /src/heap/heap { Heap }
+import /src/heap/value { Value }
+import /src/language/story { name_field, words_field }
+import /src/objects/buffer { Buffer }
+import /src/objects/lists
+import /src/objects/shapes { Shapes }
+import /src/objects/texts
+import /src/objects/things
+import ./words { Lexicon, Word, Words }
+
+// The words of the names that have been seen. A story can make up names forever, so all of them are
+// forgotten once they fill this many items and letters.
+pub const usual_memory = 1 << 18
+
+type Names {
+  lexicon: Lexicon = Lexicon.new(),
+  numbers: List<u32> = [],  // for each text, a count and then the number of each word
+  first_memo: Size = 1,     // the memo for the start of `numbers`. A lower one is out of date.
+  spelling: Buffer = Buffer.new(),
+  words: Words = Words.new(),
+}
+
+inline fn Names.locate(edit self, edit heap: Heap, text: Size) -> Size {
+  memo = texts.words_memo(heap, text)
+  if memo >= @first_memo { memo - @first_memo } else { @learn(edit heap, text) }
+}
+
+fn Names.learn(edit self, edit heap: Heap, text: Size) -> Size {
+  @spelling.clear()
+  texts.add_to(heap, text, edit @spelling)
+  @words.split(@spelling.bytes())
+  start = @numbers.size
+  @numbers.push(u32(@words.all.size))
+  for word in @words.all { @numbers.push(@lexicon.add(@words, word)) }
+  texts.set_words_memo(edit heap, text, @first_memo + start)
+  start
+}
+
+// One word of one thing. `next` is the link for the next thing that has the word, or 0.
+pub data Link { word: u32, thing: Size, next: Size }
+
+// The things themselves are at the bottom of the heap's roots, and are known here by their
+// positions.
+pub type Reach {
+  memory: Size,
+  names: Names = Names {},
+  pub readonly count: Size = 0,
+  renamings: Int = 0,                   // as the machine had counted them when the index was made
+  pub readonly longest_name: Size = 0,  // in words
+  // from the last thing back
+  pub readonly links: List<Link> = [Link { word: 0, thing: 0, next: 0 }],
+  first_links: List<Size> = [0],  // for each word
+}
+
+pub fn Reach.new(memory: Size) -> Reach { Reach { memory } }
+
+pub fn Reach.clear(edit self) {
+  for link in @links { @first_links[link.word] = 0 }
+  @links.truncate(1)
+  (@count, @longest_name) = (0, 0)
+}
+
+// Indexes the list's items, and keeps a copy of them in place of the roots, since the story may
+// change the list. Returns false unless they're all things. This never allocates.
+pub fn Reach.update(
+  edit self,
+  edit heap: Heap,
+  shapes: Shapes,
+  list: Value,
+  renamings: Int,
+) -> Bool {
+  if renamings == @renamings and lists.items(heap, list) == heap.roots[..@count] { return true }
+  @clear()
+  if lists.items(heap, list).any(item => heap.find(item, :thing) is none) { return false }
+  if @names.numbers.size + @names.lexicon.letter_count() > @memory {
+    @names = Names { first_memo: @names.first_memo + @names.numbers.size }
+  }
+
+  (@count, @renamings) = (lists.items(heap, list).size, renamings)
+  heap.keep_roots(0)
+  heap.push_words(heap.body_of(list) + 1, @count)
+  for thing in reverse 0..@count {
+    first_link = @links.size
+    for field in [name_field, words_field] {
+      name = things.get(heap, shapes, heap.roots[thing], Value.of_number(field))
+      if heap.find(name, :text) is some(text) { @add_links(thing, @names.locate(edit heap, text)) }
+    }
+
+    @longest_name = max(@longest_name, @links.size - first_link)
+  }
+
+  true
+}
+
+inline fn Reach.add_links(edit self, thing: Size, start: Size) {
+  if @first_links.size < @names.lexicon.limit() { @first_links.grow_to(@names.lexicon.limit(), 0) }
+  for word in @names.numbers[start + 1..start + 1 + @names.numbers[start]] {
+    next = @first_links[word]
+    if next != 0 and @links[next].thing == thing { continue }
+    @first_links[word] = @links.size
+    @links.push(Link { word, thing, next })
+  }
+}
+
+// Returns the word's first link, or 0 if nothing within reach has it. So two words of a command
+// that have the same link, other than 0, are the same word.
+pub inline fn Reach.first_link(self, words: Words, word: Word) -> Size {
+  @first_links[@names.lexicon.find(words, word)]
+}
+
+// Follows a word's links from this one, up to the first whose thing doesn't come before `thing`.
+pub inline fn Reach.skip_to(self, link: Size, thing: Size) -> Size {
+  var at = link
+  while at != 0 and @links[at].thing < thing { at = @links[at].next }
+  at
+}
