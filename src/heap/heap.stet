@@ -29,6 +29,13 @@ pub data Settings {
   is_checked: Bool = false,  // Checks the heap around every collection.
 }
 
+// The most fields that `allocate_quickly` can give an object.
+pub const max_quick_fields = 16
+
+fn Settings.allows_quick_allocation(self) -> Bool {
+  @minor_every is none and @major_every is none and max_quick_fields < @nursery_size / 2
+}
+
 pub data Cells { register_count: Size = 0, static_count: Size = 0 }
 
 // The address of the first static. No card has both registers and statics.
@@ -61,6 +68,7 @@ pub type Heap {
   pub readonly words: List<Value>,
   cards: Cards,
   nursery: Space,
+  quick_end: Address,  // This is the nursery's end, or 0 if every allocation needs a closer look.
   survivors: Space,
   spare: Space,  // This is empty between collections. A minor one swaps it with `survivors`.
   old_space: Space,
@@ -99,6 +107,7 @@ pub fn Heap.new(settings: Settings, cells: Cells = Cells {}) -> Heap {
     words,
     cards: Cards.new(word_count),
     nursery,
+    quick_end: if settings.allows_quick_allocation() { nursery.end } else { 0 },
     survivors: Space.empty(nursery.end, survivor_size),
     spare: Space.empty(nursery.end + survivor_size, survivor_size),
     old_space: Space.empty(old_start, settings.old_size),
@@ -149,6 +158,29 @@ pub fn Heap.allocate(edit self, kind: Kind, field_count: Length, length: Length 
   address = @make_room(header.size())
   @words[address] = header.word()
   @words[address + 1..address + header.size()].fill(nothing)
+  Value.of_object(address, kind)
+}
+
+// Returns a new object whose first fields are copied from these cells, or none if that might need a
+// collection.
+pub inline fn Heap.allocate_quickly(
+  edit self,
+  kind: Kind,
+  field_count: Size,
+  length: Length,
+  cells: [u32],
+) -> Value? {
+  require cells.size <= field_count <= max_quick_fields
+
+  address = @nursery.top
+  end = address + 1 + field_count
+  if end > @quick_end { return none }
+  @nursery.top = end
+  @stats.objects += 1
+  @stats.allocated += 1 + field_count
+  @words[address] = Header.new(field_count, length).word()
+  for index, cell in cells { @words[address + 1 + index] = @words[cell] }
+  for field in address + 1 + cells.size..end { @words[field] = nothing }
   Value.of_object(address, kind)
 }
 

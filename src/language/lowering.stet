@@ -3,15 +3,13 @@
 // Each position on the stack has the register of the same number as its home. But a value that's
 // only read from another cell isn't moved there unless it has to be: the stack just remembers that
 // cell, and the instruction that uses the value names it.
+part paths
+
+import /src/heap/heap { max_quick_fields }
 import /src/heap/value { Value, nothing }
+import /src/objects/shapes { Field, Shapes, shapeless }
 import ./program { Cell, Context, Instruction, Program, Step }
 import ./story { Builtin, Op, Operator, Place, Story }
-
-// A place that's jumped to from above.
-data Label {
-  stack: List<Cell>,  // as it is on arrival
-  jumps: List<Size> = [],
-}
 
 // A routine that's being lowered.
 data Frame {
@@ -22,9 +20,15 @@ data Frame {
   labels: Map<Place, Label> = Map(),
 }
 
+// A list or a thing whose items are being worked out. If it's short, they're left on the stack, and
+// it's made from all of them at once.
+data Literal { count: Size, fields: List<Field> = [], done: Size = 0 }
+
 type Lowering {
   story: read Story,
   program: Program,
+  shapes: Shapes,
+  literals: List<Literal> = [],
   is_changed: List<Bool>,  // for each global, whether anything but its declaration sets it
   constant_cells: Map<Int, Cell> = Map(),
   stack: List<Cell> = [],  // where each value can be read
@@ -33,22 +37,34 @@ type Lowering {
   is_reachable: Bool = true,
   context: Context = Context { line: 0, live_registers: 0 },
   registers_needed: Size = 0,
+  latest_arrival: Step = 0,
 }
 
-pub fn lower(story: Story) -> Program {
+// Also returns the shapes of the story's literals.
+pub fn lower(story: Story) -> (Program, Shapes) {
   // The statics are numbered from the end of the registers, so their count has to be guessed.
-  (program, needed) = lower_with(story, 64)
-  if needed <= program.register_count { program } else { lower_with(story, needed).0 }
+  var lowering = lower_with(story, 64)
+  while lowering.registers_needed > lowering.program.register_count {
+    lowering = lower_with(story, lowering.registers_needed)
+  }
+
+  (take lowering.program, take lowering.shapes)
 }
 
-fn lower_with(story: Story, register_count: Size) -> (Program, Size) {
+fn lower_with(story: Story, register_count: Size) -> Lowering {
   program = Program {
     register_count,
     global_count: story.global_count,
     text_count: story.texts.size,
   }
 
-  var lowering = Lowering { story, program, is_changed: changed_globals(story) }
+  var lowering = Lowering {
+    story,
+    program,
+    shapes: Shapes.new(story.field_names.size),
+    is_changed: changed_globals(story),
+  }
+
   for entry, routine in story.routines {
     lowering.program.entries[entry] = lowering.here()
     lowering.stack = List.filled_by(routine.parameter_count, position => u32(position))
@@ -60,7 +76,7 @@ fn lower_with(story: Story, register_count: Size) -> (Program, Size) {
     lowering.program.hooks[index] = hook.map(entry => lowering.program.entries[entry])
   }
 
-  (take lowering.program, lowering.registers_needed)
+  lowering
 }
 
 fn changed_globals(story: Story) -> List<Bool> {
@@ -77,7 +93,7 @@ fn survey(story: Story, entry: Place) -> Frame {
   var frame = Frame { end: story.routines[entry].end }
   for place in entry..frame.end {
     if story.code[place] is :set_local(slot) { _ = frame.assigned.add(slot) }
-    target = story.code[place].target() else continue
+    target = branch_at(story, place)?.target else story.code[place].target() else continue
     _ = frame.targets.add(target)
     if target <= place { frame.loops[target] = 0 }
   }
@@ -117,20 +133,25 @@ fn Lowering.lower(edit self, op: Op) {
       @stop_reading(@program.global_cell(number))
       @emit(:set_global(@program.global_cell(number), value))
     }
-    :new_list(capacity) => @emit(:new_list(@result(), u32(capacity)))
-    :new_thing(capacity) => @emit(:new_thing(@result(), u32(capacity)))
-    :add_item => {
-      item = @pop()
-      @emit(:push(@top(), item))
-    }
-    :add_field(field) | :set_field(field) => {
-      value = @pop()
-      @emit(:set_field(@top(), u32(field), value))
-      if op is :set_field(_) { @pop() }
+    :new_list(count) => @begin_literal(count, true)
+    :new_thing(count) => @begin_literal(count, false)
+    :add_item => @add_to_literal(none)
+    :add_field(field) => @add_to_literal(field)
+    :set_field(field) => {
+      (value, thing) = (@pop(), @pop())
+      @emit(:set_field(thing, u32(field), value))
     }
     :field(field) => {
       thing = @pop()
-      @emit(:field(@result(), thing, u32(field)))
+      branch = @take_branch() else return @emit(:field(@result(), thing, u32(field)))
+      @branch(
+        branch.target,
+        if branch.when {
+          :jump_if_field(thing, u32(field), 0)
+        } else {
+          :jump_unless_field(thing, u32(field), 0)
+        },
+      )
     }
     :indexed => {
       (position, owner) = (@pop(), @pop())
@@ -143,28 +164,16 @@ fn Lowering.lower(edit self, op: Op) {
     :apply(operator) => @apply(operator)
     :invert => {
       value = @pop()
-      @emit(:invert(@result(), value))
+      branch = @take_branch() else return @emit(:invert(@result(), value))
+      @branch_on(value, not branch.when, branch.target)
     }
-    :join(count) => {
-      first = @take_operands(count)
-      @emit(:join(@result(), first, u32(count)))
-    }
+    :join(count) => @join(count)
     :say => @emit(:say(@take_operands(1), 1))
     :call_builtin(builtin) => @call_builtin(builtin)
     :call(function, count) => @call(function, count)
     :jump(target) => @jump(target)
-    :jump_unless(target) => {
-      condition = @pop()
-      @branch(target, :jump_unless(condition, 0))
-    }
-    :and_jump(target) | :or_jump(target) => {
-      @go_home(@stack.size - 1)
-      @branch(
-        target,
-        if op is :and_jump(_) { :jump_unless(@top(), 0) } else { :jump_if(@top(), 0) },
-      )
-      @pop()
-    }
+    :jump_unless(_) | :and_jump(_) | :or_jump(_) =>
+      @follow(branch_at(@story, @next - 1) else panic("these are branches"))
     :next_number(exit) | :next_item(exit) => {
       @emit(@loop_step(op, @here() + 2))
       @jump(exit)
@@ -179,6 +188,11 @@ fn Lowering.lower(edit self, op: Op) {
 
 fn Lowering.apply(edit self, operator: Operator) {
   (right, left) = (@pop(), @pop())
+  if operator is not :add | :subtract | :multiply | :divide | :remainder
+      and @take_branch() is some(branch) {
+    return @branch(branch.target, comparison(operator, left, right, branch.when))
+  }
+
   to = @result()
   @emit(match operator {
     :add => :add(to, left, right)
@@ -192,7 +206,7 @@ fn Lowering.call_builtin(edit self, builtin: Builtin) {
   last = @pop()
   first = if builtin.parameter_count == 2 { @pop() } else { last }
   match builtin {
-    :size => @emit(:size(@result(), first))
+    :size => @size_of(first)
     :random => @emit(:random(@result(), first))
     :push => {
       @emit(:push(first, last))
@@ -200,6 +214,67 @@ fn Lowering.call_builtin(edit self, builtin: Builtin) {
     }
     else => @emit(:builtin(@result(), first, last, builtin))
   }
+}
+
+// Choosing an item at random takes three ops. They can be one if a mistake in any would be reported
+// on the same line.
+fn Lowering.size_of(edit self, cell: Cell) {
+  if not @take_on_line(:call_builtin(:random)) { return @emit(:size(@result(), cell)) }
+  if @stack.last() != cell or not @take_on_line(:indexed) {
+    return @emit(:random_position(@result(), cell))
+  }
+
+  @pop()
+  @emit(:random_item(@result(), cell))
+}
+
+// A text that's only said is never made.
+fn Lowering.join(edit self, count: Size) {
+  parts = @stack.split_off(@stack.size - count).filter(cell => not @is_empty_text(cell))
+  @stack.extend(parts)
+  first = @take_operands(parts.size)
+  if @peek() == Op.say {
+    @next += 1
+    @emit(:say(first, u32(parts.size)))
+  } else {
+    @emit(:join(@result(), first, u32(parts.size)))
+  }
+}
+
+fn Lowering.is_empty_text(self, cell: Cell) -> Bool {
+  @story.texts.get(Int(cell) - @program.text_cell(0)) is some(text) and text.is_empty()
+}
+
+fn Lowering.begin_literal(edit self, count: Size, is_list: Bool) {
+  if count == 0 { return @make_literal(Literal { count }, is_list) }
+  @literals.push(Literal { count })
+  if count <= max_quick_fields { return }
+  @emit(if is_list { :new_list(@result(), u32(count)) } else { :new_thing(@result(), u32(count)) })
+}
+
+// A list's item has no field. A declared thing isn't among the literals, as it already exists.
+fn Lowering.add_to_literal(edit self, field: Field?) {
+  var literal = @literals.pop() else Literal { count: max_quick_fields + 1, done: max_quick_fields }
+  literal.done += 1
+  if literal.count > max_quick_fields {
+    value = @pop()
+    @emit(
+      if field is some(name) { :set_field(@top(), u32(name), value) } else { :push(@top(), value) }
+    )
+  } else {
+    if field is some(name) { literal.fields.push(name) }
+    if literal.done == literal.count { return @make_literal(literal, field is none) }
+  }
+
+  if literal.done < literal.count { @literals.push(literal) }
+}
+
+fn Lowering.make_literal(edit self, literal: Literal, is_list: Bool) {
+  first = @take_operands(literal.count)
+  if is_list { return @emit(:list_of(@result(), first, u8(literal.count))) }
+  for field in literal.fields { @program.operands.push(u32(field)) }
+  shape = @shapes.with_fields(literal.fields) else shapeless
+  @emit(:thing_of(@result(), first, u8(literal.count), u32(shape)))
 }
 
 fn Lowering.call(edit self, function: Size, argument_count: Size) {
@@ -245,6 +320,12 @@ fn Lowering.peek(self) -> Op? {
   if @frame.targets.has(@next) { none } else { @story.code[@next] }
 }
 
+fn Lowering.take_on_line(edit self, op: Op) -> Bool {
+  is_next = @peek() == op and @story.lines[@next] == @context.line
+  if is_next { @next += 1 }
+  is_next
+}
+
 // Pushes the result of the instruction that's about to be emitted, and returns its register. If
 // the next op would only move it to a local, it goes straight there.
 fn Lowering.result(edit self) -> Cell {
@@ -283,80 +364,4 @@ fn Lowering.stop_reading(edit self, cell: Cell) {
 fn Lowering.claim_home(edit self, position: Size) {
   @stop_reading(u32(position))
   @stack[position] = u32(position)
-}
-
-fn Lowering.can_change(self, cell: Cell) -> Bool {
-  global = Int(cell) - @program.global_cell(0)
-  if global < 0 { @frame.assigned.has(cell) } else { @is_changed.get(global) == true }
-}
-
-// Before paths divide or meet, a value can only stay away from home if it's the same on all of
-// them.
-fn Lowering.settle(edit self) {
-  for position in 0..@stack.size {
-    if not @is_home(position) and (@can_change(@stack[position]) or @can_change(u32(position))) {
-      @go_home(position)
-    }
-  }
-}
-
-// Puts the values where the code at the target expects them. The first jump there decides that.
-fn Lowering.prepare_for(edit self, target: Place) {
-  @settle()
-  if not @frame.labels.has(target) { @frame.labels[target] = Label { stack: @stack } }
-  for position in 0..@stack.size {
-    if Int(@frame.labels[target].stack[position]) == position { @go_home(position) }
-  }
-}
-
-// Emits a jump to a later place. Its step is filled in on arrival.
-fn Lowering.branch(edit self, target: Place, jump: Instruction) {
-  @prepare_for(target)
-  @frame.labels[target].jumps.push(@here())
-  @emit(jump)
-}
-
-fn Lowering.jump(edit self, target: Place) {
-  if target >= @next {
-    @branch(target, :jump(0))
-    @is_reachable = false
-    return
-  }
-
-  // Everything was at home when the loop began, and still is. A `for` takes its next step here.
-  start = @frame.loops[target]
-  head = @story.code[target]
-  if head is not :next_number(_) | :next_item(_) { return @finish(:jump(start)) }
-  @context.line = @story.lines[target]
-  @emit(@loop_step(head, start + 2))
-  @jump(head.target() else panic("a loop has an exit"))
-}
-
-fn Lowering.loop_step(self, head: Op, body: Step) -> Instruction {
-  progress = u32(@stack.size - 2)
-  if head is :next_number(_) { :next_number(progress, body) } else { :next_item(progress, body) }
-}
-
-// Joins the paths that lead to the next op.
-fn Lowering.arrive(edit self) {
-  if @frame.labels.has(@next) {
-    if @is_reachable { @prepare_for(@next) }
-    Label { stack, jumps } = @frame.labels.swap_remove(@next) else panic("the label is there")
-    for jump in jumps { @program.code[jump] = aimed(@program.code[jump], @here()) }
-    (@stack, @is_reachable) = (stack, true)
-  }
-
-  if @is_reachable and @frame.loops.has(@next) {
-    @all_go_home()
-    @frame.loops[@next] = @here()
-  }
-}
-
-fn aimed(jump: Instruction, step: Step) -> Instruction {
-  match jump {
-    :jump(_) => :jump(step)
-    :jump_if(cell, _) => :jump_if(cell, step)
-    :jump_unless(cell, _) => :jump_unless(cell, step)
-    else => panic("only a jump can be aimed")
-  }
 }

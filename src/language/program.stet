@@ -12,6 +12,9 @@ pub type Cell = u32
 // A position in a program's code.
 pub type Step = u32
 
+// How a comparison was written, for a message. `a > b` and `a <= b` are made by testing `b < a`.
+pub type Written = Operator
+
 // `first` is a position in `Program.operands`, where the instruction's `count` operands are.
 pub type Instruction =
   | move(to: Cell, from: Cell)
@@ -25,10 +28,14 @@ pub type Instruction =
   | set_field(thing: Cell, field: u32, value: Cell)
   | item(to: Cell, owner: Cell, position: Cell)
   | set_item(owner: Cell, position: Cell, value: Cell)
-  | new_list(to: Cell, capacity: u32)
+  | list_of(to: Cell, first: u32, count: u8)
+  | thing_of(to: Cell, first: u32, count: u8, shape: u32)  // The operands go on with its fields.
+  | new_list(to: Cell, capacity: u32)  // for a long literal, which is filled in afterward
   | new_thing(to: Cell, capacity: u32)
   | size(to: Cell, of: Cell)
   | random(to: Cell, sides: Cell)
+  | random_position(to: Cell, of: Cell)  // `random(size(of))`
+  | random_item(to: Cell, of: Cell)      // `of[random(size(of))]`
   | push(list: Cell, item: Cell)
   | builtin(to: Cell, first: Cell, last: Cell, Builtin)
   | join(to: Cell, first: u32, count: u32)
@@ -36,6 +43,12 @@ pub type Instruction =
   | jump(Step)
   | jump_if(Cell, Step)
   | jump_unless(Cell, Step)
+  | jump_if_field(thing: Cell, field: u32, Step)
+  | jump_unless_field(thing: Cell, field: u32, Step)
+  | jump_if_equal(Cell, Cell, Step)
+  | jump_unless_equal(Cell, Cell, Step)
+  | jump_if_less(Cell, Cell, Step, Written)
+  | jump_unless_less(Cell, Cell, Step, Written)
   // A loop has three registers: two for its progress, and then its variable. These jump to its
   // body, unless it has finished.
   | next_number(progress: Cell, body: Step)

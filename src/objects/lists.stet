@@ -10,6 +10,11 @@ import ./texts
 // There's always a field, so that the list can become a stub.
 pub fn create(edit heap: Heap, capacity: Length) -> Value { heap.allocate(:list, max(capacity, 1)) }
 
+// The capacity for a literal with this many items. An empty one is usually about to get some.
+pub inline fn first_capacity(count: Size) -> Size {
+  if count == 0 { 3 } else { count }
+}
+
 pub fn of_texts(edit heap: Heap, contents: [Str]) -> Value {
   heap.push(create(edit heap, contents.size))
   for content in contents {

@@ -41,6 +41,10 @@ fn Machine.call_builtin(edit self, builtin: Builtin, first: Value, last: Value) 
   }
 }
 
+fn Machine.random_position(edit self, value: Value) -> Value {
+  @call_builtin(:random, Value.of_number(@size_of(value)), nothing)
+}
+
 fn Machine.size_of(self, value: Value) -> Size {
   match value.kind() {
     some(:list) => lists.items(@heap, value).size

@@ -39,7 +39,7 @@ pub type Machine {
 }
 
 pub fn Machine.new(take story: Story, settings: Settings, seed: Int) -> Machine {
-  program = lower(story)
+  (program, shapes) = lower(story)
   var heap = Heap.new(settings, program.cells())
   for index, value in program.constants { heap.store(program.constant_cell(index), value) }
   for id, text in story.texts {
@@ -47,7 +47,6 @@ pub fn Machine.new(take story: Story, settings: Settings, seed: Int) -> Machine 
     heap.store(program.text_cell(id), value)
   }
 
-  shapes = Shapes.new(story.field_names.size)
   for declared in story.things {
     thing = things.create(edit heap, shapes, declared.field_count)
     heap.store(program.global_cell(declared.global), thing)
@@ -93,7 +92,7 @@ pub fn Machine.run(edit self, entry: Step, argument_count: Size = 0) -> Value? {
   @restore_registers(argument_count)
   var next = Int(entry)
   loop {
-    at = run_quickly(@program.code, next, edit @heap, @shapes, edit @dice)
+    at = run_quickly(@program.code, @program.operands, next, edit @heap, @shapes, edit @dice)
     next = at + 1
     match @program.code[at] {
       :call(to, function, count) => {
@@ -119,6 +118,10 @@ pub fn Machine.run(edit self, entry: Step, argument_count: Size = 0) -> Value? {
         return none
       }
       :quit => fail Quit {}
+      :jump_if_field(thing, field, step) | :jump_unless_field(thing, field, step) => {
+        value = @get_field(@cell(thing), field) catch e { fail @mistake(at, e.message) }
+        if value.holds() == (@program.code[at] is :jump_if_field(_, _, _)) { next = step }
+      }
       else => {
         @heap.use_registers(@program.contexts[at].live_registers)
         @perform(@program.code[at]) catch e { fail @mistake(at, e.message) }
@@ -146,10 +149,32 @@ inline fn Machine.perform(edit self, instruction: Instruction) {
     :set_field(thing, field, value) => @set_field(@cell(thing), field, @cell(value))
     :item(to, owner, position) => @give(to, @get_indexed(@cell(owner), @cell(position)))
     :set_item(owner, position, value) => @set_indexed(@cell(owner), @cell(position), @cell(value))
+    :list_of(to, first, count) => {
+      list = lists.create(edit @heap, lists.first_capacity(count))
+      for cell in @program.operands[first..first + count] {
+        lists.append(edit @heap, list, @cell(cell))
+      }
+
+      @give(to, list)
+    }
+    :thing_of(to, first, count, _) => {
+      @heap.push(things.create(edit @heap, @shapes, count))
+      for index in Int(first)..first + count {
+        key = Value.of_number(@program.operands[index + count])
+        things.set(edit @heap, edit @shapes, @heap.top(), key, @cell(@program.operands[index]))
+      }
+
+      @give(to, @heap.pop())
+    }
     :new_list(to, capacity) => @give(to, lists.create(edit @heap, capacity))
     :new_thing(to, capacity) => @give(to, things.create(edit @heap, @shapes, capacity))
     :size(to, cell) => @give(to, @call_builtin(:size, @cell(cell), nothing))
     :random(to, sides) => @give(to, @call_builtin(:random, @cell(sides), nothing))
+    :random_position(to, cell) => @give(to, @random_position(@cell(cell)))
+    :random_item(to, cell) => {
+      position = @random_position(@cell(cell))
+      @give(to, @get_indexed(@cell(cell), position))
+    }
     :push(list, item) => _ = @call_builtin(:push, @cell(list), @cell(item))
     :builtin(to, first, last, builtin) =>
       @give(to, @call_builtin(builtin, @cell(first), @cell(last)))
@@ -167,6 +192,10 @@ inline fn Machine.perform(edit self, instruction: Instruction) {
       }
 
       @output.add_byte('\n')
+    }
+    :jump_if_less(low, high, _, written) | :jump_unless_less(low, high, _, written) => {
+      (left, right) = if written is :greater | :at_most { (high, low) } else { (low, high) }
+      _ = operators.apply(edit @heap, written, @cell(left), @cell(right))
     }
     :next_number(progress, _) => for cell in progress..progress + 2 {
       _ = need_number(@cell(cell), "`for`")

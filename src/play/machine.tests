@@ -106,6 +106,27 @@ test "a die shows each of its sides, and no others" {
     == "[1, 1, 1]"
 }
 
+test "a mistake keeps its line and its words, however ops are put together" {
+  operator = each("<", "<=", ">", ">=")
+  expect run("if not 1 {operator}\ntrue \{}") == "line 2: `{operator}` can't take a number and true"
+  expect run("var a = [] say a[random(size(a)\n)]")
+    == "line 2: `random` needs a number above 0, but got 0"
+  expect run("var a = \"b\" say a[random(size(a))\n]")
+    == "line 2: `[]` needs a list or a thing, but got a text"
+  expect run("var a = \{ b: 1 } say a[random(size(a))]")
+    == "line 1: a thing's `[]` needs a text, but got a number"
+  expect run("var a = 1 if a.b\n\{}") == "line 1: `.b` needs a thing, but got a number"
+}
+
+test "a literal can be longer than the registers that were guessed" {
+  count = each(16, 17, 70)
+  numbers = List.filled_by(count, n => "{n}")
+  expect evaluate("[{numbers.join(", ")}]") == "[{numbers.join(", ")}]"
+  expect evaluate("\"{numbers.map(n => "\{{n} + 0}").join("")}\"") == numbers.join("")
+  expect evaluate("fields(\{ {numbers.map(n => "f{n}: [{n}]").join(", ")} })")
+    == "[{numbers.map(n => "f{n}").join(", ")}]"
+}
+
 test "quit stops the story at once" {
   expect play(`fn end() { say 1 quit } on start { end() say 2 }`) == "1"
 }

@@ -3,17 +3,19 @@
 // instruction that needs more, before that has had any effect.
 import random
 import /src/heap/heap { Heap }
-import /src/heap/value { Number, Value }
+import /src/heap/value { Number, Value, nothing }
 import /src/language/program { Instruction }
 import /src/language/story { is_naming }
 import /src/objects/lists
-import /src/objects/shapes { Shapes }
+import /src/objects/shapes { Shapes, shapeless }
+import /src/objects/texts
 import /src/objects/things
 import ./operators
 
 // Returns the step that it stopped at.
 pub fn run_quickly(
   code: [Instruction],
+  operands: [u32],
   start: Size,
   edit heap: Heap,
   shapes: Shapes,
@@ -43,10 +45,8 @@ pub fn run_quickly(
         heap.set_register(to, operators.calculate(operator, a, b) else return at)
       }
       :invert(to, from) => heap.set_register(to, Value.of_truth(not heap.words[from].holds()))
-      :field(to, thing, field) => {
-        address = heap.find(heap.words[thing], :thing) else return at
-        heap.set_register(to, things.get_at(heap, shapes, address, field) else return at)
-      }
+      :field(to, thing, field) =>
+        heap.set_register(to, field_of(heap, shapes, thing, field) else return at)
       :set_field(thing, field, value) => {
         if is_naming(field) { return at }
         address = heap.find(heap.words[thing], :thing) else return at
@@ -60,6 +60,18 @@ pub fn run_quickly(
         address = item_address(heap, owner, position) else return at
         heap.store(address, heap.words[value])
       }
+      :list_of(to, first, count) => {
+        cells = operands[first..Int(first) + count]
+        list =
+          heap.allocate_quickly(:list, lists.first_capacity(count), count, cells) else return at
+        heap.set_register(to, list)
+      }
+      :thing_of(to, first, count, shape) => {
+        cells = operands[first..Int(first) + count]
+        if shape == shapeless or cells.any(cell => heap.words[cell] == nothing) { return at }
+        thing = heap.allocate_quickly(:thing, max(count, 1), shape, cells) else return at
+        heap.set_register(to, thing)
+      }
       :size(to, list) => {
         body = list_body(heap, list) else return at
         heap.set_register(to, Value.of_number(heap.header_at(body).length()))
@@ -69,6 +81,16 @@ pub fn run_quickly(
         if count < 1 { return at }
         heap.set_register(to, Value.of_number(1 + dice.below(count)))
       }
+      :random_position(to, list) => {
+        count = heap.header_at(list_body(heap, list) else return at).length()
+        if count == 0 { return at }
+        heap.set_register(to, Value.of_number(1 + dice.below(count)))
+      }
+      :random_item(to, list) => {
+        items = lists.items_at(heap, list_body(heap, list) else return at)
+        if items.is_empty() { return at }
+        heap.set_register(to, items[dice.below(items.size)])
+      }
       :push(list, item) => {
         body = list_body(heap, list) else return at
         if not lists.append_at(edit heap, body, heap.words[item]) { return at }
@@ -76,6 +98,28 @@ pub fn run_quickly(
       :jump(step) => next = step
       :jump_if(cell, step) => if heap.words[cell].holds() { next = step }
       :jump_unless(cell, step) => if not heap.words[cell].holds() { next = step }
+      :jump_if_field(thing, field, step) => {
+        value = field_of(heap, shapes, thing, field) else return at
+        if value.holds() { next = step }
+      }
+      :jump_unless_field(thing, field, step) => {
+        value = field_of(heap, shapes, thing, field) else return at
+        if not value.holds() { next = step }
+      }
+      :jump_if_equal(a, b, step) => if texts.are_equal(heap, heap.words[a], heap.words[b]) {
+        next = step
+      }
+      :jump_unless_equal(a, b, step) => if not texts.are_equal(heap, heap.words[a], heap.words[b]) {
+        next = step
+      }
+      :jump_if_less(left, right, step, _) => {
+        (a, b) = numbers(heap, left, right) else return at
+        if a < b { next = step }
+      }
+      :jump_unless_less(left, right, step, _) => {
+        (a, b) = numbers(heap, left, right) else return at
+        if a >= b { next = step }
+      }
 
       // The loop's progress is its next number and its last. After the last they're replaced by an
       // empty range, since there may be no larger number.
@@ -121,6 +165,10 @@ pub fn run_quickly(
 
 inline fn numbers(heap: Heap, left: Size, right: Size) -> (Number, Number)? {
   (try heap.words[left].number(), try heap.words[right].number())
+}
+
+inline fn field_of(heap: Heap, shapes: Shapes, cell: Size, field: Size) -> Value? {
+  things.get_at(heap, shapes, try heap.find(heap.words[cell], :thing), field)
 }
 
 inline fn list_body(heap: Heap, cell: Size) -> Size? {
