@@ -3,7 +3,7 @@
 // Each position on the stack has the register of the same number as its home. But a value that's
 // only read from another cell isn't moved there unless it has to be: the stack just remembers that
 // cell, and the instruction that uses the value names it.
-part paths
+part calls, paths
 
 import /src/heap/heap { max_quick_fields }
 import /src/heap/value { Value, nothing }
@@ -11,10 +11,12 @@ import /src/objects/shapes { Field, Shapes, shapeless }
 import ./program { Cell, Context, Instruction, Program, Step }
 import ./story { Builtin, Op, Operator, Place, Story }
 
-// A routine that's being lowered.
+// A routine that's being lowered, or a function that's being inlined in one.
 data Frame {
   end: Place,
-  assigned: Set<Size> = Set(),      // the locals that change
+  base: Size = 0,  // the position of its first local
+  is_result_used: Bool = true,
+  assigned: Set<Size> = Set(),      // the positions of the locals that change
   targets: Set<Place> = Set(),      // where jumps go
   loops: Map<Place, Step> = Map(),  // where jumps back go, and what has become of those places
   labels: Map<Place, Label> = Map(),
@@ -33,6 +35,9 @@ type Lowering {
   constant_cells: Map<Int, Cell> = Map(),
   stack: List<Cell> = [],  // where each value can be read
   frame: Frame = Frame { end: 0 },
+  inlined: List<Size> = [],  // the functions that are being inlined, from the outermost
+  inlining_budget: Int = 0,  // in ops
+  is_in_function: Bool = false,
   next: Place = 0,
   is_reachable: Bool = true,
   context: Context = Context { line: 0, live_registers: 0 },
@@ -65,10 +70,15 @@ fn lower_with(story: Story, register_count: Size) -> Lowering {
     is_changed: changed_globals(story),
   }
 
+  (functions, setup) = (Set.of(story.functions), Set.of(story.setup))
   for entry, routine in story.routines {
     lowering.program.entries[entry] = lowering.here()
     lowering.stack = List.filled_by(routine.parameter_count, position => u32(position))
-    lowering.routine(entry)
+    lowering.is_in_function = functions.has(entry)
+
+    // Setup only runs once.
+    lowering.inlining_budget = if setup.has(entry) { 0 } else { budget_for(routine.end - entry) }
+    lowering.routine(entry, survey(story, entry, 0))
   }
 
   lowering.program.functions = story.functions.map(entry => lowering.program.entries[entry])
@@ -89,10 +99,10 @@ fn changed_globals(story: Story) -> List<Bool> {
   writes.map(count => count > 1)
 }
 
-fn survey(story: Story, entry: Place) -> Frame {
-  var frame = Frame { end: story.routines[entry].end }
+fn survey(story: Story, entry: Place, base: Size) -> Frame {
+  var frame = Frame { end: story.routines[entry].end, base }
   for place in entry..frame.end {
-    if story.code[place] is :set_local(slot) { _ = frame.assigned.add(slot) }
+    if story.code[place] is :set_local(slot) { _ = frame.assigned.add(base + slot) }
     target = branch_at(story, place)?.target else story.code[place].target() else continue
     _ = frame.targets.add(target)
     if target <= place { frame.loops[target] = 0 }
@@ -101,8 +111,8 @@ fn survey(story: Story, entry: Place) -> Frame {
   frame
 }
 
-fn Lowering.routine(edit self, entry: Place) {
-  (@frame, @next, @is_reachable) = (survey(@story, entry), entry, true)
+fn Lowering.routine(edit self, entry: Place, take frame: Frame) {
+  (@frame, @next, @is_reachable) = (frame, entry, true)
   while @next < @frame.end {
     if @frame.targets.has(@next) { @arrive() }
     op = @story.code[@next]
@@ -120,13 +130,13 @@ fn Lowering.lower(edit self, op: Op) {
     :push(value) => @stack.push(@constant(value))
     :push_text(id) => @stack.push(@program.text_cell(id))
     :global(number) => @stack.push(@program.global_cell(number))
-    :local(slot) => @stack.push(@stack[slot])
+    :local(slot) => @stack.push(@stack[@frame.base + slot])
     :drop(count) => @stack.truncate(@stack.size - count)
     :duplicate(count) => @stack.append(copy @stack.last_items(count))
     :set_local(slot) => {
-      value = @pop()
-      @claim_home(slot)
-      if value != u32(slot) { @emit(:move(u32(slot), value)) }
+      (value, position) = (@pop(), @frame.base + slot)
+      @claim_home(position)
+      if value != u32(position) { @emit(:move(u32(position), value)) }
     }
     :set_global(number) => {
       value = @pop()
@@ -180,7 +190,7 @@ fn Lowering.lower(edit self, op: Op) {
       @is_reachable = true
       @stack.push(u32(@stack.size))
     }
-    :leave => @finish(:leave(@top()))
+    :leave => @leave()
     :pass => @finish(:pass)
     :quit => @finish(:quit)
   }
@@ -277,14 +287,6 @@ fn Lowering.make_literal(edit self, literal: Literal, is_list: Bool) {
   @emit(:thing_of(@result(), first, u8(literal.count), u32(shape)))
 }
 
-fn Lowering.call(edit self, function: Size, argument_count: Size) {
-  @all_go_home()
-  @stack.truncate(@stack.size - argument_count)
-  to = u32(@stack.size)
-  @emit(:call(to, u32(function), u32(argument_count)))
-  @stack.push(to)
-}
-
 fn Lowering.here(self) -> Step { u32(@program.code.size) }
 
 fn Lowering.emit(edit self, instruction: Instruction) {
@@ -327,12 +329,14 @@ fn Lowering.take_on_line(edit self, op: Op) -> Bool {
 }
 
 // Pushes the result of the instruction that's about to be emitted, and returns its register. If
-// the next op would only move it to a local, it goes straight there.
+// the next op would only move it to a local or return it, it goes straight there.
 fn Lowering.result(edit self) -> Cell {
   var register = @stack.size
   if @peek() is some(:set_local(slot)) {
-    @claim_home(slot)
-    register = slot
+    register = @frame.base + slot
+    @claim_home(register)
+  } else if @peek() == Op.leave {
+    register = @frame.base
   }
 
   @stack.push(u32(register))

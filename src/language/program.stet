@@ -53,8 +53,10 @@ pub type Instruction =
   // body, unless it has finished.
   | next_number(progress: Cell, body: Step)
   | next_item(progress: Cell, body: Step)
-  // The arguments are in the registers from `to` on.
-  | call(to: Cell, function: u32, argument_count: u32)
+  // The arguments are in the registers from `to` on. `levels` is how much deeper the call is than
+  // the running routine, which is more than 1 if it's made from an inlined function.
+  | call(to: Cell, function: u32, argument_count: u32, levels: u8)
+  | check_depth(levels: u8)  // is all that's left of a call that was inlined
   | leave(Cell)
   | pass
   | quit

@@ -1,5 +1,6 @@
 // Writes random stories that use the whole language, and compares the ways of playing them.
 import random
+import /src/language/compiler { compile }
 import ./fixtures { never_collecting, play, play_with }
 import ./plain { play_plainly }
 
@@ -197,9 +198,8 @@ test "a generated story prints the same as the plain version, under every schedu
   set_time_limit(120s)
   (source, commands) = write_game(seed)
   trace(source)
-
-  // One that doesn't compile would print a single line.
-  expect play(source, commands).contains("\n")
+  expect compile(source) succeeds
+  _ = play(source, commands)
 }
 
 const warren: [u8] = embed "../../stories/warren.tale"

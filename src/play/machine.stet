@@ -24,7 +24,7 @@ const max_call_depth = 100_000
 pub data Quit {}
 
 // What to go back to when a call returns.
-data Caller { next: Size, saved_registers: Size }
+data Caller { next: Size, saved_registers: Size, depth: Int }
 
 pub type Machine {
   pub readonly story: Story,
@@ -90,18 +90,28 @@ pub fn Machine.unwind(edit self, root_count: Size) {
 // Runs the routine at `entry`, whose arguments are on top of the roots. Returns none if it passes.
 pub fn Machine.run(edit self, entry: Step, argument_count: Size = 0) -> Value? {
   @restore_registers(argument_count)
-  var next = Int(entry)
+  var next = Int(entry), depth = 0
   loop {
-    at = run_quickly(@program.code, @program.operands, next, edit @heap, @shapes, edit @dice)
+    at = run_quickly(
+      @program.code,
+      @program.operands,
+      next,
+      max_call_depth - depth,
+      edit @heap,
+      @shapes,
+      edit @dice,
+    )
     next = at + 1
     match @program.code[at] {
-      :call(to, function, count) => {
-        if @callers.size == max_call_depth { fail @mistake(at, "calls are nested too deeply") }
-        @callers.push(Caller { next, saved_registers: to })
+      :call(to, function, count, levels) => {
+        if depth + levels > max_call_depth { fail @mistake(at, "calls are nested too deeply") }
+        @callers.push(Caller { next, saved_registers: to, depth })
+        depth += levels
         for register in 0..to { @heap.push(@cell(register)) }
         for index in 0..count { @heap.set_register(index, @cell(to + index)) }
         next = @program.functions[function]
       }
+      :check_depth(_) => fail @mistake(at, "calls are nested too deeply")
       :leave(cell) => {
         answer = @cell(cell)
         caller = @callers.pop() else {
@@ -111,7 +121,7 @@ pub fn Machine.run(edit self, entry: Step, argument_count: Size = 0) -> Value? {
 
         @restore_registers(caller.saved_registers)
         @heap.set_register(caller.saved_registers, answer)
-        next = caller.next
+        (next, depth) = (caller.next, caller.depth)
       }
       :pass => {
         @heap.use_registers(0)

@@ -48,6 +48,27 @@ test play {
   `fn f() { f() } on start { f() }`                 => "line 1: calls are nested too deeply"
 }
 
+test "calls nest exactly 100,000 deep, whichever of them are inlined" {
+  source = "fn leaf() \{ return 1 }\nfn twig() \{ return leaf() }\nfn down(n) \{ if n == 0 \{ return twig() }\nreturn down(n - 1) }"
+  (count, expected) = each(
+    (99_997, "1"),
+    (99_998, "line 2: calls are nested too deeply"),
+    (99_999, "line 3: calls are nested too deeply"),
+    (100_000, "line 4: calls are nested too deeply"),
+  )
+
+  expect play(source + " on start \{ say down({count}) }") == expected
+}
+
+test "a value is read before a later call changes it" {
+  expect play(`
+    var n = 1
+    fn bump(step) { step += 1 n += step return n }
+    on start { var step = 0 say [n, bump(step), n, step, n < 9 and bump(n), n] }
+    `)
+    == "[1, 2, 2, 0, 5, 5]"
+}
+
 test "lists" {
   expect run(`var a = [1, "b{2}", [], {}] a[1] += 4 a[3] = a say a + [a[3][2]]`)
     == "[5, b2, a list, a thing, b2]"

@@ -17,6 +17,7 @@ pub fn run_quickly(
   code: [Instruction],
   operands: [u32],
   start: Size,
+  levels_left: Int,
   edit heap: Heap,
   shapes: Shapes,
   edit dice: random.Rng,
@@ -95,6 +96,7 @@ pub fn run_quickly(
         body = list_body(heap, list) else return at
         if not lists.append_at(edit heap, body, heap.words[item]) { return at }
       }
+      :check_depth(levels) => if levels > levels_left { return at }
       :jump(step) => next = step
       :jump_if(cell, step) => if heap.words[cell].holds() { next = step }
       :jump_unless(cell, step) => if not heap.words[cell].holds() { next = step }
@@ -155,7 +157,7 @@ pub fn run_quickly(
         | :builtin(_, _, _, _)
         | :join(_, _, _)
         | :say(_, _)
-        | :call(_, _, _)
+        | :call(_, _, _, _)
         | :leave(_)
         | :pass
         | :quit => return at
