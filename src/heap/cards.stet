@@ -5,7 +5,7 @@
 // that grows with the world.
 import ./value { Address }
 
-pub const card_size = 32
+pub const card_size = 8
 
 pub type Cards { marks: List<Bool>, pub readonly queue: List<Size> }
   // A minor collection is told of every marked card.
@@ -51,9 +51,9 @@ pub fn Cards.take_marked(edit self) -> List<Size> {
 }
 
 test "a card is queued once, however many of its words change" {
-  var cards = Cards.new(100)
-  for address in [99, 31, 0, 96] { cards.mark(address) }
-  expect cards.is_marked(5) and not cards.is_marked(32)
+  var cards = Cards.new(27)
+  for address in [26, 7, 0, 24] { cards.mark(address) }
+  expect cards.is_marked(5) and not cards.is_marked(8)
   expect cards.take_marked() == [3, 0]
   expect not cards.is_marked(5) and cards.take_marked().is_empty()
 }

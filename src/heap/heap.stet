@@ -12,7 +12,7 @@ part minor, major, audit
 
 import ./cards { Cards, card_size }
 import ./header { Header, Length, max_age }
-import ./live_words { LiveWords, Ranks }
+import ./live_words { LiveWords, Ranks, block_size }
 import ./stats { Stats }
 import ./tenuring { PromotionAge, Survivors, next_promotion_age }
 import ./value { Address, Kind, Value, nothing }
@@ -72,6 +72,7 @@ pub type Heap {
   survivors: Space,
   spare: Space,  // This is empty between collections. A minor one swaps it with `survivors`.
   old_space: Space,
+  pending: List<Size>,  // during a collection, the fields that it has yet to follow
   promotion_age: PromotionAge,
   survived: Survivors,  // in the latest minor collection
   pub readonly stats: Stats,
@@ -90,10 +91,10 @@ pub fn Heap.new(settings: Settings, cells: Cells = Cells {}) -> Heap {
 
   survivor_size = settings.nursery_size / 2
 
-  // No card has both young words and others.
+  // No card has both young words and others, and no block of marks has both young and old ones.
   statics = Space.empty(first_static(cells.register_count), cells.static_count.round_up(card_size))
   nursery = Space.empty(statics.end, settings.nursery_size)
-  old_start = (nursery.end + 2 * survivor_size).round_up(card_size)
+  old_start = (nursery.end + 2 * survivor_size).round_up(block_size)
   word_count = old_start + settings.old_size + promotion_reserve(settings)
 
   // Zeros take no memory until they're used.
@@ -111,6 +112,7 @@ pub fn Heap.new(settings: Settings, cells: Cells = Cells {}) -> Heap {
     survivors: Space.empty(nursery.end, survivor_size),
     spare: Space.empty(nursery.end + survivor_size, survivor_size),
     old_space: Space.empty(old_start, settings.old_size),
+    pending: [],
     promotion_age: max_age,
     survived: [0; max_age],
     stats: Stats { largest_heap: word_count },

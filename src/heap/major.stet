@@ -15,59 +15,84 @@ fn Heap.collect_major(edit self, needed: Size) {
   @stats.major.add(Clock.monotonic() - started)
 }
 
+// How many objects the processor is asked for before the first of them is read.
+const objects_ahead = 32
+
 // No stub is marked, since each pointer to one is replaced as it's met.
 fn Heap.mark(edit self) -> LiveWords {
-  var live = LiveWords.new(@old_space.top), pending = List<Value>()
-  @update_roots((edit heap, value) => heap.without_stub(value))
-  pending.extend(@roots)
-  pending.extend(@words[..@live_registers])
+  var live = LiveWords.new(@old_space.top)
   live.add(0, @statics.end)
-  for cell in @statics.start..@statics.end {
-    @words[cell] = @without_stub(@words[cell])
-    pending.push(@words[cell])
+  @update_roots((edit heap, value) => heap.mark_value(edit live, value))
+  for cell in @statics.start..@statics.end { @words[cell] = @mark_value(edit live, @words[cell]) }
+
+  // Fields wait in this ring while their objects are fetched.
+  var ring: [Size; objects_ahead] = [0; objects_ahead], entered = 0, left = 0
+  loop {
+    if entered - left < objects_ahead and @pending.pop() is some(field) {
+      address = address_of(@words[field])
+      @words.prefetch(address)
+      @words.prefetch(address + 4)
+      ring[entered % objects_ahead] = field
+      entered += 1
+      if entered - left < objects_ahead { continue }
+    }
+
+    if left == entered { return live }
+    field = ring[left % objects_ahead]
+    left += 1
+    value = @words[field]
+    kept = @mark_value(edit live, value)
+    if kept != value { @words[field] = kept }
+  }
+}
+
+// Marks the value's object, and returns the value that should take its place.
+inline fn Heap.mark_value(edit self, edit live: LiveWords, value: Value) -> Value {
+  var kept = value, address = value.address() else return value
+  if @header_at(address).is_stub() {
+    kept = @words[address + 1]
+    address = address_of(kept)
   }
 
-  while pending.pop() is some(value) {
-    address = value.address() else continue
-    if live.has(address) { continue }
-    size = @header_at(address).size()
-    live.add(address, size)
-    for field in address + 1..address + size {
-      @words[field] = @without_stub(@words[field])
-      if @words[field].address() is not none { pending.push(@words[field]) }
+  if live.has(address) { return kept }
+  size = @header_at(address).size()
+  live.add(address, size)
+  for offset, field in @words[address + 1..address + size] {
+    if field.address() is some(target) and not live.has(target) {
+      @pending.push(address + 1 + offset)
     }
   }
 
-  live
-}
-
-inline fn Heap.without_stub(self, value: Value) -> Value {
-  address = value.address() else return value
-  if @header_at(address).is_stub() { @words[address + 1] } else { value }
+  kept
 }
 
 // Moves the live old words down, and updates every live pointer to them. The cards are marked
-// afresh, by the write barrier, as each word lands.
+// afresh as each word lands.
 fn Heap.compact(edit self, live: LiveWords) {
-  claim if (old self).is_laid_out() { @is_sound() and @nursery == old @nursery }
-
-  ranks = Ranks.new(live)
   old_start = @old_space.start
+  ranks = Ranks.new(live, old_start)
   for edit root in @roots { root = relocate(root, ranks, old_start) }
 
   _ = @cards.take_marked()
-  @old_space.top = old_start
-  live.each(from => {
+  live.each(0, old_start, from => {
     value = relocate(@words[from], ranks, old_start)
-    if from < @statics.start { return @set_register(from, value) }
-    @store(if from < old_start { from } else { @old_space.take_words(1) }, value)
+    if from < @statics.start { @set_register(from, value) } else { @store(from, value) }
   })
+
+  var top = old_start
+  live.each(old_start, @old_space.top, from => {
+    value = @words[from]
+    if @is_young(value) { @cards.mark(top) }
+    @words[top] = relocate(value, ranks, old_start)
+    top += 1
+  })
+
+  @old_space.top = top
 }
 
 inline fn relocate(value: Value, ranks: Ranks, old_start: Address) -> Value {
   address = value.address() else return value
-  if address < old_start { return value }
-  value.moved_to(old_start + ranks.live_below(address) - ranks.live_below(old_start))
+  if address < old_start { value } else { value.moved_to(ranks.destination(address)) }
 }
 
 // Leaves as much free as is in use, so that the time spent marking is in proportion to what's
@@ -76,6 +101,6 @@ fn Heap.resize_old_space(edit self, needed: Size) {
   @old_space.end = @old_space.start + max(@settings.old_size, 2 * @old_space.used() + needed)
   word_count = @old_space.end + promotion_reserve(@settings)
   @words.truncate(word_count)
-  @words.grow_to(word_count, nothing)
+  @words.grow_to(word_count, Value.of_number(0))
   @cards.cover(word_count)
 }
