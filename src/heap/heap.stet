@@ -29,8 +29,8 @@ pub data Settings {
   is_checked: Bool = false,  // Checks the heap around every collection.
 }
 
-// The most fields that `allocate_quickly` can give an object.
-pub const max_quick_fields = 16
+// The most fields that `allocate_from` can give an object.
+const max_quick_fields = 127
 
 fn Settings.allows_quick_allocation(self) -> Bool {
   @minor_every is none and @major_every is none and max_quick_fields < @nursery_size / 2
@@ -150,7 +150,26 @@ pub fn Heap.top(self) -> Value { @roots[@roots.size - 1] }
 pub fn Heap.keep_roots(edit self, count: Size) { @roots.truncate(count) }
 
 // Returns a new object whose fields all hold `nothing`.
-pub fn Heap.allocate(edit self, kind: Kind, field_count: Length, length: Length = 0) -> Value {
+pub inline fn Heap.allocate(
+  edit self,
+  kind: Kind,
+  field_count: Length,
+  length: Length = 0,
+) -> Value {
+  @try_allocate(kind, field_count, length) else @allocate_slowly(kind, field_count, length)
+}
+
+// Returns none if that might need a collection, or the object is large.
+pub inline fn Heap.try_allocate(
+  edit self,
+  kind: Kind,
+  field_count: Length,
+  length: Length,
+) -> Value? {
+  @allocate_from(kind, field_count, length, [])
+}
+
+fn Heap.allocate_slowly(edit self, kind: Kind, field_count: Length, length: Length) -> Value {
   @stats.objects += 1
   if @is_due(@settings.minor_every) { @collect() }
   if @is_due(@settings.major_every) { @run_major(0) }
@@ -163,20 +182,20 @@ pub fn Heap.allocate(edit self, kind: Kind, field_count: Length, length: Length 
   Value.of_object(address, kind)
 }
 
-// Returns a new object whose first fields are copied from these cells, or none if that might need a
-// collection.
-pub inline fn Heap.allocate_quickly(
+// Returns a new object whose first fields are copied from these cells, or none as `try_allocate`
+// does.
+pub inline fn Heap.allocate_from(
   edit self,
   kind: Kind,
   field_count: Size,
   length: Length,
   cells: [u32],
 ) -> Value? {
-  require cells.size <= field_count <= max_quick_fields
+  require cells.size <= field_count
 
   address = @nursery.top
   end = address + 1 + field_count
-  if end > @quick_end { return none }
+  if field_count > max_quick_fields or end > @quick_end { return none }
   @nursery.top = end
   @stats.objects += 1
   @stats.allocated += 1 + field_count

@@ -8,7 +8,7 @@ pub const max_number = 999_999_999_999_999_999
 
 pub type Number = Int where -max_number <= it <= max_number
 
-pub fn parse_number(text: Str) -> Number? { Number.of(try text.to_int()) }
+pub fn parse_number(text: [u8]) -> Number? { Number.of(try text.to_int()) }
 
 // The position of a word in the heap.
 pub type Address = Int where 0 <= it < 1 << 54

@@ -5,7 +5,6 @@
 // cell, and the instruction that uses the value names it.
 part calls, paths
 
-import /src/heap/heap { max_quick_fields }
 import /src/heap/value { Value, nothing }
 import /src/objects/shapes { Field, Shapes, shapeless }
 import ./program { Cell, Context, Instruction, Program, Step }
@@ -21,6 +20,8 @@ data Frame {
   loops: Map<Place, Step> = Map(),  // where jumps back go, and what has become of those places
   labels: Map<Place, Label> = Map(),
 }
+
+const max_short_literal = 16
 
 // A list or a thing whose items are being worked out. If it's short, they're left on the stack, and
 // it's made from all of them at once.
@@ -258,15 +259,16 @@ fn Lowering.is_empty_text(self, cell: Cell) -> Bool {
 fn Lowering.begin_literal(edit self, count: Size, is_list: Bool) {
   if count == 0 { return @make_literal(Literal { count }, is_list) }
   @literals.push(Literal { count })
-  if count <= max_quick_fields { return }
+  if count <= max_short_literal { return }
   @emit(if is_list { :new_list(@result(), u32(count)) } else { :new_thing(@result(), u32(count)) })
 }
 
 // A list's item has no field. A declared thing isn't among the literals, as it already exists.
 fn Lowering.add_to_literal(edit self, field: Field?) {
-  var literal = @literals.pop() else Literal { count: max_quick_fields + 1, done: max_quick_fields }
+  var literal = @literals.pop()
+    else Literal { count: max_short_literal + 1, done: max_short_literal }
   literal.done += 1
-  if literal.count > max_quick_fields {
+  if literal.count > max_short_literal {
     value = @pop()
     @emit(
       if field is some(name) { :set_field(@top(), u32(name), value) } else { :push(@top(), value) }

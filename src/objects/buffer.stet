@@ -7,10 +7,14 @@ import hint
 pub const slack = 32
 
 pub type Buffer { room: List<u8> = List.filled(256, 0), pub readonly size: Size = 0 }
+  where size + slack <= room.size
 
 pub fn Buffer.new() -> Buffer { Buffer {} }
 
 pub fn Buffer.bytes(self) -> [u8] { @room[..@size] }
+
+// Returns as many bytes as the slack has, whether or not they're in use.
+pub inline fn Buffer.first_bytes(self) -> [u8] { @room[..slack] }
 
 pub fn Buffer.clear(edit self) { @size = 0 }
 
@@ -19,11 +23,13 @@ pub inline fn Buffer.add_with(edit self, count: Size, write: fn(edit [u8])) {
   start = @size
   end = start + count + slack
   if end > @room.size { @grow(end) }
-  @size = start + count
   write(edit @room[start..end])
+  @size = start + count
 }
 
 fn Buffer.grow(edit self, size: Size) {
+  claim @room.size >= size and @size == old @size
+
   hint.no_inline()
   @room.grow_to(size + size / 4, 0)
 }
@@ -34,6 +40,13 @@ pub inline fn Buffer.add(edit self, bytes: [u8]) {
 
 pub inline fn Buffer.add_byte(edit self, byte: u8) {
   @add_with(1, (edit room) => { room[0] = byte })
+}
+
+// Adds the first few bytes of a word.
+pub inline fn Buffer.add_word(edit self, word: u64, count: Size) {
+  require count <= 8
+
+  @add_with(count, (edit room) => room.store_le64(0, word))
 }
 
 pub fn Buffer.add_number(edit self, number: Int) {
@@ -47,7 +60,7 @@ pub fn Buffer.add_number(edit self, number: Int) {
   digits = tens | ((pairs - tens * 10) << 8)
   zeros = (digits | (1 << 56)).trailing_zeros() / 8
   text = (digits | 0x3030_3030_3030_3030) >> (zeros * 8)
-  @add_with(8 - zeros, (edit room) => room.store_le64(0, text))
+  @add_word(text, 8 - zeros)
 }
 
 // Returns the eight bytes from `start` on as a word, with zeros for any from `end` on.

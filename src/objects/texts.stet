@@ -1,5 +1,6 @@
 // Texts in the heap. The header's length counts bytes. The first field is a memo, and each of the
 // others holds eight bytes, with zeros after the last. A text's bytes never change.
+import hint
 import /src/heap/heap { Heap, address_of }
 import /src/heap/value { Value }
 import ./buffer { Buffer, slack }
@@ -9,16 +10,25 @@ const first_chunk = 2  // from the header
 fn chunk_count(length: Size) -> Size { (length + 7) / 8 }
 
 // The bytes have to be UTF-8, or they might be taken for a pointer.
-pub fn of_buffer(edit heap: Heap, buffer: Buffer) -> Value {
-  count = chunk_count(buffer.size)
-  text = heap.allocate(:text, 1 + count, buffer.size)
-  heap.store(address_of(text) + 1, Value.of_number(0))
-  start = address_of(text) + first_chunk
-  for index in 0..count {
-    heap.store(start + index, Value.of_bits(buffer.word_at(index * 8, buffer.size)))
-  }
-
+pub fn of_buffer(edit heap: Heap, bytes: Buffer) -> Value {
+  text = heap.allocate(:text, 1 + chunk_count(bytes.size), bytes.size)
+  fill(edit heap, text, bytes)
   text
+}
+
+// Returns none if a collection might be needed.
+pub fn try_create(edit heap: Heap, bytes: Buffer) -> Value? {
+  text = try heap.try_allocate(:text, 1 + chunk_count(bytes.size), bytes.size)
+  fill(edit heap, text, bytes)
+  text
+}
+
+inline fn fill(edit heap: Heap, text: Value, bytes: Buffer) {
+  address = address_of(text)
+  heap.store(address + 1, Value.of_number(0))
+  for index in 0..chunk_count(bytes.size) {
+    heap.store(address + first_chunk + index, Value.of_bits(bytes.word_at(index * 8, bytes.size)))
+  }
 }
 
 pub fn create(edit heap: Heap, content: Str) -> Value {
@@ -27,16 +37,28 @@ pub fn create(edit heap: Heap, content: Str) -> Value {
   of_buffer(edit heap, buffer)
 }
 
-// Adds the text that's at this address. Most texts are copied by the first, fixed loop, and what
-// that reads beyond their ends lands in the buffer's slack.
+// Returns as many words as fill a buffer's slack, even if the text ends sooner.
+pub inline fn first_chunks(heap: Heap, address: Size) -> [Value] {
+  heap.words[address + first_chunk..address + first_chunk + slack / 8]
+}
+
+// Adds the text that's at this address. Most texts are copied by the fixed loop, and what that
+// reads beyond their ends lands in the buffer's slack.
 pub inline fn add_to(heap: Heap, address: Size, edit out: Buffer) {
+  first = first_chunks(heap, address)
   length = heap.header_at(address).length()
+  if length > slack { return add_long(heap, address, edit out) }
   out.add_with(length, (edit room) => {
-    first = heap.words[address + first_chunk..address + first_chunk + slack / 8]
     for index in 0..slack / 8 { room.store_le64(index * 8, first[index].bits()) }
-    for index in slack / 8..chunk_count(length) {
-      room.store_le64(index * 8, heap.words[address + first_chunk + index].bits())
-    }
+  })
+}
+
+fn add_long(heap: Heap, address: Size, edit out: Buffer) {
+  hint.no_inline()
+  length = heap.header_at(address).length()
+  chunks = heap.words[address + first_chunk..address + first_chunk + chunk_count(length)]
+  out.add_with(length, (edit room) => {
+    for index, chunk in chunks { room.store_le64(index * 8, chunk.bits()) }
   })
 }
 
@@ -60,11 +82,22 @@ pub inline fn are_equal(heap: Heap, a: Value, b: Value) -> Bool {
   true
 }
 
-// A number that the command parser keeps with a text. It's 0 in a new one.
-pub inline fn words_memo(heap: Heap, address: Size) -> Size {
-  heap.words[address + 1].known_number()
+// A text's memo has two numbers, which save its users from working them out again. Both are 0 in a
+// new text. One is for looking up the field that it names, and one is the command parser's.
+pub const field_memo_limit = 1 << 14
+
+pub inline fn field_memo(heap: Heap, address: Size) -> Size {
+  heap.words[address + 1].word & (field_memo_limit - 1)
+}
+
+pub inline fn words_memo(heap: Heap, address: Size) -> Int { heap.words[address + 1].word >> 14 }
+
+pub fn set_field_memo(edit heap: Heap, address: Size, memo: Size) {
+  require memo < field_memo_limit
+
+  heap.store(address + 1, Value.of_number(words_memo(heap, address) * field_memo_limit + memo))
 }
 
 pub fn set_words_memo(edit heap: Heap, address: Size, memo: Size) {
-  heap.store(address + 1, Value.of_number(memo))
+  heap.store(address + 1, Value.of_number(memo * field_memo_limit + field_memo(heap, address)))
 }

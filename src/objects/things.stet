@@ -28,6 +28,11 @@ pub inline fn get_at(heap: Heap, shapes: Shapes, address: Size, field: Field) ->
   if offset == absent { nothing } else { word }
 }
 
+pub inline fn get_field(heap: Heap, shapes: Shapes, address: Size, field: Field) -> Value {
+  get_at(heap, shapes, address, field)
+    else get(heap, shapes, Value.of_object(address, :thing), Value.of_number(field))
+}
+
 // Handles the changes that leave a thing's shape as it is, and returns false for the rest.
 pub inline fn set_at(
   edit heap: Heap,

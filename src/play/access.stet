@@ -21,9 +21,15 @@ fn Machine.set_key(edit self, thing: Value, key: Value, value: Value) {
 
 // `thing["door"]` and `thing.door` are the same field, so a text that names one of the source's
 // fields is always turned into its number.
-fn Machine.key_for(self, name: Value) -> Value {
+fn Machine.key_for(edit self, name: Value) -> Value {
   need(name, :text, "a thing's `[]`")
-  if @story.fields.get(texts.read(@heap, name)) is some(id) { Value.of_number(id) } else { name }
+  memo = texts.field_memo(@heap, address_of(name))
+  if memo == not_a_field { return name }
+  if memo >= first_field_memo { return Value.of_number(memo - first_field_memo) }
+  field = @story.fields.get(texts.read(@heap, name))
+  answer = field.map(number => first_field_memo + number) else not_a_field
+  if answer < texts.field_memo_limit { texts.set_field_memo(edit @heap, address_of(name), answer) }
+  field.map(number => Value.of_number(number)) else name
 }
 
 // A story counts items from 1.
@@ -38,15 +44,20 @@ fn Machine.index_in(self, list: Value, position: Value) -> Size {
   number - 1
 }
 
-fn Machine.get_indexed(self, owner: Value, position: Value) -> Value {
-  if owner.kind() == :thing { return things.get(@heap, @shapes, owner, @key_for(position)) }
+fn Machine.get_indexed(edit self, owner: Value, position: Value) -> Value {
+  if owner.kind() == :thing {
+    key = @key_for(position)
+    return things.get(@heap, @shapes, owner, key)
+  }
+
   index = @index_in(owner, position)
   lists.items(@heap, owner)[index]
 }
 
 fn Machine.set_indexed(edit self, owner: Value, position: Value, value: Value) {
   if owner.kind() == :thing {
-    @set_key(owner, @key_for(position), value)
+    key = @key_for(position)
+    @set_key(owner, key, value)
   } else {
     lists.set(edit @heap, owner, @index_in(owner, position), value)
   }

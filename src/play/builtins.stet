@@ -24,12 +24,16 @@ fn Machine.call_builtin(edit self, builtin: Builtin, first: Value, last: Value) 
     }
     :join => {
       need(last, :text, builtin.label)
-      @scratch.clear()
-      show_items(@heap, @shapes, first, texts.read(@heap, last), edit @scratch)
-      texts.of_buffer(edit @heap, @scratch)
+      @spell(last)
+      @spare.clear()
+      show_items(@heap, @shapes, first, @scratch.bytes(), edit @spare)
+      @recent_texts.make(edit @heap, @spare)
     }
-    :capital => texts.create(edit @heap, capitalized(texts.read(@heap, first)))
-    :number => parse_number(texts.read(@heap, first)).map(n => Value.of_number(n)) else nothing
+    :capital => @capitalize(first)
+    :number => {
+      @spell(first)
+      parse_number(@scratch.bytes()).map(n => Value.of_number(n)) else nothing
+    }
     :random => {
       sides = need_number(first, builtin.label)
       if sides < 1 {
@@ -45,11 +49,14 @@ fn Machine.random_position(edit self, value: Value) -> Value {
   @call_builtin(:random, Value.of_number(@size_of(value)), nothing)
 }
 
-fn Machine.size_of(self, value: Value) -> Size {
+fn Machine.size_of(edit self, value: Value) -> Size {
   match value.kind() {
     some(:list) => lists.items(@heap, value).size
     some(:thing) => things.field_count(@heap, @shapes, value)
-    some(:text) => texts.read(@heap, value).char_count()
+    some(:text) => {
+      @spell(value)
+      @scratch.bytes().count(byte => byte is not 0x80..=0xBF)
+    }
     else => fail fault("`size` needs a list, a thing or a text, but got {sort_of(value)}")
   }
 }
@@ -83,7 +90,16 @@ fn Machine.field_names(edit self, thing: Value) -> Value {
   names
 }
 
-fn capitalized(text: Str) -> Text {
-  (first, size) = text.bytes.decode_char(0) else return ""
-  "{unicode.title_char(first)}{text[size..]}"
+fn Machine.capitalize(edit self, text: Value) -> Value {
+  @spell(text)
+  (first, size) = @scratch.bytes().decode_char(0) else return text
+  @spare.clear()
+  if size == 1 {
+    @spare.add_byte(@scratch.bytes()[0].upper_ascii())
+  } else {
+    @spare.add("{unicode.title_char(first)}")
+  }
+
+  @spare.add(@scratch.bytes()[size..])
+  @recent_texts.make(edit @heap, @spare)
 }

@@ -9,13 +9,14 @@ import ./plain { describe, play_plainly }
 pub const never_collecting = Settings { nursery_size: 1 << 17, old_size: 1 }
 
 // In the first, objects are soon old. In the second they stay young, and move at every allocation.
-// Two such moves can bring an object back to where it was, which the third avoids. The last only
-// collects when it's full.
+// Two such moves can bring an object back to where it was, which the third avoids. The last two
+// only collect when they're full, and the larger is enough for the inner loop to allocate in.
 const busy_settings: List<Settings> = [
   Settings { nursery_size: 16, old_size: 16, minor_every: 1, major_every: 1, is_checked: true },
   Settings { nursery_size: 1024, old_size: 64, minor_every: 1, is_checked: true },
   Settings { nursery_size: 1024, old_size: 64, minor_every: 2, is_checked: true },
   Settings { nursery_size: 64, old_size: 64, is_checked: true },
+  Settings { nursery_size: 256, old_size: 64, is_checked: true },
 ]
 
 // Returns what the story prints, with a line for each mistake. Each line of `commands` is a turn.

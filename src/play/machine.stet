@@ -3,7 +3,7 @@ part access, builtins
 
 import random
 import unicode
-import /src/heap/heap { Heap, Settings }
+import /src/heap/heap { Cells, Heap, Settings, address_of }
 import /src/heap/value { Value, nothing, parse_number }
 import /src/language/lexer { Mistake }
 import /src/language/lowering { lower }
@@ -12,10 +12,12 @@ import /src/language/story { Builtin, Hook, Operator, Story, TextId, is_naming }
 import /src/objects/buffer { Buffer }
 import /src/objects/lists
 import /src/objects/shapes { Field, Shapes }
+import /src/objects/recent_texts { RecentTexts }
+import /src/objects/showing { show_cells, show_items, sort_of }
 import /src/objects/texts
 import /src/objects/things
-import ./operators { Fault, fault, need, need_number, show, show_items, sort_of }
-import ./quick { run_quickly }
+import ./operators { Fault, fault, need, need_number }
+import ./quick { first_field_memo, not_a_field, run_quickly }
 
 // Beyond this, a story is taken to be recursing forever.
 const max_call_depth = 100_000
@@ -35,12 +37,20 @@ pub type Machine {
   pub readonly renamings: Int,  // how often a thing's `name` or `words` has been set
   dice: random.Rng,
   callers: List<Caller>,
+  recent_texts: RecentTexts,
   scratch: Buffer,
+  spare: Buffer,
 }
 
 pub fn Machine.new(take story: Story, settings: Settings, seed: Int) -> Machine {
   (program, shapes) = lower(story)
-  var heap = Heap.new(settings, program.cells())
+  cells = program.cells()
+  recent_texts = RecentTexts.new(program.constant_cell(program.constants.size), settings)
+  var heap = Heap.new(settings, Cells {
+    ..cells,
+    static_count: cells.static_count + recent_texts.cell_count(),
+  })
+
   for index, value in program.constants { heap.store(program.constant_cell(index), value) }
   for id, text in story.texts {
     value = texts.create(edit heap, text)
@@ -61,13 +71,15 @@ pub fn Machine.new(take story: Story, settings: Settings, seed: Int) -> Machine 
     renamings: 0,
     dice: random.new(seed),
     callers: [],
+    recent_texts,
     scratch: Buffer.new(),
+    spare: Buffer.new(),
   }
 }
 
 fn Machine.text(self, id: TextId) -> Value { @cell(@program.text_cell(id)) }
 
-pub fn Machine.text_of(edit self, bytes: Buffer) -> Value { texts.of_buffer(edit @heap, bytes) }
+pub fn Machine.text_of(edit self, bytes: Buffer) -> Value { @recent_texts.make(edit @heap, bytes) }
 
 fn Machine.cell(self, cell: Size) -> Value { @heap.words[cell] }
 
@@ -100,6 +112,9 @@ pub fn Machine.run(edit self, entry: Step, argument_count: Size = 0) -> Value? {
       edit @heap,
       @shapes,
       edit @dice,
+      @recent_texts,
+      edit @scratch,
+      edit @output,
     )
     next = at + 1
     match @program.code[at] {
@@ -188,21 +203,8 @@ inline fn Machine.perform(edit self, instruction: Instruction) {
     :push(list, item) => _ = @call_builtin(:push, @cell(list), @cell(item))
     :builtin(to, first, last, builtin) =>
       @give(to, @call_builtin(builtin, @cell(first), @cell(last)))
-    :join(to, first, count) => {
-      @scratch.clear()
-      for cell in @program.operands[first..first + count] {
-        show(@heap, @shapes, @cell(cell), edit @scratch)
-      }
-
-      @give(to, texts.of_buffer(edit @heap, @scratch))
-    }
-    :say(first, count) => {
-      for cell in @program.operands[first..first + count] {
-        show(@heap, @shapes, @cell(cell), edit @output)
-      }
-
-      @output.add_byte('\n')
-    }
+    // The inner loop has already put the bytes together.
+    :join(to, _, _) => @give(to, @recent_texts.make(edit @heap, @scratch))
     :jump_if_less(low, high, _, written) | :jump_unless_less(low, high, _, written) => {
       (left, right) = if written is :greater | :at_most { (high, low) } else { (low, high) }
       _ = operators.apply(edit @heap, written, @cell(left), @cell(right))
@@ -220,5 +222,17 @@ inline fn Machine.give(edit self, register: Cell, value: Value) {
 }
 
 fn Machine.apply(edit self, to: Cell, operator: Operator, left: Cell, right: Cell) {
+  if operator == :add and @cell(left).kind() == :text and @cell(right).kind() == :text {
+    @scratch.clear()
+    show_cells(@heap, @shapes, [left, right], edit @scratch)
+    return @give(to, @recent_texts.make(edit @heap, @scratch))
+  }
+
   @give(to, operators.apply(edit @heap, operator, @cell(left), @cell(right)))
+}
+
+// Puts the text's bytes in `scratch`.
+fn Machine.spell(edit self, text: Value) {
+  @scratch.clear()
+  texts.add_to(@heap, address_of(text), edit @scratch)
 }

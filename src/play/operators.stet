@@ -1,24 +1,15 @@
-// What a story's operators do, and how its values are shown.
+// What a story's operators do.
 import /src/heap/heap { Heap }
 import /src/heap/value { Kind, Number, Value }
-import /src/language/story { Operator, name_field }
-import /src/objects/buffer { Buffer }
+import /src/language/story { Operator }
 import /src/objects/lists
-import /src/objects/shapes { Shapes }
+import /src/objects/showing { sort_of }
 import /src/objects/texts
-import /src/objects/things
 
 // A story asked for something that can't be done. The machine adds the line.
 pub data Fault { message: Text }
 
 pub fn fault(take message: Text) -> Fault { Fault { message } }
-
-// Names the sort of a value, for a message.
-pub fn sort_of(value: Value) -> Text {
-  if value.kind() is some(kind) { return "a {kind.name}" }
-  if value.number() is not none { return "a number" }
-  if value.truth() is some(truth) { "{truth}" } else { "nothing" }
-}
 
 // `user` says what needs the number, as in "`for`".
 pub fn need_number(value: Value, user: Str) -> Number {
@@ -31,32 +22,7 @@ pub fn need(value: Value, kind: Kind, user: Str) {
   }
 }
 
-pub fn show(heap: Heap, shapes: Shapes, value: Value, edit out: Buffer) {
-  if value.kind() != :list { return show_item(heap, shapes, value, edit out) }
-  out.add_byte('[')
-  show_items(heap, shapes, value, ", ", edit out)
-  out.add_byte(']')
-}
-
-pub fn show_items(heap: Heap, shapes: Shapes, list: Value, separator: Str, edit out: Buffer) {
-  for index, item in lists.items(heap, list) {
-    if index > 0 { out.add(separator) }
-    show_item(heap, shapes, item, edit out)
-  }
-}
-
-// This doesn't look inside a list, which may hold itself.
-fn show_item(heap: Heap, shapes: Shapes, value: Value, edit out: Buffer) {
-  if value.number() is some(number) { return out.add_number(number) }
-  is_thing = value.kind() == :thing
-  text = if is_thing { things.get(heap, shapes, value, Value.of_number(name_field)) } else { value }
-  if heap.find(text, :text) is some(address) {
-    texts.add_to(heap, address, edit out)
-  } else {
-    out.add(sort_of(value))
-  }
-}
-
+// The machine joins two texts itself.
 pub fn apply(edit heap: Heap, operator: Operator, a: Value, b: Value) -> Value {
   (some(x), some(y)) =
     (a.number(), b.number()) else return apply_to_others(edit heap, operator, a, b)
@@ -89,8 +55,6 @@ fn apply_to_others(edit heap: Heap, operator: Operator, a: Value, b: Value) -> V
   match (operator, a.kind(), b.kind()) {
     (:equal, _, _) => Value.of_truth(texts.are_equal(heap, a, b))
     (:not_equal, _, _) => Value.of_truth(not texts.are_equal(heap, a, b))
-    (:add, some(:text), some(:text)) =>
-      texts.create(edit heap, texts.read(heap, a) + texts.read(heap, b))
     (:add, some(:list), some(:list)) => lists.concatenate(edit heap, a, b)
     else => fail fault("`{operator.symbol}` can't take {sort_of(a)} and {sort_of(b)}")
   }

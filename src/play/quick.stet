@@ -8,9 +8,16 @@ import /src/language/program { Instruction }
 import /src/language/story { is_naming }
 import /src/objects/lists
 import /src/objects/shapes { Shapes, shapeless }
+import /src/objects/buffer { Buffer }
+import /src/objects/recent_texts { RecentTexts }
+import /src/objects/showing { show_cells }
 import /src/objects/texts
 import /src/objects/things
 import ./operators
+
+// A text's field memo is 0 until it has been looked up, and then one of these.
+pub const not_a_field = 1
+pub const first_field_memo = 2  // plus the field's number
 
 // Returns the step that it stopped at.
 pub fn run_quickly(
@@ -21,6 +28,9 @@ pub fn run_quickly(
   edit heap: Heap,
   shapes: Shapes,
   edit dice: random.Rng,
+  recent_texts: RecentTexts,
+  edit scratch: Buffer,
+  edit output: Buffer,
 ) -> Size {
   var next = start
   loop {
@@ -53,9 +63,12 @@ pub fn run_quickly(
         address = heap.find(heap.words[thing], :thing) else return at
         if not things.set_at(edit heap, shapes, address, field, heap.words[value]) { return at }
       }
-      :item(to, owner, position) => {
-        address = item_address(heap, owner, position) else return at
+      :item(to, owner, position) => if item_address(heap, owner, position) is some(address) {
         heap.set_register(to, heap.words[address])
+      } else {
+        memo = texts.field_memo(heap, heap.find(heap.words[position], :text) else return at)
+        if memo < first_field_memo { return at }
+        heap.set_register(to, field_of(heap, shapes, owner, memo - first_field_memo) else return at)
       }
       :set_item(owner, position, value) => {
         address = item_address(heap, owner, position) else return at
@@ -63,14 +76,13 @@ pub fn run_quickly(
       }
       :list_of(to, first, count) => {
         cells = operands[first..Int(first) + count]
-        list =
-          heap.allocate_quickly(:list, lists.first_capacity(count), count, cells) else return at
+        list = heap.allocate_from(:list, lists.first_capacity(count), count, cells) else return at
         heap.set_register(to, list)
       }
       :thing_of(to, first, count, shape) => {
         cells = operands[first..Int(first) + count]
         if shape == shapeless or cells.any(cell => heap.words[cell] == nothing) { return at }
-        thing = heap.allocate_quickly(:thing, max(count, 1), shape, cells) else return at
+        thing = heap.allocate_from(:thing, max(count, 1), shape, cells) else return at
         heap.set_register(to, thing)
       }
       :size(to, list) => {
@@ -95,6 +107,15 @@ pub fn run_quickly(
       :push(list, item) => {
         body = list_body(heap, list) else return at
         if not lists.append_at(edit heap, body, heap.words[item]) { return at }
+      }
+      :join(to, first, count) => {
+        scratch.clear()
+        show_cells(heap, shapes, operands[first..Int(first) + count], edit scratch)
+        heap.set_register(to, recent_texts.try_make(edit heap, scratch) else return at)
+      }
+      :say(first, count) => {
+        show_cells(heap, shapes, operands[first..Int(first) + count], edit output)
+        output.add_byte('\n')
       }
       :check_depth(levels) => if levels > levels_left { return at }
       :jump(step) => next = step
@@ -155,8 +176,6 @@ pub fn run_quickly(
       :new_list(_, _)
         | :new_thing(_, _)
         | :builtin(_, _, _, _)
-        | :join(_, _, _)
-        | :say(_, _)
         | :call(_, _, _, _)
         | :leave(_)
         | :pass

@@ -3,7 +3,7 @@
 // Two caches make it cheap. A text is only split into words once, since its memo then says where
 // their numbers are. And the index is kept for as long as `on reach` gives the same things, with
 // the same names.
-import /src/heap/heap { Heap }
+import /src/heap/heap { Heap, address_of }
 import /src/heap/value { Value }
 import /src/language/story { name_field, words_field }
 import /src/objects/buffer { Buffer }
@@ -87,7 +87,7 @@ pub fn Reach.update(
   for thing in reverse 0..@count {
     first_link = @links.size
     for field in [name_field, words_field] {
-      name = things.get(heap, shapes, heap.roots[thing], Value.of_number(field))
+      name = things.get_field(heap, shapes, address_of(heap.roots[thing]), field)
       if heap.find(name, :text) is some(text) { @add_links(thing, @names.locate(edit heap, text)) }
     }
 

@@ -76,7 +76,7 @@ pub fn Words.spelling(self, word: Word) -> [u8] {
 
 pub inline fn Words.add_to(self, word: Word, edit out: Buffer) {
   if word.size > 8 { return out.add(@spelling(word)) }
-  out.add_with(word.size, (edit room) => room.store_le64(0, word.head))
+  out.add_word(word.head, word.size)
 }
 
 // Gives each word that's added the next number from 1. So 0 stands for any other word.
