@@ -1,7 +1,6 @@
 // Runs a story's program. quick.stet does most of the work, and this does whatever that stops at.
 part access, builtins
 
-import random
 import unicode
 import /src/heap/heap { Cells, Heap, Settings, address_of }
 import /src/heap/value { Value, nothing, parse_number }
@@ -16,6 +15,7 @@ import /src/objects/recent_texts { RecentTexts }
 import /src/objects/showing { show_cells, show_items, sort_of }
 import /src/objects/texts
 import /src/objects/things
+import ./dice { Dice }
 import ./operators { Fault, fault, need, need_number }
 import ./quick { first_field_memo, not_a_field, run_quickly }
 
@@ -35,7 +35,7 @@ pub type Machine {
   pub readonly shapes: Shapes,
   pub output: Buffer,           // what the story has said, as UTF-8
   pub readonly renamings: Int,  // how often a thing's `name` or `words` has been set
-  dice: random.Rng,
+  dice: Dice,
   callers: List<Caller>,
   recent_texts: RecentTexts,
   scratch: Buffer,
@@ -69,7 +69,7 @@ pub fn Machine.new(take story: Story, settings: Settings, seed: Int) -> Machine 
     shapes,
     output: Buffer.new(),
     renamings: 0,
-    dice: random.new(seed),
+    dice: Dice.new(seed),
     callers: [],
     recent_texts,
     scratch: Buffer.new(),

@@ -1,3 +1,4 @@
+import random
 import ./fixtures { evaluate, play, run }
 
 test run {

@@ -1,7 +1,6 @@
 // The machine's inner loop. It does the usual case of the simple instructions, and calls almost
 // nothing, so that its own state can stay in the processor's registers. It stops at the first
 // instruction that needs more, before that has had any effect.
-import random
 import /src/heap/heap { Heap }
 import /src/heap/value { Number, Value, nothing }
 import /src/language/program { Instruction }
@@ -13,6 +12,7 @@ import /src/objects/recent_texts { RecentTexts }
 import /src/objects/showing { show_cells }
 import /src/objects/texts
 import /src/objects/things
+import ./dice { Dice }
 import ./operators
 
 // A text's field memo is 0 until it has been looked up, and then one of these.
@@ -27,7 +27,7 @@ pub fn run_quickly(
   levels_left: Int,
   edit heap: Heap,
   shapes: Shapes,
-  edit dice: random.Rng,
+  edit dice: Dice,
   recent_texts: RecentTexts,
   edit scratch: Buffer,
   edit output: Buffer,
@@ -102,6 +102,7 @@ pub fn run_quickly(
       :random_item(to, list) => {
         items = lists.items_at(heap, list_body(heap, list) else return at)
         if items.is_empty() { return at }
+        if items.size >= long_list { fetch_coming_picks(heap, items, edit dice) }
         heap.set_register(to, items[dice.below(items.size)])
       }
       :push(list, item) => {
@@ -182,6 +183,21 @@ pub fn run_quickly(
         | :quit => return at
     }
   }
+}
+
+// What a list this long holds isn't likely to be in the processor's cache.
+const long_list = 4096
+
+// A story that picks from a long list tends to do it again and again, with as many rolls in between
+// each time. If so, it's known which items are coming, and they can be fetched from memory early.
+// A wrong guess only wastes the fetch.
+inline fn fetch_coming_picks(heap: Heap, items: [Value], edit dice: Dice) {
+  stride = dice.mark()
+  items.prefetch(dice.foresee(stride *% 4, items.size))
+  address = items[dice.foresee(stride *% 2, items.size)].address() else return
+
+  // What an object points to usually comes just after it.
+  for offset in [0, 8, 15] { heap.words.prefetch(address + offset) }
 }
 
 inline fn numbers(heap: Heap, left: Size, right: Size) -> (Number, Number)? {
