@@ -44,7 +44,10 @@ pub fn Header.of_word(word: Value) -> Header { Header { bits: word.bits() } }
 
 pub fn Header.word(self) -> Value { Value.of_bits(@bits) }
 
-pub fn Header.field_count(self) -> Size { Size((@bits & 127) << Int((@bits >> 7) & 63)) }
+pub inline fn Header.field_count(self) -> Size {
+  code = Int(@bits & ((1 << age_shift) - 1))
+  if code < 128 { code } else { (code % 128) << (code / 128) }
+}
 
 // The number of words that the object takes, with its header.
 pub fn Header.size(self) -> Size { @field_count() + 1 }

@@ -119,6 +119,8 @@ pub fn Heap.new(settings: Settings, cells: Cells = Cells {}) -> Heap {
   }
 }
 
+pub fn Heap.register_limit(self) -> Size { @statics.start }
+
 pub inline fn Heap.set_register(edit self, register: Size, value: Value) {
   require register < @statics.start
 

@@ -17,7 +17,7 @@ pub type Address = Int where 0 <= it < 1 << 54
 pub type Kind = text | list | thing | slots
 
 const first_pointer = -(1 << 62)
-const first_constant = 1 << 62
+const first_constant = first_pointer + (1 << 57)
 
 pub type Value { pub readonly word: Int }
 
@@ -56,8 +56,27 @@ pub fn Value.bits(self) -> u64 { u64.wrap(@word) }
 
 pub fn Value.number(self) -> Number? { Number.of(@word) }
 
-// For a field in which the runtime itself keeps a number.
-pub fn Value.known_number(self) -> Number { Number(@word) }
+// The next few are quicker tests, for a value that a story holds. Everything but a number is then
+// far below all of the numbers.
+spec fn Value.is_storys(self) -> Bool {
+  @number() is not none or @address() is not none or @truth() is not none or self == nothing
+}
+
+pub inline fn Value.as_number(self) -> Int? {
+  tested claim if @is_storys() { result == @number() }
+
+  if @word >= -max_number { @word } else { none }
+}
+
+// Returns none unless the sum is a number, which it can only be if both of these are.
+pub inline fn Value.plus(self, other: Value) -> Value? {
+  tested claim if @is_storys() and other.is_storys() {
+    result?.word
+      == if @number() is some(a) and other.number() is some(b) { Number.of(a + b) } else { none }
+  }
+
+  Value.of_number(try Number.of(try @word.checked_add(other.word)))
+}
 
 pub fn Value.truth(self) -> Bool? {
   if self == yes { true } else if self == no { false } else { none }

@@ -61,6 +61,54 @@ pub type Instruction =
   | pass
   | quit
 
+// Whether the instruction reads only cells below `cells`, and writes only registers below
+// `registers`.
+fn Instruction.is_within(self, registers: Size, cells: Size) -> Bool {
+  match self {
+    :add(to, a, b)
+      | :subtract(to, a, b)
+      | :multiply(to, a, b)
+      | :apply(to, a, b, _)
+      | :item(to, a, b)
+      | :builtin(to, a, b, _) => to < registers and a < cells and b < cells
+    :move(to, a)
+      | :invert(to, a)
+      | :field(to, a, _)
+      | :size(to, a)
+      | :random(to, a)
+      | :random_position(to, a)
+      | :random_item(to, a) => to < registers and a < cells
+    :list_of(to, _, _)
+      | :thing_of(to, _, _, _)
+      | :new_list(to, _)
+      | :new_thing(to, _)
+      | :join(to, _, _)
+      | :call(to, _, _, _) => to < registers
+    :set_item(a, b, c) => a < cells and b < cells and c < cells
+    :set_global(a, b)
+      | :set_field(a, _, b)
+      | :push(a, b)
+      | :jump_if_equal(a, b, _)
+      | :jump_unless_equal(a, b, _)
+      | :jump_if_less(a, b, _, _)
+      | :jump_unless_less(a, b, _, _) => a < cells and b < cells
+    :jump_if(a, _)
+      | :jump_unless(a, _)
+      | :jump_if_field(a, _, _)
+      | :jump_unless_field(a, _, _)
+      | :leave(a) => a < cells
+    :next_number(progress, _) | :next_item(progress, _) => Int(progress) + 2 < registers
+    :say(_, _) | :jump(_) | :check_depth(_) | :pass | :quit => true
+  }
+}
+
+// Finished code. Its cells are checked once, here, so the machine needn't check each as it's used.
+pub type Code {
+  pub readonly instructions: List<Instruction>,
+  pub readonly registers: Size,
+  pub readonly cells: Size,
+} where registers <= cells and instructions.all(each => each.is_within(registers, cells))
+
 // What's only needed when an instruction fails or allocates.
 pub data Context { line: Int, live_registers: Size }
 
@@ -89,5 +137,14 @@ pub fn Program.cells(self) -> Cells {
   Cells {
     register_count: @register_count,
     static_count: @global_count + @text_count + @constants.size,
+  }
+}
+
+pub fn Program.take_code(edit self) -> Code {
+  // allow(slow-guard): This is the one check, which saves one on each use of a cell.
+  Code {
+    instructions: @code.take(),
+    registers: @register_count,
+    cells: @constant_cell(@constants.size),
   }
 }

@@ -52,7 +52,7 @@ pub fn append(edit heap: Heap, list: Value, item: Value) {
   if append_at(edit heap, heap.body_of(list), item) { return }
   count = items(heap, list).size
   heap.push(item)
-  body = heap.enlarge(list, max(4, 2 * count))
+  body = heap.enlarge(list, if count < 16 { 3 * count } else { 2 * count })
   heap.set_length(body, count + 1)
   heap.store(body + 1 + count, heap.pop())
 }

@@ -18,6 +18,7 @@ pub fn of_buffer(edit heap: Heap, bytes: Buffer) -> Value {
 
 // Returns none if a collection might be needed.
 pub fn try_create(edit heap: Heap, bytes: Buffer) -> Value? {
+  hint.no_inline()
   text = try heap.try_allocate(:text, 1 + chunk_count(bytes.size), bytes.size)
   fill(edit heap, text, bytes)
   text

@@ -6,7 +6,7 @@ import /src/heap/heap { Cells, Heap, Settings, address_of }
 import /src/heap/value { Value, nothing, parse_number }
 import /src/language/lexer { Mistake }
 import /src/language/lowering { lower }
-import /src/language/program { Cell, Instruction, Program, Step }
+import /src/language/program { Cell, Code, Instruction, Program, Step }
 import /src/language/story { Builtin, Hook, Operator, Story, TextId, is_naming }
 import /src/objects/buffer { Buffer }
 import /src/objects/lists
@@ -31,6 +31,7 @@ data Caller { next: Size, saved_registers: Size, depth: Int }
 pub type Machine {
   pub readonly story: Story,
   pub readonly program: Program,
+  code: Code,
   pub heap: Heap,
   pub readonly shapes: Shapes,
   pub output: Buffer,           // what the story has said, as UTF-8
@@ -43,7 +44,8 @@ pub type Machine {
 }
 
 pub fn Machine.new(take story: Story, settings: Settings, seed: Int) -> Machine {
-  (program, shapes) = lower(story)
+  var (program, shapes) = lower(story)
+  code = program.take_code()
   cells = program.cells()
   recent_texts = RecentTexts.new(program.constant_cell(program.constants.size), settings)
   var heap = Heap.new(settings, Cells {
@@ -65,6 +67,7 @@ pub fn Machine.new(take story: Story, settings: Settings, seed: Int) -> Machine 
   Machine {
     story,
     program,
+    code,
     heap,
     shapes,
     output: Buffer.new(),
@@ -105,7 +108,7 @@ pub fn Machine.run(edit self, entry: Step, argument_count: Size = 0) -> Value? {
   var next = Int(entry), depth = 0
   loop {
     at = run_quickly(
-      @program.code,
+      @code,
       @program.operands,
       next,
       max_call_depth - depth,
@@ -117,7 +120,7 @@ pub fn Machine.run(edit self, entry: Step, argument_count: Size = 0) -> Value? {
       edit @output,
     )
     next = at + 1
-    match @program.code[at] {
+    match @code.instructions[at] {
       :call(to, function, count, levels) => {
         if depth + levels > max_call_depth { fail @mistake(at, "calls are nested too deeply") }
         @callers.push(Caller { next, saved_registers: to, depth })
@@ -145,11 +148,11 @@ pub fn Machine.run(edit self, entry: Step, argument_count: Size = 0) -> Value? {
       :quit => fail Quit {}
       :jump_if_field(thing, field, step) | :jump_unless_field(thing, field, step) => {
         value = @get_field(@cell(thing), field) catch e { fail @mistake(at, e.message) }
-        if value.holds() == (@program.code[at] is :jump_if_field(_, _, _)) { next = step }
+        if value.holds() == (@code.instructions[at] is :jump_if_field(_, _, _)) { next = step }
       }
       else => {
         @heap.use_registers(@program.contexts[at].live_registers)
-        @perform(@program.code[at]) catch e { fail @mistake(at, e.message) }
+        @perform(@code.instructions[at]) catch e { fail @mistake(at, e.message) }
       }
     }
   }

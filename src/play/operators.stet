@@ -32,10 +32,10 @@ pub fn apply(edit heap: Heap, operator: Operator, a: Value, b: Value) -> Value {
 }
 
 // Returns none for a division by 0, or an answer that's too large.
-pub inline fn calculate(operator: Operator, a: Number, b: Number) -> Value? {
+pub inline fn calculate(operator: Operator, a: Int, b: Int) -> Value? {
   match operator {
-    :add => checked(a + b)
-    :subtract => checked(a - b)
+    :add => checked(try a.checked_add(b))
+    :subtract => checked(try a.checked_sub(b))
     :multiply => checked(try a.checked_mul(b))
     :divide | :remainder if b == 0 => none
     :divide => checked(a.floor_div(b))

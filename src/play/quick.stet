@@ -2,8 +2,8 @@
 // nothing, so that its own state can stay in the processor's registers. It stops at the first
 // instruction that needs more, before that has had any effect.
 import /src/heap/heap { Heap }
-import /src/heap/value { Number, Value, nothing }
-import /src/language/program { Instruction }
+import /src/heap/value { Value, max_number, nothing }
+import /src/language/program { Code }
 import /src/language/story { is_naming }
 import /src/objects/lists
 import /src/objects/shapes { Shapes, shapeless }
@@ -21,7 +21,7 @@ pub const first_field_memo = 2  // plus the field's number
 
 // Returns the step that it stopped at.
 pub fn run_quickly(
-  code: [Instruction],
+  code: Code,
   operands: [u32],
   start: Size,
   levels_left: Int,
@@ -32,20 +32,18 @@ pub fn run_quickly(
   edit scratch: Buffer,
   edit output: Buffer,
 ) -> Size {
-  var next = start
+  require code.registers <= heap.register_limit() and code.cells <= heap.words.size
+
+  var at: Int = start
   loop {
-    at = next
-    next += 1
-    match code[at] {
+    match code.instructions[at] {
       :move(to, from) => heap.set_register(to, heap.words[from])
       :set_global(to, from) => heap.store(to, heap.words[from])
-      :add(to, left, right) => {
-        (a, b) = numbers(heap, left, right) else return at
-        heap.set_register(to, Value.of_number(Number.of(a + b) else return at))
-      }
+      :add(to, left, right) =>
+        heap.set_register(to, heap.words[left].plus(heap.words[right]) else return at)
       :subtract(to, left, right) => {
         (a, b) = numbers(heap, left, right) else return at
-        heap.set_register(to, Value.of_number(Number.of(a - b) else return at))
+        heap.set_register(to, operators.calculate(:subtract, a, b) else return at)
       }
       :multiply(to, left, right) => {
         (a, b) = numbers(heap, left, right) else return at
@@ -63,16 +61,24 @@ pub fn run_quickly(
         address = heap.find(heap.words[thing], :thing) else return at
         if not things.set_at(edit heap, shapes, address, field, heap.words[value]) { return at }
       }
-      :item(to, owner, position) => if item_address(heap, owner, position) is some(address) {
-        heap.set_register(to, heap.words[address])
+      :item(to, owner, position) => if list_at(heap, owner) is some(list) {
+        number = heap.words[position].word
+        if not 1 <= number <= list.count { return at }
+        if list.count >= long_list {
+          fetch(heap, heap.words.get(list.body + number + items_ahead) else nothing)
+        }
+
+        heap.set_register(to, heap.words[list.body + number])
       } else {
         memo = texts.field_memo(heap, heap.find(heap.words[position], :text) else return at)
         if memo < first_field_memo { return at }
         heap.set_register(to, field_of(heap, shapes, owner, memo - first_field_memo) else return at)
       }
       :set_item(owner, position, value) => {
-        address = item_address(heap, owner, position) else return at
-        heap.store(address, heap.words[value])
+        list = list_at(heap, owner) else return at
+        number = heap.words[position].word
+        if not 1 <= number <= list.count { return at }
+        heap.store(list.body + number, heap.words[value])
       }
       :list_of(to, first, count) => {
         cells = operands[first..Int(first) + count]
@@ -85,29 +91,29 @@ pub fn run_quickly(
         thing = heap.allocate_from(:thing, max(count, 1), shape, cells) else return at
         heap.set_register(to, thing)
       }
-      :size(to, list) => {
-        body = list_body(heap, list) else return at
-        heap.set_register(to, Value.of_number(heap.header_at(body).length()))
+      :size(to, cell) => {
+        list = list_at(heap, cell) else return at
+        heap.set_register(to, Value.of_number(list.count))
       }
       :random(to, sides) => {
-        count = heap.words[sides].number() else return at
-        if count < 1 { return at }
+        count = heap.words[sides].word
+        if not 1 <= count <= max_number { return at }
         heap.set_register(to, Value.of_number(1 + dice.below(count)))
       }
-      :random_position(to, list) => {
-        count = heap.header_at(list_body(heap, list) else return at).length()
-        if count == 0 { return at }
-        heap.set_register(to, Value.of_number(1 + dice.below(count)))
+      :random_position(to, cell) => {
+        list = list_at(heap, cell) else return at
+        if list.count == 0 { return at }
+        heap.set_register(to, Value.of_number(1 + dice.below(list.count)))
       }
-      :random_item(to, list) => {
-        items = lists.items_at(heap, list_body(heap, list) else return at)
-        if items.is_empty() { return at }
-        if items.size >= long_list { fetch_coming_picks(heap, items, edit dice) }
-        heap.set_register(to, items[dice.below(items.size)])
+      :random_item(to, cell) => {
+        list = list_at(heap, cell) else return at
+        if list.count == 0 { return at }
+        if list.count >= long_list { fetch_coming_picks(heap, list, edit dice) }
+        heap.set_register(to, heap.words[list.body + 1 + dice.below(list.count)])
       }
-      :push(list, item) => {
-        body = list_body(heap, list) else return at
-        if not lists.append_at(edit heap, body, heap.words[item]) { return at }
+      :push(cell, item) => {
+        list = list_at(heap, cell) else return at
+        if not lists.append_at(edit heap, list.body, heap.words[item]) { return at }
       }
       :join(to, first, count) => {
         scratch.clear()
@@ -119,59 +125,78 @@ pub fn run_quickly(
         output.add_byte('\n')
       }
       :check_depth(levels) => if levels > levels_left { return at }
-      :jump(step) => next = step
-      :jump_if(cell, step) => if heap.words[cell].holds() { next = step }
-      :jump_unless(cell, step) => if not heap.words[cell].holds() { next = step }
+      :jump(step) => {
+        at = step
+        continue
+      }
+      :jump_if(cell, step) => if heap.words[cell].holds() {
+        at = step
+        continue
+      }
+      :jump_unless(cell, step) => if not heap.words[cell].holds() {
+        at = step
+        continue
+      }
       :jump_if_field(thing, field, step) => {
         value = field_of(heap, shapes, thing, field) else return at
-        if value.holds() { next = step }
+        if value.holds() {
+          at = step
+          continue
+        }
       }
       :jump_unless_field(thing, field, step) => {
         value = field_of(heap, shapes, thing, field) else return at
-        if not value.holds() { next = step }
+        if not value.holds() {
+          at = step
+          continue
+        }
       }
       :jump_if_equal(a, b, step) => if texts.are_equal(heap, heap.words[a], heap.words[b]) {
-        next = step
+        at = step
+        continue
       }
       :jump_unless_equal(a, b, step) => if not texts.are_equal(heap, heap.words[a], heap.words[b]) {
-        next = step
+        at = step
+        continue
       }
       :jump_if_less(left, right, step, _) => {
         (a, b) = numbers(heap, left, right) else return at
-        if a < b { next = step }
+        if a < b {
+          at = step
+          continue
+        }
       }
       :jump_unless_less(left, right, step, _) => {
         (a, b) = numbers(heap, left, right) else return at
-        if a >= b { next = step }
+        if a >= b {
+          at = step
+          continue
+        }
       }
 
-      // The loop's progress is its next number and its last. After the last they're replaced by an
-      // empty range, since there may be no larger number.
+      // The loop's progress is its next number and its last. The next may end up one too large to
+      // be a number, but no story sees it then.
       :next_number(progress, body) => {
         register = Int(progress)
         (number, last) = numbers(heap, register, register + 1) else return at
         if number <= last {
-          heap.set_register(register + 2, Value.of_number(number))
-          if number < last {
-            heap.set_register(register, Value.of_number(number + 1))
-          } else {
-            heap.set_register(register, Value.of_number(1))
-            heap.set_register(register + 1, Value.of_number(0))
-          }
-
-          next = body
+          heap.set_register(register + 2, heap.words[register])
+          heap.set_register(register, Value.of_bits(u64.wrap(number + 1)))
+          at = body
+          continue
         }
       }
 
       // The loop's progress is its list, and the number of items that have been visited.
       :next_item(progress, body) => {
         register = Int(progress)
-        list = list_body(heap, register) else return at
-        visited = heap.words[register + 1].known_number()
-        if visited < heap.header_at(list).length() {
-          heap.set_register(register + 2, heap.words[list + 1 + visited])
+        list = list_at(heap, register) else return at
+        visited = heap.words[register + 1].word
+        if 0 <= visited < list.count {
+          heap.set_register(register + 2, heap.words[list.body + 1 + visited])
           heap.set_register(register + 1, Value.of_number(visited + 1))
-          next = body
+          at = body
+          continue
         }
       }
       :new_list(_, _)
@@ -182,6 +207,8 @@ pub fn run_quickly(
         | :pass
         | :quit => return at
     }
+
+    at += 1
   }
 }
 
@@ -191,29 +218,35 @@ const long_list = 4096
 // A story that picks from a long list tends to do it again and again, with as many rolls in between
 // each time. If so, it's known which items are coming, and they can be fetched from memory early.
 // A wrong guess only wastes the fetch.
-inline fn fetch_coming_picks(heap: Heap, items: [Value], edit dice: Dice) {
+inline fn fetch_coming_picks(heap: Heap, list: ListView, edit dice: Dice) {
   stride = dice.mark()
-  items.prefetch(dice.foresee(stride *% 4, items.size))
-  address = items[dice.foresee(stride *% 2, items.size)].address() else return
+  heap.words.prefetch(list.body + 1 + dice.foresee(stride *% 4, list.count))
+  fetch(heap, heap.words[list.body + 1 + dice.foresee(stride *% 2, list.count)])
+}
 
-  // What an object points to usually comes just after it.
+// A story that reads an item by its position often goes on to those after it.
+const items_ahead = 4
+
+// What an object points to usually comes just after it, so that's fetched too.
+inline fn fetch(heap: Heap, value: Value) {
+  address = value.address() else return
   for offset in [0, 8, 15] { heap.words.prefetch(address + offset) }
 }
 
-inline fn numbers(heap: Heap, left: Size, right: Size) -> (Number, Number)? {
-  (try heap.words[left].number(), try heap.words[right].number())
+inline fn numbers(heap: Heap, left: Size, right: Size) -> (Int, Int)? {
+  (try heap.words[left].as_number(), try heap.words[right].as_number())
 }
 
 inline fn field_of(heap: Heap, shapes: Shapes, cell: Size, field: Size) -> Value? {
   things.get_at(heap, shapes, try heap.find(heap.words[cell], :thing), field)
 }
 
-inline fn list_body(heap: Heap, cell: Size) -> Size? {
-  heap.body_at(try heap.find(heap.words[cell], :list))
-}
+data ListView { body: Size, count: Size }
 
-inline fn item_address(heap: Heap, list: Size, position: Size) -> Size? {
-  body = try list_body(heap, list)
-  number = try heap.words[position].number()
-  if 1 <= number <= heap.header_at(body).length() { body + number } else { none }
+inline fn list_at(heap: Heap, cell: Size) -> ListView? {
+  address = try heap.find(heap.words[cell], :list)
+  header = heap.header_at(address)
+  if not header.is_stub() { return ListView { body: address, count: header.length() } }
+  body = try heap.find(heap.words[address + 1], :list)
+  ListView { body, count: heap.header_at(body).length() }
 }
