@@ -62,9 +62,21 @@ fn print_output(edit machine: Machine) {
   machine.output.clear()
 }
 
+fn prompt(is_typed: Bool) {
+  if is_typed { Stdout.write("\n> ") }
+}
+
+// A command that nobody typed is echoed, so that the output reads as it would on a terminal.
+fn echo(edit machine: Machine, line: [u8]) {
+  machine.output.add("\n> ")
+  if line.is_ascii() { machine.output.add(line) } else { machine.output.add(line.utf8_lossy()) }
+  machine.output.add_byte('\n')
+  print_output(edit machine)
+}
+
 // A mistake before the first turn ends the game. A later one only ends its turn, since the player
 // may have hours invested. Returns the exit code.
-fn play(edit machine: Machine, edit input: io.Reader, options: Options) -> u8 {
+fn play(edit machine: Machine, take input: io.Reader, options: Options) -> u8 {
   is_typed = options.transcript is none and Terminal.is_terminal(:input)
   var parser = Parser.new(machine), exit_code: u8 = 0
   {
@@ -73,14 +85,20 @@ fn play(edit machine: Machine, edit input: io.Reader, options: Options) -> u8 {
       return report_mistake(options.story, mistake)
     }
 
-    loop {
-      print_output(edit machine)
-      command = next_command(edit input, is_typed) else break
-      parser.take_turn(edit machine, command) catch Mistake(mistake) {
+    print_output(edit machine)
+    prompt(is_typed)
+    input.each_line(line => {
+      if not is_typed { echo(edit machine, line) }
+      parser.take_turn(edit machine, line) catch Mistake(mistake) {
         print_output(edit machine)
         exit_code = report_mistake(options.story, mistake)
       }
-    }
+
+      print_output(edit machine)
+      prompt(is_typed)
+    })
+
+    if is_typed { Stdout.write("\n") }
   } catch Quit(_) {
     print_output(edit machine)
   }
@@ -88,25 +106,12 @@ fn play(edit machine: Machine, edit input: io.Reader, options: Options) -> u8 {
   exit_code
 }
 
-// A command that nobody typed is echoed, so that the output reads as it would on a terminal.
-fn next_command(edit input: io.Reader, is_typed: Bool) -> Text? {
-  if is_typed { Stdout.write("\n> ") }
-  line = input.read_line() else {
-    if is_typed { Stdout.write("\n") }
-    return none
-  }
-
-  command = line.utf8_lossy()
-  if not is_typed { Stdout.write("\n> {command}\n") }
-  command
-}
-
 fn run(options: Options) -> u8 {
   source = io.read_text(options.story.path())
-  var input = io.reader_or_stdin(options.transcript?.path())
+  input = io.reader_or_stdin(options.transcript?.path())
   story = compile(source) catch mistake { return report_mistake(options.story, mistake) }
   var machine = Machine.new(story, options.heap_settings(), options.seed)
-  exit_code = play(edit machine, edit input, options)
+  exit_code = play(edit machine, input, options)
   if options.stats { io.print_error(machine.heap.stats.report()) }
   exit_code
 }

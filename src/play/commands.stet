@@ -81,8 +81,10 @@ fn Parser.obey(edit self, edit machine: Machine) -> Bool {
 
     // One that can't fit still has to be tried if it could be the first to run `on reach`.
     if (pattern.needed & bits) == 0 and (@has_looked or not pattern.has_thing) { continue }
-    @hopeless_from[..@tried_texts].fill(Int.max_value())
-    @tried_texts = 0
+    if @tried_texts > 0 {
+      @hopeless_from[..replace(edit @tried_texts, 0)].fill(Int.max_value())
+    }
+
     if @fit(edit machine, pattern.start + Int(is_listed), Int(is_listed)) == :handled {
       return true
     }
@@ -149,7 +151,7 @@ inline fn Parser.fit_thing(
   slot: Size,
 ) -> Outcome {
   if not @has_looked { @look_around(edit machine) }
-  first = start + Int(@is_article(start))
+  first = start + Int(@words.all[start].is_article())
   var outcome = Outcome.no_parse
   for last in first..min(@numbers.size, first + @reach.longest_name) {
     // No word may come twice.
@@ -168,11 +170,6 @@ inline fn Parser.fit_thing(
   }
 
   outcome
-}
-
-inline fn Parser.is_article(self, at: Size) -> Bool {
-  word = @words.all[at]
-  word.is_spelled("the") | word.is_spelled("a") | word.is_spelled("an")
 }
 
 // Returns the next thing that has all of these words, and moves their cursors on.

@@ -8,10 +8,9 @@ import /src/objects/buffer { Buffer }
 // `head` is the first eight bytes, which for most words is all of them.
 pub data Word { start: Size, size: Size, head: u64, hash: u64 }
 
-pub inline fn Word.is_spelled(self, letters: [u8]) -> Bool {
-  require letters.size <= 8
-
-  (@size == letters.size) & (@head == letters.load_le64_padded())
+// These are "the", "a" and "an".
+pub inline fn Word.is_article(self) -> Bool {
+  @size <= 3 and @head == [u64(0), 0x61, 0x6E61, 0x65_6874][@size]
 }
 
 pub type Words {
@@ -45,7 +44,10 @@ fn Words.split_lowered(edit self, text: [u8]) {
     (start, end) = (@edges[2 * index], @edges[2 * index + 1])
     head = @letters.word_at(start, end)
     var hash = mix(head)
-    for at in start + 8..end by 8 { hash = mix(hash ^ @letters.word_at(at, end)) }
+    if end - start > 8 {
+      for at in start + 8..end by 8 { hash = mix(hash ^ @letters.word_at(at, end)) }
+    }
+
     @all.push(Word { start, size: end - start, head, hash })
   }
 }
