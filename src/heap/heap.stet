@@ -195,6 +195,29 @@ pub inline fn Heap.allocate_from(
 ) -> Value? {
   require cells.size <= field_count
 
+  address = try @take_quickly(field_count, length)
+  for index, cell in cells { @words[address + 1 + index] = @words[cell] }
+  for field in address + 1 + cells.size..address + 1 + field_count { @words[field] = nothing }
+  Value.of_object(address, kind)
+}
+
+// Returns a new list with the items of two others, given their bodies, or none as `try_allocate`
+// does.
+pub inline fn Heap.try_concatenate(edit self, first: Size, second: Size) -> Value? {
+  (first_count, second_count) = (@header_at(first).length(), @header_at(second).length())
+  count = first_count + second_count
+  if count == 0 { return none }
+  address = try @take_quickly(count, count)
+  @words.copy_items(first + 1, address + 1, first_count)
+  if second_count > 0 {
+    @words.copy_items(second + 1, address + 1 + first_count, second_count)
+  }
+
+  Value.of_object(address, :list)
+}
+
+// Writes a header in the nursery. The caller has to fill in every field.
+inline fn Heap.take_quickly(edit self, field_count: Size, length: Size) -> Address? {
   address = @nursery.top
   end = address + 1 + field_count
   if field_count > max_quick_fields or end > @quick_end { return none }
@@ -202,9 +225,7 @@ pub inline fn Heap.allocate_from(
   @stats.objects += 1
   @stats.allocated += 1 + field_count
   @words[address] = Header.new(field_count, length).word()
-  for index, cell in cells { @words[address + 1 + index] = @words[cell] }
-  for field in address + 1 + cells.size..end { @words[field] = nothing }
-  Value.of_object(address, kind)
+  address
 }
 
 fn Heap.is_due(self, interval: Interval?) -> Bool {

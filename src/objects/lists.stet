@@ -2,6 +2,7 @@
 //
 // A function here that takes `edit heap` may allocate. It keeps its own arguments safe, but any
 // other Value that its caller needs afterward has to be in the roots.
+import hint
 import /src/heap/header { Length }
 import /src/heap/heap { Heap, address_of }
 import /src/heap/value { Value }
@@ -55,6 +56,15 @@ pub fn append(edit heap: Heap, list: Value, item: Value) {
   body = heap.enlarge(list, if count < 16 { 3 * count } else { 2 * count })
   heap.set_length(body, count + 1)
   heap.store(body + 1 + count, heap.pop())
+}
+
+// Returns none if either isn't a list, or a collection might be needed.
+pub fn try_concatenate(edit heap: Heap, first: Value, second: Value) -> Value? {
+  hint.no_inline()
+  heap.try_concatenate(
+    heap.body_at(try heap.find(first, :list)),
+    heap.body_at(try heap.find(second, :list)),
+  )
 }
 
 // Returns a new list with the items of both.

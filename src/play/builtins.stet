@@ -24,9 +24,7 @@ fn Machine.call_builtin(edit self, builtin: Builtin, first: Value, last: Value) 
     }
     :join => {
       need(last, :text, builtin.label)
-      @spell(last)
-      @spare.clear()
-      show_items(@heap, @shapes, first, @scratch.bytes(), edit @spare)
+      @join_items(first, last)
       @recent_texts.make(edit @heap, @spare)
     }
     :capital => @capitalize(first)
@@ -43,6 +41,24 @@ fn Machine.call_builtin(edit self, builtin: Builtin, first: Value, last: Value) 
       Value.of_number(1 + @dice.below(sides))
     }
   }
+}
+
+// Does the usual cases of the busiest functions. Returns none for the rest, or if a collection
+// might be needed.
+fn Machine.try_builtin(edit self, builtin: Builtin, first: Value, last: Value) -> Value? {
+  hint.no_inline()
+  if @heap.find(first, :list) is none { return none }
+  if builtin == :has { return Value.of_truth(@find_item(first, last) is not none) }
+  if builtin != :join or @heap.find(last, :text) is none { return none }
+  @join_items(first, last)
+  @recent_texts.try_make(edit @heap, @spare)
+}
+
+// Leaves the bytes in `spare`.
+fn Machine.join_items(edit self, list: Value, separator: Value) {
+  @spell(separator)
+  @spare.clear()
+  show_items(@heap, @shapes, list, @scratch.bytes(), edit @spare)
 }
 
 fn Machine.random_position(edit self, value: Value) -> Value {

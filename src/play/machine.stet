@@ -1,23 +1,23 @@
 // Runs a story's program. quick.stet does most of the work, and this does whatever that stops at.
-part access, builtins
+part access, builtins, quick
 
+import hint
 import unicode
 import /src/heap/heap { Cells, Heap, Settings, address_of }
-import /src/heap/value { Value, nothing, parse_number }
+import /src/heap/value { Value, max_number, nothing, parse_number }
 import /src/language/lexer { Mistake }
 import /src/language/lowering { lower }
 import /src/language/program { Cell, Code, Instruction, Program, Step }
 import /src/language/story { Builtin, Hook, Operator, Story, TextId, is_naming }
 import /src/objects/buffer { Buffer }
 import /src/objects/lists
-import /src/objects/shapes { Field, Shapes }
+import /src/objects/shapes { Field, Shapes, shapeless }
 import /src/objects/recent_texts { RecentTexts }
 import /src/objects/showing { show_cells, show_items, sort_of }
 import /src/objects/texts
 import /src/objects/things
 import ./dice { Dice }
 import ./operators { Fault, fault, need, need_number }
-import ./quick { first_field_memo, not_a_field, run_quickly }
 
 // Beyond this, a story is taken to be recursing forever.
 const max_call_depth = 100_000
@@ -38,6 +38,7 @@ pub type Machine {
   pub readonly renamings: Int,  // how often a thing's `name` or `words` has been set
   dice: Dice,
   callers: List<Caller>,
+  depth: Int,  // the number of calls that are running, with those that were inlined
   recent_texts: RecentTexts,
   scratch: Buffer,
   spare: Buffer,
@@ -74,6 +75,7 @@ pub fn Machine.new(take story: Story, settings: Settings, seed: Int) -> Machine 
     renamings: 0,
     dice: Dice.new(seed),
     callers: [],
+    depth: 0,
     recent_texts,
     scratch: Buffer.new(),
     spare: Buffer.new(),
@@ -100,31 +102,21 @@ pub fn Machine.unwind(edit self, root_count: Size) {
   @heap.keep_roots(root_count)
   @heap.use_registers(0)
   @callers.clear()
+  @depth = 0
 }
 
 // Runs the routine at `entry`, whose arguments are on top of the roots. Returns none if it passes.
 pub fn Machine.run(edit self, entry: Step, argument_count: Size = 0) -> Value? {
   @restore_registers(argument_count)
-  var next = Int(entry), depth = 0
+  var next = Int(entry)
   loop {
-    at = run_quickly(
-      @code,
-      @program.operands,
-      next,
-      max_call_depth - depth,
-      edit @heap,
-      @shapes,
-      edit @dice,
-      @recent_texts,
-      edit @scratch,
-      edit @output,
-    )
+    at = @run_quickly(next)
     next = at + 1
     match @code.instructions[at] {
       :call(to, function, count, levels) => {
-        if depth + levels > max_call_depth { fail @mistake(at, "calls are nested too deeply") }
-        @callers.push(Caller { next, saved_registers: to, depth })
-        depth += levels
+        if @depth + levels > max_call_depth { fail @mistake(at, "calls are nested too deeply") }
+        @callers.push(Caller { next, saved_registers: to, depth: @depth })
+        @depth += levels
         for register in 0..to { @heap.push(@cell(register)) }
         for index in 0..count { @heap.set_register(index, @cell(to + index)) }
         next = @program.functions[function]
@@ -139,7 +131,7 @@ pub fn Machine.run(edit self, entry: Step, argument_count: Size = 0) -> Value? {
 
         @restore_registers(caller.saved_registers)
         @heap.set_register(caller.saved_registers, answer)
-        (next, depth) = (caller.next, caller.depth)
+        (next, @depth) = (caller.next, caller.depth)
       }
       :pass => {
         @heap.use_registers(0)

@@ -1,173 +1,167 @@
 // The machine's inner loop. It does the usual case of the simple instructions, and calls almost
 // nothing, so that its own state can stay in the processor's registers. It stops at the first
 // instruction that needs more, before that has had any effect.
-import /src/heap/heap { Heap }
-import /src/heap/value { Value, max_number, nothing }
-import /src/language/program { Code }
-import /src/language/story { is_naming }
-import /src/objects/lists
-import /src/objects/shapes { Shapes, shapeless }
-import /src/objects/buffer { Buffer }
-import /src/objects/recent_texts { RecentTexts }
-import /src/objects/showing { show_cells }
-import /src/objects/texts
-import /src/objects/things
-import ./dice { Dice }
-import ./operators
+part of machine
 
 // A text's field memo is 0 until it has been looked up, and then one of these.
-pub const not_a_field = 1
-pub const first_field_memo = 2  // plus the field's number
+const not_a_field = 1
+const first_field_memo = 2  // plus the field's number
 
 // Returns the step that it stopped at.
-pub fn run_quickly(
-  code: Code,
-  operands: [u32],
-  start: Size,
-  levels_left: Int,
-  edit heap: Heap,
-  shapes: Shapes,
-  edit dice: Dice,
-  recent_texts: RecentTexts,
-  edit scratch: Buffer,
-  edit output: Buffer,
-) -> Size {
-  require code.registers <= heap.register_limit() and code.cells <= heap.words.size
+fn Machine.run_quickly(edit self, start: Size) -> Size {
+  require @code.registers <= @heap.register_limit() and @code.cells <= @heap.words.size
 
+  hint.no_inline()
   var at: Int = start
   loop {
-    match code.instructions[at] {
-      :move(to, from) => heap.set_register(to, heap.words[from])
-      :set_global(to, from) => heap.store(to, heap.words[from])
-      :add(to, left, right) =>
-        heap.set_register(to, heap.words[left].plus(heap.words[right]) else return at)
+    match @code.instructions[at] {
+      :move(to, from) => @heap.set_register(to, @heap.words[from])
+      :set_global(to, from) => @heap.store(to, @heap.words[from])
+      :add(to, left, right) => {
+        (a, b) = (@heap.words[left], @heap.words[right])
+        @heap.set_register(
+          to,
+          a.plus(b) else lists.try_concatenate(edit @heap, a, b) else return at,
+        )
+      }
       :subtract(to, left, right) => {
-        (a, b) = numbers(heap, left, right) else return at
-        heap.set_register(to, operators.calculate(:subtract, a, b) else return at)
+        (a, b) = numbers(@heap, left, right) else return at
+        @heap.set_register(to, operators.calculate(:subtract, a, b) else return at)
       }
       :multiply(to, left, right) => {
-        (a, b) = numbers(heap, left, right) else return at
-        heap.set_register(to, operators.calculate(:multiply, a, b) else return at)
+        (a, b) = numbers(@heap, left, right) else return at
+        @heap.set_register(to, operators.calculate(:multiply, a, b) else return at)
       }
       :apply(to, left, right, operator) => {
-        (a, b) = numbers(heap, left, right) else return at
-        heap.set_register(to, operators.calculate(operator, a, b) else return at)
+        (a, b) = numbers(@heap, left, right) else return at
+        @heap.set_register(to, operators.calculate(operator, a, b) else return at)
       }
-      :invert(to, from) => heap.set_register(to, Value.of_truth(not heap.words[from].holds()))
+      :invert(to, from) => @heap.set_register(to, Value.of_truth(not @heap.words[from].holds()))
       :field(to, thing, field) =>
-        heap.set_register(to, field_of(heap, shapes, thing, field) else return at)
+        @heap.set_register(to, field_of(@heap, @shapes, thing, field) else return at)
       :set_field(thing, field, value) => {
         if is_naming(field) { return at }
-        address = heap.find(heap.words[thing], :thing) else return at
-        if not things.set_at(edit heap, shapes, address, field, heap.words[value]) { return at }
+        address = @heap.find(@heap.words[thing], :thing) else return at
+        if not things.set_at(edit @heap, @shapes, address, field, @heap.words[value]) { return at }
       }
-      :item(to, owner, position) => if list_at(heap, owner) is some(list) {
-        number = heap.words[position].word
+      :item(to, owner, position) => if list_at(@heap, owner) is some(list) {
+        number = @heap.words[position].word
         if not 1 <= number <= list.count { return at }
         if list.count >= long_list {
-          fetch(heap, heap.words.get(list.body + number + items_ahead) else nothing)
+          fetch(@heap, @heap.words.get(list.body + number + items_ahead) else nothing)
         }
 
-        heap.set_register(to, heap.words[list.body + number])
+        @heap.set_register(to, @heap.words[list.body + number])
       } else {
-        memo = texts.field_memo(heap, heap.find(heap.words[position], :text) else return at)
+        memo = texts.field_memo(@heap, @heap.find(@heap.words[position], :text) else return at)
         if memo < first_field_memo { return at }
-        heap.set_register(to, field_of(heap, shapes, owner, memo - first_field_memo) else return at)
+        @heap.set_register(
+          to,
+          field_of(@heap, @shapes, owner, memo - first_field_memo) else return at,
+        )
       }
       :set_item(owner, position, value) => {
-        list = list_at(heap, owner) else return at
-        number = heap.words[position].word
+        list = list_at(@heap, owner) else return at
+        number = @heap.words[position].word
         if not 1 <= number <= list.count { return at }
-        heap.store(list.body + number, heap.words[value])
+        @heap.store(list.body + number, @heap.words[value])
       }
       :list_of(to, first, count) => {
-        cells = operands[first..Int(first) + count]
-        list = heap.allocate_from(:list, lists.first_capacity(count), count, cells) else return at
-        heap.set_register(to, list)
+        cells = @program.operands[first..Int(first) + count]
+        list = @heap.allocate_from(:list, lists.first_capacity(count), count, cells) else return at
+        @heap.set_register(to, list)
       }
       :thing_of(to, first, count, shape) => {
-        cells = operands[first..Int(first) + count]
-        if shape == shapeless or cells.any(cell => heap.words[cell] == nothing) { return at }
-        thing = heap.allocate_from(:thing, max(count, 1), shape, cells) else return at
-        heap.set_register(to, thing)
+        cells = @program.operands[first..Int(first) + count]
+        if shape == shapeless or cells.any(cell => @heap.words[cell] == nothing) { return at }
+        thing = @heap.allocate_from(:thing, max(count, 1), shape, cells) else return at
+        @heap.set_register(to, thing)
       }
       :size(to, cell) => {
-        list = list_at(heap, cell) else return at
-        heap.set_register(to, Value.of_number(list.count))
+        list = list_at(@heap, cell) else return at
+        @heap.set_register(to, Value.of_number(list.count))
       }
       :random(to, sides) => {
-        count = heap.words[sides].word
+        count = @heap.words[sides].word
         if not 1 <= count <= max_number { return at }
-        heap.set_register(to, Value.of_number(1 + dice.below(count)))
+        @heap.set_register(to, Value.of_number(1 + @dice.below(count)))
       }
       :random_position(to, cell) => {
-        list = list_at(heap, cell) else return at
+        list = list_at(@heap, cell) else return at
         if list.count == 0 { return at }
-        heap.set_register(to, Value.of_number(1 + dice.below(list.count)))
+        @heap.set_register(to, Value.of_number(1 + @dice.below(list.count)))
       }
       :random_item(to, cell) => {
-        list = list_at(heap, cell) else return at
+        list = list_at(@heap, cell) else return at
         if list.count == 0 { return at }
-        if list.count >= long_list { fetch_coming_picks(heap, list, edit dice) }
-        heap.set_register(to, heap.words[list.body + 1 + dice.below(list.count)])
+        if list.count >= long_list { fetch_coming_picks(@heap, list, edit @dice) }
+        @heap.set_register(to, @heap.words[list.body + 1 + @dice.below(list.count)])
+      }
+      :builtin(to, first, last, builtin) => {
+        answer = @try_builtin(builtin, @heap.words[first], @heap.words[last]) else return at
+        @heap.set_register(to, answer)
       }
       :push(cell, item) => {
-        list = list_at(heap, cell) else return at
-        if not lists.append_at(edit heap, list.body, heap.words[item]) { return at }
+        list = list_at(@heap, cell) else return at
+        if not lists.append_at(edit @heap, list.body, @heap.words[item]) { return at }
       }
       :join(to, first, count) => {
-        scratch.clear()
-        show_cells(heap, shapes, operands[first..Int(first) + count], edit scratch)
-        heap.set_register(to, recent_texts.try_make(edit heap, scratch) else return at)
+        @scratch.clear()
+        show_cells(@heap, @shapes, @program.operands[first..Int(first) + count], edit @scratch)
+        @heap.set_register(to, @recent_texts.try_make(edit @heap, @scratch) else return at)
       }
       :say(first, count) => {
-        show_cells(heap, shapes, operands[first..Int(first) + count], edit output)
-        output.add_byte('\n')
+        show_cells(@heap, @shapes, @program.operands[first..Int(first) + count], edit @output)
+        @output.add_byte('\n')
       }
-      :check_depth(levels) => if levels > levels_left { return at }
+      :check_depth(levels) => if @depth + levels > max_call_depth { return at }
       :jump(step) => {
         at = step
         continue
       }
-      :jump_if(cell, step) => if heap.words[cell].holds() {
+      :jump_if(cell, step) => if @heap.words[cell].holds() {
         at = step
         continue
       }
-      :jump_unless(cell, step) => if not heap.words[cell].holds() {
+      :jump_unless(cell, step) => if not @heap.words[cell].holds() {
         at = step
         continue
       }
       :jump_if_field(thing, field, step) => {
-        value = field_of(heap, shapes, thing, field) else return at
+        value = field_of(@heap, @shapes, thing, field) else return at
         if value.holds() {
           at = step
           continue
         }
       }
       :jump_unless_field(thing, field, step) => {
-        value = field_of(heap, shapes, thing, field) else return at
+        value = field_of(@heap, @shapes, thing, field) else return at
         if not value.holds() {
           at = step
           continue
         }
       }
-      :jump_if_equal(a, b, step) => if texts.are_equal(heap, heap.words[a], heap.words[b]) {
+      :jump_if_equal(a, b, step) => if texts.are_equal(@heap, @heap.words[a], @heap.words[b]) {
         at = step
         continue
       }
-      :jump_unless_equal(a, b, step) => if not texts.are_equal(heap, heap.words[a], heap.words[b]) {
+      :jump_unless_equal(a, b, step) => if not texts.are_equal(
+        @heap,
+        @heap.words[a],
+        @heap.words[b],
+      ) {
         at = step
         continue
       }
       :jump_if_less(left, right, step, _) => {
-        (a, b) = numbers(heap, left, right) else return at
+        (a, b) = numbers(@heap, left, right) else return at
         if a < b {
           at = step
           continue
         }
       }
       :jump_unless_less(left, right, step, _) => {
-        (a, b) = numbers(heap, left, right) else return at
+        (a, b) = numbers(@heap, left, right) else return at
         if a >= b {
           at = step
           continue
@@ -178,10 +172,10 @@ pub fn run_quickly(
       // be a number, but no story sees it then.
       :next_number(progress, body) => {
         register = Int(progress)
-        (number, last) = numbers(heap, register, register + 1) else return at
+        (number, last) = numbers(@heap, register, register + 1) else return at
         if number <= last {
-          heap.set_register(register + 2, heap.words[register])
-          heap.set_register(register, Value.of_bits(u64.wrap(number + 1)))
+          @heap.set_register(register + 2, @heap.words[register])
+          @heap.set_register(register, Value.of_bits(u64.wrap(number + 1)))
           at = body
           continue
         }
@@ -190,22 +184,17 @@ pub fn run_quickly(
       // The loop's progress is its list, and the number of items that have been visited.
       :next_item(progress, body) => {
         register = Int(progress)
-        list = list_at(heap, register) else return at
-        visited = heap.words[register + 1].word
+        list = list_at(@heap, register) else return at
+        visited = @heap.words[register + 1].word
         if 0 <= visited < list.count {
-          heap.set_register(register + 2, heap.words[list.body + 1 + visited])
-          heap.set_register(register + 1, Value.of_number(visited + 1))
+          @heap.set_register(register + 2, @heap.words[list.body + 1 + visited])
+          @heap.set_register(register + 1, Value.of_number(visited + 1))
           at = body
           continue
         }
       }
-      :new_list(_, _)
-        | :new_thing(_, _)
-        | :builtin(_, _, _, _)
-        | :call(_, _, _, _)
-        | :leave(_)
-        | :pass
-        | :quit => return at
+      :new_list(_, _) | :new_thing(_, _) | :call(_, _, _, _) | :leave(_) | :pass | :quit =>
+        return at
     }
 
     at += 1
