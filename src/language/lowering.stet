@@ -6,6 +6,7 @@
 part calls, paths
 
 import /src/heap/value { Value, nothing }
+import /src/objects/recent_texts { max_holes }
 import /src/objects/shapes { Field, Shapes, shapeless }
 import ./program { Cell, Context, Instruction, Program, Step }
 import ./story { Builtin, Op, Operator, Place, Story }
@@ -247,9 +248,14 @@ fn Lowering.join(edit self, count: Size) {
   if @peek() == Op.say {
     @next += 1
     @emit(:say(first, u32(parts.size)))
-  } else {
-    @emit(:join(@result(), first, u32(parts.size)))
+    return
   }
+
+  var holes = parts.filter(cell => cell < @program.text_cell(0))
+  if holes.size > max_holes { return @emit(:join(@result(), first, u32(parts.size))) }
+  holes.grow_to(max_holes, @constant(nothing))
+  @program.operands.append(holes)
+  @emit(:fill_holes(@result(), first, u32(parts.size)))
 }
 
 fn Lowering.is_empty_text(self, cell: Cell) -> Bool {

@@ -39,6 +39,7 @@ pub type Instruction =
   | push(list: Cell, item: Cell)
   | builtin(to: Cell, first: Cell, last: Cell, Builtin)
   | join(to: Cell, first: u32, count: u32)
+  | fill_holes(to: Cell, first: u32, count: u32)  // The operands go on with a recipe's holes.
   | say(first: u32, count: u32)
   | jump(Step)
   | jump_if(Cell, Step)
@@ -83,6 +84,7 @@ fn Instruction.is_within(self, registers: Size, cells: Size) -> Bool {
       | :new_list(to, _)
       | :new_thing(to, _)
       | :join(to, _, _)
+      | :fill_holes(to, _, _)
       | :call(to, _, _, _) => to < registers
     :set_item(a, b, c) => a < cells and b < cells and c < cells
     :set_global(a, b)

@@ -2,6 +2,7 @@
 // word. So the latest are kept in a table, and given out again. No story can tell, since texts
 // never change and are compared by their bytes.
 import arrays
+import hint
 import /src/heap/heap { Heap, Settings }
 import /src/heap/value { Value }
 import ./buffer { Buffer }
@@ -10,7 +11,17 @@ import ./texts
 const max_length = 32
 const chunk_count = max_length / 8
 
-// The table is a range of the heap's statics. A text can be in either cell of one pair.
+// A recipe says what went into a text's holes: the number of the place in the story that made it,
+// and then the values. Those are never lists or things, which might be shown differently next time.
+pub const max_holes = 3
+
+pub type Recipe = [Value; 1 + max_holes]
+
+const entry_size = max_holes + 2  // a recipe and its text
+
+// Both tables are in the heap's statics. In the first, a text is found by its bytes, in either cell
+// of one pair. In the second it's found by its recipe, which saves putting the bytes together. A
+// collection may move what a recipe names, and then it's just not found.
 pub data RecentTexts { first_cell: Size, pair_count: Size }
 
 // A small nursery gets a small table, so that the texts in it are only a part of what survives.
@@ -18,7 +29,7 @@ pub fn RecentTexts.new(first_cell: Size, settings: Settings) -> RecentTexts {
   RecentTexts { first_cell, pair_count: (settings.nursery_size / 32).clamp(1, 2048) }
 }
 
-pub fn RecentTexts.cell_count(self) -> Size { 2 * @pair_count }
+pub fn RecentTexts.cell_count(self) -> Size { 2 * @pair_count * (1 + entry_size) }
 
 // From `max_length - n` on, this keeps n bytes.
 const masks: [u8; 2 * max_length] =
@@ -27,6 +38,34 @@ const masks: [u8; 2 * max_length] =
 const factors: [u64; chunk_count] = [
   0x9E37_79B9_7F4A_7C15, 0xD6E8_FEB8_6659_FD93, 0xBF58_476D_1CE4_E5B9, 0x94D0_49BB_1331_11EB,
 ]
+
+inline fn RecentTexts.entry_for(self, recipe: Recipe) -> Size {
+  var sum: u64 = 0
+  for index in 0..recipe.size { sum +%= recipe[index].bits() *% factors[index] }
+  @first_cell + 2 * @pair_count + entry_size * Int(sum.mul_high(u64(2 * @pair_count)))
+}
+
+pub inline fn RecentTexts.recall(self, heap: Heap, recipe: Recipe) -> Value? {
+  start = @entry_for(recipe)
+  entry = heap.words[start..start + entry_size]
+  var differences: u64 = 0
+  for index in 0..recipe.size { differences |= entry[index].bits() ^ recipe[index].bits() }
+  if differences == 0 { entry[recipe.size] } else { none }
+}
+
+// Like `try_make`, for the bytes that the recipe gave. It's only noted once its text is made again.
+pub fn RecentTexts.try_make_by(self, edit heap: Heap, recipe: Recipe, bytes: Buffer) -> Value? {
+  hint.no_inline()
+  objects = heap.stats.objects
+  text = try @try_make(edit heap, bytes)
+  if heap.stats.objects == objects and recipe.all(value => value.kind() is none | some(:text)) {
+    start = @entry_for(recipe)
+    for index, value in recipe { heap.store(start + index, value) }
+    heap.store(start + recipe.size, text)
+  }
+
+  text
+}
 
 // Returns a text with these bytes, or none if that might need a collection.
 pub fn RecentTexts.try_make(self, edit heap: Heap, bytes: Buffer) -> Value? {

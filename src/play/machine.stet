@@ -12,7 +12,7 @@ import /src/language/story { Builtin, Hook, Operator, Story, TextId, is_naming }
 import /src/objects/buffer { Buffer }
 import /src/objects/lists
 import /src/objects/shapes { Field, Shapes, shapeless }
-import /src/objects/recent_texts { RecentTexts }
+import /src/objects/recent_texts { RecentTexts, Recipe, max_holes }
 import /src/objects/showing { show_cells, show_items, sort_of }
 import /src/objects/texts
 import /src/objects/things
@@ -199,7 +199,7 @@ inline fn Machine.perform(edit self, instruction: Instruction) {
     :builtin(to, first, last, builtin) =>
       @give(to, @call_builtin(builtin, @cell(first), @cell(last)))
     // The inner loop has already put the bytes together.
-    :join(to, _, _) => @give(to, @recent_texts.make(edit @heap, @scratch))
+    :join(to, _, _) | :fill_holes(to, _, _) => @give(to, @recent_texts.make(edit @heap, @scratch))
     :jump_if_less(low, high, _, written) | :jump_unless_less(low, high, _, written) => {
       (left, right) = if written is :greater | :at_most { (high, low) } else { (low, high) }
       _ = operators.apply(edit @heap, written, @cell(left), @cell(right))

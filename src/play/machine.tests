@@ -149,6 +149,18 @@ test "a literal can be longer than the registers that were guessed" {
     == "[{numbers.map(n => "f{n}").join(", ")}]"
 }
 
+test "a text that's made again shows its holes as they are now" {
+  expect run(`
+    var it = { name: "a" } var list = [] var texts = []
+    for n in 1 to 8 {
+      if n == 4 { it.name = "b" push(list, 1) }
+      push(texts, "{it}" + "{list}" + "{n / 6}" + "-{n / 6}")
+    }
+    say join(texts, " ")
+    `)
+    == "a[]0-0 a[]0-0 a[]0-0 b[1]0-0 b[1]0-0 b[1]1-1 b[1]1-1 b[1]1-1"
+}
+
 test "quit stops the story at once" {
   expect play(`fn end() { say 1 quit } on start { end() say 2 }`) == "1"
 }

@@ -110,6 +110,26 @@ fn Machine.run_quickly(edit self, start: Size) -> Size {
         show_cells(@heap, @shapes, @program.operands[first..Int(first) + count], edit @scratch)
         @heap.set_register(to, @recent_texts.try_make(edit @heap, @scratch) else return at)
       }
+      :fill_holes(to, first, count) => {
+        end = Int(first) + count
+        holes = @program.operands[end..end + max_holes]
+        recipe: Recipe = [
+          Value.of_number(first),
+          @heap.words[holes[0]],
+          @heap.words[holes[1]],
+          @heap.words[holes[2]],
+        ]
+        if @recent_texts.recall(@heap, recipe) is some(text) {
+          @heap.set_register(to, text)
+        } else {
+          @scratch.clear()
+          show_cells(@heap, @shapes, @program.operands[first..end], edit @scratch)
+          @heap.set_register(
+            to,
+            @recent_texts.try_make_by(edit @heap, recipe, @scratch) else return at,
+          )
+        }
+      }
       :say(first, count) => {
         show_cells(@heap, @shapes, @program.operands[first..Int(first) + count], edit @output)
         @output.add_byte('\n')
