@@ -7,46 +7,37 @@ import ./value { Address }
 
 pub const card_size = 8
 
-pub type Cards { marks: List<Bool>, pub readonly queue: List<Size> }
-  // A minor collection is told of every marked card.
-  claim every card, is_marked in @marks {
-    if is_marked { @queue.has(card) }
-  }
+// There's one bit for each card, so that the table stays in the processor's cache.
+pub type Cards { marks: List<u64>, pub readonly queue: List<Size> }
+
+const words_per_block = 64 * card_size
 
 // Returns a table for a heap of this many words, with no card marked.
 pub fn Cards.new(words: Size) -> Cards {
-  Cards { marks: List.filled(words.ceil_div(card_size), false), queue: [] }
+  Cards { marks: List.filled(words.ceil_div(words_per_block), 0), queue: [] }
 }
 
 // Makes the table large enough for a heap of this many words.
-pub fn Cards.cover(edit self, words: Size) {
-  claim every address: Address { @is_marked(address) == (old self).is_marked(address) }
+pub fn Cards.cover(edit self, words: Size) { @marks.grow_to(words.ceil_div(words_per_block), 0) }
 
-  @marks.grow_to(words.ceil_div(card_size), false)
+fn bit_of(card: Size) -> u64 { u64(1) << (card % 64) }
+
+pub fn Cards.is_marked(self, address: Address) -> Bool {
+  card = address / card_size
+  @marks.get(card / 64) is some(block) and (block & bit_of(card)) != 0
 }
 
-pub fn Cards.is_marked(self, address: Address) -> Bool { @marks.get(address / card_size) == true }
-
 // Marks the card that the address is on.
-pub fn Cards.mark(edit self, address: Address) {
-  claim @is_marked(address)
-  claim every other: Address {
-    if (old self).is_marked(other) { @is_marked(other) }
-  }
-
+pub inline fn Cards.mark(edit self, address: Address) {
   card = address / card_size
-  if @marks[card] { return }
-  @marks[card] = true
+  if (@marks[card / 64] & bit_of(card)) != 0 { return }
+  @marks[card / 64] |= bit_of(card)
   @queue.push(card)
 }
 
 // Clears every mark, and returns the numbers of the cards that had one.
 pub fn Cards.take_marked(edit self) -> List<Size> {
-  claim every address: Address {
-    if (old self).is_marked(address) { result.has(address / card_size) }
-  }
-
-  for card in @queue { @marks[card] = false }
+  for card in @queue { @marks[card / 64] = 0 }
   @queue.take()
 }
 
