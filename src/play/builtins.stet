@@ -25,7 +25,7 @@ fn Machine.call_builtin(edit self, builtin: Builtin, first: Value, last: Value) 
     :join => {
       need(last, :text, builtin.label)
       @join_items(first, last)
-      @recent_texts.make(edit @heap, @spare)
+      texts.of_buffer(edit @heap, @spare)
     }
     :capital => @capitalize(first)
     :number => {
@@ -51,10 +51,11 @@ fn Machine.try_builtin(edit self, builtin: Builtin, first: Value, last: Value) -
   if builtin == :has { return Value.of_truth(@find_item(first, last) is not none) }
   if builtin != :join or @heap.find(last, :text) is none { return none }
   @join_items(first, last)
-  @recent_texts.try_make(edit @heap, @spare)
+  texts.try_create(edit @heap, @spare)
 }
 
-// Leaves the bytes in `spare`.
+// Leaves the bytes in `spare`. They're mostly said once, so they aren't kept among the recent
+// texts.
 fn Machine.join_items(edit self, list: Value, separator: Value) {
   @spell(separator)
   @spare.clear()

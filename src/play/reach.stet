@@ -19,7 +19,7 @@ pub const usual_memory = 1 << 18
 
 type Names {
   lexicon: Lexicon = Lexicon.new(),
-  numbers: List<u32> = [],  // for each text, a count and then the number of each word
+  numbers: List<u32> = [],  // for each text, the number of each word and then a 0
   first_memo: Size = 1,     // the memo for the start of `numbers`. A lower one is out of date.
   spelling: Buffer = Buffer.new(),
   words: Words = Words.new(),
@@ -35,8 +35,8 @@ fn Names.learn(edit self, edit heap: Heap, text: Size) -> Size {
   texts.add_to(heap, text, edit @spelling)
   @words.split(@spelling.bytes())
   start = @numbers.size
-  @numbers.push(u32(@words.all.size))
   for word in @words.all { @numbers.push(@lexicon.add(@words, word)) }
+  @numbers.push(0)
   texts.set_words_memo(edit heap, text, @first_memo + start)
   start
 }
@@ -85,10 +85,15 @@ pub fn Reach.update(
   heap.keep_roots(0)
   heap.push_words(heap.body_of(list) + 1, @count)
   for thing in reverse 0..@count {
-    first_link = @links.size
-    for field in [name_field, words_field] {
-      name = things.get_field(heap, shapes, address_of(heap.roots[thing]), field)
-      if heap.find(name, :text) is some(text) { @add_links(thing, @names.locate(edit heap, text)) }
+    (address, first_link) = (address_of(heap.roots[thing]), @links.size)
+    name = things.get_field(heap, shapes, address, name_field)
+    words = things.get_field(heap, shapes, address, words_field)
+    if heap.find(name, :text) is some(text) {
+      @add_links(thing, first_link, @names.locate(edit heap, text))
+    }
+
+    if heap.find(words, :text) is some(text) {
+      @add_links(thing, first_link, @names.locate(edit heap, text))
     }
 
     @longest_name = max(@longest_name, @links.size - first_link)
@@ -97,13 +102,19 @@ pub fn Reach.update(
   true
 }
 
-inline fn Reach.add_links(edit self, thing: Size, start: Size) {
+// The thing's own links start at `first_link`, and it only gets one for each word.
+inline fn Reach.add_links(edit self, thing: Size, first_link: Size, start: Size) {
   if @first_links.size < @names.lexicon.limit() { @first_links.grow_to(@names.lexicon.limit(), 0) }
-  for word in @names.numbers[start + 1..start + 1 + @names.numbers[start]] {
+  var at = start
+  loop {
+    word = @names.numbers[at]
+    if word == 0 { return }
+    at += 1
     next = @first_links[word]
-    if next != 0 and @links[next].thing == thing { continue }
-    @first_links[word] = @links.size
-    @links.push(Link { word, thing, next })
+    if next < first_link {
+      @first_links[word] = @links.size
+      @links.push(Link { word, thing, next })
+    }
   }
 }
 
