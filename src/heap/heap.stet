@@ -140,8 +140,20 @@ inline fn Heap.update_roots(edit self, update: fn(edit Heap, Value) -> Value) {
 // The roots are used as a stack.
 pub fn Heap.push(edit self, value: Value) { @roots.push(value) }
 
-pub fn Heap.push_words(edit self, start: Size, count: Size) {
-  @roots.extend(@words[start..start + count])
+pub inline fn Heap.push_words(edit self, start: Size, count: Size) { @roots.extend(@words[start..start + count]) }
+
+// Moves the last few roots to the first few registers.
+pub inline fn Heap.pop_registers(edit self, count: Size) {
+  require count <= @statics.start
+
+  first = @roots.size - count
+  if count > 4 {
+    @words[..count].copy_from(@roots[first..])
+  } else {
+    for register in 0..count { @words[register] = @roots[first + register] }
+  }
+
+  @roots.truncate(first)
 }
 
 pub fn Heap.pop(edit self) -> ignorable Value { @roots.pop() else panic("each pop has its push") }

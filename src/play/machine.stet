@@ -107,7 +107,7 @@ pub fn Machine.unwind(edit self, root_count: Size) {
 
 // Runs the routine at `entry`, whose arguments are on top of the roots. Returns none if it passes.
 pub fn Machine.run(edit self, entry: Step, argument_count: Size = 0) -> Value? {
-  @restore_registers(argument_count)
+  @heap.pop_registers(argument_count)
   var next = Int(entry)
   loop {
     at = @run_quickly(next)
@@ -117,7 +117,7 @@ pub fn Machine.run(edit self, entry: Step, argument_count: Size = 0) -> Value? {
         if @depth + levels > max_call_depth { fail @mistake(at, "calls are nested too deeply") }
         @callers.push(Caller { next, saved_registers: to, depth: @depth })
         @depth += levels
-        for register in 0..to { @heap.push(@cell(register)) }
+        @heap.push_words(0, to)
         for index in 0..count { @heap.set_register(index, @cell(to + index)) }
         next = @program.functions[function]
       }
@@ -129,7 +129,7 @@ pub fn Machine.run(edit self, entry: Step, argument_count: Size = 0) -> Value? {
           return answer
         }
 
-        @restore_registers(caller.saved_registers)
+        @heap.pop_registers(caller.saved_registers)
         @heap.set_register(caller.saved_registers, answer)
         (next, @depth) = (caller.next, caller.depth)
       }
@@ -152,10 +152,6 @@ pub fn Machine.run(edit self, entry: Step, argument_count: Size = 0) -> Value? {
 
 fn Machine.mistake(self, at: Size, message: Str) -> Mistake {
   Mistake { line: @program.contexts[at].line, message }
-}
-
-inline fn Machine.restore_registers(edit self, count: Size) {
-  for register in reverse 0..count { @heap.set_register(register, @heap.pop()) }
 }
 
 // Does any case of an instruction that doesn't jump, and reports what's wrong with one that does.
