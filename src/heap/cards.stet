@@ -9,6 +9,10 @@ pub const card_size = 8
 
 // There's one bit for each card, so that the table stays in the processor's cache.
 pub type Cards { marks: List<u64>, pub readonly queue: List<Size> }
+  // A minor collection is told of every marked card.
+  claim every card: Size {
+    if is_set(@marks, card) { @queue.has(card) }
+  }
 
 const words_per_block = 64 * card_size
 
@@ -18,17 +22,27 @@ pub fn Cards.new(words: Size) -> Cards {
 }
 
 // Makes the table large enough for a heap of this many words.
-pub fn Cards.cover(edit self, words: Size) { @marks.grow_to(words.ceil_div(words_per_block), 0) }
+pub fn Cards.cover(edit self, words: Size) {
+  claim every address: Address { @is_marked(address) == (old self).is_marked(address) }
+
+  @marks.grow_to(words.ceil_div(words_per_block), 0)
+}
 
 fn bit_of(card: Size) -> u64 { u64(1) << (card % 64) }
 
-pub fn Cards.is_marked(self, address: Address) -> Bool {
-  card = address / card_size
-  @marks.get(card / 64) is some(block) and (block & bit_of(card)) != 0
+fn is_set(marks: [u64], card: Size) -> Bool {
+  marks.get(card / 64) is some(block) and (block & bit_of(card)) != 0
 }
+
+pub fn Cards.is_marked(self, address: Address) -> Bool { is_set(@marks, address / card_size) }
 
 // Marks the card that the address is on.
 pub inline fn Cards.mark(edit self, address: Address) {
+  claim @is_marked(address)
+  claim every other: Address {
+    if (old self).is_marked(other) { @is_marked(other) }
+  }
+
   card = address / card_size
   if (@marks[card / 64] & bit_of(card)) != 0 { return }
   @marks[card / 64] |= bit_of(card)
@@ -37,6 +51,10 @@ pub inline fn Cards.mark(edit self, address: Address) {
 
 // Clears every mark, and returns the numbers of the cards that had one.
 pub fn Cards.take_marked(edit self) -> List<Size> {
+  claim every address: Address {
+    if (old self).is_marked(address) { result.has(address / card_size) }
+  }
+
   for card in @queue { @marks[card / 64] = 0 }
   @queue.take()
 }

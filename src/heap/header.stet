@@ -25,9 +25,9 @@ const stub_bit = 1 << 17
 const length_shift = 20
 
 pub inline fn Header.new(field_count: Length, length: Length) -> Header {
-  tested claim result.length() == length and result.age() == 0 and not result.is_stub()
-  tested claim field_count <= result.field_count() <= field_count + field_count / 32
-  tested claim result.word().address() is none
+  claim result.length() == length and result.age() == 0 and not result.is_stub()
+  claim field_count <= result.field_count() <= field_count + field_count / 32
+  claim result.word().address() is none
 
   code = if field_count < 128 { u64(field_count) } else { rounded_code(field_count) }
   Header { bits: code | (u64(length) << length_shift) }

@@ -140,7 +140,9 @@ inline fn Heap.update_roots(edit self, update: fn(edit Heap, Value) -> Value) {
 // The roots are used as a stack.
 pub fn Heap.push(edit self, value: Value) { @roots.push(value) }
 
-pub inline fn Heap.push_words(edit self, start: Size, count: Size) { @roots.extend(@words[start..start + count]) }
+pub inline fn Heap.push_words(edit self, start: Size, count: Size) {
+  @roots.extend(@words[start..start + count])
+}
 
 // Moves the last few roots to the first few registers.
 pub inline fn Heap.pop_registers(edit self, count: Size) {

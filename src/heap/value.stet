@@ -39,15 +39,15 @@ pub fn Value.of_truth(truth: Bool) -> Value {
 }
 
 pub fn Value.of_object(address: Address, kind: Kind) -> Value {
-  tested claim result.address() == address and result.kind() == kind and result.number() is none
+  claim result.address() == address and result.kind() == kind and result.number() is none
 
   Value { word: first_pointer + address * 4 + Int(kind) }
 }
 
 // For a word that the runtime itself keeps in the heap, such as a header or a part of a text.
 pub fn Value.of_bits(bits: u64) -> Value {
-  tested claim result.bits() == bits
-  tested claim (result.address() is none) == (bits >> 56 != 0xC0)
+  claim result.bits() == bits
+  claim (result.address() is none) == (bits >> 56 != 0xC0)
 
   Value { word: Int.wrap(bits) }
 }
@@ -63,14 +63,14 @@ spec fn Value.is_storys(self) -> Bool {
 }
 
 pub inline fn Value.as_number(self) -> Int? {
-  tested claim if @is_storys() { result == @number() }
+  claim if @is_storys() { result == @number() }
 
   if @word >= -max_number { @word } else { none }
 }
 
 // Returns none unless the sum is a number, which it can only be if both of these are.
 pub inline fn Value.plus(self, other: Value) -> Value? {
-  tested claim if @is_storys() and other.is_storys() {
+  claim if @is_storys() and other.is_storys() {
     result?.word
       == if @number() is some(a) and other.number() is some(b) { Number.of(a + b) } else { none }
   }
@@ -97,7 +97,7 @@ pub fn Value.kind(self) -> Kind? {
 // Returns the address, if this points below the limit to an object of that kind. The rotation takes
 // any other kind to the top of the word, so one comparison makes all of those tests.
 pub inline fn Value.address_below(self, limit: Size, kind: Kind) -> Size? {
-  tested claim if limit <= 1 << 54 {
+  claim if limit <= 1 << 54 {
     result == if @kind() == kind and @address() is some(at) and at < limit { at } else { none }
   }
 
@@ -106,7 +106,7 @@ pub inline fn Value.address_below(self, limit: Size, kind: Kind) -> Size? {
 }
 
 pub fn Value.points_below(self, limit: Address) -> Bool {
-  tested claim result == (@address() is some(address) and address < limit)
+  claim result == (@address() is some(address) and address < limit)
 
   @offset() < u64(limit * 4)
 }
