@@ -130,12 +130,7 @@ pub inline fn Heap.set_register(edit self, register: Size, value: Value) {
 // Says how many registers the next collection has to keep.
 pub inline fn Heap.use_registers(edit self, count: Size) { @live_registers = count }
 
-// Replaces each value that's in a root or a register.
-inline fn Heap.update_roots(edit self, update: fn(edit Heap, Value) -> Value) {
-  @words[@live_registers..@statics.start].fill(nothing)
-  for register in 0..@live_registers { @words[register] = update(edit self, @words[register]) }
-  for index in 0..@roots.size { @roots[index] = update(edit self, @roots[index]) }
-}
+fn Heap.clear_unused_registers(edit self) { @words[@live_registers..@statics.start].fill(nothing) }
 
 // The roots are used as a stack.
 pub fn Heap.push(edit self, value: Value) { @roots.push(value) }
@@ -252,10 +247,10 @@ fn Heap.make_room(edit self, size: Size) -> Address {
   // Only the new words, which hold leftovers until the caller fills them, may be unsound.
   claim if (old self).is_sound() {
     @is_laid_out()
-      and if result + size <= @old_space.start {
+      and if @statics.end <= result and result + size <= @old_space.start {
         @is_covered_below(@old_space.top)
       } else {
-        @is_covered_below(result) and result + size == @old_space.top
+        @old_space.start <= result and @is_covered_below(result) and result + size == @old_space.top
       }
   }
 
@@ -367,20 +362,31 @@ fn Heap.is_young(self, value: Value) -> Bool { value.points_below(@old_space.sta
 
 // The claims in this module are written in these terms, which are never compiled.
 
-// Every pointer from an old object to a young one lies on a marked card.
+// Every pointer from an old object or a static to a young object lies on a marked card.
 pub spec fn Heap.is_sound(self) -> Bool { @is_laid_out() and @is_covered_below(@old_space.top) }
 
 spec fn Heap.is_laid_out(self) -> Bool {
-  @nursery.end <= @old_space.start
-    and @survivors.end <= @old_space.start
-    and @spare.end <= @old_space.start
+  @is_among_young(@nursery)
+    and @is_among_young(@survivors)
+    and @is_among_young(@spare)
+    and @statics.start <= @statics.end
     and @old_space.start <= @old_space.top
-    and @statics.end <= @nursery.start
+    and @nursery.start + @settings.nursery_size == @nursery.end
+    and @quick_end <= @old_space.start
 }
 
-// If the word here points to a young object, its card is marked.
+spec fn Heap.is_among_young(self, space: Space) -> Bool {
+  @statics.end <= space.start <= space.top and space.end <= @old_space.start
+}
+
+spec fn Heap.needs_card(self, address: Int) -> Bool {
+  @statics.start <= address < @statics.end or address >= @old_space.start
+}
+
+// If this is an old word or a static, and points to a young object, its card is marked.
 spec fn Heap.is_covered(self, address: Address) -> Bool {
-  if @words.get(address) is some(word)
+  if @needs_card(address)
+      and @words.get(address) is some(word)
       and word.address() is some(target)
       and target < @old_space.start {
     @cards.is_marked(address)
@@ -390,5 +396,5 @@ spec fn Heap.is_covered(self, address: Address) -> Bool {
 }
 
 spec fn Heap.is_covered_below(self, end: Address) -> Bool {
-  every address in @old_space.start..end { @is_covered(address) }
+  every address in 0..end { @is_covered(address) }
 }

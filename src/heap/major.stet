@@ -21,9 +21,9 @@ const objects_ahead = 32
 // No stub is marked, since each pointer to one is replaced as it's met.
 fn Heap.mark(edit self) -> LiveWords {
   var live = LiveWords.new(@old_space.top)
-  live.add(0, @statics.end)
-  @update_roots((edit heap, value) => heap.mark_value(edit live, value))
-  for cell in @statics.start..@statics.end { @words[cell] = @mark_value(edit live, @words[cell]) }
+  @clear_unused_registers()
+  for index in 0..@roots.size { @roots[index] = @mark_value(edit live, @roots[index]) }
+  for cell in 0..@statics.end { @words[cell] = @mark_value(edit live, @words[cell]) }
 
   // Fields wait in this ring while their objects are fetched.
   var ring: [Size; objects_ahead] = [0; objects_ahead], entered = 0, left = 0
@@ -69,21 +69,30 @@ inline fn Heap.mark_value(edit self, edit live: LiveWords, value: Value) -> Valu
 // Moves the live old words down, and updates every live pointer to them. The cards are marked
 // afresh as each word lands.
 fn Heap.compact(edit self, live: LiveWords) {
+  claim if (old self).is_laid_out() { @is_sound() and @nursery == old @nursery }
+
   old_start = @old_space.start
   ranks = Ranks.new(live, old_start)
   for edit root in @roots { root = relocate(root, ranks, old_start) }
-
+  for edit value in @words[..@statics.start] { value = relocate(value, ranks, old_start) }
   _ = @cards.take_marked()
-  live.each(0, old_start, from => {
-    value = relocate(@words[from], ranks, old_start)
-    if from < @statics.start { @set_register(from, value) } else { @store(from, value) }
+  for cell in @statics.start..@statics.end {
+    invariant if (old self).is_laid_out() { @is_covered_below(cell) }
+
+    @store(cell, relocate(@words[cell], ranks, old_start))
+  }
+
+  live.each(0, old_start, young => {
+    invariant if (old self).is_laid_out() { @is_covered_below(old_start) }
+
+    @store(young, relocate(@words[young], ranks, old_start))
   })
 
   var top = old_start
   live.each(old_start, @old_space.top, from => {
-    value = @words[from]
-    if @is_young(value) { @cards.mark(top) }
-    @words[top] = relocate(value, ranks, old_start)
+    invariant top >= old_start and if (old self).is_laid_out() { @is_covered_below(top) }
+
+    @store(top, relocate(@words[from], ranks, old_start))
     top += 1
   })
 
