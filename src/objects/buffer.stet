@@ -1,8 +1,6 @@
 // Bytes that are being put together, to be printed or made into a text. There's always room past
 // the end, so a short text can be added as a few whole words, with no loop over its bytes.
 
-import hint
-
 // The number of bytes that may be written beyond those that were asked for.
 pub const slack = 32
 
@@ -30,7 +28,6 @@ pub inline fn Buffer.add_with(edit self, count: Size, write: fn(edit [u8])) {
 fn Buffer.grow(edit self, size: Size) {
   claim @room.size >= size and @size == old @size
 
-  hint.no_inline()
   @room.grow_to(size + size / 4, 0)
 }
 

@@ -2,7 +2,6 @@
 //
 // A function here that takes `edit heap` may allocate. It keeps its own arguments safe, but any
 // other Value that its caller needs afterward has to be in the roots.
-import hint
 import /src/heap/header { Length }
 import /src/heap/heap { Heap, address_of }
 import /src/heap/value { Value }
@@ -60,7 +59,6 @@ pub fn append(edit heap: Heap, list: Value, item: Value) {
 
 // Returns none if either isn't a list, or a collection might be needed.
 pub fn try_concatenate(edit heap: Heap, first: Value, second: Value) -> Value? {
-  hint.no_inline()
   heap.try_concatenate(
     heap.body_at(try heap.find(first, :list)),
     heap.body_at(try heap.find(second, :list)),

@@ -1,8 +1,6 @@
 // A story tends to make the same short texts again and again, such as a thing's name or a player's
 // word. So the latest are kept in a table, and given out again. No story can tell, since texts
 // never change and are compared by their bytes.
-import arrays
-import hint
 import /src/heap/heap { Heap, Settings }
 import /src/heap/value { Value }
 import ./buffer { Buffer }
@@ -32,8 +30,8 @@ pub fn RecentTexts.new(first_cell: Size, settings: Settings) -> RecentTexts {
 pub fn RecentTexts.cell_count(self) -> Size { 2 * @pair_count * (1 + entry_size) }
 
 // From `max_length - n` on, this keeps n bytes.
-const masks: [u8; 2 * max_length] =
-  arrays.filled_by(at => if at < max_length { u8(255) } else { 0 })
+const masks: List<u8> =
+  List.filled_by(2 * max_length, at => if at < max_length { u8(255) } else { 0 })
 
 const factors: [u64; chunk_count] = [
   0x9E37_79B9_7F4A_7C15, 0xD6E8_FEB8_6659_FD93, 0xBF58_476D_1CE4_E5B9, 0x94D0_49BB_1331_11EB,
@@ -55,7 +53,6 @@ pub inline fn RecentTexts.recall(self, heap: Heap, recipe: Recipe) -> Value? {
 
 // Like `try_make`, for the bytes that the recipe gave. It's only noted once its text is made again.
 pub fn RecentTexts.try_make_by(self, edit heap: Heap, recipe: Recipe, bytes: Buffer) -> Value? {
-  hint.no_inline()
   objects = heap.stats.objects
   text = try @try_make(edit heap, bytes)
   if heap.stats.objects == objects and recipe.all(value => value.kind() is none | some(:text)) {

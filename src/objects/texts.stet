@@ -1,6 +1,5 @@
 // Texts in the heap. The header's length counts bytes. The first field is a memo, and each of the
 // others holds eight bytes, with zeros after the last. A text's bytes never change.
-import hint
 import /src/heap/heap { Heap, address_of }
 import /src/heap/value { Value }
 import ./buffer { Buffer, slack }
@@ -18,7 +17,6 @@ pub fn of_buffer(edit heap: Heap, bytes: Buffer) -> Value {
 
 // Returns none if a collection might be needed.
 pub fn try_create(edit heap: Heap, bytes: Buffer) -> Value? {
-  hint.no_inline()
   text = try heap.try_allocate(:text, 1 + chunk_count(bytes.size), bytes.size)
   fill(edit heap, text, bytes)
   text
@@ -55,7 +53,6 @@ pub inline fn add_to(heap: Heap, address: Size, edit out: Buffer) {
 }
 
 fn add_long(heap: Heap, address: Size, edit out: Buffer) {
-  hint.no_inline()
   length = heap.header_at(address).length()
   chunks = heap.words[address + first_chunk..address + first_chunk + chunk_count(length)]
   out.add_with(length, (edit room) => {

@@ -46,7 +46,6 @@ fn Machine.call_builtin(edit self, builtin: Builtin, first: Value, last: Value) 
 // Does the usual cases of the busiest functions. Returns none for the rest, or if a collection
 // might be needed.
 fn Machine.try_builtin(edit self, builtin: Builtin, first: Value, last: Value) -> Value? {
-  hint.no_inline()
   if @heap.find(first, :list) is none { return none }
   if builtin == :has { return Value.of_truth(@find_item(first, last) is not none) }
   if builtin != :join or @heap.find(last, :text) is none { return none }

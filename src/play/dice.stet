@@ -1,6 +1,5 @@
 // A story's random numbers. They're those that `random.Rng.below` gives, but their bits are drawn
 // ahead of time, which lets the machine see what a coming roll will be.
-import hint
 import random
 
 const half = 128
@@ -23,7 +22,6 @@ pub fn Dice.new(seed: Int) -> Dice {
 fn Dice.refill(edit self, start: u8) {
   require start <= half
 
-  hint.no_inline()
   var rng = @rng
   for edit draw in @draws[start..Int(start) + half] { draw = rng.next() }
   @rng = rng
@@ -47,7 +45,6 @@ pub inline fn Dice.below(edit self, sides: Int) -> Int {
 
 // Keeping the draws that this replaces would make some numbers more likely than others.
 fn Dice.without_bias(edit self, first: u64, sides: u64) -> u64 {
-  hint.no_inline()
   var bits = first
   while bits *% sides < (0 -% sides) % sides { bits = @draw() }
   bits

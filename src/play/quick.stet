@@ -11,7 +11,6 @@ const first_field_memo = 2  // plus the field's number
 fn Machine.run_quickly(edit self, start: Size) -> Size {
   require @code.registers <= @heap.register_limit() and @code.cells <= @heap.words.size
 
-  hint.no_inline()
   var at: Int = start
   loop {
     match @code.instructions[at] {

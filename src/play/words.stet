@@ -1,6 +1,5 @@
 // Splits commands and names into words, and numbers the words, without allocating once its lists
 // have grown. The words are those that `patterns.words_of` gives.
-import arrays
 import unicode
 import /src/language/patterns { separators }
 import /src/objects/buffer { Buffer }
@@ -21,8 +20,8 @@ pub type Words {
 
 pub fn Words.new() -> Words { Words {} }
 
-const is_in_word: [u8; 256] = arrays.filled_by(byte => u8(not separators.has(u8(byte))))
-const lower_case: [u8; 256] = arrays.filled_by(byte => u8(byte).lower_ascii())
+const is_in_word: List<u8> = List.filled_by(256, byte => u8(not separators.has(u8(byte))))
+const lower_case: List<u8> = List.filled_by(256, byte => u8(byte).lower_ascii())
 
 // Bytes that aren't UTF-8 become U+FFFD.
 pub fn Words.split(edit self, text: [u8]) {
