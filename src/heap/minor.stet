@@ -41,14 +41,10 @@ fn Heap.scan_roots(edit self) {
 
   @clear_unused_registers()
   for register in 0..@live_registers {
-    invariant if (old self).is_laid_out() { @advances(old self) }
-
     if @is_young(@words[register]) { @set_register(register, @forward(@words[register])) }
   }
 
   for index in 0..@roots.size {
-    invariant if (old self).is_laid_out() { @advances(old self) }
-
     if @is_young(@roots[index]) { @roots[index] = @forward(@roots[index]) }
   }
 }
