@@ -41,6 +41,13 @@ test "a mistake in a turn is reported, and play goes on" with scenarios {
   })
 }
 
+test "a command is echoed as it was written" with scenarios {
+  with_tool(() => {
+    expect run_command("shed", input: "\u{feff}Épée!\n\n").stdout
+      == "A shed.\n\n> Épée!\nI don't understand that.\n\n> \n"
+  })
+}
+
 test "a story that can't be read, compiled or started isn't played" with scenarios {
   with_tool(() => {
     missing = CommandResult { exit_code: 2, stderr: "lantern: \"x\": no such file or folder\n" }

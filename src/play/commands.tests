@@ -59,6 +59,9 @@ test "`on reach` runs once a slot needs it, even in a pattern that can't fit" {
   expect play(story, "put\nput x\nget x") == "put\nreach\nput x\nget x"
 }
 
+expect play(`on "say [what]" { say what }`, "say Supercalifragilistic, É!")
+  == "supercalifragilistic é"
+
 test "a long command isn't split every which way" {
   expect play_with(never_collecting, `on "[a] [b] [c] [d] end" {}`, "word ".repeat(3000))
     == "I don't understand that."

@@ -1,5 +1,7 @@
 import random
-import ./fixtures { evaluate, play, run }
+import /src/language/compiler { compile }
+import ./fixtures { evaluate, never_collecting, play, play_with, run }
+import ./plain { play_plainly }
 
 test run {
   `var a = "x" if a { var b = a + "y" a += b } var c = 1 c -= 3 say "{a} {c}"` => "xxy -2"
@@ -159,6 +161,42 @@ test "a text that's made again shows its holes as they are now" {
     say join(texts, " ")
     `)
     == "a[]0-0 a[]0-0 a[]0-0 b[1]0-0 b[1]0-0 b[1]1-1 b[1]1-1 b[1]1-1"
+}
+
+test "what the inner loop leaves undone is still done, or reported" {
+  expect evaluate("0 - 999999999999999999 - 1") == "line 1: the answer has more than 18 digits"
+  expect evaluate("[] * 2") == "line 1: `*` can't take a list and a number"
+  expect evaluate("[] + nothing") == "line 1: `+` can't take a list and nothing"
+  expect run(`var a = { b: 1 } a["c{1}"] = 2 if a.b or a.d { say 1 } if a.d or not a.b { say 2 }`)
+    == "1"
+}
+
+test "a long list is read and picked from like a short one" {
+  source = `
+    on start {
+      var all = []
+      for n in 1 to 5000 { push(all, n % 2 == 0 and [n] or n) }
+      for n in 4990 to 5000 { say [all[n], all[random(size(all))]] }
+    }
+    `
+  expect play_with(never_collecting, source, "") == play_plainly(source, "")
+}
+
+test "nothing that the machine has finished with keeps a growing chain alive" {
+  // The head of the chain is left in the register that's then the home of `step`.
+  source = `
+    var last = {}
+    fn grow(step) { for n in 1 to 20000 { last.next = { name: "link {n * step}" } last = last.next } }
+    on start { if true { var head = last.next or last } var step = 1 EACH }
+    `.replace(
+    "EACH",
+    each("grow(step)", "for n in 1 to 20000 \{ last.next = \{} last = last.next }"),
+  )
+  var machine =
+    Machine.new(compile(source), Settings { nursery_size: 256, old_size: 4096 }, seed: 1)
+  empty_size = machine.heap.stats.largest_heap
+  machine.start()
+  expect machine.heap.stats.largest_heap == empty_size
 }
 
 test "quit stops the story at once" {
