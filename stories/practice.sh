@@ -1,0 +1,33 @@
+#!/bin/sh
+# Gives the program typical work, so that the compiler can lay its code out to suit. After a large
+# change, take the counts again with: stet build --profile -- stories/practice.sh tmp/main
+set -eu
+
+program=$1
+stories=$(dirname "$0")
+folder=$(mktemp -d)
+trap 'rm -r "$folder"' EXIT
+
+"$stories/wander.sh" 500000 | "$program" "$stories/warren.tale" > /dev/null
+"$stories/manor.sh" story > "$folder/manor"
+"$stories/manor.sh" 500000 | "$program" "$folder/manor" > /dev/null
+"$program" "$stories/lighthouse.tale" "$stories/lighthouse.txt" > /dev/null
+
+# Work that's left out can get slower, so this has what those games don't.
+cat > "$folder/others" <<'STORY'
+fn paths(n) { if n < 2 { return 1 } return paths(n - 1) + paths(n - 2) }
+on start {
+  say paths(29)
+  var tally = {}
+  var log = ""
+  var queue = []
+  for n in 1 to 3000 {
+    tally["key {n % 900}"] = n
+    log += "é{n}"
+    push(queue, split("{number("{n}")} and {size(log)}"))
+  }
+  while size(queue) > 0 { remove(queue, queue[1]) }
+  say size(fields(tally))
+}
+STORY
+"$program" "$folder/others" /dev/null > /dev/null
