@@ -53,7 +53,8 @@ is tried, though what the handler has done so far stays done. If none is left, t
 - **Lists,** such as `[1, "two"]`. The first item is `list[1]`.
 - **Things,** such as `{ name: "lamp", is_lit: false }`. A field is `thing.name` or `thing["name"]`.
   A missing field is `nothing`, and setting one to `nothing` removes it. A thing is shown by its
-  `name`. Fields are searched in order, so keep thousands of values in a list and not in one thing.
+  `name`. A thing with over 64 fields, or with one whose name is only ever given as a text, is
+  searched in order. So keep thousands of values in a list and not in one thing.
 
 Lists and things are shared and not copied, and each is equal only to itself.
 

@@ -23,4 +23,6 @@
 - A line with no words isn't a turn. Bytes in a command that aren't UTF-8 become U+FFFD.
 - The game ends quietly when the commands run out.
 - Memory that a collection frees is reused by the story, but isn't returned to the system.
+- A few thousand short texts, and the things that were last in reach, may be kept for a while after
+  the story has dropped them. A text that's shared isn't counted again in the report.
 - The pauses in the report leave out the time that `--check` takes.

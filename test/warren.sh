@@ -15,7 +15,10 @@ seconds=$(($(date +%s) - started))
 cat stats
 [ "$(grep -c '^> ' expected)" = 100000 ]
 
-# These bounds leave room for a slow, busy machine: the usual figures are 2 s and 400 us.
+# This is the checksum of what the first, untuned lantern printed.
+[ "$(cksum < expected)" = "385604553 10503425" ]
+
+# These bounds leave room for a slow, busy machine: the usual figures are 0.2 s and 150 us.
 median=$(sed -n 's/,//g; s/.*median \([0-9]*\) us.*/\1/p' stats | head -n 1)
 [ "$seconds" -le 30 ] || { echo "it took $seconds s"; exit 1; }
 [ "$median" -le 5000 ] || { echo "the median minor pause was $median us"; exit 1; }

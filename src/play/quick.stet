@@ -1,6 +1,6 @@
-// The machine's inner loop. It does the usual case of the simple instructions, and calls almost
-// nothing, so that its own state can stay in the processor's registers. It stops at the first
-// instruction that needs more, before that has had any effect.
+// The machine's inner loop. It does the usual case of each instruction, and never collects, so the
+// heap's place in memory can stay in the processor's registers. It stops at the first instruction
+// that needs more, before that has had any effect on the story.
 part of machine
 
 // A text's field memo is 0 until it has been looked up, and then one of these.
