@@ -6,7 +6,7 @@ import ./machine { Machine, Quit }
 import ./plain { describe, play_plainly }
 
 // No test's story fills this nursery, so it shows what a story does with no collector at all.
-pub const never_collecting = Settings { nursery_size: 1 << 17, old_size: 1 }
+pub const never_collecting = Settings { nursery_size: 1 << 22, old_size: 1 }
 
 // In the first, objects are soon old. In the second they stay young, and move at every allocation.
 // Two such moves can bring an object back to where it was, which the third avoids. The last two

@@ -212,3 +212,9 @@ test "a small warren plays the same as in the plain version" (seed: u32) {
   commands = List.filled_by(100, _ => author.one_of(moves)).join("\n")
   expect play_with(never_collecting, source, commands) == play_plainly(source, commands)
 }
+
+test "a generated story that allocates far more than most" {
+  set_time_limit(120s)
+  (source, commands) = write_game(3_639_818_849)
+  expect play_with(never_collecting, source, commands) == play_plainly(source, commands)
+}
