@@ -157,8 +157,7 @@ pub fn Heap.pop(edit self) -> ignorable Value { @roots.pop() else panic("each po
 
 pub fn Heap.top(self) -> Value { @roots[@roots.size - 1] }
 
-// Drops all but the first `count` roots.
-pub fn Heap.keep_roots(edit self, count: Size) { @roots.truncate(count) }
+pub fn Heap.clear_roots(edit self) { @roots.clear() }
 
 // Returns a new object whose fields all hold `nothing`.
 pub inline fn Heap.allocate(

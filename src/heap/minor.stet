@@ -15,6 +15,7 @@ fn Heap.collect_minor(edit self) {
 
   started = Clock.monotonic()
   @stats.cards_scanned += @cards.queue.size
+  @stats.roots_scanned += @roots.size + @statics.start
   @stats.ages_used[@promotion_age - 1] += 1
 
   first_promoted = @old_space.top

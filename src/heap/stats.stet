@@ -38,6 +38,7 @@ pub data Stats {
   copied: Int = 0,  // by minor collections, whether promoted or not
   promoted: Int = 0,
   cards_scanned: Int = 0,
+  roots_scanned: Int = 0,  // with the registers, by minor collections
   largest_heap: Int = 0,
 
   // Item i counts the minor collections that ran with a promotion age of i + 1.

@@ -4,7 +4,7 @@
 // other Value that its caller needs afterward has to be in the roots.
 import /src/heap/header { Length }
 import /src/heap/heap { Heap, address_of }
-import /src/heap/value { Value }
+import /src/heap/value { Value, nothing }
 import ./texts
 
 // There's always a field, so that the list can become a stub.
@@ -84,4 +84,11 @@ pub fn remove_at(edit heap: Heap, list: Value, index: Int) {
   last = heap.header_at(body).length() - 1
   heap.close_gap(body + 1 + index, body + 1 + last)
   heap.set_length(body, last)
+}
+
+// Removes every item. This never allocates.
+pub fn clear(edit heap: Heap, list: Value) {
+  body = heap.body_of(list)
+  for offset in 1..heap.header_at(body).length() + 1 { heap.store(body + offset, nothing) }
+  heap.set_length(body, 0)
 }

@@ -1,4 +1,3 @@
-import /src/heap/value { nothing }
 import ./fixtures { restless_heap }
 
 type Step = append(u8) | replace(at: u8, u8) | remove(at: u8)
@@ -32,6 +31,7 @@ test "a removed item is no longer held" {
   var heap = restless_heap()
   heap.push(create(edit heap, 1))
   append(edit heap, heap.top(), heap.top())
-  remove_at(edit heap, heap.top(), 0)
+  if each(true, false) { remove_at(edit heap, heap.top(), 0) } else { clear(edit heap, heap.top()) }
+  expect items(heap, heap.top()).is_empty()
   expect heap.fields(heap.top()) == [nothing]
 }

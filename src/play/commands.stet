@@ -35,7 +35,10 @@ pub type Parser {
 }
 
 pub fn Parser.new(machine: Machine, name_memory: Size = usual_memory) -> Parser {
-  Parser { grammar: Grammar.new(machine.story, machine.program), reach: Reach.new(name_memory) }
+  Parser {
+    grammar: Grammar.new(machine.story, machine.program),
+    reach: Reach.new(machine.reach_cell, name_memory),
+  }
 }
 
 // A line with no words isn't a turn. After a mistake, the next turn can still be taken.
@@ -46,10 +49,10 @@ pub fn Parser.take_turn(edit self, edit machine: Machine, command: [u8]) {
   // Things that were once within reach mustn't be kept alive for that alone.
   if @collections != machine.heap.stats.collections {
     @collections = machine.heap.stats.collections
-    @reach.clear()
+    @reach.clear(edit machine.heap)
   }
 
-  machine.unwind(@reach.count)
+  machine.unwind()
   if @obey(edit machine) {
     _ = machine.run_hook(:turn)
   } else {
@@ -214,7 +217,7 @@ fn Parser.look_around(edit self, edit machine: Machine) {
 fn Parser.run_handler(edit self, edit machine: Machine, entry: Step, slot_count: Size) -> Outcome {
   for binding in @bindings[..slot_count] {
     argument = match binding {
-      :thing(index) => machine.heap.roots[index]
+      :thing(index) => @reach.things(machine.heap)[index]
       :words(start, end) => {
         @phrase.clear()
         for index, word in @words.all[start..end] {

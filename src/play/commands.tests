@@ -1,3 +1,5 @@
+import /src/heap/heap { Settings }
+import /src/language/compiler { compile }
 import ./fixtures { never_collecting, play, play_with }
 
 const pantry = `
@@ -65,6 +67,37 @@ expect play(`on "say [what]" { say what }`, "say Supercalifragilistic, É!")
 test "a long command isn't split every which way" {
   expect play_with(never_collecting, `on "[a] [b] [c] [d] end" {}`, "word ".repeat(3000))
     == "I don't understand that."
+}
+
+// Returns the roots, cards and words that each minor collection visits, once the world is old.
+fn work_of_rubbing(stone_count: Int, reach: Str) -> (Int, Int, Int) {
+  source = `
+    var stones = []
+    on start { for n in 1 to COUNT { push(stones, { name: "stone" }) } }
+    on reach { return REACH }
+    on "rub <it>" { for n in 1 to 300 { var dust = [n, n] } }
+    `
+  story = compile(source.replace("COUNT", "{stone_count}").replace("REACH", reach))
+  var machine = Machine.new(story, Settings { nursery_size: 256 }, seed: 1)
+  var parser = Parser.new(machine)
+  machine.start()
+  for _ in 0..10 { parser.take_turn(edit machine, "rub stone") }
+  before = machine.heap.stats
+  for _ in 0..10 { parser.take_turn(edit machine, "rub stone") }
+  after = machine.heap.stats
+  pauses = after.minor.count() - before.minor.count()
+  expect pauses >= 30
+  (
+    (after.roots_scanned - before.roots_scanned).ceil_div(pauses),
+    (after.cards_scanned - before.cards_scanned).ceil_div(pauses),
+    (after.copied - before.copied).ceil_div(pauses),
+  )
+}
+
+test "a minor collection's work doesn't grow with the old things in reach" {
+  reach = each("stones", `[{ name: "new stone" }] + stones`)
+  (small, large) = (work_of_rubbing(300, reach), work_of_rubbing(5000, reach))
+  expect large.0 == small.0 and large.1 <= small.1 and large.2 <= small.2
 }
 
 table Word | text: Str {

@@ -33,8 +33,9 @@ pub type Machine {
   code: Code,
   pub heap: Heap,
   pub readonly shapes: Shapes,
-  pub output: Buffer,           // what the story has said, as UTF-8
-  pub readonly renamings: Int,  // how often a thing's `name` or `words` has been set
+  pub output: Buffer,             // what the story has said, as UTF-8
+  pub readonly renamings: Int,    // how often a thing's `name` or `words` has been set
+  pub readonly reach_cell: Size,  // a static that holds a list for the command parser
   dice: Dice,
   callers: List<Caller>,
   depth: Int,  // the number of calls that are running, with those that were inlined
@@ -50,8 +51,12 @@ pub fn Machine.new(take story: Story, settings: Settings, seed: Int) -> Machine 
   recent_texts = RecentTexts.new(program.constant_cell(program.constants.size), settings)
   var heap = Heap.new(settings, Cells {
     ..cells,
-    static_count: cells.static_count + recent_texts.cell_count(),
+    static_count: cells.static_count + recent_texts.cell_count() + 1,
   })
+
+  reach_cell = recent_texts.first_cell + recent_texts.cell_count()
+  in_reach = lists.create(edit heap, 0)
+  heap.store(reach_cell, in_reach)
 
   for index, value in program.constants { heap.store(program.constant_cell(index), value) }
   for id, text in story.texts {
@@ -72,6 +77,7 @@ pub fn Machine.new(take story: Story, settings: Settings, seed: Int) -> Machine 
     shapes,
     output: Buffer.new(),
     renamings: 0,
+    reach_cell,
     dice: Dice.new(seed),
     callers: [],
     depth: 0,
@@ -96,9 +102,9 @@ pub fn Machine.start(edit self) {
 // Returns none if the story has no such hook.
 pub fn Machine.run_hook(edit self, hook: Hook) -> Value? { @run(try @program.hooks[Int(hook)]) }
 
-// Forgets the calls that a mistake cut short, and all but the first few roots.
-pub fn Machine.unwind(edit self, root_count: Size) {
-  @heap.keep_roots(root_count)
+// Forgets the calls that a mistake cut short, and the values that they held.
+pub fn Machine.unwind(edit self) {
+  @heap.clear_roots()
   @heap.use_registers(0)
   @callers.clear()
   @depth = 0

@@ -44,12 +44,12 @@ fn Names.learn(edit self, edit heap: Heap, text: Size) -> Size {
 // One word of one thing. `next` is the link for the next thing that has the word, or 0.
 pub data Link { word: u32, thing: Size, next: Size }
 
-// The things themselves are at the bottom of the heap's roots, and are known here by their
-// positions.
+// The things themselves are in a list in the heap, and are known here by their positions. That's
+// under the write barrier, so a minor collection doesn't visit the things that are old.
 pub type Reach {
+  cell: Size,  // the static that holds that list
   memory: Size,
   names: Names = Names {},
-  pub readonly count: Size = 0,
   renamings: Int = 0,                   // as the machine had counted them when the index was made
   pub readonly longest_name: Size = 0,  // in words
   // from the last thing back
@@ -57,16 +57,20 @@ pub type Reach {
   first_links: List<Size> = [0],  // for each word
 }
 
-pub fn Reach.new(memory: Size) -> Reach { Reach { memory } }
+// The cell has to hold an empty list.
+pub fn Reach.new(cell: Size, memory: Size) -> Reach { Reach { cell, memory } }
 
-pub fn Reach.clear(edit self) {
+pub inline fn Reach.things(self, heap: Heap) -> [Value] { lists.items(heap, heap.words[@cell]) }
+
+pub fn Reach.clear(edit self, edit heap: Heap) {
+  lists.clear(edit heap, heap.words[@cell])
   for link in @links { @first_links[link.word] = 0 }
   @links.truncate(1)
-  (@count, @longest_name) = (0, 0)
+  @longest_name = 0
 }
 
-// Indexes the list's items, and keeps a copy of them in place of the roots, since the story may
-// change the list. Returns false unless they're all things. This never allocates.
+// Indexes the list's items, and keeps a copy of them, since the story may change the list. Returns
+// false unless they're all things.
 pub fn Reach.update(
   edit self,
   edit heap: Heap,
@@ -74,18 +78,18 @@ pub fn Reach.update(
   list: Value,
   renamings: Int,
 ) -> Bool {
-  if renamings == @renamings and lists.items(heap, list) == heap.roots[..@count] { return true }
-  @clear()
+  if renamings == @renamings and lists.items(heap, list) == @things(heap) { return true }
+  @clear(edit heap)
   if lists.items(heap, list).any(item => heap.find(item, :thing) is none) { return false }
   if @names.numbers.size + @names.lexicon.letter_count() > @memory {
     @names = Names { first_memo: @names.first_memo + @names.numbers.size }
   }
 
-  (@count, @renamings) = (lists.items(heap, list).size, renamings)
-  heap.keep_roots(0)
-  heap.push_words(heap.body_of(list) + 1, @count)
-  for thing in reverse 0..@count {
-    (address, first_link) = (address_of(heap.roots[thing]), @links.size)
+  @renamings = renamings
+  @keep_copy(edit heap, list)
+  body = heap.body_of(heap.words[@cell])
+  for thing in reverse 0..heap.header_at(body).length() {
+    (address, first_link) = (address_of(heap.words[body + 1 + thing]), @links.size)
     name = things.get_field(heap, shapes, address, name_field)
     words = things.get_field(heap, shapes, address, words_field)
     if heap.find(name, :text) is some(text) {
@@ -100,6 +104,20 @@ pub fn Reach.update(
   }
 
   true
+}
+
+// The same list is used again while it has room. This may allocate.
+fn Reach.keep_copy(self, edit heap: Heap, list: Value) {
+  count = lists.items(heap, list).size
+  heap.push(list)
+  if heap.fields(heap.words[@cell]).size < count {
+    larger = lists.create(edit heap, count + count / 2)
+    heap.store(@cell, larger)
+  }
+
+  body = heap.body_of(heap.words[@cell])
+  heap.set_length(body, count)
+  heap.copy_words(heap.body_of(heap.pop()) + 1, body + 1, count)
 }
 
 // The thing's own links start at `first_link`, and it only gets one for each word.

@@ -1,0 +1,16 @@
+#!/bin/sh
+# A minor pause stays short in a world of a million things, all of them within reach.
+set -eu
+
+cat > story <<'STORY'
+var stones = []
+on start { for n in 1 to 1000000 { push(stones, { name: "stone" }) } }
+on reach { return stones }
+on "rub <it>" { for n in 1 to 1000000 { var dust = [n, n] } }
+STORY
+yes "rub stone" | head -n 20 | "$PROGRAM" story --stats > /dev/null 2> stats
+cat stats
+
+# The usual figure is under 1 us. Just to read a word for each thing takes several hundred.
+median=$(sed -n 's/,//g; s/.*median \([0-9]*\) us.*/\1/p' stats | head -n 1)
+[ "$median" -le 50 ] || { echo "the median minor pause was $median us"; exit 1; }
