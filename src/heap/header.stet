@@ -26,8 +26,8 @@ const length_shift = 20
 
 pub inline fn Header.new(field_count: Length, length: Length) -> Header {
   claim result.length() == length and result.age() == 0 and not result.is_stub()
-  claim field_count <= result.field_count() <= field_count + field_count / 32
-  claim result.word().address() is none
+  claim field_count <= result.capacity() <= field_count + field_count / 32
+  claim result.is_valid()
 
   code = if field_count < 128 { u64(field_count) } else { rounded_code(field_count) }
   Header { bits: code | (u64(length) << length_shift) }
@@ -40,11 +40,28 @@ fn rounded_code(field_count: Length) -> u64 {
   u64(((field_count - 1) >> shift) + 1 + shift * 128)
 }
 
-pub fn Header.of_word(word: Value) -> Header { Header { bits: word.bits() } }
+pub fn Header.of_word(word: Value) -> Header {
+  claim result.word() == word
 
-pub fn Header.word(self) -> Value { Value.of_bits(@bits) }
+  Header { bits: word.bits() }
+}
+
+pub fn Header.word(self) -> Value {
+  claim Header.of_word(result) == self
+  claim if @is_valid() { result.address() is none }
+
+  Value.of_bits(@bits)
+}
+
+// Any word can be read as a Header. This is true of every one that the other functions here make.
+pub spec fn Header.is_valid(self) -> Bool { @bits < 1 << 63 }
+
+// The number of fields, for claims to use.
+pub spec fn Header.capacity(self) -> Int { Int(@bits & 127) << Int((@bits >> 7) & 63) }
 
 pub inline fn Header.field_count(self) -> Size {
+  claim result == @capacity()
+
   code = Int(@bits & ((1 << age_shift) - 1))
   if code < 128 { code } else { (code % 128) << (code / 128) }
 }
@@ -58,13 +75,24 @@ pub fn Header.length(self) -> Size { Int(@bits >> length_shift) }
 
 pub fn Header.is_stub(self) -> Bool { (@bits & stub_bit) != 0 }
 
-pub fn Header.as_stub(self) -> Header { Header { bits: @with_length(0).bits | stub_bit } }
+pub fn Header.as_stub(self) -> Header {
+  claim result.is_stub() and result.length() == 0 and result.age() == @age()
+  claim result.capacity() == @capacity() and if @is_valid() { result.is_valid() }
+
+  Header { bits: @with_length(0).bits | stub_bit }
+}
 
 pub fn Header.with_age(self, age: Age) -> Header {
+  claim result.age() == age and result.length() == @length() and result.is_stub() == @is_stub()
+  claim result.capacity() == @capacity() and if @is_valid() { result.is_valid() }
+
   Header { bits: (@bits & ~(u64(max_age) << age_shift)) | (u64(age) << age_shift) }
 }
 
 pub fn Header.with_length(self, length: Length) -> Header {
+  claim result.length() == length and result.age() == @age() and result.is_stub() == @is_stub()
+  claim result.capacity() == @capacity() and if @is_valid() { result.is_valid() }
+
   Header { bits: (@bits & ((1 << length_shift) - 1)) | (u64(length) << length_shift) }
 }
 

@@ -113,6 +113,9 @@ pub fn Value.points_below(self, limit: Address) -> Bool {
 
 // Returns the pointer for this one's object, once that has been moved.
 pub fn Value.moved_to(self, address: Address) -> Value {
+  claim result.address() == address
+  claim if @kind() is some(kind) { result == Value.of_object(address, kind) }
+
   Value { word: first_pointer + address * 4 + (@word & 3) }
 }
 
