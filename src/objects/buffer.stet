@@ -63,6 +63,9 @@ pub fn Buffer.add_number(edit self, number: Int) {
 // Returns the eight bytes from `start` on as a word, with zeros for any from `end` on.
 pub inline fn Buffer.word_at(self, start: Size, end: Size) -> u64 {
   require start < end
+  claim if end <= @size {
+    result >> 56 == if start + 7 < end { @bytes()[start + 7] } else { 0 }
+  }
 
   count = min(end - start, 8)
   @room.load_le64(start) & (u64.max_value() >> (64 - count * 8))

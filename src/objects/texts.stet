@@ -10,6 +10,8 @@ fn chunk_count(length: Size) -> Size { (length + 7) / 8 }
 
 // The bytes have to be UTF-8, or they might be taken for a pointer.
 pub fn of_buffer(edit heap: Heap, bytes: Buffer) -> Value {
+  claim if is_utf8(bytes.bytes()) { has_no_pointer(heap, result, bytes.size) }
+
   text = heap.allocate(:text, 1 + chunk_count(bytes.size), bytes.size)
   fill(edit heap, text, bytes)
   text
@@ -17,20 +19,38 @@ pub fn of_buffer(edit heap: Heap, bytes: Buffer) -> Value {
 
 // Returns none if a collection might be needed.
 pub fn try_create(edit heap: Heap, bytes: Buffer) -> Value? {
+  claim if is_utf8(bytes.bytes()) and result is some(text) {
+    has_no_pointer(heap, text, bytes.size)
+  }
+
   text = try heap.try_allocate(:text, 1 + chunk_count(bytes.size), bytes.size)
   fill(edit heap, text, bytes)
   text
 }
 
+// Neither the text's memo nor any word of its bytes can be taken for a pointer.
+spec fn has_no_pointer(heap: Heap, text: Value, length: Int) -> Bool {
+  text.address() is some(address)
+    and every at in address + 1..address + first_chunk + (length + 7) / 8 {
+      heap.words.get(at) is some(word) and word.address() is none
+    }
+}
+
 inline fn fill(edit heap: Heap, text: Value, bytes: Buffer) {
+  claim if is_utf8(bytes.bytes()) { has_no_pointer(heap, text, bytes.size) }
+
   address = address_of(text)
   heap.store(address + 1, Value.of_number(0))
   for index in 0..chunk_count(bytes.size) {
+    invariant if is_utf8(bytes.bytes()) { has_no_pointer(heap, text, index * 8) }
+
     heap.store(address + first_chunk + index, Value.of_bits(bytes.word_at(index * 8, bytes.size)))
   }
 }
 
 pub fn create(edit heap: Heap, content: Str) -> Value {
+  claim has_no_pointer(heap, result, content.size)
+
   var buffer = Buffer.new()
   buffer.add(content)
   of_buffer(edit heap, buffer)
