@@ -13,6 +13,11 @@ pub type Cards { marks: List<u64>, pub readonly queue: List<Size> }
   claim every card: Size {
     if is_set(@marks, card) { @queue.has(card) }
   }
+  // It's told of each only once, since it mustn't scan a word twice.
+  claim every card in @queue { is_set(@marks, card) }
+  claim every later in 0..@queue.size {
+    every index in 0..later { @queue[index] != @queue[later] }
+  }
 
 const words_per_block = 64 * card_size
 
@@ -39,6 +44,7 @@ pub fn Cards.is_marked(self, address: Address) -> Bool { is_set(@marks, address 
 // Marks the card that the address is on.
 pub inline fn Cards.mark(edit self, address: Address) {
   claim @is_marked(address)
+  claim every card in @queue { card == address / card_size or (old @queue).has(card) }
   claim every other: Address {
     if (old self).is_marked(other) { @is_marked(other) }
   }
@@ -51,6 +57,7 @@ pub inline fn Cards.mark(edit self, address: Address) {
 
 // Clears every mark, and returns the numbers of the cards that had one.
 pub fn Cards.take_marked(edit self) -> List<Size> {
+  claim result == old @queue and @queue.is_empty()
   claim every address: Address {
     if (old self).is_marked(address) { result.has(address / card_size) }
   }

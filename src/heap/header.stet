@@ -57,7 +57,13 @@ pub fn Header.word(self) -> Value {
 pub spec fn Header.is_valid(self) -> Bool { @bits < 1 << 63 }
 
 // The number of fields, for claims to use.
-pub spec fn Header.capacity(self) -> Int { Int(@bits & 127) << Int((@bits >> 7) & 63) }
+pub spec fn Header.capacity(self) -> Int {
+  opaque
+
+  claim result >= 0
+
+  Int(@bits & 127) << Int((@bits >> 7) & 63)
+}
 
 pub inline fn Header.field_count(self) -> Size {
   claim result == @capacity()

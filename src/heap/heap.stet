@@ -8,9 +8,12 @@
 // The registers and the statics are cells, which hold values and never move. Every collection
 // visits the registers. The statics are under the write barrier, so a minor collection only visits
 // those that have changed, however many there are.
-part minor, major, audit
+part minor, major, audit, keeping, proofs/copying, proofs/minor
 
 import ./cards { Cards, card_size }
+import ./graph {
+  Graph, Moves, becomes, is_faithful, is_like, is_pointer, keeps_apart, moves_of, start_of,
+}
 import ./header { Header, Length, max_age }
 import ./live_words { LiveWords, Ranks, block_size }
 import ./stats { Stats }
@@ -76,6 +79,11 @@ pub type Heap {
   promotion_age: PromotionAge,
   survived: Survivors,  // in the latest minor collection
   pub readonly stats: Stats,
+
+  // These are only for proofs, and take no memory or time.
+  objects: ProofOnly<SpecSet<Value>> = proof_only(SpecSet()),  // all that haven't been freed
+  moves: ProofOnly<Moves> = proof_only(SpecMap()),             // of the latest collection
+  earlier: ProofOnly<Graph> = proof_only(Graph {}),            // as that found it
 }
   // A new heap is sound, and nothing that its user does can spoil that.
   claim every pub method {
@@ -87,7 +95,7 @@ pub type Heap {
 fn promotion_reserve(settings: Settings) -> Size { 2 * settings.nursery_size + card_size }
 
 pub fn Heap.new(settings: Settings, cells: Cells = Cells {}) -> Heap {
-  claim result.is_sound()
+  claim result.is_sound() and result.is_well_formed()
 
   survivor_size = settings.nursery_size / 2
 

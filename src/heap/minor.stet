@@ -13,6 +13,9 @@ fn Heap.collect_minor(edit self) {
     @is_sound() and @nursery.top == @nursery.start and @nursery.end == old @nursery.end
   }
 
+  // Nothing that can be reached is lost or altered.
+  claim if (old self).is_well_formed() { @keeps(old self) and @is_well_formed() }
+
   started = Clock.monotonic()
   @stats.cards_scanned += @cards.queue.size
   @stats.roots_scanned += @roots.size + @statics.start
@@ -20,9 +23,7 @@ fn Heap.collect_minor(edit self) {
 
   first_promoted = @old_space.top
   @survived.fill(0)
-  @scan_cards()
-  @scan_roots()
-  @scan_pending()
+  @copy_survivors()
 
   @nursery.top = @nursery.start
   swap(edit @survivors, edit @spare)
@@ -37,16 +38,59 @@ fn Heap.collect_minor(edit self) {
   @stats.minor.add(Clock.monotonic() - started)
 }
 
+inline fn Heap.copy_survivors(edit self) {
+  claim if (old self).is_sound() { @follows(old self) and @is_covered_below(@old_space.top) }
+  claim if (old self).is_well_formed() { @keeps(old self) and @has_only_copies() }
+
+  @earlier = proof_only(@graph())
+  @objects = proof_only(@objects.filter(object => start_of(object) >= @old_space.start))
+  @moves = proof_only(moves_of(@objects.keys(), object => object))
+  proof if (old self).is_well_formed() { copying_begins(old self, self) }
+  @scan_cards()
+  spec carded = self
+  @scan_roots()
+  spec rooted = self
+  @scan_pending()
+  proof if (old self).is_well_formed() {
+    prove carded.can_scan_roots()
+    copying_ends(carded, rooted, self)
+  }
+}
+
 fn Heap.scan_roots(edit self) {
   claim if (old self).is_laid_out() { @advances(old self) }
+  claim if (old self).can_scan_roots() {
+    @has_scanned_roots(old self, @live_registers, @roots.size)
+  }
 
   @clear_unused_registers()
+  proof if (old self).can_scan_roots() { registers_are_ignored(old self, self) }
   for register in 0..@live_registers {
-    if @is_young(@words[register]) { @set_register(register, @forward(@words[register])) }
+    invariant if (old self).can_scan_roots() { @has_scanned_roots(old self, register, 0) }
+
+    if @is_young(@words[register]) {
+      moved = @forward(@words[register])
+      spec then = self
+      @set_register(register, moved)
+      proof if (old self).can_scan_roots() { registers_are_ignored(then, self) }
+    }
   }
 
   for index in 0..@roots.size {
-    if @is_young(@roots[index]) { @roots[index] = @forward(@roots[index]) }
+    invariant if (old self).can_scan_roots() {
+      @has_scanned_roots(old self, @live_registers, index)
+    }
+
+    if @is_young(@roots[index]) {
+      prove if (old self).can_scan_roots() {
+        @roots[index] == (old @roots)[index] and @is_stale(@roots[index])
+      }
+
+      moved = @forward(@roots[index])
+      spec then = self
+      @roots[index] = moved
+      proof if (old self).can_scan_roots() { registers_are_ignored(then, self) }
+    }
   }
 }
 
@@ -54,6 +98,7 @@ fn Heap.scan_roots(edit self) {
 // copy a copy.
 fn Heap.scan_cards(edit self) {
   claim if (old self).is_sound() { @follows(old self) and @is_on_track() }
+  claim if (old self).can_scan_cards() { @has_scanned_cards(old self) and @has_no_stale_word() }
 
   end = @old_space.top
   marked = @cards.take_marked()
@@ -64,11 +109,14 @@ fn Heap.scan_cards(edit self) {
       }
     }
 
+    invariant if (old self).can_scan_cards() { @has_cards_left(old self, marked[done..], 0, 0) }
+
     if marked.get(done + cards_ahead) is some(later) {
       @words.prefetch(later * card_size)
       @words.prefetch(later * card_size + card_size - 1)
     }
 
+    prove not marked[done + 1..].has(card)
     start = card * card_size
     var young = @young_words(start)
     while young != 0 {
@@ -83,13 +131,39 @@ fn Heap.scan_cards(edit self) {
         }
       }
 
+      invariant if (old self).can_scan_cards() {
+        @has_cards_left(old self, marked[done + 1..], card, young)
+      }
+
       address = start + young.trailing_zeros()
       if address >= end { break }
-      @scan_word(address)
-      if not @pending.is_empty() { @scan_pending() }
+      spec then = self
+      proof if (old self).can_scan_cards() {
+        next_word_is_stale(old self, self, marked[done + 1..], card, young)
+      }
+
+      @scan_deeply(address)
+      proof if (old self).can_scan_cards() {
+        word_is_done(old self, then, self, marked[done + 1..], card, young)
+      }
+
       young &= young - 1
     }
   }
+}
+
+// Scans a word, and then all that it leads to.
+inline fn Heap.scan_deeply(edit self, address: Size) {
+  claim if (old self).is_laid_out() {
+    @advances(old self) and (address >= @old_space.top or @is_attended(address))
+  }
+
+  claim if (old self).can_scan(address) and (old @pending).is_empty() {
+    @has_scanned_deeply(old self, address)
+  }
+
+  @scan_word(address)
+  if not @pending.is_empty() { @scan_pending() }
 }
 
 // Returns a bit for each word of the card that points to a young object.
@@ -107,10 +181,14 @@ inline fn Heap.young_words(self, start: Size) -> u32 {
 
 fn Heap.scan_pending(edit self) {
   claim @pending.is_empty()
+  claim if (old self).is_copying() { @goes_on_from(old self) and @has_only_scanned(old self, -1) }
   claim if (old self).is_laid_out() { @advances(old self) }
 
   while @pending.pop() is some(address) {
     invariant if (old self).is_laid_out() { @advances(old self) }
+    invariant if (old self).is_copying() {
+      @goes_on_from(old self) and @has_only_scanned(old self, -1)
+    }
 
     @scan_word(address)
   }
@@ -119,14 +197,25 @@ fn Heap.scan_pending(edit self) {
 // This goes through the write barrier, which marks the card again if the target is still young.
 inline fn Heap.scan_word(edit self, address: Size) {
   claim if (old self).is_laid_out() { @advances(old self) and @is_covered(address) }
+  claim if (old self).can_scan(address) {
+    @goes_on_from(old self)
+      and @has_only_scanned(old self, address)
+      and not @is_stale(@word(address))
+  }
 
-  @store(address, @forward(@words[address]))
+  moved = @forward(@words[address])
+  spec then = self
+  @store(address, moved)
+  proof if (old self).can_scan(address) { scanning_goes_on(then, self, address) }
 }
 
 // Returns what a pointer to a young object becomes in this collection. The object is copied the
 // first time that it's met, and its old header is replaced by a pointer to the copy.
 inline fn Heap.forward(edit self, value: Value) -> Value {
   claim if (old self).is_laid_out() { @advances(old self) and @has_old_words_of(old self) }
+  claim if (old self).is_copying() and (old self).is_stale(value) {
+    @goes_on_from(old self) and @has_only_scanned(old self, -1) and @moves.get(value) == result
+  }
 
   from = address_of(value)
   if not @statics.end <= from < @old_space.start { panic("only a young object is forwarded") }
@@ -134,40 +223,78 @@ inline fn Heap.forward(edit self, value: Value) -> Value {
   if first_word.address() is not none { return first_word }
 
   header = Header.of_word(first_word)
-  if header.is_stub() { return @forward_stub(from) }
+  if header.is_stub() { return @forward_stub(value, from) }
+  moved = @copy_object(value, from, header)
+  proof if (old self).is_copying() and (old self).is_stale(value) {
+    copying_goes_on(old self, self, value, moved)
+  }
+
+  moved
+}
+
+inline fn Heap.copy_object(edit self, object: Value, from: Address, header: Header) -> Value {
+  require @statics.end <= from < @old_space.start
+  proved require from == start_of(object) and header == @graph().header(object)
+  proved require not is_pointer(@word(from))
+  claim if (old self).is_laid_out() { @advances(old self) and @has_old_words_of(old self) }
+  claim if (old self).has_spaces_apart()
+      and (old self).is_in_from_space(from, from + 1 + header.capacity()) {
+    @has_copied(old self, object, result)
+  }
+
   age = header.age() + 1
   size = header.size()
   @survived[header.age()] += size
   stays_young = age < @promotion_age and @spare.has_room(size)
   to = if stays_young { @spare.take_words(size) } else { @old_space.take_words(size) }
   @words[to] = header.with_age(age).word()
+  prove not is_pointer(@word(to))
+  @copy_fields(from, to, size)
 
-  // The first field is added last, so that it's the first to be followed.
+  moved = object.moved_to(to)
+  @words[from] = moved
+  @objects = proof_only(@objects.with_key(moved))
+  @moves = proof_only(@moves.with_entry(object, moved))
+  prove start_of(moved) == to
+  prove from == to or @graph().header(moved) == header.with_age(age)
+  moved
+}
+
+// The first field is made pending last, so that it's the first to be followed.
+inline fn Heap.copy_fields(edit self, from: Size, to: Size, size: Size) {
+  claim @has_copied_words(old self, from, to, 1, size)
+
   for offset in reverse 1..size {
-    invariant if (old self).is_laid_out() {
-      @follows(old self) and @has_old_words_of(old self) and every address in 0..@old_space.top {
-        if address >= old @old_space.top or (old self).is_attended(address) {
-          @is_attended(address) or (to < address < to + offset)
-        }
-      }
-    }
+    invariant @has_copied_words(old self, from, to, offset, size)
 
     field = @words[from + offset]
     @words[to + offset] = field
     if @is_young(field) { @pending.push(to + offset) }
   }
-
-  @words[from] = value.moved_to(to)
-  value.moved_to(to)
 }
 
-fn Heap.forward_stub(edit self, stub: Address) -> Value {
+fn Heap.forward_stub(edit self, object: Value, stub: Address) -> Value {
   require @statics.end <= stub < @old_space.start
+  proved require stub == start_of(object)
   claim if (old self).is_laid_out() { @advances(old self) and @has_old_words_of(old self) }
+  claim if (old self).is_copying()
+      and (old self).is_stale(object)
+      and (old self).is_young_stub(object) {
+    @goes_on_from(old self) and @has_only_scanned(old self, -1) and @moves.get(object) == result
+  }
 
   body = @words[stub + 1]
-  @words[stub] = if @is_young(body) { @forward(body) } else { body }
-  @words[stub]
+  moved = if @is_young(body) { @forward(body) } else { body }
+  spec then = self
+  @words[stub] = moved
+  @moves = proof_only(@moves.with_entry(object, moved))
+  proof if (old self).is_copying()
+      and (old self).is_stale(object)
+      and (old self).is_young_stub(object) {
+    replacing_a_stub_goes_on(then, self, object, moved)
+  }
+
+  moved
 }
 
 spec fn has_bit(bits: u32, offset: Int) -> Bool { 0 <= offset < 32 and ((bits >> offset) & 1) == 1 }

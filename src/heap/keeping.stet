@@ -1,0 +1,74 @@
+// What it means for a collection to lose and alter nothing. These are terms for claims, and are
+// never compiled.
+part of heap
+
+pub spec fn Heap.graph(self) -> Graph { Graph { words: @words, objects: @objects } }
+
+spec fn Heap.word(self, address: Int) -> Value { @graph().word(address) }
+
+// Every pointer that's in a root, a cell, an object or the old generation leads to a whole object,
+// and no two objects overlap. So `objects` has all that can be reached.
+pub spec fn Heap.is_well_formed(self) -> Bool {
+  @is_sound()
+    and @has_spaces_apart()
+    and @has_cards_in_place()
+    and @spare.top == @spare.start
+    and @pending.is_empty()
+    and @graph().is_well_formed()
+    and @has_objects_in_spaces()
+    and @has_known_roots()
+}
+
+// Each root, live register and static has become what it held, and so has each field of each object
+// that those lead to.
+spec fn Heap.keeps(self, before: Heap) -> Bool {
+  @roots.size == before.roots.size
+    and (every index in 0..@roots.size { becomes(@moves, before.roots[index], @roots[index]) })
+    and (every cell in 0..@statics.end {
+      if cell < @live_registers or cell >= @statics.start {
+        becomes(@moves, before.word(cell), @word(cell))
+      }
+    })
+    and is_faithful(@moves, before.graph(), @graph())
+}
+
+spec fn Space.contains(self, start: Int, end: Int) -> Bool { @start <= start and end <= @top }
+
+spec fn Space.is_in_order(self) -> Bool { @start <= @top <= @end }
+
+spec fn Heap.has_spaces_apart(self) -> Bool {
+  @statics.start % card_size == 0
+    and @statics.end % card_size == 0
+    and @statics.start <= @statics.end <= @nursery.start
+    and @nursery.is_in_order()
+    and @survivors.is_in_order()
+    and @spare.is_in_order()
+    and @nursery.end <= min(@survivors.start, @spare.start)
+    and (@survivors.end <= @spare.start or @spare.end <= @survivors.start)
+    and max(@survivors.end, @spare.end) <= @old_space.start
+    and @old_space.start % block_size == 0
+    and @old_space.start <= @old_space.top <= @words.size
+    and @quick_end <= @nursery.end
+}
+
+spec fn Heap.has_cards_in_place(self) -> Bool {
+  every card in @cards.queue { @needs_card(card * card_size) }
+}
+
+spec fn Heap.has_objects_in_spaces(self) -> Bool {
+  every object: Value {
+    if @objects.has(object) {
+      (start, end) = (start_of(object), @graph().end_of(object))
+      @nursery.contains(start, end)
+        or @survivors.contains(start, end)
+        or @old_space.contains(start, end)
+    }
+  }
+}
+
+// To a minor collection, any old word may be a root.
+spec fn Heap.has_known_roots(self) -> Bool {
+  (every root in @roots { @graph().knows(root) })
+    and (every cell in 0..@statics.end { @graph().knows(@word(cell)) })
+    and every address in @old_space.start..@old_space.top { @graph().knows(@word(address)) }
+}
