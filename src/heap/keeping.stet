@@ -32,6 +32,46 @@ spec fn Heap.keeps(self, before: Heap) -> Bool {
     and is_faithful(@moves, before.graph(), @graph())
 }
 
+// The object was young when the latest minor collection began, and had to be copied if it was kept.
+spec fn Heap.needed_copy(self, object: Value) -> Bool {
+  start_of(object) < @old_space.start and not @earlier.header(object).is_stub()
+}
+
+// For each age, `survived` has the sizes of the objects of that age that were copied.
+spec fn Heap.has_counted_survivors(self) -> Bool {
+  every age in 0..max_age {
+    @survived[age] == size_of_age(@moves, @earlier, @old_space.start, age)
+  }
+}
+
+spec fn size_of_age(moves: Moves, before: Graph, old_start: Int, age: Int) -> Int {
+  opaque
+
+  moves.entry_list().sum(move => size_if_of_age(move.key, before, old_start, age))
+}
+
+spec fn size_if_of_age(object: Value, before: Graph, old_start: Int, age: Int) -> Int {
+  header = before.header(object)
+  is_counted = start_of(object) < old_start and not header.is_stub() and header.age() == age
+  if is_counted { header.capacity() + 1 } else { 0 }
+}
+
+// Each copy is one older. It's promoted if that's the promotion age or more, and otherwise only if
+// it didn't fit in the survivor space.
+spec fn Heap.has_promoted_at(self, promotion_age: Int, space: Space) -> Bool {
+  every was, now in @moves {
+    if @needed_copy(was) {
+      header = @graph().header(now)
+      header.age() == @earlier.header(was).age() + 1
+        and if start_of(now) < @old_space.start {
+          header.age() < promotion_age
+        } else {
+          header.age() >= promotion_age or space.top + header.capacity() + 1 > space.end
+        }
+    }
+  }
+}
+
 spec fn Space.contains(self, start: Int, end: Int) -> Bool { @start <= start and end <= @top }
 
 spec fn Space.is_in_order(self) -> Bool { @start <= @top <= @end }
@@ -45,6 +85,7 @@ spec fn Heap.has_spaces_apart(self) -> Bool {
     and @spare.is_in_order()
     and @nursery.end <= min(@survivors.start, @spare.start)
     and (@survivors.end <= @spare.start or @spare.end <= @survivors.start)
+    and @survivors.end - @survivors.start == @spare.end - @spare.start
     and max(@survivors.end, @spare.end) <= @old_space.start
     and @old_space.start % block_size == 0
     and @old_space.start <= @old_space.top <= @words.size

@@ -16,13 +16,20 @@ fn Heap.collect_minor(edit self) {
   // Nothing that can be reached is lost or altered.
   claim if (old self).is_well_formed() { @keeps(old self) and @is_well_formed() }
 
+  // The tenuring rule is followed, and is given the true counts.
+  claim if (old self).is_well_formed() {
+    identical(@earlier, (old self).graph())
+      and @has_promoted_at(old @promotion_age, @survivors)
+      and @has_counted_survivors()
+      and @promotion_age == next_promotion_age(@survived, (@survivors.end - @survivors.start) / 2)
+  }
+
   started = Clock.monotonic()
   @stats.cards_scanned += @cards.queue.size
   @stats.roots_scanned += @roots.size + @statics.start
   @stats.ages_used[@promotion_age - 1] += 1
 
   first_promoted = @old_space.top
-  @survived.fill(0)
   @copy_survivors()
 
   @nursery.top = @nursery.start
@@ -40,8 +47,14 @@ fn Heap.collect_minor(edit self) {
 
 inline fn Heap.copy_survivors(edit self) {
   claim if (old self).is_sound() { @follows(old self) and @is_covered_below(@old_space.top) }
-  claim if (old self).is_well_formed() { @keeps(old self) and @has_only_copies() }
+  claim if (old self).is_well_formed() {
+    @keeps(old self)
+      and @has_only_copies()
+      and @is_tenuring()
+      and identical(@earlier, (old self).graph())
+  }
 
+  @survived.fill(0)
   @earlier = proof_only(@graph())
   @objects = proof_only(@objects.filter(object => start_of(object) >= @old_space.start))
   @moves = proof_only(moves_of(@objects.keys(), object => object))
@@ -68,11 +81,12 @@ fn Heap.scan_roots(edit self) {
   for register in 0..@live_registers {
     invariant if (old self).can_scan_roots() { @has_scanned_roots(old self, register, 0) }
 
-    if @is_young(@words[register]) {
-      moved = @forward(@words[register])
-      spec then = self
-      @set_register(register, moved)
-      proof if (old self).can_scan_roots() { registers_are_ignored(then, self) }
+    spec then = self
+    moved = @forward_if_young(@words[register])
+    spec forwarded = self
+    @set_register(register, moved)
+    proof if (old self).can_scan_roots() {
+      register_is_done(old self, then, forwarded, self, register)
     }
   }
 
@@ -81,16 +95,11 @@ fn Heap.scan_roots(edit self) {
       @has_scanned_roots(old self, @live_registers, index)
     }
 
-    if @is_young(@roots[index]) {
-      prove if (old self).can_scan_roots() {
-        @roots[index] == (old @roots)[index] and @is_stale(@roots[index])
-      }
-
-      moved = @forward(@roots[index])
-      spec then = self
-      @roots[index] = moved
-      proof if (old self).can_scan_roots() { registers_are_ignored(then, self) }
-    }
+    spec then = self
+    moved = @forward_if_young(@roots[index])
+    spec forwarded = self
+    @roots[index] = moved
+    proof if (old self).can_scan_roots() { root_is_done(old self, then, forwarded, self, index) }
   }
 }
 
@@ -209,6 +218,15 @@ inline fn Heap.scan_word(edit self, address: Size) {
   proof if (old self).can_scan(address) { scanning_goes_on(then, self, address) }
 }
 
+inline fn Heap.forward_if_young(edit self, value: Value) -> Value {
+  claim if (old self).is_laid_out() { @advances(old self) and @has_old_words_of(old self) }
+  claim if (old self).is_copying() and (old @earlier).knows(value) {
+    @has_forwarded(old self, value, result)
+  }
+
+  if @is_young(value) { @forward(value) } else { value }
+}
+
 // Returns what a pointer to a young object becomes in this collection. The object is copied the
 // first time that it's met, and its old header is replaced by a pointer to the copy.
 inline fn Heap.forward(edit self, value: Value) -> Value {
@@ -284,7 +302,7 @@ fn Heap.forward_stub(edit self, object: Value, stub: Address) -> Value {
   }
 
   body = @words[stub + 1]
-  moved = if @is_young(body) { @forward(body) } else { body }
+  moved = @forward_if_young(body)
   spec then = self
   @words[stub] = moved
   @moves = proof_only(@moves.with_entry(object, moved))

@@ -15,6 +15,15 @@ spec fn Heap.is_kept(self, address: Int) -> Bool {
 spec fn Heap.is_static(self, address: Int) -> Bool { @statics.start <= address < @statics.end }
 
 spec fn Heap.is_copying(self) -> Bool {
+  opaque
+
+  claim if result {
+    @has_spaces_apart()
+      and @has_cards_in_place()
+      and @has_stale_pending()
+      and @earlier.has_headers()
+  }
+
   @has_spaces_apart()
     and @has_cards_in_place()
     and @earlier.is_well_formed()
@@ -29,6 +38,11 @@ spec fn Heap.is_copying(self) -> Bool {
     and keeps_apart(@moves, @earlier)
     and @has_true_statics()
     and @has_stale_pending()
+    and @is_tenuring()
+}
+
+spec fn Heap.is_tenuring(self) -> Bool {
+  @has_counted_survivors() and @has_promoted_at(@promotion_age, @spare)
 }
 
 spec fn Heap.has_originals_in_place(self) -> Bool {
@@ -147,6 +161,10 @@ spec fn Heap.has_only_scanned(self, then: Heap, scanned: Int) -> Bool {
   }
 }
 
+spec fn Heap.has_forwarded(self, then: Heap, was: Value, now: Value) -> Bool {
+  @goes_on_from(then) and @has_only_scanned(then, -1) and becomes(@moves, was, now)
+}
+
 spec fn Heap.is_in_from_space(self, start: Int, end: Int) -> Bool {
   @nursery.contains(start, end) or @survivors.contains(start, end)
 }
@@ -188,6 +206,7 @@ spec fn Heap.has_spaces_of(self, then: Heap) -> Bool {
     and @nursery == then.nursery
     and @survivors == then.survivors
     and @quick_end == then.quick_end
+    and @promotion_age == then.promotion_age
     and @live_registers == then.live_registers
     and @words.size == then.words.size
     and @spare.start == then.spare.start
@@ -208,6 +227,7 @@ spec fn Heap.has_copied(self, then: Heap, object: Value, moved: Value) -> Bool {
       or (to == then.old_space.top and end == @old_space.top and @spare.top == then.spare.top))
     and identical(@objects, then.objects.with_key(moved))
     and identical(@moves, then.moves.with_entry(object, moved))
+    and @has_aged(then, then.graph().header(object), moved)
     and moved.kind() == object.kind()
     and @word(from) == moved
     and is_like(then.graph().header(object), @graph().header(moved))
@@ -216,6 +236,16 @@ spec fn Heap.has_copied(self, then: Heap, object: Value, moved: Value) -> Bool {
     and @has_added_pending(then, to + 1, end)
     and every address: Int {
       if address != from and not to <= address < end { @word(address) == then.word(address) }
+    }
+}
+
+spec fn Heap.has_aged(self, then: Heap, header: Header, moved: Value) -> Bool {
+  size = header.capacity() + 1
+  @graph().header(moved).age() == header.age() + 1
+    and (start_of(moved) < @old_space.start)
+      == (header.age() + 1 < @promotion_age and then.spare.top + size <= then.spare.end)
+    and every age in 0..max_age {
+      @survived[age] == then.survived[age] + if age == header.age() { size } else { 0 }
     }
 }
 
@@ -243,15 +273,34 @@ spec fn Heap.has_headers_of(self, then: Heap) -> Bool {
   }
 }
 
-spec fn Heap.has_stored(self, then: Heap, stored: Int) -> Bool {
+// Nothing has been copied since then.
+spec fn Heap.has_copies_of(self, then: Heap) -> Bool {
   @has_spaces_of(then)
     and @spare == then.spare
     and @old_space == then.old_space
     and @pending == then.pending
+    and @survived == then.survived
     and identical(@objects, then.objects)
-    and identical(@moves, then.moves)
     and @has_cards_in_place()
+}
+
+spec fn Heap.has_stored(self, then: Heap, stored: Int) -> Bool {
+  @has_copies_of(then)
+    and identical(@moves, then.moves)
     and every address: Int { address == stored or @word(address) == then.word(address) }
+}
+
+// All that `forward_stub` does, once the body has been forwarded.
+spec fn Heap.has_replaced(self, then: Heap, stub: Value, moved: Value) -> Bool {
+  then.is_stale(stub)
+    and then.is_young_stub(stub)
+    and then.moves.get(then.earlier.body(stub)) == moved
+    and @has_copies_of(then)
+    and identical(@moves, then.moves.with_entry(stub, moved))
+    and @word(start_of(stub)) == moved
+    and every address: Int {
+      address == start_of(stub) or @word(address) == then.word(address)
+    }
 }
 
 spec fn Heap.has_no_stale_word(self) -> Bool {
