@@ -82,19 +82,20 @@ fn Heap.compact(edit self, live: LiveWords) {
     @store(cell, relocate(@words[cell], ranks, old_start))
   }
 
-  live.each(0, old_start, young => {
+  var young_words = live.walk(0, old_start)
+  while young_words.next() is some(young) {
     invariant if (old self).is_laid_out() { @is_covered_below(old_start) }
 
     @store(young, relocate(@words[young], ranks, old_start))
-  })
+  }
 
-  var top = old_start
-  live.each(old_start, @old_space.top, from => {
+  var old_words = live.walk(old_start, @old_space.top), top = old_start
+  while old_words.next() is some(from) {
     invariant top >= old_start and if (old self).is_laid_out() { @is_covered_below(top) }
 
     @store(top, relocate(@words[from], ranks, old_start))
     top += 1
-  })
+  }
 
   @old_space.top = top
 }
