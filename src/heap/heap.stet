@@ -8,14 +8,15 @@
 // The registers and the statics are cells, which hold values and never move. Every collection
 // visits the registers. The statics are under the write barrier, so a minor collection only visits
 // those that have changed, however many there are.
-part minor, major, audit, keeping, proofs/copying, proofs/minor
+part minor, major, audit, keeping, proofs/copying, proofs/minor, proofs/marking
 
 import ./cards { Cards, card_size }
 import ./graph {
   Graph, Moves, becomes, is_faithful, is_like, is_pointer, keeps_apart, moves_of, start_of,
 }
 import ./header { Header, Length, max_age }
-import ./live_words { LiveWords, Ranks, block_size }
+import ./live_words { LiveWords, Ranks, block_size, is_live }
+import ./ring { Ring }
 import ./stats { Stats }
 import ./tenuring { PromotionAge, Survivors, next_promotion_age }
 import ./value { Address, Kind, Value, nothing }

@@ -7,6 +7,8 @@ fn Heap.collect_major(edit self, needed: Size) {
   claim if (old self).is_laid_out() { @is_sound() and @nursery == old @nursery }
 
   started = Clock.monotonic()
+  @clear_unused_registers()
+  @earlier = proof_only(@graph())
   live = @mark()
   @compact(live)
   @resize_old_space(needed)
@@ -15,55 +17,146 @@ fn Heap.collect_major(edit self, needed: Size) {
   @stats.major.add(Clock.monotonic() - started)
 }
 
-// How many objects the processor is asked for before the first of them is read.
-const objects_ahead = 32
-
 // No stub is marked, since each pointer to one is replaced as it's met.
 fn Heap.mark(edit self) -> LiveWords {
+  claim @pending.is_empty()
+  claim if (old self).can_mark() { @has_marked_all(result, old self) }
+
   var live = LiveWords.new(@old_space.top)
-  @clear_unused_registers()
-  for index in 0..@roots.size { @roots[index] = @mark_value(edit live, @roots[index]) }
-  for cell in 0..@statics.end { @words[cell] = @mark_value(edit live, @words[cell]) }
+  proof if (old self).can_mark() { marking_begins(self, live) }
+  for index in 0..@roots.size {
+    invariant if (old self).can_mark() {
+      @is_marking(live)
+        and @has_fields_queued(live, [])
+        and @has_met_roots(live, old self, index, 0)
+    }
+
+    @roots[index] = @mark_value(edit live, @roots[index])
+  }
+
+  for cell in 0..@statics.end {
+    invariant if (old self).can_mark() {
+      @is_marking(live)
+        and @has_fields_queued(live, [])
+        and @has_met_roots(live, old self, @roots.size, cell)
+    }
+
+    @mark_word(edit live, cell)
+  }
 
   // Fields wait in this ring while their objects are fetched.
-  var ring: [Size; objects_ahead] = [0; objects_ahead], entered = 0, left = 0
+  var ring = Ring.new()
   loop {
-    if entered - left < objects_ahead and @pending.pop() is some(field) {
+    invariant if (old self).can_mark() {
+      @is_marking(live)
+        and @has_fields_queued(live, ring.waiting)
+        and @has_met_roots(live, old self, @roots.size, @statics.end)
+    }
+
+    if not ring.is_full() and @pending.pop() is some(field) {
       address = address_of(@words[field])
       @words.prefetch(address)
       @words.prefetch(address + 4)
-      ring[entered % objects_ahead] = field
-      entered += 1
-      if entered - left < objects_ahead { continue }
+      ring.push(field)
+      if not ring.is_full() { continue }
     }
 
-    if left == entered { return live }
-    field = ring[left % objects_ahead]
-    left += 1
-    value = @words[field]
-    kept = @mark_value(edit live, value)
-    if kept != value { @words[field] = kept }
+    spec (then, was_live, waiting) = (self, live, ring.waiting)
+    prove if (old self).can_mark() { @has_fields_queued(live, waiting) }
+    field = ring.pop() else break
+    @mark_word(edit live, field)
+    proof if (old self).can_mark() {
+      field_is_done(then, self, was_live, live, field, ring.waiting)
+    }
+  }
+
+  proof if (old self).can_mark() { marking_ends(self, live) }
+  live
+}
+
+// Marks what a cell or a live word holds.
+inline fn Heap.mark_word(edit self, edit live: LiveWords, address: Size) {
+  claim if (old self).can_mark_word(old live, address) {
+    @is_marking(live)
+      and @has_marked_more(live, old self, old live)
+      and has_met(@earlier, live.blocks, (old self).word(address), @word(address))
+      and every other: Int { other == address or @word(other) == (old self).word(other) }
+  }
+
+  proof if @can_mark_word(live, address) and is_live(live.blocks, address) {
+    word_is_known(@earlier, @graph(), live.blocks, @statics.end, @old_space.top, address)
+  }
+
+  value = @words[address]
+  kept = @mark_value(edit live, value)
+  if kept != value { @words[address] = kept }
+  proof if (old self).can_mark_word(old live, address) {
+    resolving_goes_on(
+      @earlier,
+      (old self).graph(),
+      @graph(),
+      live.blocks,
+      @statics.end,
+      @old_space.top,
+      address,
+    )
   }
 }
 
 // Marks the value's object, and returns the value that should take its place.
 inline fn Heap.mark_value(edit self, edit live: LiveWords, value: Value) -> Value {
+  claim if (old self).is_marking(old live) and (old @earlier).knows(value) {
+    @is_marking(live)
+      and @has_marked_more(live, old self, old live)
+      and has_met(@earlier, live.blocks, value, result)
+  }
+
   var kept = value, address = value.address() else return value
+  proof if @is_marking(live) and @earlier.knows(value) {
+    body_is_found(@earlier, @graph(), live.blocks, @statics.end, @old_space.top, value)
+  }
+
   if @header_at(address).is_stub() {
     kept = @words[address + 1]
     address = address_of(kept)
   }
 
+  prove if @is_marking(live) and @earlier.knows(value) {
+    kept == @earlier.body(value) and address == start_of(kept)
+  }
+
   if live.has(address) { return kept }
   size = @header_at(address).size()
+  prove if @is_marking(live) and @earlier.knows(value) {
+    address + size == @earlier.end_of(kept) and not is_pointer(@word(address))
+  }
+
   live.add(address, size)
-  for offset, field in @words[address + 1..address + size] {
-    if field.address() is some(target) and not live.has(target) {
-      @pending.push(address + 1 + offset)
-    }
+  @queue_fields(live, address + 1, address + size)
+  proof if (old self).is_marking(old live) and @earlier.knows(value) {
+    marking_goes_on(
+      @earlier,
+      @graph(),
+      (old live).blocks,
+      live.blocks,
+      @statics.end,
+      @old_space.top,
+      kept,
+    )
   }
 
   kept
+}
+
+// Makes the fields that point to unmarked objects pending.
+inline fn Heap.queue_fields(edit self, live: LiveWords, start: Size, end: Size) {
+  claim @has_queued(live, old self, start, end)
+
+  for offset, field in @words[start..end] {
+    invariant @has_queued(live, old self, start, start + offset)
+
+    if field.address() is some(target) and not live.has(target) { @pending.push(start + offset) }
+  }
 }
 
 // Moves the live old words down, and updates every live pointer to them. The cards are marked
