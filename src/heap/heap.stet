@@ -8,14 +8,14 @@
 // The registers and the statics are cells, which hold values and never move. Every collection
 // visits the registers. The statics are under the write barrier, so a minor collection only visits
 // those that have changed, however many there are.
-part minor, major, audit, keeping, proofs/copying, proofs/minor, proofs/marking
+part minor, major, audit, keeping, proofs/copying, proofs/minor, proofs/marking, proofs/sliding
 
 import ./cards { Cards, card_size }
 import ./graph {
   Graph, Moves, becomes, is_faithful, is_like, is_pointer, keeps_apart, moves_of, start_of,
 }
 import ./header { Header, Length, max_age }
-import ./live_words { LiveWords, Ranks, block_size, is_live }
+import ./live_words { LiveWords, Ranks, block_size, is_live, slid }
 import ./ring { Ring }
 import ./stats { Stats }
 import ./tenuring { PromotionAge, Survivors, next_promotion_age }
@@ -358,6 +358,12 @@ pub fn Heap.close_gap(edit self, gap: Size, last: Size) {
 
 // The write barrier. Every pointer that's written to an old object or a static goes through here.
 pub inline fn Heap.store(edit self, address: Size, value: Value) {
+  claim if (old self).has_spaces_apart()
+      and (old self).has_cards_in_place()
+      and address >= @statics.start {
+    @has_cards_in_place()
+  }
+
   @words[address] = value
   if @is_young(value) and @is_on_card(address) { @cards.mark(address) }
 }

@@ -79,7 +79,7 @@ spec fn Space.is_in_order(self) -> Bool { @start <= @top <= @end }
 spec fn Heap.has_spaces_apart(self) -> Bool {
   @statics.start % card_size == 0
     and @statics.end % card_size == 0
-    and @statics.start <= @statics.end <= @nursery.start
+    and @statics.start <= @statics.end <= @nursery.start < @nursery.end
     and @nursery.is_in_order()
     and @survivors.is_in_order()
     and @spare.is_in_order()
@@ -98,13 +98,14 @@ spec fn Heap.has_cards_in_place(self) -> Bool {
 
 spec fn Heap.has_objects_in_spaces(self) -> Bool {
   every object: Value {
-    if @objects.has(object) {
-      (start, end) = (start_of(object), @graph().end_of(object))
-      @nursery.contains(start, end)
-        or @survivors.contains(start, end)
-        or @old_space.contains(start, end)
-    }
+    if @objects.has(object) { @is_in_a_space(start_of(object), @graph().end_of(object)) }
   }
+}
+
+spec fn Heap.is_in_a_space(self, start: Int, end: Int) -> Bool {
+  @nursery.contains(start, end)
+    or @survivors.contains(start, end)
+    or @old_space.contains(start, end)
 }
 
 // To a minor collection, any old word may be a root.

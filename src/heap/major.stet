@@ -6,12 +6,29 @@ part of heap
 fn Heap.collect_major(edit self, needed: Size) {
   claim if (old self).is_laid_out() { @is_sound() and @nursery == old @nursery }
 
+  // Nothing that can be reached is lost or altered.
+  claim if (old self).is_well_formed() { @keeps(old self) and @is_well_formed() }
+
   started = Clock.monotonic()
   @clear_unused_registers()
   @earlier = proof_only(@graph())
+  spec first = self
   live = @mark()
+  spec marked = self
   @compact(live)
+  @moves = proof_only(moves_by_marks(@earlier, live.blocks, @old_space.start))
+  @objects = proof_only(objects_after(@moves))
+  proof if (old self).is_well_formed() {
+    prove first.can_mark()
+    major_collection_keeps(first, marked, self, live)
+  }
+
+  spec compacted = self
   @resize_old_space(needed)
+  proof if (old self).is_well_formed() {
+    only_words_in_use_matter(old self, first, compacted, self)
+  }
+
   @stats.collections += 1
   @stats.largest_heap = max(@stats.largest_heap, @words.size)
   @stats.major.add(Clock.monotonic() - started)
@@ -163,37 +180,130 @@ inline fn Heap.queue_fields(edit self, live: LiveWords, start: Size, end: Size) 
 // afresh as each word lands.
 fn Heap.compact(edit self, live: LiveWords) {
   claim if (old self).is_laid_out() { @is_sound() and @nursery == old @nursery }
+  claim if (old self).can_compact(live.blocks) { @has_compacted(live.blocks, old self) }
+
+  ranks = Ranks.new(live, @old_space.start)
+  _ = @cards.take_marked()
+  @relocate_roots(ranks)
+  @relocate_cells(ranks)
+  @relocate_young(live, ranks, proof_only((old self).graph()))
+  @slide_old(live, ranks, proof_only((old self).graph()))
+}
+
+inline fn Heap.relocate_roots(edit self, ranks: Ranks) {
+  proved require ranks.start == @old_space.start
+  claim @has_relocated_roots(ranks.blocks, old self, @roots.size)
+
+  for index in 0..@roots.size {
+    invariant @has_relocated_roots(ranks.blocks, old self, index)
+
+    @roots[index] = relocate(@roots[index], ranks, @old_space.start)
+  }
+}
+
+inline fn Heap.relocate_cells(edit self, ranks: Ranks) {
+  proved require ranks.start == @old_space.start and @cards.queue.is_empty()
+  claim if @is_laid_out() { @is_covered_below(@old_space.start) }
+  claim if (old self).can_compact(ranks.blocks) {
+    @has_slid_below(ranks.blocks, (old self).graph(), @statics.end)
+  }
+
+  for cell in 0..@statics.start {
+    invariant if (old self).can_compact(ranks.blocks) {
+      @has_slid_below(ranks.blocks, (old self).graph(), cell)
+    }
+
+    @set_register(cell, relocate(@words[cell], ranks, @old_space.start))
+  }
+
+  for cell in @statics.start..@statics.end {
+    invariant if @is_laid_out() { @is_covered_below(cell) }
+    invariant if (old self).can_compact(ranks.blocks) {
+      @has_slid_below(ranks.blocks, (old self).graph(), cell)
+    }
+
+    @store(cell, relocate(@words[cell], ranks, @old_space.start))
+  }
+}
+
+inline fn Heap.relocate_young(edit self, live: LiveWords, ranks: Ranks, first: ProofOnly<Graph>) {
+  proved require ranks.start == @old_space.start and ranks.blocks == live.blocks
+  spec is_on_track = (old self).can_compact(live.blocks)
+    and (old self).has_slid_below(live.blocks, first, old @statics.end)
+  claim if (old self).is_laid_out() and (old self).is_covered_below(@old_space.start) {
+    @is_covered_below(@old_space.start)
+  }
+
+  claim if is_on_track { @has_slid_below(live.blocks, first, @old_space.start) }
+
+  var walk = live.walk(0, @old_space.start)
+  spec var done = Int(@statics.end)
+  while walk.next() is some(young) {
+    invariant if (old self).is_laid_out() and (old self).is_covered_below(@old_space.start) {
+      @is_covered_below(@old_space.start)
+    }
+
+    invariant if is_on_track {
+      walk.blocks == live.blocks
+        and walk.end == walk.last() == @old_space.start
+        and done == max(walk.reached, @statics.end) <= walk.end
+        and @has_slid_below(live.blocks, first, done)
+    }
+
+    spec then = self
+    @store(young, relocate(@words[young], ranks, @old_space.start))
+    proof if is_on_track { word_has_slid(first, then, self, live.blocks, done, young) }
+    spec done = young + 1
+  }
+}
+
+inline fn Heap.slide_old(edit self, live: LiveWords, ranks: Ranks, first: ProofOnly<Graph>) {
+  proved require ranks.start == @old_space.start and ranks.blocks == live.blocks
+  spec is_on_track = (old self).can_compact(live.blocks)
+    and (old self).has_slid_below(live.blocks, first, old @old_space.start)
+  claim @old_space.start == old @old_space.start
+  claim if (old self).is_laid_out() and (old self).is_covered_below(@old_space.start) {
+    @is_sound()
+  }
+
+  claim if is_on_track {
+    @has_slid_below(live.blocks, first, old @old_space.top)
+      and @old_space.top == slid(live.blocks, @old_space.start, old @old_space.top)
+  }
 
   old_start = @old_space.start
-  ranks = Ranks.new(live, old_start)
-  for edit root in @roots { root = relocate(root, ranks, old_start) }
-  for edit value in @words[..@statics.start] { value = relocate(value, ranks, old_start) }
-  _ = @cards.take_marked()
-  for cell in @statics.start..@statics.end {
-    invariant if (old self).is_laid_out() { @is_covered_below(cell) }
+  var walk = live.walk(old_start, @old_space.top), top = old_start
+  spec var done = Int(old_start)
+  while walk.next() is some(from) {
+    invariant walk.blocks == live.blocks and walk.end == @old_space.top and walk.reached == done
+    invariant old_start <= done and top == slid(live.blocks, old_start, done)
+    invariant if (old self).is_laid_out() and (old self).is_covered_below(old_start) {
+      @is_covered_below(top)
+    }
 
-    @store(cell, relocate(@words[cell], ranks, old_start))
-  }
+    invariant if is_on_track {
+      done <= @old_space.top and @has_slid_below(live.blocks, first, done)
+    }
 
-  var young_words = live.walk(0, old_start)
-  while young_words.next() is some(young) {
-    invariant if (old self).is_laid_out() { @is_covered_below(old_start) }
-
-    @store(young, relocate(@words[young], ranks, old_start))
-  }
-
-  var old_words = live.walk(old_start, @old_space.top), top = old_start
-  while old_words.next() is some(from) {
-    invariant top >= old_start and if (old self).is_laid_out() { @is_covered_below(top) }
-
+    spec then = self
+    proof dead_words_are_skipped(live.blocks, old_start, done, from)
     @store(top, relocate(@words[from], ranks, old_start))
+    proof if is_on_track { word_has_slid(first, then, self, live.blocks, done, from) }
+    spec done = from + 1
     top += 1
+  }
+
+  proof if is_on_track {
+    dead_words_are_skipped(live.blocks, old_start, done, @old_space.top)
   }
 
   @old_space.top = top
 }
 
 inline fn relocate(value: Value, ranks: Ranks, old_start: Address) -> Value {
+  proved require ranks.start == old_start
+  claim result == relocated(ranks.blocks, old_start, value)
+
   address = value.address() else return value
   if address < old_start { value } else { value.moved_to(ranks.destination(address)) }
 }
@@ -201,6 +311,11 @@ inline fn relocate(value: Value, ranks: Ranks, old_start: Address) -> Value {
 // Leaves as much free as is in use, so that the time spent marking is in proportion to what's
 // promoted. The list of words only changes size here, and never in a minor pause.
 fn Heap.resize_old_space(edit self, needed: Size) {
+  claim if @old_space.start <= @old_space.top <= old @words.size {
+    @old_space.top <= @words.size
+      and every address in 0..@old_space.top { @word(address) == (old self).word(address) }
+  }
+
   @old_space.end = @old_space.start + max(@settings.old_size, 2 * @old_space.used() + needed)
   word_count = @old_space.end + promotion_reserve(@settings)
   @words.truncate(word_count)
