@@ -9,14 +9,21 @@ fn Heap.audited(edit self, collect: fn(edit Heap)) {
   before = @portrait()
   earlier_top = @old_space.top
   collect(edit self)
+  @wipe_free_words(earlier_top)
+  if @portrait() != before { panic("a collection changed what can be reached") }
+  if not @cards_cover_young_pointers() { panic("a collection left a card unmarked") }
+}
 
-  // What has been freed is wiped, so that a pointer kept outside the roots is likely to panic.
+// What has been freed is wiped, so that a pointer kept outside the roots is likely to panic.
+fn Heap.wipe_free_words(edit self, earlier_top: Address) {
+  claim if (old self).is_sound() { @is_sound() }
+  claim if (old self).is_well_formed() { @is_well_formed() }
+
   @words[@nursery.top..@nursery.end].fill(nothing)
   @words[@spare.top..@spare.end].fill(nothing)
   freed_end = min(earlier_top, @words.size)  // The heap may have shrunk.
   if @old_space.top < freed_end { @words[@old_space.top..freed_end].fill(nothing) }
-  if @portrait() != before { panic("a collection changed what can be reached") }
-  if not @cards_cover_young_pointers() { panic("a collection left a card unmarked") }
+  proof if (old self).is_well_formed() { free_words_are_ignored(old self, self) }
 }
 
 fn Heap.cards_cover_young_pointers(self) -> Bool {

@@ -27,7 +27,7 @@ const length_shift = 20
 pub inline fn Header.new(field_count: Length, length: Length) -> Header {
   claim result.length() == length and result.age() == 0 and not result.is_stub()
   claim field_count <= result.capacity() <= field_count + field_count / 32
-  claim result.is_valid()
+  claim result.is_valid() and (field_count >= 128 or result.capacity() == field_count)
 
   code = if field_count < 128 { u64(field_count) } else { rounded_code(field_count) }
   Header { bits: code | (u64(length) << length_shift) }

@@ -8,11 +8,20 @@
 // The registers and the statics are cells, which hold values and never move. Every collection
 // visits the registers. The statics are under the write barrier, so a minor collection only visits
 // those that have changed, however many there are.
-part minor, major, audit, keeping, proofs/copying, proofs/minor, proofs/marking, proofs/sliding
+part minor
+part major
+part audit
+part keeping
+part proofs/copying
+part proofs/minor
+part proofs/marking
+part proofs/sliding
+part proofs/changing
 
 import ./cards { Cards, card_size }
 import ./graph {
-  Graph, Moves, becomes, is_faithful, is_like, is_pointer, keeps_apart, moves_of, start_of,
+  Graph, Moves, becomes, header_in, is_faithful, is_like, is_pointer, keeps_apart, moves_of,
+  start_of,
 }
 import ./header { Header, Length, max_age }
 import ./live_words { LiveWords, Ranks, block_size, is_live, slid }
@@ -132,8 +141,12 @@ pub fn Heap.register_limit(self) -> Size { @statics.start }
 
 pub inline fn Heap.set_register(edit self, register: Size, value: Value) {
   require register < @statics.start
+  claim if (old self).is_well_formed() and @graph().knows(value) { @is_well_formed() }
 
   @words[register] = value
+  proof if (old self).is_well_formed() and @graph().knows(value) {
+    storing_keeps_form(old self, self, register)
+  }
 }
 
 // Says how many registers the next collection has to keep.
@@ -142,7 +155,11 @@ pub inline fn Heap.use_registers(edit self, count: Size) { @live_registers = cou
 fn Heap.clear_unused_registers(edit self) { @words[@live_registers..@statics.start].fill(nothing) }
 
 // The roots are used as a stack.
-pub fn Heap.push(edit self, value: Value) { @roots.push(value) }
+pub fn Heap.push(edit self, value: Value) {
+  claim if (old self).is_well_formed() and @graph().knows(value) { @is_well_formed() }
+
+  @roots.push(value)
+}
 
 pub inline fn Heap.push_words(edit self, start: Size, count: Size) {
   @roots.extend(@words[start..start + count])
@@ -175,6 +192,10 @@ pub inline fn Heap.allocate(
   field_count: Length,
   length: Length = 0,
 ) -> Value {
+  claim if (old self).is_well_formed() {
+    @is_well_formed() and @has_new(result, kind, field_count, length)
+  }
+
   @try_allocate(kind, field_count, length) else @allocate_slowly(kind, field_count, length)
 }
 
@@ -185,20 +206,51 @@ pub inline fn Heap.try_allocate(
   field_count: Length,
   length: Length,
 ) -> Value? {
+  claim if (old self).is_well_formed() {
+    @is_well_formed() and if result is some(object) { @has_new(object, kind, field_count, length) }
+  }
+
   @allocate_from(kind, field_count, length, [])
 }
 
 fn Heap.allocate_slowly(edit self, kind: Kind, field_count: Length, length: Length) -> Value {
+  claim if (old self).is_sound() { @is_sound() }
+  claim if (old self).is_well_formed() {
+    @is_well_formed() and @has_new(result, kind, field_count, length)
+  }
+
   @stats.objects += 1
   if @is_due(@settings.minor_every) { @collect() }
   if @is_due(@settings.major_every) { @run_major(0) }
 
   header = Header.new(field_count, length)
   @stats.allocated += header.size()
-  address = @make_room(header.size())
+  @make_room(header.size())
+  @place(kind, header)
+}
+
+// Puts an object whose fields all hold `nothing` where `make_room` has left room for it.
+fn Heap.place(edit self, kind: Kind, header: Header) -> Value {
+  spec size = header.capacity() + 1
+  spec fits =
+    size > (old @settings).nursery_size / 2 or (old @nursery).top + size <= (old @nursery).end
+  proved require header.is_valid() and not header.is_stub()
+  claim if (old self).is_sound() and fits { @is_sound() }
+  claim if (old self).is_well_formed() and fits {
+    @is_well_formed() and @has_added(old self, result)
+  }
+
+  claim result.kind() == kind and @objects.has(result) and @graph().header(result) == header
+
+  words = header.size()
+  address = if @is_large(words) { @old_space.take_words(words) } else { @nursery.take_words(words) }
   @words[address] = header.word()
-  @words[address + 1..address + header.size()].fill(nothing)
-  Value.of_object(address, kind)
+  @words[address + 1..address + words].fill(nothing)
+  object = Value.of_object(address, kind)
+  @objects = proof_only(@objects.with_key(object))
+  prove start_of(object) == address and @graph().header(object) == header
+  proof if (old self).is_well_formed() and fits { adding_keeps_form(old self, self, object) }
+  object
 }
 
 // Returns a new object whose first fields are copied from these cells, or none as `try_allocate`
@@ -211,16 +263,47 @@ pub inline fn Heap.allocate_from(
   cells: [u32],
 ) -> Value? {
   require cells.size <= field_count
+  spec is_proper = (old self).is_well_formed() and every cell in cells { cell < (old @statics).end }
+  claim if is_proper {
+    @is_well_formed()
+      and if result is some(object) {
+        @has_new(object, kind, field_count, length) and @has_added(old self, object)
+      }
+  }
 
   address = try @take_quickly(field_count, length)
-  for index, cell in cells { @words[address + 1 + index] = @words[cell] }
-  for field in address + 1 + cells.size..address + 1 + field_count { @words[field] = nothing }
-  Value.of_object(address, kind)
+  spec taken = self
+  for index, cell in cells {
+    invariant if is_proper { @has_filled(taken, address + 1, address + 1 + index) }
+
+    @words[address + 1 + index] = @words[cell]
+  }
+
+  for field in address + 1 + cells.size..address + 1 + field_count {
+    invariant if is_proper { @has_filled(taken, address + 1, field) }
+
+    @words[field] = nothing
+  }
+
+  object = Value.of_object(address, kind)
+  @objects = proof_only(@objects.with_key(object))
+  proof if is_proper {
+    prove start_of(object) == address and @word(address) == taken.word(address)
+    adding_keeps_form(old self, self, object)
+  }
+
+  object
 }
 
 // Returns a new list with the items of two others, given their bodies, or none as `try_allocate`
 // does.
 pub inline fn Heap.try_concatenate(edit self, first: Size, second: Size) -> Value? {
+  spec is_proper =
+    (old self).is_well_formed() and (old self).has_items(first) and (old self).has_items(second)
+  claim if is_proper {
+    @is_well_formed() and if result is some(list) { @has_added(old self, list) }
+  }
+
   (first_count, second_count) = (@header_at(first).length(), @header_at(second).length())
   count = first_count + second_count
   if count == 0 { return none }
@@ -230,11 +313,34 @@ pub inline fn Heap.try_concatenate(edit self, first: Size, second: Size) -> Valu
     @words.copy_items(second + 1, address + 1 + first_count, second_count)
   }
 
-  Value.of_object(address, :list)
+  list = Value.of_object(address, :list)
+  @objects = proof_only(@objects.with_key(list))
+  proof if is_proper {
+    prove start_of(list) == address and @graph().end_of(list) == address + 1 + count
+    prove every field in address + 1..address + 1 + first_count {
+      @word(field) == (old self).word(field - address + first)
+    }
+
+    prove every field in address + 1 + first_count..address + 1 + count {
+      @word(field) == (old self).word(field - address - first_count + second)
+    }
+
+    adding_keeps_form(old self, self, list)
+  }
+
+  list
 }
 
 // Writes a header in the nursery. The caller has to fill in every field.
 inline fn Heap.take_quickly(edit self, field_count: Size, length: Size) -> Address? {
+  claim if result is some(address) {
+    header = header_in(@word(address))
+    header.is_valid()
+      and not header.is_stub()
+      and header.capacity() == field_count
+      and header.length() == length
+  }
+
   address = @nursery.top
   end = address + 1 + field_count
   if field_count > max_quick_fields or end > @quick_end { return none }
@@ -251,24 +357,17 @@ fn Heap.is_due(self, interval: Interval?) -> Bool {
 
 // An object that would take over half of the nursery starts in the old generation. It would never
 // fit in a survivor space, so it could only be copied there anyway.
-fn Heap.make_room(edit self, size: Size) -> Address {
-  // Only the new words, which hold leftovers until the caller fills them, may be unsound.
-  claim if (old self).is_sound() {
-    @is_laid_out()
-      and if @statics.end <= result and result + size <= @old_space.start {
-        @is_covered_below(@old_space.top)
-      } else {
-        @old_space.start <= result and @is_covered_below(result) and result + size == @old_space.top
-      }
-  }
+fn Heap.is_large(self, size: Size) -> Bool { size > @settings.nursery_size / 2 }
 
-  if size > @settings.nursery_size / 2 {
+fn Heap.make_room(edit self, size: Size) {
+  claim if (old self).is_sound() { @is_sound() and (@is_large(size) or @nursery.has_room(size)) }
+  claim if (old self).is_well_formed() { @is_well_formed() }
+
+  if @is_large(size) {
     if not @old_space.has_room(size) { @run_major(size) }
-    return @old_space.take_words(size)
+  } else if not @nursery.has_room(size) {
+    @collect()
   }
-
-  if not @nursery.has_room(size) { @collect() }
-  @nursery.take_words(size)
 }
 
 // Empties the nursery, and collects the old generation too if that has filled it.
@@ -277,12 +376,15 @@ fn Heap.collect(edit self) {
     @is_sound() and @nursery.top == @nursery.start and @nursery.end == old @nursery.end
   }
 
+  claim if (old self).is_well_formed() { @is_well_formed() }
+
   @audited((edit heap) => heap.collect_minor())
   if @old_space.top > @old_space.end { @run_major(0) }
 }
 
 fn Heap.run_major(edit self, needed: Size) {
   claim if (old self).is_sound() { @is_sound() and @nursery == old @nursery }
+  claim if (old self).is_well_formed() { @is_well_formed() }
 
   @audited((edit heap) => heap.collect_major(needed))
 }
@@ -319,7 +421,12 @@ pub fn Heap.set(edit self, object: Value, index: Int, value: Value) {
 }
 
 pub inline fn Heap.set_length(edit self, address: Size, length: Length) {
+  claim if (old self).is_well_formed() and (old self).is_header(address) { @is_well_formed() }
+
   @words[address] = @header_at(address).with_length(length).word()
+  proof if (old self).is_well_formed() and (old self).is_header(address) {
+    resizing_keeps_form(old self, self, address)
+  }
 }
 
 // Gives an object more fields, and returns the address of its new body. The object stays behind as
@@ -358,6 +465,10 @@ pub fn Heap.close_gap(edit self, gap: Size, last: Size) {
 
 // The write barrier. Every pointer that's written to an old object or a static goes through here.
 pub inline fn Heap.store(edit self, address: Size, value: Value) {
+  spec is_proper = (old self).is_well_formed()
+    and (old self).graph().knows(value)
+    and ((old self).is_static(address) or (old self).is_field(address))
+  claim if is_proper { @is_well_formed() }
   claim if (old self).has_spaces_apart()
       and (old self).has_cards_in_place()
       and address >= @statics.start {
@@ -366,6 +477,7 @@ pub inline fn Heap.store(edit self, address: Size, value: Value) {
 
   @words[address] = value
   if @is_young(value) and @is_on_card(address) { @cards.mark(address) }
+  proof if is_proper { storing_keeps_form(old self, self, address) }
 }
 
 fn Heap.is_on_card(self, address: Size) -> Bool {

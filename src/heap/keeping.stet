@@ -102,6 +102,34 @@ spec fn Heap.has_objects_in_spaces(self) -> Bool {
   }
 }
 
+pub spec fn Heap.has_new(self, object: Value, kind: Kind, field_count: Int, length: Int) -> Bool {
+  header = @graph().header(object)
+  @objects.has(object)
+    and object.kind() == kind
+    and header.capacity() >= field_count
+    and header.length() == length
+    and not header.is_stub()
+}
+
+pub spec fn Heap.is_header(self, address: Int) -> Bool {
+  any object: Value { @objects.has(object) and start_of(object) == address }
+}
+
+// An object starts here, and its length is no more than its number of fields.
+pub spec fn Heap.has_items(self, address: Int) -> Bool {
+  header = header_in(@word(address))
+  @is_header(address) and header.length() <= header.capacity()
+}
+
+// The word is a field of an object that isn't a stub.
+pub spec fn Heap.is_field(self, address: Int) -> Bool {
+  any object: Value {
+    @objects.has(object)
+      and not @graph().header(object).is_stub()
+      and start_of(object) < address < @graph().end_of(object)
+  }
+}
+
 spec fn Heap.is_in_a_space(self, start: Int, end: Int) -> Bool {
   @nursery.contains(start, end)
     or @survivors.contains(start, end)
