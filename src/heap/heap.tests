@@ -186,6 +186,28 @@ test "the checks notice a missing mark, a changed field and lost sharing" {
   expect not heap.cards_cover_young_pointers()
 }
 
+type Misuse = inside | wrong_kind | freed | shared_body | stub_of_a_stub | spoiled_header
+
+test "the checks notice each way to spoil what the proofs suppose" {
+  var heap = small_heap()
+  heap.push(heap.allocate(:slots, each(2, 40)))
+  heap.push(heap.allocate(:list, 2))
+  body = heap.enlarge(heap.top(), 3)
+  (holder, stub) = (heap.roots[0], address_of(heap.top()))
+  expect heap.has_proper_pointers()
+
+  match each(Misuse.all) {
+    :inside => heap.set(holder, 0, Value.of_object(stub + 1, :list))
+    :wrong_kind => heap.set(holder, 0, Value.of_object(stub, :text))
+    :freed => heap.set(holder, 0, Value.of_object(heap.nursery.top, :list))
+    :shared_body => heap.set(holder, 0, Value.of_object(body, :list))
+    :stub_of_a_stub => heap.store(stub + 1, heap.top())
+    :spoiled_header => heap.store(stub, holder)
+  }
+
+  expect not heap.has_proper_pointers()
+}
+
 // The plain version of the heap: objects are numbered, and are never moved or freed.
 type PlainValue = empty | number(Int) | object(Int)
 data PlainObject { kind: Kind, fields: List<PlainValue> }
@@ -300,7 +322,7 @@ fn expect_agreement(settings: Settings, steps: [Step]) {
   for step in steps {
     pair.take_step(step)
     expect pair.agrees()
-    expect not pair.real.has_unmarked_pointer()
+    expect not pair.real.has_unmarked_pointer() and pair.real.has_proper_pointers()
   }
 }
 
