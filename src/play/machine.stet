@@ -5,6 +5,7 @@ import unicode
 import /src/heap/heap { Cells, Heap, Settings, address_of }
 import /src/heap/value { Value, max_number, nothing, parse_number }
 import /src/language/lexer { Mistake }
+import /src/language/liveness { find_lost_register }
 import /src/language/lowering { lower }
 import /src/language/program { Cell, Code, Instruction, Program, Step }
 import /src/language/story { Builtin, Hook, Operator, Story, TextId, is_naming }
@@ -46,6 +47,10 @@ pub type Machine {
 
 pub fn Machine.new(take story: Story, settings: Settings, seed: Int) -> Machine {
   var (program, shapes) = lower(story)
+  if settings.is_checked and find_lost_register(story, program) is some(register) {
+    panic("register {register} may be read after a collection has cleared it")
+  }
+
   code = program.take_code()
   cells = program.cells()
   recent_texts = RecentTexts.new(program.constant_cell(program.constants.size), settings)
