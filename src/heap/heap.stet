@@ -207,7 +207,9 @@ pub inline fn Heap.try_allocate(
   length: Length,
 ) -> Value? {
   claim if (old self).is_well_formed() {
-    @is_well_formed() and if result is some(object) { @has_new(object, kind, field_count, length) }
+    @is_well_formed()
+      and @has_cells_of(old self)
+      and if result is some(object) { @has_new(object, kind, field_count, length) }
   }
 
   @allocate_from(kind, field_count, length, [])
@@ -266,6 +268,7 @@ pub inline fn Heap.allocate_from(
   spec is_proper = (old self).is_well_formed() and every cell in cells { cell < (old @statics).end }
   claim if is_proper {
     @is_well_formed()
+      and @has_cells_of(old self)
       and if result is some(object) {
         @has_new(object, kind, field_count, length) and @has_added(old self, object)
       }

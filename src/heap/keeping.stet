@@ -102,9 +102,16 @@ spec fn Heap.has_objects_in_spaces(self) -> Bool {
   }
 }
 
+pub spec fn Heap.is_cell(self, address: Int) -> Bool { address < @statics.end }
+
+pub spec fn Heap.has_cells_of(self, before: Heap) -> Bool {
+  every cell in 0..@statics.end { @word(cell) == before.word(cell) }
+}
+
 pub spec fn Heap.has_new(self, object: Value, kind: Kind, field_count: Int, length: Int) -> Bool {
   header = @graph().header(object)
   @objects.has(object)
+    and not @is_cell(start_of(object))
     and object.kind() == kind
     and header.capacity() >= field_count
     and header.length() == length

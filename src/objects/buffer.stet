@@ -64,11 +64,25 @@ pub fn Buffer.add_number(edit self, number: Int) {
 pub inline fn Buffer.word_at(self, start: Size, end: Size) -> u64 {
   require start < end
   claim if end <= @size {
+    every at in start..min(end, start + 8) { byte_of(result, at - start) == @bytes()[at] }
+  }
+
+  claim if end <= @size {
     result >> 56 == if start + 7 < end { @bytes()[start + 7] } else { 0 }
   }
 
   count = min(end - start, 8)
-  @room.load_le64(start) & (u64.max_value() >> (64 - count * 8))
+  word = @room.load_le64(start)
+  proof loaded_word_has_bytes(@room, start)
+  proof mask_keeps_bytes(word, count)
+  word & (u64.max_value() >> (64 - count * 8))
+}
+
+proof fn mask_keeps_bytes(word: u64, count: Int) {
+  require 1 <= count <= 8
+  claim every at in 0..8 {
+    at >= count or byte_of(word & (u64.max_value() >> (64 - count * 8)), at) == byte_of(word, at)
+  } by bits
 }
 
 test "numbers are written as usual" (number: Int, digits: u8) {

@@ -1,5 +1,6 @@
 // Texts in the heap. The header's length counts bytes. The first field is a memo, and each of the
 // others holds eight bytes, with zeros after the last. A text's bytes never change.
+import /src/heap/graph { start_of }
 import /src/heap/heap { Heap, address_of }
 import /src/heap/value { Value }
 import ./buffer { Buffer, slack }
@@ -11,6 +12,7 @@ fn chunk_count(length: Size) -> Size { (length + 7) / 8 }
 // The bytes have to be UTF-8, or they might be taken for a pointer.
 pub fn of_buffer(edit heap: Heap, bytes: Buffer) -> Value {
   claim if is_utf8(bytes.bytes()) { has_no_pointer(heap, result, bytes.size) }
+  claim if (old heap).is_well_formed() { is_new_text(heap, result, bytes.bytes()) }
 
   text = heap.allocate(:text, 1 + chunk_count(bytes.size), bytes.size)
   fill(edit heap, text, bytes)
@@ -23,9 +25,32 @@ pub fn try_create(edit heap: Heap, bytes: Buffer) -> Value? {
     has_no_pointer(heap, text, bytes.size)
   }
 
+  claim if (old heap).is_well_formed() and result is some(text) {
+    is_new_text(heap, text, bytes.bytes())
+  }
+
+  claim if (old heap).is_well_formed() { heap.has_cells_of(old heap) }
+
   text = try heap.try_allocate(:text, 1 + chunk_count(bytes.size), bytes.size)
   fill(edit heap, text, bytes)
   text
+}
+
+// The value is a text, and has just these bytes.
+pub spec fn spells(heap: Heap, text: Value, bytes: [u8]) -> Bool {
+  text.kind() == :text
+    and heap.graph().header(text).length() == bytes.size
+    and has_bytes(heap, start_of(text), bytes, bytes.size)
+}
+
+pub spec fn has_bytes(heap: Heap, address: Int, bytes: [u8], count: Int) -> Bool {
+  every at in 0..min(count, bytes.size) {
+    byte_of(heap.graph().word(address + first_chunk + at / 8).bits(), at % 8) == bytes[at]
+  }
+}
+
+pub spec fn is_new_text(heap: Heap, text: Value, bytes: [u8]) -> Bool {
+  spells(heap, text, bytes) and not heap.is_cell(start_of(text))
 }
 
 // Neither the text's memo nor any word of its bytes can be taken for a pointer.
@@ -38,11 +63,15 @@ spec fn has_no_pointer(heap: Heap, text: Value, length: Int) -> Bool {
 
 inline fn fill(edit heap: Heap, text: Value, bytes: Buffer) {
   claim if is_utf8(bytes.bytes()) { has_no_pointer(heap, text, bytes.size) }
+  claim has_bytes(heap, start_of(text), bytes.bytes(), bytes.size)
+  claim every at in 0..start_of(text) + 1 { heap.graph().word(at) == (old heap).graph().word(at) }
 
   address = address_of(text)
   heap.store(address + 1, Value.of_number(0))
   for index in 0..chunk_count(bytes.size) {
     invariant if is_utf8(bytes.bytes()) { has_no_pointer(heap, text, index * 8) }
+    invariant has_bytes(heap, address, bytes.bytes(), index * 8)
+    invariant every at in 0..address + 1 { heap.graph().word(at) == (old heap).graph().word(at) }
 
     heap.store(address + first_chunk + index, Value.of_bits(bytes.word_at(index * 8, bytes.size)))
   }
