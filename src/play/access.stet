@@ -15,6 +15,8 @@ fn Machine.set_field(edit self, thing: Value, field: Field, value: Value) {
 }
 
 fn Machine.set_key(edit self, thing: Value, key: Value, value: Value) {
+  claim if key.number() is some(field) and is_naming(field) { @renamings > old @renamings }
+
   if key.number() is some(field) and is_naming(field) { @renamings += 1 }
   things.set(edit @heap, edit @shapes, thing, key, value)
 }

@@ -56,6 +56,19 @@ pub type Reach {
   pub readonly links: List<Link> = [Link { word: 0, thing: 0, next: 0 }],
   first_links: List<Size> = [0],  // for each word
 }
+  // A word's links are all those that have the word and no others, in the order of the things. So
+  // nothing is left over from an earlier index, however often a collection has had it cleared.
+  claim @links.size >= 1 and every link in @links { link.word < @first_links.size }
+  claim every word, first in @first_links { is_latest(@links, word, @links.size, first) }
+  claim every at in 1..@links.size { is_latest(@links, @links[at].word, at, @links[at].next) }
+  claim every at in 2..@links.size { @links[at].thing <= @links[at - 1].thing }
+
+// Of the links below `end`, this is the latest that has the word, or it's 0 and none has.
+spec fn is_latest(links: [Link], word: Int, end: Int, at: Int) -> Bool {
+  0 <= at < end <= links.size
+    and (at == 0 or links[at].word == word)
+    and every later in at + 1..end { links[later].word != word }
+}
 
 // The cell has to hold an empty list.
 pub fn Reach.new(cell: Size, memory: Size) -> Reach { Reach { cell, memory } }
@@ -63,8 +76,17 @@ pub fn Reach.new(cell: Size, memory: Size) -> Reach { Reach { cell, memory } }
 pub inline fn Reach.things(self, heap: Heap) -> [Value] { lists.items(heap, heap.words[@cell]) }
 
 pub fn Reach.clear(edit self, edit heap: Heap) {
+  claim @links.size == 1 and @longest_name == 0
+
   lists.clear(edit heap, heap.words[@cell])
-  for link in @links { @first_links[link.word] = 0 }
+  for at, link in @links {
+    invariant every word, first in @first_links {
+      first == 0 or (first >= at and first == (old @first_links)[word])
+    }
+
+    @first_links[link.word] = 0
+  }
+
   @links.truncate(1)
   @longest_name = 0
 }
@@ -78,6 +100,11 @@ pub fn Reach.update(
   list: Value,
   renamings: Int,
 ) -> Bool {
+  // The index is only kept for the very same things, in the same order, and with the same names.
+  claim Reach.clear called
+    or (renamings == old @renamings and lists.items(old heap, list) == (old self).things(old heap))
+  claim if result { @renamings == renamings }
+
   if renamings == @renamings and lists.items(heap, list) == @things(heap) { return true }
   @clear(edit heap)
   if lists.items(heap, list).any(item => heap.find(item, :thing) is none) { return false }
@@ -89,6 +116,8 @@ pub fn Reach.update(
   @keep_copy(edit heap, list)
   body = heap.body_of(heap.words[@cell])
   for thing in reverse 0..heap.header_at(body).length() {
+    invariant @links.size == 1 or @links[@links.size - 1].thing >= thing
+
     (address, first_link) = (address_of(heap.words[body + 1 + thing]), @links.size)
     name = things.get_field(heap, shapes, address, name_field)
     words = things.get_field(heap, shapes, address, words_field)
@@ -122,9 +151,14 @@ fn Reach.keep_copy(self, edit heap: Heap, list: Value) {
 
 // The thing's own links start at `first_link`, and it only gets one for each word.
 inline fn Reach.add_links(edit self, thing: Size, first_link: Size, start: Size) {
+  proved require first_link >= 1 and (@links.size == 1 or @links[@links.size - 1].thing >= thing)
+  claim @links.size == 1 or @links[@links.size - 1].thing >= thing
+
   if @first_links.size < @names.lexicon.limit() { @first_links.grow_to(@names.lexicon.limit(), 0) }
   var at = start
   loop {
+    invariant @links.size == 1 or @links[@links.size - 1].thing >= thing
+
     word = @names.numbers[at]
     if word == 0 { return }
     at += 1
