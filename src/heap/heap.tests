@@ -1,4 +1,6 @@
 import random
+import sim
+import tasks
 
 fn small_heap() -> Heap { Heap.new(Settings { nursery_size: 64, old_size: 256 }) }
 
@@ -147,6 +149,23 @@ test "a steady turnover of promoted objects needs no more memory" {
   expect heap.words.size == empty_size
 }
 
+test "a minor collection has room to promote all that's young into a full old generation" {
+  var heap = Heap.new(Settings { nursery_size: 64, old_size: 249 })
+  for _ in 0..16 { heap.push(heap.allocate(:slots, 1)) }
+  heap.collect()
+  heap.push(heap.allocate(:slots, 120))
+  heap.push(heap.allocate(:slots, 127))
+  expect heap.old_space.top == heap.old_space.end
+  for _ in 0..32 { heap.push(heap.allocate(:slots, 1)) }
+  expect heap.survivors.used() == 32 and heap.nursery.used() == 64 and heap.stats.collections == 1
+
+  before = heap.portrait()
+  heap.promotion_age = 1
+  heap.collect()
+  expect heap.portrait() == before and heap.stats.promoted == 96
+  expect heap.old_space.top <= heap.old_space.end
+}
+
 test "a minor collection does the same work in a small world and a large one" {
   var heap = Heap.new(Settings { nursery_size: 64 })
   world = heap.allocate(:slots, each(100, 100_000))
@@ -184,6 +203,21 @@ test "the checks notice a missing mark, a changed field and lost sharing" {
 
   _ = heap.cards.take_marked()
   expect not heap.cards_cover_young_pointers()
+}
+
+fn collect_checked(is_faulty: Bool) {
+  var heap = Heap.new(Settings { nursery_size: 64, old_size: 64, is_checked: true })
+  heap.push(heap.allocate(:slots, 1))
+  heap.audited((edit checked) => {
+    checked.collect_minor()
+    if is_faulty { checked.set(checked.top(), 0, Value.of_number(1)) }
+  })
+}
+
+test "a checked heap stops at a collection that changes a field" {
+  expect tasks.isolated(() => collect_checked(false)) succeeds
+  sim.allow_panics(1)
+  expect tasks.isolated(() => collect_checked(true)) fails _
 }
 
 type Misuse = inside | wrong_kind | freed | shared_body | stub_of_a_stub | spoiled_header
@@ -321,7 +355,7 @@ fn expect_agreement(settings: Settings, steps: [Step]) {
   var pair = Pair.new(settings)
   for step in steps {
     pair.take_step(step)
-    expect pair.agrees()
+    expect pair.agrees() and pair.real.old_space.top <= pair.real.old_space.end
     expect not pair.real.has_unmarked_pointer() and pair.real.has_proper_pointers()
   }
 }

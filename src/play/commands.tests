@@ -100,6 +100,38 @@ test "a minor collection's work doesn't grow with the old things in reach" {
   expect large.0 == small.0 and large.1 <= small.1 and large.2 <= small.2
 }
 
+// In each, the story lets go of `cargo`, which is far larger than the heap began.
+const ways_to_let_go: List<Text> = [
+  // It was in the things that were last in reach.
+  `on reach { return [{ name: "box", cargo: cargo }] } on "go <it>" { cargo = nothing }`,
+
+  // It was held by calls that a mistake cut short.
+  `fn dive(held, n) { if n > 0 { dive(held, n - 1) } say 1 / n } on "go box" { var held = cargo cargo = nothing dive(held, 30) }`,
+
+  // It was a field of a thing that then lost its shape.
+  `thing box {} on "go box" { box.a = 1 box.cargo = cargo box["new {1}"] = 1 box.cargo = nothing cargo = nothing }`,
+
+  // It was an item of a list that then outgrew its fields.
+  `var box = [1, 2] on "go box" { box[2] = cargo push(box, 3) box[2] = 2 cargo = nothing }`,
+]
+
+test "what the story has let go of is given back" {
+  source = each(ways_to_let_go) + `
+    var cargo = []
+    on start { for n in 1 to 5000 { push(cargo, n) } }
+    on "wait" { for n in 1 to 20 { var dust = [n] } }
+    `
+  settings = Settings { nursery_size: 256, old_size: 2048, major_every: 15 }
+  var machine = Machine.new(compile(source), settings, seed: 1), parser = Parser.new(machine)
+  empty_size = machine.heap.words.size
+  machine.start()
+  parser.take_turn(edit machine, "wait")
+  expect machine.heap.words.size > empty_size + 5000
+  parser.take_turn(edit machine, "go box") catch Mistake(_) {}
+  for _ in 0..2 { parser.take_turn(edit machine, "wait") }
+  expect machine.heap.words.size == empty_size
+}
+
 table Word | text: Str {
   red      | "red"
   tin      | "tin"

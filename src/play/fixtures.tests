@@ -37,7 +37,11 @@ pub fn play_with(settings: Settings, source: Str, commands: Str) -> Text {
     for command in commands.lines() {
       parser.take_turn(edit machine, command) catch Mistake(e) {
         machine.output.add("{describe(e)}\n")
+        continue
       }
+
+      // A root that's left behind would keep its object alive, and be visited in every pause.
+      if not command.is_blank() { expect machine.heap.roots.is_empty() }
     }
   } catch Quit(_) {}
 
