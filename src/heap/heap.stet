@@ -8,6 +8,8 @@
 // The registers and the statics are cells, which hold values and never move. Every collection
 // visits the registers. The statics are under the write barrier, so a minor collection only visits
 // those that have changed, however many there are.
+//
+// keeping.stet has the terms that the collectors' claims use, and proofs/ has the reasons.
 part minor
 part major
 part audit

@@ -24,6 +24,8 @@ pub spec fn Heap.is_well_formed(self) -> Bool {
 spec fn Heap.keeps(self, before: Heap) -> Bool {
   @roots.size == before.roots.size
     and (every index in 0..@roots.size { becomes(@moves, before.roots[index], @roots[index]) })
+    and @statics == before.statics
+    and @live_registers == before.live_registers
     and (every cell in 0..@statics.end {
       if cell < @live_registers or cell >= @statics.start {
         becomes(@moves, before.word(cell), @word(cell))

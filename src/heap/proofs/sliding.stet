@@ -387,6 +387,7 @@ spec fn Heap.has_places_of(self, then: Heap) -> Bool {
     and @survivors == then.survivors
     and @spare == then.spare
     and @quick_end == then.quick_end
+    and @live_registers == then.live_registers
     and @old_space.start == then.old_space.start
 }
 
@@ -418,7 +419,6 @@ spec fn Heap.has_words_in_use_of(self, then: Heap) -> Bool {
   @has_places_of(then)
     and @old_space.top == then.old_space.top <= @words.size
     and @roots == then.roots
-    and @live_registers == then.live_registers
     and @pending == then.pending
     and @cards.queue == then.cards.queue
     and identical(@objects, then.objects)
