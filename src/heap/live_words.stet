@@ -71,10 +71,6 @@ inline fn LiveWords.add_in_block(edit self, start: Address, count: Size, mask: u
   proof bits_are_added((old @blocks)[start / 64], start % 64, count, mask)
   prove every address: Int {
     is_live(@blocks, address) == (is_live(old @blocks, address) or start <= address < start + count)
-  } by {
-    unfold is_live(@blocks, address)
-    unfold is_live(old @blocks, address)
-    cases address / 64 == start / 64
   }
 }
 
@@ -125,12 +121,7 @@ pub inline fn Walk.next(edit self) -> Size? {
   claim every address in old @reached..(result else @end) { not is_live(@blocks, address) }
 
   while @rest == 0 {
-    invariant @reached >= old @reached and @last() == (old self).last()
     invariant every address in old @reached..@reached { not is_live(@blocks, address) }
-
-    prove every address in @reached..@block * 64 + 64 {
-      not has_bit(@rest, address - @block * 64) and not is_live(@blocks, address)
-    }
 
     if @block + 1 >= @end_block { return none }
     @block += 1
@@ -140,9 +131,6 @@ pub inline fn Walk.next(edit self) -> Size? {
 
   proof lowest_bit_is_first(@rest)
   address = @block * block_size + @rest.trailing_zeros()
-  prove every lower in @reached..address {
-    not has_bit(@rest, lower - @block * 64) and not is_live(@blocks, lower)
-  }
 
   @rest &= @rest - 1
   @reached = proof_only(address + 1)
@@ -180,9 +168,6 @@ pub fn Ranks.new(live: LiveWords, start: Address) -> Ranks {
   var firsts = List<Address>.filled(live.blocks.size, 0), next = start
   for index in start / block_size..live.blocks.size {
     invariant next == slid(live.blocks, start, index * 64)
-    invariant every done in start / 64..index {
-      firsts[done] == slid(live.blocks, start, done * 64)
-    }
 
     proof ones_are_counted(live.blocks, start, index, 64)
     firsts[index] = next
@@ -218,7 +203,6 @@ proof fn ones_are_counted(blocks: [u64], start: Int, index: Int, count: Int) {
   if count > 0 {
     ones_are_counted(blocks, start, index, count - 1)
     one_more_bit(blocks[index], count)
-    prove is_live(blocks, index * 64 + count - 1) == has_bit(blocks[index], count - 1)
   }
 }
 

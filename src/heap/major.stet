@@ -40,7 +40,6 @@ fn Heap.mark(edit self) -> LiveWords {
   claim if (old self).can_mark() { @has_marked_all(result, old self) }
 
   var live = LiveWords.new(@old_space.top)
-  proof if (old self).can_mark() { marking_begins(self, live) }
   for index in 0..@roots.size {
     invariant if (old self).can_mark() {
       @is_marking(live)
@@ -144,9 +143,6 @@ inline fn Heap.mark_value(edit self, edit live: LiveWords, value: Value) -> Valu
 
   if live.has(address) { return kept }
   size = @header_at(address).size()
-  prove if @is_marking(live) and @earlier.knows(value) {
-    address + size == @earlier.end_of(kept) and not is_pointer(@word(address))
-  }
 
   live.add(address, size)
   @queue_fields(live, address + 1, address + size)
@@ -170,8 +166,6 @@ inline fn Heap.queue_fields(edit self, live: LiveWords, start: Size, end: Size) 
   claim @has_queued(live, old self, start, end)
 
   for offset, field in @words[start..end] {
-    invariant @has_queued(live, old self, start, start + offset)
-
     if field.address() is some(target) and not live.has(target) { @pending.push(start + offset) }
   }
 }
@@ -195,8 +189,6 @@ inline fn Heap.relocate_roots(edit self, ranks: Ranks) {
   claim @has_relocated_roots(ranks.blocks, old self, @roots.size)
 
   for index in 0..@roots.size {
-    invariant @has_relocated_roots(ranks.blocks, old self, index)
-
     @roots[index] = relocate(@roots[index], ranks, @old_space.start)
   }
 }
@@ -239,10 +231,6 @@ inline fn Heap.relocate_young(edit self, live: LiveWords, ranks: Ranks, first: P
   var walk = live.walk(0, @old_space.start)
   spec var done = Int(@statics.end)
   while walk.next() is some(young) {
-    invariant if (old self).is_laid_out() and (old self).is_covered_below(@old_space.start) {
-      @is_covered_below(@old_space.start)
-    }
-
     invariant if is_on_track {
       walk.blocks == live.blocks
         and walk.end == walk.last() == @old_space.start

@@ -91,6 +91,7 @@ fn Heap.scan_roots(edit self) {
   }
 
   for index in 0..@roots.size {
+    // The roots from this one on still hold what they did, so none is forwarded twice.
     invariant if (old self).can_scan_roots() {
       @has_scanned_roots(old self, @live_registers, index)
     }

@@ -45,8 +45,6 @@ fn first_unsafe(flows: [Flow], register_count: Size) -> Cell? {
   }
 
   for register in 0..register_count {
-    invariant every done: Cell { done >= register or is_safe(flows, done) }
-
     if not is_kept(flows, u32(register)) { return u32(register) }
   }
 
@@ -58,9 +56,7 @@ fn is_kept(flows: [Flow], register: Cell) -> Bool {
   claim if result { is_safe(flows, register) }
 
   var needs = List.filled(flows.size, false)
-  while mark_needs(flows, register, edit needs) {
-    invariant needs.size == flows.size
-  }
+  while mark_needs(flows, register, edit needs) {}
 
   prove every step in 0..flows.size {
     every within: Size { needs[step] or not is_needed(flows, register, step, within) }
@@ -78,8 +74,6 @@ fn mark_needs(flows: [Flow], register: Cell, edit needs: [Bool]) -> Bool {
 
   var has_marked = false
   for step in reverse 0..flows.size {
-    invariant has_marked or is_settled(flows, register, needs, step)
-
     if needs[step] { continue }
     flow = flows[step]
     if flow.reads.has(register)

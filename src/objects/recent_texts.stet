@@ -179,7 +179,6 @@ proof fn masked_bytes_agree(chunk: u64, room: [u8], mask: [u8], start: Size, siz
   }
 
   loaded_word_has_bytes(room, start)
-  loaded_word_has_bytes(mask, start)
   masked_words_agree(chunk, room.load_le64(start), mask.load_le64(start))
 }
 

@@ -116,8 +116,6 @@ pub fn Reach.update(
   @keep_copy(edit heap, list)
   body = heap.body_of(heap.words[@cell])
   for thing in reverse 0..heap.header_at(body).length() {
-    invariant @links.size == 1 or @links[@links.size - 1].thing >= thing
-
     (address, first_link) = (address_of(heap.words[body + 1 + thing]), @links.size)
     name = things.get_field(heap, shapes, address, name_field)
     words = things.get_field(heap, shapes, address, words_field)
@@ -157,8 +155,6 @@ inline fn Reach.add_links(edit self, thing: Size, first_link: Size, start: Size)
   if @first_links.size < @names.lexicon.limit() { @first_links.grow_to(@names.lexicon.limit(), 0) }
   var at = start
   loop {
-    invariant @links.size == 1 or @links[@links.size - 1].thing >= thing
-
     word = @names.numbers[at]
     if word == 0 { return }
     at += 1

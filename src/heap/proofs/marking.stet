@@ -124,13 +124,6 @@ spec fn Heap.has_marked_all(self, live: LiveWords, then: Heap) -> Bool {
     }
 }
 
-proof fn marking_begins(heap: Heap, live: LiveWords) {
-  require heap.can_mark(), every address: Int { not is_live(live.blocks, address) }
-  claim heap.is_marking(live)
-
-  unfold is_marking(heap.earlier, heap.graph(), live.blocks, heap.statics.end, heap.old_space.top)
-}
-
 // Headers, and the stubs' pointers to their bodies, can still be read.
 proof fn body_is_found(before: Graph, now: Graph, live: [u64], low: Int, high: Int, object: Value) {
   require is_marking(before, now, live, low, high), before.objects.has(object)
@@ -140,10 +133,6 @@ proof fn body_is_found(before: Graph, now: Graph, live: [u64], low: Int, high: I
   claim is_pointer(body) and before.objects.has(body)
   claim now.header(body) == before.header(body) and not before.header(body).is_stub()
   claim not is_pointer(now.word(start_of(body)))
-
-  unfold is_marking(before, now, live, low, high)
-  prove not is_pointer(before.word(start_of(object)))
-    and not is_pointer(before.word(start_of(body)))
 }
 
 proof fn marking_goes_on(
@@ -163,13 +152,6 @@ proof fn marking_goes_on(
   }
 
   claim is_marking(before, now, live, low, high)
-
-  unfold is_marking(before, now, was_live, low, high)
-  unfold is_marking(before, now, live, low, high)
-  prove has_whole_marks(before, live)
-  prove every address in start_of(object)..before.end_of(object) {
-    before.knows(before.word(address))
-  }
 }
 
 // A live word is as good to mark as what it was.
@@ -180,8 +162,6 @@ proof fn word_is_known(before: Graph, now: Graph, live: [u64], low: Int, high: I
   claim low <= address and before.knows(now.word(address))
   claim resolved(before, now.word(address)) == resolved(before, was)
   claim if is_marked(live, now.word(address)) { now.word(address) == resolved(before, was) }
-
-  unfold is_marking(before, now, live, low, high)
 }
 
 // A cell has changed, or a live word has been resolved.
@@ -202,9 +182,6 @@ proof fn resolving_goes_on(
   require changed < low
     or (is_live(live, changed) and now.word(changed) == resolved(before, before.word(changed)))
   claim is_marking(before, now, live, low, high)
-
-  unfold is_marking(before, then, live, low, high)
-  unfold is_marking(before, now, live, low, high)
 }
 
 proof fn field_is_done(
@@ -228,14 +205,5 @@ proof fn marking_ends(heap: Heap, live: LiveWords) {
     if is_live(live.blocks, address) {
       has_met(heap.earlier, live.blocks, heap.earlier.word(address), heap.word(address))
     }
-  } by {
-    word_is_known(
-      heap.earlier,
-      heap.graph(),
-      live.blocks,
-      heap.statics.end,
-      heap.old_space.top,
-      address,
-    )
   }
 }

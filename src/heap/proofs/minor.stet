@@ -88,9 +88,6 @@ proof fn move_is_counted(moves: Moves, before: Graph, old_start: Int, was: Value
   claim every age in 0..max_age {
     size_of_age(moves.with_entry(was, now), before, old_start, age)
       == size_of_age(moves, before, old_start, age) + size_if_of_age(was, before, old_start, age)
-  } by {
-    unfold size_of_age(moves.with_entry(was, now), before, old_start, age)
-    unfold size_of_age(moves, before, old_start, age)
   }
 }
 
@@ -179,9 +176,8 @@ proof fn scanning_goes_on(then: Heap, now: Heap, scanned: Int) {
   require now.has_stored(then, scanned), then.moves.get(then.word(scanned)) == now.word(scanned)
   claim now.goes_on_from(then) and not now.is_stale(now.word(scanned))
 
-  unfold then.is_copying()
   prove then.objects.has(now.word(scanned)) and not now.is_stale(now.word(scanned))
-  prove is_pointer(then.word(scanned))
+
   copies_are_untouched(then, now)
   prove now.has_originals_intact()
   prove now.has_known_words()
@@ -247,8 +243,6 @@ proof fn copying_ends(carded: Heap, rooted: Heap, now: Heap) {
     becomes(now.moves, now.earlier.word(cell), now.word(cell))
   }
 
-  prove now.has_no_stale_word()
-
   copies_are_faithful(now)
   prove every register in 0..now.statics.start { now.word(register) == rooted.word(register) }
   prove every root in now.roots { now.graph().knows(root) }
@@ -287,7 +281,6 @@ proof fn registers_are_ignored(then: Heap, now: Heap) {
   prove now.has_known_words()
   prove now.has_true_moves()
   prove now.is_tenuring()
-  unfold now.is_copying()
 }
 
 proof fn register_is_done(first: Heap, then: Heap, forwarded: Heap, now: Heap, register: Size) {
@@ -328,9 +321,6 @@ proof fn next_word_is_stale(first: Heap, now: Heap, left: [Size], card: Size, bi
   require first.needs_card(card * card_size), address < first.old_space.top
 
   claim now.can_scan(address)
-
-  lowest_bit_is_set(bits)
-  prove address / card_size == card and address % card_size == bits.trailing_zeros()
 }
 
 proof fn word_is_done(first: Heap, then: Heap, now: Heap, left: [Size], card: Size, bits: u32) {
@@ -344,7 +334,6 @@ proof fn word_is_done(first: Heap, then: Heap, now: Heap, left: [Size], card: Si
   claim now.has_cards_left(first, left, card, bits & (bits - 1))
 
   lowest_bit_is_set(bits)
-  prove address / card_size == card and address % card_size == bits.trailing_zeros()
   prove now.has_scanned_cards(first)
 }
 

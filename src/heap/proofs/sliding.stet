@@ -188,16 +188,8 @@ proof fn object_has_moved(slide: Slide, object: Value) {
   claim slide.has_moved(object)
 
   spec (start, end) = (start_of(object), slide.before.end_of(object))
-  prove every address in start..end { is_live(slide.live, address) }
-  prove not is_pointer(slide.before.word(start))
-  prove start_of(slide.image(object)) == slide.place(start)
-  prove slide.after.word(slide.place(start)) == slide.before.word(start)
   live_words_stay_together(slide.live, slide.start, start, end)
-  prove every field in start + 1..end {
-    slide.place(field) == field - start + slide.place(start)
-  } by {
-    live_words_stay_together(slide.live, slide.start, start, field)
-  }
+  prove every field in start + 1..end { slide.place(field) == field - start + slide.place(start) }
 
   prove every address in start..end {
     becomes(slide.moves, slide.before.word(address), slide.after.word(slide.place(address)))
@@ -326,14 +318,6 @@ proof fn major_collection_keeps(first: Heap, marked: Heap, now: Heap, live: Live
     moves: now.moves,
   }
 
-  unfold is_marking(
-    marked.earlier,
-    marked.graph(),
-    live.blocks,
-    marked.statics.end,
-    marked.old_space.top,
-  )
-  prove slide.is_whole()
   sliding_is_faithful(slide)
   sliding_is_well_formed(slide)
   prove every index in 0..now.roots.size {
@@ -357,7 +341,6 @@ proof fn major_collection_keeps(first: Heap, marked: Heap, now: Heap, live: Live
   }
 
   objects_stay_in_spaces(first, now, slide)
-  prove now.has_spaces_apart()
 }
 
 proof fn objects_stay_in_spaces(first: Heap, now: Heap, slide: Slide) {
