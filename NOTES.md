@@ -5,6 +5,9 @@
   starts in the old generation, since it might not fit, and could never stay young. Is that all right?
 - SPEC.md says that the barrier marks cards "when old objects change". It marks one only when the
   change stores a young pointer, which is all that rule 2 needs.
+- SPEC.md has minor collections trace from the roots, and those include the calls that are running.
+  So a pause inside a recursion 90,000 deep takes about 150 us more. Rule 5 is taken not to count
+  those calls as the world. Should it?
 
 ## Rules that must always hold
 1. Nothing that the story can still reach is ever lost or altered by a collection.

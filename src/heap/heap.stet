@@ -41,7 +41,7 @@ pub data Settings {
   old_size: SpaceSize = 1 << 20,  // The old generation starts at this size, and grows as it must.
   minor_every: Interval? = none,  // Forces a collection after this many allocations.
   major_every: Interval? = none,
-  is_checked: Bool = false,  // Checks the heap around every collection.
+  is_checked: Bool = false,  // Checks the heap around every collection, and a story's code.
 }
 
 // The most fields that `allocate_from` can give an object.
