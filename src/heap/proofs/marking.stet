@@ -152,6 +152,16 @@ proof fn marking_goes_on(
   }
 
   claim is_marking(before, now, live, low, high)
+
+  // No other object starts among the new marks, since objects don't overlap.
+  prove has_whole_marks(before, live) by { unfold is_marking(before, now, was_live, low, high) }
+
+  // The header is no pointer, and the fields lead to objects.
+  prove every address in start_of(object)..before.end_of(object) {
+    before.knows(before.word(address))
+  } by {
+    unfold is_marking(before, now, was_live, low, high)
+  }
 }
 
 // A live word is as good to mark as what it was.
@@ -162,6 +172,9 @@ proof fn word_is_known(before: Graph, now: Graph, live: [u64], low: Int, high: I
   claim low <= address and before.knows(now.word(address))
   claim resolved(before, now.word(address)) == resolved(before, was)
   claim if is_marked(live, now.word(address)) { now.word(address) == resolved(before, was) }
+
+  // The word is as it was or has been resolved, and a stub's body is no stub.
+  unfold is_marking(before, now, live, low, high)
 }
 
 // A cell has changed, or a live word has been resolved.
