@@ -132,6 +132,20 @@ test "what the story has let go of is given back" {
   expect machine.heap.words.size == empty_size
 }
 
+test "a register that no turn writes doesn't keep the whole trail alive" {
+  source = `
+    var last = nothing
+    on start { var first = {} last = first }
+    on "walk" { var pace = 1 last.next = { pace: pace } last = last.next }
+    `
+  settings = Settings { nursery_size: 256, old_size: 2048 }
+  var machine = Machine.new(compile(source), settings, seed: 1), parser = Parser.new(machine)
+  empty_size = machine.heap.stats.largest_heap
+  machine.start()
+  for _ in 0..10_000 { parser.take_turn(edit machine, "walk") }
+  expect machine.heap.stats.largest_heap == empty_size
+}
+
 table Word | text: Str {
   red      | "red"
   tin      | "tin"
