@@ -1,7 +1,11 @@
 // Writes random stories that use the whole language, and compares the ways of playing them.
 import random
+import /src/heap/heap { Settings }
 import /src/language/compiler { compile }
+import /src/language/lexer { Mistake }
+import ./commands { Parser }
 import ./fixtures { never_collecting, play, play_with }
+import ./machine { Machine }
 import ./plain { play_plainly }
 
 // Each variable and function keeps to one sort, apart from rare slips, so most turns run to their
@@ -17,6 +21,7 @@ type Author {
   functions: List<Function> = [],
   exits: List<Text> = [],  // the statements that can leave the block that's being written
   name_count: Int = 0,
+  filler: Text = "",  // goes before each statement
 }
 
 // In a template, #n, #t, #l, #o and #a stand for a number, a text, a list, a thing and anything,
@@ -104,7 +109,7 @@ fn Author.definition(edit self) -> Text {
 fn Author.block(edit self, depth: Int, exits: [Text] = [], last: Str = "") -> Text {
   (variable_count, exit_count) = (@variables.size, @exits.size)
   @exits.extend(exits)
-  lines = List.filled_by(@rng.below(4), _ => @statement(depth))
+  lines = List.filled_by(@rng.below(4), _ => "{@filler}{@statement(depth)}")
   ending = @fill(last, 2)
   @variables.truncate(variable_count)
   @exits.truncate(exit_count)
@@ -175,8 +180,8 @@ fn Author.handler(edit self) -> Text {
 }
 
 // Returns a story and its commands.
-fn write_game(seed: u32) -> (Text, Text) {
-  var author = Author { rng: random.new(seed) }, parts: List<Text> = [prologue]
+fn write_game(seed: u32, filler: Str = "") -> (Text, Text) {
+  var author = Author { rng: random.new(seed), filler }, parts: List<Text> = [prologue]
   for sort in Sort.all {
     parts.push("var {author.declare(sort)} = {author.one_of(constants(sort))}")
   }
@@ -200,6 +205,27 @@ test "a generated story prints the same as the plain version, under every schedu
   trace(source)
   expect compile(source) succeeds
   _ = play(source, commands)
+}
+
+// Returns the words that survive, with a collection before every allocation. Before each statement,
+// the story makes a list with these items, puts it in several locals, and lets go of them all.
+fn survivors_among_litter(seed: u32, items: Str) -> Int {
+  locals = List.filled_by(5, n => "var litter{n} = litter[1]").join(" ")
+  (source, commands) =
+    write_game(seed, "if true \{ var litter = [{items}] litter[1] = litter {locals} } ")
+  settings = Settings { nursery_size: 1024, old_size: 1024, minor_every: 1 }
+  var machine = Machine.new(compile(source), settings, seed: 1), parser = Parser.new(machine)
+  machine.start() catch Mistake(_) {}
+  for command in commands.lines() {
+    parser.take_turn(edit machine, command) catch Mistake(_) {}
+  }
+
+  machine.heap.stats.copied
+}
+
+test "what a generated story has let go of never survives a collection" (seed: u32) {
+  set_time_limit(120s)
+  expect survivors_among_litter(seed, "0") == survivors_among_litter(seed, "0, 0")
 }
 
 const warren: [u8] = embed "../../stories/warren.tale"
