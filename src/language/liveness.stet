@@ -1,6 +1,6 @@
-// A collection clears the registers that the lowering didn't count as live. If the code went on to
-// read one, what a story prints would depend on when collections run. This checks a whole program
-// for that, along every path, and shares nothing with the lowering's count.
+// A collection clears the registers that the lowering didn't count as in use. If the code went on
+// to read one, what a story prints would depend on when collections run. This checks a whole
+// program for that, along every path, and shares nothing with the lowering's count.
 import /src/objects/recent_texts { max_holes }
 import ./program { Cell, Instruction, Program }
 import ./story { Story }
@@ -13,6 +13,11 @@ data Flow {
   reads: List<Cell> = [],
   exits: List<Exit> = [],
   first_lost: Size = 1 << 32,  // The registers from here on may have been cleared before it reads.
+  also_lost: u64 = 0,          // So may those that have a bit here.
+}
+
+fn Flow.keeps(self, register: Cell) -> Bool {
+  register < @first_lost and (register >= 64 or ((@also_lost >> register) & 1) == 0)
 }
 
 // The register may be read, within this many more steps, before anything writes it.
@@ -29,7 +34,7 @@ spec fn is_needed(flows: [Flow], register: Cell, step: Int, within: Int) -> Bool
 spec fn is_safe(flows: [Flow], register: Cell) -> Bool {
   every step, flow in flows {
     every within: Size {
-      if is_needed(flows, register, step, within) { register < flow.first_lost }
+      if is_needed(flows, register, step, within) { flow.keeps(register) }
     }
   }
 }
@@ -64,7 +69,7 @@ fn is_kept(flows: [Flow], register: Cell) -> Bool {
     all_needs_are_marked(flows, register, needs, step, within)
   }
 
-  every step, flow in flows { not needs[step] or register < flow.first_lost }
+  every step, flow in flows { not needs[step] or flow.keeps(register) }
 }
 
 // Returns whether it marked any.
@@ -161,6 +166,7 @@ fn flow_of(program: Program, step: Size) -> Flow {
       reads,
       exits: [Exit { ..next, written: result_of(instruction) }],
       first_lost: program.contexts[step].live_registers,
+      also_lost: program.contexts[step].unused,
     }
   }
 }

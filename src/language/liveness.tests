@@ -24,6 +24,17 @@ test lost_with_count {
   "on start \{ for n in 1 to 3 \{ say n say [] } }", 2                       => none
 }
 
+test "a register that's taken to be unused can't be read later" {
+  story = compile("on start \{ var a = random(2) var b = random(2) say [] say b }")
+  var (program, _) = lower(story)
+  (unused, lost) = each((u64(1), false), (u64(2), true))
+  for step, instruction in program.code {
+    if instruction is :list_of(_, _, _) { program.contexts[step].unused = unused }
+  }
+
+  expect find_lost_register(story, program) == if lost { 1 } else { none }
+}
+
 // Returns the lost register, if these instructions are the code of a function of one parameter.
 fn lost_in(code: [Instruction]) -> Cell? {
   story = compile("fn f(a) \{ say a say a say a }")

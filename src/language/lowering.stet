@@ -8,7 +8,7 @@ part calls, paths
 import /src/heap/value { Value, nothing }
 import /src/objects/recent_texts { max_holes }
 import /src/objects/shapes { Field, Shapes, shapeless }
-import ./program { Cell, Context, Instruction, Program, Step }
+import ./program { Cell, Context, Instruction, Program, Step, first_always_used }
 import ./story { Builtin, Op, Operator, Place, Story }
 
 // A routine that's being lowered, or a function that's being inlined in one.
@@ -118,7 +118,12 @@ fn Lowering.routine(edit self, entry: Place, take frame: Frame) {
   while @next < @frame.end {
     if @frame.targets.has(@next) { @arrive() }
     op = @story.code[@next]
-    @context = Context { line: @story.lines[@next], live_registers: @stack.size }
+    @context = Context {
+      line: @story.lines[@next],
+      live_registers: @stack.size,
+      unused: @unused_homes(),
+    }
+
     @next += 1
     if @is_reachable { @lower(op) }
 
@@ -129,12 +134,12 @@ fn Lowering.routine(edit self, entry: Place, take frame: Frame) {
 
 fn Lowering.lower(edit self, op: Op) {
   match op {
-    :push(value) => @stack.push(@constant(value))
-    :push_text(id) => @stack.push(@program.text_cell(id))
-    :global(number) => @stack.push(@program.global_cell(number))
-    :local(slot) => @stack.push(@stack[@frame.base + slot])
+    :push(value) => @push(@constant(value))
+    :push_text(id) => @push(@program.text_cell(id))
+    :global(number) => @push(@program.global_cell(number))
+    :local(slot) => @push(@stack[@frame.base + slot])
     :drop(count) => @stack.truncate(@stack.size - count)
-    :duplicate(count) => @stack.append(copy @stack.last_items(count))
+    :duplicate(count) => for cell in copy @stack.last_items(count) { @push(cell) }
     :set_local(slot) => {
       (value, position) = (@pop(), @frame.base + slot)
       @claim_home(position)
@@ -222,7 +227,7 @@ fn Lowering.call_builtin(edit self, builtin: Builtin) {
     :random => @emit(:random(@result(), first))
     :push => {
       @emit(:push(first, last))
-      @stack.push(@constant(nothing))
+      @push(@constant(nothing))
     }
     else => @emit(:builtin(@result(), first, last, builtin))
   }
@@ -315,6 +320,12 @@ fn Lowering.constant(edit self, value: Value) -> Cell {
   cell
 }
 
+// Pushes the value that's in this cell.
+fn Lowering.push(edit self, cell: Cell) {
+  @stack.push(cell)
+  if @stack.size > first_always_used { @go_home(@stack.size - 1) }
+}
+
 fn Lowering.top(self) -> Cell { @stack[@stack.size - 1] }
 
 fn Lowering.pop(edit self) -> ignorable Cell { @stack.pop() else panic("each pop has its push") }
@@ -357,10 +368,19 @@ fn Lowering.go_home(edit self, position: Size) {
   if @is_home(position) { return }
   @emit(:move(u32(position), @stack[position]))
   @stack[position] = u32(position)
+  if position < first_always_used { @context.unused &= ~(u64(1) << position) }
 }
 
-// A home that's left unused still holds an earlier value. So that this can't keep garbage alive for
-// long, everything goes home before a loop or a call.
+// A home that's left unused still holds an earlier value, which a collection mustn't keep alive.
+fn Lowering.unused_homes(self) -> u64 {
+  var bits: u64 = 0
+  for position in 0..min(@stack.size, first_always_used) {
+    if not @is_home(position) { bits |= u64(1) << position }
+  }
+
+  bits
+}
+
 fn Lowering.all_go_home(edit self) {
   for position in 0..@stack.size { @go_home(position) }
 }

@@ -112,7 +112,14 @@ pub type Code {
 } where registers <= cells and instructions.all(each => each.is_within(registers, cells))
 
 // What's only needed when an instruction fails or allocates.
-pub data Context { line: Int, live_registers: Size }
+pub data Context {
+  line: Int,
+  live_registers: Size,
+  unused: u64 = 0,  // a bit for each of those whose value is read from another cell
+}
+
+// A register from here on is in use whenever it's live, since `unused` has no bit for it.
+pub const first_always_used = 64
 
 pub data Program {
   code: List<Instruction> = [],

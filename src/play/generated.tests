@@ -3,6 +3,7 @@ import random
 import /src/heap/heap { Settings }
 import /src/language/compiler { compile }
 import /src/language/lexer { Mistake }
+import /src/language/program { first_always_used }
 import ./commands { Parser }
 import ./fixtures { never_collecting, play, play_with }
 import ./machine { Machine }
@@ -205,6 +206,16 @@ test "a generated story prints the same as the plain version, under every schedu
   trace(source)
   expect compile(source) succeeds
   _ = play(source, commands)
+}
+
+test "so does one whose handlers have about as many locals as can be left unused" (seed: u32) {
+  set_time_limit(120s)
+  (source, commands) = write_game(seed)
+  locals = List.filled_by(first_always_used - seed % 8, n => "var spare{n} = {n}").join(" ")
+  lines =
+    source.lines().map(line => if line.starts_with("on \"") { "{line} {locals}" } else { line })
+  expect compile(lines.join("\n")) succeeds
+  _ = play(lines.join("\n"), commands)
 }
 
 // Returns the words that survive, with a collection before every allocation. Before each statement,

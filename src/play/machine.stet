@@ -7,7 +7,7 @@ import /src/heap/value { Value, max_number, nothing, parse_number }
 import /src/language/lexer { Mistake }
 import /src/language/liveness { find_lost_register }
 import /src/language/lowering { lower }
-import /src/language/program { Cell, Code, Instruction, Program, Step }
+import /src/language/program { Cell, Code, Context, Instruction, Program, Step }
 import /src/language/story { Builtin, Hook, Operator, Story, TextId, is_naming }
 import /src/objects/buffer { Buffer }
 import /src/objects/lists
@@ -153,10 +153,20 @@ pub fn Machine.run(edit self, entry: Step, argument_count: Size = 0) -> Value? {
         if value.holds() == (@code.instructions[at] is :jump_if_field(_, _, _)) { next = step }
       }
       else => {
-        @heap.use_registers(@program.contexts[at].live_registers)
+        @keep_registers(@program.contexts[at])
         @perform(@code.instructions[at]) catch e { fail @mistake(at, e.message) }
       }
     }
+  }
+}
+
+// Has the next collection keep only the registers that are in use.
+inline fn Machine.keep_registers(edit self, context: Context) {
+  @heap.use_registers(context.live_registers)
+  var unused = context.unused
+  while unused != 0 {
+    @heap.set_register(unused.trailing_zeros(), nothing)
+    unused &= unused - 1
   }
 }
 
