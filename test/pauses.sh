@@ -14,3 +14,16 @@ cat stats
 # The usual figure is under 1 us. Just to read a word for each thing takes several hundred.
 median=$(sed -n 's/,//g; s/.*median \([0-9]*\) us.*/\1/p' stats | head -n 1)
 [ "$median" -le 50 ] || { echo "the median minor pause was $median us"; exit 1; }
+
+# Nor does the next command pay for the collection, which the report wouldn't show. This usually
+# takes under 1 s. To index the things again after each collection takes about a minute.
+cat > story <<'STORY'
+var stones = []
+on start { for n in 1 to 300000 { push(stones, { name: "stone {n}" }) } }
+on reach { return stones }
+on "rub <it>" { for n in 1 to 25000 { var dust = [n, n] } }
+STORY
+started=$(date +%s)
+yes "rub 7" | head -n 1000 | "$PROGRAM" story > /dev/null
+seconds=$(($(date +%s) - started))
+[ "$seconds" -le 15 ] || { echo "1,000 turns took $seconds s"; exit 1; }
