@@ -1,6 +1,8 @@
 import /src/heap/heap { Settings }
 import /src/language/compiler { compile }
 import ./fixtures { never_collecting, play, play_with }
+import ./generated { write_game }
+import ./reach { Link }
 
 const pantry = `
   thing tin { name: "Red Tin", words: "box" }
@@ -98,6 +100,32 @@ test "a minor collection's work doesn't grow with the old things in reach" {
   reach = each("stones", `[{ name: "new stone" }] + stones`)
   (small, large) = (work_of_rubbing(300, reach), work_of_rubbing(5000, reach))
   expect large.0 == small.0 and large.1 <= small.1 and large.2 <= small.2
+}
+
+// Returns the parser's index of what's in reach, after each turn of a generated game and then one
+// that doesn't need it.
+fn indexes_after_turns(seed: u32, settings: Settings) -> List<List<Link>> {
+  (source, commands) = write_game(seed)
+  story = compile(`on "wait" {}` + source)
+  var machine = Machine.new(story, settings, seed: 1), parser = Parser.new(machine)
+  var indexes = List<List<Link>>()
+  machine.start() catch Mistake(_) {}
+  for command in commands.lines() {
+    for line in [command, "wait"] {
+      parser.take_turn(edit machine, line) catch Mistake(_) {}
+    }
+
+    indexes.push(parser.reach.links)
+  }
+
+  expect machine.heap.stats.major.count() == 0
+  indexes
+}
+
+test "minor collections cost the parser nothing that it has worked out" (seed: u32) {
+  set_time_limit(120s)
+  busy = Settings { nursery_size: 1024, old_size: 1 << 23, minor_every: 1 }
+  expect indexes_after_turns(seed, busy) == indexes_after_turns(seed, never_collecting)
 }
 
 // In each, the story lets go of `cargo`, which is far larger than the heap began.

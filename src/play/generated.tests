@@ -181,7 +181,7 @@ fn Author.handler(edit self) -> Text {
 }
 
 // Returns a story and its commands.
-fn write_game(seed: u32, filler: Str = "") -> (Text, Text) {
+pub fn write_game(seed: u32, filler: Str = "") -> (Text, Text) {
   var author = Author { rng: random.new(seed), filler }, parts: List<Text> = [prologue]
   for sort in Sort.all {
     parts.push("var {author.declare(sort)} = {author.one_of(constants(sort))}")
