@@ -157,7 +157,8 @@ test "a minor collection has room to promote all that's young into a full old ge
   heap.push(heap.allocate(:slots, 127))
   expect heap.old_space.top == heap.old_space.end
   for _ in 0..32 { heap.push(heap.allocate(:slots, 1)) }
-  expect heap.survivors.used() == 32 and heap.nursery.used() == 64 and heap.stats.collections == 1
+  expect heap.survivors.used() == 32 and heap.nursery.used() == 64
+  expect heap.stats.minor.count() == 1 and heap.stats.major.count() == 0
 
   before = heap.portrait()
   heap.promotion_age = 1

@@ -29,7 +29,6 @@ fn Heap.collect_major(edit self, needed: Size) {
     only_words_in_use_matter(old self, first, compacted, self)
   }
 
-  @stats.collections += 1
   @stats.largest_heap = max(@stats.largest_heap, @words.size)
   @stats.major.add(Clock.monotonic() - started)
 }

@@ -39,7 +39,6 @@ fn Heap.collect_minor(edit self) {
   // Half of the space is left for the next collection's new survivors.
   @promotion_age = next_promotion_age(@survived, (@spare.end - @spare.start) / 2)
 
-  @stats.collections += 1
   @stats.copied += @survived.sum()
   @stats.promoted += @old_space.top - first_promoted
   @stats.minor.add(Clock.monotonic() - started)

@@ -3,11 +3,14 @@
 import ./header { max_age }
 
 // Pauses are counted by length, so a long game's record stays small and its percentiles are exact.
-pub type Pauses { counts: Map<Duration, Int> = Map() }
+pub type Pauses { counts: Map<Duration, Int> = Map(), added: Int = 0 }
 
-pub fn Pauses.add(edit self, length: Duration) { @counts.increment(length) }
+pub fn Pauses.add(edit self, length: Duration) {
+  @counts.increment(length)
+  @added += 1
+}
 
-pub fn Pauses.count(self) -> Int { @counts.values().sum() }
+pub fn Pauses.count(self) -> Int { @added }
 
 // Returns the shortest length that this share of the pauses didn't exceed.
 fn Pauses.percentile(self, percent: Int) -> Duration? {
@@ -32,7 +35,6 @@ fn Pauses.summary(self) -> Text {
 pub data Stats {
   minor: Pauses = Pauses {},
   major: Pauses = Pauses {},
-  collections: Int = 0,  // of both kinds
   objects: Int = 0,
   allocated: Int = 0,
   copied: Int = 0,  // by minor collections, whether promoted or not

@@ -19,7 +19,7 @@ type Outcome = no_parse | passed | handled
 pub type Parser {
   grammar: Grammar,
   reach: Reach,
-  collections: Int = 0,  // the heap's count when the latest turn began
+  major_collections: Int = 0,  // the heap's count when the latest turn began
   words: Words = Words.new(),
   numbers: List<u32> = [],   // for each word, its number in the grammar
   has_looked: Bool = false,  // whether `on reach` has run for this command
@@ -46,9 +46,10 @@ pub fn Parser.take_turn(edit self, edit machine: Machine, command: [u8]) {
   @words.split(command)
   if @words.all.is_empty() { return }
 
-  // Things that were once within reach mustn't be kept alive for that alone.
-  if @collections != machine.heap.stats.collections {
-    @collections = machine.heap.stats.collections
+  // Things that were once within reach mustn't be kept alive for that alone. Indexing them again
+  // may take as long as the world is large, so that waits for a collection which does too.
+  if @major_collections != machine.heap.stats.major.count() {
+    @major_collections = machine.heap.stats.major.count()
     @reach.clear(edit machine.heap)
   }
 
