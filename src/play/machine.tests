@@ -199,6 +199,21 @@ test "nothing that the machine has finished with keeps a growing chain alive" {
   expect machine.heap.stats.largest_heap == empty_size
 }
 
+// Returns the roots that a minor collection visits, on average, at the bottom of a long dive.
+fn roots_for_each_pause(depth: Int) -> Int {
+  source = `
+    fn dive(n) { if n > 0 { return dive(n - 1) } for m in 1 to 100000 { var dust = [m, m] } }
+    on start { dive(DEPTH) }
+    `.replace("DEPTH", "{depth}")
+  var machine = Machine.new(compile(source), Settings { nursery_size: 256 }, seed: 1)
+  machine.start()
+  machine.heap.stats.roots_scanned / machine.heap.stats.minor.count()
+}
+
+test "a minor collection's work doesn't grow with the calls that are waiting" {
+  expect roots_for_each_pause(5000) <= roots_for_each_pause(1) + 5
+}
+
 test "quit stops the story at once" {
   expect play(`fn end() { say 1 quit } on start { end() say 2 }`) == "1"
 }
