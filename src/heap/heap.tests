@@ -399,6 +399,18 @@ test "the heap agrees with one that never collects, over long runs" (
   expect_agreement(Settings { nursery_size, old_size }, busy_steps(seed))
 }
 
+test "with nothing young and nothing changed, a minor collection has no work" (seed: u32) {
+  set_time_limit(120s)
+  var pair = Pair.new(Settings { nursery_size: 64, old_size: 1 << 14 })
+  for step in busy_steps(seed) { pair.take_step(step) }
+  for _ in 0..max_age { pair.real.collect() }
+  before = pair.real.stats
+  pair.real.collect()
+  after = pair.real.stats
+  expect (after.roots_scanned, after.cards_scanned, after.copied)
+    == (before.roots_scanned, before.cards_scanned, before.copied)
+}
+
 type ShortInterval = Int where 1 <= it <= 9
 
 test "forced and checked collections change nothing either" (
