@@ -77,6 +77,7 @@ pub type Heap {
   // The values that the heap's user is holding. Any allocation may move any object, and only
   // pointers that are here, in cells or in other objects are updated.
   pub readonly roots: List<Value>,
+  settled_roots: Size,   // A minor collection skips this many.
   live_registers: Size,  // A collection clears the rest.
   statics: Space,
   settings: Settings,
@@ -101,6 +102,9 @@ pub type Heap {
   claim every pub method {
     if (old self).is_sound() { @is_sound() }
   }
+  // No root that a minor collection skips is young.
+  claim @settled_roots <= @roots.size
+  claim every index in 0..@settled_roots { not @roots[index].points_below(@old_space.start) }
 
 // A minor collection can't stop halfway, so there's room past the end of the old generation for
 // everything that's young. A card more lets a few words be read past the end of any object.
@@ -122,6 +126,7 @@ pub fn Heap.new(settings: Settings, cells: Cells = Cells {}) -> Heap {
   words[..statics.end].fill(nothing)
   Heap {
     roots: [],
+    settled_roots: 0,
     live_registers: 0,
     statics,
     settings,
@@ -178,14 +183,25 @@ pub inline fn Heap.pop_registers(edit self, count: Size) {
     for register in 0..count { @words[register] = @roots[first + register] }
   }
 
-  @roots.truncate(first)
+  @truncate_roots(first)
 }
 
-pub fn Heap.pop(edit self) -> ignorable Value { @roots.pop() else panic("each pop has its push") }
+pub fn Heap.pop(edit self) -> ignorable Value {
+  value = @top()
+  @truncate_roots(@roots.size - 1)
+  value
+}
 
 pub fn Heap.top(self) -> Value { @roots[@roots.size - 1] }
 
-pub fn Heap.clear_roots(edit self) { @roots.clear() }
+pub fn Heap.clear_roots(edit self) { @truncate_roots(0) }
+
+inline fn Heap.truncate_roots(edit self, count: Size) {
+  claim if (old self).is_well_formed() { @is_well_formed() }
+
+  @settled_roots = min(@settled_roots, count)
+  @roots.truncate(count)
+}
 
 // Returns a new object whose fields all hold `nothing`.
 pub inline fn Heap.allocate(

@@ -4,6 +4,13 @@ import tasks
 
 fn small_heap() -> Heap { Heap.new(Settings { nursery_size: 64, old_size: 256 }) }
 
+// The roots are a stack, so those above this one are popped and pushed again.
+fn Heap.set_root(edit self, index: Size, value: Value) {
+  above = copy @roots[index + 1..]
+  while @roots.size > index { @pop() }
+  for root in [value] + above { @push(root) }
+}
+
 test "a new object is young and empty, and keeps what's stored in it" {
   var heap = small_heap()
   object = heap.allocate(:list, 2)
@@ -123,12 +130,12 @@ test "the old generation grows with what's alive, and shrinks when that's droppe
   for _ in 0..20_000 {
     link = heap.allocate(:slots, 1)
     heap.set(link, 0, heap.roots[0])
-    heap.roots[0] = link
+    heap.set_root(0, link)
   }
 
   var length = 0
   while heap.roots[0] != nothing {
-    heap.roots[0] = heap.get(heap.roots[0], 0)
+    heap.set_root(0, heap.get(heap.roots[0], 0))
     length += 1
   }
 
@@ -143,7 +150,7 @@ test "a steady turnover of promoted objects needs no more memory" {
   heap.roots.grow_by(40, nothing)
   for turn in 0..20_000 {
     object = heap.allocate(:slots, 2)
-    heap.roots[turn % 40] = object
+    heap.set_root(turn % 40, object)
   }
 
   expect heap.words.size == empty_size
@@ -285,7 +292,7 @@ fn Pair.take_step(edit self, step: Step) {
   match step {
     :allocate(root, kind, width) => {
       object = @real.allocate(kind, width)
-      @real.roots[root] = object
+      @real.set_root(root, object)
       @plain.roots[root] = :object(@plain.objects.size)
       @plain.objects.push(PlainObject { kind, fields: List.filled(width, PlainValue.empty) })
     }
@@ -298,7 +305,7 @@ fn Pair.take_step(edit self, step: Step) {
       @plain.objects[id].fields[field] = :number(number)
     }
     :follow(from, choice, into) => if @plain.pick_field(from, choice) is some((id, field)) {
-      @real.roots[into] = @real.get(@real.roots[from], field)
+      @real.set_root(into, @real.get(@real.roots[from], field))
       @plain.roots[into] = @plain.objects[id].fields[field]
     }
     :enlarge(root, width) => if @plain.pick_field(root, 0) is some((id, _)) {
@@ -307,7 +314,7 @@ fn Pair.take_step(edit self, step: Step) {
       @plain.objects[id].fields.grow_to(count, :empty)
     }
     :forget(root) => {
-      @real.roots[root] = nothing
+      @real.set_root(root, nothing)
       @plain.roots[root] = :empty
     }
     :collect_minor => @real.collect()

@@ -38,6 +38,7 @@ fn Heap.mark(edit self) -> LiveWords {
   claim @pending.is_empty()
   claim if (old self).can_mark() { @has_marked_all(result, old self) }
 
+  @settled_roots = 0  // An old stub's body may be young.
   var live = LiveWords.new(@old_space.top)
   for index in 0..@roots.size {
     invariant if (old self).can_mark() {

@@ -26,7 +26,7 @@ fn Heap.collect_minor(edit self) {
 
   started = Clock.monotonic()
   @stats.cards_scanned += @cards.queue.size
-  @stats.roots_scanned += @roots.size + @statics.start
+  @stats.roots_scanned += @roots.size - @settled_roots + @statics.start
   @stats.ages_used[@promotion_age - 1] += 1
 
   first_promoted = @old_space.top
@@ -35,6 +35,7 @@ fn Heap.collect_minor(edit self) {
   @nursery.top = @nursery.start
   swap(edit @survivors, edit @spare)
   @spare.top = @spare.start
+  @settle_roots()
 
   // Half of the space is left for the next collection's new survivors.
   @promotion_age = next_promotion_age(@survived, (@spare.end - @spare.start) / 2)
@@ -42,6 +43,11 @@ fn Heap.collect_minor(edit self) {
   @stats.copied += @survived.sum()
   @stats.promoted += @old_space.top - first_promoted
   @stats.minor.add(Clock.monotonic() - started)
+}
+
+// A root only changes by being popped, so one that isn't young needn't be visited again.
+fn Heap.settle_roots(edit self) {
+  while @roots.get(@settled_roots) is some(root) and not @is_young(root) { @settled_roots += 1 }
 }
 
 inline fn Heap.copy_survivors(edit self) {
@@ -89,7 +95,7 @@ fn Heap.scan_roots(edit self) {
     }
   }
 
-  for index in 0..@roots.size {
+  for index in @settled_roots..@roots.size {
     // The roots from this one on still hold what they did, so none is forwarded twice.
     invariant if (old self).can_scan_roots() {
       @has_scanned_roots(old self, @live_registers, index)
