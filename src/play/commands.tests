@@ -71,6 +71,12 @@ test "a long command isn't split every which way" {
     == "I don't understand that."
 }
 
+test "nor is one whose words can name things in many ways" {
+  slots = List.filled_by(40, n => "<s{n}>").join(" ")
+  story = `on reach { return [{ name: "red tin" }] }` + " on \"{slots} end\" \{}"
+  expect play_with(never_collecting, story, "red tin ".repeat(40)) == "I don't understand that."
+}
+
 // Returns the roots, cards and words that each minor collection visits, once the world is old.
 fn work_of_rubbing(stone_count: Int, reach: Str) -> (Int, Int, Int) {
   source = `
