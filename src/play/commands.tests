@@ -1,3 +1,4 @@
+import random
 import /src/heap/heap { Settings }
 import /src/language/compiler { compile }
 import ./fixtures { never_collecting, play, play_with }
@@ -75,6 +76,17 @@ test "nor is one whose words can name things in many ways" {
   slots = List.filled_by(40, n => "<s{n}>").join(" ")
   story = `on reach { return [{ name: "red tin" }] }` + " on \"{slots} end\" \{}"
   expect play_with(never_collecting, story, "red tin ".repeat(40)) == "I don't understand that."
+}
+
+test "any pattern of the greatest length is quick to refuse a command" (seed: u32) {
+  var rng = random.new(seed)
+  text_odds = 1 + rng.below(100)
+  parts =
+    List.filled_by(max_parts - 1, n => if rng.below(text_odds) == 0 { "[s{n}]" } else { "<s{n}>" })
+  words = List.filled_by(300, _ => ["red", "tin", "jar", "the"][rng.below(4)])
+  story = `on reach { return [{ name: "the red tin" }, { name: "red jar" }] }`
+    + " on \"{parts.join(" ")} end\" \{}"
+  expect play_with(Settings {}, story, words.join(" ")) == "I don't understand that."
 }
 
 // Returns the roots, cards and words that each minor collection visits, once the world is old.
