@@ -32,6 +32,9 @@ pub type Parser {
   // earliest such word for each slot, and saves a long command from being split every which way.
   hopeless_from: List<Int> = List.filled(max_parts, 0),
   tried_texts: Size = max_parts,  // Only this many of those may be out of date.
+
+  // Likewise, each part that has followed a thing slot, with a word from which it had no parse.
+  dead_ends: Set<(Size, Size)> = Set(),
 }
 
 pub fn Parser.new(machine: Machine, name_memory: Size = usual_memory) -> Parser {
@@ -162,13 +165,17 @@ inline fn Parser.fit_thing(
     link = @links[last]
     if link == 0 or @links[first..last].any(earlier => earlier == link) { break }
     if not @can_begin(part + 1, last + 1) { continue }
+    if not @dead_ends.is_empty() and @dead_ends.has((part + 1, last + 1)) { continue }
     for at in first..last + 1 { @cursors[at] = @links[at] }
     while @next_named(first, last) is some(index) {
       @bindings[slot] = :thing(index)
       match @fit(edit machine, part + 1, last + 1) {
         :handled => return :handled
         :passed => outcome = :passed
-        :no_parse => break  // The rest wouldn't fit after another thing either.
+        :no_parse => {
+          @dead_ends.add((part + 1, last + 1))
+          break  // The rest wouldn't fit after another thing either.
+        }
       }
     }
   }
@@ -210,6 +217,7 @@ fn Parser.look_around(edit self, edit machine: Machine) {
   }
 
   @has_looked = true
+  if not @dead_ends.is_empty() { @dead_ends = Set() }
   @links.clear()
   for word in @words.all { @links.push(@reach.first_link(@words, word)) }
   @cursors.grow_to(@links.size, 0)
