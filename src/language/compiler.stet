@@ -4,6 +4,7 @@ part expressions, handlers, statements
 import /src/heap/value { Value, nothing, parse_number }
 import /src/objects/shapes { Field }
 import ./lexer { Mistake }
+import ./locals { Locals }
 import ./names { Names }
 import ./patterns
 import ./reader { Reader }
@@ -21,7 +22,7 @@ type Compiler {
   function_names: Names = Names.new(),
   functions: Map<Text, Function> = Map(),
   calls: List<Call> = [],
-  locals: List<Text> = [],  // in the order that they're on the stack
+  locals: Locals = Locals.new(),
   loops: List<Loop> = [],
   can_pass: Bool = false,
 }
@@ -119,8 +120,8 @@ fn Compiler.body(edit self) -> Place {
 }
 
 fn Compiler.end_routine(edit self, entry: Place) -> Place {
-  @story.routines[entry] = Routine { end: @here(), parameter_count: @locals.size }
-  @locals.clear()
+  @story.routines[entry] = Routine { end: @here(), parameter_count: @locals.count() }
+  @locals.truncate(0)
   entry
 }
 

@@ -23,7 +23,7 @@ fn Compiler.command_handler(edit self) {
     names = parts.filter_map(part => slot_name(part))
     if is_first {
       for name in names { @add_local(name) }
-    } else if names.sorted() != @locals.sorted() {
+    } else if names.sorted() != @locals.names.sorted() {
       fail @input.mistake("a handler's patterns all need the same slots")
     }
 

@@ -16,7 +16,7 @@ data Frame {
   end: Place,
   base: Size = 0,  // the position of its first local
   is_result_used: Bool = true,
-  assigned: Set<Size> = Set(),      // the positions of the locals that change
+  assigned: Set<Size> = Set(),      // the tracked positions of the locals that change
   targets: Set<Place> = Set(),      // where jumps go
   loops: Map<Place, Step> = Map(),  // where jumps back go, and what has become of those places
   labels: Map<Place, Label> = Map(),
@@ -49,10 +49,13 @@ type Lowering {
 
 // Also returns the shapes of the story's literals.
 pub fn lower(story: Story) -> (Program, Shapes) {
-  // The statics are numbered from the end of the registers, so their count has to be guessed.
+  // The statics are numbered from the end of the registers, so their count has to be guessed. With
+  // too few, a register may be taken for a constant and code skipped, so the need can be higher
+  // yet.
   var lowering = lower_with(story, 64)
   while lowering.registers_needed > lowering.program.register_count {
-    lowering = lower_with(story, lowering.registers_needed)
+    lowering =
+      lower_with(story, max(lowering.registers_needed, 2 * lowering.program.register_count))
   }
 
   (take lowering.program, take lowering.shapes)
@@ -104,7 +107,10 @@ fn changed_globals(story: Story) -> List<Bool> {
 fn survey(story: Story, entry: Place, base: Size) -> Frame {
   var frame = Frame { end: story.routines[entry].end, base }
   for place in entry..frame.end {
-    if story.code[place] is :set_local(slot) { _ = frame.assigned.add(base + slot) }
+    if story.code[place] is :set_local(slot) and base + slot < first_always_used {
+      _ = frame.assigned.add(base + slot)
+    }
+
     target = branch_at(story, place)?.target else story.code[place].target() else continue
     _ = frame.targets.add(target)
     if target <= place { frame.loops[target] = 0 }
@@ -362,6 +368,9 @@ fn Lowering.result(edit self) -> Cell {
   u32(register)
 }
 
+// Only this many values, from the bottom of the stack, can be away from home.
+fn Lowering.tracked_count(self) -> Size { min(@stack.size, first_always_used) }
+
 fn Lowering.is_home(self, position: Size) -> Bool { Int(@stack[position]) == position }
 
 fn Lowering.go_home(edit self, position: Size) {
@@ -374,7 +383,7 @@ fn Lowering.go_home(edit self, position: Size) {
 // A home that's left unused still holds an earlier value, which a collection mustn't keep alive.
 fn Lowering.unused_homes(self) -> u64 {
   var bits: u64 = 0
-  for position in 0..min(@stack.size, first_always_used) {
+  for position in 0..@tracked_count() {
     if not @is_home(position) { bits |= u64(1) << position }
   }
 
@@ -382,12 +391,12 @@ fn Lowering.unused_homes(self) -> u64 {
 }
 
 fn Lowering.all_go_home(edit self) {
-  for position in 0..@stack.size { @go_home(position) }
+  for position in 0..@tracked_count() { @go_home(position) }
 }
 
 // The cell is about to change, so no value can be left there to be read later.
 fn Lowering.stop_reading(edit self, cell: Cell) {
-  for position in 0..@stack.size {
+  for position in 0..@tracked_count() {
     if @stack[position] == cell { @go_home(position) }
   }
 }

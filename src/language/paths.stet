@@ -3,7 +3,8 @@ part of lowering
 
 // A place that's jumped to from above.
 data Label {
-  stack: List<Cell>,  // as it is on arrival
+  tracked: List<Cell>,  // that part of the stack, as it is on arrival
+  stack_size: Size,
   jumps: List<Size> = [],
 }
 
@@ -95,7 +96,7 @@ fn Lowering.can_change(self, cell: Cell) -> Bool {
 // Before paths divide or meet, a value can only stay away from home if it's the same on all of
 // them.
 fn Lowering.settle(edit self) {
-  for position in 0..@stack.size {
+  for position in 0..@tracked_count() {
     if not @is_home(position) and (@can_change(@stack[position]) or @can_change(u32(position))) {
       @go_home(position)
     }
@@ -105,9 +106,12 @@ fn Lowering.settle(edit self) {
 // Puts the values where the code at the target expects them. The first jump there decides that.
 fn Lowering.prepare_for(edit self, target: Place) {
   @settle()
-  if not @frame.labels.has(target) { @frame.labels[target] = Label { stack: @stack } }
-  for position in 0..@stack.size {
-    if Int(@frame.labels[target].stack[position]) == position { @go_home(position) }
+  if not @frame.labels.has(target) {
+    @frame.labels[target] = Label { tracked: @stack[..@tracked_count()], stack_size: @stack.size }
+  }
+
+  for position in 0..@tracked_count() {
+    if Int(@frame.labels[target].tracked[position]) == position { @go_home(position) }
   }
 }
 
@@ -143,7 +147,8 @@ fn Lowering.loop_step(self, head: Op, body: Step) -> Instruction {
 fn Lowering.arrive(edit self) {
   if @frame.labels.has(@next) {
     if @is_reachable { @prepare_for(@next) }
-    Label { stack, jumps } = @frame.labels.swap_remove(@next) else panic("the label is there")
+    Label { tracked, stack_size, jumps } =
+      @frame.labels.swap_remove(@next) else panic("the label is there")
 
     // A jump to the very next instruction isn't needed, unless another path has just arrived there.
     if jumps.last() == Int(@here()) - 1
@@ -157,7 +162,10 @@ fn Lowering.arrive(edit self) {
       if jump < @here() { @program.code[jump] = aimed(@program.code[jump], @here()) }
     }
 
-    (@stack, @is_reachable, @latest_arrival) = (stack, true, @here())
+    @stack.truncate(stack_size)
+    while @stack.size < stack_size { @stack.push(u32(@stack.size)) }
+    @stack[..tracked.size].copy_from(tracked)
+    (@is_reachable, @latest_arrival) = (true, @here())
   }
 
   if @is_reachable and @frame.loops.has(@next) {

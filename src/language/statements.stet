@@ -10,7 +10,7 @@ data Loop {
 fn Compiler.block(edit self) {
   max_depth 200
 
-  outer_count = @locals.size
+  outer_count = @locals.count()
   @input.skip("\{")
   while not @input.eat("}") { @statement() }
   @end_scope(outer_count)
@@ -18,12 +18,12 @@ fn Compiler.block(edit self) {
 
 // A local variable lives on the stack, from its `var` to the end of its block.
 fn Compiler.add_local(edit self, name: Str) {
-  if @locals.has(name) { fail @input.mistake("`{name}` is declared twice") }
-  @locals.push(name)
+  if @locals.find(name) is not none { fail @input.mistake("`{name}` is declared twice") }
+  @locals.add(name)
 }
 
 fn Compiler.drop_locals_above(edit self, count: Size) {
-  if @locals.size > count { @emit(:drop(@locals.size - count)) }
+  if @locals.count() > count { @emit(:drop(@locals.count() - count)) }
 }
 
 fn Compiler.end_scope(edit self, outer_count: Size) {
@@ -45,7 +45,7 @@ fn Compiler.statement(edit self) {
   } else if @input.eat("while") {
     again = @here()
     @expression()
-    @loop_body(again, @emit(:jump_unless(0)), @locals.size)
+    @loop_body(again, @emit(:jump_unless(0)), @locals.count())
   } else if @input.eat("for") {
     @for_statement()
   } else if @input.eat("break") {
@@ -92,14 +92,14 @@ fn Compiler.if_statement(edit self) {
 
 // The loop keeps its progress in two locals that have no names.
 fn Compiler.for_statement(edit self) {
-  outer_count = @locals.size
+  outer_count = @locals.count()
   name = @input.name()
   @input.skip("in")
   @expression()
   is_counting = @input.eat("to")
   if is_counting { @expression() } else { @emit(:push(Value.of_number(0))) }
   step = @emit(if is_counting { :next_number(0) } else { :next_item(0) })
-  @locals.grow_by(2, "")
+  for _ in 0..2 { @locals.add("") }
   @add_local(name)
   @loop_body(step, step, outer_count + 2)
   @end_scope(outer_count)
