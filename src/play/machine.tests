@@ -222,6 +222,8 @@ test "mistakes in handlers" {
   expect play(`on finish {}`)
     == "line 1: expected `start`, `turn`, `reach` or a pattern, but found `finish`"
   expect play(`on "" {}`) == "line 1: a pattern needs at least one word"
+  expect play(each(`on "take {it}" {}`, `on "a", "b {1}" {}`))
+    == "line 1: a pattern can't have a value between braces"
   expect play(`on "a <b>", "c <d>" {}`) == "line 1: a handler's patterns all need the same slots"
   expect play(`on "<a> [a]" {}`) == "line 1: `a` is declared twice"
   expect play(`on "a" { pass } on turn { pass }`) == "line 1: only a command's handler can `pass`"
