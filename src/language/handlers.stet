@@ -19,6 +19,10 @@ fn Compiler.command_handler(edit self) {
   var is_first = true
   while is_first or @input.eat(",") {
     pattern = @input.eat_kind(:text) else fail @input.expected("a pattern")
+    if @input.peek().kind == :hole_start {
+      fail @input.mistake("a pattern can't have a value between braces")
+    }
+
     parts = patterns.parse(pattern) catch e { fail @input.mistake(e.message) }
     names = parts.filter_map(part => slot_name(part))
     if is_first {
