@@ -1,5 +1,5 @@
 #!/bin/sh
-# A story that a program wrote, with 200,000 of something, loads in about a second.
+# A story that a program wrote, with 200,000 of something, loads in a second or two.
 set -eu
 
 # Loads a story of the first text, the second for each number in place of @, and then the third.

@@ -123,15 +123,17 @@ fn Lowering.routine(edit self, entry: Place, take frame: Frame) {
   (@frame, @next, @is_reachable) = (frame, entry, true)
   while @next < @frame.end {
     if @frame.targets.has(@next) { @arrive() }
-    op = @story.code[@next]
-    @context = Context {
-      line: @story.lines[@next],
-      live_registers: @stack.size,
-      unused: @unused_homes(),
-    }
-
+    place = @next
     @next += 1
-    if @is_reachable { @lower(op) }
+    if @is_reachable {
+      @context = Context {
+        line: @story.lines[place],
+        live_registers: @stack.size,
+        unused: @unused_homes(),
+      }
+
+      @lower(@story.code[place])
+    }
 
     // A loop's variable is written before it's on the stack.
     @registers_needed = max(@registers_needed, @stack.size + 1)
