@@ -210,6 +210,7 @@ pub inline fn Heap.allocate(
   field_count: Length,
   length: Length = 0,
 ) -> Value {
+  claim @has_root_counts_of(old self)
   claim if (old self).is_well_formed() {
     @is_well_formed() and @has_new(result, kind, field_count, length)
   }
@@ -234,6 +235,7 @@ pub inline fn Heap.try_allocate(
 }
 
 fn Heap.allocate_slowly(edit self, kind: Kind, field_count: Length, length: Length) -> Value {
+  claim @has_root_counts_of(old self)
   claim if (old self).is_sound() { @is_sound() }
   claim if (old self).is_well_formed() {
     @is_well_formed() and @has_new(result, kind, field_count, length)
@@ -381,6 +383,7 @@ fn Heap.is_due(self, interval: Interval?) -> Bool {
 fn Heap.is_large(self, size: Size) -> Bool { size > @settings.nursery_size / 2 }
 
 fn Heap.make_room(edit self, size: Size) {
+  claim @has_root_counts_of(old self)
   claim if (old self).is_sound() { @is_sound() and (@is_large(size) or @nursery.has_room(size)) }
   claim if (old self).is_well_formed() { @is_well_formed() }
 
@@ -393,6 +396,7 @@ fn Heap.make_room(edit self, size: Size) {
 
 // Empties the nursery, and collects the old generation too if that has filled it.
 fn Heap.collect(edit self) {
+  claim @has_root_counts_of(old self)
   claim if (old self).is_sound() {
     @is_sound() and @nursery.top == @nursery.start and @nursery.end == old @nursery.end
   }
@@ -404,6 +408,7 @@ fn Heap.collect(edit self) {
 }
 
 fn Heap.run_major(edit self, needed: Size) {
+  claim @has_root_counts_of(old self)
   claim if (old self).is_sound() { @is_sound() and @nursery == old @nursery }
   claim if (old self).is_well_formed() { @is_well_formed() }
 

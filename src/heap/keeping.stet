@@ -34,6 +34,11 @@ spec fn Heap.keeps(self, before: Heap) -> Bool {
     and is_faithful(@moves, before.graph(), @graph())
 }
 
+// As many roots and registers are held as before, so a collection is asked to keep them all.
+pub spec fn Heap.has_root_counts_of(self, before: Heap) -> Bool {
+  @roots.size == before.roots.size and @live_registers == before.live_registers
+}
+
 // The object was young when the latest minor collection began, and had to be copied if it was kept.
 spec fn Heap.needed_copy(self, object: Value) -> Bool {
   start_of(object) < @old_space.start and not @earlier.header(object).is_stub()

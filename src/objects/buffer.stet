@@ -67,6 +67,8 @@ pub inline fn Buffer.word_at(self, start: Size, end: Size) -> u64 {
     every at in start..min(end, start + 8) { byte_of(result, at - start) == @bytes()[at] }
   }
 
+  // Texts and words are compared eight bytes at a time, so nothing earlier may show past the end.
+  claim every at in min(end - start, 8)..8 { byte_of(result, at) == 0 }
   claim if end <= @size {
     result >> 56 == if start + 7 < end { @bytes()[start + 7] } else { 0 }
   }
@@ -81,7 +83,8 @@ pub inline fn Buffer.word_at(self, start: Size, end: Size) -> u64 {
 proof fn mask_keeps_bytes(word: u64, count: Int) {
   require 1 <= count <= 8
   claim every at in 0..8 {
-    at >= count or byte_of(word & (u64.max_value() >> (64 - count * 8)), at) == byte_of(word, at)
+    byte_of(word & (u64.max_value() >> (64 - count * 8)), at)
+      == if at < count { byte_of(word, at) } else { 0 }
   } by bits
 }
 
