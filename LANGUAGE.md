@@ -45,16 +45,21 @@ then things in the order of `on reach`. A handler that says `pass` discards that
 is tried, though what the handler has done so far stays done. If none is left, the player is told
 "I don't understand that." To say something else, end the story with `on "[anything]"`.
 
+A `the`, `a` or `an` at the start of a `<slot>` is always skipped. So a "button A" can be called
+`button a`, but not just `a`.
+
 ## Values
 - **Numbers** are whole, and have up to 18 digits.
 - **`true`, `false` and `nothing`.** As a condition, everything holds but `false` and `nothing`.
 - **Texts,** such as `"You have {score} points"`, show any value between braces. The escapes are
   `\n`, `\"`, `\\` and `\{`. A text can run over several lines, whose indentation is dropped.
-- **Lists,** such as `[1, "two"]`. The first item is `list[1]`.
+- **Lists,** such as `[1, "two"]`. The first item is `list[1]`. One inside another is shown as
+  `a list`.
 - **Things,** such as `{ name: "lamp", is_lit: false }`. A field is `thing.name` or `thing["name"]`.
   A missing field is `nothing`, and setting one to `nothing` removes it. A thing is shown by its
-  `name`. A thing with over 64 fields, or with one whose name is only ever given as a text, is
-  searched in order. So keep thousands of values in a list and not in one thing.
+  `name`, or as `a thing` if that isn't a text. A thing with over 64 fields, or with one whose name
+  is only ever given as a text, is searched in order. So keep thousands of values in a list and not
+  in one thing.
 
 Lists and things are shared and not copied, and each is equal only to itself.
 
@@ -86,11 +91,12 @@ texts, or two lists. To continue an expression on the next line, end this one wi
 | `fields(thing)` | The names of its fields, in the order that they were added |
 | `split(text)` | The list of what's between its spaces |
 | `join(list, separator)` | The items, shown as one text |
-| `capital(text)` | The text, with a capital first letter |
+| `capital(text)` | The text, with a capital first letter. One with no single capital, such as `ß`, stays |
 | `number(text)` | The number that it spells, or `nothing` |
 | `random(n)` | A number from 1 to n |
 
 ## Mistakes
 A mistake is reported with its line, on standard error. One that's found while a story is loaded or
 started stops it. One in a turn, such as a division by 0, only ends that turn. Blocks and expressions
-can each nest 200 deep, and calls 100,000 deep.
+can each nest 200 deep, and calls 100,000 deep. What's to the right of an operator is one deeper, so
+`1 + (2)` is three deep.

@@ -46,6 +46,13 @@ test "what's within reach" {
   ) == "a x\nb x\nI don't understand that."
 }
 
+test "an article at the start of a phrase is never taken for a name" {
+  story =
+    `on reach { return [{ name: "button B" }, { name: "button A" }] } on "press <it>" { say it }`
+  expect play(story, "press a\npress button a\npress a button")
+    == "I don't understand that.\nbutton A\nbutton B"
+}
+
 test "a thing answers to its new name from the next command on" {
   story = `
     thing it { name: "frog" }

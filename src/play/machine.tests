@@ -39,6 +39,14 @@ test "globals are set in order, and can be named before they're declared" {
 
 expect run("if true \{ ".repeat(1000)) == "line 1: this is nested too deeply"
 
+test "blocks and expressions nest exactly 200 deep" {
+  (opener, most) = each(("(", 199), ("0 + (", 99))
+  expect evaluate(opener.repeat(most) + "1" + ")".repeat(most)) == "1"
+  expect evaluate(opener.repeat(most + 1)) == "line 1: this is nested too deeply"
+  expect run("if true \{ ".repeat(199) + "say 1" + "}".repeat(199)) == "1"
+  expect run("if true \{ ".repeat(200)) == "line 1: this is nested too deeply"
+}
+
 test play {
   `on start { say twice("a") } fn twice(text,) { return text + text }` => "aa"
   `fn f(n) { if n < 2 { return n } return f(n - 1) + f(n - 2) } on start { say f(10) }` => "55"
