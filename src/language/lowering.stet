@@ -50,12 +50,10 @@ type Lowering {
 // Also returns the shapes of the story's literals.
 pub fn lower(story: Story) -> (Program, Shapes) {
   // The statics are numbered from the end of the registers, so their count has to be guessed. With
-  // too few, a register may be taken for a constant and code skipped, so the need can be higher
-  // yet.
+  // too few, a register is taken for a static, so it takes a run with plenty to find the real need.
   var lowering = lower_with(story, 64)
-  while lowering.registers_needed > lowering.program.register_count {
-    lowering =
-      lower_with(story, max(lowering.registers_needed, 2 * lowering.program.register_count))
+  if lowering.registers_needed > lowering.program.register_count {
+    lowering = lower_with(story, lower_with(story, 1 << 31).registers_needed)
   }
 
   (take lowering.program, take lowering.shapes)
