@@ -21,6 +21,14 @@ test "a new object is young and empty, and keeps what's stored in it" {
   expect heap.get(object, 1).kind() is none
 }
 
+test "any object that fits in the nursery starts there, and dies there" (nursery_size: SmallSize) {
+  var heap = Heap.new(Settings { nursery_size, old_size: 64 })
+  for field_count in 0..nursery_size {
+    object = heap.allocate(:list, field_count)
+    expect heap.is_young(object) and heap.old_space.used() == 0
+  }
+}
+
 test "the barrier marks a card only for a pointer from old to young" {
   var heap = small_heap()
   large = heap.allocate(:slots, 100)
