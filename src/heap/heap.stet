@@ -254,8 +254,7 @@ fn Heap.allocate_slowly(edit self, kind: Kind, field_count: Length, length: Leng
 // Puts an object whose fields all hold `nothing` where `make_room` has left room for it.
 fn Heap.place(edit self, kind: Kind, header: Header) -> Value {
   spec size = header.capacity() + 1
-  spec fits =
-    size > (old @settings).nursery_size / 2 or (old @nursery).top + size <= (old @nursery).end
+  spec fits = size > (old @settings).nursery_size or (old @nursery).top + size <= (old @nursery).end
   proved require header.is_valid() and not header.is_stub()
   claim if (old self).is_sound() and fits { @is_sound() }
   claim if (old self).is_well_formed() and fits {
@@ -378,9 +377,8 @@ fn Heap.is_due(self, interval: Interval?) -> Bool {
   interval is some(count) and @stats.objects % count == 0
 }
 
-// An object that would take over half of the nursery starts in the old generation. It would never
-// fit in a survivor space, so it could only be copied there anyway.
-fn Heap.is_large(self, size: Size) -> Bool { size > @settings.nursery_size / 2 }
+// An object that's larger than the whole nursery has to start in the old generation.
+fn Heap.is_large(self, size: Size) -> Bool { size > @settings.nursery_size }
 
 fn Heap.make_room(edit self, size: Size) {
   claim @has_root_counts_of(old self)

@@ -86,13 +86,13 @@ test "a major collection drops dead cycles, and moves cards along with their obj
   var heap = small_heap()
   dead = heap.allocate(:slots, 99)
   heap.set(dead, 0, dead)
-  heap.roots.push(heap.allocate(:slots, 49))
+  heap.roots.push(heap.allocate(:slots, 69))
   young = heap.allocate(:slots, 1)
   heap.set(young, 0, heap.roots[0])
   heap.set(heap.roots[0], 0, young)
 
   heap.collect_major(0)
-  expect heap.old_space.used() == 50 and address_of(heap.roots[0]) == heap.old_space.start
+  expect heap.old_space.used() == 70 and address_of(heap.roots[0]) == heap.old_space.start
   expect heap.cards.queue == [heap.old_space.start / card_size]
   expect heap.get(heap.get(heap.roots[0], 0), 0) == heap.roots[0]
 }
@@ -119,7 +119,7 @@ test "cells keep their objects, but a register only while it's in use" {
 
 test "a collection replaces a stub by its body, in either generation" {
   var heap = small_heap()
-  size = each(1, 40)
+  size = each(1, 70)
   heap.roots.push(heap.allocate(:list, size, length: 1))
   heap.set(heap.roots[0], 0, heap.roots[0])
   body = heap.enlarge(heap.roots[0], size + 1)
@@ -203,7 +203,7 @@ test "a minor collection does the same work in a small world and a large one" {
 
 test "the checks notice a missing mark, a changed field and lost sharing" {
   var heap = small_heap()
-  large = heap.allocate(:slots, 40)
+  large = heap.allocate(:slots, 70)
   (first, second) = (heap.allocate(:text, 1), heap.allocate(:text, 1))
   heap.roots = [large, first]
   heap.set(large, 0, first)
@@ -240,7 +240,7 @@ type Misuse = inside | wrong_kind | freed | shared_body | stub_of_a_stub | spoil
 
 test "the checks notice each way to spoil what the proofs suppose" {
   var heap = small_heap()
-  heap.push(heap.allocate(:slots, each(2, 40)))
+  heap.push(heap.allocate(:slots, each(2, 70)))
   heap.push(heap.allocate(:list, 2))
   body = heap.enlarge(heap.top(), 3)
   (holder, stub) = (heap.roots[0], address_of(heap.top()))
@@ -268,7 +268,7 @@ const root_count = 4
 type Root = Int where 0 <= it < root_count
 
 // The larger sizes don't fit in the nurseries that the tests use.
-type Width = Int where 0 <= it <= 40
+type Width = Int where 0 <= it <= 80
 
 type Step =
   | allocate(Root, Kind, Width)
@@ -394,7 +394,7 @@ fn busy_steps(seed: u32) -> List<Step> {
     (a, b, field) = (rng.below(root_count), rng.below(root_count), u8(rng.below(256)))
     match rng.below(43) {
       0..=9 => Step.allocate(a, Kind.all[rng.below(4)], rng.below(5))
-      10 => :allocate(a, :slots, rng.below(41))
+      10 => :allocate(a, :slots, rng.below(81))
       11..=27 => :link(a, field, b)
       28..=29 => :write_number(a, field, i16(field))
       30..=37 => :follow(a, field, b)
