@@ -1,26 +1,29 @@
 # Notes
 
 ## Open questions
-- SPEC.md says that new objects start in a nursery. One that's larger than the whole nursery (about
-  65,000 items, by default) starts in the old generation. So a story that throws one away each turn
-  has frequent major pauses, unless it's given a larger `--nursery`. Should the nursery grow instead?
-- SPEC.md says that the barrier marks cards "when old objects change". It marks one only when the
-  change stores a young pointer, which is all that rule 2 needs. Is that all right?
-- An article that starts a `<slot>` is always skipped, so `press b` finds "button B", but `press a`
-  doesn't find "button A". Should an article alone name a thing? Then `ask the wizard why` would fit
-  `ask <who> [what]` first with `the`, as anything that has that word in its name.
+None.
 
 ## Rules that must always hold
 1. Nothing that the story can still reach is ever lost or altered by a collection.
 2. Every pointer from an old object to a young one lies on a marked card.
 3. A story prints the same text however often collection runs.
-4. What the story can't reach is given back, so a long game in a steady world doesn't keep growing.
+4. What neither the story nor a remembered move can reach is given back, so a long game in a steady
+   world doesn't keep growing.
 5. A minor pause depends on what's young and what has changed, and not on the size of the world
    or the number of calls that have been waiting.
-6. A mistake in a story, or anything that a player types, gets a message and never a crash.
+6. A mistake in a story, anything that a player types, or anything in a save gets a message and
+   never a crash.
+7. After an undo or a restore, the story answers all later commands exactly as it would have from
+   that earlier moment, however often collection runs.
+8. A save or a restore that fails costs the player nothing: the game, its remembered moves and any
+   earlier save are as they were. A save replaces an earlier one whole or not at all.
+9. The time to remember or undo a move depends on what the move did, and not on the size of the
+   world. Changing the same place again and again doesn't take memory for each change.
 
 ## Other rules
 - LANGUAGE.md has the rules of the language and the command parser.
+- An object that's larger than the whole nursery starts in the old generation.
+- The write barrier marks a card only when a young pointer is stored.
 - Nothing limits a story's time or memory. One that loops forever has to be interrupted, and one
   that keeps more than the machine has ends with exit code 102.
 - What a story says is printed when its turn ends.
