@@ -7,13 +7,23 @@ const half = 128
 // The draws are a ring, of which at least half are still to come.
 pub type Dice {
   rng: random.Rng,
+  origins: [random.Rng; 2],  // the generator as it was before it filled each half
   draws: [u64; 2 * half] = [0; 2 * half],
   next: u8 = 0,
   latest_mark: u8 = 0,
 }
 
-pub fn Dice.new(seed: Int) -> Dice {
-  var dice = Dice { rng: random.new(seed) }
+// Says which rolls are still to come: those of this generator, after some of its draws.
+pub type Position { origin: random.Rng, used: u8 }
+
+pub fn Dice.new(seed: Int) -> Dice { Dice.at(Position { origin: random.new(seed), used: 0 }) }
+
+pub inline fn Dice.position(self) -> Position {
+  Position { origin: @origins[@next / half], used: @next % half }
+}
+
+pub fn Dice.at(position: Position) -> Dice {
+  var dice = Dice { rng: position.origin, origins: [position.origin; 2], next: position.used }
   dice.refill(0)
   dice.refill(half)
   dice
@@ -23,6 +33,7 @@ fn Dice.refill(edit self, start: u8) {
   require start <= half
 
   var rng = @rng
+  @origins[start / half] = rng
   for edit draw in @draws[start..Int(start) + half] { draw = rng.next() }
   @rng = rng
 }
@@ -78,4 +89,11 @@ test "a roll can be foreseen" (seed: Int, used: u8, skipped: u8) {
   foreseen = dice.foresee(skipped % half, 1024)
   for _ in 0..skipped % half { _ = dice.below(2) }
   expect dice.mark() == skipped % half and dice.below(1024) == foreseen
+}
+
+test "dice that are put back give the same rolls again" (seed: Int) {
+  var dice = Dice.new(seed)
+  for _ in 0..each(0, 1, 127, 128, 255, 256, 300) { _ = dice.below(2) }
+  var again = Dice.at(Dice.at(dice.position()).position())
+  for _ in 0..300 { expect again.below(1000) == dice.below(1000) }
 }
