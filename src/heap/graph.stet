@@ -112,6 +112,7 @@ pub spec fn is_like(one: Header, other: Header) -> Bool {
   one.capacity() == other.capacity()
     and one.length() == other.length()
     and one.is_stub() == other.is_stub()
+    and one.is_watched() == other.is_watched()
 }
 
 pub spec fn keeps_apart(moves: Moves, before: Graph) -> Bool {

@@ -17,15 +17,18 @@ pub type Length = Int where 0 <= it < 1 << 43
 // - The age, in 4 bits.
 // - Whether the object is a stub. That's one which has outgrown its fields, and whose first now
 //   points to its body, a larger object of the same kind. A stub's length is 0.
-// - From bit 20, the length. That's for the object's user, and the collectors only keep it.
+// - Whether the object is watched, and from bit 20, its length. Those are for the object's user,
+//   and the collectors only keep them.
 pub type Header { bits: u64 }
 
 const age_shift = 13
 const stub_bit = 1 << 17
+const watched_bit: u64 = 1 << 18
 const length_shift = 20
 
 pub inline fn Header.new(field_count: Length, length: Length) -> Header {
   claim result.length() == length and result.age() == 0 and not result.is_stub()
+  claim not result.is_watched()
   claim field_count <= result.capacity() <= field_count + field_count / 32
   claim result.is_valid() and (field_count >= 128 or result.capacity() == field_count)
 
@@ -81,6 +84,16 @@ pub fn Header.length(self) -> Size { Int(@bits >> length_shift) }
 
 pub fn Header.is_stub(self) -> Bool { (@bits & stub_bit) != 0 }
 
+pub fn Header.is_watched(self) -> Bool { (@bits & watched_bit) != 0 }
+
+pub fn Header.with_watched(self, is_watched: Bool) -> Header {
+  claim result.is_watched() == is_watched
+  claim result.length() == @length() and result.age() == @age() and result.is_stub() == @is_stub()
+  claim result.capacity() == @capacity() and if @is_valid() { result.is_valid() }
+
+  Header { bits: if is_watched { @bits | watched_bit } else { @bits & ~watched_bit } }
+}
+
 pub fn Header.as_stub(self) -> Header {
   claim result.is_stub() and result.length() == 0 and result.age() == @age()
   claim result.capacity() == @capacity() and if @is_valid() { result.is_valid() }
@@ -89,6 +102,7 @@ pub fn Header.as_stub(self) -> Header {
 }
 
 pub fn Header.with_age(self, age: Age) -> Header {
+  claim result.is_watched() == @is_watched()
   claim result.age() == age and result.length() == @length() and result.is_stub() == @is_stub()
   claim result.capacity() == @capacity() and if @is_valid() { result.is_valid() }
 
@@ -96,6 +110,7 @@ pub fn Header.with_age(self, age: Age) -> Header {
 }
 
 pub fn Header.with_length(self, length: Length) -> Header {
+  claim result.is_watched() == @is_watched()
   claim result.length() == length and result.age() == @age() and result.is_stub() == @is_stub()
   claim result.capacity() == @capacity() and if @is_valid() { result.is_valid() }
 

@@ -1,0 +1,54 @@
+// Says which globals, lists and things are watched. Before one of those changes, what it held has
+// to be noted, so that the change can be undone.
+//
+// Between commands, every global is watched, and so is each list or thing that one can reach. A new
+// object isn't until its command ends. So nothing is noted about a turn's leftovers.
+import /src/heap/heap { Heap }
+import /src/heap/value { Value }
+
+// An object's mark is in its body's header, where it goes along with every move of the object.
+pub type Watcher {
+  pub cells: List<Bool>,      // whether each is watched
+  pending: List<Value> = [],  // objects that are watched, though what they hold may not be yet
+}
+
+pub fn Watcher.new(cell_count: Size) -> Watcher {
+  Watcher { cells: List.filled(cell_count, false) }
+}
+
+pub inline fn Watcher.watch_cell(edit self, edit heap: Heap, cell: Size) {
+  @cells[cell] = true
+  @watch(edit heap, heap.words[cell])
+}
+
+// Watches a value and all that it reaches, without looking inside what's already watched.
+pub inline fn Watcher.watch(edit self, edit heap: Heap, value: Value) {
+  if mark(edit heap, value) { @watch_inside(edit heap, value) }
+}
+
+fn Watcher.watch_inside(edit self, edit heap: Heap, first: Value) {
+  var object = first
+  loop {
+    body = heap.body_of(object)
+    for address in body + 1..body + 1 + used_fields(heap, object, body) {
+      field = heap.words[address]
+      if mark(edit heap, field) { @pending.push(field) }
+    }
+
+    object = @pending.pop() else return
+  }
+}
+
+// Returns whether the value is a list or a thing that wasn't watched until now.
+inline fn mark(edit heap: Heap, value: Value) -> Bool {
+  body = heap.body_at(heap.find(value, :thing) else heap.find(value, :list) else return false)
+  if heap.header_at(body).is_watched() { return false }
+  heap.set_watched(body, true)
+  true
+}
+
+// Any fields of a list or a thing beyond this many hold `nothing`.
+pub inline fn used_fields(heap: Heap, object: Value, body: Size) -> Size {
+  header = heap.header_at(body)
+  if object.kind() == :list { header.length() } else { header.field_count() }
+}
