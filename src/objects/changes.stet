@@ -1,0 +1,199 @@
+// A log of what watched globals, lists and things held before they were changed, from which they
+// can be put back.
+//
+// Once something has been noted whole, it's no longer watched, so further changes to it cost
+// nothing. As in lists.stet, a function here may allocate and keeps its own arguments safe, but one
+// whose name starts with `try_` returns false instead.
+import /src/heap/heap { Heap, address_of }
+import /src/heap/value { Value, nothing }
+import ./lists
+import ./watcher { Watcher, used_fields }
+
+// Each comment says which values go with the entry.
+type Entry =
+  | global(cell: Size)                // what it held
+  | whole(length: Size, count: Size)  // a list or a thing, and that many of its fields
+
+inline fn Entry.value_count(self) -> Size {
+  match self {
+    :global(_) => 1
+    :whole(_, count) => 1 + count
+  }
+}
+
+// The values are in a list in the heap, in the order of the entries. That's under the write
+// barrier, so a minor collection only visits those that are young.
+pub type Changes {
+  cell: Size,  // the static that holds that list, which is never a stub, or else `nothing`
+  entries: List<Entry> = [],
+}
+
+pub fn Changes.new(cell: Size) -> Changes { Changes { cell } }
+
+inline fn Changes.values(self, heap: Heap) -> [Value] {
+  lists.items_at(heap, heap.find(heap.words[@cell], :list) else return [])
+}
+
+// The address of one of the values.
+inline fn Changes.place(self, heap: Heap, index: Size) -> Size {
+  address_of(heap.words[@cell]) + 1 + index
+}
+
+// Adds this many values, and returns the address of the first, for the caller to fill them in.
+inline fn Changes.try_extend(self, edit heap: Heap, count: Size) -> Size? {
+  log = try heap.find(heap.words[@cell], :list)
+  header = heap.header_at(log)
+  if header.length() + count > header.field_count() { return none }
+  heap.set_length(log, header.length() + count)
+  log + 1 + header.length()
+}
+
+fn Changes.make_room(self, edit heap: Heap, count: Size) {
+  used = @values(heap).size
+  if heap.words[@cell] != nothing and used + count <= heap.fields(heap.words[@cell]).size { return }
+  larger = lists.create(edit heap, 2 * used + count)
+  heap.set_length(address_of(larger), used)
+  if used > 0 {
+    heap.copy_words(@place(heap, 0), address_of(larger) + 1, used)
+  }
+
+  heap.store(@cell, larger)
+}
+
+// Comes before any change to the global.
+pub inline fn Changes.try_note_global(
+  edit self,
+  edit heap: Heap,
+  edit watcher: Watcher,
+  cell: Size,
+) -> Bool {
+  if not watcher.cells[cell] { return true }
+  to = @try_extend(edit heap, 1) else return false
+  @entries.push(:global(cell))
+  heap.store(to, heap.words[cell])
+  watcher.cells[cell] = false
+  true
+}
+
+pub fn Changes.note_global(edit self, edit heap: Heap, edit watcher: Watcher, cell: Size) {
+  while not @try_note_global(edit heap, edit watcher, cell) { @make_room(edit heap, 1) }
+}
+
+fn Changes.try_copy(edit self, edit heap: Heap, object: Value, body: Size) -> Bool {
+  count = used_fields(heap, object, body)
+  to = @try_extend(edit heap, 1 + count) else return false
+  @entries.push(:whole(heap.header_at(body).length(), count))
+  heap.store(to, object)
+  heap.copy_words(body + 1, to + 1, count)
+  heap.set_watched(body, false)
+  true
+}
+
+// Comes before any change to the list or the thing, whose body is at that address.
+pub inline fn Changes.try_note_whole(
+  edit self,
+  edit heap: Heap,
+  object: Value,
+  body: Size,
+) -> Bool {
+  not heap.header_at(body).is_watched() or @try_copy(edit heap, object, body)
+}
+
+// Returns the object, which may have moved.
+pub fn Changes.note_whole(edit self, edit heap: Heap, object: Value) -> Value {
+  body = heap.body_of(object)
+  if @try_note_whole(edit heap, object, body) { return object }
+  heap.push(object)
+  @make_room(edit heap, 1 + used_fields(heap, object, body))
+  @note_whole(edit heap, heap.pop())
+}
+
+// The next three are the ways that a story can change a list.
+pub fn Changes.set_item(edit self, edit heap: Heap, list: Value, index: Size, item: Value) {
+  heap.push(item)
+  moved = @note_whole(edit heap, list)
+  lists.set(edit heap, moved, index, heap.pop())
+}
+
+pub fn Changes.append(edit self, edit heap: Heap, list: Value, item: Value) {
+  heap.push(item)
+  moved = @note_whole(edit heap, list)
+  lists.append(edit heap, moved, heap.pop())
+}
+
+// Returns the item that was removed.
+pub fn Changes.remove_at(edit self, edit heap: Heap, list: Value, index: Size) -> ignorable Value {
+  moved = @note_whole(edit heap, list)
+  item = lists.items(heap, moved)[index]
+  lists.remove_at(edit heap, moved, index)
+  item
+}
+
+// Watches all that was noted, and the new objects that it now reaches. This never allocates.
+pub fn Changes.watch_again(self, edit heap: Heap, edit watcher: Watcher) {
+  if @entries.is_empty() { return }
+  var at = @place(heap, @values(heap).size)
+  for entry in reverse @entries {
+    at -= entry.value_count()
+    match entry {
+      :global(cell) => watcher.watch_cell(edit heap, cell)
+      :whole(_, count) => {
+        body = heap.body_of(heap.words[at])
+        heap.set_watched(body, true)
+
+        // What a field held before needn't be fetched from memory, just to find that it's watched.
+        for offset in 1..used_fields(heap, heap.words[at], body) + 1 {
+          field = heap.words[body + offset]
+          if offset > count or field != heap.words[at + offset] { watcher.watch(edit heap, field) }
+        }
+      }
+    }
+  }
+}
+
+// Puts back all that was noted, from the latest. This never allocates, since no object ever loses
+// the room that it had.
+pub fn Changes.take_back(edit self, edit heap: Heap) {
+  if @entries.is_empty() { return }
+  var at = @place(heap, @values(heap).size)
+  for entry in reverse @entries {
+    at -= entry.value_count()
+    first = heap.words[at]
+    match entry {
+      :global(cell) => heap.store(cell, first)
+      :whole(length, count) => {
+        body = heap.body_of(first)
+        for index in count..used_fields(heap, first, body) { heap.store(body + 1 + index, nothing) }
+        heap.copy_words(at + 1, body + 1, count)
+        heap.set_length(body, length)
+      }
+    }
+  }
+
+  @clear(edit heap)
+}
+
+// Adds the changes that came next, so that both are taken back together.
+pub fn Changes.absorb(edit self, edit heap: Heap, later: Changes) {
+  if later.entries.is_empty() { return }
+  count = later.values(heap).size
+  @make_room(edit heap, count)
+  to = @try_extend(edit heap, count) else panic("room has been made")
+  heap.copy_words(later.place(heap, 0), to, count)
+  @entries.extend(later.entries)
+}
+
+// A log with room for more values than this gives it back when it's cleared.
+const most_room_kept = 1024
+
+// This never allocates.
+pub fn Changes.clear(edit self, edit heap: Heap) {
+  if @entries.is_empty() { return }
+  if heap.fields(heap.words[@cell]).size > most_room_kept {
+    heap.store(@cell, nothing)
+    @entries = []
+  } else {
+    lists.clear(edit heap, heap.words[@cell])
+    @entries.clear()
+  }
+}

@@ -1,0 +1,107 @@
+import random
+import /src/heap/heap { Cells, Settings }
+
+// Three globals, in the first cells, hold lists of numbers and of other lists.
+type World {
+  heap: Heap,
+  rng: random.Rng,
+  watcher: Watcher = Watcher.new(3),
+  changes: Changes = Changes.new(3),
+}
+
+fn World.new(seed: u32, sizes: [Int; 3]) -> World {
+  settings = Settings {
+    nursery_size: 256,
+    old_size: 64,
+    minor_every: 1 + seed % 20,
+    is_checked: true,
+  }
+
+  var world = World { heap: Heap.new(settings, Cells { static_count: 5 }), rng: random.new(seed) }
+  for cell, size in sizes {
+    list = lists.create(edit world.heap, size)
+    for n in 0..size { lists.append(edit world.heap, list, Value.of_number(n)) }
+    world.heap.store(cell, list)
+    world.watcher.watch_cell(edit world.heap, cell)
+  }
+
+  world
+}
+
+fn World.any_list(edit self) -> Value {
+  list = @heap.words[@rng.below(3)]
+  item = @rng.choice(lists.items(@heap, list)) else return list
+  if item.kind() == :list { item } else { list }
+}
+
+fn World.change(edit self) {
+  value = match @rng.below(8) {
+    0 => lists.create(edit @heap, 0)
+    1 => @any_list()
+    else => Value.of_number(@rng.below(1000))
+  }
+
+  (list, roll) = (@any_list(), @rng.below(100))
+  count = lists.items(@heap, list).size
+  if roll == 0 and value.kind() == :list {
+    @heap.push(value)
+    @changes.note_global(edit @heap, edit @watcher, 0)
+    @heap.store(0, @heap.pop())
+  } else if roll < 30 or count == 0 {
+    @changes.append(edit @heap, list, value)
+  } else if roll < 60 {
+    @changes.remove_at(edit @heap, list, if roll < 50 { count - 1 } else { @rng.below(count) })
+  } else {
+    @changes.set_item(
+      edit @heap,
+      list,
+      @rng.below(if roll < 80 { count } else { min(count, 3) }),
+      value,
+    )
+  }
+}
+
+// Lists all that the globals reach, with each list as the order in which it was first met. Each has
+// to be watched, and to hold nothing beyond its items.
+fn World.portrait(self) -> List<Int> {
+  var values = copy @heap.words[..3], order = Map<Int, Int>(), portrait = List<Int>()
+  while values.get(portrait.size) is some(value) {
+    if value.kind() == :list and not order.has(value.word) {
+      order[value.word] = -1 - order.size
+      items = lists.items(@heap, value)
+      expect @heap.header_at(@heap.body_of(value)).is_watched()
+      expect @heap.fields(value)[items.size..].all(field => field == nothing)
+      values.push(Value.of_number(items.size))
+      values.extend(items)
+    }
+
+    portrait.push(order.get(value.word) else value.word)
+  }
+
+  expect @watcher.cells == [true, true, true]
+  portrait
+}
+
+test "any run of changes can be taken back, in one piece or many" (seed: u32) {
+  set_time_limit(120s)
+  var world = World.new(seed, [0, 5, 40]), all = Changes.new(4)
+  before = world.portrait()
+  for _ in 0..1 + world.rng.below(12) {
+    for _ in 0..world.rng.below(1 << world.rng.below(8)) { world.change() }
+    world.changes.watch_again(edit world.heap, edit world.watcher)
+    after = world.portrait()
+    all.absorb(edit world.heap, world.changes)
+    world.changes.clear(edit world.heap)
+    expect world.portrait() == after
+  }
+
+  all.take_back(edit world.heap)
+  expect world.portrait() == before
+}
+
+test "nothing is noted about a new list" {
+  var world = World.new(0, [0, 0, 0])
+  list = lists.create(edit world.heap, 0)
+  world.changes.append(edit world.heap, list, nothing)
+  expect world.changes.entries.is_empty()
+}
