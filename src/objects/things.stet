@@ -4,8 +4,9 @@
 // such a text, or a shape that there's no room for, goes shapeless. Its first field is then a list
 // in which keys and values alternate, in the order that they were added.
 import /src/heap/header { Length }
-import /src/heap/heap { Heap }
+import /src/heap/heap { Heap, address_of }
 import /src/heap/value { Value, nothing }
+import ./changes { Changes }
 import ./lists
 import ./shapes { Field, Shapes, absent, shapeless, unknown }
 import ./texts
@@ -33,9 +34,11 @@ pub inline fn get_field(heap: Heap, shapes: Shapes, address: Size, field: Field)
     else get(heap, shapes, Value.of_object(address, :thing), Value.of_number(field))
 }
 
-// Handles the changes that leave a thing's shape as it is, and returns false for the rest.
+// Handles the changes that leave a thing's shape as it is and need no allocation, and returns false
+// for the rest. The address is the thing's own, even if it's a stub.
 pub inline fn set_at(
   edit heap: Heap,
+  edit changes: Changes,
   shapes: Shapes,
   address: Size,
   field: Field,
@@ -45,6 +48,7 @@ pub inline fn set_at(
   offset = shapes.offset(heap.header_at(body).length(), field)
   if offset == absent { return value == nothing }
   if offset == unknown or value == nothing { return false }
+  if not changes.try_note_whole(edit heap, Value.of_object(address, :thing), body) { return false }
   heap.store(body + offset, value)
   true
 }
@@ -73,12 +77,30 @@ pub fn get(heap: Heap, shapes: Shapes, thing: Value, key: Value) -> Value {
 }
 
 // Setting a field to `nothing` removes it. Like `lists.append`, this may allocate.
-pub fn set(edit heap: Heap, edit shapes: Shapes, thing: Value, key: Value, value: Value) {
+pub fn set(
+  edit heap: Heap,
+  edit changes: Changes,
+  edit shapes: Shapes,
+  thing: Value,
+  key: Value,
+  value: Value,
+) {
   body = heap.body_of(thing)
   shape = heap.header_at(body).length()
-  if shape == shapeless { return set_pair(edit heap, heap.get(thing, 0), key, value) }
+  if shape == shapeless {
+    return set_pair(edit heap, edit changes, heap.get(thing, 0), key, value)
+  }
+
+  if not changes.try_note_whole(edit heap, thing, body) {
+    heap.push(value)
+    heap.push(key)
+    noted = changes.note_whole(edit heap, thing)
+    (moved_key, moved_value) = (heap.pop(), heap.pop())
+    return set(edit heap, edit changes, edit shapes, noted, moved_key, moved_value)
+  }
+
   if key.number() is some(field) {
-    if set_at(edit heap, shapes, body, field, value) { return }
+    if set_at(edit heap, edit changes, shapes, address_of(thing), field, value) { return }
     if shapes.toggle(shape, field) is some(other) {
       count = shapes.fields_of(shape).size
       heap.set_length(body, other)
@@ -96,7 +118,7 @@ pub fn set(edit heap: Heap, edit shapes: Shapes, thing: Value, key: Value, value
   heap.push(key)
   pairs = drop_shape(edit heap, shapes.fields_of(shape), thing)
   (moved_key, moved_value) = (heap.pop(), heap.pop())
-  set_pair(edit heap, pairs, moved_key, moved_value)
+  set_pair(edit heap, edit changes, pairs, moved_key, moved_value)
 }
 
 fn add_value(edit heap: Heap, thing: Value, count: Size, value: Value) {
@@ -125,17 +147,18 @@ fn drop_shape(edit heap: Heap, fields: [Field], thing: Value) -> Value {
   pairs
 }
 
-fn set_pair(edit heap: Heap, pairs: Value, key: Value, value: Value) {
+fn set_pair(edit heap: Heap, edit changes: Changes, pairs: Value, key: Value, value: Value) {
   if find(heap, lists.items(heap, pairs), key) is some(at) {
-    if value != nothing { return lists.set(edit heap, pairs, at + 1, value) }
-    lists.remove_at(edit heap, pairs, at + 1)
-    lists.remove_at(edit heap, pairs, at)
+    if value != nothing { return changes.set_item(edit heap, pairs, at + 1, value) }
+    heap.push(pairs)
+    changes.remove_at(edit heap, pairs, at + 1)
+    changes.remove_at(edit heap, heap.pop(), at)
   } else if value != nothing {
     heap.push(pairs)
     heap.push(value)
-    lists.append(edit heap, pairs, key)
+    changes.append(edit heap, pairs, key)
     (moved_value, moved_pairs) = (heap.pop(), heap.pop())
-    lists.append(edit heap, moved_pairs, moved_value)
+    changes.append(edit heap, moved_pairs, moved_value)
   }
 }
 

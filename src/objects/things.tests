@@ -10,12 +10,13 @@ fn key_for(edit heap: Heap, name: Name) -> Value {
 test "a thing agrees with a Map" (changes: List<(Name, Text?)>) {
   // The wider table has room for only a few shapes.
   var heap = restless_heap(), shapes = Shapes.new(each(4, 800_000)), plain = Map<Int, Text>()
+  var log = Changes.new(0)
   heap.push(create(edit heap, shapes, 0))
   for (name, content) in changes {
     heap.push(if content is some(text) { texts.create(edit heap, text) } else { nothing })
     key = key_for(edit heap, name)
     value = heap.pop()
-    set(edit heap, edit shapes, heap.top(), key, value)
+    set(edit heap, edit log, edit shapes, heap.top(), key, value)
     if content is some(text) { plain[name] = text } else { plain.retain((each, _) => each != name) }
 
     expect field_count(heap, shapes, heap.top()) == plain.size

@@ -18,7 +18,7 @@ fn Machine.set_key(edit self, thing: Value, key: Value, value: Value) {
   claim if key.number() is some(field) and is_naming(field) { @renamings > old @renamings }
 
   if key.number() is some(field) and is_naming(field) { @renamings += 1 }
-  things.set(edit @heap, edit @shapes, thing, key, value)
+  things.set(edit @heap, edit @changes, edit @shapes, thing, key, value)
 }
 
 // `thing["door"]` and `thing.door` are the same field, so a text that names one of the source's
@@ -61,6 +61,7 @@ fn Machine.set_indexed(edit self, owner: Value, position: Value, value: Value) {
     key = @key_for(position)
     @set_key(owner, key, value)
   } else {
-    lists.set(edit @heap, owner, @index_in(owner, position), value)
+    index = @index_in(owner, position)
+    @changes.set_item(edit @heap, owner, index, value)
   }
 }

@@ -8,13 +8,13 @@ fn Machine.call_builtin(edit self, builtin: Builtin, first: Value, last: Value) 
     :size => Value.of_number(@size_of(first))
     :has => Value.of_truth(@find_item(first, last) is not none)
     :push => {
-      lists.append(edit @heap, first, last)
+      @changes.append(edit @heap, first, last)
       nothing
     }
     :pop => @pop_item(first)
     :remove => {
       found = @find_item(first, last)
-      if found is some(index) { lists.remove_at(edit @heap, first, index) }
+      if found is some(index) { @changes.remove_at(edit @heap, first, index) }
       Value.of_truth(found is not none)
     }
     :fields => @field_names(first)
@@ -82,9 +82,8 @@ fn Machine.find_item(self, list: Value, wanted: Value) -> Int? {
 }
 
 fn Machine.pop_item(edit self, list: Value) -> Value {
-  item = lists.items(@heap, list).last() else return nothing
-  lists.remove_at(edit @heap, list, lists.items(@heap, list).size - 1)
-  item
+  count = lists.items(@heap, list).size
+  if count == 0 { nothing } else { @changes.remove_at(edit @heap, list, count - 1) }
 }
 
 fn Machine.field_names(edit self, thing: Value) -> Value {

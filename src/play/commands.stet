@@ -1,13 +1,14 @@
 // The command parser. It tries the story's patterns in order, and each way that one fits the
 // command, until a handler takes one without passing.
 import /src/language/lexer { Mistake }
-import /src/language/patterns { max_parts }
+import /src/language/patterns { max_parts, words_of }
 import /src/language/program { Step }
 import /src/language/story { Hook }
 import /src/objects/buffer { Buffer }
 import ./grammar { Grammar, any_command, bit_of }
 import ./machine { Machine }
 import ./reach { Reach, usual_memory }
+import ./requests { Request, request_in, usage }
 import ./words { Words }
 
 // What a slot stands for in one parse. These are positions, since Values move.
@@ -44,10 +45,12 @@ pub fn Parser.new(machine: Machine, name_memory: Size = usual_memory) -> Parser 
   }
 }
 
-// A line with no words isn't a turn. After a mistake, the next turn can still be taken.
+// A request, or a line with no words, isn't a turn. After a mistake, the next turn can still be
+// taken.
 pub fn Parser.take_turn(edit self, edit machine: Machine, command: [u8]) {
   @words.split(command)
   if @words.all.is_empty() { return }
+  if request_in(@words) is some(request) { return serve(edit machine, request) }
 
   // Things that were once within reach mustn't be kept alive for that alone. Indexing them again
   // may take as long as the world is large, so that waits for a collection which does too.
@@ -56,12 +59,26 @@ pub fn Parser.take_turn(edit self, edit machine: Machine, command: [u8]) {
     @reach.clear(edit machine.heap)
   }
 
-  machine.unwind()
-  if @obey(edit machine) {
-    _ = machine.run_hook(:turn)
-  } else {
-    machine.output.add("I don't understand that.\n")
+  machine.remembering(command, (edit running) => {
+    is_taken = @obey(edit running)
+    if is_taken {
+      _ = running.run_hook(:turn)
+    } else {
+      running.output.add("I don't understand that.\n")
+    }
+
+    is_taken
+  })
+}
+
+fn serve(edit machine: Machine, request: Request) {
+  answer = match request {
+    :undo => machine.undo().map(command => "Undone: {words_of(command.utf8_lossy()).join(" ")}")
+      else "There's nothing to undo."
+    :unclear => usage
   }
+
+  machine.output.add("{answer}\n")
 }
 
 // Returns whether a handler took the command.

@@ -3,6 +3,7 @@ import /src/heap/heap { Settings }
 import /src/language/compiler { compile }
 import ./fixtures { never_collecting, play, play_with }
 import ./generated { write_game }
+import ./history { max_moves }
 import ./reach { Link }
 
 const pantry = `
@@ -181,7 +182,7 @@ test "what the story has let go of is given back" {
   parser.take_turn(edit machine, "wait")
   expect machine.heap.words.size > empty_size + 5000
   parser.take_turn(edit machine, "go box") catch Mistake(_) {}
-  for _ in 0..2 { parser.take_turn(edit machine, "wait") }
+  for _ in 0..max_moves + 1 { parser.take_turn(edit machine, "wait") }
   expect machine.heap.words.size == empty_size
 }
 
@@ -191,7 +192,9 @@ test "a register that no turn writes doesn't keep the whole trail alive" {
     on start { var first = {} last = first }
     on "walk" { var pace = 1 last.next = { pace: pace } last = last.next }
     `
-  settings = Settings { nursery_size: 256, old_size: 2048 }
+
+  // The remembered moves need about 1,200 words, and the whole trail would need over 30,000.
+  settings = Settings { nursery_size: 256, old_size: 4096 }
   var machine = Machine.new(compile(source), settings, seed: 1), parser = Parser.new(machine)
   empty_size = machine.heap.stats.largest_heap
   machine.start()

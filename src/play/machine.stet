@@ -1,5 +1,5 @@
 // Runs a story's program. quick.stet does most of the work, and this does whatever that stops at.
-part access, builtins, quick
+part access, builtins, quick, undoing
 
 import unicode
 import /src/heap/heap { Cells, Heap, Settings, address_of }
@@ -10,13 +10,16 @@ import /src/language/lowering { lower }
 import /src/language/program { Cell, Code, Context, Instruction, Program, Step }
 import /src/language/story { Builtin, Hook, Operator, Story, TextId, is_naming }
 import /src/objects/buffer { Buffer }
+import /src/objects/changes { Changes }
 import /src/objects/lists
 import /src/objects/shapes { Field, Shapes, shapeless }
 import /src/objects/recent_texts { RecentTexts, Recipe, max_holes }
 import /src/objects/showing { show_cells, show_items, sort_of }
 import /src/objects/texts
 import /src/objects/things
-import ./dice { Dice }
+import /src/objects/watcher { Watcher }
+import ./dice { Dice, Position }
+import ./history { History, max_moves }
 import ./operators { Fault, fault, need, need_number }
 
 // Beyond this, a story is taken to be recursing forever.
@@ -38,6 +41,9 @@ pub type Machine {
   pub readonly renamings: Int,    // how often a thing's `name` or `words` has been set
   pub readonly reach_cell: Size,  // a static that holds a list for the command parser
   dice: Dice,
+  watcher: Watcher,
+  changes: Changes,  // by the command that's running
+  history: History,
   callers: List<Caller>,
   depth: Int,  // the number of calls that are running, with those that were inlined
   recent_texts: RecentTexts,
@@ -56,7 +62,7 @@ pub fn Machine.new(take story: Story, settings: Settings, seed: Int) -> Machine 
   recent_texts = RecentTexts.new(program.constant_cell(program.constants.size), settings)
   var heap = Heap.new(settings, Cells {
     ..cells,
-    static_count: cells.static_count + recent_texts.cell_count() + 1,
+    static_count: cells.static_count + recent_texts.cell_count() + 2 + max_moves,
   })
 
   reach_cell = recent_texts.first_cell + recent_texts.cell_count()
@@ -74,6 +80,7 @@ pub fn Machine.new(take story: Story, settings: Settings, seed: Int) -> Machine 
     heap.store(program.global_cell(declared.global), thing)
   }
 
+  (dice, watcher) = (Dice.new(seed), Watcher.new(program.global_cell(story.global_count)))
   Machine {
     story,
     program,
@@ -83,7 +90,10 @@ pub fn Machine.new(take story: Story, settings: Settings, seed: Int) -> Machine 
     output: Buffer.new(),
     renamings: 0,
     reach_cell,
-    dice: Dice.new(seed),
+    dice,
+    watcher,
+    changes: Changes.new(reach_cell + 1),
+    history: History.new(reach_cell + 2, dice.position()),
     callers: [],
     depth: 0,
     recent_texts,
@@ -100,15 +110,23 @@ fn Machine.cell(self, cell: Size) -> Value { @heap.words[cell] }
 
 // Gives the globals their first values, and runs `on start`.
 pub fn Machine.start(edit self) {
-  for entry in copy @story.setup { _ = @run(@program.entries[entry]) }
-  _ = @run_hook(:start)
+  {
+    for entry in copy @story.setup { _ = @run(@program.entries[entry]) }
+    _ = @run_hook(:start)
+  } catch e {
+    @unwind()
+    @watch_world()
+    fail e
+  }
+
+  @watch_world()
 }
 
 // Returns none if the story has no such hook.
 pub fn Machine.run_hook(edit self, hook: Hook) -> Value? { @run(try @program.hooks[Int(hook)]) }
 
 // Forgets the calls that a mistake cut short, and the values that they held.
-pub fn Machine.unwind(edit self) {
+fn Machine.unwind(edit self) {
   @heap.clear_roots()
   @heap.use_registers(0)
   @callers.clear()
@@ -177,6 +195,10 @@ fn Machine.mistake(self, at: Size, message: Str) -> Mistake {
 // Does any case of an instruction that doesn't jump, and reports what's wrong with one that does.
 inline fn Machine.perform(edit self, instruction: Instruction) {
   match instruction {
+    :set_global(to, from) => {
+      @changes.note_global(edit @heap, edit @watcher, to)
+      @heap.store(to, @cell(from))
+    }
     :add(to, left, right) => @apply(to, :add, left, right)
     :subtract(to, left, right) => @apply(to, :subtract, left, right)
     :multiply(to, left, right) => @apply(to, :multiply, left, right)
@@ -197,7 +219,14 @@ inline fn Machine.perform(edit self, instruction: Instruction) {
       @heap.push(things.create(edit @heap, @shapes, count))
       for index in Int(first)..first + count {
         key = Value.of_number(@program.operands[index + count])
-        things.set(edit @heap, edit @shapes, @heap.top(), key, @cell(@program.operands[index]))
+        things.set(
+          edit @heap,
+          edit @changes,
+          edit @shapes,
+          @heap.top(),
+          key,
+          @cell(@program.operands[index]),
+        )
       }
 
       @give(to, @heap.pop())

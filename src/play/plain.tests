@@ -1,5 +1,6 @@
 // The plain version of the whole runtime, which the real one is compared with. It runs a story's
-// stack code as it stands, frees nothing, and tries every parse of every rule.
+// stack code as it stands, frees nothing, tries every parse of every rule, and copies the whole
+// state before each command.
 import random
 import unicode
 import /src/language/compiler { compile }
@@ -11,6 +12,13 @@ type Item = nothing | truth(Bool) | number(Int) | text(Text) | list(Size) | thin
 data Fault { message: Text }
 data Quit {}
 
+data State {
+  dice: random.Rng,
+  globals: List<Item>,
+  lists: List<List<Item>>,
+  things: List<Map<Text, Item>>,
+}
+
 type Plain {
   story: Story,
   dice: random.Rng,
@@ -20,6 +28,7 @@ type Plain {
   things: List<Map<Text, Item>> = [],
   reach: List<(Item, List<Text>)>? = none,  // each thing with its words, once they're needed
   output: Text = "",
+  moves: List<(Text, State)> = [],
 }
 
 pub fn describe(mistake: Mistake) -> Text { "line {mistake.line}: {mistake.message}" }
@@ -57,15 +66,55 @@ fn plain_words(text: Str) -> List<Text> {
 fn Plain.take_turn(edit self, command: Str) {
   words = plain_words(command)
   if words.is_empty() { return }
+  if words[0] == "/undo" {
+    answer = @serve(words)
+    return @output.add("{answer}\n")
+  }
+
+  before = @state()
+  is_taken = @obey(words) catch e {
+    @remember(words, before)
+    fail e
+  }
+
+  if is_taken { @remember(words, before) }
+}
+
+fn Plain.state(self) -> State {
+  State { dice: @dice, globals: @globals, lists: @lists, things: @things }
+}
+
+fn Plain.go_back(edit self, state: State) {
+  (@dice, @globals, @lists, @things) = (state.dice, state.globals, state.lists, state.things)
+}
+
+fn Plain.remember(edit self, words: [Text], take before: State) {
+  @moves.push((words.join(" "), before))
+  if @moves.size > 100 { @moves.remove(0) }
+}
+
+fn Plain.serve(edit self, words: [Text]) -> Text {
+  match words {
+    ["/undo"] => {
+      (move, before) = @moves.pop() else return "There's nothing to undo."
+      @go_back(before)
+      "Undone: {move}"
+    }
+    else => "Try /undo, /save NAME or /restore NAME."
+  }
+}
+
+fn Plain.obey(edit self, words: [Text]) -> Bool {
   @reach = none
   for rule in copy @story.rules {
     if @fit(rule, rule.elements, words, List.filled(rule.slot_count, Item.nothing)) {
       if @story.hooks[Int(Hook.turn)] is some(entry) { _ = @run(entry, []) }
-      return
+      return true
     }
   }
 
   @output.add("I don't understand that.\n")
+  false
 }
 
 // Returns whether the handler took one of the parses.

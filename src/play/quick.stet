@@ -12,13 +12,16 @@ fn Machine.run_quickly(edit self, start: Size) -> Size {
   require @code.registers <= @heap.register_limit() and @code.cells <= @heap.words.size
 
   // It renames nothing, since that has to be counted for the index of what's in reach.
-  claim before things.set_at(_, _, _, field, _) { not is_naming(field) }
+  claim before things.set_at(_, _, _, _, field, _) { not is_naming(field) }
 
   var at: Int = start
   loop {
     match @code.instructions[at] {
       :move(to, from) => @heap.set_register(to, @heap.words[from])
-      :set_global(to, from) => @heap.store(to, @heap.words[from])
+      :set_global(to, from) => {
+        if not @changes.try_note_global(edit @heap, edit @watcher, to) { return at }
+        @heap.store(to, @heap.words[from])
+      }
       :add(to, left, right) => {
         (a, b) = (@heap.words[left], @heap.words[right])
         @heap.set_register(
@@ -44,7 +47,16 @@ fn Machine.run_quickly(edit self, start: Size) -> Size {
       :set_field(thing, field, value) => {
         if is_naming(field) { return at }
         address = @heap.find(@heap.words[thing], :thing) else return at
-        if not things.set_at(edit @heap, @shapes, address, field, @heap.words[value]) { return at }
+        if not things.set_at(
+          edit @heap,
+          edit @changes,
+          @shapes,
+          address,
+          field,
+          @heap.words[value],
+        ) {
+          return at
+        }
       }
       :item(to, owner, position) => if list_at(@heap, owner) is some(list) {
         number = @heap.words[position].word
@@ -66,6 +78,7 @@ fn Machine.run_quickly(edit self, start: Size) -> Size {
         list = list_at(@heap, owner) else return at
         number = @heap.words[position].word
         if not 1 <= number <= list.count { return at }
+        if not @changes.try_note_whole(edit @heap, @heap.words[owner], list.body) { return at }
         @heap.store(list.body + number, @heap.words[value])
       }
       :list_of(to, first, count) => {
@@ -105,6 +118,7 @@ fn Machine.run_quickly(edit self, start: Size) -> Size {
       }
       :push(cell, item) => {
         list = list_at(@heap, cell) else return at
+        if not @changes.try_note_whole(edit @heap, @heap.words[cell], list.body) { return at }
         if not lists.append_at(edit @heap, list.body, @heap.words[item]) { return at }
       }
       :join(to, first, count) => {

@@ -1,0 +1,72 @@
+// The moves that can be undone.
+import /src/heap/heap { Heap }
+import /src/objects/changes { Changes }
+import ./dice { Position }
+
+pub const max_moves = 100
+
+pub data Move {
+  changes: Changes,
+  dice: Position,  // before the move
+  command: List<u8> = [],
+  has_renamed: Bool = false,
+}
+
+type Slot = Int where 0 <= it < max_moves
+type MoveCount = Int where 0 <= it <= max_moves
+
+// The moves are a ring, whose memory is used again and again.
+pub type History { moves: List<Move>, latest: Slot = 0, pub readonly count: MoveCount = 0 }
+
+// It needs a static for each move, from `first_cell` on.
+pub fn History.new(first_cell: Size, dice: Position) -> History {
+  History {
+    moves: List.filled_by(max_moves, slot => Move {
+      changes: Changes.new(first_cell + slot),
+      dice,
+    }),
+  }
+}
+
+// The memory of a command that's longer than this is given back along with its move.
+const long_command = 256
+
+// Takes over the changes, and leaves in their place those of any move that has to be forgotten.
+pub inline fn History.add(
+  edit self,
+  edit changes: Changes,
+  dice: Position,
+  command: [u8],
+  has_renamed: Bool,
+) {
+  claim @count == min(old @count + 1, max_moves)
+
+  @latest = (@latest + 1) % max_moves
+  @count = min(@count + 1, max_moves)
+  edit move = @moves[@latest]
+  swap(edit move.changes, edit changes)
+  (move.dice, move.has_renamed) = (dice, has_renamed)
+  if move.command.size > long_command { move.command = [] } else { move.command.clear() }
+  move.command.extend(command)
+}
+
+// Has these changes taken back along with the latest move, if there is one.
+pub fn History.add_to_latest(edit self, edit heap: Heap, changes: Changes, has_renamed: Bool) {
+  if @count == 0 { return }
+  edit move = @moves[@latest]
+  move.changes.absorb(edit heap, changes)
+  if has_renamed { move.has_renamed = true }
+}
+
+// Puts the heap back to before the latest move, and returns that, if there is one.
+pub fn History.take_back(edit self, edit heap: Heap) -> Move? {
+  claim (result is none) == (old @count == 0) and @count == max(old @count - 1, 0)
+  claim if result is none { identical(heap, old heap) and identical(self, old self) }
+
+  if @count == 0 { return none }
+  slot = @latest
+  @latest = (slot + max_moves - 1) % max_moves
+  @count -= 1
+  @moves[slot].changes.take_back(edit heap)
+  @moves[slot]
+}

@@ -1,0 +1,81 @@
+import random
+import ./fixtures { play }
+import ./generated { write_game }
+
+const shed = `
+  thing shed { name: "shed", things: [rake, lamp] }
+  thing rake { name: "old rake" }
+  thing lamp { name: "lamp" }
+  var carried = []
+  var turns = 0
+  on reach { return shed.things + carried }
+  on turn { turns += 1 }
+  on "take <it>" { if not remove(shed.things, it) { pass } push(carried, it) say "You take the {it}." }
+  on "call <it> as [name]" { it.name = name say "Named." }
+  on "curse <it>" { it.name = "toad" pass }
+  on "roll" { say random(1000) }
+  on "fumble" { random(1000) pass }
+  on "look" { say "{turns}: {shed.things} {carried}" }
+  on "quit" { quit }
+  `
+
+// Commands and answers are separated by `;`, and `?` stands for the answer to one that's refused.
+fn play_briefly(source: Str, commands: Str) -> Text {
+  play(source, commands.replace(";", "\n"))
+    .replace("I don't understand that.", "?")
+    .replace("\n", ";")
+}
+
+fn in_shed(commands: Str) -> Text { play_briefly(shed, commands) }
+
+test in_shed {
+  "/undo;/undo 2;undo;look"                                 => "There's nothing to undo.;Try /undo, /save NAME or /restore NAME.;?;0: [old rake, lamp] []"
+  "Take the RAKE!;/UNDO.;look"                              => "You take the old rake.;Undone: take the rake;0: [old rake, lamp] []"
+  "roll;fumble;/undo;roll;roll"                             => "703;?;Undone: roll;703;521"
+  "fumble;roll;/undo;/undo;roll"                            => "?;521;Undone: roll;There's nothing to undo.;521"
+  "call lamp as torch;take lamp;/undo;take torch;take lamp" => "Named.;?;Undone: call lamp as torch;?;You take the lamp."
+  "roll;curse lamp;take lamp;/undo;take toad;take lamp"     => "703;?;?;Undone: roll;?;You take the lamp."
+  "roll;quit;/undo"                                         => "703"
+}
+
+test "a mistake is a move, and what isn't understood goes with the move before it" {
+  box = `
+    var knocks = 0
+    var gold = 5
+    thing box { a: 1, b: 2, c: 3 }
+    on "knock" { knocks += 1 pass }
+    on "shuffle" { box.a = nothing box.d = 4 box.a = 9 say fields(box) }
+    on "spend" { gold -= 5 say "Paid." say 1 / gold }
+    on "look" { say "{knocks} {gold} {fields(box)} {box.a}" }
+    `
+  expect play_briefly(box, "knock;/undo;shuffle;knock;spend;look;/undo;/undo;/undo;look")
+    == "?;There's nothing to undo.;[b, c, d, a];?;Paid.;line 6: a number can't be divided by 0;"
+      + "2 0 [b, c, d, a] 9;Undone: look;Undone: spend;Undone: shuffle;1 5 [a, b, c] 1"
+}
+
+test "the last 100 moves are remembered" {
+  story = `var n = 0 on "up" { n += 1 } on "look" { say n }`
+  commands = "up;".repeat(103) + "what;" + "/undo;".repeat(101) + "look;/undo;/undo"
+  expect play_briefly(story, commands)
+    == "?;"
+      + "Undone: up;".repeat(100)
+      + "There's nothing to undo.;3;Undone: look;There's nothing to undo."
+}
+
+// Returns a generated game with some of these lines among its commands. It doesn't understand all.
+pub fn write_game_with(seed: u32, lines: [Text]) -> (Text, Text) {
+  (source, commands) = write_game(seed)
+  var rng = random.new(seed), mixed = ""
+  for command in commands.lines() {
+    mixed.add("{command}\n")
+    while rng.below(5) < 2 { mixed.add("{lines[rng.below(lines.size)]}\n") }
+  }
+
+  (source.replace(`on "[rest]"`, `on "go|red|tin|jar [rest]"`), mixed)
+}
+
+test "a generated story with undos prints the same as the plain version" (seed: u32) {
+  set_time_limit(120s)
+  (source, commands) = write_game_with(seed, ["/undo"])
+  _ = play(source, commands)
+}

@@ -1,0 +1,45 @@
+// Where one command's changes end and the next one's begin.
+part of machine
+
+// What the story does as it starts can't be undone, so nothing is watched until that's over.
+fn Machine.watch_world(edit self) {
+  for global in 0..@story.global_count {
+    @watcher.watch_cell(edit @heap, @program.global_cell(global))
+  }
+}
+
+// Runs a command, and remembers how to undo it. `play` returns whether it was a move, and one that
+// fails is too.
+pub inline fn Machine.remembering<E>(
+  edit self,
+  command: [u8],
+  play: fn(edit Machine) -> Bool fails E,
+) {
+  (dice, renamings) = (@dice.position(), @renamings)
+  is_move = play(edit self) catch e {
+    @unwind()
+    @end_command(true, command, dice, @renamings != renamings)
+    fail e
+  }
+
+  @end_command(is_move, command, dice, @renamings != renamings)
+}
+
+fn Machine.end_command(edit self, is_move: Bool, command: [u8], dice: Position, has_renamed: Bool) {
+  @changes.watch_again(edit @heap, edit @watcher)
+  if is_move {
+    @history.add(edit @changes, dice, command, has_renamed)
+  } else {
+    @history.add_to_latest(edit @heap, @changes, has_renamed)
+  }
+
+  @changes.clear(edit @heap)
+}
+
+// Puts the state back to before the latest move, and returns its command, if one is remembered.
+pub fn Machine.undo(edit self) -> List<u8>? {
+  move = try @history.take_back(edit @heap)
+  @dice = Dice.at(move.dice)
+  if move.has_renamed { @renamings += 1 }
+  move.command
+}
