@@ -9,15 +9,21 @@ import /src/heap/value { Value, nothing }
 import ./lists
 import ./watcher { Watcher, used_fields }
 
-// Each comment says which values go with the entry.
+// A list with more items than this isn't copied for one change. Just that change is noted.
+const short_list = 16
+
+// Each comment says which values go with the entry. `length` is what the object's header had.
 type Entry =
   | global(cell: Size)                // what it held
   | whole(length: Size, count: Size)  // a list or a thing, and that many of its fields
+  | item(index: Size, length: Size)   // a list, and what it had where it was set, pushed or popped
+  | shift(index: Size, length: Size)  // a list, and an item whose removal moved the later ones down
 
 inline fn Entry.value_count(self) -> Size {
   match self {
     :global(_) => 1
     :whole(_, count) => 1 + count
+    :item(_, _) | :shift(_, _) => 2
   }
 }
 
@@ -108,22 +114,66 @@ pub fn Changes.note_whole(edit self, edit heap: Heap, object: Value) -> Value {
   @note_whole(edit heap, heap.pop())
 }
 
+// Comes before one item of the list is set, or added at its end.
+pub inline fn Changes.try_note_item(
+  edit self,
+  edit heap: Heap,
+  list: Value,
+  body: Size,
+  index: Size,
+) -> Bool {
+  not heap.header_at(body).is_watched() or @try_add_item(edit heap, list, body, index, false)
+}
+
+fn Changes.try_add_item(
+  edit self,
+  edit heap: Heap,
+  list: Value,
+  body: Size,
+  index: Size,
+  is_shift: Bool,
+) -> Bool {
+  length = heap.header_at(body).length()
+  if length <= short_list { return @try_copy(edit heap, list, body) }
+  to = @try_extend(edit heap, 2) else return false
+  @entries.push(if is_shift { :shift(index, length) } else { :item(index, length) })
+  heap.store(to, list)
+  heap.store(to + 1, if index == length { nothing } else { heap.words[body + 1 + index] })
+  true
+}
+
+// Returns the list, which may have moved.
+fn Changes.note_item(
+  edit self,
+  edit heap: Heap,
+  list: Value,
+  index: Size,
+  is_shift: Bool = false,
+) -> Value {
+  body = heap.body_of(list)
+  if not heap.header_at(body).is_watched() { return list }
+  if @try_add_item(edit heap, list, body, index, is_shift) { return list }
+  heap.push(list)
+  @make_room(edit heap, 1 + short_list)
+  @note_item(edit heap, heap.pop(), index, is_shift)
+}
+
 // The next three are the ways that a story can change a list.
 pub fn Changes.set_item(edit self, edit heap: Heap, list: Value, index: Size, item: Value) {
   heap.push(item)
-  moved = @note_whole(edit heap, list)
+  moved = @note_item(edit heap, list, index)
   lists.set(edit heap, moved, index, heap.pop())
 }
 
 pub fn Changes.append(edit self, edit heap: Heap, list: Value, item: Value) {
   heap.push(item)
-  moved = @note_whole(edit heap, list)
+  moved = @note_item(edit heap, list, lists.items(heap, list).size)
   lists.append(edit heap, moved, heap.pop())
 }
 
 // Returns the item that was removed.
 pub fn Changes.remove_at(edit self, edit heap: Heap, list: Value, index: Size) -> ignorable Value {
-  moved = @note_whole(edit heap, list)
+  moved = @note_item(edit heap, list, index, index + 1 < lists.items(heap, list).size)
   item = lists.items(heap, moved)[index]
   lists.remove_at(edit heap, moved, index)
   item
@@ -133,6 +183,7 @@ pub fn Changes.remove_at(edit self, edit heap: Heap, list: Value, index: Size) -
 pub fn Changes.watch_again(self, edit heap: Heap, edit watcher: Watcher) {
   if @entries.is_empty() { return }
   var at = @place(heap, @values(heap).size)
+  var later_shifts = Map<Int, Int>()  // by each list's pointer
   for entry in reverse @entries {
     at -= entry.value_count()
     match entry {
@@ -145,6 +196,15 @@ pub fn Changes.watch_again(self, edit heap: Heap, edit watcher: Watcher) {
         for offset in 1..used_fields(heap, heap.words[at], body) + 1 {
           field = heap.words[body + offset]
           if offset > count or field != heap.words[at + offset] { watcher.watch(edit heap, field) }
+        }
+      }
+      :shift(_, _) => later_shifts.increment(heap.words[at].word)
+      :item(index, _) => {
+        // Each later shift may have moved the new item down by one.
+        (body, shifts) =
+          (heap.body_of(heap.words[at]), later_shifts.get(heap.words[at].word) else 0)
+        for place in max(index - shifts, 0)..=index {
+          watcher.watch(edit heap, heap.words[body + 1 + place])
         }
       }
     }
@@ -165,6 +225,17 @@ pub fn Changes.take_back(edit self, edit heap: Heap) {
         body = heap.body_of(first)
         for index in count..used_fields(heap, first, body) { heap.store(body + 1 + index, nothing) }
         heap.copy_words(at + 1, body + 1, count)
+        heap.set_length(body, length)
+      }
+      :item(index, length) | :shift(index, length) => {
+        body = heap.body_of(first)
+        if entry is :shift(_, _) {
+          for from in reverse body + 1 + index..body + length {
+            heap.store(from + 1, heap.words[from])
+          }
+        }
+
+        heap.store(body + 1 + index, heap.words[at + 1])
         heap.set_length(body, length)
       }
     }

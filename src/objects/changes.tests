@@ -105,3 +105,11 @@ test "nothing is noted about a new list" {
   world.changes.append(edit world.heap, list, nothing)
   expect world.changes.entries.is_empty()
 }
+
+test "a long list isn't copied for a few changes" {
+  var world = World.new(0, [0, 0, 5000])
+  world.changes.set_item(edit world.heap, world.heap.words[2], 7, nothing)
+  world.changes.append(edit world.heap, world.heap.words[2], nothing)
+  world.changes.remove_at(edit world.heap, world.heap.words[2], 0)
+  expect world.changes.values(world.heap).size == 6
+}

@@ -79,3 +79,21 @@ test "a generated story with undos prints the same as the plain version" (seed: 
   (source, commands) = write_game_with(seed, ["/undo"])
   _ = play(source, commands)
 }
+
+test "changes to a long list, and to a thing with many fields, are undone" {
+  story = `
+    var row = []
+    thing map {}
+    on start { for n in 1 to 20 { push(row, n) map["k{n}"] = n } }
+    on "stir" {
+      row[9] = { name: "new" } remove(row, 2) pop(row) push(row, 0) push(row, 0)
+      map["k3"] = nothing map["k3"] = row[8] map["k20"] = 0
+    }
+    on "poke" { row[8].name = "poked" }
+    on "look" { say "{row} {fields(map)} {map["k3"]} {map["k20"]}" }
+    `
+  lines = play(story, "look\nstir\nlook\npoke\n/undo\nlook\n/undo\n/undo\n/undo\nlook")
+    .lines()
+    .map(line => Text(line))
+  expect lines[0] != lines[1] and lines[3] == lines[1] and lines[7] == lines[0]
+}

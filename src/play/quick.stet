@@ -78,7 +78,10 @@ fn Machine.run_quickly(edit self, start: Size) -> Size {
         list = list_at(@heap, owner) else return at
         number = @heap.words[position].word
         if not 1 <= number <= list.count { return at }
-        if not @changes.try_note_whole(edit @heap, @heap.words[owner], list.body) { return at }
+        if not @changes.try_note_item(edit @heap, @heap.words[owner], list.body, number - 1) {
+          return at
+        }
+
         @heap.store(list.body + number, @heap.words[value])
       }
       :list_of(to, first, count) => {
@@ -118,7 +121,10 @@ fn Machine.run_quickly(edit self, start: Size) -> Size {
       }
       :push(cell, item) => {
         list = list_at(@heap, cell) else return at
-        if not @changes.try_note_whole(edit @heap, @heap.words[cell], list.body) { return at }
+        if not @changes.try_note_item(edit @heap, @heap.words[cell], list.body, list.count) {
+          return at
+        }
+
         if not lists.append_at(edit @heap, list.body, @heap.words[item]) { return at }
       }
       :join(to, first, count) => {
