@@ -4,6 +4,8 @@
 // Once something has been noted whole, it's no longer watched, so further changes to it cost
 // nothing. As in lists.stet, a function here may allocate and keeps its own arguments safe, but one
 // whose name starts with `try_` returns false instead.
+part tidying
+
 import /src/heap/heap { Heap, address_of }
 import /src/heap/value { Value, nothing }
 import ./lists
@@ -32,6 +34,7 @@ inline fn Entry.value_count(self) -> Size {
 pub type Changes {
   cell: Size,  // the static that holds that list, which is never a stub, or else `nothing`
   entries: List<Entry> = [],
+  untidy: Size = 0,  // how many of the values may be repeats
 }
 
 pub fn Changes.new(cell: Size) -> Changes { Changes { cell } }
@@ -135,7 +138,9 @@ fn Changes.try_add_item(
 ) -> Bool {
   length = heap.header_at(body).length()
   if length <= short_list { return @try_copy(edit heap, list, body) }
+  if @needs_tidying(heap) { return false }
   to = @try_extend(edit heap, 2) else return false
+  @untidy += 2
   @entries.push(if is_shift { :shift(index, length) } else { :item(index, length) })
   heap.store(to, list)
   heap.store(to + 1, if index == length { nothing } else { heap.words[body + 1 + index] })
@@ -154,7 +159,12 @@ fn Changes.note_item(
   if not heap.header_at(body).is_watched() { return list }
   if @try_add_item(edit heap, list, body, index, is_shift) { return list }
   heap.push(list)
-  @make_room(edit heap, 1 + short_list)
+  if @needs_tidying(heap) {
+    @tidy(edit heap, is_running: true)
+  } else {
+    @make_room(edit heap, 1 + short_list)
+  }
+
   @note_item(edit heap, heap.pop(), index, is_shift)
 }
 
@@ -252,6 +262,8 @@ pub fn Changes.absorb(edit self, edit heap: Heap, later: Changes) {
   to = @try_extend(edit heap, count) else panic("room has been made")
   heap.copy_words(later.place(heap, 0), to, count)
   @entries.extend(later.entries)
+  @untidy += count
+  if @needs_tidying(heap) { @tidy(edit heap, is_running: false) }
 }
 
 // A log with room for more values than this gives it back when it's cleared.
@@ -260,6 +272,7 @@ const most_room_kept = 1024
 // This never allocates.
 pub fn Changes.clear(edit self, edit heap: Heap) {
   if @entries.is_empty() { return }
+  @untidy = 0
   if heap.fields(heap.words[@cell]).size > most_room_kept {
     heap.store(@cell, nothing)
     @entries = []

@@ -84,10 +84,10 @@ fn World.portrait(self) -> List<Int> {
 
 test "any run of changes can be taken back, in one piece or many" (seed: u32) {
   set_time_limit(120s)
-  var world = World.new(seed, [0, 5, 40]), all = Changes.new(4)
+  var world = World.new(seed, [5, 40, [0, 600, 3000][seed % 3]]), all = Changes.new(4)
   before = world.portrait()
   for _ in 0..1 + world.rng.below(12) {
-    for _ in 0..world.rng.below(1 << world.rng.below(8)) { world.change() }
+    for _ in 0..world.rng.below(1 << world.rng.below(12)) { world.change() }
     world.changes.watch_again(edit world.heap, edit world.watcher)
     after = world.portrait()
     all.absorb(edit world.heap, world.changes)
@@ -112,4 +112,37 @@ test "a long list isn't copied for a few changes" {
   world.changes.append(edit world.heap, world.heap.words[2], nothing)
   world.changes.remove_at(edit world.heap, world.heap.words[2], 0)
   expect world.changes.values(world.heap).size == 6
+}
+
+type Chore = set | push_and_pop | rotate | set_global
+
+test "the same change, made again and again, doesn't take room for each" {
+  (chore, is_one_command) = (each(Chore.all), each(true, false))
+  size = if chore == :rotate { each(5, 100) } else { each(5, 100, 20_000) }
+  var world = World.new(19, [size, 0, 0]), all = Changes.new(4)
+  before = world.portrait()
+  for n in 0..10_000 {
+    (list, number) = (world.heap.words[0], Value.of_number(n))
+    match chore {
+      :set => world.changes.set_item(edit world.heap, list, n % 3, number)
+      :push_and_pop | :rotate => {
+        world.changes.append(edit world.heap, list, number)
+        index = if chore == :rotate { 0 } else { size }
+        world.changes.remove_at(edit world.heap, world.heap.words[0], index)
+      }
+      :set_global => {
+        world.changes.note_global(edit world.heap, edit world.watcher, 1)
+        world.heap.store(1, number)
+      }
+    }
+
+    expect world.changes.values(world.heap).size + all.values(world.heap).size < 2000
+    if is_one_command and n < 9999 { continue }
+    world.changes.watch_again(edit world.heap, edit world.watcher)
+    all.absorb(edit world.heap, world.changes)
+    world.changes.clear(edit world.heap)
+  }
+
+  all.take_back(edit world.heap)
+  expect world.portrait() == before
 }
