@@ -11,7 +11,7 @@ part of changes
 const least_untidy = 512
 
 // A list is copied once it has a note for every so many items, as that's then about as cheap.
-const items_for_a_note = 8
+const items_for_a_note = 32
 
 inline fn Changes.needs_tidying(self, heap: Heap) -> Bool {
   @untidy >= least_untidy and 2 * @untidy >= @values(heap).size
