@@ -172,3 +172,26 @@ pub fn key_at(heap: Heap, shapes: Shapes, thing: Value, index: Int) -> Value {
   if shape == shapeless { return pairs_of(heap, thing)[2 * index] }
   Value.of_number(shapes.fields_of(shape)[index])
 }
+
+pub fn value_at(heap: Heap, thing: Value, index: Int) -> Value {
+  if shape_of(heap, thing) == shapeless {
+    pairs_of(heap, thing)[2 * index + 1]
+  } else {
+    heap.get(thing, index)
+  }
+}
+
+// Gives a new thing all of its fields, from a new list in which keys and values alternate. The
+// thing has to have room for them. This never allocates or searches.
+pub fn fill(edit heap: Heap, edit shapes: Shapes, thing: Value, pairs: Value) {
+  count = lists.items(heap, pairs).size / 2
+  var fields = List<Field>()
+  for index in 0..count { fields.push(heap.get(pairs, 2 * index).number() else break) }
+  if fields.size == count and shapes.with_fields(fields) is some(shape) {
+    for index in 0..count { heap.set(thing, index, heap.get(pairs, 2 * index + 1)) }
+    heap.set_length(address_of(thing), shape)
+  } else {
+    heap.set(thing, 0, pairs)
+    heap.set_length(address_of(thing), shapeless)
+  }
+}

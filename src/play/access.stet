@@ -24,7 +24,6 @@ fn Machine.set_key(edit self, thing: Value, key: Value, value: Value) {
 // `thing["door"]` and `thing.door` are the same field, so a text that names one of the source's
 // fields is always turned into its number.
 fn Machine.key_for(edit self, name: Value) -> Value {
-  need(name, :text, "a thing's `[]`")
   memo = texts.field_memo(@heap, address_of(name))
   if memo == not_a_field { return name }
   if memo >= first_field_memo { return Value.of_number(memo - first_field_memo) }
@@ -48,6 +47,7 @@ fn Machine.index_in(self, list: Value, position: Value) -> Size {
 
 fn Machine.get_indexed(edit self, owner: Value, position: Value) -> Value {
   if owner.kind() == :thing {
+    need(position, :text, "a thing's `[]`")
     key = @key_for(position)
     return things.get(@heap, @shapes, owner, key)
   }
@@ -58,6 +58,7 @@ fn Machine.get_indexed(edit self, owner: Value, position: Value) -> Value {
 
 fn Machine.set_indexed(edit self, owner: Value, position: Value, value: Value) {
   if owner.kind() == :thing {
+    need(position, :text, "a thing's `[]`")
     key = @key_for(position)
     @set_key(owner, key, value)
   } else {

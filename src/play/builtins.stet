@@ -93,16 +93,13 @@ fn Machine.field_names(edit self, thing: Value) -> Value {
   moved = @heap.pop()
 
   // There's room for every name, so nothing moves from here on.
-  for index in 0..count {
-    key = things.key_at(@heap, @shapes, moved, index)
-    lists.append(
-      edit @heap,
-      names,
-      if key.number() is some(id) { @text(@story.field_names[id]) } else { key },
-    )
-  }
-
+  for index in 0..count { lists.append(edit @heap, names, @field_name(moved, index)) }
   names
+}
+
+fn Machine.field_name(self, thing: Value, index: Size) -> Value {
+  key = things.key_at(@heap, @shapes, thing, index)
+  if key.number() is some(id) { @text(@story.field_names[id]) } else { key }
 }
 
 fn Machine.capitalize(edit self, text: Value) -> Value {

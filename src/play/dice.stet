@@ -1,5 +1,6 @@
 // A story's random numbers. They're those that `random.Rng.below` gives, but their bits are drawn
 // ahead of time, which lets the machine see what a coming roll will be.
+import bytes { Bytes }
 import random
 
 const half = 128
@@ -15,6 +16,8 @@ pub type Dice {
 
 // Says which rolls are still to come: those of this generator, after some of its draws.
 pub type Position { origin: random.Rng, used: u8 }
+
+pub Position is Bytes
 
 pub fn Dice.new(seed: Int) -> Dice { Dice.at(Position { origin: random.new(seed), used: 0 }) }
 

@@ -70,3 +70,10 @@ pub fn History.take_back(edit self, edit heap: Heap) -> Move? {
   @moves[slot].changes.take_back(edit heap)
   @moves[slot]
 }
+
+pub fn History.clear(edit self, edit heap: Heap) {
+  claim @count == 0
+
+  for edit move in @moves { move.changes.clear(edit heap) }
+  @count = 0
+}

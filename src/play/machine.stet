@@ -1,5 +1,5 @@
 // Runs a story's program. quick.stet does most of the work, and this does whatever that stops at.
-part access, builtins, quick, undoing
+part access, builtins, quick, saving, undoing
 
 import unicode
 import /src/heap/heap { Cells, Heap, Settings, address_of }
@@ -18,6 +18,7 @@ import /src/objects/showing { show_cells, show_items, sort_of }
 import /src/objects/texts
 import /src/objects/things
 import /src/objects/watcher { Watcher }
+import /src/saves/state { Item, Object, State }
 import ./dice { Dice, Position }
 import ./history { History, max_moves }
 import ./operators { Fault, fault, need, need_number }

@@ -1,0 +1,70 @@
+import bytes
+import /src/heap/heap { Settings }
+import /src/language/compiler { compile }
+import /src/language/lexer { Mistake }
+import /src/play/commands { Parser }
+import /src/play/dice { Dice }
+import /src/play/generated { write_game }
+import /src/play/machine { Machine }
+
+const restless = Settings { nursery_size: 256, old_size: 64, minor_every: 3, is_checked: true }
+
+// A generator can't be compared with `==`.
+fn State.is_like(self, other: State) -> Bool { bytes.encode(self) == bytes.encode(other) }
+
+test "a state has what the globals reach, once each, and nothing else" {
+  story = compile(`
+    thing ann { name: "ann", gone: ["litter"] }
+    var pair = [ann, ann, "a" + "nn", nothing]
+    on start { ann.gone = nothing ann["odd key"] = pair }
+    `)
+  var machine = Machine.new(story, restless, seed: 1)
+  machine.start()
+  expected = State {
+    dice: Dice.new(1).position(),
+    globals: [:object(0), :object(1)],
+    texts: ["name", "ann", "odd key"],
+    objects: [
+      :thing([(0, :text(1)), (2, :object(1))]),
+      :list([:object(0), :object(0), :text(1), :nothing]),
+    ],
+  }
+
+  expect machine.state().is_like(expected)
+}
+
+test "undoing or restoring gives back just the same state" (seed: u32) {
+  set_time_limit(120s)
+  (source, commands) = write_game(seed)
+  var machine = Machine.new(compile(source), Settings { nursery_size: 256 }, seed: 1)
+  var parser = Parser.new(machine)
+  var other = Machine.new(compile(source), restless, seed: 2), states = List<State>()
+  machine.start() catch Mistake(_) {}
+  for command in commands.lines() {
+    states.push(machine.state())
+    parser.take_turn(edit machine, command) catch Mistake(_) {}
+  }
+
+  for state in reverse states {
+    expect machine.undo() is not none and machine.state().is_like(state)
+    if not state.is_possible() { panic("the game reached this state") }
+    other.restore(state)
+    expect other.state().is_like(state) and other.undo() is none
+  }
+}
+
+test "states that no game could reach" {
+  state = State { dice: Dice.new(1).position(), texts: ["a"] }
+  stray = each(Item.text(1), :object(1))
+  object = each(
+    Object.list([stray]),
+    :thing([(0, stray)]),
+    :thing([(1, :number(1))]),
+    :thing([(0, :nothing)]),
+    :thing([(0, :number(1)), (0, :number(2))]),
+  )
+  expect state.is_possible()
+  expect not State { ..state, globals: [stray] }.is_possible()
+  expect not State { ..state, texts: ["a", "a"] }.is_possible()
+  expect not State { ..state, objects: [object] }.is_possible()
+}
