@@ -1,6 +1,7 @@
 // Compiles a story in one pass. This file has the declarations at its top level.
 part expressions, handlers, statements
 
+import sha256 { sha256 }
 import /src/heap/value { Value, nothing, parse_number }
 import /src/objects/shapes { Field }
 import ./lexer { Mistake }
@@ -38,6 +39,7 @@ pub fn compile(source: Str) -> Story {
   compiler.globals.check_all_declared("variable")
   compiler.story.global_count = compiler.globals.count()
   compiler.link_functions()
+  compiler.story.digest = sha256(source)
   take compiler.story
 }
 

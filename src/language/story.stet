@@ -119,6 +119,7 @@ pub data Story {
   setup: List<Place> = [],         // the code that gives each global its first value, in order
   hooks: [Place?; 3] = [none; 3],  // one for each Hook
   rules: List<Rule> = [],
+  digest: [u8; 32] = [0; 32],  // of the source, by which a save knows its story
 }
 
 pub fn Story.new() -> Story {

@@ -1,0 +1,56 @@
+// The bytes of a save, which are laid out like this:
+//
+//     | signature | size of the whole | story's digest | state | CRC-64 of all that's before it
+//     0           8                   16               48
+import bytes
+import crc
+import /src/play/machine { Machine }
+import ./state { State }
+
+pub table Refusal | message: Str {
+  missing         | "There's no such save."
+  unreadable      | "That save can't be read."
+  another_story   | "That save is from another story."
+}
+
+const signature = "lantern\n"
+pub const head_size = 16
+const state_start = 48
+const checksum_size = 8
+
+pub fn save(machine: Machine) -> List<u8> {
+  wrap(machine.story.digest, bytes.encode(machine.state()))
+}
+
+fn wrap(digest: [u8; 32], state: [u8]) -> List<u8> {
+  var saved = copy signature.bytes
+  saved.put_le64(u64(state_start + state.size + checksum_size))
+  saved.extend(digest)
+  saved.extend(state)
+  saved.put_le64(crc.crc64(0, saved))
+  saved
+}
+
+// Whether a save of this size can start with these bytes.
+pub fn is_head(head: [u8], size: Size) -> Bool {
+  size >= state_start + checksum_size
+    and head.starts_with(signature)
+    and head.le64(signature.size) == u64(size)
+}
+
+pub fn restore(edit machine: Machine, saved: [u8]) {
+  // A restore that fails costs the player nothing.
+  claim if fails { identical(machine, old machine) }
+  claim if succeeds {
+    saved[head_size..state_start] == (old machine).story.digest[..]
+  }
+
+  if not is_head(saved, saved.size) { fail Refusal.unreadable }
+  end = saved.size - checksum_size
+  if saved.le64(end) != crc.crc64(0, saved[..end]) { fail Refusal.unreadable }
+  state = bytes.try_decode<State>(saved[state_start..end]) else fail Refusal.unreadable
+  if not state.is_possible() { fail Refusal.unreadable }
+  if saved[head_size..state_start] != machine.story.digest[..] { fail Refusal.another_story }
+  if state.globals.size != machine.story.global_count { fail Refusal.unreadable }
+  machine.restore(state)
+}
