@@ -1,7 +1,7 @@
 // lantern STORY [TRANSCRIPT]
 //
-// Loads a story, and plays it from the keyboard or a transcript. This is the only module that reads
-// or writes anything.
+// Loads a story, and plays it from the keyboard or a transcript. Only this module and
+// saves/files.stet read or write anything.
 import cli
 import io
 import system { Stdout }
@@ -12,6 +12,7 @@ import ./language/compiler { compile }
 import ./language/lexer { Mistake }
 import ./play/commands { Parser }
 import ./play/machine { Machine, Quit }
+import ./saves/files
 
 type Kibibytes = Int where 1 <= it <= 1 << 20
 
@@ -74,6 +75,16 @@ fn echo(edit machine: Machine, line: [u8]) {
   print_output(edit machine)
 }
 
+fn take_line(edit machine: Machine, edit parser: Parser, line: [u8]) {
+  request = parser.take_turn(edit machine, line) else return
+  answer = match request {
+    :save(name) => files.save(machine, name)
+    :restore(name) => files.restore(edit machine, name)
+  }
+
+  machine.output.add("{answer}\n")
+}
+
 // A mistake before the first turn ends the game. A later one only ends its turn, since the player
 // may have hours invested. Returns the exit code.
 fn play(edit machine: Machine, take input: io.Reader, options: Options) -> u8 {
@@ -89,7 +100,7 @@ fn play(edit machine: Machine, take input: io.Reader, options: Options) -> u8 {
     prompt(is_typed)
     input.each_line(line => {
       if not is_typed { echo(edit machine, line) }
-      parser.take_turn(edit machine, line) catch Mistake(mistake) {
+      take_line(edit machine, edit parser, line) catch Mistake(mistake) {
         print_output(edit machine)
         exit_code = report_mistake(options.story, mistake)
       }

@@ -1,5 +1,8 @@
 // These tests run the real main on a simulated machine.
-import server/scenarios { CommandResult, becomes_true, run_command, start_command }
+import server/scenarios {
+  CommandResult, becomes_true, check_concurrent, main_host, read_file_bytes, run_command,
+  start_command, write_file,
+}
 
 const shed = `
   thing rake { name: "old rake" }
@@ -91,5 +94,109 @@ test "at a keyboard, each command is prompted for and answered at once" with sce
     expect becomes_true(1s, () => game.terminal_output().contains("You take the old rake."))
     game.type_text("quit\n")
     expect game.wait_for_exit(1s) == 0
+  })
+}
+
+// Returns the answers to these commands, without the echoes.
+fn answers(arguments: Str, commands: Str) -> Text {
+  ran = run_command(arguments, input: commands.replace(";", "\n"))
+  expect ran.exit_code == 0
+  ran.stdout.lines()[1..].filter(line => line != "" and not line.starts_with("> ")).join(";")
+}
+
+test "a save is restored in a later run, wherever the story is and whatever the options"
+    with scenarios {
+  with_tool(() => {
+    write_file("moved", shed)
+    expect run_command("shed", input: "roll\n/save Day-1\nroll\n/undo\n/undo") == CommandResult {
+      stdout: "A shed.\n\n> roll\n702922\n\n> /save Day-1\nSaved.\n\n> roll\n520437\n"
+        + "\n> /undo\nUndone: roll\n".repeat(2),
+    }
+
+    expect read_file_bytes("day-1.sav") is not none
+    expect answers(
+      "moved --seed 7 --nursery 1 --minor-every 1 --check",
+      "take rake;/restore day-1;/undo;roll;take rake",
+    ) == "You take the old rake.;Restored.;There's nothing to undo.;520437;You take the old rake."
+  })
+}
+
+test "a save or a restore that fails says why, and changes nothing" with scenarios {
+  with_tool(() => {
+    for (path, text) in [
+      ("edited", shed + "#"),
+      ("junk.sav", "not a save\n"),
+      ("empty.sav", ""),
+      ("blocked.sav/keep", "x"),
+    ] {
+      write_file(path, text)
+    }
+
+    expect answers("edited", "/save other") == "Saved."
+    (command, answer) = each(
+      ("/restore day-2", "There's no such save."),
+      ("/restore junk", "That save can't be read."),
+      ("/restore empty", "That save can't be read."),
+      ("/restore blocked", "That save can't be read."),
+      ("/restore other", "That save is from another story."),
+      ("/save blocked", "The game couldn't be saved."),
+    )
+    expect answers("shed", "roll;{command};roll;/undo;/undo")
+      == "702922;{answer};520437;Undone: roll;Undone: roll"
+  })
+}
+
+test "a save replaces an earlier one whole or not at all" with scenarios {
+  with_tool(() => {
+    expect answers("shed", "/save a") == "Saved."
+    ran = simulate(() => run_command("shed", input: "roll\n/save a"))
+    found = answers("shed", "/restore a;roll")
+    (earlier, later) = ("Restored.;702922", "Restored.;520437")
+    expect found == earlier or found == later
+    if ran.stdout.contains("couldn't be saved") { expect found == earlier }
+  })
+}
+
+// If a disk refuses one sync after another, no program can tell which save a power cut would leave.
+// So this has one failed sync, which is the folder's, or else any faults but errors.
+test "a game that's said to be saved outlasts a power cut" with scenarios {
+  with_tool(() => {
+    expect answers("shed", "/save a") == "Saved."
+    ran = if each(true, false) {
+      simulate(except: [:error], () => run_command("shed", input: "roll\n/save a"))
+    } else {
+      simulate(
+        replay: "error(Disk.sync_yielding, 2, failed(other))",
+        () => run_command("shed", input: "roll\n/save a"),
+      )
+    }
+
+    if ran.stdout.contains("Saved.") {
+      expect answers("shed", "/restore a;roll") == "Restored.;520437"
+    }
+  })
+}
+
+test "whichever step of a save fails, the answer says which save is there" with scenarios {
+  with_tool(() => {
+    expect answers("shed", "/save a") == "Saved."
+    step = each(0..8)
+    main_host().edit_disk(disk => { disk.failing_changes = [step] })
+    is_saved = answers("shed", "roll;/save a") == "702922;Saved."
+    expect answers("shed", "/restore a;roll")
+      == "Restored.;{if is_saved { 520437 } else { 702922 }}"
+    if step == 0 { expect not is_saved }
+  })
+}
+
+test "two games can use one save at the same time" with scenarios {
+  with_tool(() => {
+    expect answers("shed", "/save a") == "Saved."
+    check_concurrent(
+      "shed",
+      "shed",
+      first_input: "roll\n/save a",
+      second_input: each("/save a", "/restore a\nroll"),
+    )
   })
 }

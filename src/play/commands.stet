@@ -8,7 +8,7 @@ import /src/objects/buffer { Buffer }
 import ./grammar { Grammar, any_command, bit_of }
 import ./machine { Machine }
 import ./reach { Reach, usual_memory }
-import ./requests { Request, request_in, usage }
+import ./requests { FileRequest, Request, request_in, usage }
 import ./words { Words }
 
 // What a slot stands for in one parse. These are positions, since Values move.
@@ -47,9 +47,10 @@ pub fn Parser.new(machine: Machine, name_memory: Size = usual_memory) -> Parser 
 
 // A request, or a line with no words, isn't a turn. After a mistake, the next turn can still be
 // taken.
-pub fn Parser.take_turn(edit self, edit machine: Machine, command: [u8]) {
+// A request that needs a file is returned, for the caller to answer.
+pub fn Parser.take_turn(edit self, edit machine: Machine, command: [u8]) -> ignorable FileRequest? {
   @words.split(command)
-  if @words.all.is_empty() { return }
+  if @words.all.is_empty() { return none }
   if request_in(@words) is some(request) { return serve(edit machine, request) }
 
   // Things that were once within reach mustn't be kept alive for that alone. Indexing them again
@@ -69,16 +70,20 @@ pub fn Parser.take_turn(edit self, edit machine: Machine, command: [u8]) {
 
     is_taken
   })
+
+  none
 }
 
-fn serve(edit machine: Machine, request: Request) {
+fn serve(edit machine: Machine, request: Request) -> FileRequest? {
   answer = match request {
     :undo => machine.undo().map(command => "Undone: {words_of(command.utf8_lossy()).join(" ")}")
       else "There's nothing to undo."
     :unclear => usage
+    :file(wanted) => return wanted
   }
 
   machine.output.add("{answer}\n")
+  none
 }
 
 // Returns whether a handler took the command.

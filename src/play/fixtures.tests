@@ -1,9 +1,11 @@
 import /src/heap/heap { Settings }
 import /src/language/compiler { compile }
 import /src/language/lexer { Mistake }
+import /src/saves/saves { Refusal }
 import ./commands { Parser }
 import ./machine { Machine, Quit }
 import ./plain { describe, play_plainly }
+import ./requests { FileRequest }
 
 // No test's story fills this nursery, so it shows what a story does with no collector at all.
 pub const never_collecting = Settings { nursery_size: 1 << 22, old_size: 1 }
@@ -19,10 +21,28 @@ const busy_settings: List<Settings> = [
   Settings { nursery_size: 256, old_size: 64, is_checked: true },
 ]
 
+fn serve_in_memory(
+  edit machine: Machine,
+  edit folder: Map<Text, List<u8>>,
+  request: FileRequest,
+) -> Text {
+  match request {
+    :save(name) => {
+      folder[name] = saves.save(machine)
+      "Saved."
+    }
+    :restore(name) => {
+      saved = folder.get(name) else return Refusal.missing.message
+      saves.restore(edit machine, saved) catch refusal { return refusal.message }
+      "Restored."
+    }
+  }
+}
+
 // Returns what the story prints, with a line for each mistake. Each line of `commands` is a turn.
 pub fn play_with(settings: Settings, source: Str, commands: Str) -> Text {
   story = compile(source) catch e { return describe(e) }
-  var machine = Machine.new(story, settings, seed: 1)
+  var machine = Machine.new(story, settings, seed: 1), folder = Map<Text, List<u8>>()
 
   // Where collections are rare, the parser keeps its index for longest. Elsewhere it forgets names
   // often.
@@ -35,9 +55,14 @@ pub fn play_with(settings: Settings, source: Str, commands: Str) -> Text {
   {
     machine.start() catch Mistake(e) { machine.output.add("{describe(e)}\n") }
     for command in commands.lines() {
-      parser.take_turn(edit machine, command) catch Mistake(e) {
+      request = parser.take_turn(edit machine, command) catch Mistake(e) {
         machine.output.add("{describe(e)}\n")
         continue
+      }
+
+      if request is some(wanted) {
+        answer = serve_in_memory(edit machine, edit folder, wanted)
+        machine.output.add("{answer}\n")
       }
 
       // A root that's left behind would keep its object alive, and be visited in every pause.

@@ -97,3 +97,10 @@ test "changes to a long list, and to a thing with many fields, are undone" {
     .map(line => Text(line))
   expect lines[0] != lines[1] and lines[3] == lines[1] and lines[7] == lines[0]
 }
+
+test "so does one with saves and restores too" (seed: u32) {
+  set_time_limit(120s)
+  (source, commands) =
+    write_game_with(seed, ["/undo", "/save a", "/save b", "/restore a", "/restore b"])
+  _ = play(source, "/save a\n{commands}")
+}

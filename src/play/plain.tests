@@ -29,6 +29,7 @@ type Plain {
   reach: List<(Item, List<Text>)>? = none,  // each thing with its words, once they're needed
   output: Text = "",
   moves: List<(Text, State)> = [],
+  saves: Map<Text, State> = Map(),
 }
 
 pub fn describe(mistake: Mistake) -> Text { "line {mistake.line}: {mistake.message}" }
@@ -66,7 +67,7 @@ fn plain_words(text: Str) -> List<Text> {
 fn Plain.take_turn(edit self, command: Str) {
   words = plain_words(command)
   if words.is_empty() { return }
-  if words[0] == "/undo" {
+  if words[0] is "/undo" | "/save" | "/restore" {
     answer = @serve(words)
     return @output.add("{answer}\n")
   }
@@ -93,12 +94,26 @@ fn Plain.remember(edit self, words: [Text], take before: State) {
   if @moves.size > 100 { @moves.remove(0) }
 }
 
+fn is_name(word: Str) -> Bool {
+  word.size <= 40
+    and word.bytes.all(byte => "abcdefghijklmnopqrstuvwxyz0123456789-".bytes.has(byte))
+}
+
 fn Plain.serve(edit self, words: [Text]) -> Text {
   match words {
     ["/undo"] => {
       (move, before) = @moves.pop() else return "There's nothing to undo."
       @go_back(before)
       "Undone: {move}"
+    }
+    ["/save", name] if is_name(name) => {
+      @saves[name] = @state()
+      "Saved."
+    }
+    ["/restore", name] if is_name(name) => {
+      @go_back(@saves.get(name) else return "There's no such save.")
+      @moves.clear()
+      "Restored."
     }
     else => "Try /undo, /save NAME or /restore NAME."
   }
