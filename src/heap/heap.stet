@@ -454,6 +454,7 @@ pub inline fn Heap.set_length(edit self, address: Size, length: Length) {
 }
 
 pub inline fn Heap.set_watched(edit self, address: Size, is_watched: Bool) {
+  require @words[address].bits() < 1 << 63  // It's no pointer, which would need the barrier.
   claim if (old self).is_well_formed() and (old self).is_header(address) { @is_well_formed() }
 
   @words[address] = @header_at(address).with_watched(is_watched).word()
