@@ -15,7 +15,7 @@ pub type Dice {
 }
 
 // Says which rolls are still to come: those of this generator, after some of its draws.
-pub type Position { origin: random.Rng, used: u8 }
+pub type Position { origin: random.Rng, used: u8 } where used < half
 
 pub Position is Bytes
 

@@ -89,7 +89,12 @@ data Forgery is bytes.Bytes { dice: ForgedDice, globals: List<Item> }
 
 test "dice that would only ever draw 0, and so never finish a roll, are refused" {
   last = each(u64(0), 1)
-  dice = ForgedDice { origin: (0, 0, 0, last), used: 255 }
+  dice = ForgedDice { origin: (0, 0, 0, last), used: 127 }
   expect survives_forgery(bytes.encode(Forgery { dice, globals: [:nothing, :nothing] }))
     == (last != 0)
+}
+
+test "so are dice that are too far on for an undo to put them back" {
+  dice = ForgedDice { origin: (1, 2, 3, 4), used: each(128, 255) }
+  expect not survives_forgery(bytes.encode(Forgery { dice, globals: [:nothing, :nothing] }))
 }
