@@ -154,6 +154,14 @@ test "minor collections cost the parser nothing that it has worked out" (seed: u
   expect indexes_after_turns(seed, busy) == indexes_after_turns(seed, never_collecting)
 }
 
+test "nor does undoing a move that renamed nothing" {
+  var machine = Machine.new(compile(pantry), Settings {}, seed: 1), parser = Parser.new(machine)
+  machine.start()
+  renamings = machine.renamings
+  for line in ["take tin", "/undo"] { parser.take_turn(edit machine, line) }
+  expect machine.renamings == renamings and parser.reach.things(machine.heap).size == 2
+}
+
 // In each, the story lets go of `cargo`, which is far larger than the heap began.
 const ways_to_let_go: List<Text> = [
   // It was in the things that were last in reach.
