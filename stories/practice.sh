@@ -3,7 +3,7 @@
 # change, take the counts again with: stet build --profile -- stories/practice.sh tmp/main
 set -eu
 
-program=$1
+program=$(realpath "$1")
 stories=$(dirname "$0")
 folder=$(mktemp -d)
 trap 'rm -r "$folder"' EXIT
@@ -29,5 +29,11 @@ on start {
   while size(queue) > 0 { remove(queue, queue[1]) }
   say size(fields(tally))
 }
+
+var row = []
+on "grow" { for n in 1 to 20000 { push(row, { name: "stone {n}" }) } }
+on "stir" { for n in 1 to 400 { row[random(size(row))] = row[n] } }
 STORY
-"$program" "$folder/others" /dev/null > /dev/null
+cd "$folder"
+{ echo grow; yes stir | head -n 200; yes /undo | head -n 50; printf '/save a\n/restore a\n'; } |
+  "$program" others > /dev/null
