@@ -48,6 +48,9 @@ is tried, though what the handler has done so far stays done. If none is left, t
 A `the`, `a` or `an` at the start of a `<slot>` is always skipped. So a "button A" can be called
 `button a`, but not just `a`.
 
+A line whose first word is `/undo`, `/save` or `/restore` is [for the program](README.md). No pattern
+or hook sees it.
+
 ## Values
 - **Numbers** are whole, and have up to 18 digits.
 - **`true`, `false` and `nothing`.** As a condition, everything holds but `false` and `nothing`.

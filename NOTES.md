@@ -1,7 +1,14 @@
 # Notes
 
 ## Open questions
-None.
+- No content of a save may crash or hang the game. But someone who works out the checksum can forge
+  a sound state that the story never expected, such as a ring where it walks a chain, or one that's
+  too large for memory. That's restored, and can't be told from a real one. Should a turn's time or
+  a save's size have a limit?
+- A disk can fail to sync the folder when a save has already replaced the earlier one. The save is
+  then written once more, and the answer is `Saved.` even if that fails too, though a power cut could
+  bring the earlier one back. If the disk won't read it back either, the answer is that it couldn't be
+  saved, with the new one in place. Should there be a third answer?
 
 ## Rules that must always hold
 1. Nothing that the story can still reach is ever lost or altered by a collection.
@@ -34,7 +41,12 @@ None.
 - A few thousand short texts may be kept after the story has dropped them. A text that's shared isn't
   counted again in the report.
 - The things that were last in reach may be kept until the turn after the next major collection.
-- A list keeps its room when items are removed.
+- A list keeps its room when items are removed, or when adding them is undone.
+- A remembered move keeps each older list or thing that it changed, and all that those now reach. The
+  same goes for what was changed by the commands after it that weren't understood.
+- What a command that isn't understood changes while no move is remembered can't be undone.
+- A save that's a folder, a pipe or a device can't be read or replaced. A symbolic link can't be
+  saved to, and can only be restored from if it leads to another save in the same folder.
 - A call or a minor pause takes longer in a routine that has thousands of locals.
 - If the output can't be written, the game plays on, and says so at its end with exit code 101. A
   closed pipe ends it quietly, with 141.
