@@ -121,6 +121,7 @@ pub inline fn Walk.next(edit self) -> Size? {
   claim every address in old @reached..(result else @end) { not is_live(@blocks, address) }
 
   while @rest == 0 {
+    // No live word has been skipped.
     invariant every address in old @reached..@reached { not is_live(@blocks, address) }
 
     if @block + 1 >= @end_block { return none }

@@ -154,13 +154,11 @@ proof fn marking_goes_on(
   claim is_marking(before, now, live, low, high)
 
   // No other object starts among the new marks, since objects don't overlap.
-  prove has_whole_marks(before, live) by { unfold is_marking(before, now, was_live, low, high) }
+  prove has_whole_marks(before, live)
 
   // The header is no pointer, and the fields lead to objects.
   prove every address in start_of(object)..before.end_of(object) {
     before.knows(before.word(address))
-  } by {
-    unfold is_marking(before, now, was_live, low, high)
   }
 }
 

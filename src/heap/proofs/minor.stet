@@ -187,9 +187,7 @@ proof fn scanning_goes_on(then: Heap, now: Heap, scanned: Int) {
   }
 
   fields_stay_true(then, now, scanned)
-  prove now.has_stale_pending()
   prove now.is_tenuring()
-  prove now.is_copying() by { unfold now.is_copying() }
 }
 
 // The heap is well formed, and a minor collection is about to begin.

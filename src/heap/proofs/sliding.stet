@@ -329,7 +329,6 @@ proof fn major_collection_keeps(first: Heap, marked: Heap, now: Heap, live: Live
   prove every cell in 0..now.statics.end {
     becomes(now.moves, first.word(cell), now.word(cell)) and now.graph().knows(now.word(cell))
   } by {
-    prove slid(live.blocks, start, cell) == cell
     kept_value_is_known(slide, first.word(cell))
   }
 
