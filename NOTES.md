@@ -5,10 +5,10 @@
   a sound state that the story never expected, such as a ring where it walks a chain, or one that's
   too large for memory. That's restored, and can't be told from a real one. Should a turn's time or
   a save's size have a limit?
-- A disk can fail to sync the folder when a save has already replaced the earlier one. The save is
-  then written once more, and the answer is `Saved.` even if that fails too, though a power cut could
-  bring the earlier one back. If the disk won't read it back either, the answer is that it couldn't be
-  saved, with the new one in place. Should there be a third answer?
+- A disk can fail just after a save has replaced the earlier one. The save is then tried three more
+  times. If those all fail, the answer is `Saved.` when it can be read back, though a power cut could
+  still undo it. Otherwise it's that the game couldn't be saved, though either save may be there,
+  whole. That falls short of rule 8. Should there be a third answer?
 
 ## Rules that must always hold
 1. Nothing that the story can still reach is ever lost or altered by a collection.

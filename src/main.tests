@@ -200,3 +200,14 @@ test "two games can use one save at the same time" with scenarios {
     )
   })
 }
+
+test "a save that fails once it's in place, and can't then be looked at, is finished"
+    with scenarios {
+  with_tool(() => {
+    expect answers("shed", "/save a") == "Saved."
+    faults = "error(Disk.close, 1, failed(other)), error(FileInfo.stat, 2, failed(other))"
+    ran = simulate(replay: faults, () => run_command("shed", input: "roll\n/save a"))
+    expect ran.stdout.contains("Saved.")
+    expect answers("shed", "/restore a;roll") == "Restored.;520437"
+  })
+}

@@ -27,13 +27,21 @@ pub fn restore(edit machine: Machine, name: SaveName) -> Text {
 
 fn path_of(name: SaveName) -> Path { "./{name}.sav" }
 
-// `io.save` can fail as it syncs the folder, when an earlier save has already been replaced. The
-// player mustn't then be told that nothing was saved, so it's written again to make it last.
+const retries = 3
+
+// `io.save` can also fail after it has replaced an earlier save, and the player mustn't then be
+// told that nothing was saved. So unless the earlier one is seen to be there, this tries to finish.
 fn write(name: SaveName, saved: [u8]) {
   earlier = io.stat(path_of(name))
   io.save(path_of(name), saved) catch e {
-    if io.stat(path_of(name)) == earlier or read(name) != saved { fail e }
-    io.save(path_of(name), saved) catch _ {}  // The save is in place, even if this fails too.
+    for _ in 0..retries {
+      is_as_it_was = (io.stat(path_of(name)) == earlier) catch _ { false }
+      if is_as_it_was { fail e }
+      io.save(path_of(name), saved) catch _ { continue }
+      return
+    }
+
+    if read(name) != saved { fail e }
   }
 }
 
