@@ -1,14 +1,11 @@
 # Notes
 
 ## Open questions
-- No content of a save may crash or hang the game. But someone who works out the checksum can forge
-  a sound state that the story never expected, such as a ring where it walks a chain, or one that's
-  too large for memory. That's restored, and can't be told from a real one. Should a turn's time or
-  a save's size have a limit?
-- A disk can fail just after a save has replaced the earlier one. The save is then tried three more
-  times. If those all fail, the answer is `Saved.` when it can be read back, though a power cut could
-  still undo it. Otherwise it's that the game couldn't be saved, though either save may be there,
-  whole. That falls short of rule 8. Should there be a third answer?
+- Which things are "in the game", for `every`? They're taken to be those that the story still keeps:
+  all that can be reached from a global, from a local of any running call, or from a value that an
+  unfinished expression or a `for` is holding. So a thing that's been dropped, even a declared one,
+  isn't listed, or rule 3 or 4 would break. Nor is one that only a remembered move has, or only the
+  list that `on reach` returned. Is that what was meant?
 
 ## Rules that must always hold
 1. Nothing that the story can still reach is ever lost or altered by a collection.
@@ -23,16 +20,27 @@
 7. After an undo or a restore, the story answers all later commands exactly as it would have from
    that earlier moment, however often collection runs.
 8. A save or a restore that fails costs the player nothing: the game, its remembered moves and any
-   earlier save are as they were. A save replaces an earlier one whole or not at all.
+   earlier save are as they were. A save replaces an earlier one whole or not at all. The one
+   exception is the failing disk below.
 9. The time to remember or undo a move depends on what the move did, and not on the size of the
    world. Changing the same place again and again doesn't take memory for each change.
+10. Calling `every` changes nothing in the game.
+11. A story that doesn't use the built-in `every` pays nothing for it, in time or in its saves.
 
 ## Other rules
 - LANGUAGE.md has the rules of the language and the command parser.
+- In a world of a million things, a call of `every` takes under a second.
 - An object that's larger than the whole nursery starts in the old generation.
 - The write barrier marks a card only when a young pointer is stored.
 - Nothing limits a story's time or memory. One that loops forever has to be interrupted, and one
   that keeps more than the machine has ends with exit code 102.
+- Nothing limits a save's size either. Someone who works out the checksum can forge a sound state
+  that the story never expected, such as a ring where it walks a chain, or one that's too large for
+  memory. That's restored like a real one.
+- A save has only two answers. If a disk fails just after a save has replaced the earlier one, the
+  save is tried three more times. If those all fail, the answer is `Saved.` when it can be read back,
+  though a power cut could still undo it. Otherwise it's that the game couldn't be saved, though
+  either save may be there, whole.
 - What a story says is printed when its turn ends.
 - Commands that don't come from a terminal are echoed after `> `.
 - A line with no words isn't a turn. Bytes in a command that aren't UTF-8 become U+FFFD.
