@@ -22,22 +22,26 @@ const max_table_size = 1 << 22
 
 pub type Shapes {
   pub readonly offsets: List<u8>,
+  pub readonly has_births: Bool,  // whether each thing has its birth before its values
   width: Size,
   by_fields: Map<List<Field>, Shape> = Map(),
   fields: List<List<Field>> = [[]],   // for each row
   toggled: Map<Size, Shape> = Map(),  // what `toggle` gave, for each place in the table
 }
 
-pub fn Shapes.new(field_count: Size) -> Shapes {
+pub fn Shapes.new(field_count: Size, has_births: Bool = false) -> Shapes {
   require field_count > 0
 
-  var shapes = Shapes { offsets: List.filled(field_count, unknown), width: field_count }
+  var shapes = Shapes { offsets: List.filled(field_count, unknown), has_births, width: field_count }
   _ = shapes.add([])
   shapes
 }
 
 // The shape with no fields.
 pub fn Shapes.empty(self) -> Shape { @width }
+
+// Which of a thing's fields in the heap holds its first value.
+pub inline fn Shapes.first_value(self) -> Size { Int(@has_births) }
 
 pub inline fn Shapes.offset(self, shape: Shape, field: Field) -> u8 { @offsets[shape + field] }
 
@@ -54,7 +58,7 @@ pub fn Shapes.with_fields(edit self, fields: [Field]) -> Shape? {
 fn Shapes.add(edit self, fields: [Field]) -> Shape {
   shape = @offsets.size
   @offsets.grow_by(@width, absent)
-  for index, field in fields { @offsets[shape + field] = u8(index + 1) }
+  for index, field in fields { @offsets[shape + field] = u8(1 + @first_value() + index) }
   @fields.push(fields)
   @by_fields[fields] = shape
   shape

@@ -1,19 +1,31 @@
 // Things in the heap. The header's length is the thing's shape, and its fields hold the values.
 //
 // A key is a number, for a field that the story's source names, or else a text. A thing that gets
-// such a text, or a shape that there's no room for, goes shapeless. Its first field is then a list
+// such a text, or a shape that there's no room for, goes shapeless. Its only value is then a list
 // in which keys and values alternate, in the order that they were added.
+//
+// If the story needs to know which things are older, each has its birth before its values. That's
+// a number that counts up as things are made.
 import /src/heap/header { Length }
 import /src/heap/heap { Heap, address_of }
-import /src/heap/value { Value, nothing }
+import /src/heap/value { Number, Value, nothing }
 import ./changes { Changes }
 import ./lists
 import ./shapes { Field, Shapes, absent, shapeless, unknown }
 import ./texts
 
-// There's always a field, so that the thing can become a stub.
+// There's always room for a value, so that the thing can become a stub or go shapeless.
 pub fn create(edit heap: Heap, shapes: Shapes, capacity: Length) -> Value {
-  heap.allocate(:thing, max(capacity, 1), shapes.empty())
+  heap.allocate(:thing, shapes.first_value() + max(capacity, 1), shapes.empty())
+}
+
+// These two are only for things that have births.
+pub inline fn set_birth(edit heap: Heap, thing: Value, birth: Number) {
+  heap.store(heap.body_of(thing) + 1, Value.of_number(birth))
+}
+
+pub fn birth_of(heap: Heap, thing: Value) -> Number {
+  heap.words[heap.body_of(thing) + 1].number() else panic("a thing gets its birth as it's made")
 }
 
 // Reads a field of the thing that's at this address. Returns none if the thing is shapeless.
@@ -55,7 +67,9 @@ pub inline fn set_at(
 
 fn shape_of(heap: Heap, thing: Value) -> Size { heap.header_at(heap.body_of(thing)).length() }
 
-fn pairs_of(heap: Heap, thing: Value) -> [Value] { lists.items(heap, heap.get(thing, 0)) }
+fn pairs_of(heap: Heap, shapes: Shapes, thing: Value) -> [Value] {
+  lists.items(heap, heap.get(thing, shapes.first_value()))
+}
 
 fn find(heap: Heap, pairs: [Value], key: Value) -> Int? {
   for at in 0..pairs.size by 2 {
@@ -68,7 +82,7 @@ fn find(heap: Heap, pairs: [Value], key: Value) -> Int? {
 // A field that the thing doesn't have is `nothing`.
 pub fn get(heap: Heap, shapes: Shapes, thing: Value, key: Value) -> Value {
   if shape_of(heap, thing) == shapeless {
-    pairs = pairs_of(heap, thing)
+    pairs = pairs_of(heap, shapes, thing)
     return if find(heap, pairs, key) is some(at) { pairs[at + 1] } else { nothing }
   }
 
@@ -88,7 +102,7 @@ pub fn set(
   body = heap.body_of(thing)
   shape = heap.header_at(body).length()
   if shape == shapeless {
-    return set_pair(edit heap, edit changes, heap.get(thing, 0), key, value)
+    return set_pair(edit heap, edit changes, heap.get(thing, shapes.first_value()), key, value)
   }
 
   if not changes.try_note_whole(edit heap, thing, body) {
@@ -102,7 +116,7 @@ pub fn set(
   if key.number() is some(field) {
     if set_at(edit heap, edit changes, shapes, address_of(thing), field, value) { return }
     if shapes.toggle(shape, field) is some(other) {
-      count = shapes.fields_of(shape).size
+      count = shapes.first_value() + shapes.fields_of(shape).size
       heap.set_length(body, other)
       if value == nothing {
         return heap.close_gap(body + shapes.offset(shape, field), body + count)
@@ -116,7 +130,7 @@ pub fn set(
 
   heap.push(value)
   heap.push(key)
-  pairs = drop_shape(edit heap, shapes.fields_of(shape), thing)
+  pairs = drop_shape(edit heap, shapes, thing)
   (moved_key, moved_value) = (heap.pop(), heap.pop())
   set_pair(edit heap, edit changes, pairs, moved_key, moved_value)
 }
@@ -130,7 +144,9 @@ fn add_value(edit heap: Heap, thing: Value, count: Size, value: Value) {
 }
 
 // Moves the thing's fields to a list of pairs, and returns that.
-fn drop_shape(edit heap: Heap, fields: [Field], thing: Value) -> Value {
+fn drop_shape(edit heap: Heap, shapes: Shapes, thing: Value) -> Value {
+  fields = shapes.fields_of(shape_of(heap, thing))
+  first = shapes.first_value()
   heap.push(thing)
   pairs = lists.create(edit heap, 2 * fields.size + 2)
   moved = heap.pop()
@@ -138,11 +154,11 @@ fn drop_shape(edit heap: Heap, fields: [Field], thing: Value) -> Value {
   // There's room for every pair, so nothing moves from here on.
   for index, field in fields {
     lists.append(edit heap, pairs, Value.of_number(field))
-    lists.append(edit heap, pairs, heap.get(moved, index))
-    heap.set(moved, index, nothing)
+    lists.append(edit heap, pairs, heap.get(moved, first + index))
+    heap.set(moved, first + index, nothing)
   }
 
-  heap.set(moved, 0, pairs)
+  heap.set(moved, first, pairs)
   heap.set_length(heap.body_of(moved), shapeless)
   pairs
 }
@@ -164,34 +180,41 @@ fn set_pair(edit heap: Heap, edit changes: Changes, pairs: Value, key: Value, va
 
 pub fn field_count(heap: Heap, shapes: Shapes, thing: Value) -> Size {
   shape = shape_of(heap, thing)
-  if shape == shapeless { pairs_of(heap, thing).size / 2 } else { shapes.fields_of(shape).size }
+  if shape == shapeless {
+    pairs_of(heap, shapes, thing).size / 2
+  } else {
+    shapes.fields_of(shape).size
+  }
 }
 
 pub fn key_at(heap: Heap, shapes: Shapes, thing: Value, index: Int) -> Value {
   shape = shape_of(heap, thing)
-  if shape == shapeless { return pairs_of(heap, thing)[2 * index] }
+  if shape == shapeless { return pairs_of(heap, shapes, thing)[2 * index] }
   Value.of_number(shapes.fields_of(shape)[index])
 }
 
-pub fn value_at(heap: Heap, thing: Value, index: Int) -> Value {
+pub fn value_at(heap: Heap, shapes: Shapes, thing: Value, index: Int) -> Value {
   if shape_of(heap, thing) == shapeless {
-    pairs_of(heap, thing)[2 * index + 1]
+    pairs_of(heap, shapes, thing)[2 * index + 1]
   } else {
-    heap.get(thing, index)
+    heap.get(thing, shapes.first_value() + index)
   }
 }
 
 // Gives a new thing all of its fields, from a new list in which keys and values alternate. The
 // thing has to have room for them. This never allocates or searches.
 pub fn fill(edit heap: Heap, edit shapes: Shapes, thing: Value, pairs: Value) {
-  count = lists.items(heap, pairs).size / 2
+  (first, count) = (shapes.first_value(), lists.items(heap, pairs).size / 2)
   var fields = List<Field>()
   for index in 0..count { fields.push(heap.get(pairs, 2 * index).number() else break) }
   if fields.size == count and shapes.with_fields(fields) is some(shape) {
-    for index in 0..count { heap.set(thing, index, heap.get(pairs, 2 * index + 1)) }
+    for index in 0..count {
+      heap.set(thing, first + index, heap.get(pairs, 2 * index + 1))
+    }
+
     heap.set_length(address_of(thing), shape)
   } else {
-    heap.set(thing, 0, pairs)
+    heap.set(thing, first, pairs)
     heap.set_length(address_of(thing), shapeless)
   }
 }

@@ -7,11 +7,14 @@ fn key_for(edit heap: Heap, name: Name) -> Value {
   if name < 4 { Value.of_number(name) } else { texts.create(edit heap, "{name}") }
 }
 
-test "a thing agrees with a Map" (changes: List<(Name, Text?)>) {
+test "a thing agrees with a Map, and keeps its birth" (changes: List<(Name, Text?)>) {
   // The wider table has room for only a few shapes.
-  var heap = restless_heap(), shapes = Shapes.new(each(4, 800_000)), plain = Map<Int, Text>()
+  var heap = restless_heap()
+  var shapes = Shapes.new(each(4, 800_000), each(false, true))
+  var plain = Map<Int, Text>()
   var log = Changes.new(0)
   heap.push(create(edit heap, shapes, 0))
+  if shapes.has_births { set_birth(edit heap, heap.top(), 7) }
   for (name, content) in changes {
     heap.push(if content is some(text) { texts.create(edit heap, text) } else { nothing })
     key = key_for(edit heap, name)
@@ -19,6 +22,7 @@ test "a thing agrees with a Map" (changes: List<(Name, Text?)>) {
     set(edit heap, edit log, edit shapes, heap.top(), key, value)
     if content is some(text) { plain[name] = text } else { plain.retain((each, _) => each != name) }
 
+    if shapes.has_births { expect birth_of(heap, heap.top()) == 7 }
     expect field_count(heap, shapes, heap.top()) == plain.size
     for index, (kept, text) in plain.map((k, v) => (k, v)) {
       wanted = key_for(edit heap, kept)

@@ -52,7 +52,7 @@ fn Machine.describe(self, edit census: Census, object: Value) -> Object {
 
   :thing(List.filled_by(things.field_count(@heap, @shapes, object), index => {
     name = census.position_of(@heap, @field_name(object, index))
-    (name, census.item_for(@heap, things.value_at(@heap, object, index)))
+    (name, census.item_for(@heap, things.value_at(@heap, @shapes, object, index)))
   }))
 }
 
