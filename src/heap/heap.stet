@@ -77,8 +77,8 @@ pub type Heap {
   // The values that the heap's user is holding. Any allocation may move any object, and only
   // pointers that are here, in cells or in other objects are updated.
   pub readonly roots: List<Value>,
-  settled_roots: Size,   // A minor collection skips this many.
-  live_registers: Size,  // A collection clears the rest.
+  settled_roots: Size,                // A minor collection skips this many.
+  pub readonly live_registers: Size,  // A collection clears the rest.
   statics: Space,
   settings: Settings,
   pub readonly words: List<Value>,

@@ -14,7 +14,7 @@ import ./story { Builtin, DeclaredThing, Element, Hook, Op, Operator, Place, Rou
 data Function { entry: Place, parameter_count: Size }
 
 // A call is checked at the end, since its function may be declared further on.
-data Call { name: Text, line: Int, argument_count: Size }
+data Call { name: Text, line: Int, argument_count: Size, place: Place }
 
 type Compiler {
   input: Reader,
@@ -43,9 +43,20 @@ pub fn compile(source: Str) -> Story {
   take compiler.story
 }
 
+// Only `every` can be called without being declared, and then it stays the built-in one.
 fn Compiler.link_functions(edit self) {
   @function_names.check_all_declared("function")
-  for call in @calls { call.check_count(@functions[call.name].parameter_count) }
+  for call in @calls {
+    if @functions.get(call.name) is some(function) {
+      call.check_count(function.parameter_count)
+      number = @function_names.mention(call.name, call.line)
+      @story.code[call.place] = :call(number, call.argument_count)
+    } else {
+      call.check_count(Builtin.every.parameter_count)
+      @story.uses_every = true
+    }
+  }
+
   @story.functions = @function_names.in_order().map(name => @functions[name].entry)
 }
 
@@ -93,7 +104,10 @@ fn Compiler.global_thing(edit self) {
 
 fn Compiler.function(edit self) {
   name = @input.name()
-  if Builtin.from_name(name) is not none { fail @input.mistake("`{name}` is a built-in function") }
+  if Builtin.from_name(name) is some(builtin) and builtin != :every {
+    fail @input.mistake("`{name}` is a built-in function")
+  }
+
   _ = @function_names.declare(name, @input.line())
   @input.skip("(")
   parameter_count = @separated(")", (edit compiler) => compiler.add_local(compiler.input.name()))

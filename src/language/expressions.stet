@@ -127,9 +127,10 @@ fn Compiler.primary(edit self) {
 fn Compiler.call(edit self, name: Str) {
   line = @input.line()
   argument_count = @separated(")", (edit compiler) => compiler.expression())
-  call = Call { name, line, argument_count }
+  call = Call { name, line, argument_count, place: @here() }
   if Builtin.from_name(name) is some(builtin) {
-    call.check_count(builtin.parameter_count)
+    // The story may turn out to declare its own `every`.
+    if builtin == :every { @calls.push(call) } else { call.check_count(builtin.parameter_count) }
     @emit(:call_builtin(builtin))
   } else {
     @calls.push(call)

@@ -25,8 +25,9 @@ data Frame {
 const max_short_literal = 16
 
 // A list or a thing whose items are being worked out. If it's short, they're left on the stack, and
-// it's made from all of them at once.
-data Literal { count: Size, fields: List<Field> = [], done: Size = 0 }
+// it's made from all of them at once. So is a long thing that needs a birth, as `every` could tell
+// if it were made before its closing brace.
+data Literal { count: Size, is_made_first: Bool = false, fields: List<Field> = [], done: Size = 0 }
 
 type Lowering {
   story: read Story,
@@ -69,7 +70,7 @@ fn lower_with(story: Story, register_count: Size) -> Lowering {
   var lowering = Lowering {
     story,
     program,
-    shapes: Shapes.new(story.field_names.size),
+    shapes: Shapes.new(story.field_names.size, has_births: story.uses_every),
     is_changed: changed_globals(story),
   }
 
@@ -275,17 +276,17 @@ fn Lowering.is_empty_text(self, cell: Cell) -> Bool {
 
 fn Lowering.begin_literal(edit self, count: Size, is_list: Bool) {
   if count == 0 { return @make_literal(Literal { count }, is_list) }
-  @literals.push(Literal { count })
-  if count <= max_short_literal { return }
+  is_made_first = count > max_short_literal and (is_list or not @shapes.has_births)
+  @literals.push(Literal { count, is_made_first })
+  if not is_made_first { return }
   @emit(if is_list { :new_list(@result(), u32(count)) } else { :new_thing(@result(), u32(count)) })
 }
 
 // A list's item has no field. A declared thing isn't among the literals, as it already exists.
 fn Lowering.add_to_literal(edit self, field: Field?) {
-  var literal = @literals.pop()
-    else Literal { count: max_short_literal + 1, done: max_short_literal }
+  var literal = @literals.pop() else Literal { count: 1, is_made_first: true }
   literal.done += 1
-  if literal.count > max_short_literal {
+  if literal.is_made_first {
     value = @pop()
     @emit(
       if field is some(name) { :set_field(@top(), u32(name), value) } else { :push(@top(), value) }
@@ -303,7 +304,12 @@ fn Lowering.make_literal(edit self, literal: Literal, is_list: Bool) {
   if is_list { return @emit(:list_of(@result(), first, u8(literal.count))) }
   for field in literal.fields { @program.operands.push(u32(field)) }
   shape = @shapes.with_fields(literal.fields) else shapeless
-  @emit(:thing_of(@result(), first, u8(literal.count), u32(shape)))
+  if @shapes.has_births {
+    @program.operands.push(u32(shape))
+    @emit(:thing_with_birth(@result(), first, u32(literal.count)))
+  } else {
+    @emit(:thing_of(@result(), first, u8(literal.count), u32(shape)))
+  }
 }
 
 fn Lowering.here(self) -> Step { u32(@program.code.size) }

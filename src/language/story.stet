@@ -43,6 +43,7 @@ pub table Builtin | label: Str  | parameter_count: Size | first: Kind? {
   capital         | "`capital`" | 1                     | :text
   number          | "`number`"  | 1                     | :text
   random          | "`random`"  | 1                     | none
+  every           | "`every`"   | 1                     | :text
 }
 
 // An instruction takes its operands from the top of the stack, and leaves its result there.
@@ -119,6 +120,7 @@ pub data Story {
   setup: List<Place> = [],         // the code that gives each global its first value, in order
   hooks: [Place?; 3] = [none; 3],  // one for each Hook
   rules: List<Rule> = [],
+  uses_every: Bool = false,    // the built-in one, for which its things need births
   digest: [u8; 32] = [0; 32],  // of the source, by which a save knows its story
 }
 

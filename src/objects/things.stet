@@ -11,12 +11,26 @@ import /src/heap/heap { Heap, address_of }
 import /src/heap/value { Number, Value, nothing }
 import ./changes { Changes }
 import ./lists
-import ./shapes { Field, Shapes, absent, shapeless, unknown }
+import ./shapes { Field, Shape, Shapes, absent, shapeless, unknown }
 import ./texts
 
 // There's always room for a value, so that the thing can become a stub or go shapeless.
 pub fn create(edit heap: Heap, shapes: Shapes, capacity: Length) -> Value {
   heap.allocate(:thing, shapes.first_value() + max(capacity, 1), shapes.empty())
+}
+
+// Returns a thing whose values are copied from these cells, or none if a collection might be
+// needed.
+pub inline fn try_create_with_birth(
+  edit heap: Heap,
+  birth: Number,
+  shape: Shape,
+  cells: [u32],
+) -> Value? {
+  thing = try heap.try_allocate(:thing, 1 + max(cells.size, 1), shape)
+  set_birth(edit heap, thing, birth)
+  for index, cell in cells { heap.store(address_of(thing) + 2 + index, heap.words[cell]) }
+  thing
 }
 
 // These two are only for things that have births.

@@ -40,6 +40,7 @@ fn Machine.call_builtin(edit self, builtin: Builtin, first: Value, last: Value) 
 
       Value.of_number(1 + @dice.below(sides))
     }
+    :every => @things_with(first)
   }
 }
 
@@ -100,6 +101,27 @@ fn Machine.field_names(edit self, thing: Value) -> Value {
 fn Machine.field_name(self, thing: Value, index: Size) -> Value {
   key = things.key_at(@heap, @shapes, thing, index)
   if key.number() is some(id) { @text(@story.field_names[id]) } else { key }
+}
+
+fn Machine.things_with(edit self, name: Value) -> Value {
+  key = @key_for(name)
+  found =
+    finding.oldest_first(@heap, @held(), thing => things.get(@heap, @shapes, thing, key) != nothing)
+  for thing in reverse found { @heap.push(thing) }
+  list = lists.create(edit @heap, found.size)
+
+  // There's room for every thing, so nothing moves from here on.
+  for _ in found { lists.append(edit @heap, list, @heap.pop()) }
+  list
+}
+
+// Returns the values of the globals, the running call and the calls that are waiting. The other
+// statics are left out, since what's only kept for an undo or the parser is no longer in the game.
+fn Machine.held(self) -> List<Value> {
+  var held = copy @globals()
+  held.extend(@heap.words[..@heap.live_registers])
+  held.extend(@heap.roots)
+  held
 }
 
 fn Machine.capitalize(edit self, text: Value) -> Value {

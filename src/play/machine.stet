@@ -3,7 +3,7 @@ part access, builtins, quick, saving, undoing
 
 import unicode
 import /src/heap/heap { Cells, Heap, Settings, address_of }
-import /src/heap/value { Value, max_number, nothing, parse_number }
+import /src/heap/value { Number, Value, max_number, nothing, parse_number }
 import /src/language/lexer { Mistake }
 import /src/language/liveness { find_lost_register }
 import /src/language/lowering { lower }
@@ -11,6 +11,7 @@ import /src/language/program { Cell, Code, Context, Instruction, Program, Step }
 import /src/language/story { Builtin, Hook, Operator, Story, TextId, is_naming }
 import /src/objects/buffer { Buffer }
 import /src/objects/changes { Changes }
+import /src/objects/finding
 import /src/objects/lists
 import /src/objects/shapes { Field, Shapes, shapeless }
 import /src/objects/recent_texts { RecentTexts, Recipe, max_holes }
@@ -38,9 +39,10 @@ pub type Machine {
   code: Code,
   pub heap: Heap,
   pub readonly shapes: Shapes,
-  pub output: Buffer,             // what the story has said, as UTF-8
-  pub readonly renamings: Int,    // how often a thing's `name` or `words` has been set
+  pub output: Buffer,  // what the story has said, as UTF-8
+  pub readonly renamings: Int,  // how often a thing's `name` or `words` has been set
   pub readonly reach_cell: Size,  // a static that holds a list for the command parser
+  births: Number,  // so far. Only their order matters, so an undo doesn't take this back.
   dice: Dice,
   watcher: Watcher,
   changes: Changes,  // by the command that's running
@@ -76,8 +78,9 @@ pub fn Machine.new(take story: Story, settings: Settings, seed: Int) -> Machine 
     heap.store(program.text_cell(id), value)
   }
 
-  for declared in story.things {
+  for birth, declared in story.things {
     thing = things.create(edit heap, shapes, declared.field_count)
+    if shapes.has_births { things.set_birth(edit heap, thing, birth) }
     heap.store(program.global_cell(declared.global), thing)
   }
 
@@ -91,6 +94,7 @@ pub fn Machine.new(take story: Story, settings: Settings, seed: Int) -> Machine 
     output: Buffer.new(),
     renamings: 0,
     reach_cell,
+    births: story.things.size,
     dice,
     watcher,
     changes: Changes.new(reach_cell + 1),
@@ -108,6 +112,10 @@ fn Machine.text(self, id: TextId) -> Value { @cell(@program.text_cell(id)) }
 pub fn Machine.text_of(edit self, bytes: Buffer) -> Value { @recent_texts.make(edit @heap, bytes) }
 
 fn Machine.cell(self, cell: Size) -> Value { @heap.words[cell] }
+
+fn Machine.globals(self) -> [Value] {
+  @heap.words[@program.global_cell(0)..@program.global_cell(@story.global_count)]
+}
 
 // Gives the globals their first values, and runs `on start`.
 pub fn Machine.start(edit self) {
@@ -216,24 +224,10 @@ inline fn Machine.perform(edit self, instruction: Instruction) {
 
       @give(to, list)
     }
-    :thing_of(to, first, count, _) => {
-      @heap.push(things.create(edit @heap, @shapes, count))
-      for index in Int(first)..first + count {
-        key = Value.of_number(@program.operands[index + count])
-        things.set(
-          edit @heap,
-          edit @changes,
-          edit @shapes,
-          @heap.top(),
-          key,
-          @cell(@program.operands[index]),
-        )
-      }
-
-      @give(to, @heap.pop())
-    }
+    :thing_of(to, first, count, _) => @give(to, @thing_of(first, count))
+    :thing_with_birth(to, first, count) => @give(to, @thing_of(first, count))
     :new_list(to, capacity) => @give(to, lists.create(edit @heap, capacity))
-    :new_thing(to, capacity) => @give(to, things.create(edit @heap, @shapes, capacity))
+    :new_thing(to, capacity) => @give(to, @create_thing(capacity))
     :size(to, cell) => @give(to, @call_builtin(:size, @cell(cell), nothing))
     :random(to, sides) => @give(to, @call_builtin(:random, @cell(sides), nothing))
     :random_position(to, cell) => @give(to, @random_position(@cell(cell)))
@@ -260,6 +254,27 @@ inline fn Machine.perform(edit self, instruction: Instruction) {
 
 inline fn Machine.give(edit self, register: Cell, value: Value) {
   @heap.set_register(register, value)
+}
+
+fn Machine.thing_of(edit self, first: Size, count: Size) -> Value {
+  @heap.push(@create_thing(count))
+  for index in first..first + count {
+    (key, value) =
+      (Value.of_number(@program.operands[index + count]), @cell(@program.operands[index]))
+    things.set(edit @heap, edit @changes, edit @shapes, @heap.top(), key, value)
+  }
+
+  @heap.pop()
+}
+
+fn Machine.create_thing(edit self, capacity: Size) -> Value {
+  thing = things.create(edit @heap, @shapes, capacity)
+  if @shapes.has_births {
+    things.set_birth(edit @heap, thing, @births)
+    @births += 1
+  }
+
+  thing
 }
 
 fn Machine.apply(edit self, to: Cell, operator: Operator, left: Cell, right: Cell) {

@@ -19,6 +19,9 @@ data State {
   things: List<Map<Text, Item>>,
 }
 
+// A thing whose closing brace is still to come. Its values so far are on the stack.
+data Literal { count: Size, names: List<Text> = [] }
+
 type Plain {
   story: Story,
   dice: random.Rng,
@@ -187,6 +190,7 @@ fn Plain.top(self) -> Item { @stack[@stack.size - 1] }
 fn Plain.run(edit self, entry: Place, arguments: [Item]) -> Item? {
   @stack = arguments
   var next = entry, base = 0, callers = List<(Int, Int)>()
+  var literals = List<Literal>()
   {
     loop {
       op = @story.code[next]
@@ -209,7 +213,13 @@ fn Plain.run(edit self, entry: Place, arguments: [Item]) -> Item? {
           item = @pop()
           @lists[need_list(@top(), "a list")].push(item)
         }
-        :new_thing(_) => @stack.push(@new_thing())
+        :new_thing(0) => @stack.push(@new_thing())
+        :new_thing(count) => literals.push(Literal { count })
+        :add_field(name) if not literals.is_empty() => {
+          var literal = literals.remove(literals.size - 1)
+          literal.names.push(@field_name(name))
+          if literal.names.size < literal.count { literals.push(literal) } else { @close(literal) }
+        }
         :add_field(name) | :set_field(name) => {
           (value, owner) = (@pop(), @pop())
           @set_field(need_thing(owner, "`.{@field_name(name)}`"), @field_name(name), value)
@@ -343,6 +353,24 @@ fn Plain.new_thing(edit self) -> Item {
   :thing(@things.size - 1)
 }
 
+fn Plain.close(edit self, literal: Literal) {
+  values = @stack.split_off(@stack.size - literal.count)
+  @stack.push(@new_thing())
+  for index, name in literal.names { @set_field(@things.size - 1, name, values[index]) }
+}
+
+// Returns all that the story still keeps.
+fn Plain.kept(self) -> Set<Item> {
+  var kept = Set<Item>(), pending = @globals + @stack
+  while pending.pop() is some(item) {
+    if not kept.add(item) { continue }
+    if item is :list(list) { pending.extend(@lists[list]) }
+    if item is :thing(thing) { pending.extend(@things[thing].values()) }
+  }
+
+  kept
+}
+
 fn Plain.set_field(edit self, thing: Size, name: Str, value: Item) {
   edit fields = @things[thing]
   if value == :nothing { fields.retain((key, _) => key != name) } else { fields[name] = value }
@@ -443,6 +471,15 @@ fn Plain.call_builtin(edit self, builtin: Builtin, first: Item, last: Item) -> I
       }
 
       :number(1 + @dice.below(sides))
+    }
+    :every => {
+      (name, kept) = (need_text(first, user), @kept())
+      var found = List<Item>()
+      for thing, fields in @things {
+        if fields.has(name) and kept.has(Item.thing(thing)) { found.push(:thing(thing)) }
+      }
+
+      @new_list(found)
     }
   }
 }

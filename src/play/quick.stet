@@ -95,6 +95,10 @@ fn Machine.run_quickly(edit self, start: Size) -> Size {
         thing = @heap.allocate_from(:thing, max(count, 1), shape, cells) else return at
         @heap.set_register(to, thing)
       }
+      :thing_with_birth(to, first, count) => {
+        thing = @try_thing_with_birth(first, count) else return at
+        @heap.set_register(to, thing)
+      }
       :size(to, cell) => {
         list = list_at(@heap, cell) else return at
         @heap.set_register(to, Value.of_number(list.count))
@@ -241,6 +245,16 @@ fn Machine.run_quickly(edit self, start: Size) -> Size {
 
     at += 1
   }
+}
+
+// Returns none unless the thing has the literal's shape, and no collection is needed.
+fn Machine.try_thing_with_birth(edit self, first: Size, count: Size) -> Value? {
+  cells = @program.operands[first..first + count]
+  shape = @program.operands[first + 2 * count]
+  if shape == shapeless or cells.any(cell => @heap.words[cell] == nothing) { return none }
+  thing = try things.try_create_with_birth(edit @heap, @births, shape, cells)
+  @births += 1
+  thing
 }
 
 // What a list this long holds isn't likely to be in the processor's cache.
