@@ -121,6 +121,21 @@ test "a save is restored in a later run, wherever the story is and whatever the 
   })
 }
 
+test "things keep their order of age in a later run" with scenarios {
+  with_tool(() => {
+    write_file(
+      "farm",
+      `
+        var pen = []
+        on start { say "A farm." }
+        on "buy [name]" { pen = [{ name: name }] + pen say every("name") }
+        `,
+    )
+    expect answers("farm", "buy hen;buy pig;/save a") == "[hen];[hen, pig];Saved."
+    expect answers("farm", "/restore a;buy ewe") == "Restored.;[hen, pig, ewe]"
+  })
+}
+
 test "a save or a restore that fails says why, and changes nothing" with scenarios {
   with_tool(() => {
     for (path, text) in [

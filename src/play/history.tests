@@ -104,3 +104,24 @@ test "so does one with saves and restores too" (seed: u32) {
     write_game_with(seed, ["/undo", "/save a", "/save b", "/restore a", "/restore b"])
   _ = play(source, "/save a\n{commands}")
 }
+
+const farm = `
+  var pen = [cow]
+  thing ant { name: "ant" }
+  thing cow { name: "cow" }
+  on "buy [name]" { pen = [{ name: name }] + pen }
+  on "sell" { pen = [] }
+  on "brand" { for it in pen { for n in 1 to 9 { it.mark = n it["mark {n}"] = n } } }
+  on "look" { say every("name") }
+  `
+
+fn on_farm(commands: Str) -> Text { play_briefly(farm, "buy hen;buy pig;{commands};look") }
+
+test on_farm {
+  "sell"                               => "[ant, cow]"
+  "/undo"                              => "Undone: buy pig;[ant, cow, hen]"
+  "sell;buy fox;/undo;/undo;buy ewe"   => "Undone: buy fox;Undone: sell;[ant, cow, hen, pig, ewe]"
+  "brand;look;/undo;/undo"             => "[ant, cow, hen, pig];Undone: look;Undone: brand;[ant, cow, hen, pig]"
+  "/save a;buy fox;/restore a;buy ewe" => "Saved.;Restored.;[ant, cow, hen, pig, ewe]"
+  "brand;/save a;/restore a"           => "Saved.;Restored.;[ant, cow, hen, pig]"
+}

@@ -34,10 +34,15 @@ fn Census.position_of(edit self, heap: Heap, object: Value) -> Size {
 // Returns the globals, all that they reach and nothing else, and the rolls to come.
 pub fn Machine.state(self) -> State {
   var census = Census { positions: List.filled(@heap.words.size, 0) }, objects = List<Object>()
-  globals = List.filled_by(
-    @story.global_count,
-    global => census.item_for(@heap, @cell(@program.global_cell(global))),
-  )
+
+  // A restore makes the objects in this order, so a state needn't hold the births themselves.
+  if @shapes.has_births {
+    for thing in finding.oldest_first(@heap, @globals(), _ => true) {
+      _ = census.position_of(@heap, thing)
+    }
+  }
+
+  globals = @globals().map(value => census.item_for(@heap, value))
   while census.objects.get(objects.size) is some(object) {
     objects.push(@describe(edit census, object))
   }
@@ -71,7 +76,7 @@ pub fn Machine.restore(edit self, state: State) {
   for object in state.objects {
     @keep(match object {
       :list(items) => lists.create(edit @heap, items.size)
-      :thing(fields) => things.create(edit @heap, @shapes, fields.size)
+      :thing(fields) => @create_thing(fields.size)
     })
   }
 

@@ -1,3 +1,4 @@
+import codec
 import /src/heap/heap { Settings }
 import /src/language/compiler { compile }
 import /src/language/lexer { Mistake }
@@ -39,8 +40,8 @@ test "a save is only for the very same text" {
 }
 
 // Gives the bytes a good checksum, and plays on. Returns whether they were restored.
-fn survives_forgery(state: [u8]) -> Bool {
-  var machine = started(), parser = Parser.new(machine)
+fn survives_forgery(state: [u8], source: Str = ring) -> Bool {
+  var machine = started(source), parser = Parser.new(machine)
   forged = wrap(machine.story.digest, state)
   restore(edit machine, forged) catch refusal {
     expect refusal == :unreadable
@@ -58,13 +59,14 @@ fn survives_forgery(state: [u8]) -> Bool {
 
 test "no byte of a forged save can crash the game" {
   set_time_limit(120s)
-  state = bytes.encode(started().state())
-  expect survives_forgery(state)
+  source = ring + each("", `on turn { say every("name") + every("odd key") }`)
+  state = bytes.encode(started(source).state())
+  expect survives_forgery(state, source)
   for at in 0..state.size {
     for byte in [0, 1, 127, 255, state[at] +% 1, state[at] -% 1] {
       var forged = copy state
       forged[at] = byte
-      _ = survives_forgery(forged)
+      _ = survives_forgery(forged, source)
     }
   }
 }
@@ -97,4 +99,19 @@ test "dice that would only ever draw 0, and so never finish a roll, are refused"
 test "so are dice that are too far on for an undo to put them back" {
   dice = ForgedDice { origin: (1, 2, 3, 4), used: each(128, 255) }
   expect not survives_forgery(bytes.encode(Forgery { dice, globals: [:nothing, :nothing] }))
+}
+
+test "without the built-in `every`, a save has the bytes that it had before there was one" {
+  source =
+    `var l = [{ n: 1 }] thing a { name: "a" } fn every() { a["x y"] = l } on start { every() }`
+  earlier =
+    "6c616e7465726e0aa600000000000000fb94bb151ffb9db00b7ecf5ed502fc7c343c397090befbea7e2278aa"
+      + "4724c35184ba7dad88e19b90d864446e616d65416143782079416e63c17a5461c17cb402c1c8bc626200c1d8"
+      + "f3016202c17cb400c1c8bc616203c1766b0182c804304300641fc15c0289ec2d0a911f67ec8e65a18debbe1f"
+      + "5e5532fbeea293f81f0bc942ee9086c17162c17cb400c17cb401677f92e2dc0f64f9"
+  var machine = started(source)
+  saved = save(machine)
+  expect codec.hex(saved) == earlier
+  expect restore(edit machine, saved) succeeds
+  expect save(machine) == saved
 }
