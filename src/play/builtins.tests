@@ -1,4 +1,4 @@
-import ./fixtures { never_collecting, play, play_with }
+import ./fixtures { never_collecting, play, play_with, run }
 
 test "every finds declared things and those made in play, until they lose the field" {
   story = `
@@ -118,4 +118,53 @@ test "every follows a long chain" {
     story,
     "gold",
   ) == "[link 1, link 501, link 1001, link 1501]\n1999"
+}
+
+test run {
+  `say every("name") + every("")`                 => "[]"
+  `var a = { name: "a" } say every("name") a = nothing say every("name")` => "[a]\n[]"
+  `if true { var a = { name: "a" } a.me = a } var b = 1 say every("name")` => "[]"
+  `var a = { name: "a" } a = every("name") say a` => "[a]"
+  `say [{ name: "a" }] + every("name")`           => "[a, a]"
+  `for it in [{ name: "a" }, 0] { say every("name") } say every("name")` => "[a]\n[a]\n[]"
+  `var a = { name: "a", n: nothing } a[""] = 1 say [size(every("n")), size(every(""))]` => "[0, 1]"
+  `var every = 1 every("name") say every`         => "1"
+  `say every([])`                                 => "line 1: `every` needs a text, but got a list"
+  `say every(nothing)`                            => "line 1: `every` needs a text, but got nothing"
+  `say 1 say every()`                             => "line 1: `every` takes 1 value, but got 0"
+}
+
+test play {
+  `fn every(a, b) { say a + b } on start { every(1, 2) }`            => "3"
+  `on start { every("name") } fn every() {}`                         => "line 1: `every` takes 0 values, but got 1"
+  `fn every() {} fn every() {}`                                      => "line 1: `every` is declared twice"
+  `thing a { name: "a" } on start { a = nothing say every("name") }` => "[]"
+  `thing a { name: "a", all: every("name") } thing b { name: "b" } on start { say a.all }` => "[a]"
+}
+
+test "every finds what the calls that are waiting hold" {
+  expect play(`
+    fn dive(n) { var it = { name: "d{n}" } if n < 3 { dive(n + 1) } say every("name") }
+    on start { dive(1) say every("name") }
+    `)
+    == "[d1, d2, d3]\n[d1, d2]\n[d1]\n[]"
+}
+
+test "every doesn't find what only the parser still has" {
+  story = `
+    var bag = [{ name: "fig" }, { name: "nut" }]
+    on reach { return bag }
+    on "eat <it>" { remove(bag, it) say every("name") }
+    on turn { say every("name") }
+    `
+  expect play(story, "eat fig") == "[fig, nut]\n[nut]"
+}
+
+test "a thing is made at its closing brace, however many fields it has" {
+  padding = List.filled_by(each(0, 13, 14, 70, 300), n => "f{n}: {n},").join(" ")
+  story = `
+    var box = { name: "box", PADDING in: { name: "gem" }, seen: every("name") }
+    on start { say box.seen say every("name") }
+    `
+  expect play(story.replace("PADDING", padding)) == "[gem]\n[gem, box]"
 }

@@ -1,4 +1,5 @@
 import random
+import /src/language/compiler { compile }
 import ./fixtures { play }
 import ./generated { write_game }
 
@@ -124,4 +125,32 @@ test on_farm {
   "brand;look;/undo;/undo"             => "[ant, cow, hen, pig];Undone: look;Undone: brand;[ant, cow, hen, pig]"
   "/save a;buy fox;/restore a;buy ewe" => "Saved.;Restored.;[ant, cow, hen, pig, ewe]"
   "brand;/save a;/restore a"           => "Saved.;Restored.;[ant, cow, hen, pig]"
+}
+
+// Has a generated story call `every` in the middle of its expressions, and number its things.
+fn with_every(source: Str) -> Text {
+  var spying = source
+    .replace("(\{})", "(\{ a: 1 })")
+    .replace("([])", `(every("name"))`)
+    .replace("(nothing)", "(spy(nothing))")
+    .replace("(0)", `(size(every("id")))`)
+    .replace("(7)", "(spy(7))")
+    .replace("pick(nouns)", "spy(pick(nouns))")
+  for field in "name words a b c d e f g h i j".words() {
+    spying = spying.replace("\{ {field}: ", "\{ id: next_id(), {field}: ")
+  }
+
+  `
+    var ids = 0
+    fn next_id() { ids += 1 return ids }
+    fn spy(value) { var seen = [] for it in every("id") { push(seen, it.id) } say seen return value }
+    `
+    + spying
+}
+
+test "a generated story that calls `every` prints the same as the plain version" (seed: u32) {
+  set_time_limit(120s)
+  (source, commands) = write_game_with(seed, ["/undo", "/undo", "/save a", "/restore a"])
+  expect compile(with_every(source)) succeeds
+  _ = play(with_every(source), "/save a\n{commands}")
 }

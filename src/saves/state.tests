@@ -68,3 +68,23 @@ test "states that no game could reach" {
   expect not State { ..state, texts: ["a", "a"] }.is_possible()
   expect not State { ..state, objects: [object] }.is_possible()
 }
+
+// Returns what a generated game prints, and its state after each command.
+fn course_of_game(seed: u32, filler: Str) -> (List<u8>, List<List<u8>>) {
+  (source, commands) = write_game(seed, filler)
+  story = compile(source + ` fn unused() { every("name") }`)
+  var machine = Machine.new(story, Settings { nursery_size: 256, old_size: 64 }, seed: 1)
+  var parser = Parser.new(machine), states = List<List<u8>>()
+  machine.start() catch Mistake(_) {}
+  for command in commands.lines() {
+    parser.take_turn(edit machine, command) catch Mistake(_) {}
+    states.push(bytes.encode(machine.state()))
+  }
+
+  (copy machine.output.bytes(), states)
+}
+
+test "calling `every` before each statement changes nothing in the game" (seed: u32) {
+  set_time_limit(120s)
+  expect course_of_game(seed, `every("name") every("tin") `) == course_of_game(seed, "")
+}
