@@ -104,6 +104,9 @@ fn Machine.field_name(self, thing: Value, index: Size) -> Value {
 }
 
 fn Machine.things_with(edit self, name: Value) -> Value {
+  // It rolls no dice, says nothing and leaves nothing to undo.
+  claim identical(self, Machine { ..old self, heap: @heap })
+
   key = @key_for(name)
   found =
     finding.oldest_first(@heap, @held(), thing => things.get(@heap, @shapes, thing, key) != nothing)
