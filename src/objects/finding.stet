@@ -44,11 +44,7 @@ inline fn Search.meet_all(edit self, values: [Value]) {
   proved require @is_in_step()
   claim @is_in_step() and covers(@met, values) and @has_only_added(old @met, values)
 
-  for at, value in values {
-    invariant @is_in_step() and covers(@met, values[..at]) and @has_only_added(old @met, values)
-
-    @meet(value)
-  }
+  for value in values { @meet(value) }
 }
 
 // Returns each list or thing that these values are or lead to, once.
