@@ -37,3 +37,11 @@ STORY
 cd "$folder"
 { echo grow; yes stir | head -n 200; yes /undo | head -n 50; printf '/save a\n/restore a\n'; } |
   "$program" others > /dev/null
+
+# Things have births only in a story that calls `every`, so that has one of its own.
+cat > candles <<'STORY'
+var shelf = []
+on "light" { for n in 1 to 2000 { push(shelf, { name: "candle", fuel: n }) } }
+on turn { for it in every("fuel") { it.fuel -= 1 } }
+STORY
+yes light | head -n 20 | "$program" candles > /dev/null
