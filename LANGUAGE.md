@@ -97,6 +97,26 @@ texts, or two lists. To continue an expression on the next line, end this one wi
 | `capital(text)` | The text, with a capital first letter. One with no single capital, such as `ß`, stays |
 | `number(text)` | The number that it spells, or `nothing` |
 | `random(n)` | A number from 1 to n |
+| `every(name)` | A new list of every thing in the game that has a field of that name, oldest first |
+
+### Finding things with `every`
+    on turn { for it in every("fuel") { it.fuel -= 1 } }
+
+- **The name** is any text, and is matched exactly. Any other value is a mistake. A field that holds
+  `false` counts, and a removed one doesn't. If no thing has the field, the list is empty.
+- **A thing is in the game** for as long as the story keeps it anywhere: in a global or a local, or
+  in a list or a thing that's kept. One that the story has let go of isn't listed, even if it was
+  declared. But a declared thing is kept by its global, until that is given another value.
+- **Each is listed once.** Declared things come first, in the order of their declarations. The others
+  follow in the order that they were made, whenever they got the field. Such a thing is made at its
+  closing brace, so one that's written inside another is the older.
+- **The list is an ordinary one.** Later changes to the game don't add to it or take from it, and
+  changing it doesn't affect a later call. Like any list, it keeps its things in the game.
+- **Each call looks through the whole game,** however few things it finds. That takes under a second
+  for a million things.
+
+A story may declare its own function called `every`, and its calls then go to that one. No other
+built-in function's name can be used like that.
 
 ## Mistakes
 A mistake is reported with its line, on standard error. One that's found while a story is loaded or

@@ -28,8 +28,7 @@
 11. A story that doesn't use the built-in `every` pays nothing for it, in time or in its saves.
 
 ## Other rules
-- LANGUAGE.md has the rules of the language and the command parser.
-- In a world of a million things, a call of `every` takes under a second.
+- LANGUAGE.md has the rules of the language, with `every` and its time, and of the command parser.
 - An object that's larger than the whole nursery starts in the old generation.
 - The write barrier marks a card only when a young pointer is stored.
 - Nothing limits a story's time or memory. One that loops forever has to be interrupted, and one
