@@ -281,3 +281,28 @@ test "the lighthouse can be won, and lost" {
   expect play(story, walkthrough.utf8_lossy()).ends_with("with 21 minutes to spare.\n\nTHE END")
   expect play(story, "i\n".repeat(41)).ends_with("letters wash up on the beach.\n\nTHE END")
 }
+
+// Returns the answer to a command that's typed after this many lines of the walkthrough.
+fn in_lighthouse(line_count: Size, command: Str) -> Text {
+  (story, lines) = (lighthouse.utf8_lossy(), walkthrough.utf8_lossy())
+  earlier = lines.lines()[..line_count].join("\n")
+  before = play_with(Settings {}, story, earlier)
+  play_with(Settings {}, story, "{earlier}\n{command}")[before.size..].trim()
+}
+
+test in_lighthouse {
+  10, "unlock iron door"            => "The door groans open."
+  10, "unlock the door"             => "The door groans open."
+  10, "open the door"               => "The door groans open."
+  10, "unlock door with iron key"   => "The door groans open."
+  17, "fill lamp with the oil"      => "The oil gurgles in."
+  17, "fill lamp with can of oil"   => "The oil gurgles in."
+  17, "pour the oil into lamp"      => "The oil gurgles in."
+  0, "unlock door"                  => "You can't do that."
+  1, "unlock door with key"         => "You have no key."
+  10, "unlock door with note"       => "You can't do that."
+  10, "unlock door with the"        => "You can't do that."
+  10, "open note"                   => "You can't do that."
+  17, "fill lamp with can of paint" => "You can't do that."
+  17, "pour paint into lamp"        => "I don't understand that."
+}
