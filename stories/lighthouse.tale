@@ -118,8 +118,16 @@ on "give|feed <gift> to <taker>", "give|feed <taker> <gift>" {
   }
 }
 
-on "unlock|open door", "unlock|open door with key" {
-  if here != cottage { pass }
+# A <slot> only fits what's in reach, but the player may ask for the key or the oil without it.
+fn is_called(it, phrase) {
+  var said = split(phrase)
+  if has(["the", "a", "an"], said[1]) { remove(said, said[1]) }
+  var unused = split(it.name)
+  for word in said { if not remove(unused, word) { return false } }
+  return size(said) > 0
+}
+
+fn unlock_door() {
   if has(carried, key) {
     door.is_locked = false
     say "The door groans open."
@@ -128,14 +136,33 @@ on "unlock|open door", "unlock|open door with key" {
   }
 }
 
-on "fill <it>", "fill <it> with oil", "pour oil in|into <it>" {
-  if it != lamp { pass }
+on "unlock|open <it>" {
+  if it != door { pass }
+  unlock_door()
+}
+
+on "unlock|open <it> with [tool]" {
+  if it != door or not is_called(key, tool) { pass }
+  unlock_door()
+}
+
+fn fill_lamp() {
   if remove(carried, oil) {
     lamp.is_full = true
     say "The oil gurgles in."
   } else {
     say "You have no oil."
   }
+}
+
+on "fill <it>" {
+  if it != lamp { pass }
+  fill_lamp()
+}
+
+on "fill <it> with [fuel]", "pour [fuel] in|into <it>" {
+  if it != lamp or not is_called(oil, fuel) { pass }
+  fill_lamp()
 }
 
 on "light <it>" {
