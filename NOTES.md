@@ -26,6 +26,8 @@
    world. Changing the same place again and again doesn't take memory for each change.
 10. Calling `every` changes nothing in the game.
 11. A story that doesn't use the built-in `every` pays nothing for it, in time or in its saves.
+12. Once a turn has run for a second, all earlier text and its own echoed command have been written,
+    however the program is then stopped.
 
 ## Other rules
 - LANGUAGE.md has the rules of the language, with `every` and its time, and of the command parser.
@@ -40,7 +42,7 @@
   save is tried three more times. If those all fail, the answer is `Saved.` when it can be read back,
   though a power cut could still undo it. Otherwise it's that the game couldn't be saved, though
   either save may be there, whole.
-- What a story says is printed when its turn ends.
+- What a story says is printed when its turn ends, so a turn that's interrupted shows none of its own.
 - Commands that don't come from a terminal are echoed after `> `.
 - A line with no words isn't a turn. Bytes in a command that aren't UTF-8 become U+FFFD.
 - The game ends quietly when the commands run out.

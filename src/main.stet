@@ -1,6 +1,6 @@
 // lantern STORY [TRANSCRIPT]
 //
-// Loads a story, and plays it from the keyboard or a transcript. Only this module and
+// Loads a story, and plays it from the keyboard or a transcript. Only this module, output.stet and
 // saves/files.stet read or write anything.
 import cli
 import io
@@ -10,6 +10,7 @@ import ./heap/heap { Interval, Settings }
 import ./heap/stats { words_per_kibibyte }
 import ./language/compiler { compile }
 import ./language/lexer { Mistake }
+import ./output
 import ./play/commands { Parser }
 import ./play/machine { Machine, Quit }
 import ./saves/files
@@ -87,7 +88,7 @@ fn take_line(edit machine: Machine, edit parser: Parser, line: [u8]) {
 
 // A mistake before the first turn ends the game. A later one only ends its turn, since the player
 // may have hours invested. Returns the exit code.
-fn play(edit machine: Machine, take input: io.Reader, options: Options) -> u8 {
+fn play(edit machine: Machine, take input: io.Reader, options: Options, has_flusher: Bool) -> u8 {
   is_typed = options.transcript is none and Terminal.is_terminal(:input)
   var parser = Parser.new(machine), exit_code: u8 = 0
   {
@@ -100,6 +101,7 @@ fn play(edit machine: Machine, take input: io.Reader, options: Options) -> u8 {
     prompt(is_typed)
     input.each_line(line => {
       if not is_typed { echo(edit machine, line) }
+      if not has_flusher { output.flush() }
       take_line(edit machine, edit parser, line) catch Mistake(mistake) {
         print_output(edit machine)
         exit_code = report_mistake(options.story, mistake)
@@ -117,17 +119,19 @@ fn play(edit machine: Machine, take input: io.Reader, options: Options) -> u8 {
   exit_code
 }
 
-fn run(options: Options) -> u8 {
+fn run(options: Options, has_flusher: Bool) -> u8 {
   source = io.read_text(options.story.path())
   input = io.reader_or_stdin(options.transcript?.path())
   story = compile(source) catch mistake { return report_mistake(options.story, mistake) }
   var machine = Machine.new(story, options.heap_settings(), options.seed)
-  exit_code = play(edit machine, input, options)
+  exit_code = play(edit machine, input, options, has_flusher)
   if options.stats { io.print_error(machine.heap.stats.report()) }
   exit_code
 }
 
 fn main() -> u8 {
   options = cli.read<Options>("lantern") catch e { return cli.report(e) }
-  run(options) catch e { io.report(unreadable_input, "lantern: {e}") }
+  output.with_flusher(has_flusher => {
+    run(options, has_flusher) catch e { io.report(unreadable_input, "lantern: {e}") }
+  })
 }
