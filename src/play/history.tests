@@ -54,6 +54,26 @@ test "a mistake is a move, and what isn't understood goes with the move before i
       + "2 0 [b, c, d, a] 9;Undone: look;Undone: spend;Undone: shuffle;1 5 [a, b, c] 1"
 }
 
+test "a thing answers to its present name, wherever it was when it got it" {
+  kennel = `
+    thing cat { name: "cat" }
+    var dog = { name: "dog", a: 0, b: 0, c: 0, d: 0, e: 0, f: 0, g: 0, h: 0,
+                i: 0, j: 0, k: 0, l: 0, m: 0, n: 0, o: 0, p: 0 }
+    var near = [cat]
+    on reach { return near }
+    on "pet <it>" { say it }
+    on "call" { push(near, dog) }
+    on "shoo" { pop(near) }
+    on "dub [name]" { dog.name = name }
+    on "hint [word]" { dog.words = word pass }
+    `
+  commands = "pet dog;dub rex;call;pet dog;pet rex;dub fido;pet rex;/undo;pet fido;pet rex;"
+    + "hint hound;pet hound;shoo;dub spot;call;pet rex;pet spot hound;"
+    + "/save a;dub max;pet max;/restore a;pet max;pet spot"
+  expect play_briefly(kennel, commands)
+    == "?;?;rex;?;Undone: dub fido;?;rex;?;rex;?;spot;Saved.;max;Restored.;?;spot"
+}
+
 test "the last 100 moves are remembered" {
   story = `var n = 0 on "up" { n += 1 } on "look" { say n }`
   commands = "up;".repeat(103) + "what;" + "/undo;".repeat(101) + "look;/undo;/undo"
