@@ -1,4 +1,5 @@
 import random
+import runtime
 import /src/heap/heap { Settings }
 import /src/language/compiler { compile }
 import ./fixtures { never_collecting, play, play_with }
@@ -160,6 +161,50 @@ test "nor does undoing a move that renamed nothing" {
   renamings = machine.renamings
   for line in ["take tin", "/undo"] { parser.take_turn(edit machine, line) }
   expect machine.renamings == renamings and parser.reach.things(machine.heap).size == 2
+}
+
+// None of these changes which things are in reach, or what they're called.
+table Errand       | command: Str | statements: Str {
+  make_short       | "short"      | `var it = { name: "rat", words: "vermin" }`
+  make_long        | "long"       | `var it = { name: "rat", FIELDS }`
+  name_new         | "new"        | `var it = {} it.name = "rat" it.words = "vermin"`
+  rename           | "rename"     | `rat.name = "rat {random(9)}"`
+  reword           | "reword"     | `rat["wo" + "rds"] = "vermin {random(9)}"`
+  unname           | "unname"     | `rat.name = nothing`
+  rename_and_pass  | "fumble"     | `rat.name = "mouse {random(9)}" pass`
+  rename_and_touch | "touch"      | `rat.name = "vole {random(9)}" stones[7].wear = random(9)`
+  drop_shapes      | "brand"      | `rat["odd key"] = 1 stones[7]["odd key"] = random(9)`
+  undo             | "/undo"      | ""
+}
+
+fn steps_of<E>(work: fn() fails E) -> Int {
+  before = runtime.read(:test_steps) else panic("this is a test")
+  work()
+  (runtime.read(:test_steps) else panic("this is a test")) - before
+}
+
+test "nothing that's done to things out of reach makes a command slower" (errands: List<Errand>) {
+  fields = List.filled_by(70, n => "f{n}: 0").join(", ")
+  source = `
+    thing rat { name: "rat" }
+    var stones = []
+    on start { for n in 1 to 1000 { push(stones, { name: "stone {n}" }) } push(stones, rat) }
+    on reach { return stones }
+    on "rub <it>" { pass }
+    on "shoo" { pop(stones) pass }
+    `
+    + Errand.all.map(errand => " on \"{errand.command}\" \{ {errand.statements} }").join("")
+  var machine = Machine.new(compile(source.replace("FIELDS", fields)), Settings {}, seed: 1)
+  var parser = Parser.new(machine)
+  machine.start()
+
+  // The rat has been in reach, and the errands come before any move that could bring it back.
+  for line in ["rub rat", "shoo", "rub 7"] { parser.take_turn(edit machine, line) }
+  usual = steps_of(() => parser.take_turn(edit machine, "rub 7"))
+  for errand in errands {
+    parser.take_turn(edit machine, errand.command)
+    expect steps_of(() => parser.take_turn(edit machine, "rub 7")) <= usual + 100
+  }
 }
 
 // In each, the story lets go of `cargo`, which is far larger than the heap began.

@@ -74,6 +74,34 @@ test "a thing answers to its present name, wherever it was when it got it" {
     == "?;?;rex;?;Undone: dub fido;?;rex;?;rex;?;spot;Saved.;max;Restored.;?;spot"
 }
 
+test "so it does after any run of renamings, comings and goings, undos and restores" (seed: u32) {
+  set_time_limit(120s)
+  kennel = `
+    thing cat { name: "cat" }
+    var dog = { name: "rex" }
+    var near = [cat]
+    on reach { return near }
+    on "pet <it>" { say it }
+    on "see <it>" { say it pass }
+    on "call" { near = [cat, dog] }
+    on "shoo" { near = [cat] }
+    on "hide" { near = [] }
+    on "dub [name]" { dog.name = name }
+    on "hint [word]" { dog["words"] = word pass }
+    on "strip" { dog.name = nothing dog.words = nothing }
+    on "train" { dog.a = 1 dog.b = 2 dog.c = 3 }
+    on "brand" { for n in 1 to 9 { dog["trick {n}"] = n } }
+    on "swap" { dog = { name: "max" } }
+    `
+  lines =
+    "call;call;shoo;hide;strip;train;brand;swap;/undo;/undo;/undo;/undo;/save a;/restore a".split(
+      ';'
+    ).map(line => Text(line))
+      + ["pet", "see", "see", "dub", "hint"].flat_map(verb => ["{verb} rex", "{verb} max"])
+  var rng = random.new(seed)
+  _ = play(kennel, List.filled_by(150, _ => lines[rng.below(lines.size)]).join("\n"))
+}
+
 test "the last 100 moves are remembered" {
   story = `var n = 0 on "up" { n += 1 } on "look" { say n }`
   commands = "up;".repeat(103) + "what;" + "/undo;".repeat(101) + "look;/undo;/undo"
