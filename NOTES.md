@@ -28,6 +28,8 @@
 11. A story that doesn't use the built-in `every` pays nothing for it, in time or in its saves.
 12. Once a turn has run for a second, all earlier text and its own echoed command have been written,
     however the program is then stopped.
+13. The player can always name a thing in reach by its present name and words, and never by former
+    ones. Making or renaming things out of reach doesn't slow later commands.
 
 ## Other rules
 - LANGUAGE.md has the rules of the language, with `every` and its time, and of the command parser.

@@ -113,6 +113,7 @@ pub spec fn is_like(one: Header, other: Header) -> Bool {
     and one.length() == other.length()
     and one.is_stub() == other.is_stub()
     and one.is_watched() == other.is_watched()
+    and one.is_indexed() == other.is_indexed()
 }
 
 pub spec fn keeps_apart(moves: Moves, before: Graph) -> Bool {

@@ -17,18 +17,19 @@ pub type Length = Int where 0 <= it < 1 << 43
 // - The age, in 4 bits.
 // - Whether the object is a stub. That's one which has outgrown its fields, and whose first now
 //   points to its body, a larger object of the same kind. A stub's length is 0.
-// - Whether the object is watched, and from bit 20, its length. Those are for the object's user,
-//   and the collectors only keep them.
+// - Whether the object is watched, whether it's indexed, and from bit 20, its length. Those are for
+//   the object's user, and the collectors only keep them.
 pub type Header { bits: u64 }
 
 const age_shift = 13
 const stub_bit = 1 << 17
 const watched_bit: u64 = 1 << 18
+const indexed_bit: u64 = 1 << 19
 const length_shift = 20
 
 pub inline fn Header.new(field_count: Length, length: Length) -> Header {
   claim result.length() == length and result.age() == 0 and not result.is_stub()
-  claim not result.is_watched()
+  claim not result.is_watched() and not result.is_indexed()
   claim field_count <= result.capacity() <= field_count + field_count / 32
   claim result.is_valid() and (field_count >= 128 or result.capacity() == field_count)
 
@@ -87,11 +88,21 @@ pub fn Header.is_stub(self) -> Bool { (@bits & stub_bit) != 0 }
 pub fn Header.is_watched(self) -> Bool { (@bits & watched_bit) != 0 }
 
 pub fn Header.with_watched(self, is_watched: Bool) -> Header {
-  claim result.is_watched() == is_watched
+  claim result.is_watched() == is_watched and result.is_indexed() == @is_indexed()
   claim result.length() == @length() and result.age() == @age() and result.is_stub() == @is_stub()
   claim result.capacity() == @capacity() and if @is_valid() { result.is_valid() }
 
   Header { bits: if is_watched { @bits | watched_bit } else { @bits & ~watched_bit } }
+}
+
+pub fn Header.is_indexed(self) -> Bool { (@bits & indexed_bit) != 0 }
+
+pub fn Header.with_indexed(self, is_indexed: Bool) -> Header {
+  claim result.is_indexed() == is_indexed and result.is_watched() == @is_watched()
+  claim result.length() == @length() and result.age() == @age() and result.is_stub() == @is_stub()
+  claim result.capacity() == @capacity() and if @is_valid() { result.is_valid() }
+
+  Header { bits: if is_indexed { @bits | indexed_bit } else { @bits & ~indexed_bit } }
 }
 
 pub fn Header.as_stub(self) -> Header {
@@ -102,7 +113,7 @@ pub fn Header.as_stub(self) -> Header {
 }
 
 pub fn Header.with_age(self, age: Age) -> Header {
-  claim result.is_watched() == @is_watched()
+  claim result.is_watched() == @is_watched() and result.is_indexed() == @is_indexed()
   claim result.age() == age and result.length() == @length() and result.is_stub() == @is_stub()
   claim result.capacity() == @capacity() and if @is_valid() { result.is_valid() }
 
@@ -110,7 +121,7 @@ pub fn Header.with_age(self, age: Age) -> Header {
 }
 
 pub fn Header.with_length(self, length: Length) -> Header {
-  claim result.is_watched() == @is_watched()
+  claim result.is_watched() == @is_watched() and result.is_indexed() == @is_indexed()
   claim result.length() == length and result.age() == @age() and result.is_stub() == @is_stub()
   claim result.capacity() == @capacity() and if @is_valid() { result.is_valid() }
 

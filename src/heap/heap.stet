@@ -463,6 +463,16 @@ pub inline fn Heap.set_watched(edit self, address: Size, is_watched: Bool) {
   }
 }
 
+pub inline fn Heap.set_indexed(edit self, address: Size, is_indexed: Bool) {
+  require @words[address].bits() < 1 << 63
+  claim if (old self).is_well_formed() and (old self).is_header(address) { @is_well_formed() }
+
+  @words[address] = @header_at(address).with_indexed(is_indexed).word()
+  proof if (old self).is_well_formed() and (old self).is_header(address) {
+    resizing_keeps_form(old self, self, address)
+  }
+}
+
 // Gives an object more fields, and returns the address of its new body. The object stays behind as
 // a stub until it's next collected, when every pointer to it is replaced by one to the body. No
 // other pointer leads to a stub's body, so equal objects always have equal pointers.
@@ -475,6 +485,7 @@ pub fn Heap.enlarge(edit self, object: Value, field_count: Length) -> Size {
   from = @body_at(stub)
   @set_length(to, @header_at(from).length())
   @set_watched(to, @header_at(from).is_watched())
+  @set_indexed(to, @header_at(from).is_indexed())
   @copy_words(from + 1, to + 1, @header_at(from).field_count())
   @words[stub] = @header_at(stub).as_stub().word()
   @store(stub + 1, body)

@@ -189,6 +189,18 @@ pub fn Changes.remove_at(edit self, edit heap: Heap, list: Value, index: Size) -
   item
 }
 
+// Returns the things that were noted, some perhaps more than once.
+pub fn Changes.things(self, heap: Heap) -> List<Value> {
+  var things = List<Value>(), at = 0
+  for entry in @entries {
+    first = @values(heap)[at]
+    if entry is :whole(_, _) and first.kind() == :thing { things.push(first) }
+    at += entry.value_count()
+  }
+
+  things
+}
+
 // Watches all that was noted, and the new objects that it now reaches. This never allocates.
 pub fn Changes.watch_again(self, edit heap: Heap, edit watcher: Watcher) {
   if @entries.is_empty() { return }

@@ -42,6 +42,11 @@ pub fn birth_of(heap: Heap, thing: Value) -> Number {
   heap.words[heap.body_of(thing) + 1].number() else panic("a thing gets its birth as it's made")
 }
 
+// Whether the command parser's index has the thing, and so has to hear of a new name.
+pub fn is_indexed(heap: Heap, thing: Value) -> Bool {
+  heap.header_at(heap.body_of(thing)).is_indexed()
+}
+
 // Reads a field of the thing that's at this address. Returns none if the thing is shapeless.
 pub inline fn get_at(heap: Heap, shapes: Shapes, address: Size, field: Field) -> Value? {
   var body = address, offset = shapes.offset(heap.header_at(address).length(), field)

@@ -15,10 +15,22 @@ fn Machine.set_field(edit self, thing: Value, field: Field, value: Value) {
 }
 
 fn Machine.set_key(edit self, thing: Value, key: Value, value: Value) {
-  claim if key.number() is some(field) and is_naming(field) { @renamings > old @renamings }
+  claim if key.number() is some(field)
+      and is_naming(field)
+      and things.is_indexed(old @heap, thing) {
+    @renamings > old @renamings
+  }
 
-  if key.number() is some(field) and is_naming(field) { @renamings += 1 }
-  things.set(edit @heap, edit @changes, edit @shapes, thing, key, value)
+  if not (key.number() is some(field) and is_naming(field)) {
+    return things.set(edit @heap, edit @changes, edit @shapes, thing, key, value)
+  }
+
+  if things.is_indexed(@heap, thing) { @renamings += 1 }
+
+  // An undo looks for the thing in the log, which for a shapeless one would only have its pairs.
+  @heap.push(value)
+  noted = @changes.note_whole(edit @heap, thing)
+  things.set(edit @heap, edit @changes, edit @shapes, noted, key, @heap.pop())
 }
 
 // `thing["door"]` and `thing.door` are the same field, so a text that names one of the source's

@@ -203,6 +203,7 @@ test "nothing that's done to things out of reach makes a command slower" (errand
   usual = steps_of(() => parser.take_turn(edit machine, "rub 7"))
   for errand in errands {
     parser.take_turn(edit machine, errand.command)
+    machine.output.clear()  // To grow that buffer would take steps.
     expect steps_of(() => parser.take_turn(edit machine, "rub 7")) <= usual + 100
   }
 }

@@ -1,5 +1,6 @@
 // The moves that can be undone.
 import /src/heap/heap { Heap }
+import /src/heap/value { Value }
 import /src/objects/changes { Changes }
 import ./dice { Position }
 
@@ -9,7 +10,6 @@ pub data Move {
   changes: Changes,
   dice: Position,  // before the move
   command: List<u8> = [],
-  has_renamed: Bool = false,
 }
 
 type Slot = Int where 0 <= it < max_moves
@@ -32,30 +32,26 @@ pub fn History.new(first_cell: Size, dice: Position) -> History {
 const long_command = 256
 
 // Takes over the changes, and leaves in their place those of any move that has to be forgotten.
-pub inline fn History.add(
-  edit self,
-  edit changes: Changes,
-  dice: Position,
-  command: [u8],
-  has_renamed: Bool,
-) {
+pub inline fn History.add(edit self, edit changes: Changes, dice: Position, command: [u8]) {
   claim @count == min(old @count + 1, max_moves)
 
   @latest = (@latest + 1) % max_moves
   @count = min(@count + 1, max_moves)
   edit move = @moves[@latest]
   swap(edit move.changes, edit changes)
-  (move.dice, move.has_renamed) = (dice, has_renamed)
+  move.dice = dice
   if move.command.size > long_command { move.command = [] } else { move.command.clear() }
   move.command.extend(command)
 }
 
 // Has these changes taken back along with the latest move, if there is one.
-pub fn History.add_to_latest(edit self, edit heap: Heap, changes: Changes, has_renamed: Bool) {
-  if @count == 0 { return }
-  edit move = @moves[@latest]
-  move.changes.absorb(edit heap, changes)
-  if has_renamed { move.has_renamed = true }
+pub fn History.add_to_latest(edit self, edit heap: Heap, changes: Changes) {
+  if @count > 0 { @moves[@latest].changes.absorb(edit heap, changes) }
+}
+
+// Returns the things that `take_back` would put back.
+pub fn History.latest_things(self, heap: Heap) -> List<Value> {
+  if @count > 0 { @moves[@latest].changes.things(heap) } else { [] }
 }
 
 // Puts the heap back to before the latest move, and returns that, if there is one.

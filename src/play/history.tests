@@ -74,7 +74,23 @@ test "a thing answers to its present name, wherever it was when it got it" {
     == "?;?;rex;?;Undone: dub fido;?;rex;?;rex;?;spot;Saved.;max;Restored.;?;spot"
 }
 
-test "so it does after any run of renamings, comings and goings, undos and restores" (seed: u32) {
+test "undoing a renaming counts, even if the thing only came in reach afterward" {
+  story = `
+    thing dog { name: "rex" }
+    var near = []
+    on reach { return near }
+    on "pet <it>" { say it }
+    on "call" { near = [dog] }
+    on "dub [name]" { dog.name = name }
+    `
+    + each("", `on start { dog["odd key"] = 1 }`)
+  expect play_briefly(story, "dub max;call;pet rex;/undo;/undo;call;pet max;pet rex")
+    == "?;Undone: call;Undone: dub max;?;rex"
+}
+
+test "names stay right in any run of renamings, comings and goings, undos and restores" (
+  seed: u32,
+) {
   set_time_limit(120s)
   kennel = `
     thing cat { name: "cat" }

@@ -8,7 +8,9 @@ import /src/language/lexer { Mistake }
 import /src/language/liveness { find_lost_register }
 import /src/language/lowering { lower }
 import /src/language/program { Cell, Code, Context, Instruction, Program, Step }
-import /src/language/story { Builtin, Hook, Operator, Story, TextId, is_naming }
+import /src/language/story {
+  Builtin, Hook, Operator, Story, TextId, is_naming, name_field, words_field,
+}
 import /src/objects/buffer { Buffer }
 import /src/objects/changes { Changes }
 import /src/objects/finding
@@ -40,7 +42,7 @@ pub type Machine {
   pub heap: Heap,
   pub readonly shapes: Shapes,
   pub output: Buffer,  // what the story has said, as UTF-8
-  pub readonly renamings: Int,  // how often a thing's `name` or `words` has been set
+  pub readonly renamings: Int,  // how often an indexed thing's `name` or `words` has changed
   pub readonly reach_cell: Size,  // a static that holds a list for the command parser
   births: Number,  // so far. Only their order matters, so an undo doesn't take this back.
   dice: Dice,

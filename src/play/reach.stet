@@ -2,7 +2,7 @@
 //
 // Two caches make it cheap. A text is only split into words once, since its memo then says where
 // their numbers are. And the index is kept for as long as `on reach` gives the same things, with
-// the same names.
+// the same names. Those things are marked as indexed, and the machine only counts their renamings.
 import /src/heap/heap { Heap, address_of }
 import /src/heap/value { Value }
 import /src/language/story { name_field, words_field }
@@ -78,6 +78,11 @@ pub inline fn Reach.things(self, heap: Heap) -> [Value] { lists.items(heap, heap
 pub fn Reach.clear(edit self, edit heap: Heap) {
   claim @links.size == 1 and @longest_name == 0
 
+  body = heap.body_of(heap.words[@cell])
+  for offset in 1..heap.header_at(body).length() + 1 {
+    heap.set_indexed(heap.body_of(heap.words[body + offset]), false)
+  }
+
   lists.clear(edit heap, heap.words[@cell])
   for at, link in @links {
     invariant every word, first in @first_links {
@@ -117,6 +122,7 @@ pub fn Reach.update(
   body = heap.body_of(heap.words[@cell])
   for thing in reverse 0..heap.header_at(body).length() {
     (address, first_link) = (address_of(heap.words[body + 1 + thing]), @links.size)
+    heap.set_indexed(heap.body_at(address), true)
     name = things.get_field(heap, shapes, address, name_field)
     words = things.get_field(heap, shapes, address, words_field)
     if heap.find(name, :text) is some(text) {

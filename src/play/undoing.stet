@@ -15,22 +15,22 @@ pub inline fn Machine.remembering<E>(
   command: [u8],
   play: fn(edit Machine) -> Bool fails E,
 ) {
-  (dice, renamings) = (@dice.position(), @renamings)
+  dice = @dice.position()
   is_move = play(edit self) catch e {
     @unwind()
-    @end_command(true, command, dice, @renamings != renamings)
+    @end_command(true, command, dice)
     fail e
   }
 
-  @end_command(is_move, command, dice, @renamings != renamings)
+  @end_command(is_move, command, dice)
 }
 
-fn Machine.end_command(edit self, is_move: Bool, command: [u8], dice: Position, has_renamed: Bool) {
+fn Machine.end_command(edit self, is_move: Bool, command: [u8], dice: Position) {
   @changes.watch_again(edit @heap, edit @watcher)
   if is_move {
-    @history.add(edit @changes, dice, command, has_renamed)
+    @history.add(edit @changes, dice, command)
   } else {
-    @history.add_to_latest(edit @heap, @changes, has_renamed)
+    @history.add_to_latest(edit @heap, @changes)
   }
 
   @changes.clear(edit @heap)
@@ -38,8 +38,18 @@ fn Machine.end_command(edit self, is_move: Bool, command: [u8], dice: Position, 
 
 // Puts the state back to before the latest move, and returns its command, if one is remembered.
 pub fn Machine.undo(edit self) -> List<u8>? {
+  // A thing that was out of reach when the move renamed it may have been indexed since.
+  indexed = @history.latest_things(@heap).filter(thing => things.is_indexed(@heap, thing))
+  names = indexed.map(thing => @names_of(thing))
   move = try @history.take_back(edit @heap)
   @dice = Dice.at(move.dice)
-  if move.has_renamed { @renamings += 1 }
+  if indexed.map(thing => @names_of(thing)) != names { @renamings += 1 }
   move.command
+}
+
+fn Machine.names_of(self, thing: Value) -> [Value; 2] {
+  [
+    things.get_field(@heap, @shapes, address_of(thing), name_field),
+    things.get_field(@heap, @shapes, address_of(thing), words_field),
+  ]
 }
