@@ -36,3 +36,16 @@ expect_as_new
 
 # To keep all of these moves would take 400,000 KiB.
 [ "$(yes heave | head -n 5000 | play)" -le $((idle + 50000)) ]
+
+# Nor do commands that aren't understood keep what they've made and dropped, once there's a move.
+cat > story <<'STORY'
+var all = []
+on start { for i in 1 to 100 { push(all, { n: i }) } }
+on "go" { }
+on "x" { all[1].n += 1 all[1] = { n: 0 } pass }
+on "look" { say all[1].n }
+STORY
+idle=$(play < /dev/null)
+largest=$({ echo go; yes x | head -n 2000000; printf '/undo\nlook\n'; } | play)
+[ "$largest" = "$idle" ] || { echo "the heap grew from $idle KiB to $largest"; exit 1; }
+[ "$(tail -n 1 out)" = 1 ]

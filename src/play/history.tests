@@ -54,6 +54,21 @@ test "a mistake is a move, and what isn't understood goes with the move before i
       + "2 0 [b, c, d, a] 9;Undone: look;Undone: spend;Undone: shuffle;1 5 [a, b, c] 1"
 }
 
+test "what such commands made, and then changed, goes with that move too" {
+  story = `
+    var all = [{ n: 1 }]
+    var first = all[1]
+    on "go" { }
+    on "x" { all[1].n += 1 all[1] = { n: 10 } pass }
+    on "y" { all[1].n += 1 pass }
+    on "bump" { all[1].n += 100 }
+    on "peek" { say "{all[1].n} {first.n} {all[1] == first}" pass }
+    `
+  expect play_briefly(story, "go;x;x;y;y;peek;bump;y;peek;x;peek;/undo;peek;y;x;/undo;peek;/undo")
+    == "?;?;?;?;12 2 false;?;?;113 2 false;?;?;10 2 false;?;Undone: bump;12 2 false;?;?;?;"
+      + "Undone: go;1 1 true;?;There's nothing to undo."
+}
+
 test "a thing answers to its present name, wherever it was when it got it" {
   kennel = `
     thing cat { name: "cat" }
