@@ -1,7 +1,11 @@
+import bytes
 import random
+import /src/heap/heap { Settings }
 import /src/language/compiler { compile }
+import ./commands { Parser }
 import ./fixtures { play }
 import ./generated { write_game }
+import ./machine { Machine }
 
 const shed = `
   thing shed { name: "shed", things: [rake, lamp] }
@@ -232,4 +236,52 @@ test "a generated story that calls `every` prints the same as the plain version"
   (source, commands) = write_game_with(seed, ["/undo", "/undo", "/save a", "/restore a"])
   expect compile(with_every(source)) succeeds
   _ = play(with_every(source), "/save a\n{commands}")
+}
+
+const steady_world = `
+  var all = [{ n: 0 }, [0], { n: 0 }, [0]]
+  var row = []
+  var last = {}
+  var newest = { n: 0 }
+  on start { for n in 1 to 40 { push(row, { n: n }) } }
+  fn long_list() { var list = [] for n in 1 to 20 { push(list, n) } return list }
+  on "go" { all[1].n += 1 }
+  `
+
+// However often these are done, the story keeps no more than it did.
+table Routine          | statements: Str {
+  replace_thing        | `all[1].n += 1 all[1] = { n: 0 }`
+  replace_list         | `push(all[2], 1) all[2] = [0]`
+  replace_shapeless    | `all[3]["odd key"] = 2 all[3] = {} all[3]["odd key"] = 1`
+  replace_long_list    | `all[4][1] = {} all[4] = long_list()`
+  replace_in_long_list | `var at = random(40) row[at].n += 1 row[at] = { n: 0 }`
+  queue                | `row[1].n += 1 remove(row, row[1]) push(row, { n: 0 })`
+  link_back            | `newest.earlier = nothing newest = { earlier: newest }`
+  link_forward         | `last.next = { text: "step {random(1000000)}" } last = last.next`
+  queue_briefly        | `var it = { n: 0, seen: last } push(row, it) push(row, 0) remove(row, it) pop(row)`
+}
+
+type Round = List<Routine> where 1 <= it.size <= 4
+
+test "in a steady world, commands that aren't understood stay in a small heap, and are undone" (
+  round: Round,
+  has_undos: Bool,
+) {
+  set_time_limit(120s)
+  source = steady_world
+    + Routine.all.map(routine => "on \"{routine.name}\" \{ {routine.statements} pass }").join(" ")
+  settings = Settings { nursery_size: 256, old_size: 8192 }
+  var machine = Machine.new(compile(source), settings, seed: 1), parser = Parser.new(machine)
+  machine.start()
+  (before, size) = (bytes.encode(machine.state()), machine.heap.stats.largest_heap)
+  parser.take_turn(edit machine, "go")
+  for _ in 0..3000 {
+    for routine in round { parser.take_turn(edit machine, routine.name) }
+    if has_undos {
+      for line in ["go", round[0].name, "/undo"] { parser.take_turn(edit machine, line) }
+    }
+  }
+
+  expect machine.heap.stats.largest_heap == size
+  expect machine.undo() is not none and bytes.encode(machine.state()) == before
 }
