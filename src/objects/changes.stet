@@ -4,7 +4,7 @@
 // Once something has been noted whole, it's no longer watched, so further changes to it cost
 // nothing. As in lists.stet, a function here may allocate and keeps its own arguments safe, but one
 // whose name starts with `try_` returns false instead.
-part tidying
+part tidying, absorbing
 
 import /src/heap/heap { Heap, address_of }
 import /src/heap/value { Value, nothing }
@@ -20,10 +20,11 @@ type Entry =
   | whole(length: Size, count: Size)  // a list or a thing, and that many of its fields
   | item(index: Size, length: Size)   // a list, and what it had where it was set, pushed or popped
   | shift(index: Size, length: Size)  // a list, and an item whose removal moved the later ones down
+  | made                              // a list or a thing that's newer than the log
 
 inline fn Entry.value_count(self) -> Size {
   match self {
-    :global(_) => 1
+    :global(_) | :made => 1
     :whole(_, count) => 1 + count
     :item(_, _) | :shift(_, _) => 2
   }
@@ -34,7 +35,8 @@ inline fn Entry.value_count(self) -> Size {
 pub type Changes {
   cell: Size,  // the static that holds that list, which is never a stub, or else `nothing`
   entries: List<Entry> = [],
-  untidy: Size = 0,  // how many of the values may be repeats
+  untidy: Size = 0,     // how many words may be needless: repeats, and objects that were made
+  made_size: Size = 0,  // the words of the made objects that were still in use at the last tidying
 }
 
 pub fn Changes.new(cell: Size) -> Changes { Changes { cell } }
@@ -189,27 +191,32 @@ pub fn Changes.remove_at(edit self, edit heap: Heap, list: Value, index: Size) -
   item
 }
 
-// Returns the things that were noted, some perhaps more than once.
-pub fn Changes.things(self, heap: Heap) -> List<Value> {
-  var things = List<Value>(), at = 0
+// Returns the first value of each entry that's wanted.
+fn Changes.subjects(self, heap: Heap, is_wanted: fn(Entry) -> Bool) -> List<Value> {
+  var subjects = List<Value>(), at = 0
   for entry in @entries {
-    first = @values(heap)[at]
-    if entry is :whole(_, _) and first.kind() == :thing { things.push(first) }
+    if is_wanted(entry) { subjects.push(@values(heap)[at]) }
     at += entry.value_count()
   }
 
-  things
+  subjects
 }
 
-// Watches all that was noted, and the new objects that it now reaches. This never allocates.
-pub fn Changes.watch_again(self, edit heap: Heap, edit watcher: Watcher) {
+// Returns the things that were noted, some perhaps more than once.
+pub fn Changes.things(self, heap: Heap) -> List<Value> {
+  @subjects(heap, entry => entry is :whole(_, _)).filter(object => object.kind() == :thing)
+}
+
+// Watches all that was noted, and the new objects that it now reaches. `found` is given each that's
+// met before it's watched. This never allocates.
+pub fn Changes.watch_again(self, edit heap: Heap, edit watcher: Watcher, found: fn(Value)) {
   if @entries.is_empty() { return }
   var at = @place(heap, @values(heap).size)
   var later_shifts = Map<Int, Int>()  // by each list's pointer
   for entry in reverse @entries {
     at -= entry.value_count()
     match entry {
-      :global(cell) => watcher.watch_cell(edit heap, cell)
+      :global(cell) => watcher.watch_cell(edit heap, cell, found)
       :whole(_, count) => {
         body = heap.body_of(heap.words[at])
         heap.set_watched(body, true)
@@ -217,7 +224,9 @@ pub fn Changes.watch_again(self, edit heap: Heap, edit watcher: Watcher) {
         // What a field held before needn't be fetched from memory, just to find that it's watched.
         for offset in 1..used_fields(heap, heap.words[at], body) + 1 {
           field = heap.words[body + offset]
-          if offset > count or field != heap.words[at + offset] { watcher.watch(edit heap, field) }
+          if offset > count or field != heap.words[at + offset] {
+            watcher.watch(edit heap, field, found)
+          }
         }
       }
       :shift(_, _) => later_shifts.increment(heap.words[at].word)
@@ -226,9 +235,10 @@ pub fn Changes.watch_again(self, edit heap: Heap, edit watcher: Watcher) {
         (body, shifts) =
           (heap.body_of(heap.words[at]), later_shifts.get(heap.words[at].word) else 0)
         for place in max(index - shifts, 0)..=index {
-          watcher.watch(edit heap, heap.words[body + 1 + place])
+          watcher.watch(edit heap, heap.words[body + 1 + place], found)
         }
       }
+      :made => {}
     }
   }
 }
@@ -260,22 +270,11 @@ pub fn Changes.take_back(edit self, edit heap: Heap) {
         heap.store(body + 1 + index, heap.words[at + 1])
         heap.set_length(body, length)
       }
+      :made => {}
     }
   }
 
   @clear(edit heap)
-}
-
-// Adds the changes that came next, so that both are taken back together.
-pub fn Changes.absorb(edit self, edit heap: Heap, later: Changes) {
-  if later.entries.is_empty() { return }
-  count = later.values(heap).size
-  @make_room(edit heap, count)
-  to = @try_extend(edit heap, count) else panic("room has been made")
-  heap.copy_words(later.place(heap, 0), to, count)
-  @entries.extend(later.entries)
-  @untidy += count
-  if @needs_tidying(heap) { @tidy(edit heap, is_running: false) }
 }
 
 // A log with room for more values than this gives it back when it's cleared.
@@ -284,7 +283,7 @@ const most_room_kept = 1024
 // This never allocates.
 pub fn Changes.clear(edit self, edit heap: Heap) {
   if @entries.is_empty() { return }
-  @untidy = 0
+  (@untidy, @made_size) = (0, 0)
   if heap.fields(heap.words[@cell]).size > most_room_kept {
     heap.store(@cell, nothing)
     @entries = []

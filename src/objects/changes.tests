@@ -22,7 +22,7 @@ fn World.new(seed: u32, sizes: [Int; 3]) -> World {
     list = lists.create(edit world.heap, size)
     for n in 0..size { lists.append(edit world.heap, list, Value.of_number(n)) }
     world.heap.store(cell, list)
-    world.watcher.watch_cell(edit world.heap, cell)
+    world.watcher.watch_cell(edit world.heap, cell, _ => {})
   }
 
   world
@@ -62,14 +62,14 @@ fn World.change(edit self) {
 }
 
 // Lists all that the globals reach, with each list as the order in which it was first met. Each has
-// to be watched, and to hold nothing beyond its items.
-fn World.portrait(self) -> List<Int> {
+// to hold nothing beyond its items, and between commands, to be watched.
+fn World.portrait(self, is_running: Bool = false) -> List<Int> {
   var values = copy @heap.words[..3], order = Map<Int, Int>(), portrait = List<Int>()
   while values.get(portrait.size) is some(value) {
     if value.kind() == :list and not order.has(value.word) {
       order[value.word] = -1 - order.size
       items = lists.items(@heap, value)
-      expect @heap.header_at(@heap.body_of(value)).is_watched()
+      expect is_running or @heap.header_at(@heap.body_of(value)).is_watched()
       expect @heap.fields(value)[items.size..].all(field => field == nothing)
       values.push(Value.of_number(items.size))
       values.extend(items)
@@ -78,7 +78,7 @@ fn World.portrait(self) -> List<Int> {
     portrait.push(order.get(value.word) else value.word)
   }
 
-  expect @watcher.cells == [true, true, true]
+  expect is_running or @watcher.cells == [true, true, true]
   portrait
 }
 
@@ -88,9 +88,8 @@ test "any run of changes can be taken back, in one piece or many" (seed: u32) {
   before = world.portrait()
   for _ in 0..1 + world.rng.below(12) {
     for _ in 0..world.rng.below(1 << world.rng.below(12)) { world.change() }
-    world.changes.watch_again(edit world.heap, edit world.watcher)
-    after = world.portrait()
-    all.absorb(edit world.heap, world.changes)
+    after = world.portrait(is_running: true)
+    all.absorb(edit world.heap, edit world.watcher, world.changes)
     world.changes.clear(edit world.heap)
     expect world.portrait() == after
   }
@@ -138,8 +137,7 @@ test "the same change, made again and again, doesn't take room for each" {
 
     expect world.changes.values(world.heap).size + all.values(world.heap).size < 2000
     if is_one_command and n < 9999 { continue }
-    world.changes.watch_again(edit world.heap, edit world.watcher)
-    all.absorb(edit world.heap, world.changes)
+    all.absorb(edit world.heap, edit world.watcher, world.changes)
     world.changes.clear(edit world.heap)
   }
 

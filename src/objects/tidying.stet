@@ -14,7 +14,7 @@ const least_untidy = 512
 const items_for_a_note = 32
 
 inline fn Changes.needs_tidying(self, heap: Heap) -> Bool {
-  @untidy >= least_untidy and 2 * @untidy >= @values(heap).size
+  @untidy >= least_untidy and 2 * @untidy >= @values(heap).size + @made_size
 }
 
 // What the entries so far have said of one object.
@@ -37,13 +37,12 @@ fn Sieve.keeps(edit self, entry: Entry, object: Value) -> Bool {
   true
 }
 
-// Drops the repeats, and copies the lists that keep changing. If the log's command is still
-// running, those then needn't be watched.
-fn Changes.tidy(edit self, edit heap: Heap, is_running: Bool) {
+// Keeps just some of the entries. `keeps` is given each, with its first value.
+fn Changes.retain(edit self, edit heap: Heap, keeps: fn(Heap, Entry, Value) -> Bool) {
   start = @place(heap, 0)
-  var sieve = Sieve {}, from = start, to = start
+  var from = start, to = start
   @entries.retain(entry => {
-    is_kept = sieve.keeps(entry, heap.words[from])
+    is_kept = keeps(heap, entry, heap.words[from])
     if is_kept {
       heap.copy_words(from, to, entry.value_count())
       to += entry.value_count()
@@ -55,6 +54,13 @@ fn Changes.tidy(edit self, edit heap: Heap, is_running: Bool) {
 
   for address in to..from { heap.store(address, nothing) }
   heap.set_length(start - 1, to - start)
+}
+
+// Drops the repeats, and copies the lists that keep changing. If the log's command is still
+// running, those then needn't be watched.
+fn Changes.tidy(edit self, edit heap: Heap, is_running: Bool) {
+  var sieve = Sieve {}
+  @retain(edit heap, (_, entry, first) => sieve.keeps(entry, first))
   @untidy = 0
 
   root_count = heap.roots.size

@@ -16,19 +16,21 @@ pub fn Watcher.new(cell_count: Size) -> Watcher {
   Watcher { cells: List.filled(cell_count, false) }
 }
 
-pub inline fn Watcher.watch_cell(edit self, edit heap: Heap, cell: Size) {
+pub inline fn Watcher.watch_cell(edit self, edit heap: Heap, cell: Size, found: fn(Value)) {
   @cells[cell] = true
-  @watch(edit heap, heap.words[cell])
+  @watch(edit heap, heap.words[cell], found)
 }
 
-// Watches a value and all that it reaches, without looking inside what's already watched.
-pub inline fn Watcher.watch(edit self, edit heap: Heap, value: Value) {
-  if mark(edit heap, value) { @watch_inside(edit heap, value) }
+// Watches a value and all that it reaches, without looking inside what's already watched. `found`
+// is given each object that wasn't.
+pub inline fn Watcher.watch(edit self, edit heap: Heap, value: Value, found: fn(Value)) {
+  if mark(edit heap, value) { @watch_inside(edit heap, value, found) }
 }
 
-fn Watcher.watch_inside(edit self, edit heap: Heap, first: Value) {
+fn Watcher.watch_inside(edit self, edit heap: Heap, first: Value, found: fn(Value)) {
   var object = first
   loop {
+    found(object)
     body = heap.body_of(object)
     for address in body + 1..body + 1 + used_fields(heap, object, body) {
       field = heap.words[address]

@@ -19,7 +19,7 @@ test "just what can be reached is watched, however it then grows and moves" (
     }
   }
 
-  watcher.watch(edit heap, heap.roots[0])
+  watcher.watch(edit heap, heap.roots[0], _ => {})
   for step in 0..30 {
     lists.append(edit heap, heap.roots[step % 6], Value.of_number(step))
   }

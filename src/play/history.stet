@@ -2,6 +2,7 @@
 import /src/heap/heap { Heap }
 import /src/heap/value { Value }
 import /src/objects/changes { Changes }
+import /src/objects/watcher { Watcher }
 import ./dice { Position }
 
 pub const max_moves = 100
@@ -44,9 +45,11 @@ pub inline fn History.add(edit self, edit changes: Changes, dice: Position, comm
   move.command.extend(command)
 }
 
-// Has these changes taken back along with the latest move, if there is one.
-pub fn History.add_to_latest(edit self, edit heap: Heap, changes: Changes) {
-  if @count > 0 { @moves[@latest].changes.absorb(edit heap, changes) }
+// Has these changes taken back along with the latest move.
+pub fn History.add_to_latest(edit self, edit heap: Heap, edit watcher: Watcher, changes: Changes) {
+  require @count > 0
+
+  @moves[@latest].changes.absorb(edit heap, edit watcher, changes)
 }
 
 // Returns the things that `take_back` would put back.

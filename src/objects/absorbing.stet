@@ -1,0 +1,79 @@
+// Adds the changes of later commands to a log, so that all are taken back together. There may be
+// any number of those commands, so the log mustn't keep what they make and drop.
+//
+// What they make has to be watched, since the next command may need a log of its own. But this log
+// needn't put any of that back, as nothing will lead to it afterward. So it lists those objects as
+// made, and from time to time forgets all that it has about them.
+part of changes
+
+// Ends the later command, as `watch_again` would.
+pub fn Changes.absorb(edit self, edit heap: Heap, edit watcher: Watcher, later: Changes) {
+  if later.entries.is_empty() { return }
+  made = later.find_made(edit heap, edit watcher)
+  @untidy += @note_made(edit heap, made)
+
+  count = later.values(heap).size
+  to = @extend(edit heap, count)
+  heap.copy_words(later.place(heap, 0), to, count)
+  @entries.extend(later.entries)
+  @untidy += count
+  if @needs_tidying(heap) { @forget_made(edit heap, edit watcher) }
+}
+
+// Watches everything again, and returns the new objects among that.
+fn Changes.find_made(self, edit heap: Heap, edit watcher: Watcher) -> List<Value> {
+  // What was copied isn't watched either, and mustn't be taken for new.
+  for object in @subjects(heap, entry => entry is :whole(_, _)) {
+    heap.set_watched(heap.body_of(object), true)
+  }
+
+  var made = List<Value>()
+  @watch_again(edit heap, edit watcher, object => made.push(object))
+  made
+}
+
+fn Changes.extend(edit self, edit heap: Heap, count: Size) -> Size {
+  @make_room(edit heap, count)
+  @try_extend(edit heap, count) else panic("room has been made")
+}
+
+// Returns how many words the objects take, with their texts.
+fn Changes.note_made(edit self, edit heap: Heap, objects: [Value]) -> Size {
+  var size = 0
+  for object in objects {
+    size += heap.header_at(heap.body_of(object)).size()
+    for field in heap.fields(object) {
+      if heap.find(field, :text) is some(text) { size += heap.header_at(text).size() }
+    }
+
+    heap.push(object)
+  }
+
+  to = @extend(edit heap, objects.size)
+  for address in to..to + objects.size { heap.store(address, heap.pop()) }
+  @entries.grow_by(objects.size, :made)
+  size
+}
+
+// Between commands, all that's older than the log is watched. So once the made objects aren't, that
+// tells them apart. Those that are still in use are then found, and watched, as they first were.
+fn Changes.forget_made(edit self, edit heap: Heap, edit watcher: Watcher) {
+  for object in @subjects(heap, entry => entry == :made) {
+    heap.set_watched(heap.body_of(object), false)
+  }
+
+  @retain(edit heap, (now, entry, first) => entry is :global(_) or not is_unwatched(now, first))
+  @tidy(edit heap, is_running: false)
+
+  // If a place held a newer object, an earlier entry puts it back to before that.
+  for address in @place(heap, 0)..@place(heap, @values(heap).size) {
+    if is_unwatched(heap, heap.words[address]) { heap.store(address, nothing) }
+  }
+
+  made = @find_made(edit heap, edit watcher)
+  @made_size = @note_made(edit heap, made)
+}
+
+fn is_unwatched(heap: Heap, value: Value) -> Bool {
+  value.kind() is some(:list | :thing) and not heap.header_at(heap.body_of(value)).is_watched()
+}
