@@ -12,7 +12,7 @@
 2. Every pointer from an old object to a young one lies on a marked card.
 3. A story prints the same text however often collection runs.
 4. What neither the story nor a remembered move can reach is given back, so a long game in a steady
-   world doesn't keep growing.
+   world doesn't keep growing. That holds however many of its commands aren't understood.
 5. A minor pause depends on what's young and what has changed, and not on the size of the world
    or the number of calls that have been waiting.
 6. A mistake in a story, anything that a player types, or anything in a save gets a message and
@@ -54,7 +54,9 @@
 - The things that were last in reach may be kept until the turn after the next major collection.
 - A list keeps its room when items are removed, or when adding them is undone.
 - A remembered move keeps each older list or thing that it changed, and all that those now reach. The
-  same goes for what was changed by the commands after it that weren't understood.
+  same goes for what was changed by the commands after it that weren't understood. What those made
+  and dropped is given back in batches. If they make and keep more than a sixteenth of the heap, one
+  of them now and then pauses to search the whole game, as `every` does.
 - What a command that isn't understood changes while no move is remembered can't be undone.
 - A save that's a folder, a pipe or a device can't be read or replaced. A symbolic link can't be
   saved to, and can only be restored from if it leads to another save in the same folder.

@@ -6,9 +6,19 @@
 // made, and from time to time forgets all that it has about them.
 part of changes
 
-// Ends the later command, as `watch_again` would.
-pub fn Changes.absorb(edit self, edit heap: Heap, edit watcher: Watcher, later: Changes) {
-  if later.entries.is_empty() { return }
+// The whole game is only searched once the made objects take this much of the heap, so the search
+// takes a constant time for each of their words.
+const share_for_a_search = 16
+
+// Ends the later command, as `watch_again` would. Returns whether any object that the game has
+// dropped may have been put back already.
+pub fn Changes.absorb(
+  edit self,
+  edit heap: Heap,
+  edit watcher: Watcher,
+  later: Changes,
+) -> ignorable Bool {
+  if later.entries.is_empty() { return false }
   made = later.find_made(edit heap, edit watcher)
   @untidy += @note_made(edit heap, made)
 
@@ -17,7 +27,27 @@ pub fn Changes.absorb(edit self, edit heap: Heap, edit watcher: Watcher, later: 
   heap.copy_words(later.place(heap, 0), to, count)
   @entries.extend(later.entries)
   @untidy += count
-  if @needs_tidying(heap) { @forget_made(edit heap, edit watcher) }
+  if not @needs_tidying(heap) { return false }
+  is_heavy = @made_size * share_for_a_search >= heap.words.size
+  if is_heavy { @put_back_dropped(edit heap, watcher) }
+  @forget_made(edit heap, edit watcher)
+  is_heavy
+}
+
+// An older object that the game has dropped may lead to newer ones without end, as the first link
+// of a chain does. Nothing can see it until the log is taken back, so it can be put back now.
+fn Changes.put_back_dropped(edit self, edit heap: Heap, watcher: Watcher) {
+  var in_game = LiveWords.new(heap.words.size)
+  for object in finding.reachable(heap, watcher.watched_values(heap)) {
+    in_game.add(address_of(object), 1)
+  }
+
+  @put_back(edit heap, (entry, first) => is_dropped(in_game, entry, first))
+  @retain(edit heap, (_, entry, first) => not is_dropped(in_game, entry, first))
+}
+
+fn is_dropped(in_game: LiveWords, entry: Entry, first: Value) -> Bool {
+  entry is not :global(_) | :made and not in_game.has(address_of(first))
 }
 
 // Watches everything again, and returns the new objects among that.

@@ -7,7 +7,9 @@
 part tidying, absorbing
 
 import /src/heap/heap { Heap, address_of }
+import /src/heap/live_words { LiveWords }
 import /src/heap/value { Value, nothing }
+import ./finding
 import ./lists
 import ./watcher { Watcher, used_fields }
 
@@ -243,14 +245,21 @@ pub fn Changes.watch_again(self, edit heap: Heap, edit watcher: Watcher, found: 
   }
 }
 
-// Puts back all that was noted, from the latest. This never allocates, since no object ever loses
-// the room that it had.
+// Puts back all that was noted, and clears the log.
 pub fn Changes.take_back(edit self, edit heap: Heap) {
   if @entries.is_empty() { return }
+  @put_back(edit heap, (_, _) => true)
+  @clear(edit heap)
+}
+
+// Undoes the wanted entries, from the latest. This never allocates, since no object ever loses the
+// room that it had.
+fn Changes.put_back(self, edit heap: Heap, is_wanted: fn(Entry, Value) -> Bool) {
   var at = @place(heap, @values(heap).size)
   for entry in reverse @entries {
     at -= entry.value_count()
     first = heap.words[at]
+    if not is_wanted(entry, first) { continue }
     match entry {
       :global(cell) => heap.store(cell, first)
       :whole(length, count) => {
@@ -273,8 +282,6 @@ pub fn Changes.take_back(edit self, edit heap: Heap) {
       :made => {}
     }
   }
-
-  @clear(edit heap)
 }
 
 // A log with room for more values than this gives it back when it's cleared.

@@ -48,7 +48,7 @@ inline fn Search.meet_all(edit self, values: [Value]) {
 }
 
 // Returns each list or thing that these values are or lead to, once.
-fn reachable(heap: Heap, held: [Value]) -> List<Value> {
+pub fn reachable(heap: Heap, held: [Value]) -> List<Value> {
   claim covers(result, held) and every object in result { covers(result, contents(heap, object)) }
   claim has_no_repeats(result) and is_all_reached(heap, held, result)
 

@@ -16,6 +16,16 @@ pub fn Watcher.new(cell_count: Size) -> Watcher {
   Watcher { cells: List.filled(cell_count, false) }
 }
 
+// Between commands, these are the globals' values.
+pub fn Watcher.watched_values(self, heap: Heap) -> List<Value> {
+  var values = List<Value>()
+  for cell, is_watched in @cells {
+    if is_watched { values.push(heap.words[cell]) }
+  }
+
+  values
+}
+
 pub inline fn Watcher.watch_cell(edit self, edit heap: Heap, cell: Size, found: fn(Value)) {
   @cells[cell] = true
   @watch(edit heap, heap.words[cell], found)

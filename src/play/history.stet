@@ -45,8 +45,13 @@ pub inline fn History.add(edit self, edit changes: Changes, dice: Position, comm
   move.command.extend(command)
 }
 
-// Has these changes taken back along with the latest move.
-pub fn History.add_to_latest(edit self, edit heap: Heap, edit watcher: Watcher, changes: Changes) {
+// Has these changes taken back along with the latest move. Returns what `Changes.absorb` does.
+pub fn History.add_to_latest(
+  edit self,
+  edit heap: Heap,
+  edit watcher: Watcher,
+  changes: Changes,
+) -> Bool {
   require @count > 0
 
   @moves[@latest].changes.absorb(edit heap, edit watcher, changes)

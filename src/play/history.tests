@@ -3,7 +3,7 @@ import random
 import /src/heap/heap { Settings }
 import /src/language/compiler { compile }
 import ./commands { Parser }
-import ./fixtures { play }
+import ./fixtures { play, play_with }
 import ./generated { write_game }
 import ./machine { Machine }
 
@@ -261,13 +261,7 @@ table Routine          | statements: Str {
   queue_briefly        | `var it = { n: 0, seen: last } push(row, it) push(row, 0) remove(row, it) pop(row)`
 }
 
-type Round = List<Routine> where 1 <= it.size <= 4
-
-test "in a steady world, commands that aren't understood stay in a small heap, and are undone" (
-  round: Round,
-  has_undos: Bool,
-) {
-  set_time_limit(120s)
+fn expect_level_memory(round: [Routine], has_undos: Bool) {
   source = steady_world
     + Routine.all.map(routine => "on \"{routine.name}\" \{ {routine.statements} pass }").join(" ")
   settings = Settings { nursery_size: 256, old_size: 8192 }
@@ -284,4 +278,30 @@ test "in a steady world, commands that aren't understood stay in a small heap, a
 
   expect machine.heap.stats.largest_heap == size
   expect machine.undo() is not none and bytes.encode(machine.state()) == before
+}
+
+test "commands that aren't understood stay in a small heap, and are undone" {
+  set_time_limit(120s)
+  expect_level_memory([each(Routine.all)], has_undos: each(false, true))
+}
+
+type Round = List<Routine> where 1 <= it.size <= 4
+
+test "so does any mix of them, in a steady world" (round: Round, has_undos: Bool) {
+  set_time_limit(120s)
+  expect_level_memory(round, has_undos)
+}
+
+test "a dropped thing has its old name after an undo, however long the chain that led from it" {
+  story = `
+    var last = { name: "rex" }
+    on reach { return [last] }
+    on "pet <it>" { say it pass }
+    on "dub [name]" { last.name = name }
+    on "walk" { last.next = {} last = last.next for n in 1 to 9 { last["step {n}"] = n } pass }
+    `
+  commands = "dub max\npet max\n{"walk\n".repeat(60)}/undo\npet max\npet rex"
+  printed = play_with(Settings { nursery_size: 256, old_size: 16_384 }, story, commands)
+  expect printed.replace("I don't understand that.", "?").ends_with("Undone: dub max\n?\nrex\n?")
+  _ = play(story, commands)
 }

@@ -29,8 +29,8 @@ fn Machine.end_command(edit self, is_move: Bool, command: [u8], dice: Position) 
   if is_move or @history.count == 0 {
     @changes.watch_again(edit @heap, edit @watcher, _ => {})
     if is_move { @history.add(edit @changes, dice, command) }
-  } else {
-    @history.add_to_latest(edit @heap, edit @watcher, @changes)
+  } else if @history.add_to_latest(edit @heap, edit @watcher, @changes) {
+    @renamings += 1  // A thing that was put back may still be indexed.
   }
 
   @changes.clear(edit @heap)
