@@ -40,3 +40,48 @@ esac
 
 got=$(answers 300000 other "/restore a" look)
 [ "$got" = "That save is from another story. 1 " ] || wrong 300000 "$got"
+
+# The same goes for any sort of world, under any limit at which it plays. There has to be one at
+# which each works, and a failure has to leave the game, its moves and the earlier save alone.
+sweep() {
+  cat > story <<STORY
+var all = []
+var mark = 0
+on "build" { $1 mark += 1 }
+on "mark" { mark += 10 }
+on "look" { say mark }
+STORY
+  [ "$(answers unlimited story build "/save whole" mark "/save earlier")" = "Saved. Saved. " ]
+  for limit in $(seq 80000 7000 400000); do
+    [ "$(answers "$limit" story build mark look)" = "11 " ] || continue
+    cp earlier.sav a.sav
+    saved=$(answers "$limit" story build "/save a" mark look)
+    case $saved in
+      "Saved. 11 ") cmp a.sav whole.sav ;;
+      "The game couldn't be saved. 11 ") cmp a.sav earlier.sav ;;
+      *) wrong "$limit" "$saved" ;;
+    esac
+
+    restored=""
+    for first in look build; do
+      got=$(answers "$limit" story $first mark "/restore whole" /undo look)
+      case ${got#0 } in
+        "Restored. There's nothing to undo. 1 ") restored="$restored$first" ;;
+        "That save can't be read. Undone: mark "[01]" ") ;;
+        *) wrong "$limit" "$got" ;;
+      esac
+    done
+
+    if [ "$saved$restored" = "Saved. 11 lookbuild" ]; then return; fi
+  done
+
+  echo "no limit was enough for: $1"
+  exit 1
+}
+
+sweep 'for n in 1 to 200000 { push(all, { name: "link {n}", n: n }) }'
+sweep 'for n in 1 to 200000 { all = { next: all, n: n } } every("n")'
+sweep 'for n in 1 to 400000 { push(all, []) }'
+sweep 'for n in 1 to 2000000 { push(all, n * 1000000007) }'
+sweep 'for n in 1 to 50000 { var it = {} it["key {n}"] = n it["or {n}"] = it push(all, it) }'
+sweep 'var text = "0123456789" for n in 1 to 20 { text += text } all = {} all[text] = text + "!"'
