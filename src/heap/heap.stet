@@ -144,6 +144,9 @@ pub fn Heap.new(settings: Settings, cells: Cells = Cells {}) -> Heap {
   }
 }
 
+// Every object is below this address.
+pub fn Heap.end_of_use(self) -> Size { @old_space.top }
+
 pub fn Heap.register_limit(self) -> Size { @statics.start }
 
 pub inline fn Heap.set_register(edit self, register: Size, value: Value) {

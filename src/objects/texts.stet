@@ -102,11 +102,16 @@ pub inline fn add_to(heap: Heap, address: Size, edit out: Buffer) {
 }
 
 fn add_long(heap: Heap, address: Size, edit out: Buffer) {
-  length = heap.header_at(address).length()
-  chunks = heap.words[address + first_chunk..address + first_chunk + chunk_count(length)]
+  (length, chunks) = contents(heap, address)
   out.add_with(length, (edit room) => {
     for index, chunk in chunks { room.store_le64(index * 8, chunk.bits()) }
   })
+}
+
+// Returns the text's length and the words that hold it, which together decide its bytes.
+pub fn contents(heap: Heap, address: Size) -> (Size, [Value]) {
+  length = heap.header_at(address).length()
+  (length, heap.words[address + first_chunk..address + first_chunk + chunk_count(length)])
 }
 
 pub fn read(heap: Heap, text: Value) -> Text {

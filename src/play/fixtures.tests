@@ -28,7 +28,7 @@ fn serve_in_memory(
 ) -> Text {
   match request {
     :save(name) => {
-      folder[name] = saves.save(machine)
+      folder[name] = saves.save(machine, _ => {})
       "Saved."
     }
     :restore(name) => {

@@ -1,7 +1,7 @@
-import bytes
 import random
 import /src/heap/heap { Settings }
 import /src/language/compiler { compile }
+import /src/saves/decoded { state_bytes }
 import ./commands { Parser }
 import ./fixtures { play, play_with }
 import ./generated { write_game }
@@ -267,7 +267,7 @@ fn expect_level_memory(round: [Routine], has_undos: Bool) {
   settings = Settings { nursery_size: 256, old_size: 8192 }
   var machine = Machine.new(compile(source), settings, seed: 1), parser = Parser.new(machine)
   machine.start()
-  (before, size) = (bytes.encode(machine.state()), machine.heap.stats.largest_heap)
+  (before, size) = (state_bytes(machine), machine.heap.stats.largest_heap)
   parser.take_turn(edit machine, "go")
   for _ in 0..3000 {
     for routine in round { parser.take_turn(edit machine, routine.name) }
@@ -277,7 +277,7 @@ fn expect_level_memory(round: [Routine], has_undos: Bool) {
   }
 
   expect machine.heap.stats.largest_heap == size
-  expect machine.undo() is not none and bytes.encode(machine.state()) == before
+  expect machine.undo() is not none and state_bytes(machine) == before
 }
 
 test "commands that aren't understood stay in a small heap, and are undone" {

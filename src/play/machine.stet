@@ -1,6 +1,7 @@
 // Runs a story's program. quick.stet does most of the work, and this does whatever that stops at.
-part access, builtins, quick, saving, undoing
+part access, builtins, quick, restoring, saving, undoing
 
+import bytes
 import unicode
 import /src/heap/heap { Cells, Heap, Settings, address_of }
 import /src/heap/value { Number, Value, max_number, nothing, parse_number }
@@ -21,7 +22,9 @@ import /src/objects/showing { show_cells, show_items, sort_of }
 import /src/objects/texts
 import /src/objects/things
 import /src/objects/watcher { Watcher }
-import /src/saves/state { Item, Object, State }
+import /src/saves/layout { Tally }
+import /src/saves/memory { Shortage }
+import /src/saves/state { Item, State }
 import ./dice { Dice, Position }
 import ./history { History, max_moves }
 import ./operators { Fault, fault, need, need_number }

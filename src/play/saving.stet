@@ -1,124 +1,136 @@
-// Copies the game's state out of the heap, and back into it.
+// Copies the game's state out of the heap. `need` is asked before any memory is taken.
 part of machine
 
 // Numbers texts and objects in the order that they're met.
 type Census {
-  // for each address, 0 or else one more than its text's or object's position
+  // For each pair of words, 0 or else one more than the position of what starts there. No text or
+  // object is smaller than that.
   positions: List<Size>,
-  texts: Map<Text, Size> = Map(),
+  texts: List<Value> = [],
   objects: List<Value> = [],
+  tally: Tally = Tally {},
 }
 
-fn Census.item_for(edit self, heap: Heap, value: Value) -> Item {
+fn Census.position_of(self, value: Value) -> Size { @positions[address_of(value) / 2] - 1 }
+
+fn Census.place(edit self, value: Value, position: Size) {
+  @positions[address_of(value) / 2] = position + 1
+}
+
+fn Census.item_for(self, value: Value) -> Item {
   if value.number() is some(number) { return :number(number) }
   if value.truth() is some(truth) { return :truth(truth) }
-  if value.kind() == :text { return :text(@position_of(heap, value)) }
-  if value == nothing { :nothing } else { :object(@position_of(heap, value)) }
+  if value.kind() == :text { return :text(@position_of(value)) }
+  if value == nothing { :nothing } else { :object(@position_of(value)) }
 }
 
-fn Census.position_of(edit self, heap: Heap, object: Value) -> Size {
-  address = address_of(object)
-  if @positions[address] == 0 {
-    if object.kind() == :text {
-      next = @texts.size
-      @positions[address] = 1 + @texts.get_or_insert(texts.read(heap, object), next)
+// Its lists grow by this many items at a time.
+const census_step = 1 << 16
+
+inline fn Census.meet(edit self, value: Value, need: fn(Size) fails Shortage) {
+  address = value.address() else return
+  if @positions[address / 2] != 0 { return }
+  edit met = if value.kind() == :text { @texts } else { @objects }
+  if met.size % census_step == 0 {
+    need(8 * (met.size + census_step))
+    met.reserve_exact(census_step)
+  }
+
+  met.push(value)
+  count = met.size
+  @place(value, count - 1)
+}
+
+// Gives texts that have the same bytes one position.
+fn Census.merge_texts(edit self, heap: Heap, need: fn(Size) fails Shortage) {
+  need(memory.per_entry * @texts.size)
+  var positions = Map<(Size, [Value]), Size>()
+  positions.reserve(@texts.size)
+  for index in 0..@texts.size {
+    (text, next) = (@texts[index], positions.size)
+    (length, chunks) = texts.contents(heap, address_of(text))
+    position = positions.get_or_insert((length, chunks), next)
+    @place(text, position)
+    if position == next {
+      @texts[next] = text
+      @tally.add_text(length)
+    }
+  }
+
+  @texts.truncate(positions.size)
+}
+
+// A restore makes the objects in their order, so a state needn't hold the births themselves.
+fn Census.sort_by_birth(edit self, heap: Heap, need: fn(Size) fails Shortage) {
+  need(memory.per_entry * @objects.size)
+  @objects.sort_by_int(object => if object.kind() == :thing {
+    things.birth_of(heap, object)
+  } else {
+    -1
+  })
+
+  for position in 0..@objects.size { @place(@objects[position], position) }
+}
+
+fn Machine.take_census(self, need: fn(Size) fails Shortage) -> Census {
+  pair_count = @heap.end_of_use().ceil_div(2)
+  need(8 * pair_count)
+  var census = Census { positions: List.filled(pair_count, 0) }, done = 0
+  census.tally.items = @globals().size
+  for value in @globals() { census.meet(value, need) }
+  while census.objects.get(done) is some(object) {
+    done += 1
+    if object.kind() == :list {
+      census.tally.add_object(:list, lists.items(@heap, object).size)
+      for item in lists.items(@heap, object) { census.meet(item, need) }
     } else {
-      @objects.push(object)
-      @positions[address] = @objects.size
-    }
-  }
-
-  @positions[address] - 1
-}
-
-// Returns the globals, all that they reach and nothing else, and the rolls to come.
-pub fn Machine.state(self) -> State {
-  var census = Census { positions: List.filled(@heap.words.size, 0) }, objects = List<Object>()
-
-  // A restore makes the objects in this order, so a state needn't hold the births themselves.
-  if @shapes.has_births {
-    for thing in finding.oldest_first(@heap, @globals(), _ => true) {
-      _ = census.position_of(@heap, thing)
-    }
-  }
-
-  globals = @globals().map(value => census.item_for(@heap, value))
-  while census.objects.get(objects.size) is some(object) {
-    objects.push(@describe(edit census, object))
-  }
-
-  State { dice: @dice.position(), globals, texts: census.texts.keys(), objects }
-}
-
-fn Machine.describe(self, edit census: Census, object: Value) -> Object {
-  if object.kind() == :list {
-    return :list(lists.items(@heap, object).map(item => census.item_for(@heap, item)))
-  }
-
-  :thing(List.filled_by(things.field_count(@heap, @shapes, object), index => {
-    name = census.position_of(@heap, @field_name(object, index))
-    (name, census.item_for(@heap, things.value_at(@heap, @shapes, object, index)))
-  }))
-}
-
-// Replaces the state, and forgets every move.
-pub fn Machine.restore(edit self, state: State) {
-  proved require state.is_possible() and state.globals.size == @story.global_count
-  claim @history.count == 0
-
-  // The world that's being replaced can be collected while the new one is made.
-  @history.clear(edit @heap)
-  for global in 0..state.globals.size { @heap.store(@program.global_cell(global), nothing) }
-
-  // They can name each other, so all are made before any is filled in.
-  @heap.push(lists.create(edit @heap, state.texts.size + state.objects.size))
-  for text in state.texts { @keep(texts.create(edit @heap, text)) }
-  for object in state.objects {
-    @keep(match object {
-      :list(items) => lists.create(edit @heap, items.size)
-      :thing(fields) => @create_thing(fields.size)
-    })
-  }
-
-  for index in 0..state.objects.size { @fill_in(state, index) }
-  for global, item in state.globals {
-    @heap.store(@program.global_cell(global), @made(state, item))
-  }
-
-  @heap.pop()
-  @dice = Dice.at(state.dice)
-  @watch_world()
-}
-
-// While a state is being restored, the top root is a list of its texts and then its objects.
-fn Machine.keep(edit self, object: Value) { lists.append(edit @heap, @heap.top(), object) }
-
-fn Machine.made(self, state: State, item: Item) -> Value {
-  match item {
-    :nothing => nothing
-    :truth(truth) => Value.of_truth(truth)
-    :number(number) => Value.of_number(number)
-    :text(index) => @heap.get(@heap.top(), index)
-    :object(index) => @heap.get(@heap.top(), state.texts.size + index)
-  }
-}
-
-// Each list has room for all that's added to it here, so nothing moves meanwhile.
-fn Machine.fill_in(edit self, state: State, index: Size) {
-  match state.objects[index] {
-    :list(items) => {
-      list = @made(state, :object(index))
-      for item in items { lists.append(edit @heap, list, @made(state, item)) }
-    }
-    :thing(fields) => {
-      pairs = lists.create(edit @heap, 2 * fields.size)
-      for (name, item) in fields {
-        key = @key_for(@made(state, :text(name)))
-        lists.append(edit @heap, pairs, key)
-        lists.append(edit @heap, pairs, @made(state, item))
+      count = things.field_count(@heap, @shapes, object)
+      census.tally.add_object(:thing, count)
+      for index in 0..count {
+        census.meet(@field_name(object, index), need)
+        census.meet(things.value_at(@heap, @shapes, object, index), need)
       }
+    }
+  }
 
-      things.fill(edit @heap, edit @shapes, @made(state, :object(index)), pairs)
+  census.merge_texts(@heap, need)
+  if @shapes.has_births { census.sort_by_birth(@heap, need) }
+  census
+}
+
+// Adds the bytes of a State, which has the globals, all that they reach and nothing else, and the
+// rolls to come.
+pub fn Machine.put_state(self, edit out: List<u8>, need: fn(Size) fails Shortage) {
+  census = @take_census(need)
+  need(census.tally.most_bytes() + 3 * census.tally.longest_text)
+  out.reserve_exact(census.tally.most_bytes())
+
+  layout.put_start(edit out)
+  layout.put_count(edit out, census.texts.size)
+  var spelling = Buffer.new()
+  for text in census.texts {
+    spelling.clear()
+    texts.add_to(@heap, address_of(text), edit spelling)
+    layout.put_text(edit out, spelling.bytes())
+  }
+
+  layout.put_count(edit out, census.objects.size)
+  for object in census.objects { @put_object(edit out, census, object) }
+  bytes.encode_to(@dice.position(), edit out)
+  layout.put_count(edit out, @globals().size)
+  for value in @globals() { layout.put_item(edit out, census.item_for(value)) }
+}
+
+fn Machine.put_object(self, edit out: List<u8>, census: Census, object: Value) {
+  if object.kind() == :list {
+    layout.put_object(edit out, :list, lists.items(@heap, object).size)
+    for item in lists.items(@heap, object) { layout.put_item(edit out, census.item_for(item)) }
+  } else {
+    count = things.field_count(@heap, @shapes, object)
+    layout.put_object(edit out, :thing, count)
+    for index in 0..count {
+      item = census.item_for(things.value_at(@heap, @shapes, object, index))
+      layout.put_field(edit out, census.position_of(@field_name(object, index)), item)
     }
   }
 }

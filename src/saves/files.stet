@@ -2,10 +2,11 @@
 import io
 import /src/play/machine { Machine }
 import /src/play/requests { SaveName }
+import ./memory { Shortage }
 import ./saves { Refusal, head_size, is_head }
 
 pub fn save(machine: Machine, name: SaveName) -> Text {
-  write(name, saves.save(machine)) catch _ { return "The game couldn't be saved." }
+  write(name, saves.save(machine, memory.need)) catch _ { return "The game couldn't be saved." }
   "Saved."
 }
 
@@ -18,7 +19,7 @@ pub fn restore(edit machine: Machine, name: SaveName) -> Text {
     return match e {
       Refusal(refusal) => refusal.message
       io.Error { reason: :missing, .. } => Refusal.missing.message
-      io.Error(_) => Refusal.unreadable.message
+      io.Error(_) | Shortage(_) => Refusal.unreadable.message
     }
   }
 
@@ -52,5 +53,6 @@ fn read(name: SaveName) -> List<u8> {
   if stat.kind != :file { fail Refusal.unreadable }
   head = file.read_exact(0, head_size) else fail Refusal.unreadable
   if not is_head(head, stat.size) { fail Refusal.unreadable }
+  memory.need(stat.size)
   file.read_all(stat.size)
 }

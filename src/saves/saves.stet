@@ -5,6 +5,7 @@
 import bytes
 import crc
 import /src/play/machine { Machine }
+import ./memory { Shortage }
 import ./state { State }
 
 pub table Refusal | message: Str {
@@ -18,15 +19,17 @@ pub const head_size = 16
 const state_start = 48
 const checksum_size = 8
 
-pub fn save(machine: Machine) -> List<u8> {
-  wrap(machine.story.digest, bytes.encode(machine.state()))
+// `need` is asked before any memory is taken.
+pub fn save(machine: Machine, need: fn(Size) fails Shortage) -> List<u8> {
+  wrap(machine.story.digest, (edit saved) => machine.put_state(edit saved, need))
 }
 
-fn wrap(digest: [u8; 32], state: [u8]) -> List<u8> {
+fn wrap<E>(digest: [u8; 32], put_state: fn(edit List<u8>) fails E) -> List<u8> {
   var saved = copy signature.bytes
-  saved.put_le64(u64(state_start + state.size + checksum_size))
+  saved.put_le64(0)
   saved.extend(digest)
-  saved.extend(state)
+  put_state(edit saved)
+  saved.store_le64(signature.size, u64(saved.size + checksum_size))
   saved.put_le64(crc.crc64(0, saved))
   saved
 }

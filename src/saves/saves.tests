@@ -1,8 +1,10 @@
 import codec
+import sim
 import /src/heap/heap { Settings }
 import /src/language/compiler { compile }
 import /src/language/lexer { Mistake }
 import /src/play/commands { Parser }
+import ./decoded { state_bytes, state_of }
 import ./state { Item }
 
 const ring = `
@@ -21,7 +23,7 @@ fn started(source: Str = ring) -> Machine {
 }
 
 test "a save that's cut short, lengthened or has any byte changed can't be read" {
-  saved = save(started())
+  saved = save(started(), _ => {})
   var machine = started(each(ring, ring + " "))
   expect restore(edit machine, saved + [0]) fails :unreadable
   for at in 0..saved.size {
@@ -36,13 +38,13 @@ test "a save that's cut short, lengthened or has any byte changed can't be read"
 
 test "a save is only for the very same text" {
   var machine = started(ring + each(" ", "# A comment.", "var more = 1"))
-  expect restore(edit machine, save(started())) fails :another_story
+  expect restore(edit machine, save(started(), _ => {})) fails :another_story
 }
 
 // Gives the bytes a good checksum, and plays on. Returns whether they were restored.
 fn survives_forgery(state: [u8], source: Str = ring) -> Bool {
   var machine = started(source), parser = Parser.new(machine)
-  forged = wrap(machine.story.digest, state)
+  forged = wrap(machine.story.digest, (edit saved) => saved.extend(state))
   restore(edit machine, forged) catch refusal {
     expect refusal == :unreadable
     return false
@@ -52,7 +54,7 @@ fn survives_forgery(state: [u8], source: Str = ring) -> Bool {
     parser.take_turn(edit machine, command) catch Mistake(_) {}
   }
 
-  again = save(machine)
+  again = save(machine, _ => {})
   expect restore(edit machine, again) succeeds
   true
 }
@@ -60,7 +62,7 @@ fn survives_forgery(state: [u8], source: Str = ring) -> Bool {
 test "no byte of a forged save can crash the game" {
   set_time_limit(120s)
   source = ring + each("", `on turn { say every("name") + every("odd key") }`)
-  state = bytes.encode(started(source).state())
+  state = state_bytes(started(source))
   expect survives_forgery(state, source)
   for at in 0..state.size {
     for byte in [0, 1, 127, 255, state[at] +% 1, state[at] -% 1] {
@@ -72,7 +74,7 @@ test "no byte of a forged save can crash the game" {
 }
 
 test "nor can several" (edits: List<(u16, u8?)>) {
-  var forged = bytes.encode(started().state())
+  var forged = state_bytes(started())
   for (place, edited) in edits.first_items(5) {
     at = place % forged.size
     if edited is some(byte) { forged[at] = byte } else { forged.remove(at) }
@@ -83,7 +85,7 @@ test "nor can several" (edits: List<(u16, u8?)>) {
 
 test "a forged save needs the story's number of globals" {
   globals = List.filled(each(0, 1, 3), Item.nothing)
-  expect not survives_forgery(bytes.encode(State { ..started().state(), globals }))
+  expect not survives_forgery(bytes.encode(State { ..state_of(started()), globals }))
 }
 
 data ForgedDice { origin: (u64, u64, u64, u64), used: u8 }
@@ -110,8 +112,49 @@ test "without the built-in `every`, a save has the bytes that it had before ther
       + "f3016202c17cb400c1c8bc616203c1766b0182c804304300641fc15c0289ec2d0a911f67ec8e65a18debbe1f"
       + "5e5532fbeea293f81f0bc942ee9086c17162c17cb400c17cb401677f92e2dc0f64f9"
   var machine = started(source)
-  saved = save(machine)
+  saved = save(machine, _ => {})
   expect codec.hex(saved) == earlier
   expect restore(edit machine, saved) succeeds
-  expect save(machine) == saved
+  expect save(machine, _ => {}) == saved
+}
+
+// Each makes `count` of one sort of thing that a state can hold.
+table World | statements: Str {
+  named     | `for n in 1 to count { push(all, { name: "link {n}", n: n }) }`
+  chain     | `for n in 1 to count { all = { next: all } } every("next")`
+  lists     | `for n in 1 to count { push(all, []) }`
+  numbers   | `for n in 1 to count { push(all, -999999999999999999) }`
+  texts     | `for n in 1 to count { push(all, "{n}") }`
+  keyed     | `for n in 1 to count { var it = {} it["key {n}"] = it push(all, it) }`
+  shapes    | `for n in 1 to count { var it = {} for k in 1 to 9 { it[pick()] = 1 } push(all, it) }`
+  long_text | `for n in 1 to count { push(all, n) } var text = join(all, "abc") all = {} all[text] = text`
+}
+
+fn grown(world: World, count: Int) -> Machine {
+  source = `
+    var all = []
+    var model = { a: 0, b: 0, c: 0, d: 0, e: 0, f: 0, g: 0, h: 0 }
+    fn pick() { return fields(model)[random(8)] }
+    `
+    + "on start \{ var count = {count} {world.statements} }"
+  var machine =
+    Machine.new(compile(source), Settings { nursery_size: 1024, old_size: 1024 }, seed: 1)
+  machine.start()
+  machine
+}
+
+// This is far less than `memory.margin`, so that a small world can show what's not asked for.
+const unasked = 4096
+
+type Count = Int where 0 <= it <= 20_000
+
+test "a save takes no more memory than it asks for" (count: Count) {
+  set_time_limit(120s)
+  machine = grown(each(World.all), count)
+  var asked = 0
+  taken = sim.bytes_allocated(() => {
+    _ = save(machine, size => { asked += size })
+  })
+
+  expect taken <= asked + unasked
 }

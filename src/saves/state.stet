@@ -6,6 +6,8 @@ import /src/play/dice { Position }
 
 pub type Item = nothing | truth(Bool) | number(Number) | text(Size) | object(Size)
 
+pub Item is Bytes
+
 // A thing's fields are in their order. Each has the position of its name among the texts.
 pub type Object = list(List<Item>) | thing(List<(Size, Item)>)
 

@@ -6,6 +6,7 @@ import /src/play/commands { Parser }
 import /src/play/dice { Dice }
 import /src/play/generated { write_game }
 import /src/play/machine { Machine }
+import ./decoded { state_bytes, state_of }
 
 const restless = Settings { nursery_size: 256, old_size: 64, minor_every: 3, is_checked: true }
 
@@ -30,7 +31,7 @@ test "a state has what the globals reach, once each, and nothing else" {
     ],
   }
 
-  expect machine.state().is_like(expected)
+  expect state_of(machine).is_like(expected)
 }
 
 test "undoing or restoring gives back just the same state" (seed: u32) {
@@ -41,15 +42,15 @@ test "undoing or restoring gives back just the same state" (seed: u32) {
   var other = Machine.new(compile(source), restless, seed: 2), states = List<State>()
   machine.start() catch Mistake(_) {}
   for command in commands.lines() {
-    states.push(machine.state())
+    states.push(state_of(machine))
     parser.take_turn(edit machine, command) catch Mistake(_) {}
   }
 
   for state in reverse states {
-    expect machine.undo() is not none and machine.state().is_like(state)
+    expect machine.undo() is not none and state_of(machine).is_like(state)
     if not state.is_possible() { panic("the game reached this state") }
     other.restore(state)
-    expect other.state().is_like(state) and other.undo() is none
+    expect state_of(other).is_like(state) and other.undo() is none
   }
 }
 
@@ -78,7 +79,7 @@ fn course_of_game(seed: u32, filler: Str) -> (List<u8>, List<List<u8>>) {
   machine.start() catch Mistake(_) {}
   for command in commands.lines() {
     parser.take_turn(edit machine, command) catch Mistake(_) {}
-    states.push(bytes.encode(machine.state()))
+    states.push(state_bytes(machine))
   }
 
   (copy machine.output.bytes(), states)

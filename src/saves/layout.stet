@@ -1,0 +1,83 @@
+// A State's bytes, a piece at a time, so that the State itself needn't be in memory. They're just
+// those that `bytes.encode` gives (stet doc BYTES.binary), in this order:
+//
+//     | start | count, texts | count, objects | dice | count, globals
+//
+// An object is its kind, a count, and then its items or its fields.
+import bytes
+import /src/heap/value { Kind }
+import ./state { Item }
+
+// These go in a value's first byte, along with a number or else how many bytes that takes.
+const text_head: u8 = 64
+const list_head: u8 = 96
+const record_head: u8 = 128
+const case_head: u8 = 192
+const first_long_number = 24
+
+fn names_after(head: u8, names: [Str]) -> List<u8> {
+  var named: List<u8> = [head + u8(names.size)]
+  for name in names { named.put_le16(bytes.number_of_name(name)) }
+  named
+}
+
+const state_start: List<u8> = names_after(record_head, ["texts", "objects", "dice", "globals"])
+const list_start: List<u8> = names_after(case_head, ["list"])
+const thing_start: List<u8> = names_after(case_head, ["thing"])
+
+// How much a state has, from which its memory is foreseen. The items include the globals.
+pub data Tally {
+  texts: Size = 0,
+  text_bytes: Size = 0,
+  longest_text: Size = 0,
+  lists: Size = 0,
+  items: Size = 0,
+  things: Size = 0,
+  fields: Size = 0,
+}
+
+pub fn Tally.add_text(edit self, size: Size) {
+  @texts += 1
+  @text_bytes += size
+  @longest_text = max(@longest_text, size)
+}
+
+pub fn Tally.add_object(edit self, kind: Kind, count: Size) {
+  if kind == :list {
+    (@lists, @items) = (@lists + 1, @items + count)
+  } else {
+    (@things, @fields) = (@things + 1, @fields + count)
+  }
+}
+
+// A number takes up to 9 bytes, and a case 3 more. This leaves room for the dice and a checksum.
+pub fn Tally.most_bytes(self) -> Size {
+  9 * @texts + @text_bytes + 12 * (@lists + @items + @things) + 22 * @fields + 256
+}
+
+fn put_head(edit out: List<u8>, head: u8, number: Size) {
+  if number < first_long_number { return out.push(head + u8(number)) }
+  width = u64(number).bit_width().ceil_div(8)
+  out.push(head + u8(first_long_number + width - 1))
+  out.extend(u64(number).le_bytes()[..width])
+}
+
+pub fn put_start(edit out: List<u8>) { out.extend(state_start) }
+
+pub fn put_count(edit out: List<u8>, count: Size) { put_head(edit out, list_head, count) }
+
+pub fn put_text(edit out: List<u8>, text: [u8]) {
+  put_head(edit out, text_head, text.size)
+  out.extend(text)
+}
+
+pub fn put_object(edit out: List<u8>, kind: Kind, count: Size) {
+  out.extend(if kind == :list { list_start } else { thing_start })
+  put_count(edit out, count)
+}
+
+pub fn put_item(edit out: List<u8>, item: Item) { bytes.encode_to(item, edit out) }
+
+pub fn put_field(edit out: List<u8>, name: Size, item: Item) {
+  bytes.encode_to((name, item), edit out)
+}

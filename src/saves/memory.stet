@@ -1,0 +1,34 @@
+// Foresees a shortage of memory, since to meet one would end the program. `tasks.isolated` could
+// survive it, but under a `ulimit` that gives up once the whole program has a third of the limit.
+//
+// So a save or a restore asks before it takes memory. It takes that in a few large blocks, whose
+// sizes are known, and which the system gets back whole.
+import io
+import unix { Machine, Process, Resource, unlimited }
+
+pub data Shortage {}
+
+// This covers all the small things that aren't asked for.
+pub const margin = 2 << 20
+
+// No Map or Set that's been given its size, and no sort, takes more bytes than this for an entry.
+pub const per_entry = 80
+
+// Fails unless this many more bytes can be had, as far as the system will say.
+pub fn need(bytes: Size) {
+  rooms = [unused_memory(), room_under(:heap, "VmData:"), room_under(:memory, "VmSize:")]
+  if rooms.any(room => room is some(left) and left < bytes + margin) { fail Shortage {} }
+}
+
+fn unused_memory() -> Int? {
+  if Machine.memory() is :ok(memory) { memory.available } else { none }
+}
+
+// The label is that of the line where Linux counts what the limit is on.
+fn room_under(resource: Resource, label: Str) -> Int? {
+  :ok(limit, _) = Process.resource_limit(resource) else return none
+  if limit == unlimited { return none }
+  status = io.read("/proc/self/status") catch _ { return none }
+  line = try status.split('\n').first_where(line => line.starts_with(label))
+  limit - 1024 * (try (try line.words().get(1)).to_int())
+}
