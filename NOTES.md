@@ -20,8 +20,9 @@
 7. After an undo or a restore, the story answers all later commands exactly as it would have from
    that earlier moment, however often collection runs.
 8. A save or a restore that fails costs the player nothing: the game, its remembered moves and any
-   earlier save are as they were. A save replaces an earlier one whole or not at all. The one
-   exception is the failing disk below.
+   earlier save are as they were. That holds for lack of memory too. A save replaces an earlier one
+   whole or not at all. The exceptions are the failing disk below, and the shortages that README.md
+   says can't be foreseen.
 9. The time to remember or undo a move depends on what the move did, and not on the size of the
    world. Changing the same place again and again doesn't take memory for each change.
 10. Calling `every` changes nothing in the game.
@@ -38,8 +39,10 @@
 - Nothing limits a story's time or memory. One that loops forever has to be interrupted, and one
   that keeps more than the machine has ends with exit code 102.
 - Nothing limits a save's size either. Someone who works out the checksum can forge a sound state
-  that the story never expected, such as a ring where it walks a chain, or one that's too large for
-  memory. That's restored like a real one.
+  that the story never expected, such as a ring where it walks a chain. That's restored like a
+  real one.
+- A restore that's short of memory answers that the save can't be read. So does one from another
+  story, if there isn't room for its file.
 - A save has only two answers. If a disk fails just after a save has replaced the earlier one, the
   save is tried three more times. If those all fail, the answer is `Saved.` when it can be read back,
   though a power cut could still undo it. Otherwise it's that the game couldn't be saved, though

@@ -41,7 +41,19 @@ esac
 got=$(answers 300000 other "/restore a" look)
 [ "$got" = "That save is from another story. 1 " ] || wrong 300000 "$got"
 
-# The same goes for any sort of world, under any limit at which it plays. There has to be one at
+# The runtime rounds a block of this file's size up, by more than a tenth.
+echo 'var all = [] on "build" { for n in 1 to 2000000 { push(all, []) } } on "look" { say 1 }' > story
+[ "$(answers unlimited story build "/save a")" = "Saved. " ]
+for limit in $(seq 85000 1000 115000); do
+  [ "$(answers "$limit" story look)" = "1 " ] || continue
+  got=$(answers "$limit" story "/restore a" "/save b" "/restore a" look)
+  case $got in
+    *"That save can't be read. 1 ") ;;
+    *) wrong "$limit" "$got" ;;
+  esac
+done
+
+# It holds for any sort of world, under any limit at which that plays. There has to be one at
 # which each works, and a failure has to leave the game, its moves and the earlier save alone.
 sweep() {
   cat > story <<STORY

@@ -395,6 +395,23 @@ fn Heap.make_room(edit self, size: Size) {
   }
 }
 
+// Lets this many words be allocated with no further major collection.
+pub fn Heap.reserve(edit self, size: Size) {
+  claim if (old self).is_well_formed() { @is_well_formed() }
+
+  if not @old_space.has_room(size) { @run_major(size) }
+}
+
+// Returns the most bytes that it takes to reserve that many words and use them, if no more than
+// `kept` are live beforehand. The heap still has the memory for its largest size.
+pub fn Heap.memory_to_reserve(self, size: Size, kept: Size) -> Size {
+  word_count =
+    max(@old_space.start + 2 * kept + size + promotion_reserve(@settings), @stats.largest_heap)
+  (marks, queued_cards) = (word_count / 2, 2 * size)
+  pending_fields = 32 * min(size, @settings.nursery_size)
+  8 * (word_count - @stats.largest_heap) + marks + queued_cards + pending_fields
+}
+
 // Empties the nursery, and collects the old generation too if that has filled it.
 fn Heap.collect(edit self) {
   claim @has_root_counts_of(old self)

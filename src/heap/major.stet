@@ -307,6 +307,7 @@ fn Heap.resize_old_space(edit self, needed: Size) {
   @old_space.end = @old_space.start + max(@settings.old_size, 2 * @old_space.used() + needed)
   word_count = @old_space.end + promotion_reserve(@settings)
   @words.truncate(word_count)
+  @words.reserve_exact(word_count - @words.size)  // A list would take up to twice what it needs.
   @words.grow_to(word_count, Value.of_number(0))
   @cards.cover(word_count)
 }

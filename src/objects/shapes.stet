@@ -64,6 +64,13 @@ fn Shapes.add(edit self, fields: [Field]) -> Shape {
   shape
 }
 
+// Returns the most bytes that it takes to give shapes to this many things.
+pub fn Shapes.memory_to_add(self, thing_count: Size) -> Size {
+  count = min(thing_count, max_shapes)
+  table_size = min(@offsets.size + count * @width, max_table_size + @width)
+  2 * table_size + 16 * @width + count * (16 * min(@width, max_fields) + 512)
+}
+
 // Returns the shape that has this field removed, or if it's absent, added at the end.
 pub fn Shapes.toggle(edit self, shape: Shape, field: Field) -> Shape? {
   if @toggled.get(shape + field) is some(known) { return known }

@@ -33,7 +33,7 @@ fn serve_in_memory(
     }
     :restore(name) => {
       saved = folder.get(name) else return Refusal.missing.message
-      saves.restore(edit machine, saved) catch refusal { return refusal.message }
+      saves.restore(edit machine, saved, _ => {}) catch refusal { return refusal.message }
       "Restored."
     }
   }

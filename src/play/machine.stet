@@ -22,9 +22,10 @@ import /src/objects/showing { show_cells, show_items, sort_of }
 import /src/objects/texts
 import /src/objects/things
 import /src/objects/watcher { Watcher }
-import /src/saves/layout { Tally }
+import /src/saves/checked { Checked }
+import /src/saves/layout { Reader, Tally, Unsound }
 import /src/saves/memory { Shortage }
-import /src/saves/state { Item, State }
+import /src/saves/state { Item }
 import ./dice { Dice, Position }
 import ./history { History, max_moves }
 import ./operators { Fault, fault, need, need_number }
@@ -47,6 +48,7 @@ pub type Machine {
   pub output: Buffer,  // what the story has said, as UTF-8
   pub readonly renamings: Int,  // how often an indexed thing's `name` or `words` has changed
   pub readonly reach_cell: Size,  // a static that holds a list for the command parser
+  story_size: Size,  // the words of the story's own texts and things
   births: Number,  // so far. Only their order matters, so an undo doesn't take this back.
   dice: Dice,
   watcher: Watcher,
@@ -90,6 +92,7 @@ pub fn Machine.new(take story: Story, settings: Settings, seed: Int) -> Machine 
   }
 
   (dice, watcher) = (Dice.new(seed), Watcher.new(program.global_cell(story.global_count)))
+  story_size = heap.stats.allocated
   Machine {
     story,
     program,
@@ -99,6 +102,7 @@ pub fn Machine.new(take story: Story, settings: Settings, seed: Int) -> Machine 
     output: Buffer.new(),
     renamings: 0,
     reach_cell,
+    story_size,
     births: story.things.size,
     dice,
     watcher,

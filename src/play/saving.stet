@@ -76,7 +76,7 @@ fn Machine.take_census(self, need: fn(Size) fails Shortage) -> Census {
   pair_count = @heap.end_of_use().ceil_div(2)
   need(8 * pair_count)
   var census = Census { positions: List.filled(pair_count, 0) }, done = 0
-  census.tally.items = @globals().size
+  census.tally.add_object(:list, @globals().size)  // They're written like one.
   for value in @globals() { census.meet(value, need) }
   while census.objects.get(done) is some(object) {
     done += 1

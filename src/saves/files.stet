@@ -15,7 +15,7 @@ pub fn restore(edit machine: Machine, name: SaveName) -> Text {
   claim result == "Restored." or identical(machine, old machine)
   claim never uses files except [files.read]
 
-  saves.restore(edit machine, read(name)) catch e {
+  saves.restore(edit machine, read(name), memory.need) catch e {
     return match e {
       Refusal(refusal) => refusal.message
       io.Error { reason: :missing, .. } => Refusal.missing.message

@@ -6,7 +6,8 @@
 // An object is its kind, a count, and then its items or its fields.
 import bytes
 import /src/heap/value { Kind }
-import ./state { Item }
+import ./memory { Shortage }
+import ./state { Item, State }
 
 // These go in a value's first byte, along with a number or else how many bytes that takes.
 const text_head: u8 = 64
@@ -25,7 +26,7 @@ const state_start: List<u8> = names_after(record_head, ["texts", "objects", "dic
 const list_start: List<u8> = names_after(case_head, ["list"])
 const thing_start: List<u8> = names_after(case_head, ["thing"])
 
-// How much a state has, from which its memory is foreseen. The items include the globals.
+// How much a state has, from which its memory is foreseen.
 pub data Tally {
   texts: Size = 0,
   text_bytes: Size = 0,
@@ -80,4 +81,55 @@ pub fn put_item(edit out: List<u8>, item: Item) { bytes.encode_to(item, edit out
 
 pub fn put_field(edit out: List<u8>, name: Size, item: Item) {
   bytes.encode_to((name, item), edit out)
+}
+
+// The bytes aren't a state that the machine could hold.
+pub data Unsound {}
+
+// Reads what the functions above wrote, or fails.
+pub type Reader { input: [u8], at: Int = 0 }
+
+pub fn Reader.new(input: [u8]) -> Reader { Reader { input } }
+
+fn Reader.skips(edit self, expected: [u8]) -> Bool {
+  if not @input[@at..].starts_with(expected) { return false }
+  @at += expected.size
+  true
+}
+
+pub fn Reader.start(edit self) {
+  if not @skips(state_start) { fail Unsound {} }
+}
+
+// This is never more than the input has bytes.
+pub fn Reader.count(edit self) -> Size {
+  var inner = bytes.In.of(@input, @at) else fail Unsound {}
+  count = inner.list_size() else fail Unsound {}
+  inner.moved(edit @at)
+  count
+}
+
+pub fn Reader.text(edit self) -> Str {
+  bytes.try_decode_at<Str>(@input, edit @at) else fail Unsound {}
+}
+
+pub fn Reader.object(edit self) -> (Kind, Size) {
+  if @skips(list_start) { return (:list, @count()) }
+  if @skips(thing_start) { return (:thing, @count()) }
+  fail Unsound {}
+}
+
+pub fn Reader.item(edit self) -> Item {
+  bytes.try_decode_at<Item>(@input, edit @at) else fail Unsound {}
+}
+
+pub fn Reader.field(edit self) -> (Size, Item) {
+  bytes.try_decode_at<(Size, Item)>(@input, edit @at) else fail Unsound {}
+}
+
+// Returns the State without its texts and objects, once those have been read.
+pub fn Reader.rest(self, need: fn(Size) fails Shortage) -> State {
+  need(20 * (@input.size - @at))  // for a copy, and an Item for each byte that it may claim to have
+  bytes.try_decode<State>(concat([state_start, [list_head, list_head], @input[@at..]]))
+    else fail Unsound {}
 }

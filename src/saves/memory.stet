@@ -2,22 +2,27 @@
 // survive it, but under a `ulimit` that gives up once the whole program has a third of the limit.
 //
 // So a save or a restore asks before it takes memory. It takes that in a few large blocks, whose
-// sizes are known, and which the system gets back whole.
+// sizes are known.
 import io
 import unix { Machine, Process, Resource, unlimited }
 
 pub data Shortage {}
 
-// This covers all the small things that aren't asked for.
-pub const margin = 2 << 20
+// This covers the small things that aren't asked for, and a 4 MB stack that the runtime saves files
+// on.
+const margin = 6 << 20
+
+// The runtime may round a block up by half, but only one of under 32 MB.
+const most_rounding = 16 << 20
 
 // No Map or Set that's been given its size, and no sort, takes more bytes than this for an entry.
 pub const per_entry = 80
 
 // Fails unless this many more bytes can be had, as far as the system will say.
 pub fn need(bytes: Size) {
+  wanted = bytes + min(bytes / 2, most_rounding) + margin
   rooms = [unused_memory(), room_under(:heap, "VmData:"), room_under(:memory, "VmSize:")]
-  if rooms.any(room => room is some(left) and left < bytes + margin) { fail Shortage {} }
+  if rooms.any(room => room is some(left) and left < wanted) { fail Shortage {} }
 }
 
 fn unused_memory() -> Int? {

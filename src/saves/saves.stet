@@ -2,11 +2,10 @@
 //
 //     | signature | size of the whole | story's digest | state | CRC-64 of all that's before it
 //     0           8                   16               48
-import bytes
 import crc
 import /src/play/machine { Machine }
+import ./checked { check }
 import ./memory { Shortage }
-import ./state { State }
 
 pub table Refusal | message: Str {
   missing         | "There's no such save."
@@ -19,7 +18,7 @@ pub const head_size = 16
 const state_start = 48
 const checksum_size = 8
 
-// `need` is asked before any memory is taken.
+// Both this and `restore` ask `need` before they take any memory.
 pub fn save(machine: Machine, need: fn(Size) fails Shortage) -> List<u8> {
   wrap(machine.story.digest, (edit saved) => machine.put_state(edit saved, need))
 }
@@ -41,7 +40,7 @@ pub fn is_head(head: [u8], size: Size) -> Bool {
     and head.le64(signature.size) == u64(size)
 }
 
-pub fn restore(edit machine: Machine, saved: [u8]) {
+pub fn restore(edit machine: Machine, saved: [u8], need: fn(Size) fails Shortage) {
   // A restore that fails costs the player nothing.
   claim if fails { identical(machine, old machine) }
   claim if succeeds {
@@ -51,9 +50,9 @@ pub fn restore(edit machine: Machine, saved: [u8]) {
   if not is_head(saved, saved.size) { fail Refusal.unreadable }
   end = saved.size - checksum_size
   if saved.le64(end) != crc.crc64(0, saved[..end]) { fail Refusal.unreadable }
-  state = bytes.try_decode<State>(saved[state_start..end]) else fail Refusal.unreadable
-  if not state.is_possible() { fail Refusal.unreadable }
   if saved[head_size..state_start] != machine.story.digest[..] { fail Refusal.another_story }
+  state = check(saved[state_start..end], need) catch _ { fail Refusal.unreadable }
   if state.globals.size != machine.story.global_count { fail Refusal.unreadable }
+  need(machine.memory_to_restore(state.tally)) catch _ { fail Refusal.unreadable }
   machine.restore(state)
 }

@@ -1,3 +1,4 @@
+import bytes
 import codec
 import sim
 import /src/heap/heap { Settings }
@@ -5,7 +6,7 @@ import /src/language/compiler { compile }
 import /src/language/lexer { Mistake }
 import /src/play/commands { Parser }
 import ./decoded { state_bytes, state_of }
-import ./state { Item }
+import ./state { Item, Object, State }
 
 const ring = `
   thing a { name: "ann", next: { name: "zoë", next: a }, is_here: true }
@@ -25,27 +26,27 @@ fn started(source: Str = ring) -> Machine {
 test "a save that's cut short, lengthened or has any byte changed can't be read" {
   saved = save(started(), _ => {})
   var machine = started(each(ring, ring + " "))
-  expect restore(edit machine, saved + [0]) fails :unreadable
+  expect restore(edit machine, saved + [0], _ => {}) fails :unreadable
   for at in 0..saved.size {
-    expect restore(edit machine, saved[..at]) fails :unreadable
+    expect restore(edit machine, saved[..at], _ => {}) fails :unreadable
     for flips in 1..256 {
       var changed = copy saved
       changed[at] ^= u8(flips)
-      expect restore(edit machine, changed) fails :unreadable
+      expect restore(edit machine, changed, _ => {}) fails :unreadable
     }
   }
 }
 
 test "a save is only for the very same text" {
   var machine = started(ring + each(" ", "# A comment.", "var more = 1"))
-  expect restore(edit machine, save(started(), _ => {})) fails :another_story
+  expect restore(edit machine, save(started(), _ => {}), _ => {}) fails :another_story
 }
 
 // Gives the bytes a good checksum, and plays on. Returns whether they were restored.
 fn survives_forgery(state: [u8], source: Str = ring) -> Bool {
   var machine = started(source), parser = Parser.new(machine)
   forged = wrap(machine.story.digest, (edit saved) => saved.extend(state))
-  restore(edit machine, forged) catch refusal {
+  restore(edit machine, forged, _ => {}) catch refusal {
     expect refusal == :unreadable
     return false
   }
@@ -55,7 +56,7 @@ fn survives_forgery(state: [u8], source: Str = ring) -> Bool {
   }
 
   again = save(machine, _ => {})
-  expect restore(edit machine, again) succeeds
+  expect restore(edit machine, again, _ => {}) succeeds
   true
 }
 
@@ -89,7 +90,13 @@ test "a forged save needs the story's number of globals" {
 }
 
 data ForgedDice { origin: (u64, u64, u64, u64), used: u8 }
-data Forgery is bytes.Bytes { dice: ForgedDice, globals: List<Item> }
+
+data Forgery is bytes.Bytes {
+  dice: ForgedDice,
+  globals: List<Item>,
+  texts: List<Text> = [],
+  objects: List<Object> = [],
+}
 
 test "dice that would only ever draw 0, and so never finish a roll, are refused" {
   last = each(u64(0), 1)
@@ -114,7 +121,7 @@ test "without the built-in `every`, a save has the bytes that it had before ther
   var machine = started(source)
   saved = save(machine, _ => {})
   expect codec.hex(saved) == earlier
-  expect restore(edit machine, saved) succeeds
+  expect restore(edit machine, saved, _ => {}) succeeds
   expect save(machine, _ => {}) == saved
 }
 
@@ -130,20 +137,24 @@ table World | statements: Str {
   long_text | `for n in 1 to count { push(all, n) } var text = join(all, "abc") all = {} all[text] = text`
 }
 
+// Its story is the same whatever the count, so one game can restore another's save.
 fn grown(world: World, count: Int) -> Machine {
   source = `
     var all = []
     var model = { a: 0, b: 0, c: 0, d: 0, e: 0, f: 0, g: 0, h: 0 }
     fn pick() { return fields(model)[random(8)] }
     `
-    + "on start \{ var count = {count} {world.statements} }"
+    + "on \"[digits]\" \{ var count = number(digits) {world.statements} }"
   var machine =
     Machine.new(compile(source), Settings { nursery_size: 1024, old_size: 1024 }, seed: 1)
+  var parser = Parser.new(machine)
   machine.start()
+  parser.take_turn(edit machine, "{count}")
   machine
 }
 
-// This is far less than `memory.margin`, so that a small world can show what's not asked for.
+// This is far less than the margin in memory.stet, so that a small world can show what's not asked
+// for.
 const unasked = 4096
 
 type Count = Int where 0 <= it <= 20_000
@@ -157,4 +168,27 @@ test "a save takes no more memory than it asks for" (count: Count) {
   })
 
   expect taken <= asked + unasked
+}
+
+test "nor does a restore, whatever game it replaces" (count: Count, replaced: Count) {
+  set_time_limit(120s)
+  world = each(World.all)
+  saved = save(grown(world, count), _ => {})
+  var machine = grown(world, replaced), asked = 0
+  majors = machine.heap.stats.major.count()
+  taken = sim.bytes_allocated(() => restore(edit machine, saved, size => { asked += size }))
+  expect taken <= asked + unasked
+  expect machine.heap.stats.major.count() <= majors + 1 and save(machine, _ => {}) == saved
+}
+
+test "whichever request for memory is refused, a restore leaves the game and its moves alone" {
+  saved = save(grown(:named, 9), _ => {})
+  var machine = grown(:named, 5), granted = each(0..4)
+  before = state_bytes(machine)
+  expect restore(edit machine, saved, _ => {
+    if granted == 0 { fail Shortage {} }
+    granted -= 1
+  }) fails :unreadable
+
+  expect state_bytes(machine) == before and machine.undo() is not none
 }

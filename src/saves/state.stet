@@ -1,5 +1,8 @@
 // A game's state as plain data. It has no addresses or shapes, so any run can take it up, and
 // objects name each other by position, so it's flat however long a chain they make.
+//
+// A whole State would take several times the game's memory. So its texts and objects are written
+// and read one at a time, by layout.stet.
 import bytes { Bytes }
 import /src/heap/value { Number }
 import /src/play/dice { Position }
@@ -19,27 +22,3 @@ pub data State {
 }
 
 pub State is Bytes { is_saved = true }
-
-// Whether the machine could hold this state. One that comes from a file may have been made by hand.
-pub fn State.is_possible(self) -> Bool {
-  Set.of(@texts).size == @texts.size
-    and @globals.all(item => @has(item))
-    and @objects.all(object => @allows(object))
-}
-
-fn State.has(self, item: Item) -> Bool {
-  match item {
-    :text(index) => index < @texts.size
-    :object(index) => index < @objects.size
-    :nothing | :truth(_) | :number(_) => true
-  }
-}
-
-fn State.allows(self, object: Object) -> Bool {
-  match object {
-    :list(items) => items.all(item => @has(item))
-    :thing(fields) => fields.all(
-      ((name, item)) => name < @texts.size and item != :nothing and @has(item)
-    ) and Set.of(fields.map(field => field.0)).size == fields.size
-  }
-}

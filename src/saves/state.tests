@@ -6,12 +6,18 @@ import /src/play/commands { Parser }
 import /src/play/dice { Dice }
 import /src/play/generated { write_game }
 import /src/play/machine { Machine }
+import ./checked { check }
 import ./decoded { state_bytes, state_of }
 
 const restless = Settings { nursery_size: 256, old_size: 64, minor_every: 3, is_checked: true }
 
 // A generator can't be compared with `==`.
 fn State.is_like(self, other: State) -> Bool { bytes.encode(self) == bytes.encode(other) }
+
+fn State.is_possible(self) -> Bool {
+  _ = check(bytes.encode(self), _ => {}) catch _ { return false }
+  true
+}
 
 test "a state has what the globals reach, once each, and nothing else" {
   story = compile(`
@@ -48,8 +54,10 @@ test "undoing or restoring gives back just the same state" (seed: u32) {
 
   for state in reverse states {
     expect machine.undo() is not none and state_of(machine).is_like(state)
-    if not state.is_possible() { panic("the game reached this state") }
-    other.restore(state)
+    written = bytes.encode(state)
+    checked = check(written, _ => {})
+    if checked.globals.size != other.story.global_count { panic("it's the same story") }
+    other.restore(checked)
     expect state_of(other).is_like(state) and other.undo() is none
   }
 }

@@ -1,0 +1,71 @@
+// A state that comes from a file may have been made by hand, so all of it is checked before the
+// game changes.
+import /src/play/dice { Position }
+import ./layout { Reader, Tally, Unsound }
+import ./memory { Shortage }
+import ./state { Item, State }
+
+// The bytes of a state that the machine could hold. Only `check` makes one.
+pub type Checked {
+  pub readonly tally: Tally,
+  pub readonly dice: Position,
+  pub readonly globals: List<Item>,
+  pub readonly texts: Reader,    // at the first text
+  pub readonly objects: Reader,  // at the first object
+}
+
+// `need` is asked before any memory is taken.
+pub fn check(state: [u8], need: fn(Size) fails Shortage) -> Checked {
+  var reader = Reader.new(state), tally = Tally {}
+  reader.start()
+  text_count = reader.count()
+  texts = reader
+  check_texts(edit reader, edit tally, text_count, need)
+
+  object_count = reader.count()
+  (objects, limits) = (reader, Limits { text_count, object_count })
+  need(8 * text_count)
+  var owners = List.filled(text_count, -1)  // for each name, the latest thing that had such a field
+  for object in 0..object_count {
+    (kind, count) = reader.object()
+    tally.add_object(kind, count)
+    for _ in 0..count {
+      if kind == :list {
+        limits.check(reader.item())
+      } else {
+        (name, item) = reader.field()
+        limits.check(item)
+        if item == :nothing or name >= text_count or owners[name] == object { fail Unsound {} }
+        owners[name] = object
+      }
+    }
+  }
+
+  State { dice, globals, .. } = reader.rest(need)
+  for item in globals { limits.check(item) }
+  Checked { tally, dice, globals, texts, objects }
+}
+
+// No two may be the same, so that a field's name is known by its position.
+fn check_texts(edit reader: Reader, edit tally: Tally, count: Size, need: fn(Size) fails Shortage) {
+  need(memory.per_entry * count)
+  var texts = Set<Str>()
+  texts.reserve(count)
+  for _ in 0..count {
+    text = reader.text()
+    if not texts.add(text) { fail Unsound {} }
+    tally.add_text(text.size)
+  }
+}
+
+data Limits { text_count: Size, object_count: Size }
+
+fn Limits.check(self, item: Item) {
+  is_there = match item {
+    :text(index) => index < @text_count
+    :object(index) => index < @object_count
+    :nothing | :truth(_) | :number(_) => true
+  }
+
+  if not is_there { fail Unsound {} }
+}
