@@ -112,8 +112,9 @@ texts, or two lists. To continue an expression on the next line, end this one wi
   closing brace, so one that's written inside another is the older.
 - **The list is an ordinary one.** Later changes to the game don't add to it or take from it, and
   changing it doesn't affect a later call. Like any list, it keeps its things in the game.
-- **Each call looks through the whole game,** however few things it finds. That takes under a second
-  for a million things.
+- **Each call looks through the whole game,** however few things it finds. So its time grows with all
+  that the game's things and lists hold. A million things with a few fields each take under a second,
+  and a million that each know 100 others take over one.
 
 A story may declare its own function called `every`, and its calls then go to that one. No other
 built-in function's name can be used like that.

@@ -1,11 +1,7 @@
 # Notes
 
 ## Open questions
-- Which things are "in the game", for `every`? They're taken to be those that the story still keeps:
-  all that can be reached from a global, from a local of any running call, or from a value that an
-  unfinished expression or a `for` is holding. So a thing that's been dropped, even a declared one,
-  isn't listed, or rule 3 or 4 would break. Nor is one that only a remembered move has, or only the
-  list that `on reach` returned. Is that what was meant?
+None.
 
 ## Rules that must always hold
 1. Nothing that the story can still reach is ever lost or altered by a collection.
@@ -34,6 +30,8 @@
 
 ## Other rules
 - LANGUAGE.md has the rules of the language, with `every` and its time, and of the command parser.
+- A thing that only a remembered move has, or only the list that `on reach` returned, isn't kept by
+  the story. So `every` doesn't list it.
 - An object that's larger than the whole nursery starts in the old generation.
 - The write barrier marks a card only when a young pointer is stored.
 - Nothing limits a story's time or memory. One that loops forever has to be interrupted, and one

@@ -1,4 +1,6 @@
 # Reviews
+These describe the program as it was. Their bugs have since been fixed, except that `every`'s time
+stays, and is now in the documents. The open question is settled. The other points for the owner stand.
 
 ## 2027-01-07, after `every` was added
 Two bugs were found. Neither is in the collector, and neither harms a game or a save.

@@ -1,5 +1,5 @@
 #!/bin/sh
-# In a world of a million things, a call of `every` takes under a second.
+# In a world of a million small things, a call of `every` takes under a second.
 set -eu
 
 # The things are shuffled and then chained, so they're met in no useful order, one at a time.

@@ -210,6 +210,19 @@ test on_farm {
   "brand;/save a;/restore a"           => "Saved.;Restored.;[ant, cow, hen, pig]"
 }
 
+test "a thing is in the game for as long as the story keeps it" {
+  larder = `
+    thing apple { name: "apple", is_food: true }
+    thing pear { name: "pear", is_food: true }
+    var bag = [pear]
+    on "eat" { apple = nothing pear = nothing say every("is_food") }
+    on "spill" { bag = [] say every("is_food") }
+    on "look" { say every("is_food") }
+    `
+  expect play_briefly(larder, "eat;spill;/undo;/undo;look")
+    == "[pear];[];Undone: spill;Undone: eat;[apple, pear]"
+}
+
 // Has a generated story call `every` in the middle of its expressions, and number its things.
 fn with_every(source: Str) -> Text {
   var spying = source

@@ -2,8 +2,7 @@
 part of machine
 
 // No more words than this are allocated for a state: its texts and objects, a list of all those,
-// and a list of each thing's fields. A large object's size is rounded up, by less than the last
-// term.
+// and a list of each thing's fields. A sixteenth more covers the rounding of large objects.
 fn most_words(tally: Tally) -> Size {
   texts = 4 * tally.texts + tally.text_bytes / 8
   words = texts + 3 * tally.lists + tally.items + 6 * tally.things + 3 * tally.fields + 4

@@ -8,8 +8,8 @@ import unix { Machine, Process, Resource, unlimited }
 
 pub data Shortage {}
 
-// This covers the small things that aren't asked for, and a 4 MB stack that the runtime saves files
-// on.
+// This covers the small things that aren't asked for, and the runtime's 4 MB stack for saving
+// files.
 const margin = 6 << 20
 
 // The runtime may round a block up by half, but only one of under 32 MB.
