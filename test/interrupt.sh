@@ -45,3 +45,6 @@ stop /undo search HUP
 stop trip "touch it" INT
 stop sing wait KILL
 stop look "$(seq -s ' ' 200)" KILL
+
+# Under this limit there's usually no room for a second thread, and on some machines none for a game.
+if ulimit -d 100000 && "$PROGRAM" story /dev/null > /dev/null 2>&1; then stop look spin KILL; fi
