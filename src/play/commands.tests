@@ -1,8 +1,7 @@
 import random
 import runtime
 import /src/heap/heap { Settings }
-import /src/language/compiler { compile }
-import ./fixtures { never_collecting, play, play_with }
+import ./fixtures { Game, never_collecting, play, play_with }
 import ./generated { write_game }
 import ./history { max_moves }
 import ./reach { Link }
@@ -106,14 +105,12 @@ fn work_of_rubbing(stone_count: Int, reach: Str) -> (Int, Int, Int) {
     on reach { return REACH }
     on "rub <it>" { for n in 1 to 300 { var dust = [n, n] } }
     `
-  story = compile(source.replace("COUNT", "{stone_count}").replace("REACH", reach))
-  var machine = Machine.new(story, Settings { nursery_size: 256 }, seed: 1)
-  var parser = Parser.new(machine)
-  machine.start()
-  for _ in 0..10 { parser.take_turn(edit machine, "rub stone") }
-  before = machine.heap.stats
-  for _ in 0..10 { parser.take_turn(edit machine, "rub stone") }
-  after = machine.heap.stats
+  story = source.replace("COUNT", "{stone_count}").replace("REACH", reach)
+  var game = Game.start(story, Settings { nursery_size: 256 })
+  for _ in 0..10 { game.play("rub stone") }
+  before = game.machine.heap.stats
+  for _ in 0..10 { game.play("rub stone") }
+  after = game.machine.heap.stats
   pauses = after.minor.count() - before.minor.count()
   expect pauses >= 30
   (
@@ -133,19 +130,13 @@ test "a minor collection's work doesn't grow with the old things in reach" {
 // that doesn't need it.
 fn indexes_after_turns(seed: u32, settings: Settings) -> List<List<Link>> {
   (source, commands) = write_game(seed)
-  story = compile(`on "wait" {}` + source)
-  var machine = Machine.new(story, settings, seed: 1), parser = Parser.new(machine)
-  var indexes = List<List<Link>>()
-  machine.start() catch Mistake(_) {}
+  var game = Game.start_leniently(`on "wait" {}` + source, settings), indexes = List<List<Link>>()
   for command in commands.lines() {
-    for line in [command, "wait"] {
-      parser.take_turn(edit machine, line) catch Mistake(_) {}
-    }
-
-    indexes.push(parser.reach.links)
+    for line in [command, "wait"] { game.play_leniently(line) }
+    indexes.push(game.parser.reach.links)
   }
 
-  expect machine.heap.stats.major.count() == 0
+  expect game.machine.heap.stats.major.count() == 0
   indexes
 }
 
@@ -156,11 +147,11 @@ test "minor collections cost the parser nothing that it has worked out" (seed: u
 }
 
 test "nor does undoing a move that renamed nothing" {
-  var machine = Machine.new(compile(pantry), Settings {}, seed: 1), parser = Parser.new(machine)
-  machine.start()
-  renamings = machine.renamings
-  for line in ["take tin", "/undo"] { parser.take_turn(edit machine, line) }
-  expect machine.renamings == renamings and parser.reach.things(machine.heap).size == 2
+  var game = Game.start(pantry, Settings {})
+  renamings = game.machine.renamings
+  for line in ["take tin", "/undo"] { game.play(line) }
+  expect game.machine.renamings == renamings
+    and game.parser.reach.things(game.machine.heap).size == 2
 }
 
 // None of these changes which things are in reach, or what they're called.
@@ -194,17 +185,15 @@ test "nothing that's done to things out of reach makes a command slower" (errand
     on "shoo" { pop(stones) pass }
     `
     + Errand.all.map(errand => " on \"{errand.command}\" \{ {errand.statements} }").join("")
-  var machine = Machine.new(compile(source.replace("FIELDS", fields)), Settings {}, seed: 1)
-  var parser = Parser.new(machine)
-  machine.start()
+  var game = Game.start(source.replace("FIELDS", fields), Settings {})
 
   // The rat has been in reach, and the errands come before any move that could bring it back.
-  for line in ["rub rat", "shoo", "rub 7"] { parser.take_turn(edit machine, line) }
-  usual = steps_of(() => parser.take_turn(edit machine, "rub 7"))
+  for line in ["rub rat", "shoo", "rub 7"] { game.play(line) }
+  usual = steps_of(() => game.play("rub 7"))
   for errand in errands {
-    parser.take_turn(edit machine, errand.command)
-    machine.output.clear()  // To grow that buffer would take steps.
-    expect steps_of(() => parser.take_turn(edit machine, "rub 7")) <= usual + 100
+    game.play(errand.command)
+    game.machine.output.clear()  // To grow that buffer would take steps.
+    expect steps_of(() => game.play("rub 7")) <= usual + 100
   }
 }
 
@@ -230,14 +219,14 @@ test "what the story has let go of is given back" {
     on "wait" { for n in 1 to 20 { var dust = [n] } }
     `
   settings = Settings { nursery_size: 256, old_size: 2048, major_every: 15 }
-  var machine = Machine.new(compile(source), settings, seed: 1), parser = Parser.new(machine)
-  empty_size = machine.heap.words.size
-  machine.start()
-  parser.take_turn(edit machine, "wait")
-  expect machine.heap.words.size > empty_size + 5000
-  parser.take_turn(edit machine, "go box") catch Mistake(_) {}
-  for _ in 0..max_moves + 1 { parser.take_turn(edit machine, "wait") }
-  expect machine.heap.words.size == empty_size
+  var game = Game.load(source, settings)
+  empty_size = game.machine.heap.words.size
+  game.machine.start()
+  game.play("wait")
+  expect game.machine.heap.words.size > empty_size + 5000
+  game.play_leniently("go box")
+  for _ in 0..max_moves + 1 { game.play("wait") }
+  expect game.machine.heap.words.size == empty_size
 }
 
 test "a register that no turn writes doesn't keep the whole trail alive" {
@@ -249,11 +238,11 @@ test "a register that no turn writes doesn't keep the whole trail alive" {
 
   // The remembered moves need about 1,200 words, and the whole trail would need over 30,000.
   settings = Settings { nursery_size: 256, old_size: 4096 }
-  var machine = Machine.new(compile(source), settings, seed: 1), parser = Parser.new(machine)
-  empty_size = machine.heap.stats.largest_heap
-  machine.start()
-  for _ in 0..10_000 { parser.take_turn(edit machine, "walk") }
-  expect machine.heap.stats.largest_heap == empty_size
+  var game = Game.load(source, settings)
+  empty_size = game.machine.heap.stats.largest_heap
+  game.machine.start()
+  for _ in 0..10_000 { game.play("walk") }
+  expect game.machine.heap.stats.largest_heap == empty_size
 }
 
 table Word | text: Str {

@@ -21,57 +21,79 @@ const busy_settings: List<Settings> = [
   Settings { nursery_size: 256, old_size: 64, is_checked: true },
 ]
 
-fn serve_in_memory(
-  edit machine: Machine,
-  edit folder: Map<Text, List<u8>>,
-  request: FileRequest,
-) -> Text {
+// A story that's being played, for a test that looks inside it. A mistake fails the test, except in
+// the lenient functions, which are for generated and forged games.
+pub data Game { machine: Machine, parser: Parser }
+
+// The story has yet to start.
+pub fn Game.load(source: Str, settings: Settings, seed: Int = 1) -> Game {
+  machine = Machine.new(compile(source), settings, seed)
+  parser = Parser.new(machine)
+  Game { machine, parser }
+}
+
+pub fn Game.start(source: Str, settings: Settings) -> Game {
+  var game = Game.load(source, settings)
+  game.machine.start()
+  game
+}
+
+pub fn Game.start_leniently(source: Str, settings: Settings) -> Game {
+  var game = Game.load(source, settings)
+  game.machine.start() catch Mistake(_) {}
+  game
+}
+
+pub fn Game.play(edit self, command: Str) -> ignorable FileRequest? {
+  @parser.take_turn(edit @machine, command)
+}
+
+pub fn Game.play_leniently(edit self, command: Str) {
+  _ = @play(command) catch Mistake(_) {}
+}
+
+fn Game.say(edit self, line: Str) { @machine.output.add("{line}\n") }
+
+fn Game.serve_in_memory(edit self, edit folder: Map<Text, List<u8>>, request: FileRequest) {
   match request {
     :save(name) => {
-      folder[name] = saves.save(machine, _ => {})
-      "Saved."
+      folder[name] = saves.save(@machine, _ => {})
+      @say("Saved.")
     }
     :restore(name) => {
-      saved = folder.get(name) else return Refusal.missing.message
-      saves.restore(edit machine, saved, _ => {}) catch refusal { return refusal.message }
-      "Restored."
+      saved = folder.get(name) else return @say(Refusal.missing.message)
+      saves.restore(edit @machine, saved, _ => {}) catch refusal { return @say(refusal.message) }
+      @say("Restored.")
     }
   }
 }
 
 // Returns what the story prints, with a line for each mistake. Each line of `commands` is a turn.
 pub fn play_with(settings: Settings, source: Str, commands: Str) -> Text {
-  story = compile(source) catch e { return describe(e) }
-  var machine = Machine.new(story, settings, seed: 1), folder = Map<Text, List<u8>>()
+  var game = Game.load(source, settings) catch e { return describe(e) }
+  var folder = Map<Text, List<u8>>()
 
   // Where collections are rare, the parser keeps its index for longest. Elsewhere it forgets names
   // often.
-  var parser = if settings == never_collecting {
-    Parser.new(machine)
-  } else {
-    Parser.new(machine, name_memory: 9)
-  }
+  if settings != never_collecting { game.parser = Parser.new(game.machine, name_memory: 9) }
 
   {
-    machine.start() catch Mistake(e) { machine.output.add("{describe(e)}\n") }
+    game.machine.start() catch Mistake(e) { game.say(describe(e)) }
     for command in commands.lines() {
-      request = parser.take_turn(edit machine, command) catch Mistake(e) {
-        machine.output.add("{describe(e)}\n")
+      request = game.play(command) catch Mistake(e) {
+        game.say(describe(e))
         continue
       }
 
-      if request is some(wanted) {
-        answer = serve_in_memory(edit machine, edit folder, wanted)
-        machine.output.add("{answer}\n")
-      }
+      if request is some(wanted) { game.serve_in_memory(edit folder, wanted) }
 
       // A root that's left behind would keep its object alive, and be visited in every pause.
-      if not command.is_blank() { expect machine.heap.roots.is_empty() }
+      if not command.is_blank() { expect game.machine.heap.roots.is_empty() }
     }
   } catch Quit(_) {}
 
-  if settings == never_collecting { expect machine.heap.stats.minor.count() == 0 }
-  machine.output.bytes().utf8_lossy().trim_suffix("\n")
+  if settings == never_collecting { expect game.machine.heap.stats.minor.count() == 0 }
+  game.machine.output.bytes().utf8_lossy().trim_suffix("\n")
 }
 
 // Every test of the language also tests that collections don't change what's printed, and that the

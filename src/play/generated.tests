@@ -2,11 +2,8 @@
 import random
 import /src/heap/heap { Settings }
 import /src/language/compiler { compile }
-import /src/language/lexer { Mistake }
 import /src/language/program { first_always_used }
-import ./commands { Parser }
-import ./fixtures { never_collecting, play, play_with }
-import ./machine { Machine }
+import ./fixtures { Game, never_collecting, play, play_with }
 import ./plain { play_plainly }
 
 // Each variable and function keeps to one sort, apart from rare slips, so most turns run to their
@@ -225,13 +222,9 @@ fn survivors_among_litter(seed: u32, items: Str) -> Int {
   (source, commands) =
     write_game(seed, "if true \{ var litter = [{items}] litter[1] = litter {locals} } ")
   settings = Settings { nursery_size: 1024, old_size: 1024, minor_every: 1 }
-  var machine = Machine.new(compile(source), settings, seed: 1), parser = Parser.new(machine)
-  machine.start() catch Mistake(_) {}
-  for command in commands.lines() {
-    parser.take_turn(edit machine, command) catch Mistake(_) {}
-  }
-
-  machine.heap.stats.copied
+  var game = Game.start_leniently(source, settings)
+  for command in commands.lines() { game.play_leniently(command) }
+  game.machine.heap.stats.copied
 }
 
 test "what a generated story has let go of never survives a collection" (seed: u32) {

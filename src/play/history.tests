@@ -2,10 +2,8 @@ import random
 import /src/heap/heap { Settings }
 import /src/language/compiler { compile }
 import /src/saves/decoded { state_bytes }
-import ./commands { Parser }
-import ./fixtures { play, play_with }
+import ./fixtures { Game, play, play_with }
 import ./generated { write_game }
-import ./machine { Machine }
 
 const shed = `
   thing shed { name: "shed", things: [rake, lamp] }
@@ -277,20 +275,18 @@ table Routine          | statements: Str {
 fn expect_level_memory(round: [Routine], has_undos: Bool) {
   source = steady_world
     + Routine.all.map(routine => "on \"{routine.name}\" \{ {routine.statements} pass }").join(" ")
-  settings = Settings { nursery_size: 256, old_size: 8192 }
-  var machine = Machine.new(compile(source), settings, seed: 1), parser = Parser.new(machine)
-  machine.start()
-  (before, size) = (state_bytes(machine), machine.heap.stats.largest_heap)
-  parser.take_turn(edit machine, "go")
+  var game = Game.start(source, Settings { nursery_size: 256, old_size: 8192 })
+  (before, size) = (state_bytes(game.machine), game.machine.heap.stats.largest_heap)
+  game.play("go")
   for _ in 0..3000 {
-    for routine in round { parser.take_turn(edit machine, routine.name) }
+    for routine in round { game.play(routine.name) }
     if has_undos {
-      for line in ["go", round[0].name, "/undo"] { parser.take_turn(edit machine, line) }
+      for line in ["go", round[0].name, "/undo"] { game.play(line) }
     }
   }
 
-  expect machine.heap.stats.largest_heap == size
-  expect machine.undo() is not none and state_bytes(machine) == before
+  expect game.machine.heap.stats.largest_heap == size
+  expect game.machine.undo() is not none and state_bytes(game.machine) == before
 }
 
 test "commands that aren't understood stay in a small heap, and are undone" {

@@ -1,6 +1,5 @@
 import random
-import /src/language/compiler { compile }
-import ./fixtures { evaluate, never_collecting, play, play_with, run }
+import ./fixtures { Game, evaluate, never_collecting, play, play_with, run }
 import ./plain { play_plainly }
 
 test run {
@@ -200,11 +199,10 @@ test "nothing that the machine has finished with keeps a growing chain alive" {
     "EACH",
     each("grow(step)", "for n in 1 to 20000 \{ last.next = \{} last = last.next }"),
   )
-  var machine =
-    Machine.new(compile(source), Settings { nursery_size: 256, old_size: 4096 }, seed: 1)
-  empty_size = machine.heap.stats.largest_heap
-  machine.start()
-  expect machine.heap.stats.largest_heap == empty_size
+  var game = Game.load(source, Settings { nursery_size: 256, old_size: 4096 })
+  empty_size = game.machine.heap.stats.largest_heap
+  game.machine.start()
+  expect game.machine.heap.stats.largest_heap == empty_size
 }
 
 // Returns the roots that a minor collection visits, on average, at the bottom of a long dive.
@@ -213,9 +211,8 @@ fn roots_for_each_pause(depth: Int) -> Int {
     fn dive(n) { if n > 0 { return dive(n - 1) } for m in 1 to 100000 { var dust = [m, m] } }
     on start { dive(DEPTH) }
     `.replace("DEPTH", "{depth}")
-  var machine = Machine.new(compile(source), Settings { nursery_size: 256 }, seed: 1)
-  machine.start()
-  machine.heap.stats.roots_scanned / machine.heap.stats.minor.count()
+  stats = Game.start(source, Settings { nursery_size: 256 }).machine.heap.stats
+  stats.roots_scanned / stats.minor.count()
 }
 
 test "a minor collection's work doesn't grow with the calls that are waiting" {

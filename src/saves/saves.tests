@@ -2,9 +2,7 @@ import bytes
 import codec
 import sim
 import /src/heap/heap { Settings }
-import /src/language/compiler { compile }
-import /src/language/lexer { Mistake }
-import /src/play/commands { Parser }
+import /src/play/fixtures { Game }
 import ./decoded { state_bytes, state_of }
 import ./state { Item, Object, State }
 
@@ -16,12 +14,9 @@ const ring = `
   on "look <it>" { for key in fields(it) { say it[key] it[key] = nothing } push(all, random(3)) say all }
   `
 
-fn started(source: Str = ring) -> Machine {
-  settings = Settings { nursery_size: 64, old_size: 64, major_every: 5, is_checked: true }
-  var machine = Machine.new(compile(source), settings, seed: 1)
-  machine.start()
-  machine
-}
+const cramped = Settings { nursery_size: 64, old_size: 64, major_every: 5, is_checked: true }
+
+fn started(source: Str = ring) -> Machine { Game.start(source, cramped).machine }
 
 test "a save that's cut short, lengthened or has any byte changed can't be read" {
   saved = save(started(), _ => {})
@@ -44,19 +39,16 @@ test "a save is only for the very same text" {
 
 // Gives the bytes a good checksum, and plays on. Returns whether they were restored.
 fn survives_forgery(state: [u8], source: Str = ring) -> Bool {
-  var machine = started(source), parser = Parser.new(machine)
-  forged = wrap(machine.story.digest, (edit saved) => saved.extend(state))
-  restore(edit machine, forged, _ => {}) catch refusal {
+  var game = Game.start(source, cramped)
+  forged = wrap(game.machine.story.digest, (edit saved) => saved.extend(state))
+  restore(edit game.machine, forged, _ => {}) catch refusal {
     expect refusal == :unreadable
     return false
   }
 
-  for command in ["look ann", "/undo", "look zoë"] {
-    parser.take_turn(edit machine, command) catch Mistake(_) {}
-  }
-
-  again = save(machine, _ => {})
-  expect restore(edit machine, again, _ => {}) succeeds
+  for command in ["look ann", "/undo", "look zoë"] { game.play_leniently(command) }
+  again = save(game.machine, _ => {})
+  expect restore(edit game.machine, again, _ => {}) succeeds
   true
 }
 
@@ -145,12 +137,9 @@ fn grown(world: World, count: Int) -> Machine {
     fn pick() { return fields(model)[random(8)] }
     `
     + "on \"[digits]\" \{ var count = number(digits) {world.statements} }"
-  var machine =
-    Machine.new(compile(source), Settings { nursery_size: 1024, old_size: 1024 }, seed: 1)
-  var parser = Parser.new(machine)
-  machine.start()
-  parser.take_turn(edit machine, "{count}")
-  machine
+  var game = Game.start(source, Settings { nursery_size: 1024, old_size: 1024 })
+  game.play("{count}")
+  game.machine
 }
 
 // This is far less than the margin in memory.stet, so that a small world can show what's not asked

@@ -1,11 +1,8 @@
 import bytes
 import /src/heap/heap { Settings }
-import /src/language/compiler { compile }
-import /src/language/lexer { Mistake }
-import /src/play/commands { Parser }
 import /src/play/dice { Dice }
+import /src/play/fixtures { Game }
 import /src/play/generated { write_game }
-import /src/play/machine { Machine }
 import ./checked { check }
 import ./decoded { state_bytes, state_of }
 
@@ -20,13 +17,12 @@ fn State.is_possible(self) -> Bool {
 }
 
 test "a state has what the globals reach, once each, and nothing else" {
-  story = compile(`
+  story = `
     thing ann { name: "ann", gone: ["litter"] }
     var pair = [ann, ann, "a" + "nn", nothing]
     on start { ann.gone = nothing ann["odd key"] = pair }
-    `)
-  var machine = Machine.new(story, restless, seed: 1)
-  machine.start()
+    `
+  game = Game.start(story, restless)
   expected = State {
     dice: Dice.new(1).position(),
     globals: [:object(0), :object(1)],
@@ -37,23 +33,21 @@ test "a state has what the globals reach, once each, and nothing else" {
     ],
   }
 
-  expect state_of(machine).is_like(expected)
+  expect state_of(game.machine).is_like(expected)
 }
 
 test "undoing or restoring gives back just the same state" (seed: u32) {
   set_time_limit(120s)
   (source, commands) = write_game(seed)
-  var machine = Machine.new(compile(source), Settings { nursery_size: 256 }, seed: 1)
-  var parser = Parser.new(machine)
-  var other = Machine.new(compile(source), restless, seed: 2), states = List<State>()
-  machine.start() catch Mistake(_) {}
+  var game = Game.start_leniently(source, Settings { nursery_size: 256 })
+  var other = Game.load(source, restless, seed: 2).machine, states = List<State>()
   for command in commands.lines() {
-    states.push(state_of(machine))
-    parser.take_turn(edit machine, command) catch Mistake(_) {}
+    states.push(state_of(game.machine))
+    game.play_leniently(command)
   }
 
   for state in reverse states {
-    expect machine.undo() is not none and state_of(machine).is_like(state)
+    expect game.machine.undo() is not none and state_of(game.machine).is_like(state)
     written = bytes.encode(state)
     checked = check(written, _ => {})
     if checked.globals.size != other.story.global_count { panic("it's the same story") }
@@ -81,16 +75,15 @@ test "states that no game could reach" {
 // Returns what a generated game prints, and its state after each command.
 fn course_of_game(seed: u32, filler: Str) -> (List<u8>, List<List<u8>>) {
   (source, commands) = write_game(seed, filler)
-  story = compile(source + ` fn unused() { every("name") }`)
-  var machine = Machine.new(story, Settings { nursery_size: 256, old_size: 64 }, seed: 1)
-  var parser = Parser.new(machine), states = List<List<u8>>()
-  machine.start() catch Mistake(_) {}
+  story = source + ` fn unused() { every("name") }`
+  var game = Game.start_leniently(story, Settings { nursery_size: 256, old_size: 64 })
+  var states = List<List<u8>>()
   for command in commands.lines() {
-    parser.take_turn(edit machine, command) catch Mistake(_) {}
-    states.push(state_bytes(machine))
+    game.play_leniently(command)
+    states.push(state_bytes(game.machine))
   }
 
-  (copy machine.output.bytes(), states)
+  (copy game.machine.output.bytes(), states)
 }
 
 test "calling `every` before each statement changes nothing in the game" (seed: u32) {
