@@ -1,8 +1,8 @@
 import random
 import runtime
 import /src/heap/heap { Settings }
+import ./authors { write_game }
 import ./fixtures { Game, never_collecting, play, play_with }
-import ./generated { write_game }
 import ./history { max_moves }
 import ./reach { Link }
 

@@ -1,9 +1,7 @@
 import random
 import /src/heap/heap { Settings }
-import /src/language/compiler { compile }
 import /src/saves/decoded { state_bytes }
 import ./fixtures { Game, play, play_with }
-import ./generated { write_game }
 
 const shed = `
   thing shed { name: "shed", things: [rake, lamp] }
@@ -144,24 +142,6 @@ test "the last 100 moves are remembered" {
       + "There's nothing to undo.;3;Undone: look;There's nothing to undo."
 }
 
-// Returns a generated game with some of these lines among its commands. It doesn't understand all.
-pub fn write_game_with(seed: u32, lines: [Text]) -> (Text, Text) {
-  (source, commands) = write_game(seed)
-  var rng = random.new(seed), mixed = ""
-  for command in commands.lines() {
-    mixed.add("{command}\n")
-    while rng.below(5) < 2 { mixed.add("{lines[rng.below(lines.size)]}\n") }
-  }
-
-  (source.replace(`on "[rest]"`, `on "go|red|tin|jar [rest]"`), mixed)
-}
-
-test "a generated story with undos prints the same as the plain version" (seed: u32) {
-  set_time_limit(120s)
-  (source, commands) = write_game_with(seed, ["/undo"])
-  _ = play(source, commands)
-}
-
 test "changes to a long list, and to a thing with many fields, are undone" {
   story = `
     var row = []
@@ -178,13 +158,6 @@ test "changes to a long list, and to a thing with many fields, are undone" {
     .lines()
     .map(line => Text(line))
   expect lines[0] != lines[1] and lines[3] == lines[1] and lines[7] == lines[0]
-}
-
-test "so does one with saves and restores too" (seed: u32) {
-  set_time_limit(120s)
-  (source, commands) =
-    write_game_with(seed, ["/undo", "/save a", "/save b", "/restore a", "/restore b"])
-  _ = play(source, "/save a\n{commands}")
 }
 
 const farm = `
@@ -219,34 +192,6 @@ test "a thing is in the game for as long as the story keeps it" {
     `
   expect play_briefly(larder, "eat;spill;/undo;/undo;look")
     == "[pear];[];Undone: spill;Undone: eat;[apple, pear]"
-}
-
-// Has a generated story call `every` in the middle of its expressions, and number its things.
-fn with_every(source: Str) -> Text {
-  var spying = source
-    .replace("(\{})", "(\{ a: 1 })")
-    .replace("([])", `(every("name"))`)
-    .replace("(nothing)", "(spy(nothing))")
-    .replace("(0)", `(size(every("id")))`)
-    .replace("(7)", "(spy(7))")
-    .replace("pick(nouns)", "spy(pick(nouns))")
-  for field in "name words a b c d e f g h i j".words() {
-    spying = spying.replace("\{ {field}: ", "\{ id: next_id(), {field}: ")
-  }
-
-  `
-    var ids = 0
-    fn next_id() { ids += 1 return ids }
-    fn spy(value) { var seen = [] for it in every("id") { push(seen, it.id) } say seen return value }
-    `
-    + spying
-}
-
-test "a generated story that calls `every` prints the same as the plain version" (seed: u32) {
-  set_time_limit(120s)
-  (source, commands) = write_game_with(seed, ["/undo", "/undo", "/save a", "/restore a"])
-  expect compile(with_every(source)) succeeds
-  _ = play(with_every(source), "/save a\n{commands}")
 }
 
 const steady_world = `

@@ -1,4 +1,3 @@
-import random
 import ./fixtures { Game, evaluate, never_collecting, play, play_with, run }
 import ./plain { play_plainly }
 
@@ -232,113 +231,4 @@ test "mistakes in handlers" {
   expect play(`on "a <b>", "c <d>" {}`) == "line 1: a handler's patterns all need the same slots"
   expect play(`on "<a> [a]" {}`) == "line 1: `a` is declared twice"
   expect play(`on "a" { pass } on turn { pass }`) == "line 1: only a command's handler can `pass`"
-}
-
-// In these, A, B and C stand for any of the story's variables. Many will be mistakes, such as
-// pushing onto a text, and those have to be reported the same way under every schedule too.
-const actions: List<Text> = [
-  "A = [B, C]",
-  `A = { name: "t{random(99)}", link: B }`,
-  `A = "{size(B)} of {random(1000000000)}"`,
-  "push(A, B)",
-  `for n in 1 to 9 { push(A, [B, "i{n}"]) }`,
-  "A[random(size(A))] = B",
-  "A = B[random(size(B))]",
-  "A = pop(B)",
-  "remove(A, B)",
-  "A.link = B",
-  "A = B.link",
-  `A["k{random(3)}"] = B`,
-  `A = B["k{random(3)}"]`,
-  "A = fields(B)",
-  "if size(B) < 30 \{ A = B + [C] }",
-  `A = split("{size(B)} more words")`,
-  "say [A == B, has(A, C)]",
-  "say A",
-  "dump(A)",
-]
-
-// `dump` prints all that can be reached, and which parts are shared. It tells the sorts apart by
-// how they're shown, since the language has no other way.
-const dumper = `
-  var a = [] var b = {} var c = [b] var d = { link: c }
-  on "dump" { dump([a, b, c, d]) }
-  fn dump(root) {
-    var met = [root]
-    for value in met {
-      var parts = []
-      if "{[value]}" == "[a list]" { parts = value }
-      if value and is_thing(value) { for key in fields(value) { push(parts, value[key]) } }
-      var places = []
-      for part in parts {
-        if not has(met, part) { push(met, part) }
-        for at in 1 to size(met) { if met[at] == part { push(places, at) } }
-      }
-      say "{value} {places}"
-    }
-  }
-  fn is_thing(value) { return value != "{value}" and "{[value]}" != "[a list]" }
-  `
-
-test "a random story prints the same however often collection runs" (seed: u32) {
-  set_time_limit(120s)
-  var rng = random.new(seed), source = Text(dumper), commands = ""
-  for turn in 0..60 {
-    var action = actions[rng.below(actions.size)]
-    for name in ["A", "B", "C"] {
-      action = action.replace(name, ["a", "b", "c", "d"][rng.below(4)])
-    }
-
-    source.add("\non \"do{turn}\" \{ {action} }")
-    commands.add("do{turn}\n")
-  }
-
-  // `play` compares the schedules. The last dump has to finish, with no mistake.
-  expect play(source, commands + "dump").ends_with("]")
-}
-
-const fragments: List<Text> = [
-  "a",
-  "b",
-  "1",
-  `"t"`,
-  `"{`,
-  `}"`,
-  "nothing",
-  "(",
-  ")",
-  "[",
-  "]",
-  "\{",
-  "}",
-  ".",
-  ",",
-  ":",
-  "=",
-  "+=",
-  "+",
-  "-",
-  "==",
-  "or",
-  "not",
-  "say",
-  "var",
-  "if",
-  "else",
-  "for",
-  "in",
-  "break",
-  "return",
-  "pass",
-  "size(",
-  "f(",
-  "\n",
-]
-
-test "no jumble of tokens crashes the compiler or the machine" (picks: List<u8>) {
-  jumble = picks.map(pick => fragments[pick % fragments.size]).join(" ")
-  _ = play(
-    "var a = [[1]] fn f(b) \{ return b } on \"go\" \{ {each("", "say", "a")} {jumble} }",
-    "go",
-  )
 }

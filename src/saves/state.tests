@@ -1,8 +1,8 @@
 import bytes
 import /src/heap/heap { Settings }
+import /src/play/authors { write_game }
 import /src/play/dice { Dice }
 import /src/play/fixtures { Game }
-import /src/play/generated { write_game }
 import ./checked { check }
 import ./decoded { state_bytes, state_of }
 
