@@ -1,5 +1,4 @@
 import random
-import runtime
 import /src/heap/heap { Settings }
 import ./authors { write_game }
 import ./fixtures { Game, never_collecting, play, play_with }
@@ -52,19 +51,6 @@ test "an article at the start of a phrase is never taken for a name" {
     `on reach { return [{ name: "button B" }, { name: "button A" }] } on "press <it>" { say it }`
   expect play(story, "press a\npress button a\npress a button")
     == "I don't understand that.\nbutton A\nbutton B"
-}
-
-test "a thing answers to its new name from the next command on" {
-  story = `
-    thing it { name: "frog" }
-    var all = [it]
-    on reach { return all }
-    on "kiss <x>" { x.name = "prince" say "kissed" pass }
-    on "curse <x>" { x["wo" + "rds"] = "toad toad" say "cursed" }
-    on "kiss|see <x>" { say x }
-    `
-  expect play(story, "kiss frog\nsee frog\ncurse prince\nsee toad prince\nsee toad toad")
-    == "kissed\nprince\nI don't understand that.\ncursed\nprince\nI don't understand that."
 }
 
 test "`on reach` runs once a slot needs it, even in a pattern that can't fit" {
@@ -152,49 +138,6 @@ test "nor does undoing a move that renamed nothing" {
   for line in ["take tin", "/undo"] { game.play(line) }
   expect game.machine.renamings == renamings
     and game.parser.reach.things(game.machine.heap).size == 2
-}
-
-// None of these changes which things are in reach, or what they're called.
-table Errand       | command: Str | statements: Str {
-  make_short       | "short"      | `var it = { name: "rat", words: "vermin" }`
-  make_long        | "long"       | `var it = { name: "rat", FIELDS }`
-  name_new         | "new"        | `var it = {} it.name = "rat" it.words = "vermin"`
-  rename           | "rename"     | `rat.name = "rat {random(9)}"`
-  reword           | "reword"     | `rat["wo" + "rds"] = "vermin {random(9)}"`
-  unname           | "unname"     | `rat.name = nothing`
-  rename_and_pass  | "fumble"     | `rat.name = "mouse {random(9)}" pass`
-  rename_and_touch | "touch"      | `rat.name = "vole {random(9)}" stones[7].wear = random(9)`
-  drop_shapes      | "brand"      | `rat["odd key"] = 1 stones[7]["odd key"] = random(9)`
-  undo             | "/undo"      | ""
-}
-
-fn steps_of<E>(work: fn() fails E) -> Int {
-  before = runtime.read(:test_steps) else panic("this is a test")
-  work()
-  (runtime.read(:test_steps) else panic("this is a test")) - before
-}
-
-test "nothing that's done to things out of reach makes a command slower" (errands: List<Errand>) {
-  fields = List.filled_by(70, n => "f{n}: 0").join(", ")
-  source = `
-    thing rat { name: "rat" }
-    var stones = []
-    on start { for n in 1 to 1000 { push(stones, { name: "stone {n}" }) } push(stones, rat) }
-    on reach { return stones }
-    on "rub <it>" { pass }
-    on "shoo" { pop(stones) pass }
-    `
-    + Errand.all.map(errand => " on \"{errand.command}\" \{ {errand.statements} }").join("")
-  var game = Game.start(source.replace("FIELDS", fields), Settings {})
-
-  // The rat has been in reach, and the errands come before any move that could bring it back.
-  for line in ["rub rat", "shoo", "rub 7"] { game.play(line) }
-  usual = steps_of(() => game.play("rub 7"))
-  for errand in errands {
-    game.play(errand.command)
-    game.machine.output.clear()  // To grow that buffer would take steps.
-    expect steps_of(() => game.play("rub 7")) <= usual + 100
-  }
 }
 
 // In each, the story lets go of `cargo`, which is far larger than the heap began.

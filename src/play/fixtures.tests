@@ -108,3 +108,10 @@ pub fn play(source: Str, commands: Str = "") -> Text {
 pub fn run(statements: Str) -> Text { play("on start \{ {statements} }") }
 
 pub fn evaluate(expression: Str) -> Text { run("say {expression}") }
+
+// Commands and answers are separated by `;`, and `?` stands for the answer to one that's refused.
+pub fn play_briefly(source: Str, commands: Str) -> Text {
+  play(source, commands.replace(";", "\n"))
+    .replace("I don't understand that.", "?")
+    .replace("\n", ";")
+}

@@ -1,7 +1,6 @@
-import random
 import /src/heap/heap { Settings }
 import /src/saves/decoded { state_bytes }
-import ./fixtures { Game, play, play_with }
+import ./fixtures { Game, play, play_briefly }
 
 const shed = `
   thing shed { name: "shed", things: [rake, lamp] }
@@ -19,13 +18,6 @@ const shed = `
   on "look" { say "{turns}: {shed.things} {carried}" }
   on "quit" { quit }
   `
-
-// Commands and answers are separated by `;`, and `?` stands for the answer to one that's refused.
-fn play_briefly(source: Str, commands: Str) -> Text {
-  play(source, commands.replace(";", "\n"))
-    .replace("I don't understand that.", "?")
-    .replace("\n", ";")
-}
 
 fn in_shed(commands: Str) -> Text { play_briefly(shed, commands) }
 
@@ -69,70 +61,6 @@ test "what such commands made, and then changed, goes with that move too" {
       + "Undone: go;1 1 true;?;There's nothing to undo."
 }
 
-test "a thing answers to its present name, wherever it was when it got it" {
-  kennel = `
-    thing cat { name: "cat" }
-    var dog = { name: "dog", a: 0, b: 0, c: 0, d: 0, e: 0, f: 0, g: 0, h: 0,
-                i: 0, j: 0, k: 0, l: 0, m: 0, n: 0, o: 0, p: 0 }
-    var near = [cat]
-    on reach { return near }
-    on "pet <it>" { say it }
-    on "call" { push(near, dog) }
-    on "shoo" { pop(near) }
-    on "dub [name]" { dog.name = name }
-    on "hint [word]" { dog.words = word pass }
-    `
-  commands = "pet dog;dub rex;call;pet dog;pet rex;dub fido;pet rex;/undo;pet fido;pet rex;"
-    + "hint hound;pet hound;shoo;dub spot;call;pet rex;pet spot hound;"
-    + "/save a;dub max;pet max;/restore a;pet max;pet spot"
-  expect play_briefly(kennel, commands)
-    == "?;?;rex;?;Undone: dub fido;?;rex;?;rex;?;spot;Saved.;max;Restored.;?;spot"
-}
-
-test "undoing a renaming counts, even if the thing only came in reach afterward" {
-  story = `
-    thing dog { name: "rex" }
-    var near = []
-    on reach { return near }
-    on "pet <it>" { say it }
-    on "call" { near = [dog] }
-    on "dub [name]" { dog.name = name }
-    `
-    + each("", `on start { dog["odd key"] = 1 }`)
-  expect play_briefly(story, "dub max;call;pet rex;/undo;/undo;call;pet max;pet rex")
-    == "?;Undone: call;Undone: dub max;?;rex"
-}
-
-test "names stay right in any run of renamings, comings and goings, undos and restores" (
-  seed: u32,
-) {
-  set_time_limit(120s)
-  kennel = `
-    thing cat { name: "cat" }
-    var dog = { name: "rex" }
-    var near = [cat]
-    on reach { return near }
-    on "pet <it>" { say it }
-    on "see <it>" { say it pass }
-    on "call" { near = [cat, dog] }
-    on "shoo" { near = [cat] }
-    on "hide" { near = [] }
-    on "dub [name]" { dog.name = name }
-    on "hint [word]" { dog["words"] = word pass }
-    on "strip" { dog.name = nothing dog.words = nothing }
-    on "train" { dog.a = 1 dog.b = 2 dog.c = 3 }
-    on "brand" { for n in 1 to 9 { dog["trick {n}"] = n } }
-    on "swap" { dog = { name: "max" } }
-    `
-  lines =
-    "call;call;shoo;hide;strip;train;brand;swap;/undo;/undo;/undo;/undo;/save a;/restore a".split(
-      ';'
-    ).map(line => Text(line))
-      + ["pet", "see", "see", "dub", "hint"].flat_map(verb => ["{verb} rex", "{verb} max"])
-  var rng = random.new(seed)
-  _ = play(kennel, List.filled_by(150, _ => lines[rng.below(lines.size)]).join("\n"))
-}
-
 test "the last 100 moves are remembered" {
   story = `var n = 0 on "up" { n += 1 } on "look" { say n }`
   commands = "up;".repeat(103) + "what;" + "/undo;".repeat(101) + "look;/undo;/undo"
@@ -158,40 +86,6 @@ test "changes to a long list, and to a thing with many fields, are undone" {
     .lines()
     .map(line => Text(line))
   expect lines[0] != lines[1] and lines[3] == lines[1] and lines[7] == lines[0]
-}
-
-const farm = `
-  var pen = [cow]
-  thing ant { name: "ant" }
-  thing cow { name: "cow" }
-  on "buy [name]" { pen = [{ name: name }] + pen }
-  on "sell" { pen = [] }
-  on "brand" { for it in pen { for n in 1 to 9 { it.mark = n it["mark {n}"] = n } } }
-  on "look" { say every("name") }
-  `
-
-fn on_farm(commands: Str) -> Text { play_briefly(farm, "buy hen;buy pig;{commands};look") }
-
-test on_farm {
-  "sell"                               => "[ant, cow]"
-  "/undo"                              => "Undone: buy pig;[ant, cow, hen]"
-  "sell;buy fox;/undo;/undo;buy ewe"   => "Undone: buy fox;Undone: sell;[ant, cow, hen, pig, ewe]"
-  "brand;look;/undo;/undo"             => "[ant, cow, hen, pig];Undone: look;Undone: brand;[ant, cow, hen, pig]"
-  "/save a;buy fox;/restore a;buy ewe" => "Saved.;Restored.;[ant, cow, hen, pig, ewe]"
-  "brand;/save a;/restore a"           => "Saved.;Restored.;[ant, cow, hen, pig]"
-}
-
-test "a thing is in the game for as long as the story keeps it" {
-  larder = `
-    thing apple { name: "apple", is_food: true }
-    thing pear { name: "pear", is_food: true }
-    var bag = [pear]
-    on "eat" { apple = nothing pear = nothing say every("is_food") }
-    on "spill" { bag = [] say every("is_food") }
-    on "look" { say every("is_food") }
-    `
-  expect play_briefly(larder, "eat;spill;/undo;/undo;look")
-    == "[pear];[];Undone: spill;Undone: eat;[apple, pear]"
 }
 
 const steady_world = `
@@ -244,18 +138,4 @@ type Round = List<Routine> where 1 <= it.size <= 4
 test "so does any mix of them, in a steady world" (round: Round, has_undos: Bool) {
   set_time_limit(120s)
   expect_level_memory(round, has_undos)
-}
-
-test "a dropped thing has its old name after an undo, however long the chain that led from it" {
-  story = `
-    var last = { name: "rex" }
-    on reach { return [last] }
-    on "pet <it>" { say it pass }
-    on "dub [name]" { last.name = name }
-    on "walk" { last.next = {} last = last.next for n in 1 to 9 { last["step {n}"] = n } pass }
-    `
-  commands = "dub max\npet max\n{"walk\n".repeat(60)}/undo\npet max\npet rex"
-  printed = play_with(Settings { nursery_size: 256, old_size: 16_384 }, story, commands)
-  expect printed.replace("I don't understand that.", "?").ends_with("Undone: dub max\n?\nrex\n?")
-  _ = play(story, commands)
 }
