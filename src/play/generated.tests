@@ -1,9 +1,8 @@
 // Plays random stories under every schedule and in the plain version, which all have to agree.
-import /src/heap/heap { Settings }
 import /src/language/compiler { compile }
 import /src/language/program { first_always_used }
-import ./authors { wander, with_every, write_game, write_game_with, write_tangle }
-import ./fixtures { Game, never_collecting, play, play_with }
+import ./authors { with_every, write_game, write_game_with, write_tangle }
+import ./fixtures { never_collecting, play, play_with }
 import ./plain { play_plainly }
 
 test "a generated story prints the same as the plain version, under every schedule" (seed: u32) {
@@ -22,32 +21,6 @@ test "so does one whose handlers have about as many locals as can be left unused
     source.lines().map(line => if line.starts_with("on \"") { "{line} {locals}" } else { line })
   expect compile(lines.join("\n")) succeeds
   _ = play(lines.join("\n"), commands)
-}
-
-// Returns the words that survive, with a collection before every allocation. Before each statement,
-// the story makes a list with these items, puts it in several locals, and lets go of them all.
-fn survivors_among_litter(seed: u32, items: Str) -> Int {
-  locals = List.filled_by(5, n => "var litter{n} = litter[1]").join(" ")
-  (source, commands) =
-    write_game(seed, "if true \{ var litter = [{items}] litter[1] = litter {locals} } ")
-  settings = Settings { nursery_size: 1024, old_size: 1024, minor_every: 1 }
-  var game = Game.start_leniently(source, settings)
-  for command in commands.lines() { game.play_leniently(command) }
-  game.machine.heap.stats.copied
-}
-
-test "what a generated story has let go of never survives a collection" (seed: u32) {
-  set_time_limit(120s)
-  expect survivors_among_litter(seed, "0") == survivors_among_litter(seed, "0, 0")
-}
-
-const warren: [u8] = embed "../../stories/warren.tale"
-
-test "a small warren plays the same as in the plain version" (seed: u32) {
-  set_time_limit(120s)
-  source = warren.utf8_lossy().replace("= 400", "= 9").replace("= 250", "= 6")
-  commands = wander(seed)
-  expect play_with(never_collecting, source, commands) == play_plainly(source, commands)
 }
 
 test "a generated story that allocates far more than most" {

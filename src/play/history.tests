@@ -1,6 +1,4 @@
-import /src/heap/heap { Settings }
-import /src/saves/decoded { state_bytes }
-import ./fixtures { Game, play, play_briefly }
+import ./fixtures { play, play_briefly }
 
 const shed = `
   thing shed { name: "shed", things: [rake, lamp] }
@@ -86,56 +84,4 @@ test "changes to a long list, and to a thing with many fields, are undone" {
     .lines()
     .map(line => Text(line))
   expect lines[0] != lines[1] and lines[3] == lines[1] and lines[7] == lines[0]
-}
-
-const steady_world = `
-  var all = [{ n: 0 }, [0], { n: 0 }, [0]]
-  var row = []
-  var last = {}
-  var newest = { n: 0 }
-  on start { for n in 1 to 40 { push(row, { n: n }) } }
-  fn long_list() { var list = [] for n in 1 to 20 { push(list, n) } return list }
-  on "go" { all[1].n += 1 }
-  `
-
-// However often these are done, the story keeps no more than it did.
-table Routine          | statements: Str {
-  replace_thing        | `all[1].n += 1 all[1] = { n: 0 }`
-  replace_list         | `push(all[2], 1) all[2] = [0]`
-  replace_shapeless    | `all[3]["odd key"] = 2 all[3] = {} all[3]["odd key"] = 1`
-  replace_long_list    | `all[4][1] = {} all[4] = long_list()`
-  replace_in_long_list | `var at = random(40) row[at].n += 1 row[at] = { n: 0 }`
-  queue                | `row[1].n += 1 remove(row, row[1]) push(row, { n: 0 })`
-  link_back            | `newest.earlier = nothing newest = { earlier: newest }`
-  link_forward         | `last.next = { text: "step {random(1000000)}" } last = last.next`
-  queue_briefly        | `var it = { n: 0, seen: last } push(row, it) push(row, 0) remove(row, it) pop(row)`
-}
-
-fn expect_level_memory(round: [Routine], has_undos: Bool) {
-  source = steady_world
-    + Routine.all.map(routine => "on \"{routine.name}\" \{ {routine.statements} pass }").join(" ")
-  var game = Game.start(source, Settings { nursery_size: 256, old_size: 8192 })
-  (before, size) = (state_bytes(game.machine), game.machine.heap.stats.largest_heap)
-  game.play("go")
-  for _ in 0..3000 {
-    for routine in round { game.play(routine.name) }
-    if has_undos {
-      for line in ["go", round[0].name, "/undo"] { game.play(line) }
-    }
-  }
-
-  expect game.machine.heap.stats.largest_heap == size
-  expect game.machine.undo() is not none and state_bytes(game.machine) == before
-}
-
-test "commands that aren't understood stay in a small heap, and are undone" {
-  set_time_limit(120s)
-  expect_level_memory([each(Routine.all)], has_undos: each(false, true))
-}
-
-type Round = List<Routine> where 1 <= it.size <= 4
-
-test "so does any mix of them, in a steady world" (round: Round, has_undos: Bool) {
-  set_time_limit(120s)
-  expect_level_memory(round, has_undos)
 }

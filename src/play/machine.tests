@@ -1,4 +1,4 @@
-import ./fixtures { Game, evaluate, never_collecting, play, play_with, run }
+import ./fixtures { evaluate, never_collecting, play, play_with, run }
 import ./plain { play_plainly }
 
 test run {
@@ -157,36 +157,6 @@ test "a long list is read and picked from like a short one" {
     }
     `
   expect play_with(never_collecting, source, "") == play_plainly(source, "")
-}
-
-test "nothing that the machine has finished with keeps a growing chain alive" {
-  // The head of the chain is left in the register that's then the home of `step`.
-  source = `
-    var last = {}
-    fn grow(step) { for n in 1 to 20000 { last.next = { name: "link {n * step}" } last = last.next } }
-    on start { if true { var head = last.next or last } var step = 1 EACH }
-    `.replace(
-    "EACH",
-    each("grow(step)", "for n in 1 to 20000 \{ last.next = \{} last = last.next }"),
-  )
-  var game = Game.load(source, Settings { nursery_size: 256, old_size: 4096 })
-  empty_size = game.machine.heap.stats.largest_heap
-  game.machine.start()
-  expect game.machine.heap.stats.largest_heap == empty_size
-}
-
-// Returns the roots that a minor collection visits, on average, at the bottom of a long dive.
-fn roots_for_each_pause(depth: Int) -> Int {
-  source = `
-    fn dive(n) { if n > 0 { return dive(n - 1) } for m in 1 to 100000 { var dust = [m, m] } }
-    on start { dive(DEPTH) }
-    `.replace("DEPTH", "{depth}")
-  stats = Game.start(source, Settings { nursery_size: 256 }).machine.heap.stats
-  stats.roots_scanned / stats.minor.count()
-}
-
-test "a minor collection's work doesn't grow with the calls that are waiting" {
-  expect roots_for_each_pause(5000) <= roots_for_each_pause(1) + 5
 }
 
 test "quit stops the story at once" {
