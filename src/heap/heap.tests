@@ -428,7 +428,7 @@ test "with nothing young and nothing changed, a minor collection has no work" (s
 
 type ShortInterval = Int where 1 <= it <= 9
 
-test "forced and checked collections change nothing either" (
+test "the heap agrees with one that never collects, under forced and checked collections" (
   minor_every: ShortInterval?,
   major_every: ShortInterval?,
   seed: u32,

@@ -7,7 +7,7 @@ test "a percentile is the pause at that place in sorted order" (lengths: List<u8
   expect pauses.percentile(percent) == sorted.get(place - 1).map(length => Int(length) * 1us)
 }
 
-test "the report" {
+test "the report gives every count and pause" {
   var stats = Stats { objects: 5000, allocated: 12_800, copied: 256, promoted: 1, cards_scanned: 7 }
   for length in [30us, 10us, 1200us] { stats.minor.add(length) }
   stats.largest_heap = 1280

@@ -16,7 +16,7 @@ test "a token knows its line, and whether it's the first there" {
   expect places == [(1, true), (1, false), (3, true), (4, false), (5, true), (5, false)]
 }
 
-test "mistakes" {
+test "an unclosed text, a stray character and a bad escape are reported" {
   expect tokenize("\n\"a\nb") fails Mistake { line: 2, message: "this text has no closing quote" }
   expect tokenize("é") fails Mistake { line: 1, message: "`é` means nothing outside a text" }
   expect tokenize(each(`"\q"`, `"\`)) fails Mistake { line: 1, .. }

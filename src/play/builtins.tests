@@ -16,7 +16,7 @@ test evaluate {
   `push([])`                            => "line 1: `push` takes 2 values, but got 1"
 }
 
-test "the functions that change lists, and list fields" {
+test "push, pop and remove change a list, and fields lists a thing's" {
   expect run(
     `var a = [] for n in 1 to 5 { push(a, "t{n % 2}") } say [remove(a, "t0"), remove(a, 9)] say a`
   ) == "[true, false]\n[t1, t1, t0, t1]"

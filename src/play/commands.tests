@@ -33,7 +33,7 @@ test in_pantry {
   "quit\nturns"                                         => ""
 }
 
-test "what's within reach" {
+test "only a list of things is in reach, and a handler can't disturb it" {
   expect play(`on "x <it>" {}`, "x y") == "I don't understand that."
   expect play("on reach \{ return {each("1", "[1]")} } on \"<it>\" \{}", "x")
     == "line 1: `on reach` has to return a list of things"
@@ -65,7 +65,7 @@ test "a long command isn't split every which way" {
     == "I don't understand that."
 }
 
-test "nor is one whose words can name things in many ways" {
+test "a command whose words can name things in many ways is quick to refuse" {
   slots = List.filled_by(40, n => "<s{n}>").join(" ")
   story = `on reach { return [{ name: "red tin" }] }` + " on \"{slots} end\" \{}"
   expect play_with(never_collecting, story, "red tin ".repeat(40)) == "I don't understand that."
@@ -102,7 +102,7 @@ test "minor collections cost the parser nothing that it has worked out" (seed: u
   expect indexes_after_turns(seed, busy) == indexes_after_turns(seed, never_collecting)
 }
 
-test "nor does undoing a move that renamed nothing" {
+test "undoing a move that renamed nothing keeps the parser's index" {
   var game = Game.start(pantry, Settings {})
   renamings = game.machine.renamings
   for line in ["take tin", "/undo"] { game.play(line) }

@@ -85,7 +85,7 @@ test "every gives an ordinary new list" {
     """
 }
 
-test "a name that isn't a text is a mistake" {
+test "calling every with a name that isn't a text is a mistake" {
   story = `
     thing key { name: "key" }
     on "bad" { say "before" say every(3) say "after" }

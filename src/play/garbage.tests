@@ -133,7 +133,10 @@ test "commands that aren't understood stay in a small heap, and are undone" {
 
 type Round = List<Routine> where 1 <= it.size <= 4
 
-test "so does any mix of them, in a steady world" (round: Round, has_undos: Bool) {
+test "any mix of commands that aren't understood stays in a small heap, and is undone" (
+  round: Round,
+  has_undos: Bool,
+) {
   set_time_limit(120s)
   expect_level_memory(round, has_undos)
 }

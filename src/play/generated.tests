@@ -13,7 +13,7 @@ test "a generated story prints the same as the plain version, under every schedu
   _ = play(source, commands)
 }
 
-test "so does one whose handlers have about as many locals as can be left unused" (seed: u32) {
+test "a generated story with about 64 locals prints the same as the plain version" (seed: u32) {
   set_time_limit(120s)
   (source, commands) = write_game(seed)
   locals = List.filled_by(first_always_used - seed % 8, n => "var spare{n} = {n}").join(" ")
@@ -23,7 +23,7 @@ test "so does one whose handlers have about as many locals as can be left unused
   _ = play(lines.join("\n"), commands)
 }
 
-test "a generated story that allocates far more than most" {
+test "a generated story that allocates far more than most prints the same as the plain version" {
   set_time_limit(120s)
   (source, commands) = write_game(3_639_818_849)
   expect play_with(never_collecting, source, commands) == play_plainly(source, commands)
@@ -35,7 +35,7 @@ test "a generated story with undos prints the same as the plain version" (seed: 
   _ = play(source, commands)
 }
 
-test "so does one with saves and restores too" (seed: u32) {
+test "a generated story with saves and restores prints the same as the plain version" (seed: u32) {
   set_time_limit(120s)
   (source, commands) =
     write_game_with(seed, ["/undo", "/save a", "/save b", "/restore a", "/restore b"])

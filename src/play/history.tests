@@ -44,7 +44,7 @@ test "a mistake is a move, and what isn't understood goes with the move before i
       + "2 0 [b, c, d, a] 9;Undone: look;Undone: spend;Undone: shuffle;1 5 [a, b, c] 1"
 }
 
-test "what such commands made, and then changed, goes with that move too" {
+test "what commands that aren't understood make and then change goes with the move before them" {
   story = `
     var all = [{ n: 1 }]
     var first = all[1]

@@ -78,7 +78,7 @@ test "a value is read before a later call changes it" {
     == "[1, 2, 2, 0, 5, 5]"
 }
 
-test "lists" {
+test "lists are indexed, joined and shown, and their misuse is reported" {
   expect run(`var a = [1, "b{2}", [], {}] a[1] += 4 a[3] = a say a + [a[3][2]]`)
     == "[5, b2, a list, a thing, b2]"
   expect run(`for item in ["a", "b"] + ["c"] { if item != "b" { say item } }`) == "a\nc"
@@ -89,7 +89,7 @@ test "lists" {
   expect run(`for a in "b" {}`) == "line 1: `for` needs a list, but got a text"
 }
 
-test "things" {
+test "a thing's fields are set and read by name or by text, and their misuse is reported" {
   expect run(`var a = { name: "box", n: 1, n: 2 } a.n += 1 a.to = a say "{a.to} {a.n} {a.lid}"`)
     == "box 3 nothing"
   expect run(`var a = {} a["d" + "oor"] = 1 a["k{1}"] = 2 a["k{1}"] += a.door say a["k" + "1"]`)
@@ -163,7 +163,7 @@ test "quit stops the story at once" {
   expect play(`fn end() { say 1 quit } on start { end() say 2 }`) == "1"
 }
 
-test "mistakes in handlers" {
+test "a badly declared handler is reported" {
   expect play(`on finish {}`)
     == "line 1: expected `start`, `turn`, `reach` or a pattern, but found `finish`"
   expect play(`on "" {}`) == "line 1: a pattern needs at least one word"

@@ -37,7 +37,7 @@ test "a thing answers to its present name, wherever it was when it got it" {
     == "?;?;rex;?;Undone: dub fido;?;rex;?;rex;?;spot;Saved.;max;Restored.;?;spot"
 }
 
-test "undoing a renaming counts, even if the thing only came in reach afterward" {
+test "an undo gives back a thing's old name, even if the thing only came in reach afterward" {
   story = `
     thing dog { name: "rex" }
     var near = []

@@ -66,7 +66,7 @@ test "no byte of a forged save can crash the game" {
   }
 }
 
-test "nor can several" (edits: List<(u16, u8?)>) {
+test "no few edits of a forged save can crash the game" (edits: List<(u16, u8?)>) {
   var forged = state_bytes(started())
   for (place, edited) in edits.first_items(5) {
     at = place % forged.size
@@ -97,7 +97,7 @@ test "dice that would only ever draw 0, and so never finish a roll, are refused"
     == (last != 0)
 }
 
-test "so are dice that are too far on for an undo to put them back" {
+test "forged dice that are too far on for an undo to put them back are refused" {
   dice = ForgedDice { origin: (1, 2, 3, 4), used: each(128, 255) }
   expect not survives_forgery(bytes.encode(Forgery { dice, globals: [:nothing, :nothing] }))
 }
@@ -159,7 +159,10 @@ test "a save takes no more memory than it asks for" (count: Count) {
   expect taken <= asked + unasked
 }
 
-test "nor does a restore, whatever game it replaces" (count: Count, replaced: Count) {
+test "a restore takes no more memory than it asks for, whatever game it replaces" (
+  count: Count,
+  replaced: Count,
+) {
   set_time_limit(120s)
   world = each(World.all)
   saved = save(grown(world, count), _ => {})

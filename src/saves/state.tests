@@ -56,7 +56,7 @@ test "undoing or restoring gives back just the same state" (seed: u32) {
   }
 }
 
-test "states that no game could reach" {
+test "a state that no game could reach is refused" {
   state = State { dice: Dice.new(1).position(), texts: ["a"] }
   stray = each(Item.text(1), :object(1))
   object = each(
