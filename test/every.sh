@@ -1,6 +1,7 @@
 #!/bin/sh
 # In a world of a million small things, a call of `every` takes under a second.
 set -eu
+. "$(dirname "$0")/helpers.sh"
 
 # The things are shuffled and then chained, so they're met in no useful order, one at a time.
 cat > story <<'STORY'
@@ -19,11 +20,9 @@ on "count" { say size(every("fuel")) }
 on "check" { var n = 0 for it in every("fuel") { if it.fuel == n + 1 { n += 1 } } say n }
 STORY
 
-answers() { timeout 100 "$PROGRAM" story | grep '^[^>]' | uniq | tr '\n' ' '; }
-
 started=$(date +%s)
-[ "$(yes count | head -n 15 | answers)" = "1000000 " ]
+[ "$(answers story $(yes count | head -n 15))" = "$(yes 1000000 | head -n 15 | tr '\n' ' ')" ]
 seconds=$(($(date +%s) - started))
 [ "$seconds" -le 15 ] || { echo "15 calls took $seconds s"; exit 1; }
 
-[ "$(printf 'check\n/save a\n/restore a\ncheck\n' | answers)" = "1000000 Saved. Restored. 1000000 " ]
+[ "$(answers story check "/save a" "/restore a" check)" = "1000000 Saved. Restored. 1000000 " ]

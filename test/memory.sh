@@ -1,14 +1,10 @@
 #!/bin/sh
 # A save or a restore that's short of memory says so, and the game goes on.
 set -eu
+. "$(dirname "$0")/helpers.sh"
 
-# Plays a story under a limit in KiB, and prints its answers, or else how it ended.
-answers() {
-  limit=$1 story=$2
-  shift 2
-  (ulimit -d "$limit"; printf '%s\n' "$@" | "$PROGRAM" "$story" 2>&1 || echo "exit $?") |
-    grep '^[^>]' | tr '\n' ' '
-}
+# Like `answers`, under a limit in KiB, and with any message on standard error among them.
+answers_under() { (ulimit -d "$1"; shift; play_commands "$@" 2>&1) | without_echoes; }
 
 wrong() { echo "under a limit of $1, the answers were: $2"; exit 1; }
 
@@ -20,33 +16,33 @@ STORY
 echo 'on "look" { say 1 }' > other
 
 # What the runtime sets aside for itself depends on the machine.
-if [ "$(answers 300000 story build look)" != "1000000 " ]; then
+if [ "$(answers_under 300000 story build look)" != "1000000 " ]; then
   echo "the game itself doesn't fit under the limit here" > "$SKIP_FILE"
   exit 0
 fi
 
-got=$(answers 300000 story build "/save a" look)
+got=$(answers_under 300000 story build "/save a" look)
 case $got in
   "Saved. 1000000 " | "The game couldn't be saved. 1000000 ") ;;
   *) wrong 300000 "$got" ;;
 esac
 
-[ "$(answers 1000000 story build "/save a")" = "Saved. " ]
-got=$(answers 300000 story "/restore a" look)
+[ "$(answers_under 1000000 story build "/save a")" = "Saved. " ]
+got=$(answers_under 300000 story "/restore a" look)
 case $got in
   "Restored. 1000000 " | "That save can't be read. 0 ") ;;
   *) wrong 300000 "$got" ;;
 esac
 
-got=$(answers 300000 other "/restore a" look)
+got=$(answers_under 300000 other "/restore a" look)
 [ "$got" = "That save is from another story. 1 " ] || wrong 300000 "$got"
 
 # The runtime rounds a block of this file's size up, by more than a tenth.
 echo 'var all = [] on "build" { for n in 1 to 2000000 { push(all, []) } } on "look" { say 1 }' > story
-[ "$(answers unlimited story build "/save a")" = "Saved. " ]
+[ "$(answers_under unlimited story build "/save a")" = "Saved. " ]
 for limit in $(seq 85000 1000 115000); do
-  [ "$(answers "$limit" story look)" = "1 " ] || continue
-  got=$(answers "$limit" story "/restore a" "/save b" "/restore a" look)
+  [ "$(answers_under "$limit" story look)" = "1 " ] || continue
+  got=$(answers_under "$limit" story "/restore a" "/save b" "/restore a" look)
   case $got in
     *"That save can't be read. 1 ") ;;
     *) wrong "$limit" "$got" ;;
@@ -63,11 +59,11 @@ on "build" { $1 mark += 1 }
 on "mark" { mark += 10 }
 on "look" { say mark }
 STORY
-  [ "$(answers unlimited story build "/save whole" mark "/save earlier")" = "Saved. Saved. " ]
+  [ "$(answers_under unlimited story build "/save whole" mark "/save earlier")" = "Saved. Saved. " ]
   for limit in $(seq 80000 7000 400000); do
-    [ "$(answers "$limit" story build mark look)" = "11 " ] || continue
+    [ "$(answers_under "$limit" story build mark look)" = "11 " ] || continue
     cp earlier.sav a.sav
-    saved=$(answers "$limit" story build "/save a" mark look)
+    saved=$(answers_under "$limit" story build "/save a" mark look)
     case $saved in
       "Saved. 11 ") cmp a.sav whole.sav ;;
       "The game couldn't be saved. 11 ") cmp a.sav earlier.sav ;;
@@ -76,7 +72,7 @@ STORY
 
     restored=""
     for first in look build; do
-      got=$(answers "$limit" story $first mark "/restore whole" /undo look)
+      got=$(answers_under "$limit" story $first mark "/restore whole" /undo look)
       case ${got#0 } in
         "Restored. There's nothing to undo. 1 ") restored="$restored$first" ;;
         "That save can't be read. Undone: mark "[01]" ") ;;

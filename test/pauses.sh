@@ -1,6 +1,7 @@
 #!/bin/sh
 # A minor pause stays short in a world of a million things, all of them within reach.
 set -eu
+. "$(dirname "$0")/helpers.sh"
 
 cat > story <<'STORY'
 var stones = []
@@ -12,8 +13,7 @@ yes "rub stone" | head -n 20 | "$PROGRAM" story --stats > /dev/null 2> stats
 cat stats
 
 # The usual figure is under 1 us. Just to read a word for each thing takes several hundred.
-median=$(sed -n 's/,//g; s/.*median \([0-9]*\) us.*/\1/p' stats | head -n 1)
-[ "$median" -le 50 ] || { echo "the median minor pause was $median us"; exit 1; }
+expect_median_pause stats 50
 
 # Nor does the next command pay for the collection, which the report wouldn't show. This usually
 # takes under 1 s. To index the things again after each collection takes about a minute.

@@ -1,6 +1,7 @@
 #!/bin/sh
 # Saves and restores a million things in one chain, and meets files that a fake disk doesn't have.
 set -eu
+. "$(dirname "$0")/helpers.sh"
 
 cat > story <<'STORY'
 var head = nothing
@@ -9,11 +10,9 @@ on "drop" { head = nothing }
 on "sum" { var sum = 0 var link = head while link { sum += link.n link = link.next } say "{head} {sum}" }
 STORY
 
-answers() { printf '%s\n' "$@" | timeout 30 "$PROGRAM" story | grep '^[^>]' | tr '\n' ' '; }
-
 # Each of these takes about a second.
-[ "$(answers "/save empty" forge "/save chain" drop "/save dropped")" = "Saved. Saved. Saved. " ]
-[ "$(answers "/restore chain" sum)" = "Restored. link 1000000 500000500000 " ]
+[ "$(answers story "/save empty" forge "/save chain" drop "/save dropped")" = "Saved. Saved. Saved. " ]
+[ "$(answers story "/restore chain" sum)" = "Restored. link 1000000 500000500000 " ]
 
 # A save has no garbage and no remembered moves.
 cmp empty.sav dropped.sav
@@ -23,8 +22,8 @@ ln -s /dev/zero endless.sav
 cp empty.sav huge.sav
 truncate -s 100G huge.sav
 for name in pipe endless huge; do
-  [ "$(answers "/restore $name")" = "That save can't be read. " ]
+  [ "$(answers story "/restore $name")" = "That save can't be read. " ]
 done
 
-[ "$(answers "/save pipe")" = "The game couldn't be saved. " ]
+[ "$(answers story "/save pipe")" = "The game couldn't be saved. " ]
 rm pipe.sav endless.sav huge.sav

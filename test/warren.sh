@@ -1,6 +1,7 @@
 #!/bin/sh
 # Plays 100,000 turns in a generated world of 300,000 things, under several collection schedules.
 set -eu
+. "$(dirname "$0")/helpers.sh"
 
 stories=$(dirname "$0")/../stories
 sh "$stories/wander.sh" 100000 > moves
@@ -19,9 +20,8 @@ cat stats
 [ "$(cksum < expected)" = "385604553 10503425" ]
 
 # These bounds leave room for a slow, busy machine: the usual figures are 0.2 s and 150 us.
-median=$(sed -n 's/,//g; s/.*median \([0-9]*\) us.*/\1/p' stats | head -n 1)
 [ "$seconds" -le 30 ] || { echo "it took $seconds s"; exit 1; }
-[ "$median" -le 5000 ] || { echo "the median minor pause was $median us"; exit 1; }
+expect_median_pause stats 5000
 
 # This nursery holds all that the game ever allocates.
 play --nursery 262144 | cmp - expected
