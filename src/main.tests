@@ -19,6 +19,7 @@ fn with_tool(scene: fn()) {
     ("shed", shed),
     ("moves", "take rake\r\nsing\nquit\ntake rake\n"),
     ("unfinished", "on start \{\nsay"),
+    ("broken", "on start \{ say \"Hello.\" }\non \"look\" \{ say lamp }\n"),
     ("stillborn", `on start { say 1 say 1 / 0 } on "a" { say 2 }`),
   ]
 
@@ -61,6 +62,9 @@ test "a story that can't be read, compiled or started isn't played" with scenari
       exit_code: 1,
       stderr: "unfinished:2: expected a value, but found the end of the story\n",
     }
+
+    expect run_command("broken", input: "look")
+      == CommandResult { exit_code: 1, stderr: "broken:2: there's no variable called `lamp`\n" }
 
     expect run_command("stillborn", input: "a") == CommandResult {
       exit_code: 1,

@@ -8,6 +8,8 @@ test evaluate {
   `join([1, { name: "owl" }], " and ")` => "1 and owl"
   `capital("élan") + capital("")`       => "Élan"
   `[number("-12"), number("1x"), number("1000000000000000000")]` => "[-12, nothing, nothing]"
+  `join(split("  two  words "), "+")`   => "two+words"
+  `[capital("élan"), size("né"), number("-12"), number("1x")]` => "[Élan, 2, -12, nothing]"
   `random(1)`                           => "1"
   `random(0)`                           => "line 1: `random` needs a number above 0, but got 0"
   `size(1)`                             => "line 1: `size` needs a list, a thing or a text, but got a number"

@@ -1,7 +1,7 @@
 import random
 import /src/heap/heap { Settings }
 import ./authors { write_game }
-import ./fixtures { Game, never_collecting, play, play_with }
+import ./fixtures { Game, never_collecting, play, play_briefly, play_with }
 import ./reach { Link }
 
 const pantry = `
@@ -16,8 +16,9 @@ const pantry = `
   on "put <it> in <box>", "fill <box> with <it>" { say "{it} -> {box}" }
   on "turns" { say turns }
   on "oops" { say "before" say fails(1) }
-  on "quit" { quit }
+  on "quit" { say "Bye." quit }
   fn fails(n) { return n.name }
+  on "write [a] on [b]" { say "{a} / {b}" }
   `
 
 fn in_pantry(commands: Str) -> Text { play(pantry, commands) }
@@ -30,7 +31,14 @@ test in_pantry {
   "put tin in a jar\nfill tin with jar"                 => "Red Tin -> red jar\nred jar -> Red Tin"
   "take\n\n?\nget jar\nturns"                           => "I don't understand that.\nTook red jar.\n1"
   "oops\nget jar"                                       => "before\nline 13: `.name` needs a thing, but got a number\nTook red jar."
-  "quit\nturns"                                         => ""
+  "quit\nturns"                                         => "Bye."
+}
+
+test "a run of commands tries patterns and things in order, and counts only those that are taken" {
+  commands = "Pick the RED up!;take red;take red;take the moon;get moon;fill a box with jar red;"
+    + "put jar jar in tin;write on on on, on;?;turns;quit;turns"
+  expect play_briefly(pantry, commands)
+    == "Took Red Tin.;Took red jar.;No red.;No the moon.;?;red jar -> Red Tin;?;on / on on;6;Bye."
 }
 
 test "only a list of things is in reach, and a handler can't disturb it" {

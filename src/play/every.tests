@@ -203,3 +203,24 @@ test "a thing is in the game for as long as the story keeps it" {
   expect play_briefly(larder, "eat;spill;/undo;/undo;look")
     == "[pear];[];Undone: spill;Undone: eat;[apple, pear]"
 }
+
+test "things keep their order of age, whatever sort of literal made them" {
+  story = `
+    var all = []
+    on "make" {
+      var box = { name: "box", FIELDS, holds: { name: "gem" } }
+      var cup = { name: "cup", lid: nothing }
+      var jug = { name: "first", name: "jug" }
+      var pot = {}
+      pot["odd key"] = 1
+      pot.name = "pot"
+      all = [pot, jug, cup, box] + all
+    }
+    on "add" { push(all, { name: "urn" }) }
+    on "look" { say every("name") say [size(all[1]), size(all[2]), size(all[3]), size(all[4])] }
+    thing shelf { name: "shelf" }
+    `.replace("FIELDS", List.filled_by(16, n => "f{n + 1}: 0").join(", "))
+  (names, sizes) = ("shelf, gem, box, cup, jug, pot", "[2, 1, 1, 18]")
+  expect play_briefly(story, "make;look;/save a;add;add;/restore a;add;look;/undo;/undo;look")
+    == "[{names}];{sizes};Saved.;Restored.;[{names}, urn];{sizes};Undone: look;Undone: add;[{names}];{sizes}"
+}

@@ -109,9 +109,12 @@ pub fn run(statements: Str) -> Text { play("on start \{ {statements} }") }
 
 pub fn evaluate(expression: Str) -> Text { run("say {expression}") }
 
-// Commands and answers are separated by `;`, and `?` stands for the answer to one that's refused.
+// Separates the answers by `;`, with `?` for the answer to a command that's refused.
+pub fn briefly(printed: Str) -> Text {
+  printed.replace("I don't understand that.", "?").replace("\n", ";")
+}
+
+// The commands are separated by `;` too.
 pub fn play_briefly(source: Str, commands: Str) -> Text {
-  play(source, commands.replace(";", "\n"))
-    .replace("I don't understand that.", "?")
-    .replace("\n", ";")
+  briefly(play(source, commands.replace(";", "\n")))
 }

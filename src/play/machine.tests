@@ -98,6 +98,22 @@ test "a thing's fields are set and read by name or by text, and their misuse is 
   expect run(`say {}[1]`) == "line 1: a thing's `[]` needs a text, but got a number"
 }
 
+test "a list shows a thing by its name, and equals only itself" {
+  expect run(
+    `var l = [1, "two", [3], { name: "owl" }, {}] say l say "\{ \"{l[4]}\" {l == l} {[1] == [1]}"`
+  ) == "[1, two, a list, owl, a thing]\n\{ \"owl\" true false"
+}
+
+test "a sum that's too large ends its turn, and leaves its variable as it was" {
+  story = `
+    var big = 999999999999999999
+    on "grow" { say "before" big += 1 say "after" }
+    on "look" { say big }
+    `
+  expect play(story, "grow\nlook")
+    == "before\nline 2: the answer has more than 18 digits\n999999999999999999"
+}
+
 test "declared things can name each other in any order" {
   expect play(`
     thing hall { name: "Hall", down: cellar }

@@ -2,7 +2,7 @@
 import random
 import runtime
 import /src/heap/heap { Settings }
-import ./fixtures { Game, play, play_briefly, play_with }
+import ./fixtures { Game, briefly, play, play_briefly, play_with }
 
 test "a thing answers to its new name from the next command on" {
   story = `
@@ -93,6 +93,41 @@ test "a dropped thing has its old name after an undo, however long the chain tha
   printed = play_with(Settings { nursery_size: 256, old_size: 16_384 }, story, commands)
   expect printed.replace("I don't understand that.", "?").ends_with("Undone: dub max\n?\nrex\n?")
   _ = play(story, commands)
+}
+
+test "only the end of a long trail answers, and after an undo only its start" {
+  story = `
+    var last = { name: "rex" }
+    var steps = 0
+    on reach { return [last] }
+    on "pet <it>" { say "{it} {steps} {size(it)}" pass }
+    on "dub [name]" { last.name = name }
+    on "walk" {
+      for n in 1 to 200 { steps += 1 last.next = { name: "pup {steps}" } last = last.next }
+      pass
+    }
+    `
+  commands =
+    "dub max;pet max;{"walk;".repeat(6)}pet max;pet pup;/undo;pet pup;pet max;pet rex;/undo"
+  settings = Settings { nursery_size: 256, old_size: 16_384 }
+  expect briefly(play_with(settings, story, commands.replace(";", "\n")))
+    == "max 0 1;{"?;".repeat(8)}pup 1200 1200 1;?;Undone: dub max;?;?;rex 0 1;?;There's nothing to undo."
+}
+
+test "a restore brings back what was in reach, under the names that it had" {
+  story = `
+    thing cat { name: "cat" }
+    var near = [cat]
+    on reach { return near }
+    on "pet <it>" { say it }
+    on "dub [name]" { cat.name = name }
+    on "shoo" { near = [] }
+    on "call" { near = [cat] }
+    `
+  commands = "shoo;/save empty;call;pet cat;/restore empty;pet cat;dub tom;call;pet cat;pet tom;"
+    + "/save full;dub max;pet max;/restore full;pet max;pet tom;dub rex;pet tom;pet rex"
+  expect play_briefly(story, commands)
+    == "Saved.;cat;Restored.;?;?;tom;Saved.;max;Restored.;?;tom;?;rex"
 }
 
 // None of these changes which things are in reach, or what they're called.

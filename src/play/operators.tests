@@ -8,6 +8,7 @@ test evaluate {
   `"{1 < 1} {1 <= 1} {2 > 1} {1 >= 2} {1 != 1}"` => "false true true false false"
   "not 1 == 2 and 0"                             => "0"
   "false and 1 / 0 or nothing"                   => "nothing"
+  `[-7 / 2, -7 % 2, 7 % -2, 2 + 3 * 4, 0 or 5, nothing or "x", false and 1, not 0]` => "[-4, 1, -1, 14, 0, x, false, false]"
   "1 or 1 / 0"                                   => "1"
   `"brass " + "lantern" == "brass {"lantern"}"`  => "true"
   `"1" == 1`                                     => "false"
