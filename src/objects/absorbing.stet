@@ -10,15 +10,17 @@ part of changes
 // takes a constant time for each of their words.
 const share_for_a_search = 16
 
-// Ends the later command, as `watch_again` would. Returns whether any object that the game has
-// dropped may have been put back already.
+// What has become of the older objects that the game has dropped.
+pub type Dropped = left_alone | put_back
+
+// Ends the later command, as `watch_again` would.
 pub fn Changes.absorb(
   edit self,
   edit heap: Heap,
   edit watcher: Watcher,
   later: Changes,
-) -> ignorable Bool {
-  if later.entries.is_empty() { return false }
+) -> ignorable Dropped {
+  if later.entries.is_empty() { return :left_alone }
   made = later.find_made(edit heap, edit watcher)
   @untidy += @note_made(edit heap, made)
 
@@ -27,11 +29,11 @@ pub fn Changes.absorb(
   heap.copy_words(later.place(heap, 0), to, count)
   @entries.extend(later.entries)
   @untidy += count
-  if not @needs_tidying(heap) { return false }
+  if not @needs_tidying(heap) { return :left_alone }
   is_heavy = @made_size * share_for_a_search >= heap.words.size
   if is_heavy { @put_back_dropped(edit heap, watcher) }
   @forget_made(edit heap, edit watcher)
-  is_heavy
+  if is_heavy { :put_back } else { :left_alone }
 }
 
 // An older object that the game has dropped may lead to newer ones without end, as the first link

@@ -18,14 +18,14 @@ fn Machine.set_key(edit self, thing: Value, key: Value, value: Value) {
   claim if key.number() is some(field)
       and is_naming(field)
       and things.is_indexed(old @heap, thing) {
-    @renamings > old @renamings
+    @reach.is_stale
   }
 
   if not (key.number() is some(field) and is_naming(field)) {
     return things.set(edit @heap, edit @changes, edit @shapes, thing, key, value)
   }
 
-  if things.is_indexed(@heap, thing) { @renamings += 1 }
+  @reach.before_renaming(@heap, thing)
 
   // An undo looks for the thing in the log, which for a shapeless one would only have its pairs.
   @heap.push(value)

@@ -7,7 +7,7 @@ import /src/language/story { Hook }
 import /src/objects/buffer { Buffer }
 import ./grammar { Grammar, any_command, bit_of }
 import ./machine { Machine }
-import ./reach { Reach, usual_memory }
+import ./reach { Reach }
 import ./requests { FileRequest, Request, request_in, usage }
 import ./words { Words }
 
@@ -19,8 +19,6 @@ type Outcome = no_parse | passed | handled
 // Its lists are kept from one command to the next, and only their contents change.
 pub type Parser {
   grammar: Grammar,
-  reach: Reach,
-  major_collections: Int = 0,  // the heap's count when the latest turn began
   words: Words = Words.new(),
   numbers: List<u32> = [],   // for each word, its number in the grammar
   has_looked: Bool = false,  // whether `on reach` has run for this command
@@ -38,11 +36,8 @@ pub type Parser {
   dead_ends: Set<(Size, Size)> = Set(),
 }
 
-pub fn Parser.new(machine: Machine, name_memory: Size = usual_memory) -> Parser {
-  Parser {
-    grammar: Grammar.new(machine.story, machine.program),
-    reach: Reach.new(machine.reach_cell, name_memory),
-  }
+pub fn Parser.new(machine: Machine) -> Parser {
+  Parser { grammar: Grammar.new(machine.story, machine.program) }
 }
 
 // A request, or a line with no words, isn't a turn. After a mistake, the next turn can still be
@@ -52,14 +47,6 @@ pub fn Parser.take_turn(edit self, edit machine: Machine, command: [u8]) -> igno
   @words.split(command)
   if @words.all.is_empty() { return none }
   if request_in(@words) is some(request) { return serve(edit machine, request) }
-
-  // Things that were once within reach mustn't be kept alive for that alone. Indexing them again
-  // may take as long as the world is large, so that waits for a collection which does too.
-  if @major_collections != machine.heap.stats.major.count() {
-    @major_collections = machine.heap.stats.major.count()
-    @reach.clear(edit machine.heap)
-  }
-
   machine.remembering(command, (edit running) => {
     is_taken = @obey(edit running)
     if is_taken {
@@ -182,14 +169,14 @@ inline fn Parser.fit_thing(
   if not @has_looked { @look_around(edit machine) }
   first = start + Int(@words.all[start].is_article())
   var outcome = Outcome.no_parse
-  for last in first..min(@numbers.size, first + @reach.longest_name) {
+  for last in first..min(@numbers.size, first + machine.reach.longest_name) {
     // No word may come twice.
     link = @links[last]
     if link == 0 or @links[first..last].any(earlier => earlier == link) { break }
     if not @can_begin(part + 1, last + 1) { continue }
     if not @dead_ends.is_empty() and @dead_ends.has((part + 1, last + 1)) { continue }
     for at in first..last + 1 { @cursors[at] = @links[at] }
-    while @next_named(first, last) is some(index) {
+    while @next_named(machine.reach, first, last) is some(index) {
       @bindings[slot] = :thing(index)
       match @fit(edit machine, part + 1, last + 1) {
         :handled => return :handled
@@ -206,16 +193,16 @@ inline fn Parser.fit_thing(
 }
 
 // Returns the next thing that has all of these words, and moves their cursors on.
-inline fn Parser.next_named(edit self, first: Size, last: Size) -> Size? {
+inline fn Parser.next_named(edit self, reach: Reach, first: Size, last: Size) -> Size? {
   while @cursors[last] != 0 {
-    link = @reach.links[@cursors[last]]
+    link = reach.links[@cursors[last]]
     @cursors[last] = link.next
     var has_all = true
     for at in first..last {
-      cursor = @reach.skip_to(@cursors[at], link.thing)
+      cursor = reach.skip_to(@cursors[at], link.thing)
       if cursor == 0 { return none }
       @cursors[at] = cursor
-      has_all = has_all & (@reach.links[cursor].thing == link.thing)
+      has_all = has_all & (reach.links[cursor].thing == link.thing)
     }
 
     if has_all { return link.thing }
@@ -226,29 +213,25 @@ inline fn Parser.next_named(edit self, first: Size, last: Size) -> Size? {
 
 // Asks the story what's within reach.
 fn Parser.look_around(edit self, edit machine: Machine) {
-  if machine.run_hook(:reach) is some(list) {
-    is_valid = list.kind() == :list
-      and @reach.update(edit machine.heap, machine.shapes, list, machine.renamings)
-    if not is_valid {
-      entry = machine.story.hooks[Int(Hook.reach)] else panic("the hook has run")
-      fail Mistake {
-        line: machine.story.lines[entry],
-        message: "`on reach` has to return a list of things",
-      }
+  if machine.run_hook(:reach) is some(list) and not machine.put_in_reach(list) {
+    entry = machine.story.hooks[Int(Hook.reach)] else panic("the hook has run")
+    fail Mistake {
+      line: machine.story.lines[entry],
+      message: "`on reach` has to return a list of things",
     }
   }
 
   @has_looked = true
   if not @dead_ends.is_empty() { @dead_ends = Set() }
   @links.clear()
-  for word in @words.all { @links.push(@reach.first_link(@words, word)) }
+  for word in @words.all { @links.push(machine.reach.first_link(@words, word)) }
   @cursors.grow_to(@links.size, 0)
 }
 
 fn Parser.run_handler(edit self, edit machine: Machine, entry: Step, slot_count: Size) -> Outcome {
   for binding in @bindings[..slot_count] {
     argument = match binding {
-      :thing(index) => @reach.things(machine.heap)[index]
+      :thing(index) => machine.reach.things(machine.heap)[index]
       :words(start, end) => {
         @phrase.clear()
         for index, word in @words.all[start..end] {

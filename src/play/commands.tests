@@ -1,8 +1,6 @@
 import random
 import /src/heap/heap { Settings }
-import ./authors { write_game }
-import ./fixtures { Game, never_collecting, play, play_briefly, play_with }
-import ./reach { Link }
+import ./fixtures { never_collecting, play, play_briefly, play_with }
 
 const pantry = `
   thing tin { name: "Red Tin", words: "box" }
@@ -88,34 +86,6 @@ test "any pattern of the greatest length is quick to refuse a command" (seed: u3
   story = `on reach { return [{ name: "the red tin" }, { name: "red jar" }] }`
     + " on \"{parts.join(" ")} end\" \{}"
   expect play_with(Settings {}, story, words.join(" ")) == "I don't understand that."
-}
-
-// Returns the parser's index of what's in reach, after each turn of a generated game and then one
-// that doesn't need it.
-fn indexes_after_turns(seed: u32, settings: Settings) -> List<List<Link>> {
-  (source, commands) = write_game(seed)
-  var game = Game.start_leniently(`on "wait" {}` + source, settings), indexes = List<List<Link>>()
-  for command in commands.lines() {
-    for line in [command, "wait"] { game.play_leniently(line) }
-    indexes.push(game.parser.reach.links)
-  }
-
-  expect game.machine.heap.stats.major.count() == 0
-  indexes
-}
-
-test "minor collections cost the parser nothing that it has worked out" (seed: u32) {
-  set_time_limit(120s)
-  busy = Settings { nursery_size: 1024, old_size: 1 << 23, minor_every: 1 }
-  expect indexes_after_turns(seed, busy) == indexes_after_turns(seed, never_collecting)
-}
-
-test "undoing a move that renamed nothing keeps the parser's index" {
-  var game = Game.start(pantry, Settings {})
-  renamings = game.machine.renamings
-  for line in ["take tin", "/undo"] { game.play(line) }
-  expect game.machine.renamings == renamings
-    and game.parser.reach.things(game.machine.heap).size == 2
 }
 
 table Word | text: Str {

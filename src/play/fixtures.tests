@@ -5,6 +5,7 @@ import /src/saves/saves { Refusal }
 import ./commands { Parser }
 import ./machine { Machine, Quit }
 import ./plain { describe, play_plainly }
+import ./reach { usual_memory }
 import ./requests { FileRequest }
 
 // No test's story fills this nursery, so it shows what a story does with no collector at all.
@@ -26,8 +27,13 @@ const busy_settings: List<Settings> = [
 pub data Game { machine: Machine, parser: Parser }
 
 // The story has yet to start.
-pub fn Game.load(source: Str, settings: Settings, seed: Int = 1) -> Game {
-  machine = Machine.new(compile(source), settings, seed)
+pub fn Game.load(
+  source: Str,
+  settings: Settings,
+  seed: Int = 1,
+  name_memory: Size = usual_memory,
+) -> Game {
+  machine = Machine.new(compile(source), settings, seed, name_memory)
   parser = Parser.new(machine)
   Game { machine, parser }
 }
@@ -70,12 +76,11 @@ fn Game.serve_in_memory(edit self, edit folder: Map<Text, List<u8>>, request: Fi
 
 // Returns what the story prints, with a line for each mistake. Each line of `commands` is a turn.
 pub fn play_with(settings: Settings, source: Str, commands: Str) -> Text {
-  var game = Game.load(source, settings) catch e { return describe(e) }
-  var folder = Map<Text, List<u8>>()
-
   // Where collections are rare, the parser keeps its index for longest. Elsewhere it forgets names
   // often.
-  if settings != never_collecting { game.parser = Parser.new(game.machine, name_memory: 9) }
+  name_memory = if settings == never_collecting { usual_memory } else { 9 }
+  var game = Game.load(source, settings, name_memory: name_memory) catch e { return describe(e) }
+  var folder = Map<Text, List<u8>>()
 
   {
     game.machine.start() catch Mistake(e) { game.say(describe(e)) }

@@ -1,7 +1,7 @@
 // The moves that can be undone.
 import /src/heap/heap { Heap }
 import /src/heap/value { Value }
-import /src/objects/changes { Changes }
+import /src/objects/changes { Changes, Dropped }
 import /src/objects/watcher { Watcher }
 import ./dice { Position }
 
@@ -45,13 +45,13 @@ pub inline fn History.add(edit self, edit changes: Changes, dice: Position, comm
   move.command.extend(command)
 }
 
-// Has these changes taken back along with the latest move. Returns what `Changes.absorb` does.
+// Has these changes taken back along with the latest move.
 pub fn History.add_to_latest(
   edit self,
   edit heap: Heap,
   edit watcher: Watcher,
   changes: Changes,
-) -> Bool {
+) -> Dropped {
   require @count > 0
 
   @moves[@latest].changes.absorb(edit heap, edit watcher, changes)

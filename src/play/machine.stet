@@ -9,9 +9,7 @@ import /src/language/lexer { Mistake }
 import /src/language/liveness { find_lost_register }
 import /src/language/lowering { lower }
 import /src/language/program { Cell, Code, Context, Instruction, Program, Step }
-import /src/language/story {
-  Builtin, Hook, Operator, Story, TextId, is_naming, name_field, words_field,
-}
+import /src/language/story { Builtin, Hook, Operator, Story, TextId, is_naming }
 import /src/objects/buffer { Buffer }
 import /src/objects/changes { Changes }
 import /src/objects/finding
@@ -29,6 +27,7 @@ import /src/saves/state { Item }
 import ./dice { Dice, Position }
 import ./history { History, max_moves }
 import ./operators { Fault, fault, need, need_number }
+import ./reach { Reach, usual_memory }
 
 // Beyond this, a story is taken to be recursing forever.
 const max_call_depth = 100_000
@@ -46,8 +45,7 @@ pub type Machine {
   pub heap: Heap,
   pub readonly shapes: Shapes,
   pub output: Buffer,  // what the story has said, as UTF-8
-  pub readonly renamings: Int,  // how often an indexed thing's `name` or `words` has changed
-  pub readonly reach_cell: Size,  // a static that holds a list for the command parser
+  pub readonly reach: Reach,  // the command parser's index
   story_size: Size,  // the words of the story's own texts and things
   births: Number,  // so far. Only their order matters, so an undo doesn't take this back.
   dice: Dice,
@@ -61,7 +59,12 @@ pub type Machine {
   spare: Buffer,
 }
 
-pub fn Machine.new(take story: Story, settings: Settings, seed: Int) -> Machine {
+pub fn Machine.new(
+  take story: Story,
+  settings: Settings,
+  seed: Int,
+  name_memory: Size = usual_memory,
+) -> Machine {
   var (program, shapes) = lower(story)
   if settings.is_checked and find_lost_register(story, program) is some(register) {
     panic("register {register} may be read after a collection has cleared it")
@@ -76,8 +79,7 @@ pub fn Machine.new(take story: Story, settings: Settings, seed: Int) -> Machine 
   })
 
   reach_cell = recent_texts.first_cell + recent_texts.cell_count()
-  in_reach = lists.create(edit heap, 0)
-  heap.store(reach_cell, in_reach)
+  reach = Reach.new(edit heap, reach_cell, name_memory)
 
   for index, value in program.constants { heap.store(program.constant_cell(index), value) }
   for id, text in story.texts {
@@ -100,8 +102,7 @@ pub fn Machine.new(take story: Story, settings: Settings, seed: Int) -> Machine 
     heap,
     shapes,
     output: Buffer.new(),
-    renamings: 0,
-    reach_cell,
+    reach,
     story_size,
     births: story.things.size,
     dice,
@@ -142,6 +143,11 @@ pub fn Machine.start(edit self) {
 
 // Returns none if the story has no such hook.
 pub fn Machine.run_hook(edit self, hook: Hook) -> Value? { @run(try @program.hooks[Int(hook)]) }
+
+// Has `reach` index what `on reach` returned. Returns false unless that's a list of things.
+pub fn Machine.put_in_reach(edit self, list: Value) -> Bool {
+  list.kind() == :list and @reach.update(edit @heap, @shapes, list)
+}
 
 // Forgets the calls that a mistake cut short, and the values that they held.
 fn Machine.unwind(edit self) {

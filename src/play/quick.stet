@@ -11,7 +11,7 @@ const first_field_memo = 2  // plus the field's number
 fn Machine.run_quickly(edit self, start: Size) -> Size {
   require @code.registers <= @heap.register_limit() and @code.cells <= @heap.words.size
 
-  // It renames nothing, since that has to be counted for the index of what's in reach.
+  // It renames nothing, since the index of what's in reach has to hear of that.
   claim before things.set_at(_, _, _, _, field, _) { not is_naming(field) }
 
   var at: Int = start

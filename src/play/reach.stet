@@ -2,11 +2,14 @@
 //
 // Two caches make it cheap. A text is only split into words once, since its memo then says where
 // their numbers are. And the index is kept for as long as `on reach` gives the same things, with
-// the same names. Those things are marked as indexed, and the machine only counts their renamings.
+// the same names. Those things are marked as indexed, so that renaming any other costs nothing.
+part staleness
+
 import /src/heap/heap { Heap, address_of }
 import /src/heap/value { Value }
 import /src/language/story { name_field, words_field }
 import /src/objects/buffer { Buffer }
+import /src/objects/changes { Dropped }
 import /src/objects/lists
 import /src/objects/shapes { Shapes }
 import /src/objects/texts
@@ -50,7 +53,8 @@ pub type Reach {
   cell: Size,  // the static that holds that list
   memory: Size,
   names: Names = Names {},
-  renamings: Int = 0,                   // as the machine had counted them when the index was made
+  pub readonly is_stale: Bool = false,  // whether a name may have changed since the index was made
+  major_collections: Int = 0,           // the heap's count when the latest command began
   pub readonly longest_name: Size = 0,  // in words
   // from the last thing back
   pub readonly links: List<Link> = [Link { word: 0, thing: 0, next: 0 }],
@@ -70,13 +74,19 @@ spec fn is_latest(links: [Link], word: Int, end: Int, at: Int) -> Bool {
     and every later in at + 1..end { links[later].word != word }
 }
 
-// The cell has to hold an empty list.
-pub fn Reach.new(cell: Size, memory: Size) -> Reach { Reach { cell, memory } }
+pub fn Reach.new(edit heap: Heap, cell: Size, memory: Size) -> Reach {
+  list = lists.create(edit heap, 0)
+  heap.store(cell, list)
+  Reach { cell, memory }
+}
 
 pub inline fn Reach.things(self, heap: Heap) -> [Value] { lists.items(heap, heap.words[@cell]) }
 
-pub fn Reach.clear(edit self, edit heap: Heap) {
-  claim @links.size == 1 and @longest_name == 0
+// The list keeps this many fields in the heap, even when it's empty.
+pub fn Reach.capacity(self, heap: Heap) -> Size { heap.fields(heap.words[@cell]).size }
+
+fn Reach.clear(edit self, edit heap: Heap) {
+  claim @links.size == 1 and @longest_name == 0 and not @is_stale
 
   body = heap.body_of(heap.words[@cell])
   for offset in 1..heap.header_at(body).length() + 1 {
@@ -93,38 +103,30 @@ pub fn Reach.clear(edit self, edit heap: Heap) {
   }
 
   @links.truncate(1)
-  @longest_name = 0
+  (@longest_name, @is_stale) = (0, false)
 }
 
 // Indexes the list's items, and keeps a copy of them, since the story may change the list. Returns
 // false unless they're all things.
-pub fn Reach.update(
-  edit self,
-  edit heap: Heap,
-  shapes: Shapes,
-  list: Value,
-  renamings: Int,
-) -> Bool {
+pub fn Reach.update(edit self, edit heap: Heap, shapes: Shapes, list: Value) -> Bool {
   // The index is only kept for the very same things, in the same order, and with the same names.
   claim Reach.clear called
-    or (renamings == old @renamings and lists.items(old heap, list) == (old self).things(old heap))
-  claim if result { @renamings == renamings }
+    or (not old @is_stale and lists.items(old heap, list) == (old self).things(old heap))
+  claim if result { not @is_stale }
 
-  if renamings == @renamings and lists.items(heap, list) == @things(heap) { return true }
+  if @is_index_of(heap, list) { return true }
   @clear(edit heap)
   if lists.items(heap, list).any(item => heap.find(item, :thing) is none) { return false }
   if @names.numbers.size + @names.lexicon.letter_count() > @memory {
     @names = Names { first_memo: @names.first_memo + @names.numbers.size }
   }
 
-  @renamings = renamings
   @keep_copy(edit heap, list)
   body = heap.body_of(heap.words[@cell])
   for thing in reverse 0..heap.header_at(body).length() {
     (address, first_link) = (address_of(heap.words[body + 1 + thing]), @links.size)
     heap.set_indexed(heap.body_at(address), true)
-    name = things.get_field(heap, shapes, address, name_field)
-    words = things.get_field(heap, shapes, address, words_field)
+    (name, words) = names_of(heap, shapes, address)
     if heap.find(name, :text) is some(text) {
       @add_links(thing, first_link, @names.locate(edit heap, text))
     }
@@ -137,6 +139,13 @@ pub fn Reach.update(
   }
 
   true
+}
+
+inline fn names_of(heap: Heap, shapes: Shapes, thing: Size) -> (Value, Value) {
+  (
+    things.get_field(heap, shapes, thing, name_field),
+    things.get_field(heap, shapes, thing, words_field),
+  )
 }
 
 // The same list is used again while it has room. This may allocate.

@@ -3,10 +3,8 @@ import /src/objects/changes { Changes }
 
 test "names that a story makes up forever don't fill memory, and the latest is still found" {
   var heap = Heap.new(Settings { nursery_size: 256 }, Cells { static_count: 2 })
-  var shapes = Shapes.new(2), reach = Reach.new(0, memory: 100), words = Words.new()
+  var shapes = Shapes.new(2), reach = Reach.new(edit heap, 0, memory: 100), words = Words.new()
   var changes = Changes.new(1)
-  kept = lists.create(edit heap, 0)
-  heap.store(0, kept)
   for turn in 0..300 {
     heap.push(lists.create(edit heap, 1))
     heap.push(things.create(edit heap, shapes, 1))
@@ -15,7 +13,7 @@ test "names that a story makes up forever don't fill memory, and the latest is s
     thing = heap.pop()
     lists.append(edit heap, heap.top(), thing)
     list = heap.pop()
-    expect reach.update(edit heap, shapes, list, 0)
+    expect reach.update(edit heap, shapes, list)
 
     words.split("ghost{turn} ghost{turn - 1}")
     expect words.all.map(word => reach.first_link(words, word)) == [1, 0]

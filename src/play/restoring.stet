@@ -11,7 +11,7 @@ fn most_words(tally: Tally) -> Size {
 
 // Returns how many bytes to have free for restoring such a state.
 pub fn Machine.memory_to_restore(self, tally: Tally) -> Size {
-  kept = @story_size + @heap.fields(@cell(@reach_cell)).size
+  kept = @story_size + @reach.capacity(@heap)
   unwatched = 16 * (tally.lists + tally.things)  // The watcher may have them all pending.
   @heap.memory_to_reserve(most_words(tally), kept)
     + @shapes.memory_to_add(tally.things)
@@ -27,8 +27,7 @@ pub fn Machine.restore(edit self, state: Checked) {
   // The new world takes the old one's place, with no collection to grow the heap meanwhile.
   @history.clear(edit @heap)
   for global in 0..state.globals.size { @heap.store(@program.global_cell(global), nothing) }
-  lists.clear(edit @heap, @cell(@reach_cell))
-  @renamings += 1  // The parser's index is of that list.
+  @reach.before_restore(edit @heap)
   @heap.reserve(most_words(state.tally))
 
   @make_world(state) catch Unsound(_) { panic("the state has been checked") }

@@ -15,6 +15,7 @@ pub inline fn Machine.remembering<E>(
   command: [u8],
   play: fn(edit Machine) -> Bool fails E,
 ) {
+  @reach.before_command(edit @heap)
   dice = @dice.position()
   is_move = play(edit self) catch e {
     @unwind()
@@ -29,8 +30,9 @@ fn Machine.end_command(edit self, is_move: Bool, command: [u8], dice: Position) 
   if is_move or @history.count == 0 {
     @changes.watch_again(edit @heap, edit @watcher, _ => {})
     if is_move { @history.add(edit @changes, dice, command) }
-  } else if @history.add_to_latest(edit @heap, edit @watcher, @changes) {
-    @renamings += 1  // A thing that was put back may still be indexed.
+  } else {
+    dropped = @history.add_to_latest(edit @heap, edit @watcher, @changes)
+    @reach.after_absorbing(dropped)
   }
 
   @changes.clear(edit @heap)
@@ -38,18 +40,13 @@ fn Machine.end_command(edit self, is_move: Bool, command: [u8], dice: Position) 
 
 // Puts the state back to before the latest move, and returns its command, if one is remembered.
 pub fn Machine.undo(edit self) -> List<u8>? {
-  // A thing that was out of reach when the move renamed it may have been indexed since.
-  indexed = @history.latest_things(@heap).filter(thing => things.is_indexed(@heap, thing))
-  names = indexed.map(thing => @names_of(thing))
-  move = try @history.take_back(edit @heap)
+  changed = @history.latest_things(@heap)
+  move = try @reach.during_undo(
+    edit @heap,
+    @shapes,
+    changed,
+    (edit heap) => @history.take_back(edit heap),
+  )
   @dice = Dice.at(move.dice)
-  if indexed.map(thing => @names_of(thing)) != names { @renamings += 1 }
   move.command
-}
-
-fn Machine.names_of(self, thing: Value) -> [Value; 2] {
-  [
-    things.get_field(@heap, @shapes, address_of(thing), name_field),
-    things.get_field(@heap, @shapes, address_of(thing), words_field),
-  ]
 }
