@@ -59,7 +59,7 @@ fn Machine.index_in(self, list: Value, position: Value) -> Size {
 
 fn Machine.get_indexed(edit self, owner: Value, position: Value) -> Value {
   if owner.kind() == :thing {
-    need(position, :text, "a thing's `[]`")
+    need_kind(position, :text, "a thing's `[]`")
     key = @key_for(position)
     return things.get(@heap, @shapes, owner, key)
   }
@@ -70,7 +70,7 @@ fn Machine.get_indexed(edit self, owner: Value, position: Value) -> Value {
 
 fn Machine.set_indexed(edit self, owner: Value, position: Value, value: Value) {
   if owner.kind() == :thing {
-    need(position, :text, "a thing's `[]`")
+    need_kind(position, :text, "a thing's `[]`")
     key = @key_for(position)
     @set_key(owner, key, value)
   } else {

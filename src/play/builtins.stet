@@ -3,7 +3,7 @@ part of machine
 
 // `last` is ignored by a function that has one parameter.
 fn Machine.call_builtin(edit self, builtin: Builtin, first: Value, last: Value) -> Value {
-  if builtin.first is some(kind) { need(first, kind, builtin.label) }
+  if builtin.first is some(kind) { need_kind(first, kind, builtin.label) }
   match builtin {
     :size => Value.of_number(@size_of(first))
     :has => Value.of_truth(@find_item(first, last) is not none)
@@ -23,7 +23,7 @@ fn Machine.call_builtin(edit self, builtin: Builtin, first: Value, last: Value) 
       lists.of_texts(edit @heap, text.words().list())
     }
     :join => {
-      need(last, :text, builtin.label)
+      need_kind(last, :text, builtin.label)
       @join_items(first, last)
       texts.of_buffer(edit @heap, @spare)
     }

@@ -26,7 +26,7 @@ import /src/saves/memory { Shortage }
 import /src/saves/state { Item }
 import ./dice { Dice, Position }
 import ./history { History, max_moves }
-import ./operators { Fault, fault, need, need_number }
+import ./operators { Fault, fault, need_kind, need_number }
 import ./reach { Reach, usual_memory }
 
 // Beyond this, a story is taken to be recursing forever.
@@ -262,7 +262,7 @@ inline fn Machine.perform(edit self, instruction: Instruction) {
     :next_number(progress, _) => for cell in progress..progress + 2 {
       _ = need_number(@cell(cell), "`for`")
     }
-    :next_item(progress, _) => need(@cell(progress), :list, "`for`")
+    :next_item(progress, _) => need_kind(@cell(progress), :list, "`for`")
     else => panic("the inner loop or `run` does every case of the others")
   }
 }

@@ -16,7 +16,7 @@ pub fn need_number(value: Value, user: Str) -> Number {
   value.number() else fail fault("{user} needs a number, but got {sort_of(value)}")
 }
 
-pub fn need(value: Value, kind: Kind, user: Str) {
+pub fn need_kind(value: Value, kind: Kind, user: Str) {
   if value.kind() != kind {
     fail fault("{user} needs a {kind.name}, but got {sort_of(value)}")
   }

@@ -1,4 +1,4 @@
-// Copies the game's state out of the heap. `need` is asked before any memory is taken.
+// Copies the game's state out of the heap. `ask_for` is called before any memory is taken.
 part of machine
 
 // Numbers texts and objects in the order that they're met.
@@ -27,12 +27,12 @@ fn Census.item_for(self, value: Value) -> Item {
 // Its lists grow by this many items at a time.
 const census_step = 1 << 16
 
-inline fn Census.meet(edit self, value: Value, need: fn(Size) fails Shortage) {
+inline fn Census.meet(edit self, value: Value, ask_for: fn(Size) fails Shortage) {
   address = value.address() else return
   if @positions[address / 2] != 0 { return }
   edit met = if value.kind() == :text { @texts } else { @objects }
   if met.size % census_step == 0 {
-    need(8 * (met.size + census_step))
+    ask_for(8 * (met.size + census_step))
     met.reserve_exact(census_step)
   }
 
@@ -42,8 +42,8 @@ inline fn Census.meet(edit self, value: Value, need: fn(Size) fails Shortage) {
 }
 
 // Gives texts that have the same bytes one position.
-fn Census.merge_texts(edit self, heap: Heap, need: fn(Size) fails Shortage) {
-  need(memory.per_entry * @texts.size)
+fn Census.merge_texts(edit self, heap: Heap, ask_for: fn(Size) fails Shortage) {
+  ask_for(memory.per_entry * @texts.size)
   var positions = Map<(Size, [Value]), Size>()
   positions.reserve(@texts.size)
   for index in 0..@texts.size {
@@ -61,8 +61,8 @@ fn Census.merge_texts(edit self, heap: Heap, need: fn(Size) fails Shortage) {
 }
 
 // A restore makes the objects in their order, so a state needn't hold the births themselves.
-fn Census.sort_by_birth(edit self, heap: Heap, need: fn(Size) fails Shortage) {
-  need(memory.per_entry * @objects.size)
+fn Census.sort_by_birth(edit self, heap: Heap, ask_for: fn(Size) fails Shortage) {
+  ask_for(memory.per_entry * @objects.size)
   @objects.sort_by_int(object => if object.kind() == :thing {
     things.birth_of(heap, object)
   } else {
@@ -72,40 +72,40 @@ fn Census.sort_by_birth(edit self, heap: Heap, need: fn(Size) fails Shortage) {
   for position in 0..@objects.size { @place(@objects[position], position) }
 }
 
-fn Machine.take_census(self, need: fn(Size) fails Shortage) -> Census {
+fn Machine.take_census(self, ask_for: fn(Size) fails Shortage) -> Census {
   pair_count = @heap.end_of_use().ceil_div(2)
-  need(8 * pair_count)
+  ask_for(8 * pair_count)
   var census = Census { positions: List.filled(pair_count, 0) }, done = 0
   census.tally.add_object(:list, @globals().size)  // They're written like one.
-  for value in @globals() { census.meet(value, need) }
+  for value in @globals() { census.meet(value, ask_for) }
   while census.objects.get(done) is some(object) {
     done += 1
     if object.kind() == :list {
       census.tally.add_object(:list, lists.items(@heap, object).size)
-      for item in lists.items(@heap, object) { census.meet(item, need) }
+      for item in lists.items(@heap, object) { census.meet(item, ask_for) }
     } else {
       count = things.field_count(@heap, @shapes, object)
       census.tally.add_object(:thing, count)
       for index in 0..count {
-        census.meet(@field_name(object, index), need)
-        census.meet(things.value_at(@heap, @shapes, object, index), need)
+        census.meet(@field_name(object, index), ask_for)
+        census.meet(things.value_at(@heap, @shapes, object, index), ask_for)
       }
     }
   }
 
-  census.merge_texts(@heap, need)
-  if @shapes.has_births { census.sort_by_birth(@heap, need) }
+  census.merge_texts(@heap, ask_for)
+  if @shapes.has_births { census.sort_by_birth(@heap, ask_for) }
   census
 }
 
 // Adds the bytes of a State, which has the globals, all that they reach and nothing else, and the
 // rolls to come.
-pub fn Machine.put_state(self, edit out: List<u8>, need: fn(Size) fails Shortage) {
-  census = @take_census(need)
-  need(census.tally.most_bytes() + 3 * census.tally.longest_text)
+pub fn Machine.put_state(self, edit out: List<u8>, ask_for: fn(Size) fails Shortage) {
+  census = @take_census(ask_for)
+  ask_for(census.tally.most_bytes() + 3 * census.tally.longest_text)
   out.reserve_exact(census.tally.most_bytes())
 
-  layout.put_start(edit out)
+  layout.put_opening(edit out)
   layout.put_count(edit out, census.texts.size)
   var spelling = Buffer.new()
   for text in census.texts {

@@ -14,17 +14,17 @@ pub type Checked {
   pub readonly objects: Reader,  // at the first object
 }
 
-// `need` is asked before any memory is taken.
-pub fn check(state: [u8], need: fn(Size) fails Shortage) -> Checked {
+// `ask_for` is called before any memory is taken.
+pub fn check(state: [u8], ask_for: fn(Size) fails Shortage) -> Checked {
   var reader = Reader.new(state), tally = Tally {}
-  reader.start()
+  reader.opening()
   text_count = reader.count()
   texts = reader
-  check_texts(edit reader, edit tally, text_count, need)
+  check_texts(edit reader, edit tally, text_count, ask_for)
 
   object_count = reader.count()
   (objects, limits) = (reader, Limits { text_count, object_count })
-  need(8 * text_count)
+  ask_for(8 * text_count)
   var owners = List.filled(text_count, -1)  // for each name, the latest thing that had such a field
   for object in 0..object_count {
     (kind, count) = reader.object()
@@ -41,14 +41,19 @@ pub fn check(state: [u8], need: fn(Size) fails Shortage) -> Checked {
     }
   }
 
-  State { dice, globals, .. } = reader.rest(need)
+  State { dice, globals, .. } = reader.rest(ask_for)
   for item in globals { limits.check(item) }
   Checked { tally, dice, globals, texts, objects }
 }
 
 // No two may be the same, so that a field's name is known by its position.
-fn check_texts(edit reader: Reader, edit tally: Tally, count: Size, need: fn(Size) fails Shortage) {
-  need(memory.per_entry * count)
+fn check_texts(
+  edit reader: Reader,
+  edit tally: Tally,
+  count: Size,
+  ask_for: fn(Size) fails Shortage,
+) {
+  ask_for(memory.per_entry * count)
   var texts = Set<Str>()
   texts.reserve(count)
   for _ in 0..count {

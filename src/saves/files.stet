@@ -6,7 +6,7 @@ import ./memory { Shortage }
 import ./saves { Refusal, head_size, is_head }
 
 pub fn save(machine: Machine, name: SaveName) -> Text {
-  write(name, saves.save(machine, memory.need)) catch _ { return "The game couldn't be saved." }
+  write(name, saves.save(machine, memory.ask_for)) catch _ { return "The game couldn't be saved." }
   "Saved."
 }
 
@@ -15,7 +15,7 @@ pub fn restore(edit machine: Machine, name: SaveName) -> Text {
   claim result == "Restored." or identical(machine, old machine)
   claim never uses files except [files.read]
 
-  saves.restore(edit machine, read(name), memory.need) catch e {
+  saves.restore(edit machine, read(name), memory.ask_for) catch e {
     return match e {
       Refusal(refusal) => refusal.message
       io.Error { reason: :missing, .. } => Refusal.missing.message
@@ -53,6 +53,6 @@ fn read(name: SaveName) -> List<u8> {
   if stat.kind != :file { fail Refusal.unreadable }
   head = file.read_exact(0, head_size) else fail Refusal.unreadable
   if not is_head(head, stat.size) { fail Refusal.unreadable }
-  memory.need(stat.size)
+  memory.ask_for(stat.size)
   file.read_all(stat.size)
 }

@@ -1,7 +1,7 @@
 // A State's bytes, a piece at a time, so that the State itself needn't be in memory. They're just
 // those that `bytes.encode` gives (stet doc BYTES.binary), in this order:
 //
-//     | start | count, texts | count, objects | dice | count, globals
+//     | opening | count, texts | count, objects | dice | count, globals
 //
 // An object is its kind, a count, and then its items or its fields.
 import bytes
@@ -22,9 +22,9 @@ fn names_after(head: u8, names: [Str]) -> List<u8> {
   named
 }
 
-const state_start: List<u8> = names_after(record_head, ["texts", "objects", "dice", "globals"])
-const list_start: List<u8> = names_after(case_head, ["list"])
-const thing_start: List<u8> = names_after(case_head, ["thing"])
+const state_opening: List<u8> = names_after(record_head, ["texts", "objects", "dice", "globals"])
+const list_opening: List<u8> = names_after(case_head, ["list"])
+const thing_opening: List<u8> = names_after(case_head, ["thing"])
 
 // How much a state has, from which its memory is foreseen.
 pub data Tally {
@@ -63,7 +63,7 @@ fn put_head(edit out: List<u8>, head: u8, number: Size) {
   out.extend(u64(number).le_bytes()[..width])
 }
 
-pub fn put_start(edit out: List<u8>) { out.extend(state_start) }
+pub fn put_opening(edit out: List<u8>) { out.extend(state_opening) }
 
 pub fn put_count(edit out: List<u8>, count: Size) { put_head(edit out, list_head, count) }
 
@@ -73,7 +73,7 @@ pub fn put_text(edit out: List<u8>, text: [u8]) {
 }
 
 pub fn put_object(edit out: List<u8>, kind: Kind, count: Size) {
-  out.extend(if kind == :list { list_start } else { thing_start })
+  out.extend(if kind == :list { list_opening } else { thing_opening })
   put_count(edit out, count)
 }
 
@@ -97,8 +97,8 @@ fn Reader.skips(edit self, expected: [u8]) -> Bool {
   true
 }
 
-pub fn Reader.start(edit self) {
-  if not @skips(state_start) { fail Unsound {} }
+pub fn Reader.opening(edit self) {
+  if not @skips(state_opening) { fail Unsound {} }
 }
 
 // This is never more than the input has bytes.
@@ -114,8 +114,8 @@ pub fn Reader.text(edit self) -> Str {
 }
 
 pub fn Reader.object(edit self) -> (Kind, Size) {
-  if @skips(list_start) { return (:list, @count()) }
-  if @skips(thing_start) { return (:thing, @count()) }
+  if @skips(list_opening) { return (:list, @count()) }
+  if @skips(thing_opening) { return (:thing, @count()) }
   fail Unsound {}
 }
 
@@ -128,8 +128,9 @@ pub fn Reader.field(edit self) -> (Size, Item) {
 }
 
 // Returns the State without its texts and objects, once those have been read.
-pub fn Reader.rest(self, need: fn(Size) fails Shortage) -> State {
-  need(20 * (@input.size - @at))  // for a copy, and an Item for each byte that it may claim to have
-  bytes.try_decode<State>(concat([state_start, [list_head, list_head], @input[@at..]]))
+pub fn Reader.rest(self, ask_for: fn(Size) fails Shortage) -> State {
+  // for a copy, and an Item for each byte that it may claim to have
+  ask_for(20 * (@input.size - @at))
+  bytes.try_decode<State>(concat([state_opening, [list_head, list_head], @input[@at..]]))
     else fail Unsound {}
 }

@@ -19,7 +19,7 @@ const most_rounding = 16 << 20
 pub const per_entry = 80
 
 // Fails unless this many more bytes can be had, as far as the system will say.
-pub fn need(bytes: Size) {
+pub fn ask_for(bytes: Size) {
   wanted = bytes + min(bytes / 2, most_rounding) + margin
   rooms = [unused_memory(), room_under(:heap, "VmData:"), room_under(:memory, "VmSize:")]
   if rooms.any(room => room is some(left) and left < wanted) { fail Shortage {} }
