@@ -1,7 +1,6 @@
 // Runs a story's program. quick.stet does most of the work, and this does whatever that stops at.
 part access, builtins, quick, restoring, saving, undoing
 
-import bytes
 import unicode
 import /src/heap/heap { Cells, Heap, Settings, address_of }
 import /src/heap/value { Number, Value, max_number, nothing, parse_number }

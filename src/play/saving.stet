@@ -116,7 +116,7 @@ pub fn Machine.put_state(self, edit out: List<u8>, ask_for: fn(Size) fails Short
 
   layout.put_count(edit out, census.objects.size)
   for object in census.objects { @put_object(edit out, census, object) }
-  bytes.encode_to(@dice.position(), edit out)
+  layout.put_dice(edit out, @dice.position())
   layout.put_count(edit out, @globals().size)
   for value in @globals() { layout.put_item(edit out, census.item_for(value)) }
 }

@@ -3,7 +3,7 @@
 import /src/play/dice { Position }
 import ./layout { Reader, Tally, Unsound }
 import ./memory { Shortage }
-import ./state { Item, State }
+import ./state { Item, item_bytes }
 
 // The bytes of a state that the machine could hold. Only `check` makes one.
 pub type Checked {
@@ -41,9 +41,28 @@ pub fn check(state: [u8], ask_for: fn(Size) fails Shortage) -> Checked {
     }
   }
 
-  State { dice, globals, .. } = reader.rest(ask_for)
-  for item in globals { limits.check(item) }
+  dice = reader.dice()
+  globals = check_globals(edit reader, limits, ask_for)
+  reader.end()
   Checked { tally, dice, globals, texts, objects }
+}
+
+fn check_globals(
+  edit reader: Reader,
+  limits: Limits,
+  ask_for: fn(Size) fails Shortage,
+) -> List<Item> {
+  count = reader.count()
+  ask_for(item_bytes * count)
+  var globals = List<Item>()
+  globals.reserve_exact(count)
+  for _ in 0..count {
+    item = reader.item()
+    limits.check(item)
+    globals.push(item)
+  }
+
+  globals
 }
 
 // No two may be the same, so that a field's name is known by its position.

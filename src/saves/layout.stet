@@ -6,8 +6,8 @@
 // An object is its kind, a count, and then its items or its fields.
 import bytes
 import /src/heap/value { Kind }
-import ./memory { Shortage }
-import ./state { Item, State }
+import /src/play/dice { Position }
+import ./state { Item }
 
 // These go in a value's first byte, along with a number or else how many bytes that takes.
 const text_head: u8 = 64
@@ -77,6 +77,8 @@ pub fn put_object(edit out: List<u8>, kind: Kind, count: Size) {
   put_count(edit out, count)
 }
 
+pub fn put_dice(edit out: List<u8>, dice: Position) { bytes.encode_to(dice, edit out) }
+
 pub fn put_item(edit out: List<u8>, item: Item) { bytes.encode_to(item, edit out) }
 
 pub fn put_field(edit out: List<u8>, name: Size, item: Item) {
@@ -127,10 +129,10 @@ pub fn Reader.field(edit self) -> (Size, Item) {
   bytes.try_decode_at<(Size, Item)>(@input, edit @at) else fail Unsound {}
 }
 
-// Returns the State without its texts and objects, once those have been read.
-pub fn Reader.rest(self, ask_for: fn(Size) fails Shortage) -> State {
-  // for a copy, and an Item for each byte that it may claim to have
-  ask_for(20 * (@input.size - @at))
-  bytes.try_decode<State>(concat([state_opening, [list_head, list_head], @input[@at..]]))
-    else fail Unsound {}
+pub fn Reader.dice(edit self) -> Position {
+  bytes.try_decode_at<Position>(@input, edit @at) else fail Unsound {}
+}
+
+pub fn Reader.end(self) {
+  if @at != @input.size { fail Unsound {} }
 }

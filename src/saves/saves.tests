@@ -81,6 +81,10 @@ test "a forged save needs the story's number of globals" {
   expect not survives_forgery(bytes.encode(State { ..state_of(started()), globals }))
 }
 
+test "a forged save can't have bytes after its globals" {
+  expect not survives_forgery(state_bytes(started()) + [0])
+}
+
 data ForgedDice { origin: (u64, u64, u64, u64), used: u8 }
 
 data Forgery is bytes.Bytes {
@@ -171,6 +175,16 @@ test "a restore takes no more memory than it asks for, whatever game it replaces
   taken = sim.bytes_allocated(() => restore(edit machine, saved, size => { asked += size }))
   expect taken <= asked + unasked
   expect machine.heap.stats.major.count() <= majors + 1 and save(machine, _ => {}) == saved
+}
+
+test "checking a state with many globals takes no more memory than it asks for" (count: Count) {
+  state = bytes.encode(State { ..state_of(started()), globals: List.filled(count, Item.nothing) })
+  var asked = 0
+  taken = sim.bytes_allocated(() => {
+    _ = check(state, size => { asked += size })
+  })
+
+  expect taken <= asked + unasked
 }
 
 test "whichever request for memory is refused, a restore leaves the game and its moves alone" {
