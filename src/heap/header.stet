@@ -44,6 +44,10 @@ fn rounded_code(field_count: Length) -> u64 {
   u64(((field_count - 1) >> shift) + 1 + shift * 128)
 }
 
+// Returns more words than objects take, if they ask for this many in all. `Header.new` rounds a
+// large one up by at most a 32nd, and this allows twice that.
+pub fn with_rounding(words: Size) -> Size { words + words / 16 }
+
 pub fn Header.of_word(word: Value) -> Header {
   claim result.word() == word
 

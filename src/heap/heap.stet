@@ -20,6 +20,7 @@ part proofs/marking
 part proofs/sliding
 part proofs/changing
 
+import /src/footprint { pushed_word_bytes, word_bytes }
 import ./cards { Cards, card_size }
 import ./graph {
   Graph, Moves, becomes, header_in, is_faithful, is_like, is_pointer, keeps_apart, moves_of,
@@ -109,6 +110,11 @@ pub type Heap {
 // A minor collection can't stop halfway, so there's room past the end of the old generation for
 // everything that's young. A card more lets a few words be read past the end of any object.
 fn promotion_reserve(settings: Settings) -> Size { 2 * settings.nursery_size + card_size }
+
+// A major collection leaves as much room as the live words take, and what's needed besides.
+fn old_space_size(settings: Settings, live: Size, needed: Size) -> Size {
+  max(settings.old_size, 2 * live + needed)
+}
 
 pub fn Heap.new(settings: Settings, cells: Cells = Cells {}) -> Heap {
   claim result.is_sound() and result.is_well_formed()
@@ -402,14 +408,23 @@ pub fn Heap.reserve(edit self, size: Size) {
   if not @old_space.has_room(size) { @run_major(size) }
 }
 
+// The card table, and a major collection's marks and ranks, each have at most a word for each block
+// of the heap. One more allows for the card table's growth.
+const table_words_for_a_block = 4
+
 // Returns the most bytes that it takes to reserve that many words and use them, if no more than
 // `kept` are live beforehand. The heap still has the memory for its largest size.
 pub fn Heap.memory_to_reserve(self, size: Size, kept: Size) -> Size {
-  word_count =
-    max(@old_space.start + 2 * kept + size + promotion_reserve(@settings), @stats.largest_heap)
-  (marks, queued_cards) = (word_count / 2, 2 * size)
-  pending_fields = 32 * min(size, @settings.nursery_size)
-  8 * (word_count - @stats.largest_heap) + marks + queued_cards + pending_fields
+  old_end = @old_space.start + old_space_size(@settings, kept, size)
+  word_count = max(old_end + promotion_reserve(@settings), @stats.largest_heap)
+  growth = word_bytes * (word_count - @stats.largest_heap)
+  tables = word_bytes * table_words_for_a_block * word_count / block_size
+
+  // Each new card may be queued, and each young word may be pending in a minor collection. Those
+  // fill no more than the nursery and a survivor space, which is smaller.
+  queued_cards = pushed_word_bytes * size / card_size
+  pending_fields = pushed_word_bytes * 2 * min(size, @settings.nursery_size)
+  growth + tables + queued_cards + pending_fields
 }
 
 // Empties the nursery, and collects the old generation too if that has filled it.

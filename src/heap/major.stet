@@ -304,7 +304,7 @@ fn Heap.resize_old_space(edit self, needed: Size) {
       and every address in 0..@old_space.top { @word(address) == (old self).word(address) }
   }
 
-  @old_space.end = @old_space.start + max(@settings.old_size, 2 * @old_space.used() + needed)
+  @old_space.end = @old_space.start + old_space_size(@settings, @old_space.used(), needed)
   word_count = @old_space.end + promotion_reserve(@settings)
   @words.truncate(word_count)
   @words.reserve_exact(word_count - @words.size)  // A list would take up to twice what it needs.

@@ -31,6 +31,10 @@ fn Buffer.grow(edit self, size: Size) {
   @room.grow_to(size + size / 4, 0)
 }
 
+// Returns the most memory that a buffer takes to hold this many bytes. `grow` adds a quarter, and
+// its list may then double that, which makes two and a half times as much.
+pub fn memory_for(size: Size) -> Size { 3 * size }
+
 pub inline fn Buffer.add(edit self, bytes: [u8]) {
   @add_with(bytes.size, (edit room) => room[..bytes.size].copy_from(bytes))
 }

@@ -10,6 +10,10 @@ import ./texts
 // There's always a field, so that the list can become a stub.
 pub fn create(edit heap: Heap, capacity: Length) -> Value { heap.allocate(:list, max(capacity, 1)) }
 
+// Returns the most words that this many lists take, if they're made with room for just their items.
+// Each has a header, and the field that even an empty one has.
+pub fn most_words(count: Size, item_count: Size) -> Size { 2 * count + item_count }
+
 // The capacity for a literal with this many items. An empty one is usually about to get some.
 pub inline fn first_capacity(count: Size) -> Size {
   if count == 0 { 3 } else { count }

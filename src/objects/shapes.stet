@@ -1,6 +1,7 @@
 // A shape says which fields a thing has, and in what order, so that the thing only has to hold
 // their values. Each shape is a row of one table, which has a byte for each of the story's field
 // names. So finding a field takes a single read, however many shapes the code meets.
+import /src/footprint { list_growth, pushed_word_bytes, word_bytes }
 
 // The number of a name that the story's source uses for a field.
 pub type Field = Size
@@ -64,11 +65,16 @@ fn Shapes.add(edit self, fields: [Field]) -> Shape {
   shape
 }
 
+// This is a generous round number for a shape's entries in `fields` and `by_fields`, which grow.
+const bytes_to_list_a_shape = 512
+
 // Returns the most bytes that it takes to give shapes to this many things.
 pub fn Shapes.memory_to_add(self, thing_count: Size) -> Size {
   count = min(thing_count, max_shapes)
-  table_size = min(@offsets.size + count * @width, max_table_size + @width)
-  2 * table_size + 16 * @width + count * (16 * min(@width, max_fields) + 512)
+  table = list_growth * min(@offsets.size + count * @width, max_table_size + @width)
+  wanted_fields = pushed_word_bytes * @width  // The caller lists those of one thing at a time.
+  kept_fields = 2 * word_bytes * min(@width, max_fields)  // `add` keeps two copies for each shape.
+  table + wanted_fields + count * (kept_fields + bytes_to_list_a_shape)
 }
 
 // Returns the shape that has this field removed, or if it's absent, added at the end.

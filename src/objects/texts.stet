@@ -9,6 +9,12 @@ const first_chunk = 2  // from the header
 
 fn chunk_count(length: Size) -> Size { (length + 7) / 8 }
 
+// Returns the most words that this many texts take, with this many bytes in all. Each may end with
+// a chunk that isn't full.
+pub fn most_words(count: Size, byte_count: Size) -> Size {
+  count * (first_chunk + 1) + byte_count / 8
+}
+
 // The bytes have to be UTF-8, or they might be taken for a pointer.
 pub fn of_buffer(edit heap: Heap, bytes: Buffer) -> Value {
   claim if is_utf8(bytes.bytes()) { has_no_pointer(heap, result, bytes.size) }

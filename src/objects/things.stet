@@ -19,6 +19,10 @@ pub fn create(edit heap: Heap, shapes: Shapes, capacity: Length) -> Value {
   heap.allocate(:thing, shapes.first_value() + max(capacity, 1), shapes.empty())
 }
 
+// Returns the most words that this many things take, if they're made with room for just their
+// fields. Each has a header, perhaps a birth, and the value that even an empty one has room for.
+pub fn most_words(count: Size, field_count: Size) -> Size { 3 * count + field_count }
+
 // Returns a thing whose values are copied from these cells, or none if a collection might be
 // needed.
 pub inline fn try_create_with_birth(

@@ -3,6 +3,7 @@
 //
 // Between commands, every global is watched, and so is each list or thing that one can reach. A new
 // object isn't until its command ends. So nothing is noted about a turn's leftovers.
+import /src/footprint { pushed_word_bytes }
 import /src/heap/heap { Heap }
 import /src/heap/value { Value }
 
@@ -15,6 +16,10 @@ pub type Watcher {
 pub fn Watcher.new(cell_count: Size) -> Watcher {
   Watcher { cells: List.filled(cell_count, false) }
 }
+
+// Returns the most bytes that it takes to watch this many objects, which may all be pending at
+// once.
+pub fn memory_to_watch(object_count: Size) -> Size { pushed_word_bytes * object_count }
 
 // Between commands, these are the globals' values.
 pub fn Watcher.watched_values(self, heap: Heap) -> List<Value> {

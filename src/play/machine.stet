@@ -2,6 +2,8 @@
 part access, builtins, quick, restoring, saving, undoing
 
 import unicode
+import /src/footprint { entry_bytes, word_bytes }
+import /src/heap/header { with_rounding }
 import /src/heap/heap { Cells, Heap, Settings, address_of }
 import /src/heap/value { Number, Value, max_number, nothing, parse_number }
 import /src/language/lexer { Mistake }

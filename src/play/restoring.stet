@@ -1,22 +1,30 @@
 // Copies a saved state back into the heap.
 part of machine
 
-// No more words than this are allocated for a state: its texts and objects, a list of all those,
-// and a list of each thing's fields. A sixteenth more covers the rounding of large objects.
+// This is only a margin.
+const spare_words = 2
+
+// Returns the most words that `make_world` allocates. Besides the state's own texts and objects, it
+// makes a list of all those, and a list of each thing's keys and values.
 fn most_words(tally: Tally) -> Size {
-  texts = 4 * tally.texts + tally.text_bytes / 8
-  words = texts + 3 * tally.lists + tally.items + 6 * tally.things + 3 * tally.fields + 4
-  words + words / 16
+  own = texts.most_words(tally.texts, tally.text_bytes)
+    + lists.most_words(tally.lists, tally.items)
+    + things.most_words(tally.things, tally.fields)
+  list_of_all = lists.most_words(1, tally.texts + tally.objects())
+  lists_of_pairs = lists.most_words(tally.things, 2 * tally.fields)
+  with_rounding(own + list_of_all + lists_of_pairs + spare_words)
 }
 
 // Returns how many bytes to have free for restoring such a state.
 pub fn Machine.memory_to_restore(self, tally: Tally) -> Size {
   kept = @story_size + @reach.capacity(@heap)
-  unwatched = 16 * (tally.lists + tally.things)  // The watcher may have them all pending.
+
+  // A text is copied once to make it, and may be again to look it up as a field's name.
+  text_copies = 2 * buffer.memory_for(tally.longest_text)
   @heap.memory_to_reserve(most_words(tally), kept)
     + @shapes.memory_to_add(tally.things)
-    + unwatched
-    + 6 * tally.longest_text  // It may be copied to make it, and again to look it up as a name.
+    + watcher.memory_to_watch(tally.objects())
+    + text_copies
 }
 
 // Replaces the state, and forgets every move.
@@ -36,7 +44,7 @@ pub fn Machine.restore(edit self, state: Checked) {
 }
 
 fn Machine.make_world(edit self, state: Checked) {
-  (text_count, object_count) = (state.tally.texts, state.tally.lists + state.tally.things)
+  (text_count, object_count) = (state.tally.texts, state.tally.objects())
 
   // They can name each other, so all are made before any is filled in.
   @heap.push(lists.create(edit @heap, text_count + object_count))

@@ -32,7 +32,7 @@ inline fn Census.meet(edit self, value: Value, ask_for: fn(Size) fails Shortage)
   if @positions[address / 2] != 0 { return }
   edit met = if value.kind() == :text { @texts } else { @objects }
   if met.size % census_step == 0 {
-    ask_for(8 * (met.size + census_step))
+    ask_for(word_bytes * (met.size + census_step))
     met.reserve_exact(census_step)
   }
 
@@ -43,7 +43,7 @@ inline fn Census.meet(edit self, value: Value, ask_for: fn(Size) fails Shortage)
 
 // Gives texts that have the same bytes one position.
 fn Census.merge_texts(edit self, heap: Heap, ask_for: fn(Size) fails Shortage) {
-  ask_for(memory.per_entry * @texts.size)
+  ask_for(entry_bytes * @texts.size)
   var positions = Map<(Size, [Value]), Size>()
   positions.reserve(@texts.size)
   for index in 0..@texts.size {
@@ -62,7 +62,7 @@ fn Census.merge_texts(edit self, heap: Heap, ask_for: fn(Size) fails Shortage) {
 
 // A restore makes the objects in their order, so a state needn't hold the births themselves.
 fn Census.sort_by_birth(edit self, heap: Heap, ask_for: fn(Size) fails Shortage) {
-  ask_for(memory.per_entry * @objects.size)
+  ask_for(entry_bytes * @objects.size)
   @objects.sort_by_int(object => if object.kind() == :thing {
     things.birth_of(heap, object)
   } else {
@@ -74,7 +74,7 @@ fn Census.sort_by_birth(edit self, heap: Heap, ask_for: fn(Size) fails Shortage)
 
 fn Machine.take_census(self, ask_for: fn(Size) fails Shortage) -> Census {
   pair_count = @heap.end_of_use().ceil_div(2)
-  ask_for(8 * pair_count)
+  ask_for(word_bytes * pair_count)
   var census = Census { positions: List.filled(pair_count, 0) }, done = 0
   census.tally.add_object(:list, @globals().size)  // They're written like one.
   for value in @globals() { census.meet(value, ask_for) }
@@ -102,7 +102,7 @@ fn Machine.take_census(self, ask_for: fn(Size) fails Shortage) -> Census {
 // rolls to come.
 pub fn Machine.put_state(self, edit out: List<u8>, ask_for: fn(Size) fails Shortage) {
   census = @take_census(ask_for)
-  ask_for(census.tally.most_bytes() + 3 * census.tally.longest_text)
+  ask_for(census.tally.most_bytes() + buffer.memory_for(census.tally.longest_text))
   out.reserve_exact(census.tally.most_bytes())
 
   layout.put_opening(edit out)

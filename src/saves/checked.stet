@@ -1,5 +1,6 @@
 // A state that comes from a file may have been made by hand, so all of it is checked before the
 // game changes.
+import /src/footprint { entry_bytes, word_bytes }
 import /src/play/dice { Position }
 import ./layout { Reader, Tally, Unsound }
 import ./memory { Shortage }
@@ -24,7 +25,7 @@ pub fn check(state: [u8], ask_for: fn(Size) fails Shortage) -> Checked {
 
   object_count = reader.count()
   (objects, limits) = (reader, Limits { text_count, object_count })
-  ask_for(8 * text_count)
+  ask_for(word_bytes * text_count)
   var owners = List.filled(text_count, -1)  // for each name, the latest thing that had such a field
   for object in 0..object_count {
     (kind, count) = reader.object()
@@ -72,7 +73,7 @@ fn check_texts(
   count: Size,
   ask_for: fn(Size) fails Shortage,
 ) {
-  ask_for(memory.per_entry * count)
+  ask_for(entry_bytes * count)
   var texts = Set<Str>()
   texts.reserve(count)
   for _ in 0..count {

@@ -51,9 +51,20 @@ pub fn Tally.add_object(edit self, kind: Kind, count: Size) {
   }
 }
 
-// A number takes up to 9 bytes, and a case 3 more. This leaves room for the dice and a checksum.
+pub fn Tally.objects(self) -> Size { @lists + @things }
+
+// The most bytes that each piece takes. A head is a first byte and up to eight for its number.
+const head_bytes = 9
+const case_bytes = 3                              // a first byte and a name
+const piece_bytes = case_bytes + head_bytes       // for an item, or an object's kind and count
+const field_bytes = 1 + head_bytes + piece_bytes  // a pair's first byte, a name and an item
+
+// This is more than the opening, the counts, the dice and the save's checksum take.
+const fixed_bytes = 256
+
 pub fn Tally.most_bytes(self) -> Size {
-  9 * @texts + @text_bytes + 12 * (@lists + @items + @things) + 22 * @fields + 256
+  text_bytes = head_bytes * @texts + @text_bytes
+  text_bytes + piece_bytes * (@objects() + @items) + field_bytes * @fields + fixed_bytes
 }
 
 fn put_head(edit out: List<u8>, head: u8, number: Size) {

@@ -15,9 +15,6 @@ const margin = 6 << 20
 // The runtime may round a block up by half, but only one of under 32 MB.
 const most_rounding = 16 << 20
 
-// No Map or Set that's been given its size, and no sort, takes more bytes than this for an entry.
-pub const per_entry = 80
-
 // Fails unless this many more bytes can be had, as far as the system will say.
 pub fn ask_for(bytes: Size) {
   wanted = bytes + min(bytes / 2, most_rounding) + margin
