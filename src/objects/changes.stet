@@ -52,6 +52,40 @@ inline fn Changes.place(self, heap: Heap, index: Size) -> Size {
   address_of(heap.words[@cell]) + 1 + index
 }
 
+// An entry, with the address of its first value. That value is the entry's subject.
+data Note { entry: Entry, at: Size }
+
+inline fn Note.subject(self, heap: Heap) -> Value { heap.words[@at] }
+
+// The notes that are still to be visited, which can be taken from either end. This alone pairs
+// entries with their values. It's only good until the next allocation.
+type Notes { first: Size, end: Size, first_at: Size, end_at: Size }
+
+inline fn Changes.notes(self, heap: Heap) -> Notes {
+  if @entries.is_empty() { return Notes { first: 0, end: 0, first_at: 0, end_at: 0 } }
+  Notes {
+    first: 0,
+    end: @entries.size,
+    first_at: @place(heap, 0),
+    end_at: @place(heap, @values(heap).size),
+  }
+}
+
+inline fn Notes.take_earliest(edit self, entries: [Entry]) -> Note? {
+  if @first == @end { return none }
+  note = Note { entry: entries[@first], at: @first_at }
+  @first += 1
+  @first_at += note.entry.value_count()
+  note
+}
+
+inline fn Notes.take_latest(edit self, entries: [Entry]) -> Note? {
+  if @first == @end { return none }
+  @end -= 1
+  @end_at -= entries[@end].value_count()
+  Note { entry: entries[@end], at: @end_at }
+}
+
 // Adds this many values, and returns the address of the first, for the caller to fill them in.
 inline fn Changes.try_extend(self, edit heap: Heap, count: Size) -> Size? {
   log = try heap.find(heap.words[@cell], :list)
@@ -193,12 +227,11 @@ pub fn Changes.remove_at(edit self, edit heap: Heap, list: Value, index: Size) -
   item
 }
 
-// Returns the first value of each entry that's wanted.
+// Returns the subject of each entry that's wanted.
 fn Changes.subjects(self, heap: Heap, is_wanted: fn(Entry) -> Bool) -> List<Value> {
-  var subjects = List<Value>(), at = 0
-  for entry in @entries {
-    if is_wanted(entry) { subjects.push(@values(heap)[at]) }
-    at += entry.value_count()
+  var subjects = List<Value>(), notes = @notes(heap)
+  while notes.take_earliest(@entries) is some(note) {
+    if is_wanted(note.entry) { subjects.push(note.subject(heap)) }
   }
 
   subjects
@@ -213,10 +246,9 @@ pub fn Changes.things(self, heap: Heap) -> List<Value> {
 // met before it's watched. This never allocates.
 pub fn Changes.watch_again(self, edit heap: Heap, edit watcher: Watcher, found: fn(Value)) {
   if @entries.is_empty() { return }
-  var at = @place(heap, @values(heap).size)
+  var notes = @notes(heap)
   var later_shifts = Map<Int, Int>()  // by each list's pointer
-  for entry in reverse @entries {
-    at -= entry.value_count()
+  while notes.take_latest(@entries) is some(Note { entry, at }) {
     match entry {
       :global(cell) => watcher.watch_cell(edit heap, cell, found)
       :whole(_, count) => {
@@ -255,9 +287,8 @@ pub fn Changes.take_back(edit self, edit heap: Heap) {
 // Undoes the wanted entries, from the latest. This never allocates, since no object ever loses the
 // room that it had.
 fn Changes.put_back(self, edit heap: Heap, is_wanted: fn(Entry, Value) -> Bool) {
-  var at = @place(heap, @values(heap).size)
-  for entry in reverse @entries {
-    at -= entry.value_count()
+  var notes = @notes(heap)
+  while notes.take_latest(@entries) is some(Note { entry, at }) {
     first = heap.words[at]
     if not is_wanted(entry, first) { continue }
     match entry {

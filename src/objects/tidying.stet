@@ -40,19 +40,17 @@ fn Sieve.keeps(edit self, entry: Entry, object: Value) -> Bool {
 // Keeps just some of the entries. `keeps` is given each, with its first value.
 fn Changes.retain(edit self, edit heap: Heap, keeps: fn(Heap, Entry, Value) -> Bool) {
   start = @place(heap, 0)
-  var from = start, to = start
-  @entries.retain(entry => {
-    is_kept = keeps(heap, entry, heap.words[from])
-    if is_kept {
-      heap.copy_words(from, to, entry.value_count())
-      to += entry.value_count()
-    }
+  var notes = @notes(heap), kept = 0, to = start
+  while notes.take_earliest(@entries) is some(note) {
+    if not keeps(heap, note.entry, note.subject(heap)) { continue }
+    @entries[kept] = note.entry
+    kept += 1
+    heap.copy_words(note.at, to, note.entry.value_count())
+    to += note.entry.value_count()
+  }
 
-    from += entry.value_count()
-    is_kept
-  })
-
-  for address in to..from { heap.store(address, nothing) }
+  @entries.truncate(kept)
+  for address in to..notes.end_at { heap.store(address, nothing) }
   heap.set_length(start - 1, to - start)
 }
 
