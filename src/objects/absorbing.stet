@@ -59,9 +59,7 @@ fn Changes.find_made(self, edit heap: Heap, edit watcher: Watcher) -> List<Value
     heap.set_watched(heap.body_of(object), true)
   }
 
-  var made = List<Value>()
-  @watch_again(edit heap, edit watcher, object => made.push(object))
-  made
+  watcher.listing((edit lister) => @watch_again(edit heap, edit lister))
 }
 
 fn Changes.extend(edit self, edit heap: Heap, count: Size) -> Size {

@@ -242,15 +242,14 @@ pub fn Changes.things(self, heap: Heap) -> List<Value> {
   @subjects(heap, entry => entry is :whole(_, _)).filter(object => object.kind() == :thing)
 }
 
-// Watches all that was noted, and the new objects that it now reaches. `found` is given each that's
-// met before it's watched. This never allocates.
-pub fn Changes.watch_again(self, edit heap: Heap, edit watcher: Watcher, found: fn(Value)) {
+// Watches all that was noted, and the new objects that it now reaches. This never allocates.
+pub fn Changes.watch_again(self, edit heap: Heap, edit watcher: Watcher) {
   if @entries.is_empty() { return }
   var notes = @notes(heap)
   var later_shifts = Map<Int, Int>()  // by each list's pointer
   while notes.take_latest(@entries) is some(Note { entry, at }) {
     match entry {
-      :global(cell) => watcher.watch_cell(edit heap, cell, found)
+      :global(cell) => watcher.watch_cell(edit heap, cell)
       :whole(_, count) => {
         body = heap.body_of(heap.words[at])
         heap.set_watched(body, true)
@@ -258,9 +257,7 @@ pub fn Changes.watch_again(self, edit heap: Heap, edit watcher: Watcher, found: 
         // What a field held before needn't be fetched from memory, just to find that it's watched.
         for offset in 1..used_fields(heap, heap.words[at], body) + 1 {
           field = heap.words[body + offset]
-          if offset > count or field != heap.words[at + offset] {
-            watcher.watch(edit heap, field, found)
-          }
+          if offset > count or field != heap.words[at + offset] { watcher.watch(edit heap, field) }
         }
       }
       :shift(_, _) => later_shifts.increment(heap.words[at].word)
@@ -269,7 +266,7 @@ pub fn Changes.watch_again(self, edit heap: Heap, edit watcher: Watcher, found: 
         (body, shifts) =
           (heap.body_of(heap.words[at]), later_shifts.get(heap.words[at].word) else 0)
         for place in max(index - shifts, 0)..=index {
-          watcher.watch(edit heap, heap.words[body + 1 + place], found)
+          watcher.watch(edit heap, heap.words[body + 1 + place])
         }
       }
       :made => {}

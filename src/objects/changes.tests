@@ -22,7 +22,7 @@ fn World.new(seed: u32, sizes: [Int; 3]) -> World {
     list = lists.create(edit world.heap, size)
     for n in 0..size { lists.append(edit world.heap, list, Value.of_number(n)) }
     world.heap.store(cell, list)
-    world.watcher.watch_cell(edit world.heap, cell, _ => {})
+    world.watcher.watch_cell(edit world.heap, cell)
   }
 
   world

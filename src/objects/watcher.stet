@@ -9,8 +9,9 @@ import /src/heap/value { Value }
 
 // An object's mark is in its body's header, where it goes along with every move of the object.
 pub type Watcher {
-  pub cells: List<Bool>,      // whether each is watched
+  pub cells: List<Bool>,  // whether each is watched
   pending: List<Value> = [],  // objects that are watched, though what they hold may not be yet
+  newly_watched: List<Value>? = none,  // only during `listing`
 }
 
 pub fn Watcher.new(cell_count: Size) -> Watcher {
@@ -31,21 +32,27 @@ pub fn Watcher.watched_values(self, heap: Heap) -> List<Value> {
   values
 }
 
-pub inline fn Watcher.watch_cell(edit self, edit heap: Heap, cell: Size, found: fn(Value)) {
+pub inline fn Watcher.watch_cell(edit self, edit heap: Heap, cell: Size) {
   @cells[cell] = true
-  @watch(edit heap, heap.words[cell], found)
+  @watch(edit heap, heap.words[cell])
 }
 
-// Watches a value and all that it reaches, without looking inside what's already watched. `found`
-// is given each object that wasn't.
-pub inline fn Watcher.watch(edit self, edit heap: Heap, value: Value, found: fn(Value)) {
-  if mark(edit heap, value) { @watch_inside(edit heap, value, found) }
+// Watches a value and all that it reaches, without looking inside what's already watched.
+pub inline fn Watcher.watch(edit self, edit heap: Heap, value: Value) {
+  if mark(edit heap, value) { @watch_inside(edit heap, value) }
 }
 
-fn Watcher.watch_inside(edit self, edit heap: Heap, first: Value, found: fn(Value)) {
+// Returns the objects that `work` has it watch, which weren't watched before.
+pub inline fn Watcher.listing(edit self, work: fn(edit Watcher)) -> List<Value> {
+  @newly_watched = List<Value>()
+  work(edit self)
+  @newly_watched.take() else panic("one listing doesn't begin inside another")
+}
+
+fn Watcher.watch_inside(edit self, edit heap: Heap, first: Value) {
   var object = first
   loop {
-    found(object)
+    if edit @newly_watched is some(listed) { listed.push(object) }
     body = heap.body_of(object)
     for address in body + 1..body + 1 + used_fields(heap, object, body) {
       field = heap.words[address]

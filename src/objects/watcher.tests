@@ -19,7 +19,8 @@ test "just what can be reached is watched, however it then grows and moves" (
     }
   }
 
-  watcher.watch(edit heap, heap.roots[0], _ => {})
+  listed = watcher.listing((edit lister) => lister.watch(edit heap, heap.roots[0]))
+  expect listed.size == reached.size and reached.all(node => listed.has(heap.roots[node]))
   for step in 0..30 {
     lists.append(edit heap, heap.roots[step % 6], Value.of_number(step))
   }

@@ -4,7 +4,7 @@ part of machine
 // What the story does as it starts can't be undone, so nothing is watched until that's over.
 fn Machine.watch_world(edit self) {
   for global in 0..@story.global_count {
-    @watcher.watch_cell(edit @heap, @program.global_cell(global), _ => {})
+    @watcher.watch_cell(edit @heap, @program.global_cell(global))
   }
 }
 
@@ -28,7 +28,7 @@ pub inline fn Machine.remembering<E>(
 
 fn Machine.end_command(edit self, is_move: Bool, command: [u8], dice: Position) {
   if is_move or @history.count == 0 {
-    @changes.watch_again(edit @heap, edit @watcher, _ => {})
+    @changes.watch_again(edit @heap, edit @watcher)
     if is_move { @history.add(edit @changes, dice, command) }
   } else {
     dropped = @history.add_to_latest(edit @heap, edit @watcher, @changes)
