@@ -32,8 +32,28 @@ pub fn Changes.absorb(
   if not @needs_tidying(heap) { return :left_alone }
   is_heavy = @made_size * share_for_a_search >= heap.words.size
   if is_heavy { @put_back_dropped(edit heap, watcher) }
-  @forget_made(edit heap, edit watcher)
+  @condense(edit heap, edit watcher)
   if is_heavy { :put_back } else { :left_alone }
+}
+
+// Leaves the log as if all of its commands had been one. What they made becomes new again, as it
+// would be while that one ran. That one then ends as any other does, by listing what it has kept.
+fn Changes.condense(edit self, edit heap: Heap, edit watcher: Watcher) {
+  make_new(edit heap, @subjects(heap, entry => entry == :made))
+  @drop_needless(edit heap)
+  made = @find_made(edit heap, edit watcher)
+  @made_size = @note_made(edit heap, made)
+}
+
+// A log needs no repeats, and nothing about a new object. If a place held one, an earlier entry
+// puts it back to before that. The repeats go last only because there are fewer by then.
+fn Changes.drop_needless(edit self, edit heap: Heap) {
+  @retain(edit heap, (now, entry, subject) => entry is :global(_) or not is_new(now, subject))
+  for address in @place(heap, 0)..@place(heap, @values(heap).size) {
+    if is_new(heap, heap.words[address]) { heap.store(address, nothing) }
+  }
+
+  @tidy(edit heap, is_running: false)
 }
 
 // An older object that the game has dropped may lead to newer ones without end, as the first link
@@ -44,12 +64,12 @@ fn Changes.put_back_dropped(edit self, edit heap: Heap, watcher: Watcher) {
     in_game.add(address_of(object), 1)
   }
 
-  @put_back(edit heap, (entry, first) => is_dropped(in_game, entry, first))
-  @retain(edit heap, (_, entry, first) => not is_dropped(in_game, entry, first))
+  @put_back(edit heap, (entry, subject) => is_dropped(in_game, entry, subject))
+  @retain(edit heap, (_, entry, subject) => not is_dropped(in_game, entry, subject))
 }
 
-fn is_dropped(in_game: LiveWords, entry: Entry, first: Value) -> Bool {
-  entry is not :global(_) | :made and not in_game.has(address_of(first))
+fn is_dropped(in_game: LiveWords, entry: Entry, subject: Value) -> Bool {
+  entry is not :global(_) | :made and not in_game.has(address_of(subject))
 }
 
 // Watches everything again, and returns the new objects among that.
@@ -83,27 +103,4 @@ fn Changes.note_made(edit self, edit heap: Heap, objects: [Value]) -> Size {
   for address in to..to + objects.size { heap.store(address, heap.pop()) }
   @entries.grow_by(objects.size, :made)
   size
-}
-
-// Between commands, all that's older than the log is watched. So once the made objects aren't, that
-// tells them apart. Those that are still in use are then found, and watched, as they first were.
-fn Changes.forget_made(edit self, edit heap: Heap, edit watcher: Watcher) {
-  for object in @subjects(heap, entry => entry == :made) {
-    heap.set_watched(heap.body_of(object), false)
-  }
-
-  @retain(edit heap, (now, entry, first) => entry is :global(_) or not is_unwatched(now, first))
-  @tidy(edit heap, is_running: false)
-
-  // If a place held a newer object, an earlier entry puts it back to before that.
-  for address in @place(heap, 0)..@place(heap, @values(heap).size) {
-    if is_unwatched(heap, heap.words[address]) { heap.store(address, nothing) }
-  }
-
-  made = @find_made(edit heap, edit watcher)
-  @made_size = @note_made(edit heap, made)
-}
-
-fn is_unwatched(heap: Heap, value: Value) -> Bool {
-  value.kind() is some(:list | :thing) and not heap.header_at(heap.body_of(value)).is_watched()
 }

@@ -11,7 +11,7 @@ import /src/heap/live_words { LiveWords }
 import /src/heap/value { Value, nothing }
 import ./finding
 import ./lists
-import ./watcher { Watcher, used_fields }
+import ./watcher { Watcher, is_new, make_new, used_fields }
 
 // A list with more items than this isn't copied for one change. Just that change is noted.
 const short_list = 16
@@ -286,18 +286,21 @@ pub fn Changes.take_back(edit self, edit heap: Heap) {
 fn Changes.put_back(self, edit heap: Heap, is_wanted: fn(Entry, Value) -> Bool) {
   var notes = @notes(heap)
   while notes.take_latest(@entries) is some(Note { entry, at }) {
-    first = heap.words[at]
-    if not is_wanted(entry, first) { continue }
+    subject = heap.words[at]
+    if not is_wanted(entry, subject) { continue }
     match entry {
-      :global(cell) => heap.store(cell, first)
+      :global(cell) => heap.store(cell, subject)
       :whole(length, count) => {
-        body = heap.body_of(first)
-        for index in count..used_fields(heap, first, body) { heap.store(body + 1 + index, nothing) }
+        body = heap.body_of(subject)
+        for index in count..used_fields(heap, subject, body) {
+          heap.store(body + 1 + index, nothing)
+        }
+
         heap.copy_words(at + 1, body + 1, count)
         heap.set_length(body, length)
       }
       :item(index, length) | :shift(index, length) => {
-        body = heap.body_of(first)
+        body = heap.body_of(subject)
         if entry is :shift(_, _) {
           for from in reverse body + 1 + index..body + length {
             heap.store(from + 1, heap.words[from])

@@ -37,7 +37,7 @@ fn Sieve.keeps(edit self, entry: Entry, object: Value) -> Bool {
   true
 }
 
-// Keeps just some of the entries. `keeps` is given each, with its first value.
+// Keeps just some of the entries. `keeps` is given each, with its subject.
 fn Changes.retain(edit self, edit heap: Heap, keeps: fn(Heap, Entry, Value) -> Bool) {
   start = @place(heap, 0)
   var notes = @notes(heap), kept = 0, to = start
@@ -58,7 +58,7 @@ fn Changes.retain(edit self, edit heap: Heap, keeps: fn(Heap, Entry, Value) -> B
 // running, those then needn't be watched.
 fn Changes.tidy(edit self, edit heap: Heap, is_running: Bool) {
   var sieve = Sieve {}
-  @retain(edit heap, (_, entry, first) => sieve.keeps(entry, first))
+  @retain(edit heap, (_, entry, subject) => sieve.keeps(entry, subject))
   @untidy = 0
 
   root_count = heap.roots.size

@@ -71,6 +71,17 @@ inline fn mark(edit heap: Heap, value: Value) -> Bool {
   true
 }
 
+// Whether the value is a list or a thing that no finished command has left in the game. This is
+// only for use between commands, since one that's running also stops watching what it has copied.
+pub fn is_new(heap: Heap, value: Value) -> Bool {
+  value.kind() is some(:list | :thing) and not heap.header_at(heap.body_of(value)).is_watched()
+}
+
+// Those that are still in use have to be watched again before the next command.
+pub fn make_new(edit heap: Heap, objects: [Value]) {
+  for object in objects { heap.set_watched(heap.body_of(object), false) }
+}
+
 // Any fields of a list or a thing beyond this many hold `nothing`.
 pub inline fn used_fields(heap: Heap, object: Value, body: Size) -> Size {
   header = heap.header_at(body)
