@@ -181,7 +181,6 @@ fn result_of(instruction: Instruction) -> Cell? {
       | :item(to, _, _)
       | :list_of(to, _, _)
       | :thing_of(to, _, _, _)
-      | :thing_with_birth(to, _, _)
       | :new_list(to, _)
       | :new_thing(to, _)
       | :size(to, _)
@@ -223,9 +222,8 @@ fn cells_read(instruction: Instruction, operands: [Cell]) -> List<Cell> {
       | :jump_if_less(a, b, _, _)
       | :jump_unless_less(a, b, _, _) => [a, b]
     :set_item(a, b, c) => [a, b, c]
-    :list_of(_, first, count) | :thing_of(_, first, count, _) =>
-      copy operands[first..Int(first) + count]
-    :thing_with_birth(_, first, count) | :join(_, first, count) | :say(first, count) =>
+    :list_of(_, first, count) => copy operands[first..Int(first) + count]
+    :thing_of(_, first, count, _) | :join(_, first, count) | :say(first, count) =>
       copy operands[first..Int(first) + count]
     :fill_holes(_, first, count) => copy operands[first..Int(first) + count + max_holes]
     :next_number(progress, _) | :next_item(progress, _) => [progress, progress + 1]

@@ -304,12 +304,7 @@ fn Lowering.make_literal(edit self, literal: Literal, is_list: Bool) {
   if is_list { return @emit(:list_of(@result(), first, u8(literal.count))) }
   for field in literal.fields { @program.operands.push(u32(field)) }
   shape = @shapes.with_fields(literal.fields) else shapeless
-  if @shapes.has_births {
-    @program.operands.push(u32(shape))
-    @emit(:thing_with_birth(@result(), first, u32(literal.count)))
-  } else {
-    @emit(:thing_of(@result(), first, u8(literal.count), u32(shape)))
-  }
+  @emit(:thing_of(@result(), first, u32(literal.count), u32(shape)))
 }
 
 fn Lowering.here(self) -> Step { u32(@program.code.size) }

@@ -29,8 +29,7 @@ pub type Instruction =
   | item(to: Cell, owner: Cell, position: Cell)
   | set_item(owner: Cell, position: Cell, value: Cell)
   | list_of(to: Cell, first: u32, count: u8)
-  | thing_of(to: Cell, first: u32, count: u8, shape: u32)  // The operands go on with its fields.
-  | thing_with_birth(to: Cell, first: u32, count: u32)  // They go on with its fields and its shape.
+  | thing_of(to: Cell, first: u32, count: u32, shape: u32)  // The operands go on with its fields.
   | new_list(to: Cell, capacity: u32)  // for a long literal, which is filled in afterward
   | new_thing(to: Cell, capacity: u32)
   | size(to: Cell, of: Cell)
@@ -82,7 +81,6 @@ fn Instruction.is_within(self, registers: Size, cells: Size) -> Bool {
       | :random_item(to, a) => to < registers and a < cells
     :list_of(to, _, _)
       | :thing_of(to, _, _, _)
-      | :thing_with_birth(to, _, _)
       | :new_list(to, _)
       | :new_thing(to, _)
       | :join(to, _, _)

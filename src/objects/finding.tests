@@ -17,11 +17,8 @@ test "just the things that can be reached are found, once each and oldest first"
   unwanted: Birth,
 ) {
   var heap = restless_heap(), shapes = Shapes.new(count, has_births: true), log = Changes.new(0)
-  for birth in 0..count {
-    heap.push(things.create(edit heap, shapes, 0))
-    things.set_birth(edit heap, heap.top(), birth)
-  }
-
+  var births = things.Births.new()
+  for _ in 0..count { heap.push(things.create(edit heap, edit births, shapes, 0)) }
   for (from, to, way) in links {
     heap.push(if way == :list { lists.create(edit heap, 0) } else { heap.roots[to] })
     if way == :list {

@@ -14,34 +14,49 @@ import ./lists
 import ./shapes { Field, Shape, Shapes, absent, shapeless, unknown }
 import ./texts
 
+// Gives out births, as the two functions below make things. Only their order matters, so neither an
+// undo nor a restore takes the count back.
+pub type Births { count: Number = 0 }
+
+pub fn Births.new() -> Births { Births {} }
+
+inline fn Births.give(edit self, edit heap: Heap, thing: Value) {
+  heap.store(address_of(thing) + 1, Value.of_number(@count))
+  @count += 1
+}
+
 // There's always room for a value, so that the thing can become a stub or go shapeless.
-pub fn create(edit heap: Heap, shapes: Shapes, capacity: Length) -> Value {
-  heap.allocate(:thing, shapes.first_value() + max(capacity, 1), shapes.empty())
+pub fn create(edit heap: Heap, edit births: Births, shapes: Shapes, capacity: Length) -> Value {
+  thing = heap.allocate(:thing, shapes.first_value() + max(capacity, 1), shapes.empty())
+  if shapes.has_births { births.give(edit heap, thing) }
+  thing
+}
+
+// Returns a thing of this shape, whose values are copied from these cells. Returns none if it can't
+// have that shape, or a collection might be needed.
+pub inline fn try_create_from(
+  edit heap: Heap,
+  edit births: Births,
+  shapes: Shapes,
+  shape: Shape,
+  cells: [u32],
+) -> Value? {
+  if shape == shapeless or cells.any(cell => heap.words[cell] == nothing) { return none }
+  if not shapes.has_births {
+    return heap.allocate_from(:thing, max(cells.size, 1), shape, cells)
+  }
+
+  thing = try heap.try_allocate(:thing, 1 + max(cells.size, 1), shape)
+  births.give(edit heap, thing)
+  for index, cell in cells { heap.store(address_of(thing) + 2 + index, heap.words[cell]) }
+  thing
 }
 
 // Returns the most words that this many things take, if they're made with room for just their
 // fields. Each has a header, perhaps a birth, and the value that even an empty one has room for.
 pub fn most_words(count: Size, field_count: Size) -> Size { 3 * count + field_count }
 
-// Returns a thing whose values are copied from these cells, or none if a collection might be
-// needed.
-pub inline fn try_create_with_birth(
-  edit heap: Heap,
-  birth: Number,
-  shape: Shape,
-  cells: [u32],
-) -> Value? {
-  thing = try heap.try_allocate(:thing, 1 + max(cells.size, 1), shape)
-  set_birth(edit heap, thing, birth)
-  for index, cell in cells { heap.store(address_of(thing) + 2 + index, heap.words[cell]) }
-  thing
-}
-
-// These two are only for things that have births.
-pub inline fn set_birth(edit heap: Heap, thing: Value, birth: Number) {
-  heap.store(heap.body_of(thing) + 1, Value.of_number(birth))
-}
-
+// This is only for a thing that has a birth.
 pub fn birth_of(heap: Heap, thing: Value) -> Number {
   heap.words[heap.body_of(thing) + 1].number() else panic("a thing gets its birth as it's made")
 }

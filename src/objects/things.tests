@@ -13,8 +13,8 @@ test "a thing agrees with a Map, and keeps its birth" (changes: List<(Name, Text
   var shapes = Shapes.new(each(4, 800_000), each(false, true))
   var plain = Map<Int, Text>()
   var log = Changes.new(0)
-  heap.push(create(edit heap, shapes, 0))
-  if shapes.has_births { set_birth(edit heap, heap.top(), 7) }
+  var births = Births { count: 7 }
+  heap.push(create(edit heap, edit births, shapes, 0))
   for (name, content) in changes {
     heap.push(if content is some(text) { texts.create(edit heap, text) } else { nothing })
     key = key_for(edit heap, name)

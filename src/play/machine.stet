@@ -5,7 +5,7 @@ import unicode
 import /src/footprint { entry_bytes, word_bytes }
 import /src/heap/header { with_rounding }
 import /src/heap/heap { Cells, Heap, Settings, address_of }
-import /src/heap/value { Number, Value, max_number, nothing, parse_number }
+import /src/heap/value { Value, max_number, nothing, parse_number }
 import /src/language/lexer { Mistake }
 import /src/language/liveness { find_lost_register }
 import /src/language/lowering { lower }
@@ -15,11 +15,11 @@ import /src/objects/buffer { Buffer }
 import /src/objects/changes { Changes }
 import /src/objects/finding
 import /src/objects/lists
-import /src/objects/shapes { Field, Shapes, shapeless }
+import /src/objects/shapes { Field, Shapes }
 import /src/objects/recent_texts { RecentTexts, Recipe, max_holes }
 import /src/objects/showing { show_cells, show_items, sort_of }
 import /src/objects/texts
-import /src/objects/things
+import /src/objects/things { Births }
 import /src/objects/watcher { Watcher }
 import /src/saves/checked { Checked }
 import /src/saves/layout { Reader, Tally, Unsound }
@@ -45,10 +45,10 @@ pub type Machine {
   code: Code,
   pub heap: Heap,
   pub readonly shapes: Shapes,
-  pub output: Buffer,  // what the story has said, as UTF-8
+  pub output: Buffer,         // what the story has said, as UTF-8
   pub readonly reach: Reach,  // the command parser's index
-  story_size: Size,  // the words of the story's own texts and things
-  births: Number,  // so far. Only their order matters, so an undo doesn't take this back.
+  story_size: Size,           // the words of the story's own texts and things
+  births: Births,
   dice: Dice,
   watcher: Watcher,
   changes: Changes,  // by the command that's running
@@ -88,9 +88,9 @@ pub fn Machine.new(
     heap.store(program.text_cell(id), value)
   }
 
-  for birth, declared in story.things {
-    thing = things.create(edit heap, shapes, declared.field_count)
-    if shapes.has_births { things.set_birth(edit heap, thing, birth) }
+  var births = Births.new()
+  for declared in story.things {
+    thing = things.create(edit heap, edit births, shapes, declared.field_count)
     heap.store(program.global_cell(declared.global), thing)
   }
 
@@ -105,7 +105,7 @@ pub fn Machine.new(
     output: Buffer.new(),
     reach,
     story_size,
-    births: story.things.size,
+    births,
     dice,
     watcher,
     changes: Changes.new(reach_cell + 1),
@@ -241,7 +241,6 @@ inline fn Machine.perform(edit self, instruction: Instruction) {
       @give(to, list)
     }
     :thing_of(to, first, count, _) => @give(to, @thing_of(first, count))
-    :thing_with_birth(to, first, count) => @give(to, @thing_of(first, count))
     :new_list(to, capacity) => @give(to, lists.create(edit @heap, capacity))
     :new_thing(to, capacity) => @give(to, @create_thing(capacity))
     :size(to, cell) => @give(to, @call_builtin(:size, @cell(cell), nothing))
@@ -284,13 +283,7 @@ fn Machine.thing_of(edit self, first: Size, count: Size) -> Value {
 }
 
 fn Machine.create_thing(edit self, capacity: Size) -> Value {
-  thing = things.create(edit @heap, @shapes, capacity)
-  if @shapes.has_births {
-    things.set_birth(edit @heap, thing, @births)
-    @births += 1
-  }
-
-  thing
+  things.create(edit @heap, edit @births, @shapes, capacity)
 }
 
 fn Machine.apply(edit self, to: Cell, operator: Operator, left: Cell, right: Cell) {

@@ -91,13 +91,8 @@ fn Machine.run_quickly(edit self, start: Size) -> Size {
       }
       :thing_of(to, first, count, shape) => {
         cells = @program.operands[first..Int(first) + count]
-        if shape == shapeless or cells.any(cell => @heap.words[cell] == nothing) { return at }
-        thing = @heap.allocate_from(:thing, max(count, 1), shape, cells) else return at
-        @heap.set_register(to, thing)
-      }
-      :thing_with_birth(to, first, count) => {
-        thing = @try_thing_with_birth(first, count) else return at
-        @heap.set_register(to, thing)
+        thing = things.try_create_from(edit @heap, edit @births, @shapes, shape, cells)
+        @heap.set_register(to, thing else return at)
       }
       :size(to, cell) => {
         list = list_at(@heap, cell) else return at
@@ -245,16 +240,6 @@ fn Machine.run_quickly(edit self, start: Size) -> Size {
 
     at += 1
   }
-}
-
-// Returns none unless the thing has the literal's shape, and no collection is needed.
-fn Machine.try_thing_with_birth(edit self, first: Size, count: Size) -> Value? {
-  cells = @program.operands[first..first + count]
-  shape = @program.operands[first + 2 * count]
-  if shape == shapeless or cells.any(cell => @heap.words[cell] == nothing) { return none }
-  thing = try things.try_create_with_birth(edit @heap, @births, shape, cells)
-  @births += 1
-  thing
 }
 
 // What a list this long holds isn't likely to be in the processor's cache.
