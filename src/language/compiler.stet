@@ -1,5 +1,5 @@
 // Compiles a story in one pass. This file has the declarations at its top level.
-part expressions, handlers, statements
+part expressions, functions, handlers, statements
 
 import sha256 { sha256 }
 import /src/heap/value { Value, nothing, parse_number }
@@ -10,11 +10,6 @@ import ./names { Names }
 import ./patterns
 import ./reader { Reader }
 import ./story { Builtin, DeclaredThing, Element, Hook, Op, Operator, Place, Routine, Rule, Story }
-
-data Function { entry: Place, parameter_count: Size }
-
-// A call is checked at the end, since its function may be declared further on.
-data Call { name: Text, line: Int, argument_count: Size, place: Place }
 
 type Compiler {
   input: Reader,
@@ -41,29 +36,6 @@ pub fn compile(source: Str) -> Story {
   compiler.link_functions()
   compiler.story.digest = sha256(source)
   take compiler.story
-}
-
-// Only `every` can be called without being declared, and then it stays the built-in one.
-fn Compiler.link_functions(edit self) {
-  @function_names.check_all_declared("function")
-  for call in @calls {
-    if @functions.get(call.name) is some(function) {
-      call.check_count(function.parameter_count)
-      number = @function_names.mention(call.name, call.line)
-      @story.code[call.place] = :call(number, call.argument_count)
-    } else {
-      call.check_count(Builtin.every.parameter_count)
-      @story.uses_every = true
-    }
-  }
-
-  @story.functions = @function_names.in_order().map(name => @functions[name].entry)
-}
-
-fn Call.check_count(self, wanted: Size) {
-  if @argument_count == wanted { return }
-  message = "`{@name}` takes {wanted.with_noun("value", "values")}, but got {@argument_count}"
-  fail Mistake { line: @line, message }
 }
 
 fn Compiler.declaration(edit self) {
@@ -100,18 +72,6 @@ fn Compiler.global_thing(edit self) {
   @story.things.push(DeclaredThing { global: number, field_count })
   @emit(:leave)
   @story.setup.push(@end_routine(entry))
-}
-
-fn Compiler.function(edit self) {
-  name = @input.name()
-  if Builtin.from_name(name) is some(builtin) and builtin != :every {
-    fail @input.mistake("`{name}` is a built-in function")
-  }
-
-  _ = @function_names.declare(name, @input.line())
-  @input.skip("(")
-  parameter_count = @separated(")", (edit compiler) => compiler.add_local(compiler.input.name()))
-  @functions[name] = Function { entry: @body(), parameter_count }
 }
 
 // Compiles items with commas between them, up to the closing symbol, and returns how many there

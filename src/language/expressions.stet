@@ -124,20 +124,6 @@ fn Compiler.primary(edit self) {
   }
 }
 
-fn Compiler.call(edit self, name: Str) {
-  line = @input.line()
-  argument_count = @separated(")", (edit compiler) => compiler.expression())
-  call = Call { name, line, argument_count, place: @here() }
-  if Builtin.from_name(name) is some(builtin) {
-    // The story may turn out to declare its own `every`.
-    if builtin == :every { @calls.push(call) } else { call.check_count(builtin.parameter_count) }
-    @emit(:call_builtin(builtin))
-  } else {
-    @calls.push(call)
-    @emit(:call(@function_names.mention(name, line), argument_count))
-  }
-}
-
 fn Compiler.variable(edit self, name: Str) {
   if @locals.find(name) is some(slot) {
     @emit(:local(slot))

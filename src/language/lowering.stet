@@ -70,7 +70,7 @@ fn lower_with(story: Story, register_count: Size) -> Lowering {
   var lowering = Lowering {
     story,
     program,
-    shapes: Shapes.new(story.field_names.size, has_births: story.uses_every),
+    shapes: Shapes.new(story.field_names.size, has_births: story.needs_births()),
     is_changed: changed_globals(story),
   }
 

@@ -30,20 +30,22 @@ pub table Operator | symbol: Str {
   at_least         | ">="
 }
 
-// `first` is the kind that the first argument has to be, if only one will do.
-pub table Builtin | label: Str  | parameter_count: Size | first: Kind? {
-  size            | "`size`"    | 1                     | none
-  has             | "`has`"     | 2                     | :list
-  push            | "`push`"    | 2                     | :list
-  pop             | "`pop`"     | 1                     | :list
-  remove          | "`remove`"  | 2                     | :list
-  fields          | "`fields`"  | 1                     | :thing
-  split           | "`split`"   | 1                     | :text
-  join            | "`join`"    | 2                     | :list
-  capital         | "`capital`" | 1                     | :text
-  number          | "`number`"  | 1                     | :text
-  random          | "`random`"  | 1                     | none
-  every           | "`every`"   | 1                     | :text
+// `first` is the kind that the first argument has to be, if only one will do. A story can't declare
+// a function with a reserved name. A later addition isn't reserved, so that earlier stories still
+// load.
+pub table Builtin | label: Str  | parameter_count: Size | first: Kind? | is_reserved: Bool {
+  size            | "`size`"    | 1                     | none         | true
+  has             | "`has`"     | 2                     | :list        | true
+  push            | "`push`"    | 2                     | :list        | true
+  pop             | "`pop`"     | 1                     | :list        | true
+  remove          | "`remove`"  | 2                     | :list        | true
+  fields          | "`fields`"  | 1                     | :thing       | true
+  split           | "`split`"   | 1                     | :text        | true
+  join            | "`join`"    | 2                     | :list        | true
+  capital         | "`capital`" | 1                     | :text        | true
+  number          | "`number`"  | 1                     | :text        | true
+  random          | "`random`"  | 1                     | none         | true
+  every           | "`every`"   | 1                     | :text        | false
 }
 
 // An instruction takes its operands from the top of the stack, and leaves its result there.
@@ -120,7 +122,6 @@ pub data Story {
   setup: List<Place> = [],         // the code that gives each global its first value, in order
   hooks: [Place?; 3] = [none; 3],  // one for each Hook
   rules: List<Rule> = [],
-  uses_every: Bool = false,    // the built-in one, for which its things need births
   digest: [u8; 32] = [0; 32],  // of the source, by which a save knows its story
 }
 
@@ -129,6 +130,9 @@ pub fn Story.new() -> Story {
   for field in ["name", "words"] { _ = story.field_named(field) }
   story
 }
+
+// Only the built-in `every` can tell which things are older.
+pub fn Story.needs_births(self) -> Bool { @code.has(:call_builtin(:every)) }
 
 pub fn Story.intern(edit self, text: Str) -> TextId {
   if @text_ids.get(text) is some(id) { return id }

@@ -138,6 +138,7 @@ test run {
 test play {
   `fn every(a, b) { say a + b } on start { every(1, 2) }`            => "3"
   `on start { every("name") } fn every() {}`                         => "line 1: `every` takes 0 values, but got 1"
+  `on start { every() missing() }`                                   => "line 1: there's no function called `missing`"
   `fn every() {} fn every() {}`                                      => "line 1: `every` is declared twice"
   `thing a { name: "a" } on start { a = nothing say every("name") }` => "[]"
   `thing a { name: "a", all: every("name") } thing b { name: "b" } on start { say a.all }` => "[a]"
