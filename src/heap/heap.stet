@@ -54,6 +54,13 @@ fn Settings.allows_quick_allocation(self) -> Bool {
 
 pub data Cells { register_count: Size = 0, static_count: Size = 0 }
 
+// Sets aside this many more statics, and returns the address of the first.
+pub fn Cells.add_statics(edit self, count: Size) -> Size {
+  first = first_static(@register_count) + @static_count
+  @static_count += count
+  first
+}
+
 // The address of the first static. No card has both registers and statics.
 pub fn first_static(register_count: Size) -> Size { register_count.round_up(card_size) }
 

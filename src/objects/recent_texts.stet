@@ -1,7 +1,7 @@
 // A story tends to make the same short texts again and again, such as a thing's name or a player's
 // word. So the latest are kept in a table, and given out again. No story can tell, since texts
 // never change and are compared by their bytes.
-import /src/heap/heap { Heap, Settings }
+import /src/heap/heap { Cells, Heap, Settings }
 import /src/heap/value { Value }
 import ./buffer { Buffer }
 import ./texts { spells }
@@ -23,11 +23,10 @@ const entry_size = max_holes + 2  // a recipe and its text
 pub data RecentTexts { first_cell: Size, pair_count: Size }
 
 // A small nursery gets a small table, so that the texts in it are only a part of what survives.
-pub fn RecentTexts.new(first_cell: Size, settings: Settings) -> RecentTexts {
-  RecentTexts { first_cell, pair_count: (settings.nursery_size / 32).clamp(1, 2048) }
+pub fn RecentTexts.new(edit cells: Cells, settings: Settings) -> RecentTexts {
+  pair_count = (settings.nursery_size / 32).clamp(1, 2048)
+  RecentTexts { first_cell: cells.add_statics(2 * pair_count * (1 + entry_size)), pair_count }
 }
-
-pub fn RecentTexts.cell_count(self) -> Size { 2 * @pair_count * (1 + entry_size) }
 
 // From `max_length - n` on, this keeps n bytes.
 const masks: List<u8> =

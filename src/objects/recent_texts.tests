@@ -1,9 +1,8 @@
-import /src/heap/heap { Cells }
-
 test "a text is only shared with one that has the same bytes" (picks: List<(u8, u8)>) {
   settings = Settings { nursery_size: 128, old_size: 64, is_checked: true }
-  recent = RecentTexts.new(0, settings)
-  var heap = Heap.new(settings, Cells { static_count: recent.cell_count() }), bytes = Buffer.new()
+  var cells = Cells {}
+  recent = RecentTexts.new(edit cells, settings)
+  var heap = Heap.new(settings, cells), bytes = Buffer.new()
   for (length, last) in picks {
     wanted = "x".repeat(Int(length) % 36) + ["", "\0", "y"][last % 3]
     bytes.clear()

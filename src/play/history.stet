@@ -1,5 +1,5 @@
 // The moves that can be undone.
-import /src/heap/heap { Heap }
+import /src/heap/heap { Cells, Heap }
 import /src/heap/value { Value }
 import /src/objects/changes { Changes, Dropped }
 import /src/objects/watcher { Watcher }
@@ -19,8 +19,8 @@ type MoveCount = Int where 0 <= it <= max_moves
 // The moves are a ring, whose memory is used again and again.
 pub type History { moves: List<Move>, latest: Slot = 0, pub readonly count: MoveCount = 0 }
 
-// It needs a static for each move, from `first_cell` on.
-pub fn History.new(first_cell: Size, dice: Position) -> History {
+pub fn History.new(edit cells: Cells, dice: Position) -> History {
+  first_cell = cells.add_statics(max_moves)
   History {
     moves: List.filled_by(max_moves, slot => Move {
       changes: Changes.new(first_cell + slot),

@@ -4,7 +4,7 @@ part access, builtins, quick, restoring, saving, undoing
 import unicode
 import /src/footprint { entry_bytes, word_bytes }
 import /src/heap/header { with_rounding }
-import /src/heap/heap { Cells, Heap, Settings, address_of }
+import /src/heap/heap { Heap, Settings, address_of }
 import /src/heap/value { Value, max_number, nothing, parse_number }
 import /src/language/lexer { Mistake }
 import /src/language/liveness { find_lost_register }
@@ -26,7 +26,7 @@ import /src/saves/layout { Reader, Tally, Unsound }
 import /src/saves/memory { Shortage }
 import /src/saves/state { Item }
 import ./dice { Dice, Position }
-import ./history { History, max_moves }
+import ./history { History }
 import ./operators { Fault, fault, need_kind, need_number }
 import ./reach { Reach, usual_memory }
 
@@ -72,29 +72,19 @@ pub fn Machine.new(
   }
 
   code = program.take_code()
-  cells = program.cells()
-  recent_texts = RecentTexts.new(program.constant_cell(program.constants.size), settings)
-  var heap = Heap.new(settings, Cells {
-    ..cells,
-    static_count: cells.static_count + recent_texts.cell_count() + 2 + max_moves,
-  })
+  dice = Dice.new(seed)
 
-  reach_cell = recent_texts.first_cell + recent_texts.cell_count()
+  // The program has the first statics, and each part that keeps values in the heap adds its own.
+  var cells = program.cells()
+  recent_texts = RecentTexts.new(edit cells, settings)
+  reach_cell = cells.add_statics(1)
+  changes = Changes.new(cells.add_statics(1))
+  history = History.new(edit cells, dice.position())
+
+  var heap = Heap.new(settings, cells), births = Births.new()
   reach = Reach.new(edit heap, reach_cell, name_memory)
-
-  for index, value in program.constants { heap.store(program.constant_cell(index), value) }
-  for id, text in story.texts {
-    value = texts.create(edit heap, text)
-    heap.store(program.text_cell(id), value)
-  }
-
-  var births = Births.new()
-  for declared in story.things {
-    thing = things.create(edit heap, edit births, shapes, declared.field_count)
-    heap.store(program.global_cell(declared.global), thing)
-  }
-
-  (dice, watcher) = (Dice.new(seed), Watcher.new(program.global_cell(story.global_count)))
+  fill_statics(edit heap, edit births, story, program, shapes)
+  watcher = Watcher.new(program.global_cell(story.global_count))
   story_size = heap.stats.allocated
   Machine {
     story,
@@ -108,13 +98,33 @@ pub fn Machine.new(
     births,
     dice,
     watcher,
-    changes: Changes.new(reach_cell + 1),
-    history: History.new(reach_cell + 2, dice.position()),
+    changes,
+    history,
     callers: [],
     depth: 0,
     recent_texts,
     scratch: Buffer.new(),
     spare: Buffer.new(),
+  }
+}
+
+// Gives the program its constants and texts, and each declared thing's global an empty thing.
+fn fill_statics(
+  edit heap: Heap,
+  edit births: Births,
+  story: Story,
+  program: Program,
+  shapes: Shapes,
+) {
+  for index, value in program.constants { heap.store(program.constant_cell(index), value) }
+  for id, text in story.texts {
+    value = texts.create(edit heap, text)
+    heap.store(program.text_cell(id), value)
+  }
+
+  for declared in story.things {
+    thing = things.create(edit heap, edit births, shapes, declared.field_count)
+    heap.store(program.global_cell(declared.global), thing)
   }
 }
 
