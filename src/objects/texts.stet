@@ -1,5 +1,5 @@
-// Texts in the heap. The header's length counts bytes. The first field is a memo, and each of the
-// others holds eight bytes, with zeros after the last. A text's bytes never change.
+// Texts in the heap. The header's length counts bytes. The first field is a memo (memos.stet), and
+// each of the others holds eight bytes, with zeros after the last. A text's bytes never change.
 import /src/heap/graph { start_of }
 import /src/heap/heap { Heap, address_of }
 import /src/heap/value { Value }
@@ -138,24 +138,4 @@ pub inline fn are_equal(heap: Heap, a: Value, b: Value) -> Bool {
   }
 
   true
-}
-
-// A text's memo has two numbers, which save its users from working them out again. Both are 0 in a
-// new text. One is for looking up the field that it names, and one is the command parser's.
-pub const field_memo_limit = 1 << 14
-
-pub inline fn field_memo(heap: Heap, address: Size) -> Size {
-  heap.words[address + 1].word & (field_memo_limit - 1)
-}
-
-pub inline fn words_memo(heap: Heap, address: Size) -> Int { heap.words[address + 1].word >> 14 }
-
-pub fn set_field_memo(edit heap: Heap, address: Size, memo: Size) {
-  require memo < field_memo_limit
-
-  heap.store(address + 1, Value.of_number(words_memo(heap, address) * field_memo_limit + memo))
-}
-
-pub fn set_words_memo(edit heap: Heap, address: Size, memo: Size) {
-  heap.store(address + 1, Value.of_number(memo * field_memo_limit + field_memo(heap, address)))
 }

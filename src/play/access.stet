@@ -36,13 +36,8 @@ fn Machine.set_key(edit self, thing: Value, key: Value, value: Value) {
 // `thing["door"]` and `thing.door` are the same field, so a text that names one of the source's
 // fields is always turned into its number.
 fn Machine.key_for(edit self, name: Value) -> Value {
-  memo = texts.field_memo(@heap, address_of(name))
-  if memo == not_a_field { return name }
-  if memo >= first_field_memo { return Value.of_number(memo - first_field_memo) }
-  field = @story.fields.get(texts.read(@heap, name))
-  answer = field.map(number => first_field_memo + number) else not_a_field
-  if answer < texts.field_memo_limit { texts.set_field_memo(edit @heap, address_of(name), answer) }
-  field.map(number => Value.of_number(number)) else name
+  field = memos.find_field(edit @heap, name, @story.fields) else return name
+  Value.of_number(field)
 }
 
 // A story counts items from 1.

@@ -15,6 +15,7 @@ import /src/objects/buffer { Buffer }
 import /src/objects/changes { Changes }
 import /src/objects/finding
 import /src/objects/lists
+import /src/objects/memos
 import /src/objects/shapes { Field, Shapes }
 import /src/objects/recent_texts { RecentTexts, Recipe, max_holes }
 import /src/objects/showing { show_cells, show_items, sort_of }

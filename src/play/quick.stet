@@ -3,10 +3,6 @@
 // that needs more, before that has had any effect on the story.
 part of machine
 
-// A text's field memo is 0 until it has been looked up, and then one of these.
-const not_a_field = 1
-const first_field_memo = 2  // plus the field's number
-
 // Returns the step that it stopped at.
 fn Machine.run_quickly(edit self, start: Size) -> Size {
   require @code.registers <= @heap.register_limit() and @code.cells <= @heap.words.size
@@ -67,12 +63,9 @@ fn Machine.run_quickly(edit self, start: Size) -> Size {
 
         @heap.set_register(to, @heap.words[list.body + number])
       } else {
-        memo = texts.field_memo(@heap, @heap.find(@heap.words[position], :text) else return at)
-        if memo < first_field_memo { return at }
-        @heap.set_register(
-          to,
-          field_of(@heap, @shapes, owner, memo - first_field_memo) else return at,
-        )
+        name = @heap.find(@heap.words[position], :text) else return at
+        field = memos.known_field(@heap, name) else return at
+        @heap.set_register(to, field_of(@heap, @shapes, owner, field) else return at)
       }
       :set_item(owner, position, value) => {
         list = list_at(@heap, owner) else return at

@@ -11,6 +11,7 @@ import /src/language/story { name_field, words_field }
 import /src/objects/buffer { Buffer }
 import /src/objects/changes { Dropped }
 import /src/objects/lists
+import /src/objects/memos
 import /src/objects/shapes { Shapes }
 import /src/objects/texts
 import /src/objects/things
@@ -29,7 +30,7 @@ type Names {
 }
 
 inline fn Names.locate(edit self, edit heap: Heap, text: Size) -> Size {
-  memo = texts.words_memo(heap, text)
+  memo = memos.words_memo(heap, text)
   if memo >= @first_memo { memo - @first_memo } else { @learn(edit heap, text) }
 }
 
@@ -40,7 +41,7 @@ fn Names.learn(edit self, edit heap: Heap, text: Size) -> Size {
   start = @numbers.size
   for word in @words.all { @numbers.push(@lexicon.add(@words, word)) }
   @numbers.push(0)
-  texts.set_words_memo(edit heap, text, @first_memo + start)
+  memos.set_words_memo(edit heap, text, @first_memo + start)
   start
 }
 
