@@ -1,7 +1,8 @@
 // lantern STORY [TRANSCRIPT]
 //
-// Loads a story, and plays it from the keyboard or a transcript. Only this module, output.stet and
-// saves/files.stet read or write anything.
+// Loads a story, and plays it from the keyboard or a transcript. Only this module, output.stet,
+// saves/files.stet and saves/memory.stet read or write anything. The last asks the system how much
+// memory is left.
 import cli
 import io
 import system { Stdout }

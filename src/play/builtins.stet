@@ -25,7 +25,7 @@ fn Machine.call_builtin(edit self, builtin: Builtin, first: Value, last: Value) 
     :join => {
       need_kind(last, :text, builtin.label)
       @join_items(first, last)
-      texts.of_buffer(edit @heap, @spare)
+      texts.of_buffer(edit @heap, @builtin_text)
     }
     :capital => @capitalize(first)
     :number => {
@@ -51,15 +51,15 @@ fn Machine.try_builtin(edit self, builtin: Builtin, first: Value, last: Value) -
   if builtin == :has { return Value.of_truth(@find_item(first, last) is not none) }
   if builtin != :join or @heap.find(last, :text) is none { return none }
   @join_items(first, last)
-  texts.try_create(edit @heap, @spare)
+  texts.try_create(edit @heap, @builtin_text)
 }
 
-// Leaves the bytes in `spare`. They're mostly said once, so they aren't kept among the recent
-// texts.
+// Leaves the bytes in `builtin_text`. They're mostly said once, so they aren't kept among the
+// recent texts.
 fn Machine.join_items(edit self, list: Value, separator: Value) {
   @spell(separator)
-  @spare.clear()
-  show_items(@heap, @shapes, list, @scratch.bytes(), edit @spare)
+  @builtin_text.clear()
+  show_items(@heap, @shapes, list, @scratch.bytes(), edit @builtin_text)
 }
 
 fn Machine.random_position(edit self, value: Value) -> Value {
@@ -130,13 +130,13 @@ fn Machine.held(self) -> List<Value> {
 fn Machine.capitalize(edit self, text: Value) -> Value {
   @spell(text)
   (first, size) = @scratch.bytes().decode_char(0) else return text
-  @spare.clear()
+  @builtin_text.clear()
   if size == 1 {
-    @spare.add_byte(@scratch.bytes()[0].upper_ascii())
+    @builtin_text.add_byte(@scratch.bytes()[0].upper_ascii())
   } else {
-    @spare.add("{unicode.title_char(first)}")
+    @builtin_text.add("{unicode.title_char(first)}")
   }
 
-  @spare.add(@scratch.bytes()[size..])
-  @recent_texts.make(edit @heap, @spare)
+  @builtin_text.add(@scratch.bytes()[size..])
+  @recent_texts.make(edit @heap, @builtin_text)
 }

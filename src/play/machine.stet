@@ -57,8 +57,13 @@ pub type Machine {
   callers: List<Caller>,
   depth: Int,  // the number of calls that are running, with those that were inlined
   recent_texts: RecentTexts,
-  scratch: Buffer,
-  spare: Buffer,
+
+  // These two save allocating a buffer for each text. Any instruction may overwrite them, so they
+  // hold nothing from one to the next. But when the inner loop stops at a `:join` or a
+  // `:fill_holes`, it leaves the text's bytes in `scratch`, and nothing may touch that until
+  // `perform` has made it.
+  scratch: Buffer,       // a text that's being put together, or one that `spell` has copied out
+  builtin_text: Buffer,  // what `join` or `capital` will return, while `scratch` has its argument
 }
 
 pub fn Machine.new(
@@ -105,7 +110,7 @@ pub fn Machine.new(
     depth: 0,
     recent_texts,
     scratch: Buffer.new(),
-    spare: Buffer.new(),
+    builtin_text: Buffer.new(),
   }
 }
 
