@@ -48,7 +48,7 @@ is tried, though what the handler has done so far stays done. If none is left, t
 A `the`, `a` or `an` at the start of a `<slot>` is always skipped. So a "button A" can be called
 `button a`, but not just `a`.
 
-A line whose first word is `/undo`, `/save` or `/restore` is [for the program](README.md). No pattern
+A line whose first word is `/undo`, `/save` or `/restore` is [for the program](README.md#undo-and-saves). No pattern
 or hook sees it.
 
 ## Values
@@ -98,6 +98,10 @@ texts, or two lists. To continue an expression on the next line, end this one wi
 | `number(text)` | The number that it spells, or `nothing` |
 | `random(n)` | A number from 1 to n |
 | `every(name)` | A new list of every thing in the game that has a field of that name, oldest first |
+
+**Removing from the front of a long list is slow,** since `remove` moves every later item down by one.
+Emptying a list of 300,000 by `remove(list, list[1])` can take a minute. `pop` is quick however long
+the list is. So for a long queue, leave its items in place and keep the position of the next one.
 
 ### Finding things with `every`
     on turn { for it in every("fuel") { it.fuel -= 1 } }

@@ -28,10 +28,6 @@
 ## Other rules
 ### Playing
 - A line with no words isn't a turn. Bytes in a command that aren't UTF-8 become U+FFFD.
-- Commands that don't come from a terminal are echoed after `> `.
-- The game ends quietly when the commands run out.
-- If the output can't be written, the game plays on, and says so at its end with exit code 101. A
-  closed pipe ends it quietly, with 141.
 - `every` doesn't list a thing that only a remembered move has, or only the list that `on reach`
   returned.
 - What a command that isn't understood changes while no move is remembered can't be undone.
@@ -49,8 +45,7 @@
   a ring where it walks a chain. That's restored like a real one.
 
 ### Time and memory
-- Nothing limits a story's time or memory, or a save's size. A story that keeps more than the machine
-  has ends with exit code 102.
+- Nothing limits a story's time or memory, or a save's size.
 - A call or a minor pause takes longer in a routine that has thousands of locals.
 - Memory that a collection frees is reused by the story, but isn't returned to the system. A list
   keeps its room when items are removed, or when adding them is undone.
